@@ -1,0 +1,141 @@
+// The rules that no roster may break: leave and rest. This is the plain check that has the last
+// word. The search keeps to the same rules by other means, and shares no code with it.
+import ./ward { Day, Duty, Person, RestRules, Roster, Shift, Ward, max_rest_days, minutes_per_day }
+
+pub table Rule | complaint: Str {
+  leave        | "falls in leave"
+  rest         | "comes too soon after an earlier shift"
+  run          | "makes too many days in a row"
+}
+
+pub data Breach { person: Size, day: Day, rule: Rule }
+
+pub spec fn is_safe(ward: Ward, roster: Roster) -> Bool {
+  roster.size == ward.staff.size
+    and every at in 0..roster.size { is_safe_row(ward.rest, ward.staff[at], roster[at]) }
+}
+
+spec fn is_safe_row(rules: RestRules, person: Person, row: [Duty]) -> Bool {
+  every day in 0..row.size { is_safe_day(rules, person, row, day) }
+}
+
+spec fn is_safe_day(rules: RestRules, person: Person, row: [Duty], day: Int) -> Bool {
+  shift = worked(person, row, day) else return true
+  avoids_leave(person, day, shift)
+    and is_rested(rules, person, row, day, shift)
+    and has_had_day_off(rules, person, row, day)
+}
+
+spec fn worked(person: Person, row: [Duty], day: Int) -> Duty {
+  if 0 <= day < row.size { return row[day] }
+  if -person.previous.size <= day < 0 { person.previous[person.previous.size + day] } else { none }
+}
+
+spec fn starts(day: Int, shift: Shift) -> Int { day * 24 * 60 + shift.start }
+spec fn ends(day: Int, shift: Shift) -> Int { starts(day, shift) + shift.minutes }
+
+spec fn avoids_leave(person: Person, day: Int, shift: Shift) -> Bool {
+  every leave in person.leave {
+    ends(day, shift) <= leave.first * 24 * 60 or starts(day, shift) >= (leave.last + 1) * 24 * 60
+  }
+}
+
+spec fn is_rested(rules: RestRules, person: Person, row: [Duty], day: Int, shift: Shift) -> Bool {
+  every earlier in -person.previous.size..day {
+    if worked(person, row, earlier) is some(past) {
+      is_long_enough(rules, past, shift, starts(day, shift) - ends(earlier, past))
+    }
+  }
+}
+
+spec fn is_long_enough(rules: RestRules, past: Shift, next: Shift, gap: Int) -> Bool {
+  gap >= rules.minutes and every extra in rules.extra {
+    if extra.after == past and extra.before == next { gap >= extra.minutes }
+  }
+}
+
+spec fn has_had_day_off(rules: RestRules, person: Person, row: [Duty], day: Int) -> Bool {
+  limit = rules.max_run else return true
+  any earlier in day - limit..day { worked(person, row, earlier) is none }
+}
+
+// Lists every shift that breaks a rule.
+pub fn breaches(ward: Ward, roster: Roster) -> List<Breach> {
+  require ward.fits(roster)
+  claim result.is_empty() == is_safe(ward, roster)
+
+  var found = List<Breach>()
+  for at, row in roster {
+    invariant found.is_empty()
+      == every done in 0..at { is_safe_row(ward.rest, ward.staff[done], roster[done]) }
+
+    spec was_empty = found.is_empty()
+    for day in 0..row.size {
+      invariant found.is_empty()
+        == (was_empty
+          and every done in 0..day { is_safe_day(ward.rest, ward.staff[at], row, done) })
+
+      if broken_rule(ward.rest, ward.staff[at], row, day) is some(rule) {
+        found.push(Breach { person: at, day, rule })
+      }
+    }
+  }
+
+  found
+}
+
+fn broken_rule(rules: RestRules, person: Person, row: [Duty], day: Day) -> Rule? {
+  require day < row.size
+  claim (result is none) == is_safe_day(rules, person, row, day)
+
+  shift = try row[day]
+  if falls_in_leave(person, day, shift) { return :leave }
+  if comes_too_soon(rules, person, row, day, shift) { return :rest }
+  if makes_run_too_long(rules, person, row, day) { return :run }
+  none
+}
+
+fn falls_in_leave(person: Person, day: Day, shift: Shift) -> Bool {
+  claim result == not avoids_leave(person, day, shift)
+
+  last_day = if shift.start + shift.minutes > minutes_per_day { day + 1 } else { day }
+  person.leave.any(leave => leave.first <= last_day and day <= leave.last)
+}
+
+fn comes_too_soon(rules: RestRules, person: Person, row: [Duty], day: Day, shift: Shift) -> Bool {
+  require day < row.size
+  claim result == not is_rested(rules, person, row, day, shift)
+
+  // A shift from further back than this ended longer ago than any rule can ask for.
+  for earlier in day - max_rest_days - 1..day {
+    past = duty_on(person, row, earlier) else continue
+    gap = (day - earlier) * minutes_per_day + shift.start - past.start - past.minutes
+    if gap < rules.minutes { return true }
+    if rules.extra.any(
+      extra => extra.after == past and extra.before == shift and gap < extra.minutes
+    ) {
+      return true
+    }
+  }
+
+  false
+}
+
+fn makes_run_too_long(rules: RestRules, person: Person, row: [Duty], day: Day) -> Bool {
+  require day < row.size
+  claim result == not has_had_day_off(rules, person, row, day)
+
+  limit = rules.max_run else return false
+  for earlier in reverse day - limit..day {
+    if duty_on(person, row, earlier) is none { return false }
+  }
+
+  true
+}
+
+fn duty_on(person: Person, row: [Duty], day: Int) -> Duty {
+  require day < row.size
+  claim result == worked(person, row, day)
+
+  if day >= 0 { row[day] } else { try person.previous.get(person.previous.size + day) }
+}

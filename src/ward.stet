@@ -1,0 +1,71 @@
+// What a staffing manager says about a ward. Days are counted from 0 here, and from 1 in files.
+
+pub const minutes_per_day = 24 * 60
+pub const max_days = 3660
+pub const max_rest_days = 7
+
+pub type Day = Int where 0 <= it < max_days
+pub type DayCount = Int where 1 <= it <= max_days
+pub type TimeOfDay = Int where 0 <= it < minutes_per_day
+pub type ShiftMinutes = Int where 1 <= it <= minutes_per_day
+pub type RestMinutes = Int where 0 <= it <= max_rest_days * minutes_per_day
+pub type Count = Int where 0 <= it <= 1_000_000
+pub type Weight = Int where 1 <= it <= 1_000_000
+
+pub type Weekday = mon | tue | wed | thu | fri | sat | sun
+
+// A shift belongs to the day that it starts on, and may end on the next.
+pub data Shift { name: Text, start: TimeOfDay, minutes: ShiftMinutes }
+
+// What someone does on one day. It's none on a day off.
+pub type Duty = Shift?
+
+// It has a row for each of the ward's staff, in order, with a duty for each day.
+pub type Roster = List<List<Duty>>
+
+// Both ends are included.
+pub data Leave { first: Day, last: Day }
+
+// A rest that's owed between two kinds of shift, even if other shifts come between them.
+pub data ExtraRest { after: Shift, before: Shift, minutes: RestMinutes }
+
+pub data RestRules {
+  minutes: RestMinutes,  // This is owed between any two shifts.
+  extra: List<ExtraRest> = [],
+  max_run: DayCount? = none,  // This is the most days in a row on which someone starts a shift.
+}
+
+// How many people one shift needs on one day.
+pub data Cover { day: Day, shift: Shift, needed: Count }
+
+pub type Request =
+  | have(duty: Duty, days: List<Day>)
+  | avoid(duty: Duty, days: List<Day>)
+  | total(shift: Shift?, low: Count, high: Count)  // With no shift, it counts shifts of any kind.
+
+// The weight is what it costs to miss the request by one day or one shift.
+pub data Wish { request: Request, weight: Weight }
+
+pub data Person {
+  name: Text,
+  leave: List<Leave> = [],
+  wishes: List<Wish> = [],
+  previous: List<Duty> = [],  // These are the last days of the roster before, ending on day -1.
+}
+
+pub data Ward {
+  days: DayCount,
+  first_weekday: Weekday = :mon,
+  shifts: List<Shift>,
+  cover: List<Cover>,  // It has one entry for each shift of each day.
+  rest: RestRules,
+  staff: List<Person>,
+}
+
+pub fn Ward.weekday(self, day: Day) -> Weekday { Weekday.all[(Int(@first_weekday) + day) % 7] }
+
+pub fn Ward.empty_roster(self) -> Roster { @staff.map(_ => List<Duty>.filled(@days, none)) }
+
+pub fn Ward.fits(self, roster: Roster) -> Bool {
+  roster.size == @staff.size and roster.all(row => row.size == @days)
+}
