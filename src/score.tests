@@ -1,0 +1,33 @@
+import ./samples { early, late, night, row, ward_of }
+import ./ward { Person }
+
+fn misses(request: Request, letters: Str) -> Int { count_misses(request, row(letters)) }
+
+test "a wish for or against a duty is missed once for each day" {
+  expect misses(:have(none, [0, 1, 2]), "E.NN") == 2
+  expect misses(:have(early, [0]), "E.NN") == 0
+  expect misses(:avoid(night, [0, 1, 2, 3]), "E.NN") == 2
+  expect misses(:avoid(none, [1]), "E.NN") == 1
+}
+
+test "a total is missed by its distance from the range" {
+  expect misses(:total(none, 3, 3), "E.NN") == 0
+  expect misses(:total(none, 0, 1), "E.NN") == 2
+  expect misses(:total(night, 5, 9), "E.NN") == 3
+  expect misses(:total(late, 0, 0), "E.NN") == 0
+}
+
+test "the score adds up shortages, wishes and spare shifts" {
+  wish = Wish { request: :have(none, [0, 1]), weight: 7 }
+  staff = [Person { name: "Ann" }, Person { name: "Bo", wishes: [wish] }]
+  score = count(ward_of(2, staff, needed: 1), [row("EL"), row("EN")])
+  expect score.shortages.map(each => "{each.cover.shift.name}{each.cover.day}").join(" ")
+    == "L0 N0 E1"
+  expect score.unmet == [UnmetWish { person: 1, wish, misses: 2 }]
+  expect score.spare == 1
+  expect score.points() == 3000 + 14 + 1
+}
+
+test "a ward with no staff is short on every shift" {
+  expect count(ward_of(2, [], needed: 2), []).points() == 12_000
+}
