@@ -3,14 +3,16 @@
 pub const minutes_per_day = 24 * 60
 pub const max_days = 3660
 pub const max_rest_days = 7
+pub const max_count = 1_000_000
+pub const max_weight = 1_000_000
 
 pub type Day = Int where 0 <= it < max_days
 pub type DayCount = Int where 1 <= it <= max_days
 pub type TimeOfDay = Int where 0 <= it < minutes_per_day
 pub type ShiftMinutes = Int where 1 <= it <= minutes_per_day
 pub type RestMinutes = Int where 0 <= it <= max_rest_days * minutes_per_day
-pub type Count = Int where 0 <= it <= 1_000_000
-pub type Weight = Int where 1 <= it <= 1_000_000
+pub type Count = Int where 0 <= it <= max_count
+pub type Weight = Int where 1 <= it <= max_weight
 
 pub type Weekday = mon | tue | wed | thu | fri | sat | sun
 
@@ -23,8 +25,8 @@ pub type Duty = Shift?
 // It has a row for each of the ward's staff, in order, with a duty for each day.
 pub type Roster = List<List<Duty>>
 
-// Both ends are included.
-pub data Leave { first: Day, last: Day }
+// Both ends are included, and may be past the last day of the roster.
+pub data Leave { first: Count, last: Count }
 
 // A rest that's owed between two kinds of shift, even if other shifts come between them.
 pub data ExtraRest { after: Shift, before: Shift, minutes: RestMinutes }

@@ -1,0 +1,230 @@
+// Reads a ward's file, whose statements README.md lists.
+import ./ward {
+  Count, Cover, Day, DayCount, ExtraRest, Leave, Person, Request, RestMinutes, RestRules, Shift,
+  Ward, Weekday, Wish, max_count, max_days, max_rest_days, max_weight, minutes_per_day,
+}
+import ./words { BadFile, bad, duty_named, number, range, shift_named }
+
+const default_weight = 10
+
+// A shift with one of these names would make a wish or a roster ambiguous.
+const reserved_names: List<Text> = ["off", ".", "-", "not", "total", "on", "weight"]
+
+// What the lines so far have said.
+type Draft {
+  days: DayCount? = none,
+  first_weekday: Weekday = :mon,
+  shifts: List<Shift> = [],
+  needed: Map<(Int, Text), Count> = Map(),
+  rest: RestMinutes? = none,
+  extra_rest: List<ExtraRest> = [],
+  max_run: DayCount? = none,
+  staff: Map<Text, Person> = Map(),
+}
+
+pub fn parse(text: Str) -> Ward {
+  var draft = Draft {}
+  words.each_statement(text, statement => draft.add(statement))
+
+  days = draft.days
+    else fail BadFile { line: none, message: "it needs a line like: days 28 from mon" }
+  minutes = draft.rest else fail BadFile { line: none, message: "it needs a line like: rest 11h" }
+  var cover = List<Cover>()
+  for day in 0..days {
+    for shift in draft.shifts {
+      cover.push(Cover { day, shift, needed: draft.needed.get((day, shift.name)) else 0 })
+    }
+  }
+
+  Ward {
+    days,
+    first_weekday: draft.first_weekday,
+    shifts: draft.shifts,
+    cover,
+    rest: RestRules { minutes, extra: draft.extra_rest, max_run: draft.max_run },
+    staff: draft.staff.values(),
+  }
+}
+
+fn Draft.add(edit self, statement: [Str]) {
+  match statement {
+    ["days", count, "from", weekday] => @set_days(count, weekday)
+    ["shift", name, times] => @add_shift(name, times)
+    ["cover", count, shifts] => @set_cover(count, shifts, @every_day())
+    ["cover", count, shifts, "on", days] => @set_cover(count, shifts, @days_in(days))
+    ["rest", length] => {
+      if @rest is not none { fail bad("the rest between any two shifts is already given") }
+      @rest = words.duration(length, 24 * max_rest_days)
+    }
+    ["rest", length, "from", after, "to", before] => @add_extra_rest(length, after, before)
+    ["max-run", days] => {
+      if @max_run is not none { fail bad("max-run is already given") }
+      @max_run = number(days, 1, max_days, "a number of days")
+    }
+    ["staff", _, ..] => for name in statement[1..] { @add_person(name) }
+    ["leave", names, days] => @add_leave(names, days)
+    ["previous", name, _, ..] => @set_previous(name, statement[2..])
+    ["wish", names, _, ..] => @add_wish(names, statement[2..])
+    else => fail bad("expected {usage(statement[0])}")
+  }
+}
+
+table usage(keyword: Str) -> Str {
+  "days"     => "days COUNT from WEEKDAY"
+  "shift"    => "shift NAME HH:MM-HH:MM"
+  "cover"    => "cover COUNT SHIFTS [on DAYS]"
+  "rest"     => "rest HOURS [from SHIFTS to SHIFTS]"
+  "max-run"  => "max-run COUNT"
+  "staff"    => "staff NAME..."
+  "leave"    => "leave NAMES DAYS"
+  "previous" => "previous NAME DUTY..."
+  "wish"     => "wish NAMES [not] DUTY [on DAYS] [weight N], or wish NAMES total RANGE [SHIFT] [weight N]"
+  else       => "days, shift, cover, rest, max-run, staff, leave, previous or wish"
+}
+
+fn Draft.set_days(edit self, count: Str, weekday: Str) {
+  if @days is not none { fail bad("the days are already given") }
+  @days = number(count, 1, max_days, "a number of days")
+  @first_weekday =
+    Weekday.from_name(weekday) else fail bad("expected a weekday from mon to sun, not '{weekday}'")
+}
+
+fn Draft.add_shift(edit self, name: Str, times: Str) {
+  check_name(name)
+  if reserved_names.any(word => word == name) { fail bad("a shift can't be called '{name}'") }
+  if @shifts.any(shift => shift.name == name) {
+    fail bad("there's already a shift called '{name}'")
+  }
+
+  (from, some(to)) = times.cut('-') else fail bad("expected {usage("shift")}")
+  start = words.time_of_day(from)
+  end = words.time_of_day(to)
+  minutes = if end > start { end - start } else { end + minutes_per_day - start }
+  @shifts.push(Shift { name, start, minutes })
+}
+
+fn Draft.set_cover(edit self, count: Str, shifts: Str, days: [Day]) {
+  needed = number(count, 0, max_count, "a number of people")
+  for shift in @shifts_in(shifts) {
+    for day in days { @needed[(day, shift.name)] = needed }
+  }
+}
+
+fn Draft.add_extra_rest(edit self, length: Str, afters: Str, befores: Str) {
+  minutes = words.duration(length, 24 * max_rest_days)
+  for after in @shifts_in(afters) {
+    for before in @shifts_in(befores) { @extra_rest.push(ExtraRest { after, before, minutes }) }
+  }
+}
+
+fn Draft.add_person(edit self, name: Str) {
+  check_name(name)
+  if @staff.has(name) { fail bad("'{name}' is already on the staff") }
+  @staff[name] = Person { name }
+}
+
+fn Draft.add_leave(edit self, names: Str, days: Str) {
+  // The last night of the roster can run into the day after it, so leave may start there.
+  day_after = @day_count() + 1
+  var periods = List<Leave>()
+  for item in days.split(',') {
+    if Weekday.from_name(item) is some(weekday) {
+      for day in @days_on(weekday, day_after) { periods.push(Leave { first: day, last: day }) }
+      continue
+    }
+
+    (first, last) = range(item, 1, max_count, "a day")
+    if first > day_after { fail bad("leave from day {first} is beyond this roster") }
+    periods.push(Leave { first: first - 1, last: last - 1 })
+  }
+
+  for name in names.split(',') {
+    edit person = @staff.get(name) else fail unknown_person(name)
+    person.leave.extend(periods)
+  }
+}
+
+fn Draft.set_previous(edit self, name: Str, duties: [Str]) {
+  edit person = @staff.get(name) else fail unknown_person(name)
+  if not person.previous.is_empty() { fail bad("the previous days of '{name}' are already given") }
+  for word in duties { person.previous.push(duty_named(word, @shifts)) }
+}
+
+fn Draft.add_wish(edit self, names: Str, terms: [Str]) {
+  wish = if terms.last_items(2) is ["weight", weight] {
+    Wish {
+      request: @request(terms[..terms.size - 2]),
+      weight: number(weight, 1, max_weight, "a weight"),
+    }
+  } else {
+    Wish { request: @request(terms), weight: default_weight }
+  }
+
+  for name in names.split(',') {
+    edit person = @staff.get(name) else fail unknown_person(name)
+    person.wishes.push(wish)
+  }
+}
+
+fn Draft.request(self, terms: [Str]) -> Request {
+  match terms {
+    ["total", counts] => total(none, counts)
+    ["total", counts, shift] => total(shift_named(shift, @shifts), counts)
+    ["not", duty] => :avoid(duty_named(duty, @shifts), @every_day())
+    ["not", duty, "on", days] => :avoid(duty_named(duty, @shifts), @days_in(days))
+    [duty] => :have(duty_named(duty, @shifts), @every_day())
+    [duty, "on", days] => :have(duty_named(duty, @shifts), @days_in(days))
+    else => fail bad("expected {usage("wish")}")
+  }
+}
+
+fn total(take shift: Shift?, counts: Str) -> Request {
+  (low, high) = range(counts, 0, max_days, "a number of shifts")
+  :total(shift, low, high)
+}
+
+fn Draft.day_count(self) -> DayCount {
+  @days else fail bad("the days line has to come before this")
+}
+
+fn Draft.every_day(self) -> List<Day> { List<Day>.filled_by(@day_count(), day => day) }
+
+// Reads a list such as "3,10-12,sat". The days come back in order, and each only once.
+fn Draft.days_in(self, list: Str) -> List<Day> {
+  var days = List<Day>()
+  for item in list.split(',') {
+    if Weekday.from_name(item) is some(weekday) {
+      for day in @days_on(weekday, @day_count()) { days.push(day) }
+      continue
+    }
+
+    (first, last) = range(item, 1, @day_count(), "a day")
+    for day in first - 1..last { days.push(day) }
+  }
+
+  days.sort()
+  days.dedup()
+  days
+}
+
+// Finds a weekday among the first `count` days.
+fn Draft.days_on(self, weekday: Weekday, count: Int) -> List<Int> {
+  var days = List<Int>()
+  for day in (Int(weekday) - Int(@first_weekday)).floor_mod(7)..count by 7 { days.push(day) }
+  days
+}
+
+fn Draft.shifts_in(self, list: Str) -> List<Shift> {
+  var shifts = List<Shift>()
+  for name in list.split(',') { shifts.push(shift_named(name, @shifts)) }
+  shifts
+}
+
+fn unknown_person(name: Str) -> words.BadLine { bad("nobody on the staff is called '{name}'") }
+
+// A report prints names as they are, and has to read back as a roster.
+fn check_name(name: Str) {
+  if name.char_list().any(c => c == ',' or c.is_unsafe_to_print()) {
+    fail bad("a name can't have a comma or a control character")
+  }
+}

@@ -1,0 +1,91 @@
+import ./samples { early, late, night, row }
+
+const opening = """
+  days 9 from fri
+  shift E 07:00-15:00  # early
+  shift L 14:00-22:00
+  shift N 21:30-07:30
+  rest 10h30
+  staff Ann Bo
+  """
+
+fn with_lines(lines: Str) -> Ward { parse("{opening}\n{lines}") }
+
+fn complaint(text: Str) -> Text {
+  _ = parse(text) catch e { return "{e.line else 0}: {e.message}" }
+  "none"
+}
+
+test "shifts and rest rules are read" {
+  ward = with_lines("rest 46h from N to E,L\nmax-run 5\nprevious Bo E . N")
+  expect ward.days == 9 and ward.weekday(3) == :mon
+  expect ward.shifts == [early, late, night]
+  expect ward.rest.minutes == 630 and ward.rest.max_run == 5
+  expect ward.rest.extra == [
+    ExtraRest { after: night, before: early, minutes: 46 * 60 },
+    ExtraRest { after: night, before: late, minutes: 46 * 60 },
+  ]
+  expect ward.staff[1].previous == row("E.N")
+}
+
+test "a shift may end at midnight, or last a whole day" {
+  ward = with_lines("shift T 16:00-24:00\nshift C 08:00-08:00")
+  expect ward.shifts[3].minutes == 8 * 60 and ward.shifts[4].minutes == 24 * 60
+}
+
+test "a later cover line replaces an earlier one on its own days" {
+  cover = with_lines("cover 3 E,L\ncover 1 E on sat,5-6").cover
+  expect cover.filter(each => each.shift == early).map(each => each.needed)
+    == [3, 1, 3, 3, 1, 1, 3, 3, 1]
+  expect cover.all(each => each.shift != night or each.needed == 0)
+  expect cover.size == 27
+}
+
+test "leave can reach past the last day" {
+  ward = with_lines("leave Ann,Bo 8-20\nleave Bo sun")
+  expect ward.staff[0].leave == [Leave { first: 7, last: 19 }]
+  expect ward.staff[1].leave.map(leave => leave.first) == [7, 2, 9]
+}
+
+test "each kind of wish is read" {
+  ward = with_lines("""
+    wish Ann off on 9,sat,1-2 weight 30
+    wish Ann not N
+    wish Ann,Bo total 4-5
+    wish Ann total 2 N weight 3
+    """)
+  expect ward.staff[0].wishes == [
+    Wish { request: :have(none, [0, 1, 8]), weight: 30 },
+    Wish { request: :avoid(night, [0, 1, 2, 3, 4, 5, 6, 7, 8]), weight: 10 },
+    Wish { request: :total(none, 4, 5), weight: 10 },
+    Wish { request: :total(night, 2, 2), weight: 3 },
+  ]
+  expect ward.staff[1].wishes.size == 1
+}
+
+fn complaint_at(line: Str) -> Text { complaint("{opening}\n{line}").trim_prefix("7: ") }
+
+test complaint_at {
+  "leave Cy 3"              => "nobody on the staff is called 'Cy'"
+  "leave Ann 5-3"           => "'5-3' runs backward"
+  "leave Ann 11"            => "leave from day 11 is beyond this roster"
+  "leave Ann 3 4"           => "expected leave NAMES DAYS"
+  "cover 1 X"               => "no shift is called 'X'"
+  "cover 1 E on 10"         => "expected a day from 1 to 9, not '10'"
+  "wish Ann E weight 0"     => "expected a weight from 1 to 1000000, not '0'"
+  "rest 8h"                 => "the rest between any two shifts is already given"
+  "rest 168h01 from N to E" => "'168h01' is more than 168h"
+  "shift E 08:00-12:00"     => "there's already a shift called 'E'"
+  "shift off 08:00-12:00"   => "a shift can't be called 'off'"
+  "shift D 8:5-12:00"       => "expected a time like 07:30, not '8:5'"
+  "staff Ann"               => "'Ann' is already on the staff"
+  "staff Cy, Di"            => "a name can't have a comma or a control character"
+  "days 7 from mon"         => "the days are already given"
+  "holiday Ann 3"           => "expected days, shift, cover, rest, max-run, staff, leave, previous or wish"
+}
+
+test "the days and the rest have to be given" {
+  expect complaint("") == "0: it needs a line like: days 28 from mon"
+  expect complaint("days 1 from mon") == "0: it needs a line like: rest 11h"
+  expect complaint("staff Ann\nleave Ann 1") == "2: the days line has to come before this"
+}

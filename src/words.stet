@@ -1,0 +1,62 @@
+// Reads files that have one statement on each line, and the values in their words.
+import ./ward { Count, Duty, Shift, TimeOfDay }
+
+// Something is wrong with the line that's being read.
+pub data BadLine { message: Text }
+
+// Something is wrong with a file. It has no line if the file leaves something out.
+pub data BadFile { line: Int?, message: Text }
+
+pub fn bad(take message: Text) -> BadLine { BadLine { message } }
+
+// Passes on the words of each line that has any. A # starts a comment.
+pub fn each_statement(text: Str, read_statement: fn([Str]) fails BadLine) {
+  for index, line in text.trim_prefix("\u{feff}").lines() {
+    words = line.cut('#').0.words().list()
+    if words.is_empty() { continue }
+    read_statement(words) catch e { fail BadFile { line: index + 1, message: e.message } }
+  }
+}
+
+pub fn number(word: Str, low: Int, high: Int, what: Str) -> Int {
+  claim if succeeds { low <= result <= high }
+
+  if word.parse_digits(10) is some(n) and low <= n <= high { return n }
+  fail bad("expected {what} from {low} to {high}, not '{word}'")
+}
+
+// Reads "3-7", or "3" as a range of one.
+pub fn range(word: Str, low: Count, high: Count, what: Str) -> (Count, Count) {
+  (from, to) = word.cut('-')
+  first = number(from, low, high, what)
+  last = number(to else from, low, high, what)
+  if last < first { fail bad("'{word}' runs backward") }
+  (first, last)
+}
+
+// Reads "07:30" as minutes after midnight. "24:00" is midnight too.
+pub fn time_of_day(word: Str) -> TimeOfDay {
+  if word == "24:00" { return 0 }
+  (hours, some(minutes)) = word.cut(':') else fail bad("expected a time like 07:30, not '{word}'")
+  if minutes.size != 2 { fail bad("expected a time like 07:30, not '{word}'") }
+  60 * number(hours, 0, 23, "an hour") + number(minutes, 0, 59, "minutes")
+}
+
+// Reads "11h" or "10h30" as minutes.
+pub fn duration(word: Str, max_hours: Count) -> Int {
+  (hours, some(minutes)) =
+    word.cut('h') else fail bad("expected hours like 11h or 10h30, not '{word}'")
+  extra = if minutes.is_empty() { 0 } else { number(minutes, 0, 59, "minutes") }
+  total = 60 * number(hours, 0, max_hours, "hours") + extra
+  if total > 60 * max_hours { fail bad("'{word}' is more than {max_hours}h") }
+  total
+}
+
+pub fn shift_named(word: Str, shifts: [Shift]) -> Shift {
+  shifts.first_where(shift => shift.name == word) else fail bad("no shift is called '{word}'")
+}
+
+// A report shows a day off as . and a day of leave as -.
+pub fn duty_named(word: Str, shifts: [Shift]) -> Duty {
+  if word is "off" | "." | "-" { none } else { shift_named(word, shifts) }
+}
