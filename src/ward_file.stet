@@ -224,7 +224,7 @@ fn unknown_person(name: Str) -> words.BadLine { bad("nobody on the staff is call
 
 // A report prints names as they are, and has to read back as a roster.
 fn check_name(name: Str) {
-  if name.char_list().any(c => c == ',' or c.is_unsafe_to_print()) {
-    fail bad("a name can't have a comma or a control character")
+  if name.char_list().any(c => c is ',' | ':' or c.is_unsafe_to_print()) {
+    fail bad("a name can't have a comma, a colon or a control character")
   }
 }

@@ -79,7 +79,7 @@ test complaint_at {
   "shift off 08:00-12:00"   => "a shift can't be called 'off'"
   "shift D 8:5-12:00"       => "expected a time like 07:30, not '8:5'"
   "staff Ann"               => "'Ann' is already on the staff"
-  "staff Cy, Di"            => "a name can't have a comma or a control character"
+  "staff Cy, Di"            => "a name can't have a comma, a colon or a control character"
   "days 7 from mon"         => "the days are already given"
   "holiday Ann 3"           => "expected days, shift, cover, rest, max-run, staff, leave, previous or wish"
 }
