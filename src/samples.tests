@@ -1,5 +1,6 @@
 // Small wards and rosters for the other tests.
-import ./ward { Cover, Duty, Person, RestRules, Shift, Ward }
+import random
+import ./ward { Cover, Day, Duty, ExtraRest, Leave, Person, Request, RestRules, Shift, Ward, Wish }
 
 pub const early = Shift { name: "E", start: 7 * 60, minutes: 8 * 60 }
 pub const late = Shift { name: "L", start: 14 * 60, minutes: 8 * 60 }
@@ -24,4 +25,60 @@ pub fn ward_of(
   }
 
   Ward { days, shifts, cover, rest, staff }
+}
+
+// A small ward with a little of every rule. Its times are whole hours, so that a gap is often
+// exactly the rest that's owed. Its wishes may contradict each other.
+pub fn random_ward(edit rng: random.Rng, max_people: Int = 4, max_days: Int = 8) -> Ward {
+  days = 1 + rng.below(max_days)
+  shifts = List.filled_by(1 + rng.below(3), at => Shift {
+    name: "S{at}",
+    start: 60 * rng.below(24),
+    minutes: 60 * (1 + rng.below(24)),
+  })
+
+  var cover = List<Cover>()
+  for day in 0..days {
+    for shift in shifts { cover.push(Cover { day, shift, needed: rng.below(3) }) }
+  }
+
+  rest = RestRules {
+    minutes: 60 * rng.below(16),
+    extra: List.filled_by(rng.below(3), _ => ExtraRest {
+      after: shifts[rng.below(shifts.size)],
+      before: shifts[rng.below(shifts.size)],
+      minutes: 60 * rng.below(if rng.chance(0.2) { 169 } else { 49 }),
+    }),
+    max_run: if rng.chance(0.2) { none } else { 1 + rng.below(4) },
+  }
+
+  staff = List.filled_by(1 + rng.below(max_people), at => Person {
+    name: "P{at}",
+    leave: List.filled_by(rng.below(3) / 2 + rng.below(3) / 2, _ => {
+      first = rng.below(days + 1)
+      Leave { first, last: first + rng.below(3) }
+    }),
+    wishes: List.filled_by(rng.below(5), _ => Wish {
+      request: random_request(edit rng, shifts, days),
+      weight: 1 + rng.below(if rng.chance(0.1) { 3000 } else { 30 }),
+    }),
+    previous: List.filled_by(rng.below(4), _ => random_duty(edit rng, shifts)),
+  })
+
+  Ward { days, shifts, cover, rest, staff }
+}
+
+fn random_duty(edit rng: random.Rng, shifts: [Shift]) -> Duty {
+  shifts.get(rng.below(shifts.size + 1))
+}
+
+fn random_request(edit rng: random.Rng, shifts: [Shift], days: Int) -> Request {
+  duty = random_duty(edit rng, shifts)
+  some_days = List<Day>.filled_by(days, day => day).filter(_ => rng.chance(0.4))
+  low = rng.below(days + 2)
+  match rng.below(3) {
+    0 => :have(duty, some_days)
+    1 => :avoid(duty, some_days)
+    else => :total(duty, low, low + rng.below(3))
+  }
 }

@@ -1,0 +1,331 @@
+// A roster in flat tables, which say at once what any change of duty would cost, and whether it's
+// allowed. Each change updates only the entries that it affects.
+import random
+import ./score { shortage_weight, spare_weight }
+import ./ward { Duty, Person, RestRules, Roster, Shift, Ward, minutes_per_day }
+
+// Here a duty is a number: 0 for a day off, and then the ward's shifts in order.
+pub const off = 0
+
+// The price of a change that isn't allowed. It's above any real price, and two can be added.
+pub const forbidden = 1 << 60
+
+// One person doing one duty on one day.
+pub data Placement { person: u32, day: u32, duty: u32 }
+
+// There's a Cell for each Placement. `blocks` counts the reasons why it can't be made now: leave,
+// each shift that's too near, a run that's full, and each ban.
+type Cell { wish_cost: Int = 0, blocks: Int = 0 }
+
+// This duty can't be worked this many days later, or earlier if that's negative.
+type Clash { days_later: i32, duty: u32 }
+
+// How many days someone has of a duty, and what one more or one fewer would cost their wishes.
+type Tally { count: Int = 0, one_more: Int = 0, one_fewer: Int = 0, limits: List<Limit> = [] }
+type Limit { low: Int, high: Int, weight: Int }
+
+pub type Board {
+  pub readonly people: u32,
+  pub readonly days: u32,
+  pub readonly duties: u32,
+  pub readonly score: Int = 0,
+  // This is the XOR of the keys of all the shifts that are worked.
+  pub readonly fingerprint: u64 = 0,
+
+  // These hold the prices that have changed since `forget_changes`, singly and for whole rows.
+  pub readonly repriced: List<Placement> = [],
+  pub readonly repriced_people: List<u32> = [],
+
+  grid: List<u32>,             // by person and day
+  is_run_full: List<Bool>,     // by person and day
+  cells: List<Cell>,           // by person, day and duty
+  keys: List<u64>,             // by person, day and duty
+  tallies: List<Tally>,        // by person and duty
+  surplus: List<Int>,          // by day and duty
+  clashes: List<List<Clash>>,  // by duty
+  previous_run: List<Int>,     // by person
+  max_run: Int?,
+}
+
+pub fn Board.new(ward: Ward, roster: Roster) -> Board {
+  require ward.fits(roster)
+
+  people = ward.staff.size
+  duties = ward.shifts.size + 1
+  var rng = random.new(0)
+  var board = Board {
+    people: u32(people),
+    days: u32(ward.days),
+    duties: u32(duties),
+    grid: List.filled(people * ward.days, u32(off)),
+    is_run_full: List.filled(people * ward.days, false),
+    cells: List.filled(people * ward.days * duties, Cell {}),
+    keys: List.filled_by(people * ward.days * duties, at => if at % duties == off {
+      0
+    } else {
+      rng.next()
+    }),
+    tallies: List.filled(people * duties, Tally {}),
+    surplus: List.filled(ward.days * duties, 0),
+    clashes: find_clashes(ward.shifts, ward.rest),
+    previous_run: ward.staff.map(person => final_run(person.previous)),
+    max_run: ward.rest.max_run.map(days => Int(days)),
+  }
+
+  for cover in ward.cover {
+    board.surplus[cover.day * duties + number_of(ward, cover.shift)] = -cover.needed
+    board.score += shortage_weight * cover.needed
+  }
+
+  for at, person in ward.staff {
+    board.add_rules(ward, u32(at), person)
+    board.add_wishes(ward, u32(at), person)
+    for day, duty in roster[at] {
+      board.assign(Placement { person: u32(at), day: u32(day), duty: number_of(ward, duty) })
+    }
+
+    board.forget_changes()
+  }
+
+  board
+}
+
+pub fn Board.roster(self, ward: Ward) -> Roster {
+  List.filled_by(@people, person => List<Duty>.filled_by(@days, day => {
+    duty = @duty(u32(person), u32(day))
+    if duty == off { none } else { ward.shifts[duty - 1] }
+  }))
+}
+
+pub inline fn Board.duty(self, person: u32, day: u32) -> u32 { @grid[@spot(person, day)] }
+
+// What it would cost someone's wishes to take a duty in place of the one that they have that day.
+pub inline fn Board.price(self, person: u32, day: u32, from: u32, to: u32) -> Int {
+  cells = @spot(person, day) * @duties
+  tallies = Int(person) * @duties
+  cell = @cells[cells + to]
+  price = cell.wish_cost
+    - @cells[cells + from].wish_cost
+    + @tallies[tallies + to].one_more
+    + @tallies[tallies + from].one_fewer
+  if cell.blocks > 0 { forbidden } else { price }
+}
+
+// What it would cost the ward's cover to have one more person on a duty.
+pub inline fn Board.joining_price(self, day: u32, duty: u32) -> Int {
+  if duty == off { return 0 }
+  if @surplus[Int(day) * @duties + duty] < 0 { -shortage_weight } else { spare_weight }
+}
+
+pub inline fn Board.leaving_price(self, day: u32, duty: u32) -> Int {
+  if duty == off { return 0 }
+  if @surplus[Int(day) * @duties + duty] > 0 { -spare_weight } else { shortage_weight }
+}
+
+// Makes the change even if it's forbidden, and keeps every table right.
+pub fn Board.assign(edit self, placement: Placement) {
+  Placement { person, day, duty: to } = placement
+  from = @duty(person, day)
+  if from == to { return }
+
+  cells = @spot(person, day) * @duties
+  @fingerprint ^= @keys[cells + from] ^ @keys[cells + to]
+  @score += @cells[cells + to].wish_cost
+    - @cells[cells + from].wish_cost
+    + @leaving_price(day, from)
+    + @joining_price(day, to)
+  @grid[@spot(person, day)] = to
+  @surplus[Int(day) * @duties + from] -= 1
+  @surplus[Int(day) * @duties + to] += 1
+
+  lost = @recount(person, from, -1)
+  gained = @recount(person, to, 1)
+  if lost or gained { @repriced_people.push(person) }
+
+  // Adding first keeps a cell that both duties block from opening in between.
+  @block_clashes(person, day, to, 1)
+  @block_clashes(person, day, from, -1)
+  if from == off or to == off { @update_runs(person, day) }
+}
+
+// Forbids a placement until `lift_ban` has been called as many times.
+pub fn Board.ban(edit self, placement: Placement) { @block(placement, 1) }
+pub fn Board.lift_ban(edit self, placement: Placement) { @block(placement, -1) }
+
+pub fn Board.forget_changes(edit self) {
+  @repriced.clear()
+  @repriced_people.clear()
+}
+
+inline fn Board.spot(self, person: u32, day: u32) -> Int { Int(person) * @days + day }
+
+inline fn Board.block(edit self, placement: Placement, change: Int) {
+  edit cell = @cells[@spot(placement.person, placement.day) * @duties + placement.duty]
+  was_open = cell.blocks == 0
+  cell.blocks += change
+  if was_open or cell.blocks == 0 { @repriced.push(placement) }
+}
+
+// The day may be one from the roster before.
+fn Board.block_clashes(edit self, person: u32, day: Int, duty: u32, change: Int) {
+  for at in 0..@clashes[duty].size {
+    clash = @clashes[duty][at]
+    other_day = day + clash.days_later
+    if 0 <= other_day < @days {
+      @block(Placement { person, day: u32(other_day), duty: clash.duty }, change)
+    }
+  }
+}
+
+// Returns true if that changes the person's other prices.
+inline fn Board.recount(edit self, person: u32, duty: u32, change: Int) -> Bool {
+  edit tally = @tallies[Int(person) * @duties + duty]
+  @score += if change > 0 { tally.one_more } else { tally.one_fewer }
+  tally.count += change
+  tally.reprice()
+}
+
+inline fn Tally.reprice(edit self) -> Bool {
+  var more = 0, fewer = 0
+  for limit in @limits {
+    more += limit.weight * (Int(@count >= limit.high) - Int(@count < limit.low))
+    fewer += limit.weight * (Int(@count <= limit.low) - Int(@count > limit.high))
+  }
+
+  has_changed = more != @one_more or fewer != @one_fewer
+  (@one_more, @one_fewer) = (more, fewer)
+  has_changed
+}
+
+// A day off is full if working it would make too long a run. When a day changes between work and
+// rest, that can only alter the day itself and the nearest day off on each side.
+fn Board.update_runs(edit self, person: u32, day: u32) {
+  limit = @max_run else return
+  before = @run_before(person, day)
+  after = @run_after(person, day)
+  is_off = @duty(person, day) == off
+  @mark_run(person, day, is_off and before + after >= limit)
+
+  left = day - before - 1
+  if left >= 0 {
+    run = @run_before(person, left) + before + if is_off { 0 } else { 1 + after }
+    @mark_run(person, u32(left), run >= limit)
+  }
+
+  right = day + after + 1
+  if right < @days {
+    run = @run_after(person, right) + after + if is_off { 0 } else { 1 + before }
+    @mark_run(person, u32(right), run >= limit)
+  }
+}
+
+inline fn Board.run_before(self, person: u32, day: Int) -> Int {
+  row = @spot(person, 0)
+  var first = day
+  while first > 0 and @grid[row + first - 1] != off { first -= 1 }
+  if first == 0 { day + @previous_run[person] } else { day - first }
+}
+
+inline fn Board.run_after(self, person: u32, day: Int) -> Int {
+  row = @spot(person, 0)
+  var next = day + 1
+  while next < @days and @grid[row + next] != off { next += 1 }
+  next - day - 1
+}
+
+inline fn Board.mark_run(edit self, person: u32, day: u32, is_full: Bool) {
+  if replace(edit @is_run_full[@spot(person, day)], is_full) == is_full { return }
+  for duty in 1..@duties {
+    @block(Placement { person, day, duty: u32(duty) }, if is_full { 1 } else { -1 })
+  }
+}
+
+// Blocks what leave and the roster before rule out.
+fn Board.add_rules(edit self, ward: Ward, at: u32, person: Person) {
+  for leave in person.leave {
+    for number, shift in ward.shifts {
+      is_overnight = shift.start + shift.minutes > minutes_per_day
+      for day in max(leave.first - Int(is_overnight), 0)..min(leave.last + 1, ward.days) {
+        @block(Placement { person: at, day: u32(day), duty: u32(number + 1) }, 1)
+      }
+    }
+  }
+
+  for index, duty in person.previous {
+    @block_clashes(at, index - person.previous.size, number_of(ward, duty), 1)
+  }
+
+  @update_runs(at, 0)
+}
+
+// Prices the wishes of someone who's still off every day.
+fn Board.add_wishes(edit self, ward: Ward, at: u32, person: Person) {
+  tallies = Int(at) * @duties
+  for wish in person.wishes {
+    weight = wish.weight
+    match wish.request {
+      :have(duty, days) | :avoid(duty, days) => {
+        named = number_of(ward, duty)
+        is_wanted = wish.request is :have(_, _)
+        for day in days {
+          for other in 0..@duties {
+            if (other == named) != is_wanted {
+              @cells[@spot(at, u32(day)) * @duties + other].wish_cost += weight
+            }
+          }
+        }
+      }
+      :total(some(shift), low, high) =>
+        @tallies[tallies + number_of(ward, shift)].limits.push(Limit { low, high, weight })
+      // A range of shifts of any kind is a range of days off.
+      :total(none, low, high) => @tallies[tallies + off].limits.push(Limit {
+        low: ward.days - high,
+        high: ward.days - low,
+        weight,
+      })
+    }
+  }
+
+  for day in 0..@days {
+    @score += @cells[@spot(at, u32(day)) * @duties + off].wish_cost
+  }
+
+  @tallies[tallies + off].count = ward.days
+  for edit tally in @tallies[tallies..tallies + @duties] {
+    _ = tally.reprice()
+    @score += tally.limits.sum(
+      limit => limit.weight * (max(limit.low - tally.count, 0) + max(tally.count - limit.high, 0))
+    )
+  }
+}
+
+fn find_clashes(shifts: [Shift], rules: RestRules) -> List<List<Clash>> {
+  var clashes = List.filled(shifts.size + 1, List<Clash>())
+  for first, past in shifts {
+    for second, next in shifts {
+      var owed: Int = rules.minutes
+      for extra in rules.extra {
+        if extra.after == past and extra.before == next { owed = max(owed, extra.minutes) }
+      }
+
+      rested_at = past.start + past.minutes + owed
+      var days = 1
+      while days * minutes_per_day + next.start < rested_at {
+        clashes[first + 1].push(Clash { days_later: i32(days), duty: u32(second + 1) })
+        clashes[second + 1].push(Clash { days_later: i32(-days), duty: u32(first + 1) })
+        days += 1
+      }
+    }
+  }
+
+  clashes
+}
+
+fn final_run(duties: [Duty]) -> Int {
+  duties.size - 1 - (duties.find_last_where(duty => duty is none) else -1)
+}
+
+fn number_of(ward: Ward, duty: Duty) -> u32 {
+  shift = duty else return off
+  u32(1 + (ward.shifts.find(shift) else panic("a duty is one of its ward's shifts")))
+}
