@@ -157,7 +157,8 @@ pub fn Board.forget_changes(edit self) {
   @repriced_people.clear()
 }
 
-inline fn Board.spot(self, person: u32, day: u32) -> Int { Int(person) * @days + day }
+// The position of a person's day in a table that has one entry for each.
+pub inline fn Board.spot(self, person: u32, day: u32) -> Int { Int(person) * @days + day }
 
 inline fn Board.block(edit self, placement: Placement, change: Int) {
   edit cell = @cells[@spot(placement.person, placement.day) * @duties + placement.duty]

@@ -1,10 +1,11 @@
-// roster WARD [--start FILE]
+// roster WARD [--start FILE] [--moves N] [--seed N]
 import cli
 import io
 import system
 import ./report
 import ./roster_file
 import ./safety
+import ./search
 import ./ward { Roster, Ward }
 import ./ward_file
 import ./words { BadFile }
@@ -13,6 +14,8 @@ import ./words { BadFile }
 data Options {
   ward: cli.File,
   start: cli.File?,  // the roster to start from, or an earlier report; without it, everyone is off
+  moves: Size = 1_000_000,  // the most moves to try; 0 only scores the starting roster
+  seed: u64 = 1,  // another seed takes the search another way
 }
 
 Options is cli.Cli { ward as "WARD", start as "--start FILE" }
@@ -43,7 +46,9 @@ fn starting_roster(ward: Ward, file: cli.File?) -> Roster {
 fn run(options: Options) {
   ward = read_with(options.ward, text => ward_file.parse(text))
   start = starting_roster(ward, options.start)
-  io.write_stdout(report.describe(ward, start)) catch e {
+  outcome = search.improve(ward, start, options.moves, options.seed)
+  text = report.describe(ward, outcome.roster) + report.search_summary(ward, start, outcome)
+  io.write_stdout(text) catch e {
     fail Refusal { exit_code: 3, lines: ["the output is incomplete: {e.text()}"] }
   }
 }

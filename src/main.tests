@@ -30,7 +30,7 @@ fn with_tool(scene: fn()) {
 
 test "a report has the roster, its score, each shortage and each unmet wish" with scenarios {
   with_tool(() => {
-    expect run_command("ward --start start") == CommandResult {
+    expect run_command("ward --start start --moves 0") == CommandResult {
       stdout: """
         #   1  2  3  4
         #   fr sa su mo
@@ -52,8 +52,30 @@ test "a report has the roster, its score, each shortage and each unmet wish" wit
           Cy wanted to work D on day 1 (+3)
           Cy wanted 2 to 3 shifts, and has 1 (+10)
 
+        Starting score: 3114
+        Moves: 0
+        Returns to a recent roster: 0
+        Longest ban: 2 moves
+
         """,
     }
+  })
+}
+
+// The part of a report that's about its roster.
+fn findings(output: Str) -> Str { output.cut_text("Starting score").0 }
+
+test "the search improves a roster, and its report scores the same when it's read back"
+    with scenarios {
+  with_tool(() => {
+    first = run_command("ward --start start --moves 300")
+    expect first.stdout.contains("Score: 2030 ")  // Trying every roster finds none that's better.
+    expect first.stdout.contains("Starting score: 3114\n")
+    expect run_command("ward --start start --moves 300") == first
+
+    write_file("report", first.stdout)
+    again = run_command("ward --start report --moves 0")
+    expect findings(again.stdout) == findings(first.stdout)
   })
 }
 

@@ -1,6 +1,7 @@
 // What's printed about a roster. Its score is counted here, from the roster that's shown.
 import ./roster_file
 import ./score { Shortage, UnmetWish }
+import ./search { Outcome }
 import ./ward { Day, Duty, Roster, Ward }
 
 pub fn describe(ward: Ward, roster: Roster) -> Text {
@@ -15,6 +16,17 @@ pub fn describe(ward: Ward, roster: Roster) -> Text {
   text.add(section("Shortages", counted.shortages.map(each => shortage_line(ward, each))))
   text.add(section("Unmet wishes", counted.unmet.map(each => wish_line(ward, roster, each))))
   text
+}
+
+pub fn search_summary(ward: Ward, start: Roster, outcome: Outcome) -> Text {
+  """
+
+    Starting score: {score.count(ward, start).points()}
+    Moves: {outcome.moves}
+    Returns to a recent roster: {outcome.returns}
+    Longest ban: {outcome.longest_ban} moves
+
+    """
 }
 
 pub fn day_name(ward: Ward, day: Day) -> Text { "day {day + 1} ({ward.weekday(day).name})" }

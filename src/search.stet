@@ -1,0 +1,120 @@
+// Tabu search. It always makes the cheapest move that's allowed, even a bad one, and then bans the
+// people who moved from going back to those duties for a while.
+import random
+import ./board { Board, Placement }
+import ./market { Market }
+import ./memory { Memory, shortest_ban }
+import ./safety { is_safe }
+import ./score
+import ./ward { Roster, Ward }
+
+pub data Outcome { roster: Roster, moves: Int, returns: Int, longest_ban: Int }
+
+type Ban { placement: Placement, move_number: Int }
+
+type Search {
+  market: Market,
+  memory: Memory,
+  bans: Deque<Ban> = Deque(),  // The oldest is first.
+  moves: Int = 0,
+  best_score: Int,
+
+  // The best roster isn't copied. It's the current one with these placements, one for each spot
+  // that has changed since.
+  way_back: List<Placement> = [],
+  has_changed: List<Bool>,  // by person and day
+}
+
+// Returns the best roster that it finds in this many moves, or the start if none is better. The
+// same seed gives the same answer.
+pub fn improve(ward: Ward, start: Roster, max_moves: Int, seed: u64) -> Outcome {
+  require ward.fits(start), safety.breaches(ward, start).is_empty()
+  claim is_safe(ward, result.roster)
+  claim score.count(ward, result.roster).points() <= score.count(ward, start).points()
+
+  var search = Search.new(Board.new(ward, start), seed)
+  search.run(max_moves)
+  best = search.market.board.roster(ward)
+
+  // The search only proposes. The plain check and the plain count decide.
+  if not safety.breaches(ward, best).is_empty() {
+    panic("the search broke a rule of leave or rest")
+  }
+
+  points = score.count(ward, best).points()
+  if points != search.best_score { panic("the search's score doesn't match a fresh count") }
+
+  Outcome {
+    roster: if points < score.count(ward, start).points() { best } else { start },
+    moves: search.moves,
+    returns: search.memory.returns,
+    longest_ban: search.memory.longest_ban,
+  }
+}
+
+fn Search.new(take board: Board, seed: u64) -> Search {
+  spots = Int(board.people) * board.days
+  Search {
+    best_score: board.score,
+    market: Market.new(board, random.stream(seed, 0)),
+    // A much longer ban would leave hardly any moves to choose from.
+    memory: Memory.new(ban_limit: shortest_ban + spots / 2),
+    has_changed: List.filled(spots, false),
+  }
+}
+
+// This leaves the board at the best roster.
+fn Search.run(edit self, max_moves: Int) {
+  @memory.visit(@market.board.fingerprint)
+  while @moves < max_moves and @best_score > 0 {
+    if not @make_move() { break }
+  }
+
+  @return_to_best()
+}
+
+// Returns false if leave and rest allow no move at all.
+fn Search.make_move(edit self) -> Bool {
+  while @bans.first() is some(ban) and @moves - ban.move_number >= @memory.ban {
+    _ = @lift_oldest_ban()
+  }
+
+  move = @market.best_move() else return @lift_oldest_ban()
+  @moves += 1
+  @place(Placement { person: move.person, day: move.day, duty: move.to })
+  if move.partner is some(person) { @place(Placement { person, day: move.day, duty: move.from }) }
+
+  @memory.visit(@market.board.fingerprint)
+  if @market.board.score <= @best_score { @keep_as_best() }
+  true
+}
+
+// Returns false if there's none.
+fn Search.lift_oldest_ban(edit self) -> Bool {
+  ban = @bans.pop_front() else return false
+  @market.lift_ban(ban.placement)
+  true
+}
+
+fn Search.place(edit self, placement: Placement) {
+  reversal = Placement { ..placement, duty: @market.board.duty(placement.person, placement.day) }
+  @market.assign(placement)
+  @market.ban(reversal)
+  @bans.push_back(Ban { placement: reversal, move_number: @moves })
+  if not replace(edit @has_changed[@spot(placement)], true) { @way_back.push(reversal) }
+}
+
+fn Search.keep_as_best(edit self) {
+  @best_score = @market.board.score
+  while @way_back.pop() is some(placement) { @has_changed[@spot(placement)] = false }
+}
+
+fn Search.return_to_best(edit self) {
+  for at in 0..@way_back.size { @market.assign(@way_back[at]) }
+  if @market.board.score != @best_score { panic("the way back leads to the best roster") }
+  @keep_as_best()
+}
+
+fn Search.spot(self, placement: Placement) -> Int {
+  @market.board.spot(placement.person, placement.day)
+}
