@@ -1,12 +1,20 @@
 // Tabu search. It always makes the cheapest move that's allowed, even a bad one, and then bans the
 // people who moved from going back to those duties for a while.
 import random
-import ./board { Board, Placement }
+import ./board { Board, Placement, off }
 import ./market { Market }
 import ./memory { Memory, shortest_ban }
 import ./safety { is_safe }
 import ./score
 import ./ward { Roster, Ward }
+
+// In a ward of any size, so many moves cost nothing that the search can wander among equal rosters
+// without ever coming back to one, and no ban would get it out. So after this many moves without
+// progress, it clears a patch of the best roster and fills it again. These sizes did best in trials
+// on wards of 8 to 60 people.
+const patience = 10
+const max_patch_people = 4
+const max_patch_days = 7
 
 pub data Outcome { roster: Roster, moves: Int, returns: Int, longest_ban: Int }
 
@@ -18,6 +26,11 @@ type Search {
   bans: Deque<Ban> = Deque(),  // The oldest is first.
   moves: Int = 0,
   best_score: Int,
+  rng: random.Rng,
+
+  // This is the lowest score since the last patch was cleared, and the move that reached it.
+  recent_low: Int,
+  recent_low_move: Int = 0,
 
   // The best roster isn't copied. It's the current one with these placements, one for each spot
   // that has changed since.
@@ -56,6 +69,8 @@ fn Search.new(take board: Board, seed: u64) -> Search {
   spots = Int(board.people) * board.days
   Search {
     best_score: board.score,
+    recent_low: board.score,
+    rng: random.stream(seed, 1),
     market: Market.new(board, random.stream(seed, 0)),
     // A much longer ban would leave hardly any moves to choose from.
     memory: Memory.new(ban_limit: shortest_ban + spots / 2),
@@ -68,6 +83,8 @@ fn Search.run(edit self, max_moves: Int) {
   @memory.visit(@market.board.fingerprint)
   while @moves < max_moves and @best_score > 0 {
     if not @make_move() { break }
+    if @market.board.score < @recent_low { @note_low() }
+    if @moves - @recent_low_move > patience { @escape() }
   }
 
   @return_to_best()
@@ -94,6 +111,28 @@ fn Search.lift_oldest_ban(edit self) -> Bool {
   ban = @bans.pop_front() else return false
   @market.lift_ban(ban.placement)
   true
+}
+
+fn Search.note_low(edit self) {
+  (@recent_low, @recent_low_move) = (@market.board.score, @moves)
+}
+
+// Taking people off their shifts can't break leave or rest, and the bans stop the next moves from
+// simply putting them back.
+fn Search.escape(edit self) {
+  @return_to_best()
+  days = 1 + @rng.below(min(max_patch_days, @market.board.days))
+  first_day = @rng.below(@market.board.days - days + 1)
+  for _ in 0..1 + @rng.below(max_patch_people) {
+    person = u32(@rng.below(@market.board.people))
+    for day in first_day..first_day + days {
+      if @market.board.duty(person, u32(day)) != off {
+        @place(Placement { person, day: u32(day), duty: off })
+      }
+    }
+  }
+
+  @note_low()
 }
 
 fn Search.place(edit self, placement: Placement) {

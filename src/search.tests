@@ -1,5 +1,5 @@
-import ./samples { random_ward, row, ward_of }
-import ./ward { Leave, Person, Wish }
+import ./samples { night, random_ward, row, ward_of }
+import ./ward { Day, Duty, Leave, Person, RestRules, Wish }
 
 fn points(ward: Ward, roster: Roster) -> Int { score.count(ward, roster).points() }
 
@@ -63,4 +63,59 @@ test "a roster that can't be improved comes back unchanged" {
   ward = ward_of(2, [Person { name: "Ann" }, Person { name: "Bo" }], needed: 1)
   start: Roster = [row("EL"), row("NN")]
   expect improve(ward, start, 300, 1).roster == start
+}
+
+fn safe_rows(ward: Ward, person: Person) -> List<List<Duty>> {
+  duties = List<Duty>.filled_by(ward.shifts.size + 1, at => ward.shifts.get(at))
+  var rows: List<List<Duty>> = [[]]
+  for _ in 0..ward.days {
+    rows = rows.flat_map(start => duties.map(duty => start + [duty]))
+  }
+
+  alone = Ward { ..ward, staff: [person] }
+  rows.filter(each => safety.breaches(alone, [each]).is_empty())
+}
+
+test "in a tiny ward it does as well as trying every roster" (seed: u64) {
+  var rng = random.new(seed)
+  ward = random_ward(edit rng, max_people: 2, max_days: 3)
+  var rosters: List<Roster> = [[]]
+  for person in ward.staff {
+    rows = safe_rows(ward, person)
+    rosters = rosters.flat_map(start => rows.map(each => start + [each]))
+  }
+
+  found = improve(ward, ward.empty_roster(), 1000, seed).roster
+  expect points(ward, found) == rosters.map(roster => points(ward, roster)).min()
+}
+
+// Single moves alone stall here, since everyone's total has to be exact. It gets the command's
+// usual limit on moves, and typically needs 30,000.
+test "it finds a perfect roster in a ward with no slack" {
+  rows = [
+    "EELLN..EELLN..", "N..EELLN..EELL", "LLN..EELLN..EE", ".EELLN..EELLN.", "..EELLN..EELLN",
+    "LN..EELLN..EEL", "ELLN..EELLN..E",
+  ].map(letters => row(letters))
+  staff = List.filled_by(rows.size, at => Person {
+    name: "P{at}",
+    wishes: [
+      Wish { request: :total(none, 10, 10), weight: 30 },
+      Wish { request: :total(night, 0, 2), weight: 20 },
+      Wish {
+        request: :have(
+          none,
+          List<Day>.filled_by(14, day => day).filter(day => rows[at][day] is none),
+        ),
+        weight: 5,
+      },
+    ],
+  })
+
+  var ward = ward_of(14, staff, rest: RestRules { minutes: 11 * 60, max_run: 5 })
+  for edit cover in ward.cover {
+    cover.needed = if cover.shift == night { 1 } else { 2 }
+  }
+
+  expect points(ward, rows) == 0
+  expect points(ward, improve(ward, ward.empty_roster(), 1_000_000, each(1, 2, 3)).roster) == 0
 }
