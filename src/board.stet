@@ -32,9 +32,10 @@ pub type Board {
   // This is the XOR of the keys of all the shifts that are worked.
   pub readonly fingerprint: u64 = 0,
 
-  // These hold the prices that have changed since `forget_changes`, singly and for whole rows.
+  // These hold the prices that have changed since `forget_changes`. A tally is a person and a duty,
+  // and stands for their prices into and out of that duty on every day.
   pub readonly repriced: List<Placement> = [],
-  pub readonly repriced_people: List<u32> = [],
+  pub readonly repriced_tallies: List<(u32, u32)> = [],
 
   grid: List<u32>,             // by person and day
   is_run_full: List<Bool>,     // by person and day
@@ -138,9 +139,8 @@ pub fn Board.assign(edit self, placement: Placement) {
   @surplus[Int(day) * @duties + from] -= 1
   @surplus[Int(day) * @duties + to] += 1
 
-  lost = @recount(person, from, -1)
-  gained = @recount(person, to, 1)
-  if lost or gained { @repriced_people.push(person) }
+  @recount(person, from, -1)
+  @recount(person, to, 1)
 
   // Adding first keeps a cell that both duties block from opening in between.
   @block_clashes(person, day, to, 1)
@@ -154,7 +154,7 @@ pub fn Board.lift_ban(edit self, placement: Placement) { @block(placement, -1) }
 
 pub fn Board.forget_changes(edit self) {
   @repriced.clear()
-  @repriced_people.clear()
+  @repriced_tallies.clear()
 }
 
 // The position of a person's day in a table that has one entry for each.
@@ -178,14 +178,14 @@ fn Board.block_clashes(edit self, person: u32, day: Int, duty: u32, change: Int)
   }
 }
 
-// Returns true if that changes the person's other prices.
-inline fn Board.recount(edit self, person: u32, duty: u32, change: Int) -> Bool {
+inline fn Board.recount(edit self, person: u32, duty: u32, change: Int) {
   edit tally = @tallies[Int(person) * @duties + duty]
   @score += if change > 0 { tally.one_more } else { tally.one_fewer }
   tally.count += change
-  tally.reprice()
+  if tally.reprice() { @repriced_tallies.push((person, duty)) }
 }
 
+// Returns true if a price has changed.
 inline fn Tally.reprice(edit self) -> Bool {
   var more = 0, fewer = 0
   for limit in @limits {

@@ -2,7 +2,8 @@
 //
 // A swap leaves the cover as it was, so its price is just the sum of its two people's prices. The
 // cheapest swap between two duties on a day therefore joins the cheapest way from the first to the
-// second with the cheapest way back. The market keeps those offers, and each day's best move.
+// second with the cheapest way back. The market keeps those offers, and each day's best price.
+import hint
 import random
 import ./board { Board, Placement, forbidden }
 
@@ -13,15 +14,11 @@ pub data Move { price: Int, day: u32, from: u32, to: u32, person: u32, partner: 
 // nobody can, the price is `forbidden` and the person means nothing.
 type Offer { price: Int = forbidden, person: u32 = 0 }
 
-// The best move on a day.
-type Deal { from: u32 = 0, to: u32 = 0, is_swap: Bool = false }
-
 pub type Market {
   pub readonly board: Board,
   crews: List<List<u32>>,  // by day and duty
   offers: List<Offer>,  // by day, duty left and duty taken
-  deals: List<Deal>,  // by day
-  deal_prices: List<Int>,  // by day
+  day_prices: List<Int>,  // by day
   is_stale: List<Bool>,  // by day
   rng: random.Rng,  // It breaks ties, so that the search doesn't favor the first days or people.
 }
@@ -33,8 +30,7 @@ pub fn Market.new(take board: Board, take rng: random.Rng) -> Market {
     board,
     crews: List.filled(days * duties, List<u32>()),
     offers: List.filled(days * duties * duties, Offer {}),
-    deals: List.filled(days, Deal {}),
-    deal_prices: List.filled(days, forbidden),
+    day_prices: List.filled(days, forbidden),
     is_stale: List.filled(days, true),
     rng,
   }
@@ -50,26 +46,23 @@ pub fn Market.new(take board: Board, take rng: random.Rng) -> Market {
 pub fn Market.best_move(edit self) -> Move? {
   @apply_price_changes()
 
-  var price = forbidden, ties = 0
-  for day in 0..@deals.size {
-    if @is_stale[day] { @find_deal(u32(day)) }
-    price = min(price, @deal_prices[day])
+  for day in 0..@is_stale.size {
+    if @is_stale[day] { @reprice_day(u32(day)) }
   }
 
-  if price == forbidden { return none }
-  for each in @deal_prices { ties += Int(each == price) }
+  (price, ties) = lowest(@day_prices)
 
-  var day: u32 = 0, remaining = @rng.below(ties) + 1
+  // A forbidden offer's price may have had a saving added to it.
+  if price >= forbidden / 2 { return none }
+
+  var day: u32 = 0, remaining = pick(edit @rng, ties) + 1
   loop {
-    remaining -= Int(@deal_prices[day] == price)
+    remaining -= Int(@day_prices[day] == price)
     if remaining == 0 { break }
     day += 1
   }
 
-  Deal { from, to, is_swap } = @deals[day]
-  person = @offers[@offer_at(day, from, to)].person
-  partner: u32? = if is_swap { @offers[@offer_at(day, to, from)].person } else { none }
-  Move { price, day, from, to, person, partner }
+  @move_at_price(day, price)
 }
 
 pub fn Market.assign(edit self, placement: Placement) {
@@ -106,9 +99,16 @@ fn Market.apply_price_changes(edit self) {
     if from != to { @review(person, day, from, to) }
   }
 
-  for at in 0..@board.repriced_people.size {
-    person = @board.repriced_people[at]
-    for day in 0..@board.days { @review_day(person, u32(day)) }
+  for at in 0..@board.repriced_tallies.size {
+    (person, duty) = @board.repriced_tallies[at]
+    for day in 0..@board.days {
+      from = @board.duty(person, u32(day))
+      if from == duty {
+        @review_day(person, u32(day))
+      } else {
+        @review(person, u32(day), from, duty)
+      }
+    }
   }
 
   @board.forget_changes()
@@ -134,9 +134,10 @@ inline fn Market.review(edit self, person: u32, day: u32, from: u32, to: u32) {
 }
 
 fn Market.find_offer(edit self, day: u32, from: u32, to: u32) {
+  hint.no_inline()
   crew = @crews[Int(day) * @board.duties + from][..]
   var best = Offer {}
-  var at = Int(@rng.next().mul_high(u64(crew.size)))
+  var at = pick(edit @rng, crew.size)
   for _ in 0..crew.size {
     person = crew[at]
     price = @board.price(person, day, from, to)
@@ -149,27 +150,54 @@ fn Market.find_offer(edit self, day: u32, from: u32, to: u32) {
   offer = best
 }
 
-fn Market.find_deal(edit self, day: u32) {
-  duties = @board.duties
-  var best = Deal {}, best_price = forbidden, best_luck: u64 = 0
-  var luck = @rng.next()
-  for from in 0..duties {
-    leaving = @board.leaving_price(day, u32(from))
-    for to in 0..duties {
-      there = @offers[@offer_at(day, u32(from), u32(to))].price
-      if there == forbidden { continue }
-      alone = leaving + @board.joining_price(day, u32(to))
-      back = @offers[@offer_at(day, u32(to), u32(from))].price
-      price = there + min(alone, back)
-      luck = luck *% 0x9e37_79b9_7f4a_7c15
-      if price < best_price or (price == best_price and luck > best_luck) {
-        best = Deal { from: u32(from), to: u32(to), is_swap: back < alone }
-        (best_price, best_luck) = (price, luck)
-      }
+// This runs for every day that a move touches, so it has no branch on a price, and doesn't note
+// which move is the best. That's worked out only for the day that's chosen.
+fn Market.reprice_day(edit self, day: u32) {
+  duties = Int(@board.duties)
+  offers = @offers[@offer_at(day, 0, 0)..][..duties * duties]
+  var best = forbidden
+  for first in 1..duties {
+    leaving = @board.leaving_price(day, u32(first))
+    joining = @board.joining_price(day, u32(first))
+    for second in 0..first {
+      there = offers[first * duties + second].price
+      back = offers[second * duties + first].price
+      there_alone = there + leaving + @board.joining_price(day, u32(second))
+      back_alone = back + joining + @board.leaving_price(day, u32(second))
+      best = min(min(best, there + back), min(there_alone, back_alone))
     }
   }
 
-  @deals[day] = best
-  @deal_prices[day] = best_price
+  @day_prices[day] = best
   @is_stale[day] = false
+}
+
+// Chooses at random among the day's moves that have this price.
+fn Market.move_at_price(edit self, day: u32, price: Int) -> Move {
+  var chosen: Move? = none, ties = 0
+  for from in 0..@board.duties {
+    for to in 0..@board.duties {
+      there = @offers[@offer_at(day, u32(from), u32(to))]
+      back = @offers[@offer_at(day, u32(to), u32(from))]
+      alone = @board.leaving_price(day, u32(from)) + @board.joining_price(day, u32(to))
+      if there.price + min(alone, back.price) != price { continue }
+
+      ties += 1
+      if pick(edit @rng, ties) > 0 { continue }
+      partner: u32? = if back.price < alone { back.person } else { none }
+      chosen = Move { price, day, from: u32(from), to: u32(to), person: there.person, partner }
+    }
+  }
+
+  chosen else panic("a day's price is the price of one of its moves")
+}
+
+// Returns a random number below the count, or 0 if that's 0, without a division.
+inline fn pick(edit rng: random.Rng, count: Int) -> Int { Int(rng.next().mul_high(u64(count))) }
+
+// Returns the lowest price, and how many have it.
+simd fn lowest(prices: [Int]) -> (Int, Int) {
+  var low = forbidden
+  for price in prices { low = min(low, price) }
+  (low, prices.count(price => price == low))
 }
