@@ -133,21 +133,24 @@ inline fn Market.review(edit self, person: u32, day: u32, from: u32, to: u32) {
   }
 }
 
+// Replaces an offer that's been withdrawn. Anyone whose price has fallen below it has yet to be
+// reviewed, so the first person who matches it will do.
 fn Market.find_offer(edit self, day: u32, from: u32, to: u32) {
   hint.no_inline()
   crew = @crews[Int(day) * @board.duties + from][..]
+  withdrawn = @offers[@offer_at(day, from, to)].price
   var best = Offer {}
   var at = pick(edit @rng, crew.size)
   for _ in 0..crew.size {
     person = crew[at]
     price = @board.price(person, day, from, to)
     if price < best.price { best = Offer { price, person } }
+    if price <= withdrawn { break }
     at = if at + 1 == crew.size { 0 } else { at + 1 }
   }
 
-  edit offer = @offers[@offer_at(day, from, to)]
-  if best.price != offer.price { @is_stale[day] = true }
-  offer = best
+  @offers[@offer_at(day, from, to)] = best
+  if best.price != withdrawn { @is_stale[day] = true }
 }
 
 // This runs for every day that a move touches, so it has no branch on a price, and doesn't note
