@@ -59,6 +59,27 @@ spec fn has_had_day_off(rules: RestRules, person: Person, row: [Duty], day: Int)
   any earlier in day - limit..day { worked(person, row, earlier) is none }
 }
 
+// The harm that the rules are there to prevent, minute by minute: in a safe roster, nobody is at
+// work on a day of their leave, or in two shifts at once.
+pub proof fn no_minute_is_wrongly_worked(
+  ward: Ward,
+  roster: Roster,
+  at: Size,
+  day: Day,
+  minute: Size,
+) {
+  require is_safe(ward, roster), at < roster.size
+  require is_at_work(ward.staff[at], roster[at], day, minute)
+  claim every leave in ward.staff[at].leave { not leave.first <= minute / (24 * 60) <= leave.last }
+  claim every earlier in -ward.staff[at].previous.size..day {
+    not is_at_work(ward.staff[at], roster[at], earlier, minute)
+  }
+}
+
+spec fn is_at_work(person: Person, row: [Duty], day: Int, minute: Int) -> Bool {
+  worked(person, row, day) is some(shift) and starts(day, shift) <= minute < ends(day, shift)
+}
+
 // Lists every shift that breaks a rule.
 pub fn breaches(ward: Ward, roster: Roster) -> List<Breach> {
   require ward.fits(roster)
