@@ -14,3 +14,23 @@
 3. Every shift that's short of staff is listed, and so is every unmet wish.
 4. The printed score is what I'd get by counting the printed roster afresh.
 5. The roster that I get back never scores worse than the one that I started with.
+
+## Other rules
+- Cover is a minimum, and anyone on the staff can work any shift, but only one shift a day.
+- A shift belongs to the day that it starts on, for cover, wishes and runs of days.
+- A shift that ends at the time that it starts lasts 24 hours.
+- Shifts can't overlap, even with `rest 0h`. Where several rests apply, the longest is owed.
+- A rest from one kind of shift to another is owed even if other shifts come between them.
+- Someone with no `previous` line is taken to be fully rested on day 1. Previous days aren't checked
+  against each other, and add nothing to cover or totals.
+- Leave may run past the last day, or start on the day after it, which rules out the last night.
+  Leave that starts any later is refused as a likely slip.
+- A day of leave counts as a day off, both for runs of days and for wishes.
+- A wish that weighs more than 1,000 can win over cover. No wish can win over leave or rest.
+- A wish that's given twice counts twice. A day that's named twice in one wish counts once.
+- A starting roster needs a full row for everyone, in any order. `off`, `.` and `-` all mean a day
+  off there, and `-` doesn't grant leave. Everything from a line that begins `Score:` is ignored.
+- If no roster scores lower than the start, the start comes back unchanged. Otherwise any shift may
+  have moved, since the score doesn't count changes.
+- Names are case-sensitive, and can't have a comma, a colon or a control character. A shift can't be
+  called `off`, `.`, `-`, `not`, `total`, `on` or `weight`.
