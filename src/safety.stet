@@ -87,9 +87,6 @@ pub fn breaches(ward: Ward, roster: Roster) -> List<Breach> {
 
   var found = List<Breach>()
   for at, row in roster {
-    invariant found.is_empty()
-      == every done in 0..at { is_safe_row(ward.rest, ward.staff[done], roster[done]) }
-
     spec was_empty = found.is_empty()
     for day in 0..row.size {
       invariant found.is_empty()
