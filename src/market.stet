@@ -3,7 +3,6 @@
 // A swap leaves the cover as it was, so its price is just the sum of its two people's prices. The
 // cheapest swap between two duties on a day therefore joins the cheapest way from the first to the
 // second with the cheapest way back. The market keeps those offers, and each day's best price.
-import hint
 import random
 import ./board { Board, Placement, forbidden }
 
@@ -136,7 +135,6 @@ inline fn Market.review(edit self, person: u32, day: u32, from: u32, to: u32) {
 // Replaces an offer that's been withdrawn. Anyone whose price has fallen below it has yet to be
 // reviewed, so the first person who matches it will do.
 fn Market.find_offer(edit self, day: u32, from: u32, to: u32) {
-  hint.no_inline()
   crew = @crews[Int(day) * @board.duties + from][..]
   withdrawn = @offers[@offer_at(day, from, to)].price
   var best = Offer {}
