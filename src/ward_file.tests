@@ -66,22 +66,29 @@ test "each kind of wish is read" {
 fn complaint_at(line: Str) -> Text { complaint("{opening}\n{line}").trim_prefix("7: ") }
 
 test complaint_at {
-  "leave Cy 3"              => "nobody on the staff is called 'Cy'"
-  "leave Ann 5-3"           => "'5-3' runs backward"
-  "leave Ann 11"            => "leave from day 11 is beyond this roster"
-  "leave Ann 3 4"           => "expected leave NAMES DAYS"
-  "cover 1 X"               => "no shift is called 'X'"
-  "cover 1 E on 10"         => "expected a day from 1 to 9, not '10'"
-  "wish Ann E weight 0"     => "expected a weight from 1 to 1000000, not '0'"
-  "rest 8h"                 => "the rest between any two shifts is already given"
-  "rest 168h01 from N to E" => "'168h01' is more than 168h"
-  "shift E 08:00-12:00"     => "there's already a shift called 'E'"
-  "shift off 08:00-12:00"   => "a shift can't be called 'off'"
-  "shift D 8:5-12:00"       => "expected a time like 07:30, not '8:5'"
-  "staff Ann"               => "'Ann' is already on the staff"
-  "staff Cy, Di"            => "a name can't have a comma, a colon or a control character"
-  "days 7 from mon"         => "the days are already given"
-  "holiday Ann 3"           => "expected days, shift, cover, rest, max-run, staff, leave, previous or wish"
+  "shift D 0900-1700"            => "expected a time like 07:30, not '0900'"
+  "shift D 09:00"                => "expected shift NAME HH:MM-HH:MM"
+  "rest 46 from N to E"          => "expected hours like 11h or 10h30, not '46'"
+  "max-run 5\nmax-run 6"         => "8: max-run is already given"
+  "previous Cy N"                => "nobody on the staff is called 'Cy'"
+  "previous Bo N\nprevious Bo E" => "8: the previous days of 'Bo' are already given"
+  "wish Cy off"                  => "nobody on the staff is called 'Cy'"
+  "leave Cy 3"                   => "nobody on the staff is called 'Cy'"
+  "leave Ann 5-3"                => "'5-3' runs backward"
+  "leave Ann 11"                 => "leave from day 11 is beyond this roster"
+  "leave Ann 3 4"                => "expected leave NAMES DAYS"
+  "cover 1 X"                    => "no shift is called 'X'"
+  "cover 1 E on 10"              => "expected a day from 1 to 9, not '10'"
+  "wish Ann E weight 0"          => "expected a weight from 1 to 1000000, not '0'"
+  "rest 8h"                      => "the rest between any two shifts is already given"
+  "rest 168h01 from N to E"      => "'168h01' is more than 168h"
+  "shift E 08:00-12:00"          => "there's already a shift called 'E'"
+  "shift off 08:00-12:00"        => "a shift can't be called 'off'"
+  "shift D 8:5-12:00"            => "expected a time like 07:30, not '8:5'"
+  "staff Ann"                    => "'Ann' is already on the staff"
+  "staff Cy, Di"                 => "a name can't have a comma, a colon or a control character"
+  "days 7 from mon"              => "the days are already given"
+  "holiday Ann 3"                => "expected days, shift, cover, rest, max-run, staff, leave, previous or wish"
 }
 
 test "the days and the rest have to be given" {
