@@ -1,0 +1,41 @@
+#!/usr/bin/env python3
+"""Checks that the same files and seed still give the same report, to the byte.
+
+The digests are of reports from the program as it was before it was tuned. A change that's meant to
+take the search another way has to replace them.
+"""
+import hashlib
+import os
+import subprocess
+
+from wards import WARDS
+
+DIGESTS = {
+    "20x28": "06a57a46dd54d6ec",
+    "40x35": "94fd5eab32a92c72",
+    "60x42": "8d529cba04f7d969",
+    "200x365": "fd8af50222c81479",
+    "tiny": "0b1ef1558ed9e0b7",
+    "long": "c09b3358fb37dfd7",
+    "crowd": "7b71775a7eabaf32",
+    "6-shifts": "aefc0e23899fb959",
+    "20-shifts": "4cec137c56c6338b",
+    "heavy": "daf127d4abc8c568",
+}
+
+
+def run(*options):
+    command = [os.environ["PROGRAM"], "ward", "--moves", "100000", *options]
+    return subprocess.run(command, check=True, stdout=subprocess.PIPE).stdout
+
+
+found = {}
+for name, text in WARDS.items():
+    with open("ward", "w") as file:
+        file.write(text)
+    first = run()
+    with open("report", "wb") as file:
+        file.write(first)
+    found[name] = hashlib.sha256(first + run("--start", "report", "--seed", "2")).hexdigest()[:16]
+
+assert found == DIGESTS, found
