@@ -2,10 +2,7 @@
 // allowed. Each change updates only the entries that it affects.
 import random
 import ./score { shortage_weight, spare_weight }
-import ./ward { Duty, Person, RestRules, Roster, Shift, Ward, minutes_per_day }
-
-// Here a duty is a number: 0 for a day off, and then the ward's shifts in order.
-pub const off = 0
+import ./ward { Duty, Person, RestRules, Roster, Shift, Ward, minutes_per_day, off }
 
 // The price of a change that isn't allowed. It's above any real price, and two can be added.
 pub const forbidden = 1 << 60
@@ -58,7 +55,7 @@ pub fn Board.new(ward: Ward, roster: Roster) -> Board {
     people: u32(people),
     days: u32(ward.days),
     duties: u32(duties),
-    grid: List.filled(people * ward.days, u32(off)),
+    grid: List.filled(people * ward.days, off),
     is_run_full: List.filled(people * ward.days, false),
     cells: List.filled(people * ward.days * duties, Cell {}),
     keys: List.filled_by(people * ward.days * duties, at => if at % duties == off {
@@ -74,7 +71,7 @@ pub fn Board.new(ward: Ward, roster: Roster) -> Board {
   }
 
   for cover in ward.cover {
-    board.surplus[cover.day * duties + number_of(ward, cover.shift)] = -cover.needed
+    board.surplus[cover.day * duties + cover.shift] = -cover.needed
     board.score += shortage_weight * cover.needed
   }
 
@@ -82,7 +79,7 @@ pub fn Board.new(ward: Ward, roster: Roster) -> Board {
     board.add_rules(ward, u32(at), person)
     board.add_wishes(ward, u32(at), person)
     for day, duty in roster[at] {
-      board.assign(Placement { person: u32(at), day: u32(day), duty: number_of(ward, duty) })
+      board.assign(Placement { person: u32(at), day: u32(day), duty })
     }
 
     board.forget_changes()
@@ -91,11 +88,8 @@ pub fn Board.new(ward: Ward, roster: Roster) -> Board {
   board
 }
 
-pub fn Board.roster(self, ward: Ward) -> Roster {
-  List.filled_by(@people, person => List<Duty>.filled_by(@days, day => {
-    duty = @duty(u32(person), u32(day))
-    if duty == off { none } else { ward.shifts[duty - 1] }
-  }))
+pub fn Board.roster(self) -> Roster {
+  List.filled_by(@people, person => List.filled_by(@days, day => @duty(u32(person), u32(day))))
 }
 
 pub inline fn Board.duty(self, person: u32, day: u32) -> u32 { @grid[@spot(person, day)] }
@@ -252,9 +246,7 @@ fn Board.add_rules(edit self, ward: Ward, at: u32, person: Person) {
     }
   }
 
-  for index, duty in person.previous {
-    @block_clashes(at, index - person.previous.size, number_of(ward, duty), 1)
-  }
+  for index, duty in person.previous { @block_clashes(at, index - person.previous.size, duty, 1) }
 
   @update_runs(at, 0)
 }
@@ -266,18 +258,17 @@ fn Board.add_wishes(edit self, ward: Ward, at: u32, person: Person) {
     weight = wish.weight
     match wish.request {
       :have(duty, days) | :avoid(duty, days) => {
-        named = number_of(ward, duty)
         is_wanted = wish.request is :have(_, _)
         for day in days {
           for other in 0..@duties {
-            if (other == named) != is_wanted {
+            if (other == duty) != is_wanted {
               @cells[@spot(at, u32(day)) * @duties + other].wish_cost += weight
             }
           }
         }
       }
       :total(some(shift), low, high) =>
-        @tallies[tallies + number_of(ward, shift)].limits.push(Limit { low, high, weight })
+        @tallies[tallies + shift].limits.push(Limit { low, high, weight })
       // A range of shifts of any kind is a range of days off.
       :total(none, low, high) => @tallies[tallies + off].limits.push(Limit {
         low: ward.days - high,
@@ -306,7 +297,9 @@ fn find_clashes(shifts: [Shift], rules: RestRules) -> List<List<Clash>> {
     for second, next in shifts {
       var owed: Int = rules.minutes
       for extra in rules.extra {
-        if extra.after == past and extra.before == next { owed = max(owed, extra.minutes) }
+        if extra.after == first + 1 and extra.before == second + 1 {
+          owed = max(owed, extra.minutes)
+        }
       }
 
       rested_at = past.start + past.minutes + owed
@@ -323,10 +316,5 @@ fn find_clashes(shifts: [Shift], rules: RestRules) -> List<List<Clash>> {
 }
 
 fn final_run(duties: [Duty]) -> Int {
-  duties.size - 1 - (duties.find_last_where(duty => duty is none) else -1)
-}
-
-fn number_of(ward: Ward, duty: Duty) -> u32 {
-  shift = duty else return off
-  u32(1 + (ward.shifts.find(shift) else panic("a duty is one of its ward's shifts")))
+  duties.size - 1 - (duties.find_last_where(duty => duty == off) else -1)
 }

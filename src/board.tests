@@ -17,7 +17,7 @@ fn all_placements(board: Board) -> List<Placement> {
 // Compares the price of every change with the plain check and the plain count, and returns the
 // changes that are allowed.
 fn check_prices(ward: Ward, board: Board) -> List<Placement> {
-  roster = board.roster(ward)
+  roster = board.roster()
   expect board.score == score.count(ward, roster).points()
 
   var allowed = List<Placement>()
@@ -27,7 +27,7 @@ fn check_prices(ward: Ward, board: Board) -> List<Placement> {
     if from == to { continue }
 
     var changed = copy roster
-    changed[person][day] = ward.shifts.get(Int(to) - 1)
+    changed[person][day] = to
     price = board.price(person, day, from, to)
     expect (price != forbidden) == safety.breaches(ward, changed).is_empty()
     if price == forbidden { continue }
@@ -60,7 +60,7 @@ test "the tables depend on the roster, and not on the way there, even through un
   for _ in 0..100 { board.assign(placements[rng.below(placements.size)]) }
 
   board.forget_changes()
-  expect board == Board.new(ward, board.roster(ward))
+  expect board == Board.new(ward, board.roster())
 }
 
 test "different rosters have different fingerprints" {

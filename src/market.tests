@@ -1,7 +1,7 @@
 import ./safety
 import ./samples { random_ward, row, ward_of }
 import ./score
-import ./ward { Person, Roster, Ward, Wish }
+import ./ward { Person, Roster, Ward, Wish, off }
 
 fn placements_of(move: Move) -> List<Placement> {
   var placements: List<Placement> = [
@@ -19,7 +19,7 @@ fn score_after(ward: Ward, roster: Roster, changes: [Placement], banned: [Placem
   var changed = copy roster
   for change in changes {
     if banned.has(change) { return none }
-    changed[change.person][change.day] = ward.shifts.get(Int(change.duty) - 1)
+    changed[change.person][change.day] = change.duty
   }
 
   if changed == roster or not safety.breaches(ward, changed).is_empty() { return none }
@@ -47,7 +47,7 @@ fn best_score_after_move(ward: Ward, board: Board, banned: [Placement]) -> Int? 
     }
   }
 
-  roster = board.roster(ward)
+  roster = board.roster()
   moves.filter_map(changes => score_after(ward, roster, changes, banned)).min()
 }
 
@@ -63,7 +63,7 @@ test "the best move is as good as the best that trying them all finds" (seed: u6
     }
 
     expect expected == market.board.score + move.price
-    expect expected == score_after(ward, market.board.roster(ward), placements_of(move), banned)
+    expect expected == score_after(ward, market.board.roster(), placements_of(move), banned)
     for placement in placements_of(move) {
       reversal = Placement { ..placement, duty: market.board.duty(placement.person, placement.day) }
       market.assign(placement)
@@ -76,7 +76,7 @@ test "the best move is as good as the best that trying them all finds" (seed: u6
 }
 
 test "two people swap when neither could move alone" {
-  day_off = Wish { request: :have(none, [0]), weight: 10 }
+  day_off = Wish { request: :have(off, [0]), weight: 10 }
   staff = ["Ann", "Bo", "Cy", "Di"].map(name => Person {
     name,
     wishes: if name == "Bo" { [day_off] } else { [] },

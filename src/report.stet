@@ -2,7 +2,7 @@
 import ./roster_file
 import ./score { Shortage, UnmetWish }
 import ./search { Outcome }
-import ./ward { Day, Duty, Roster, Ward }
+import ./ward { Day, Duty, Roster, Ward, off }
 
 pub fn describe(ward: Ward, roster: Roster) -> Text {
   require ward.fits(roster)
@@ -37,19 +37,19 @@ fn section(title: Str, lines: [Text]) -> Text {
 
 fn shortage_line(ward: Ward, shortage: Shortage) -> Text {
   cover = shortage.cover
-  "{day_name(ward, cover.day)}, {cover.shift.name}: {shortage.missing} short of the {cover.needed} needed"
+  "{day_name(ward, cover.day)}, {name_of(ward, cover.shift)}: {shortage.missing} short of the {cover.needed} needed"
 }
 
 fn wish_line(ward: Ward, roster: Roster, unmet: UnmetWish) -> Text {
   row = roster[unmet.person]
   wanted = match unmet.wish.request {
     :have(duty, days) =>
-      phrase(duty, "to be off", "to work") + on(days.filter(day => row[day] != duty))
+      phrase(ward, duty, "to be off", "to work") + on(days.filter(day => row[day] != duty))
     :avoid(duty, days) =>
-      phrase(duty, "to work", "not to work") + on(days.filter(day => row[day] == duty))
+      phrase(ward, duty, "to work", "not to work") + on(days.filter(day => row[day] == duty))
     :total(shift, low, high) => {
       counts = if low == high { "{low}" } else { "{low} to {high}" }
-      kind = if shift is some(named) { "{named.name} " } else { "" }
+      kind = if shift is some(named) { "{name_of(ward, named)} " } else { "" }
       "{counts} {kind}{if high == 1 { "shift" } else { "shifts" }}, and has {score.total_of(shift, row)}"
     }
   }
@@ -57,9 +57,11 @@ fn wish_line(ward: Ward, roster: Roster, unmet: UnmetWish) -> Text {
   "{ward.staff[unmet.person].name} wanted {wanted} (+{unmet.wish.weight * unmet.misses})"
 }
 
-fn phrase(duty: Duty, about_day_off: Str, about_shift: Str) -> Text {
-  if duty is some(shift) { "{about_shift} {shift.name}" } else { about_day_off }
+fn phrase(ward: Ward, duty: Duty, about_day_off: Str, about_shift: Str) -> Text {
+  if duty == off { about_day_off } else { "{about_shift} {name_of(ward, duty)}" }
 }
+
+fn name_of(ward: Ward, shift: Duty) -> Str { ward.shifts[Int(shift) - 1].name }
 
 fn on(days: [Day]) -> Text {
   " on {if days.size == 1 { "day" } else { "days" }} {days.map(day => "{day + 1}").join(", ")}"

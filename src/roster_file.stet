@@ -46,15 +46,15 @@ pub fn format(ward: Ward, roster: Roster) -> Text {
 
   for at, person in ward.staff {
     var line: List<Text> = [person.name]
-    for day, duty in roster[at] { line.push(symbol(person, day, duty)) }
+    for day, duty in roster[at] { line.push(symbol(ward, person, day, duty)) }
     grid.push(line)
   }
 
   align(grid)
 }
 
-fn symbol(person: Person, day: Int, duty: Duty) -> Text {
-  if duty is some(shift) { return shift.name }
+fn symbol(ward: Ward, person: Person, day: Int, duty: Duty) -> Text {
+  if ward.shift(duty) is some(shift) { return shift.name }
   if person.leave.any(leave => leave.first <= day <= leave.last) { "-" } else { "." }
 }
 

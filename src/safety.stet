@@ -1,6 +1,8 @@
 // The rules that no roster may break: leave and rest. This is the plain check that has the last
 // word. The search keeps to the same rules by other means, and shares no code with it.
-import ./ward { Day, Duty, Person, RestRules, Roster, Shift, Ward, max_rest_days, minutes_per_day }
+import ./ward {
+  Day, Duty, Person, RestRules, Roster, Shift, Ward, max_rest_days, minutes_per_day, off,
+}
 
 pub table Rule | complaint: Str {
   leave        | "falls in leave"
@@ -12,23 +14,23 @@ pub data Breach { person: Size, day: Day, rule: Rule }
 
 pub spec fn is_safe(ward: Ward, roster: Roster) -> Bool {
   roster.size == ward.staff.size
-    and every at in 0..roster.size { is_safe_row(ward.rest, ward.staff[at], roster[at]) }
+    and every at in 0..roster.size { is_safe_row(ward, ward.staff[at], roster[at]) }
 }
 
-spec fn is_safe_row(rules: RestRules, person: Person, row: [Duty]) -> Bool {
-  every day in 0..row.size { is_safe_day(rules, person, row, day) }
+spec fn is_safe_row(ward: Ward, person: Person, row: [Duty]) -> Bool {
+  every day in 0..row.size { is_safe_day(ward, person, row, day) }
 }
 
-spec fn is_safe_day(rules: RestRules, person: Person, row: [Duty], day: Int) -> Bool {
-  shift = worked(person, row, day) else return true
+spec fn is_safe_day(ward: Ward, person: Person, row: [Duty], day: Int) -> Bool {
+  shift = ward.shift(worked(person, row, day)) else return true
   avoids_leave(person, day, shift)
-    and is_rested(rules, person, row, day, shift)
-    and has_had_day_off(rules, person, row, day)
+    and is_rested(ward, person, row, day, shift)
+    and has_had_day_off(ward.rest, person, row, day)
 }
 
 spec fn worked(person: Person, row: [Duty], day: Int) -> Duty {
   if 0 <= day < row.size { return row[day] }
-  if -person.previous.size <= day < 0 { person.previous[person.previous.size + day] } else { none }
+  if -person.previous.size <= day < 0 { person.previous[person.previous.size + day] } else { off }
 }
 
 spec fn starts(day: Int, shift: Shift) -> Int { day * 24 * 60 + shift.start }
@@ -40,15 +42,16 @@ spec fn avoids_leave(person: Person, day: Int, shift: Shift) -> Bool {
   }
 }
 
-spec fn is_rested(rules: RestRules, person: Person, row: [Duty], day: Int, shift: Shift) -> Bool {
+spec fn is_rested(ward: Ward, person: Person, row: [Duty], day: Int, shift: Shift) -> Bool {
   every earlier in -person.previous.size..day {
-    if worked(person, row, earlier) is some(past) {
-      is_long_enough(rules, past, shift, starts(day, shift) - ends(earlier, past))
+    if ward.shift(worked(person, row, earlier)) is some(past) {
+      gap = starts(day, shift) - ends(earlier, past)
+      is_long_enough(ward.rest, worked(person, row, earlier), worked(person, row, day), gap)
     }
   }
 }
 
-spec fn is_long_enough(rules: RestRules, past: Shift, next: Shift, gap: Int) -> Bool {
+spec fn is_long_enough(rules: RestRules, past: Duty, next: Duty, gap: Int) -> Bool {
   gap >= rules.minutes and every extra in rules.extra {
     if extra.after == past and extra.before == next { gap >= extra.minutes }
   }
@@ -56,7 +59,7 @@ spec fn is_long_enough(rules: RestRules, past: Shift, next: Shift, gap: Int) -> 
 
 spec fn has_had_day_off(rules: RestRules, person: Person, row: [Duty], day: Int) -> Bool {
   limit = rules.max_run else return true
-  any earlier in day - limit..day { worked(person, row, earlier) is none }
+  any earlier in day - limit..day { worked(person, row, earlier) == off }
 }
 
 // The harm that the rules are there to prevent, minute by minute: in a safe roster, nobody is at
@@ -69,15 +72,16 @@ pub proof fn no_minute_is_wrongly_worked(
   minute: Size,
 ) {
   require is_safe(ward, roster), at < roster.size
-  require is_at_work(ward.staff[at], roster[at], day, minute)
+  require is_at_work(ward, ward.staff[at], roster[at], day, minute)
   claim every leave in ward.staff[at].leave { not leave.first <= minute / (24 * 60) <= leave.last }
   claim every earlier in -ward.staff[at].previous.size..day {
-    not is_at_work(ward.staff[at], roster[at], earlier, minute)
+    not is_at_work(ward, ward.staff[at], roster[at], earlier, minute)
   }
 }
 
-spec fn is_at_work(person: Person, row: [Duty], day: Int, minute: Int) -> Bool {
-  worked(person, row, day) is some(shift) and starts(day, shift) <= minute < ends(day, shift)
+spec fn is_at_work(ward: Ward, person: Person, row: [Duty], day: Int, minute: Int) -> Bool {
+  ward.shift(worked(person, row, day)) is some(shift)
+    and starts(day, shift) <= minute < ends(day, shift)
 }
 
 // Lists every shift that breaks a rule.
@@ -90,10 +94,9 @@ pub fn breaches(ward: Ward, roster: Roster) -> List<Breach> {
     spec was_empty = found.is_empty()
     for day in 0..row.size {
       invariant found.is_empty()
-        == (was_empty
-          and every done in 0..day { is_safe_day(ward.rest, ward.staff[at], row, done) })
+        == (was_empty and every done in 0..day { is_safe_day(ward, ward.staff[at], row, done) })
 
-      if broken_rule(ward.rest, ward.staff[at], row, day) is some(rule) {
+      if broken_rule(ward, ward.staff[at], row, day) is some(rule) {
         found.push(Breach { person: at, day, rule })
       }
     }
@@ -102,14 +105,14 @@ pub fn breaches(ward: Ward, roster: Roster) -> List<Breach> {
   found
 }
 
-fn broken_rule(rules: RestRules, person: Person, row: [Duty], day: Day) -> Rule? {
+fn broken_rule(ward: Ward, person: Person, row: [Duty], day: Day) -> Rule? {
   require day < row.size
-  claim (result is none) == is_safe_day(rules, person, row, day)
+  claim (result is none) == is_safe_day(ward, person, row, day)
 
-  shift = try row[day]
+  shift = try ward.shift(row[day])
   if falls_in_leave(person, day, shift) { return :leave }
-  if comes_too_soon(rules, person, row, day, shift) { return :rest }
-  if makes_run_too_long(rules, person, row, day) { return :run }
+  if comes_too_soon(ward, person, row, day, shift) { return :rest }
+  if makes_run_too_long(ward.rest, person, row, day) { return :run }
   none
 }
 
@@ -120,17 +123,18 @@ fn falls_in_leave(person: Person, day: Day, shift: Shift) -> Bool {
   person.leave.any(leave => leave.first <= last_day and day <= leave.last)
 }
 
-fn comes_too_soon(rules: RestRules, person: Person, row: [Duty], day: Day, shift: Shift) -> Bool {
+fn comes_too_soon(ward: Ward, person: Person, row: [Duty], day: Day, shift: Shift) -> Bool {
   require day < row.size
-  claim result == not is_rested(rules, person, row, day, shift)
+  claim result == not is_rested(ward, person, row, day, shift)
 
   // A shift from further back than this ended longer ago than any rule can ask for.
   for earlier in day - max_rest_days - 1..day {
-    past = duty_on(person, row, earlier) else continue
+    duty = duty_on(person, row, earlier)
+    past = ward.shift(duty) else continue
     gap = (day - earlier) * minutes_per_day + shift.start - past.start - past.minutes
-    if gap < rules.minutes { return true }
-    if rules.extra.any(
-      extra => extra.after == past and extra.before == shift and gap < extra.minutes
+    if gap < ward.rest.minutes { return true }
+    if ward.rest.extra.any(
+      extra => extra.after == duty and extra.before == row[day] and gap < extra.minutes
     ) {
       return true
     }
@@ -145,7 +149,7 @@ fn makes_run_too_long(rules: RestRules, person: Person, row: [Duty], day: Day) -
 
   limit = rules.max_run else return false
   for earlier in reverse day - limit..day {
-    if duty_on(person, row, earlier) is none { return false }
+    if duty_on(person, row, earlier) == off { return false }
   }
 
   true
@@ -155,5 +159,5 @@ fn duty_on(person: Person, row: [Duty], day: Int) -> Duty {
   require day < row.size
   claim result == worked(person, row, day)
 
-  if day >= 0 { row[day] } else { try person.previous.get(person.previous.size + day) }
+  if day >= 0 { row[day] } else { person.previous.get(person.previous.size + day) else off }
 }

@@ -1,4 +1,4 @@
-import ./samples { early, late, night, row, ward_of }
+import ./samples { early, night, row, ward_of }
 import ./ward { ExtraRest, Leave }
 
 const ann = Person { name: "Ann" }
@@ -19,8 +19,8 @@ test "no minute of a shift may fall in leave" {
 
 test "a shift that ends at midnight stays out of the next day's leave" {
   away = Person { ..ann, leave: [Leave { first: 1, last: 1 }] }
-  expect not falls_in_leave(away, 0, Shift { ..late, minutes: 10 * 60 })
-  expect falls_in_leave(away, 0, Shift { ..late, minutes: 10 * 60 + 1 })
+  expect not falls_in_leave(away, 0, Shift { name: "L", start: 14 * 60, minutes: 10 * 60 })
+  expect falls_in_leave(away, 0, Shift { name: "L", start: 14 * 60, minutes: 10 * 60 + 1 })
 }
 
 test "rest is counted to the minute" {

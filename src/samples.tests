@@ -1,14 +1,24 @@
 // Small wards and rosters for the other tests.
 import random
-import ./ward { Cover, Day, Duty, ExtraRest, Leave, Person, Request, RestRules, Shift, Ward, Wish }
+import ./ward {
+  Cover, Day, Duty, ExtraRest, Leave, Person, Request, RestRules, Shift, Ward, Wish, off,
+}
 
-pub const early = Shift { name: "E", start: 7 * 60, minutes: 8 * 60 }
-pub const late = Shift { name: "L", start: 14 * 60, minutes: 8 * 60 }
-pub const night = Shift { name: "N", start: 21 * 60 + 30, minutes: 10 * 60 }
+pub const three_shifts: List<Shift> = [
+  Shift { name: "E", start: 7 * 60, minutes: 8 * 60 },
+  Shift { name: "L", start: 14 * 60, minutes: 8 * 60 },
+  Shift { name: "N", start: 21 * 60 + 30, minutes: 10 * 60 },
+]
+
+pub const early: Duty = 1
+pub const late: Duty = 2
+pub const night: Duty = 3
 
 // Reads a row such as "EL.N".
 pub fn row(letters: Str) -> List<Duty> {
-  letters.bytes.map(letter => [early, late, night].first_where(shift => shift.name[0] == letter))
+  letters.bytes.map(
+    letter => u32(".ELN".bytes.find(letter) else panic("a row has only these letters"))
+  )
 }
 
 // A ward whose three shifts each need the same number of people every day.
@@ -18,13 +28,12 @@ pub fn ward_of(
   needed: Int = 0,
   rest: RestRules = RestRules { minutes: 11 * 60 },
 ) -> Ward {
-  shifts: List<Shift> = [early, late, night]
   var cover = List<Cover>()
   for day in 0..days {
-    for shift in shifts { cover.push(Cover { day, shift, needed }) }
+    for shift in [early, late, night] { cover.push(Cover { day, shift, needed }) }
   }
 
-  Ward { days, shifts, cover, rest, staff }
+  Ward { days, shifts: three_shifts, cover, rest, staff }
 }
 
 // A small ward with a little of every rule. Its times are whole hours, so that a gap is often
@@ -39,14 +48,16 @@ pub fn random_ward(edit rng: random.Rng, max_people: Int = 4, max_days: Int = 8)
 
   var cover = List<Cover>()
   for day in 0..days {
-    for shift in shifts { cover.push(Cover { day, shift, needed: rng.below(3) }) }
+    for shift in 1..=shifts.size {
+      cover.push(Cover { day, shift: u32(shift), needed: rng.below(3) })
+    }
   }
 
   rest = RestRules {
     minutes: 60 * rng.below(16),
     extra: List.filled_by(rng.below(3), _ => ExtraRest {
-      after: shifts[rng.below(shifts.size)],
-      before: shifts[rng.below(shifts.size)],
+      after: u32(1 + rng.below(shifts.size)),
+      before: u32(1 + rng.below(shifts.size)),
       minutes: 60 * rng.below(if rng.chance(0.2) { 169 } else { 49 }),
     }),
     max_run: if rng.chance(0.2) { none } else { 1 + rng.below(4) },
@@ -68,9 +79,7 @@ pub fn random_ward(edit rng: random.Rng, max_people: Int = 4, max_days: Int = 8)
   Ward { days, shifts, cover, rest, staff }
 }
 
-fn random_duty(edit rng: random.Rng, shifts: [Shift]) -> Duty {
-  shifts.get(rng.below(shifts.size + 1))
-}
+fn random_duty(edit rng: random.Rng, shifts: [Shift]) -> Duty { u32(rng.below(shifts.size + 1)) }
 
 fn random_request(edit rng: random.Rng, shifts: [Shift], days: Int) -> Request {
   duty = random_duty(edit rng, shifts)
@@ -79,6 +88,6 @@ fn random_request(edit rng: random.Rng, shifts: [Shift], days: Int) -> Request {
   match rng.below(3) {
     0 => :have(duty, some_days)
     1 => :avoid(duty, some_days)
-    else => :total(duty, low, low + rng.below(3))
+    else => :total(if duty == off { none } else { duty }, low, low + rng.below(3))
   }
 }

@@ -1,5 +1,5 @@
 // Counts a roster's score from scratch, with the reason for each point. Lower is better.
-import ./ward { Cover, Duty, Request, Roster, Shift, Ward, Wish }
+import ./ward { Cover, Duty, Request, Roster, Ward, Wish, off }
 
 pub const shortage_weight = 1000
 pub const spare_weight = 1
@@ -67,7 +67,7 @@ spec fn is_met(request: Request, row: [Duty]) -> Bool {
   match request {
     :have(duty, days) => every day in days { day < row.size and row[day] == duty }
     :avoid(duty, days) => every day in days { day < row.size and row[day] != duty }
-    :total(none, low, high) => low <= row.count(duty => duty is not none) <= high
+    :total(none, low, high) => low <= row.count(duty => duty != off) <= high
     :total(some(shift), low, high) => low <= row.count(duty => duty == shift) <= high
   }
 }
@@ -115,9 +115,9 @@ fn count_misses(request: Request, row: [Duty]) -> Int {
 }
 
 // Counts one kind of shift, or with none, every shift.
-pub fn total_of(kind: Shift?, row: [Duty]) -> Int {
+pub fn total_of(kind: Duty?, row: [Duty]) -> Int {
   match kind {
-    none => row.count(duty => duty is not none)
+    none => row.count(duty => duty != off)
     some(shift) => row.count(duty => duty == shift)
   }
 }

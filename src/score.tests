@@ -1,13 +1,13 @@
-import ./samples { early, late, night, row, ward_of }
+import ./samples { early, late, night, row, three_shifts, ward_of }
 import ./ward { Person }
 
 fn misses(request: Request, letters: Str) -> Int { count_misses(request, row(letters)) }
 
 test "a wish for or against a duty is missed once for each day" {
-  expect misses(:have(none, [0, 1, 2]), "E.NN") == 2
+  expect misses(:have(off, [0, 1, 2]), "E.NN") == 2
   expect misses(:have(early, [0]), "E.NN") == 0
   expect misses(:avoid(night, [0, 1, 2, 3]), "E.NN") == 2
-  expect misses(:avoid(none, [1]), "E.NN") == 1
+  expect misses(:avoid(off, [1]), "E.NN") == 1
 }
 
 test "a total is missed by its distance from the range" {
@@ -18,10 +18,12 @@ test "a total is missed by its distance from the range" {
 }
 
 test "the score adds up shortages, wishes and spare shifts" {
-  wish = Wish { request: :have(none, [0, 1]), weight: 7 }
+  wish = Wish { request: :have(off, [0, 1]), weight: 7 }
   staff = [Person { name: "Ann" }, Person { name: "Bo", wishes: [wish] }]
   score = count(ward_of(2, staff, needed: 1), [row("EL"), row("EN")])
-  expect score.shortages.map(each => "{each.cover.shift.name}{each.cover.day}").join(" ")
+  expect score.shortages
+      .map(each => "{three_shifts[each.cover.shift - 1].name}{each.cover.day}")
+      .join(" ")
     == "L0 N0 E1"
   expect score.unmet == [UnmetWish { person: 1, wish, misses: 2 }]
   expect score.spare == 1

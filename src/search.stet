@@ -1,12 +1,12 @@
 // Tabu search. It always makes the cheapest move that's allowed, even a bad one, and then bans the
 // people who moved from going back to those duties for a while.
 import random
-import ./board { Board, Placement, off }
+import ./board { Board, Placement }
 import ./market { Market }
 import ./memory { Memory, shortest_ban }
 import ./safety { is_safe }
 import ./score
-import ./ward { Roster, Ward }
+import ./ward { Roster, Ward, off }
 
 // In a ward of any size, so many moves cost nothing that the search can wander among equal rosters
 // without ever coming back to one, and no ban would get it out. So after this many moves without
@@ -47,7 +47,7 @@ pub fn improve(ward: Ward, start: Roster, max_moves: Int, seed: u64) -> Outcome 
 
   var search = Search.new(Board.new(ward, start), seed)
   search.run(max_moves)
-  best = search.market.board.roster(ward)
+  best = search.market.board.roster()
 
   // The search only proposes. The plain check and the plain count decide.
   if not safety.breaches(ward, best).is_empty() {

@@ -26,7 +26,7 @@ test "it stops at a perfect roster" {
 }
 
 test "it stops if nobody can work, whatever they wish" {
-  eager = Wish { request: :avoid(none, [0, 1]), weight: 1_000_000 }
+  eager = Wish { request: :avoid(off, [0, 1]), weight: 1_000_000 }
   away = Person { name: "Ann", leave: [Leave { first: 0, last: 1 }], wishes: [eager] }
   ward = ward_of(2, List.filled(each(0, 1), away), needed: 1)
   outcome = improve(ward, ward.empty_roster(), 10_000, 1)
@@ -45,7 +45,7 @@ test "a move isn't reversed while it's banned" {
   var history: List<Roster> = [ward.empty_roster()]
   for _ in 0..200 {
     expect search.make_move()
-    now = search.market.board.roster(ward)
+    now = search.market.board.roster()
     recent = history.last_items(shortest_ban + 1)
     for person, duties in now {
       for day, duty in duties {
@@ -66,7 +66,7 @@ test "a roster that can't be improved comes back unchanged" {
 }
 
 fn safe_rows(ward: Ward, person: Person) -> List<List<Duty>> {
-  duties = List<Duty>.filled_by(ward.shifts.size + 1, at => ward.shifts.get(at))
+  duties = List<Duty>.filled_by(ward.shifts.size + 1, at => u32(at))
   var rows: List<List<Duty>> = [[]]
   for _ in 0..ward.days {
     rows = rows.flat_map(start => duties.map(duty => start + [duty]))
@@ -103,8 +103,8 @@ test "it finds a perfect roster in a ward with no slack" {
       Wish { request: :total(night, 0, 2), weight: 20 },
       Wish {
         request: :have(
-          none,
-          List<Day>.filled_by(14, day => day).filter(day => rows[at][day] is none),
+          off,
+          List<Day>.filled_by(14, day => day).filter(day => rows[at][day] == off),
         ),
         weight: 5,
       },

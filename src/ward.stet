@@ -19,8 +19,9 @@ pub type Weekday = mon | tue | wed | thu | fri | sat | sun
 // A shift belongs to the day that it starts on, and may end on the next.
 pub data Shift { name: Text, start: TimeOfDay, minutes: ShiftMinutes }
 
-// What someone does on one day. It's none on a day off.
-pub type Duty = Shift?
+// What someone does on one day: 0 for a day off, and then the ward's shifts in order.
+pub type Duty = u32
+pub const off: Duty = 0
 
 // It has a row for each of the ward's staff, in order, with a duty for each day.
 pub type Roster = List<List<Duty>>
@@ -29,7 +30,7 @@ pub type Roster = List<List<Duty>>
 pub data Leave { first: Count, last: Count }
 
 // A rest that's owed between two kinds of shift, even if other shifts come between them.
-pub data ExtraRest { after: Shift, before: Shift, minutes: RestMinutes }
+pub data ExtraRest { after: Duty, before: Duty, minutes: RestMinutes }
 
 pub data RestRules {
   minutes: RestMinutes,  // This is owed between any two shifts.
@@ -38,12 +39,12 @@ pub data RestRules {
 }
 
 // How many people one shift needs on one day.
-pub data Cover { day: Day, shift: Shift, needed: Count }
+pub data Cover { day: Day, shift: Duty, needed: Count }
 
 pub type Request =
   | have(duty: Duty, days: List<Day>)
   | avoid(duty: Duty, days: List<Day>)
-  | total(shift: Shift?, low: Count, high: Count)  // With no shift, it counts shifts of any kind.
+  | total(shift: Duty?, low: Count, high: Count)  // With no shift, it counts shifts of any kind.
 
 // The weight is what it costs to miss the request by one day or one shift.
 pub data Wish { request: Request, weight: Weight }
@@ -66,8 +67,12 @@ pub data Ward {
 
 pub fn Ward.weekday(self, day: Day) -> Weekday { Weekday.all[(Int(@first_weekday) + day) % 7] }
 
-pub fn Ward.empty_roster(self) -> Roster { @staff.map(_ => List<Duty>.filled(@days, none)) }
+// Returns none for a day off.
+pub fn Ward.shift(self, duty: Duty) -> read Shift? { @shifts.get(Int(duty) - 1) }
+
+pub fn Ward.empty_roster(self) -> Roster { @staff.map(_ => List.filled(@days, off)) }
 
 pub fn Ward.fits(self, roster: Roster) -> Bool {
-  roster.size == @staff.size and roster.all(row => row.size == @days)
+  roster.size == @staff.size
+    and roster.all(row => row.size == @days and row.all(duty => duty <= @shifts.size))
 }

@@ -1,7 +1,7 @@
 // Reads a ward's file, whose statements README.md lists.
 import ./ward {
-  Count, Cover, Day, DayCount, ExtraRest, Leave, Person, Request, RestMinutes, RestRules, Shift,
-  Ward, Weekday, Wish, max_count, max_days, max_rest_days, max_weight, minutes_per_day,
+  Count, Cover, Day, DayCount, Duty, ExtraRest, Leave, Person, Request, RestMinutes, RestRules,
+  Shift, Ward, Weekday, Wish, max_count, max_days, max_rest_days, max_weight, minutes_per_day,
 }
 import ./words { BadFile, bad, duty_named, number, range, shift_named }
 
@@ -15,7 +15,7 @@ type Draft {
   days: DayCount? = none,
   first_weekday: Weekday = :mon,
   shifts: List<Shift> = [],
-  needed: Map<(Int, Text), Count> = Map(),
+  needed: Map<(Int, Duty), Count> = Map(),
   rest: RestMinutes? = none,
   extra_rest: List<ExtraRest> = [],
   max_run: DayCount? = none,
@@ -31,8 +31,9 @@ pub fn parse(text: Str) -> Ward {
   minutes = draft.rest else fail BadFile { line: none, message: "it needs a line like: rest 11h" }
   var cover = List<Cover>()
   for day in 0..days {
-    for shift in draft.shifts {
-      cover.push(Cover { day, shift, needed: draft.needed.get((day, shift.name)) else 0 })
+    for number in 1..=draft.shifts.size {
+      shift = u32(number)
+      cover.push(Cover { day, shift, needed: draft.needed.get((day, shift)) else 0 })
     }
   }
 
@@ -106,7 +107,7 @@ fn Draft.add_shift(edit self, name: Str, times: Str) {
 fn Draft.set_cover(edit self, count: Str, shifts: Str, days: [Day]) {
   needed = number(count, 0, max_count, "a number of people")
   for shift in @shifts_in(shifts) {
-    for day in days { @needed[(day, shift.name)] = needed }
+    for day in days { @needed[(day, shift)] = needed }
   }
 }
 
@@ -178,7 +179,7 @@ fn Draft.request(self, terms: [Str]) -> Request {
   }
 }
 
-fn total(take shift: Shift?, counts: Str) -> Request {
+fn total(shift: Duty?, counts: Str) -> Request {
   (low, high) = range(counts, 0, max_days, "a number of shifts")
   :total(shift, low, high)
 }
@@ -214,8 +215,8 @@ fn Draft.days_on(self, weekday: Weekday, count: Int) -> List<Int> {
   days
 }
 
-fn Draft.shifts_in(self, list: Str) -> List<Shift> {
-  var shifts = List<Shift>()
+fn Draft.shifts_in(self, list: Str) -> List<Duty> {
+  var shifts = List<Duty>()
   for name in list.split(',') { shifts.push(shift_named(name, @shifts)) }
   shifts
 }

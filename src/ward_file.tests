@@ -1,4 +1,5 @@
-import ./samples { early, late, night, row }
+import ./samples { early, late, night, row, three_shifts }
+import ./ward { off }
 
 const opening = """
   days 9 from fri
@@ -19,7 +20,7 @@ fn complaint(text: Str) -> Text {
 test "shifts and rest rules are read" {
   ward = with_lines("rest 46h from N to E,L\nmax-run 5\nprevious Bo E . N")
   expect ward.days == 9 and ward.weekday(3) == :mon
-  expect ward.shifts == [early, late, night]
+  expect ward.shifts == three_shifts
   expect ward.rest.minutes == 630 and ward.rest.max_run == 5
   expect ward.rest.extra == [
     ExtraRest { after: night, before: early, minutes: 46 * 60 },
@@ -55,7 +56,7 @@ test "each kind of wish is read" {
     wish Ann total 2 N weight 3
     """)
   expect ward.staff[0].wishes == [
-    Wish { request: :have(none, [0, 1, 8]), weight: 30 },
+    Wish { request: :have(off, [0, 1, 8]), weight: 30 },
     Wish { request: :avoid(night, [0, 1, 2, 3, 4, 5, 6, 7, 8]), weight: 10 },
     Wish { request: :total(none, 4, 5), weight: 10 },
     Wish { request: :total(night, 2, 2), weight: 3 },

@@ -1,5 +1,5 @@
 // Reads files that have one statement on each line, and the values in their words.
-import ./ward { Count, Duty, Shift, TimeOfDay }
+import ./ward { Count, Duty, Shift, TimeOfDay, off }
 
 // Something is wrong with the line that's being read.
 pub data BadLine { message: Text }
@@ -52,11 +52,12 @@ pub fn duration(word: Str, max_hours: Count) -> Int {
   total
 }
 
-pub fn shift_named(word: Str, shifts: [Shift]) -> Shift {
-  shifts.first_where(shift => shift.name == word) else fail bad("no shift is called '{word}'")
+pub fn shift_named(word: Str, shifts: [Shift]) -> Duty {
+  at = shifts.find_where(shift => shift.name == word) else fail bad("no shift is called '{word}'")
+  u32(at + 1)
 }
 
 // A report shows a day off as . and a day of leave as -.
 pub fn duty_named(word: Str, shifts: [Shift]) -> Duty {
-  if word is "off" | "." | "-" { none } else { shift_named(word, shifts) }
+  if word is "off" | "." | "-" { off } else { shift_named(word, shifts) }
 }
