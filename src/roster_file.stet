@@ -1,10 +1,12 @@
 // A roster as a grid, with a line for each person and a word for each day.
 import unicode
-import ./ward { Duty, Person, Roster, Ward }
+import ./ward { Duty, Roster, Ward, off }
 import ./words { BadFile, bad, duty_named }
 
 // A report's grid ends at the line that begins with this, so a whole report can be read back.
 pub const end_mark = "Score:"
+
+const weekday_width = 2
 
 pub fn parse(ward: Ward, text: Str) -> Roster {
   var rows = Map<Text, List<Duty>>(), has_ended = false
@@ -22,59 +24,77 @@ pub fn parse(ward: Ward, text: Str) -> Roster {
     }
 
     var row = List<Duty>()
+    row.reserve(ward.days)
     for word in statement[1..] { row.push(duty_named(word, ward.shifts)) }
     rows[name] = row
   })
 
   var roster = Roster()
   for person in ward.staff {
-    roster.push(rows.get(person.name)
+    roster.push(rows.swap_remove(person.name)
       else fail BadFile { line: none, message: "'{person.name}' has no row" })
   }
 
   roster
 }
 
+// The columns are one space apart, so that four weeks fit across a terminal.
 pub fn format(ward: Ward, roster: Roster) -> Text {
   require ward.fits(roster)
 
-  var grid: List<List<Text>> = [["#"], ["#"]]
-  for day in 0..ward.days {
-    grid[0].push("{day + 1}")
-    grid[1].push(ward.weekday(day).name.first_bytes(2))
+  numbers = List.filled_by(ward.days, day => "{day + 1}")
+  shift_widths = ward.shifts.map(shift => unicode.display_width(shift.name))
+  var widths = numbers.map(number => max(number.size, weekday_width))
+  for row in roster {
+    for day, duty in row {
+      if duty != off { widths[day] = max(widths[day], shift_widths[duty - 1]) }
+    }
   }
+
+  var name_width = 1
+  for person in ward.staff {
+    name_width = max(name_width, unicode.display_width(person.name))
+  }
+
+  var grid = Grid {}
+  grid.add("#", 1, name_width)
+  for day, number in numbers { grid.add(number, number.size, widths[day]) }
+  grid.end_line()
+
+  grid.add("#", 1, name_width)
+  for day, width in widths {
+    grid.add(ward.weekday(day).name.first_bytes(weekday_width), weekday_width, width)
+  }
+
+  grid.end_line()
 
   for at, person in ward.staff {
-    var line: List<Text> = [person.name]
-    for day, duty in roster[at] { line.push(symbol(ward, person, day, duty)) }
-    grid.push(line)
+    grid.add(person.name, unicode.display_width(person.name), name_width)
+    for day, duty in roster[at] {
+      if ward.shift(duty) is some(shift) {
+        grid.add(shift.name, shift_widths[duty - 1], widths[day])
+      } else {
+        is_leave = person.leave.any(leave => leave.first <= day <= leave.last)
+        grid.add(if is_leave { "-" } else { "." }, 1, widths[day])
+      }
+    }
+
+    grid.end_line()
   }
 
-  align(grid)
+  grid.text
 }
 
-fn symbol(ward: Ward, person: Person, day: Int, duty: Duty) -> Text {
-  if ward.shift(duty) is some(shift) { return shift.name }
-  if person.leave.any(leave => leave.first <= day <= leave.last) { "-" } else { "." }
+// A cell's padding is only written when another follows it, so no line ends in spaces.
+type Grid { text: Text = "", padding: Int = 0 }
+
+fn Grid.add(edit self, cell: Str, cell_width: Int, column_width: Int) {
+  for _ in 0..@padding { @text.push(' ') }
+  @text.add(cell)
+  @padding = column_width - cell_width + 1
 }
 
-// The columns are one space apart, so that four weeks fit across a terminal.
-fn align(grid: [List<Text>]) -> Text {
-  var widths = List.filled(grid[0].size, 0)
-  for line in grid {
-    for column, cell in line {
-      widths[column] = max(widths[column], unicode.display_width(cell))
-    }
-  }
-
-  var text = ""
-  for line in grid {
-    for column, cell in line {
-      text.add(
-        if column == line.size - 1 { "{cell}\n" } else { unicode.pad_end(cell, widths[column] + 1) }
-      )
-    }
-  }
-
-  text
+fn Grid.end_line(edit self) {
+  @text.push('\n')
+  @padding = 0
 }

@@ -1,5 +1,6 @@
-import ./samples { row, ward_of }
-import ./ward { Leave }
+import random
+import ./samples { random_ward, row, ward_of }
+import ./ward { Leave, Person }
 
 fn three_days() -> Ward {
   ward_of(3, [Person { name: "Zoë", leave: [Leave { first: 2, last: 5 }] }, Person { name: "Bo" }])
@@ -13,6 +14,53 @@ test "the grid shows days off and leave" {
     Bo  L  N  N
 
     """
+}
+
+// The plain version makes every cell, and then pads each to the widest in its column.
+fn plain_format(ward: Ward, roster: Roster) -> Text {
+  var grid: List<List<Text>> = [["#"], ["#"]]
+  for day in 0..ward.days {
+    grid[0].push("{day + 1}")
+    grid[1].push(ward.weekday(day).name.first_bytes(2))
+  }
+
+  for at, person in ward.staff {
+    var line: List<Text> = [person.name]
+    for day, duty in roster[at] {
+      is_leave = person.leave.any(leave => leave.first <= day <= leave.last)
+      line.push(ward.shift(duty)?.name else if is_leave { "-" } else { "." })
+    }
+
+    grid.push(line)
+  }
+
+  var widths = List.filled(grid[0].size, 0)
+  for line in grid {
+    for column, cell in line {
+      widths[column] = max(widths[column], unicode.display_width(cell))
+    }
+  }
+
+  var text = ""
+  for line in grid {
+    for column, cell in line {
+      text.add(
+        if column == line.size - 1 { "{cell}\n" } else { unicode.pad_end(cell, widths[column] + 1) }
+      )
+    }
+  }
+
+  text
+}
+
+test "names of any width line up as they do in the plain version" (seed: u64) {
+  var rng = random.new(seed)
+  var ward = random_ward(edit rng, max_days: 120)
+  names = ["A", "Zoë", "夜勤", "\u{301}", "Long-name", "👍🏽"]
+  for edit shift in ward.shifts { shift.name = names[rng.below(names.size)] }
+  for edit person in ward.staff { person.name = names[rng.below(names.size)] }
+  roster = ward.staff.map(_ => List.filled_by(ward.days, _ => u32(rng.below(ward.shifts.size + 1))))
+  expect format(ward, roster) == plain_format(ward, roster)
 }
 
 type Letter = u8 where it < 4
