@@ -7,15 +7,17 @@ const longest_circle = 1000
 
 pub const shortest_ban = 2
 
-// Visits are numbered from 1, so a slot with 0 is empty.
-type Slot { fingerprint: u64 = 0, last_visit: Int = 0 }
+// Only so many fingerprints are kept whole, in a ring that's longer than any circle.
+const ring_size = 1024
+type RingPlace = u16 where it < ring_size
 
 // The table never grows. A roster takes over the slot of any other, which is then forgotten, and
 // two rosters could share a fingerprint. Either can only make a ban a little too short or too long.
 pub type Memory {
-  slots: List<Slot>,
+  slots: List<RingPlace>,  // by a fingerprint's top bits: where in the ring it was last seen
+  ring: List<u64>,         // by visit, which is numbered from 1
   ban_limit: Int,
-  visits: Int = 0,
+  visits: Size = 0,
   last_change: Int = 0,    // This is the visit at which the ban last changed.
   usual_circle: Int = 16,  // This is a moving average of the visits between returns.
   pub readonly ban: Int = shortest_ban,
@@ -27,7 +29,7 @@ pub type Memory {
 pub fn Memory.new(ban_limit: Int) -> Memory {
   require ban_limit >= shortest_ban
 
-  Memory { slots: List.filled(1 << slot_bits, Slot {}), ban_limit }
+  Memory { slots: List.filled(1 << slot_bits, 0), ring: List.filled(ring_size, 0), ban_limit }
 }
 
 // Each return lengthens the ban by about an eighth. It shortens at the same rate whenever a circle
@@ -41,9 +43,10 @@ pub fn Memory.visit(edit self, fingerprint: u64) {
 
   @visits += 1
   edit slot = @slots[Int(fingerprint >> (64 - slot_bits))]
-  circle = @visits - slot.last_visit
-  is_return = slot.fingerprint == fingerprint and slot.last_visit > 0 and circle <= longest_circle
-  slot = Slot { fingerprint, last_visit: @visits }
+  circle = (@visits - slot).floor_mod(ring_size)
+  is_return = @ring[slot] == fingerprint and 0 < circle <= longest_circle and circle < @visits
+  slot = u16(@visits % ring_size)
+  @ring[slot] = fingerprint
 
   if is_return {
     @returns += 1
