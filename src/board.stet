@@ -1,14 +1,11 @@
 // A roster in flat tables, which say at once what any change of duty would cost, and whether it's
 // allowed. Each change updates only the entries that it affects.
-import random
+import ./moves { Placement }
 import ./score { shortage_weight, spare_weight }
 import ./ward { Duty, Person, RestRules, Roster, Shift, Ward, minutes_per_day, off }
 
 // The price of a change that isn't allowed. It's above any real price, and two can be added.
 pub const forbidden = 1 << 60
-
-// One person doing one duty on one day.
-pub data Placement { person: u32, day: u32, duty: u32 }
 
 // There's a Cell for each Placement. `blocks` counts the reasons why it can't be made now: leave,
 // each shift that's too near, a run that's full, and each ban.
@@ -26,8 +23,6 @@ pub type Board {
   pub readonly days: u32,
   pub readonly duties: u32,
   pub readonly score: Int = 0,
-  // This is the XOR of the keys of all the shifts that are worked.
-  pub readonly fingerprint: u64 = 0,
 
   // These hold the prices that have changed since `forget_changes`. A tally is a person and a duty,
   // and stands for their prices into and out of that duty on every day.
@@ -37,7 +32,6 @@ pub type Board {
   grid: List<u32>,             // by person and day
   is_run_full: List<Bool>,     // by person and day
   cells: List<Cell>,           // by person, day and duty
-  keys: List<u64>,             // by person, day and duty
   tallies: List<Tally>,        // by person and duty
   surplus: List<Int>,          // by day and duty
   clashes: List<List<Clash>>,  // by duty
@@ -50,7 +44,6 @@ pub fn Board.new(ward: Ward, roster: Roster) -> Board {
 
   people = ward.staff.size
   duties = ward.shifts.size + 1
-  var rng = random.new(0)
   var board = Board {
     people: u32(people),
     days: u32(ward.days),
@@ -58,11 +51,6 @@ pub fn Board.new(ward: Ward, roster: Roster) -> Board {
     grid: List.filled(people * ward.days, off),
     is_run_full: List.filled(people * ward.days, false),
     cells: List.filled(people * ward.days * duties, Cell {}),
-    keys: List.filled_by(people * ward.days * duties, at => if at % duties == off {
-      0
-    } else {
-      rng.next()
-    }),
     tallies: List.filled(people * duties, Tally {}),
     surplus: List.filled(ward.days * duties, 0),
     clashes: find_clashes(ward.shifts, ward.rest),
@@ -124,7 +112,6 @@ pub fn Board.assign(edit self, placement: Placement) {
   if from == to { return }
 
   cells = @spot(person, day) * @duties
-  @fingerprint ^= @keys[cells + from] ^ @keys[cells + to]
   @score += @cells[cells + to].wish_cost
     - @cells[cells + from].wish_cost
     + @leaving_price(day, from)

@@ -1,3 +1,4 @@
+import random
 import ./safety
 import ./samples { random_ward, row, ward_of }
 
@@ -61,17 +62,6 @@ test "the tables depend on the roster, and not on the way there, even through un
 
   board.forget_changes()
   expect board == Board.new(ward, board.roster())
-}
-
-test "different rosters have different fingerprints" {
-  ward = ward_of(2, [Person { name: "Ann" }, Person { name: "Bo" }])
-  var fingerprints = Set<u64>()
-  rows = "ELN.".bytes.flat_map(a => "ELN.".bytes.map(b => row([a, b].utf8_lossy())))
-  for ann in rows {
-    for bo in rows { fingerprints.add(Board.new(ward, [ann, bo]).fingerprint) }
-  }
-
-  expect fingerprints.size == 256
 }
 
 test "lifting a ban doesn't open what rest forbids" {

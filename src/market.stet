@@ -4,10 +4,8 @@
 // cheapest swap between two duties on a day therefore joins the cheapest way from the first to the
 // second with the cheapest way back. The market keeps those offers, and each day's best price.
 import random
-import ./board { Board, Placement, forbidden }
-
-// A person goes from one duty to another. In a swap, a partner goes the other way.
-pub data Move { price: Int, day: u32, from: u32, to: u32, person: u32, partner: u32? }
+import ./board { Board, forbidden }
+import ./moves { Move, MoveFinder, Placement, pick }
 
 // Among those who have one duty on a day, this person would change to another most cheaply. If
 // nobody can, the price is `forbidden` and the person means nothing.
@@ -41,8 +39,16 @@ pub fn Market.new(take board: Board, take rng: random.Rng) -> Market {
   market
 }
 
-// Returns the cheapest move that's allowed, even if it makes the roster worse.
-pub fn Market.best_move(edit self) -> Move? {
+pub Market is MoveFinder {
+  fn score(self) -> Int { @board.score }
+  fn duty(self, person: u32, day: u32) -> u32 { @board.duty(person, day) }
+  fn best_move(edit self) -> Move? { @cheapest_move() }
+  fn assign(edit self, placement: Placement) { @change_crew(placement) }
+  fn ban(edit self, placement: Placement) { @board.ban(placement) }
+  fn lift_ban(edit self, placement: Placement) { @board.lift_ban(placement) }
+}
+
+fn Market.cheapest_move(edit self) -> Move? {
   @apply_price_changes()
 
   for day in 0..@is_stale.size {
@@ -64,7 +70,7 @@ pub fn Market.best_move(edit self) -> Move? {
   @move_at_price(day, price)
 }
 
-pub fn Market.assign(edit self, placement: Placement) {
+fn Market.change_crew(edit self, placement: Placement) {
   Placement { person, day, .. } = placement
   from = @board.duty(person, day)
   edit crew = @crews[Int(day) * @board.duties + from]
@@ -78,9 +84,6 @@ pub fn Market.assign(edit self, placement: Placement) {
   @join_crew(person, day)
   @is_stale[day] = true
 }
-
-pub fn Market.ban(edit self, placement: Placement) { @board.ban(placement) }
-pub fn Market.lift_ban(edit self, placement: Placement) { @board.lift_ban(placement) }
 
 inline fn Market.offer_at(self, day: u32, from: u32, to: u32) -> Int {
   (Int(day) * @board.duties + from) * @board.duties + to
@@ -192,9 +195,6 @@ fn Market.move_at_price(edit self, day: u32, price: Int) -> Move {
 
   chosen else panic("a day's price is the price of one of its moves")
 }
-
-// Returns a random number below the count, or 0 if that's 0, without a division.
-inline fn pick(edit rng: random.Rng, count: Int) -> Int { Int(rng.next().mul_high(u64(count))) }
 
 // Returns the lowest price, and how many have it.
 simd fn lowest(prices: [Int]) -> (Int, Int) {

@@ -1,9 +1,11 @@
 // Tabu search. It always makes the cheapest move that's allowed, even a bad one, and then bans the
 // people who moved from going back to those duties for a while.
 import random
-import ./board { Board, Placement }
+import ./board { Board }
+import ./fingerprint { Keys }
 import ./market { Market }
 import ./memory { Memory, shortest_ban }
+import ./moves { MoveFinder, Placement }
 import ./safety { is_safe }
 import ./score
 import ./ward { Roster, Ward, off }
@@ -18,14 +20,22 @@ const max_patch_days = 7
 
 pub data Outcome { roster: Roster, moves: Int, returns: Int, longest_ban: Int }
 
+// What a search found, and the score that it worked out for that on the way.
+type Proposal { outcome: Outcome, score: Int }
+
 type Ban { placement: Placement, move_number: Int }
 
-type Search {
-  market: Market,
+type Search<M> {
+  market: M,
+  people: u32,
+  days: u32,
+  keys: Keys,
+  fingerprint: u64,
   memory: Memory,
   bans: Deque<Ban> = Deque(),  // The oldest is first.
   moves: Int = 0,
   best_score: Int,
+  best_fingerprint: u64,
   rng: random.Rng,
 
   // This is the lowest score since the last patch was cleared, and the move that reached it.
@@ -45,9 +55,8 @@ pub fn improve(ward: Ward, start: Roster, max_moves: Int, seed: u64) -> Outcome 
   claim is_safe(ward, result.roster)
   claim score.count(ward, result.roster).points() <= score.count(ward, start).points()
 
-  var search = Search.new(Board.new(ward, start), seed)
-  search.run(max_moves)
-  best = search.market.board.roster()
+  proposal = propose(ward, start, max_moves, seed)
+  best = proposal.outcome.roster
 
   // The search only proposes. The plain check and the plain count decide.
   if not safety.breaches(ward, best).is_empty() {
@@ -55,43 +64,68 @@ pub fn improve(ward: Ward, start: Roster, max_moves: Int, seed: u64) -> Outcome 
   }
 
   points = score.count(ward, best).points()
-  if points != search.best_score { panic("the search's score doesn't match a fresh count") }
+  if points != proposal.score { panic("the search's score doesn't match a fresh count") }
 
-  Outcome {
-    roster: if points < score.count(ward, start).points() { best } else { start },
-    moves: search.moves,
-    returns: search.memory.returns,
-    longest_ban: search.memory.longest_ban,
+  if points < score.count(ward, start).points() {
+    proposal.outcome
+  } else {
+    Outcome { ..proposal.outcome, roster: start }
   }
 }
 
-fn Search.new(take board: Board, seed: u64) -> Search {
-  spots = Int(board.people) * board.days
+fn propose(ward: Ward, start: Roster, max_moves: Int, seed: u64) -> Proposal {
+  market = Market.new(Board.new(ward, start), random.stream(seed, 0))
+  Search.new(ward, start, market, seed).run(max_moves)
+}
+
+fn Search.new<M: MoveFinder>(ward: Ward, start: Roster, take market: M, seed: u64) -> Search<M> {
+  spots = ward.staff.size * ward.days
+  keys = Keys.new(ward)
+  fingerprint = keys.fingerprint(start)
   Search {
-    best_score: board.score,
-    recent_low: board.score,
+    people: u32(ward.staff.size),
+    days: u32(ward.days),
+    best_score: market.score(),
+    recent_low: market.score(),
+    market,
+    keys,
+    fingerprint,
+    best_fingerprint: fingerprint,
     rng: random.stream(seed, 1),
-    market: Market.new(board, random.stream(seed, 0)),
     // A much longer ban would leave hardly any moves to choose from.
     memory: Memory.new(ban_limit: shortest_ban + spots / 2),
     has_changed: List.filled(spots, false),
   }
 }
 
-// This leaves the board at the best roster.
-fn Search.run(edit self, max_moves: Int) {
-  @memory.visit(@market.board.fingerprint)
+fn Search.run<M: MoveFinder>(take self, max_moves: Int) -> Proposal {
+  @memory.visit(@fingerprint)
   while @moves < max_moves and @best_score > 0 {
     if not @make_move() { break }
-    if @market.board.score < @recent_low { @note_low() }
+    if @market.score() < @recent_low { @note_low() }
     if @moves - @recent_low_move > patience { @escape() }
   }
 
   @return_to_best()
+  outcome = Outcome {
+    roster: @roster(),
+    moves: @moves,
+    returns: @memory.returns,
+    longest_ban: @memory.longest_ban,
+  }
+
+  Proposal { outcome, score: @best_score }
+}
+
+fn Search.roster<M: MoveFinder>(self) -> Roster {
+  List.filled_by(
+    @people,
+    person => List.filled_by(@days, day => @market.duty(u32(person), u32(day))),
+  )
 }
 
 // Returns false if leave and rest allow no move at all.
-fn Search.make_move(edit self) -> Bool {
+fn Search.make_move<M: MoveFinder>(edit self) -> Bool {
   while @bans.first() is some(ban) and @moves - ban.move_number >= @memory.ban {
     _ = @lift_oldest_ban()
   }
@@ -101,32 +135,32 @@ fn Search.make_move(edit self) -> Bool {
   @place(Placement { person: move.person, day: move.day, duty: move.to })
   if move.partner is some(person) { @place(Placement { person, day: move.day, duty: move.from }) }
 
-  @memory.visit(@market.board.fingerprint)
-  if @market.board.score <= @best_score { @keep_as_best() }
+  @memory.visit(@fingerprint)
+  if @market.score() <= @best_score { @keep_as_best() }
   true
 }
 
 // Returns false if there's none.
-fn Search.lift_oldest_ban(edit self) -> Bool {
+fn Search.lift_oldest_ban<M: MoveFinder>(edit self) -> Bool {
   ban = @bans.pop_front() else return false
   @market.lift_ban(ban.placement)
   true
 }
 
-fn Search.note_low(edit self) {
-  (@recent_low, @recent_low_move) = (@market.board.score, @moves)
+fn Search.note_low<M: MoveFinder>(edit self) {
+  (@recent_low, @recent_low_move) = (@market.score(), @moves)
 }
 
 // Taking people off their shifts can't break leave or rest, and the bans stop the next moves from
 // simply putting them back.
-fn Search.escape(edit self) {
+fn Search.escape<M: MoveFinder>(edit self) {
   @return_to_best()
-  days = 1 + @rng.below(min(max_patch_days, @market.board.days))
-  first_day = @rng.below(@market.board.days - days + 1)
+  days = 1 + @rng.below(min(max_patch_days, @days))
+  first_day = @rng.below(@days - days + 1)
   for _ in 0..1 + @rng.below(max_patch_people) {
-    person = u32(@rng.below(@market.board.people))
+    person = u32(@rng.below(@people))
     for day in first_day..first_day + days {
-      if @market.board.duty(person, u32(day)) != off {
+      if @market.duty(person, u32(day)) != off {
         @place(Placement { person, day: u32(day), duty: off })
       }
     }
@@ -135,25 +169,27 @@ fn Search.escape(edit self) {
   @note_low()
 }
 
-fn Search.place(edit self, placement: Placement) {
-  reversal = Placement { ..placement, duty: @market.board.duty(placement.person, placement.day) }
+fn Search.place<M: MoveFinder>(edit self, placement: Placement) {
+  reversal = Placement { ..placement, duty: @market.duty(placement.person, placement.day) }
+  @fingerprint ^= @keys.of(reversal) ^ @keys.of(placement)
   @market.assign(placement)
   @market.ban(reversal)
   @bans.push_back(Ban { placement: reversal, move_number: @moves })
   if not replace(edit @has_changed[@spot(placement)], true) { @way_back.push(reversal) }
 }
 
-fn Search.keep_as_best(edit self) {
-  @best_score = @market.board.score
+fn Search.keep_as_best<M: MoveFinder>(edit self) {
+  (@best_score, @best_fingerprint) = (@market.score(), @fingerprint)
   while @way_back.pop() is some(placement) { @has_changed[@spot(placement)] = false }
 }
 
-fn Search.return_to_best(edit self) {
+fn Search.return_to_best<M: MoveFinder>(edit self) {
   for at in 0..@way_back.size { @market.assign(@way_back[at]) }
-  if @market.board.score != @best_score { panic("the way back leads to the best roster") }
+  if @market.score() != @best_score { panic("the way back leads to the best roster") }
+  @fingerprint = @best_fingerprint
   @keep_as_best()
 }
 
-fn Search.spot(self, placement: Placement) -> Int {
-  @market.board.spot(placement.person, placement.day)
+fn Search.spot<M: MoveFinder>(self, placement: Placement) -> Int {
+  Int(placement.person) * @days + placement.day
 }

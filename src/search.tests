@@ -3,6 +3,10 @@ import ./ward { Day, Duty, Leave, Person, RestRules, Wish }
 
 fn points(ward: Ward, roster: Roster) -> Int { score.count(ward, roster).points() }
 
+fn plain_search(ward: Ward, start: Roster, seed: u64) -> Search<Market> {
+  Search.new(ward, start, Market.new(Board.new(ward, start), random.stream(seed, 0)), seed)
+}
+
 test "wherever it's stopped, the roster is safe and no worse than its start" (
   seed: u64,
   moves: u8,
@@ -41,11 +45,11 @@ test "in a ward with few rosters it notices circles, and bans for longer" {
 
 test "a move isn't reversed while it's banned" {
   ward = ward_of(4, List.filled_by(4, at => Person { name: "P{at}" }), needed: 2)
-  var search = Search.new(Board.new(ward, ward.empty_roster()), 1)
+  var search = plain_search(ward, ward.empty_roster(), 1)
   var history: List<Roster> = [ward.empty_roster()]
   for _ in 0..200 {
     expect search.make_move()
-    now = search.market.board.roster()
+    now = search.roster()
     recent = history.last_items(shortest_ban + 1)
     for person, duties in now {
       for day, duty in duties {
@@ -56,6 +60,16 @@ test "a move isn't reversed while it's banned" {
     }
 
     history.push(now)
+  }
+}
+
+test "the running fingerprint is the roster's, even after a patch is cleared" (seed: u64) {
+  var rng = random.new(seed)
+  ward = random_ward(edit rng)
+  var search = plain_search(ward, ward.empty_roster(), seed)
+  for step in 0..40 {
+    if step % 8 == 7 { search.escape() } else { _ = search.make_move() }
+    expect search.fingerprint == search.keys.fingerprint(search.roster())
   }
 }
 
