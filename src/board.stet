@@ -12,11 +12,21 @@ pub const forbidden = 1 << 60
 type Cell { wish_cost: Int = 0, blocks: Int = 0 }
 
 // This duty can't be worked this many days later, or earlier if that's negative.
-type Clash { days_later: i32, duty: u32 }
+pub data Clash { days_later: i32, duty: u32 }
 
 // How many days someone has of a duty, and what one more or one fewer would cost their wishes.
 type Tally { count: Int = 0, one_more: Int = 0, one_fewer: Int = 0, limits: List<Limit> = [] }
-type Limit { low: Int, high: Int, weight: Int }
+
+// A wish for a number of days of one duty.
+pub data Limit { low: Int, high: Int, weight: Int }
+
+pub fn Limit.cost(self, count: Int) -> Int {
+  @weight * (max(@low - count, 0) + max(count - @high, 0))
+}
+
+pub inline fn Limit.one_more(self, count: Int) -> Int {
+  @weight * (Int(count >= @high) - Int(count < @low))
+}
 
 pub type Board {
   pub readonly people: u32,
@@ -170,8 +180,8 @@ inline fn Board.recount(edit self, person: u32, duty: u32, change: Int) {
 inline fn Tally.reprice(edit self) -> Bool {
   var more = 0, fewer = 0
   for limit in @limits {
-    more += limit.weight * (Int(@count >= limit.high) - Int(@count < limit.low))
-    fewer += limit.weight * (Int(@count <= limit.low) - Int(@count > limit.high))
+    more += limit.one_more(@count)
+    fewer -= limit.one_more(@count - 1)
   }
 
   has_changed = more != @one_more or fewer != @one_fewer
@@ -254,14 +264,7 @@ fn Board.add_wishes(edit self, ward: Ward, at: u32, person: Person) {
           }
         }
       }
-      :total(some(shift), low, high) =>
-        @tallies[tallies + shift].limits.push(Limit { low, high, weight })
-      // A range of shifts of any kind is a range of days off.
-      :total(none, low, high) => @tallies[tallies + off].limits.push(Limit {
-        low: ward.days - high,
-        high: ward.days - low,
-        weight,
-      })
+      :total(_, _, _) => {}
     }
   }
 
@@ -270,15 +273,27 @@ fn Board.add_wishes(edit self, ward: Ward, at: u32, person: Person) {
   }
 
   @tallies[tallies + off].count = ward.days
-  for edit tally in @tallies[tallies..tallies + @duties] {
+  for duty, edit tally in @tallies[tallies..tallies + @duties] {
+    tally.limits = limits_on(ward, person, u32(duty))
     _ = tally.reprice()
-    @score += tally.limits.sum(
-      limit => limit.weight * (max(limit.low - tally.count, 0) + max(tally.count - limit.high, 0))
-    )
+    @score += tally.limits.sum(limit => limit.cost(tally.count))
   }
 }
 
-fn find_clashes(shifts: [Shift], rules: RestRules) -> List<List<Clash>> {
+pub fn limits_on(ward: Ward, person: Person, duty: Duty) -> List<Limit> {
+  person.wishes.filter_map(wish => match wish.request {
+    :total(some(shift), low, high) if shift == duty => Limit { low, high, weight: wish.weight }
+    // A range of shifts of any kind is a range of days off.
+    :total(none, low, high) if duty == off => Limit {
+      low: ward.days - high,
+      high: ward.days - low,
+      weight: wish.weight,
+    }
+    else => none
+  })
+}
+
+pub fn find_clashes(shifts: [Shift], rules: RestRules) -> List<List<Clash>> {
   var clashes = List.filled(shifts.size + 1, List<Clash>())
   for first, past in shifts {
     for second, next in shifts {
@@ -302,6 +317,6 @@ fn find_clashes(shifts: [Shift], rules: RestRules) -> List<List<Clash>> {
   clashes
 }
 
-fn final_run(duties: [Duty]) -> Int {
+pub fn final_run(duties: [Duty]) -> Int {
   duties.size - 1 - (duties.find_last_where(duty => duty == off) else -1)
 }

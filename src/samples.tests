@@ -38,7 +38,12 @@ pub fn ward_of(
 
 // A small ward with a little of every rule. Its times are whole hours, so that a gap is often
 // exactly the rest that's owed. Its wishes may contradict each other.
-pub fn random_ward(edit rng: random.Rng, max_people: Int = 4, max_days: Int = 8) -> Ward {
+pub fn random_ward(
+  edit rng: random.Rng,
+  max_people: Int = 4,
+  max_days: Int = 8,
+  max_weight: Int = 3000,
+) -> Ward {
   days = 1 + rng.below(max_days)
   shifts = List.filled_by(1 + rng.below(3), at => Shift {
     name: "S{at}",
@@ -71,7 +76,7 @@ pub fn random_ward(edit rng: random.Rng, max_people: Int = 4, max_days: Int = 8)
     }),
     wishes: List.filled_by(rng.below(5), _ => Wish {
       request: random_request(edit rng, shifts, days),
-      weight: 1 + rng.below(if rng.chance(0.1) { 3000 } else { 30 }),
+      weight: 1 + rng.below(if rng.chance(0.1) { max_weight } else { 30 }),
     }),
     previous: List.filled_by(rng.below(4), _ => random_duty(edit rng, shifts)),
   })
