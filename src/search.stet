@@ -3,6 +3,8 @@
 import random
 import ./board { Board }
 import ./fingerprint { Keys }
+import ./lane_board { LaneBoard }
+import ./lane_market { LaneMarket }
 import ./market { Market }
 import ./memory { Memory, shortest_ban }
 import ./moves { MoveFinder, Placement }
@@ -73,9 +75,14 @@ pub fn improve(ward: Ward, start: Roster, max_moves: Int, seed: u64) -> Outcome 
   }
 }
 
+// Both markets choose the same moves. The one with lanes is much faster, but can't hold every ward.
 fn propose(ward: Ward, start: Roster, max_moves: Int, seed: u64) -> Proposal {
-  market = Market.new(Board.new(ward, start), random.stream(seed, 0))
-  Search.new(ward, start, market, seed).run(max_moves)
+  rng = random.stream(seed, 0)
+  if LaneBoard.new(ward, start) is some(board) {
+    return Search.new(ward, start, LaneMarket.new(board, rng), seed).run(max_moves)
+  }
+
+  Search.new(ward, start, Market.new(Board.new(ward, start), rng), seed).run(max_moves)
 }
 
 fn Search.new<M: MoveFinder>(ward: Ward, start: Roster, take market: M, seed: u64) -> Search<M> {

@@ -23,6 +23,17 @@ test "wherever it's stopped, the roster is safe and no worse than its start" (
   }
 }
 
+test "the search ends the same way with either market" (seed: u64) {
+  var rng = random.new(seed)
+  ward = random_ward(edit rng, max_people: 6, max_days: 12)
+  var start = ward.empty_roster()
+  for _ in 0..2 {
+    proposal = propose(ward, start, 200, seed)
+    expect proposal == plain_search(ward, start, seed).run(200)
+    start = proposal.outcome.roster
+  }
+}
+
 test "it stops at a perfect roster" {
   ward = ward_of(7, List.filled_by(5, at => Person { name: "P{at}" }), needed: 1)
   outcome = improve(ward, ward.empty_roster(), 10_000, 1)
