@@ -9,40 +9,50 @@ pub const lanes = 32
 
 // A ward with fewer duties has the rest blocked.
 pub const duties = 4
-pub const max_people = 16_000
+
+// A person's number fits in a byte.
+pub const max_people = 256
 
 // This is the most that someone's wishes may weigh on one day, or for one shift of one total.
 pub const max_cost = 2000
 
-// It's added to the price of a change that isn't allowed.
-pub const blocked = 24_000
+// A price is the sum of three costs. A change that isn't allowed has a price far above any of
+// those.
+pub const max_price = 3 * max_cost
+pub const forbidden = 16_000
+
+// A run is looked for in one word of bits, which reaches this many days each way.
+const run_reach = 28
 
 pub type Staffer = Int where 0 <= it < max_people
 pub type Kind = Int where 0 <= it < duties
-pub type Cost = i16 where -max_cost <= it <= max_cost
-pub type Cell = i16 where -max_cost <= it <= blocked + max_cost
+pub type Price = i16 where -max_price <= it <= forbidden
 pub type CoverPrice = i16 where -shortage_weight <= it <= shortage_weight
+pub type TotalsPrice = i16 where -2 * max_cost <= it <= 2 * max_cost
+type Cost = i16 where -max_cost <= it <= max_cost
 type WishCost = i16 where 0 <= it <= max_cost
 type KindByte = u8 where it < duties
-type RowCount = Int where 0 <= it <= max_people
+type CrewSize = u16 where it <= max_people
+type PageCount = Int where 0 <= it <= max_days
 
-// One day of 32 people. By duty, it has what their wishes for that day would lose by changing to
-// it.
-pub type Tile = [[Cell; lanes]; duties]
+// A state has a bit for each duty that's blocked, and above those, the person's own duty.
+const all_blocked = (1 << duties) - 1
+const duty_bits = (duties - 1) << duties
+
+// One day of the whole staff. Those who share a duty are a crew, and their order in it breaks ties.
+type Column<n> {
+  states: [u8; n] = [all_blocked; n],
+  seats: [u16; n] = [0; n],  // Each is 256 times a position in a crew, plus the person.
+  wish_costs: [[Cost; n]; duties] = [[0; n]; duties],  // of changing to each duty
+  crew_sizes: [CrewSize; duties] = [0; duties],
+  crews: [[u8; n]; duties] = [[0; n]; duties],
+}
 
 // 32 days of one person. `blocks` counts the reasons why a duty can't be taken now, as on a Board.
 pub data Strip {
   duty: [KindByte; lanes] = [0; lanes],
   blocks: [[u8; lanes]; duties] = [[1; lanes]; duties],
   wish_cost: [[WishCost; lanes]; duties] = [[0; lanes]; duties],
-}
-
-// What one more or one fewer of a duty would cost each of 32 people's wishes for totals.
-pub data Tallies {
-  one_more: [[Cost; lanes]; duties] = [[0; lanes]; duties],
-  one_fewer: [[Cost; lanes]; duties] = [[0; lanes]; duties],
-  step: [[u32; lanes]; duties] = [[0; lanes]; duties],  // This is where one_more is in `steps`.
-  is_listed: [[Bool; lanes]; duties] = [[false; lanes]; duties],  // It's in `repriced_tallies`.
 }
 
 // What it would cost the cover of each of 32 days to have one more or one fewer person on a duty.
@@ -52,9 +62,8 @@ pub data Covers {
   surplus: [[i32; lanes]; duties] = [[0; lanes]; duties],
 }
 
-pub type ShortStaffer = u16 where it < max_people
-pub type ShortDay = u16 where it < max_days
-pub data Change { person: ShortStaffer = 0, day: ShortDay = 0, duty: KindByte = 0 }
+type ShortDay = u16 where it < max_days
+pub data Change { person: u8 = 0, duty: KindByte = 0, day: ShortDay = 0 }
 
 type Blocker { days_later: i8, duty: KindByte }
 
@@ -66,44 +75,52 @@ inline fn Changes.make_room(edit self, more: Size) {
 }
 
 inline fn Changes.push_if(edit self, is_wanted: Bool, person: Staffer, day: Day, duty: Kind) {
-  @items[@size] = Change { person: u16(person), day: u16(day), duty: u8(duty) }
+  @items[@size] = Change { person: u8(person), duty: u8(duty), day: u16(day) }
   @size += Int(is_wanted)
 }
 
 // Bans that would take a count of blocks past this are kept in a list, so that it fits a byte.
 const max_blocks_for_ban = 128
 
-pub type LaneBoard {
-  pub readonly people: RowCount,
-  pub readonly days: DayCount,
-  pub readonly groups: RowCount,  // of 32 people
-  pub readonly pages: RowCount,   // of 32 days
+// It has room for n people, which is a whole number of rows.
+pub type LaneBoard<n> {
+  pub readonly people: Size,
+  pub readonly pages: PageCount,  // of 32 days
   pub readonly score: Int = 0,
-  pub readonly tiles: List<Tile>,       // by day and group
-  pub readonly strips: List<Strip>,     // by person and page
-  pub readonly tallies: List<Tallies>,  // by group
-  pub readonly covers: List<Covers>,    // by page
+  pub readonly strips: List<Strip>,   // by person and page
+  pub readonly covers: List<Covers>,  // by page
   pub readonly repriced: Changes = Changes {},
   pub readonly repriced_tallies: Changes = Changes {},
+  columns: List<Column<n>>,  // by day
 
-  // For each set of limits: what it costs to go from each count to the next.
+  // These are by duty and person: what one more or one fewer would cost their wishes for totals,
+  // where the first of those is in `steps`, and whether they're in `repriced_tallies`.
+  one_more: [[Cost; n]; duties] = [[0; n]; duties],
+  one_fewer: [[Cost; n]; duties] = [[0; n]; duties],
+  step: [[u32; n]; duties] = [[0; n]; duties],
+  is_listed: [[Bool; n]; duties] = [[false; n]; duties],
+
+  // For each set of limits, this has what it costs to go from each count to the next.
   steps: List<Cost> = [],
   clashes: [List<Blocker>; duties],
   most_changes: Size,  // This is the most prices that one assignment can change.
   excess_bans: List<Placement> = [],
 
-  // Each person has a bit for each day that's worked. The first `max_run` + 1 are for days before.
-  worked: List<u64>,
-  words_per_person: RowCount,
+  // Each person has a bit for each day that's worked. The first `run_reach` are for days before.
+  worked: List<u8>,
+  bytes_per_person: PageCount,
   max_run: DayCount?,
 }
 
-// Returns none if the ward has too many shifts or people, or wishes that are too heavy.
-pub fn LaneBoard.new(ward: Ward, roster: Roster) -> LaneBoard? {
+// Returns none if the ward has too many shifts or people, too long a run or wishes that are too
+// heavy. Nobody is in a crew yet.
+pub fn LaneBoard.new<n>(ward: Ward, roster: Roster) -> LaneBoard<n>? {
   require ward.fits(roster)
 
   people = ward.staff.size
-  if ward.shifts.size >= duties or people > max_people { return none }
+  if ward.shifts.size >= duties or people > n or (ward.rest.max_run else 0) >= run_reach {
+    return none
+  }
 
   var clashes = [List<Blocker>(); duties]
   for duty, found in find_clashes(ward.shifts, ward.rest) {
@@ -111,25 +128,22 @@ pub fn LaneBoard.new(ward: Ward, roster: Roster) -> LaneBoard? {
       found.map(clash => Blocker { days_later: i8(clash.days_later), duty: u8(clash.duty) })
   }
 
-  groups = people.ceil_div(lanes)
   pages = ward.days.ceil_div(lanes)
-  words_per_person = ((ward.rest.max_run else 0) + ward.days + 2).ceil_div(64)
-  var board = LaneBoard {
+  bytes_per_person = ward.days / 8 + 8
+  var board = LaneBoard<n> {
     people,
-    days: ward.days,
-    groups,
     pages,
-    tiles: List<Tile>.filled(ward.days * groups, [[0; lanes]; duties]),
     strips: List.filled(people * pages, Strip {}),
-    tallies: List.filled(groups, Tallies {}),
     covers: List.filled(pages, Covers {}),
+    columns: List.filled(ward.days, Column<n> {}),
     most_changes: clashes.sum(each => each.size) + 3 * duties,
     clashes,
-    worked: List.filled(people * words_per_person, u64(0)),
-    words_per_person,
+    worked: List.filled(people * bytes_per_person, u8(0)),
+    bytes_per_person,
     max_run: ward.rest.max_run,
   }
 
+  board.repriced_tallies.make_room(people * duties + 1)
   for cover in ward.cover {
     board.covers[cover.day / lanes].staff(cover.day % lanes, cover.shift, i32(-cover.needed))
     board.score += shortage_weight * cover.needed
@@ -152,38 +166,118 @@ pub fn LaneBoard.new(ward: Ward, roster: Roster) -> LaneBoard? {
   board
 }
 
-pub inline fn LaneBoard.duty(self, person: Staffer, day: Day) -> Kind {
-  @strip(person, day).duty[day % lanes]
+pub inline fn LaneBoard.days<n>(self) -> Size { @columns.size }
+
+pub inline fn LaneBoard.duty<n>(self, person: Staffer, day: Day) -> Kind {
+  (@columns[day].states[person] & duty_bits) >> duties
 }
 
 // What it would cost someone's wishes to take a duty in place of the one that they have that day.
-// It has `blocked` added if that isn't allowed.
-pub inline fn LaneBoard.price(self, person: Staffer, day: Day, from: Kind, to: Kind) -> i16 {
-  (group, lane) = (person / lanes, person % lanes)
-  tallies = @tallies[group]
-  @tiles[day * @groups + group][to][lane]
-    + tallies.one_more[to][lane]
-    + tallies.one_fewer[from][lane]
+pub inline fn LaneBoard.price<n>(self, person: Staffer, day: Day, from: Kind, to: Kind) -> Price {
+  column = @columns[day]
+  price = column.wish_costs[to][person] + @price_for_totals(person, from, to)
+  if (column.states[person] >> to) & 1 == 0 { price } else { forbidden }
 }
 
-// Makes the change even if it's forbidden, and keeps every table right.
-pub inline fn LaneBoard.assign(edit self, person: Staffer, day: Day, to: Kind) {
-  edit strip = @strips[person * @pages + day / lanes]
-  lane = day % lanes
-  from: Kind = strip.duty[lane]
+pub inline fn LaneBoard.price_for_totals<n>(
+  self,
+  person: Staffer,
+  from: Kind,
+  to: Kind,
+) -> TotalsPrice {
+  @one_more[to][person] + @one_fewer[from][person]
+}
+
+pub inline fn LaneBoard.crew_size<n>(self, day: Day, duty: Kind) -> CrewSize {
+  @columns[day].crew_sizes[duty]
+}
+
+// Going round a crew from the start, finds the first who would change duty for no more than a
+// price, or if nobody would, the first with the lowest. If that's `forbidden`, the person means
+// nothing.
+pub inline fn LaneBoard.first_willing<n>(
+  self,
+  day: Day,
+  from: Kind,
+  to: Kind,
+  start: u8,
+  price: Price,
+) -> (Staffer, Price) {
+  column = @columns[day]
+  (tested, wanted) = (u8(duty_bits | (1 << to)), u8(from << duties))
+  var prices = [[Price(0); lanes]; n / lanes], lows = [Price(forbidden); lanes]
+  for row in 0..n / lanes {
+    for k in 0..lanes {
+      person = row * lanes + k
+      asked = column.wish_costs[to][person] + @one_more[to][person] + @one_fewer[from][person]
+      prices[row][k] = if column.states[person] & tested == wanted { asked } else { forbidden }
+      lows[k] = min(lows[k], prices[row][k])
+    }
+  }
+
+  // A seat before the start is meant to wrap, so that it comes after all the rest.
+  low = lowest(lows)
+  (enough, first_seat) = (max(low, price), u16(start) * 256)
+  var turns = [u16.max_value(); lanes]
+  for row in 0..n / lanes {
+    for k in 0..lanes {
+      turn = column.seats[row * lanes + k] -% first_seat
+      turns[k] = if prices[row][k] <= enough { min(turns[k], turn) } else { turns[k] }
+    }
+  }
+
+  person = Int(lowest(turns) % 256)
+  (person, if low < price { @price(person, day, from, to) } else { low })
+}
+
+pub inline fn lowest<T: Ordered + Plain>(row: [T; lanes]) -> T {
+  var low = row[0]
+  for k in 0..lanes { low = min(low, row[k]) }
+  low
+}
+
+// The last of the crew takes the empty seat. Until `rejoin`, the person is willing to do nothing.
+pub inline fn LaneBoard.leave_crew<n>(edit self, person: Staffer, day: Day, duty: Kind) -> u8 {
+  edit column = @columns[day]
+  size = column.crew_sizes[duty] - 1
+  (last, position) = (column.crews[duty][size], column.seats[person] / 256)
+  column.crew_sizes[duty] = size
+  column.crews[duty][position] = last
+  column.seats[last] = 256 * position + last
+  state = column.states[person]
+  column.states[person] = state | all_blocked
+  state
+}
+
+pub inline fn LaneBoard.unhide<n>(edit self, person: Staffer, day: Day, state: u8) {
+  @columns[day].states[person] = state
+}
+
+pub inline fn LaneBoard.join_crew<n>(edit self, person: Staffer, day: Day, duty: Kind) {
+  edit column = @columns[day]
+  size = column.crew_sizes[duty]
+  column.crews[duty][size] = u8(person)
+  column.crew_sizes[duty] = size + 1
+  column.seats[person] = u16(256 * size + person)
+}
+
+// Makes the change even if it's forbidden, and keeps every price right.
+pub inline fn LaneBoard.assign<n>(edit self, person: Staffer, day: Day, to: Kind) {
+  from = @duty(person, day)
   if from == to { return }
 
-  strip.duty[lane] = u8(to)
-  cost = strip.wish_cost[to][lane] - strip.wish_cost[from][lane]
-  edit tile = @tiles[day * @groups + person / lanes]
-  for duty in 0..duties { tile[duty][person % lanes] -= cost }
+  lane = day % lanes
+  @strips[person * @pages + day / lanes].duty[lane] = u8(to)
+  edit column = @columns[day]
+  column.states[person] = (column.states[person] & all_blocked) | u8(to << duties)
+  cost = column.wish_costs[to][person]
+  for duty in 0..duties { column.wish_costs[duty][person] -= cost }
 
   edit covers = @covers[day / lanes]
   @score += Int(cost) + covers.leaving[from][lane] + covers.joining[to][lane]
   covers.staff(lane, from, -1)
   covers.staff(lane, to, 1)
 
-  @repriced_tallies.make_room(2)
   @recount(person, from, -1)
   @recount(person, to, 1)
 
@@ -197,7 +291,7 @@ pub inline fn LaneBoard.assign(edit self, person: Staffer, day: Day, to: Kind) {
 }
 
 // Forbids a placement until `lift_ban` has been called as many times.
-pub inline fn LaneBoard.ban(edit self, placement: Placement) {
+pub inline fn LaneBoard.ban<n>(edit self, placement: Placement) {
   Placement { person, day, duty } = placement
   if @strip(person, day).blocks[duty][day % lanes] >= max_blocks_for_ban {
     @excess_bans.push(placement)
@@ -208,7 +302,7 @@ pub inline fn LaneBoard.ban(edit self, placement: Placement) {
   @block(person, day, duty, 1)
 }
 
-pub inline fn LaneBoard.lift_ban(edit self, placement: Placement) {
+pub inline fn LaneBoard.lift_ban<n>(edit self, placement: Placement) {
   if not @excess_bans.is_empty() and @excess_bans.find(placement) is some(at) {
     _ = @excess_bans.swap_remove(at)
     return
@@ -218,16 +312,16 @@ pub inline fn LaneBoard.lift_ban(edit self, placement: Placement) {
   @block(placement.person, placement.day, placement.duty, -1)
 }
 
-pub inline fn LaneBoard.forget_changes(edit self) {
+pub inline fn LaneBoard.forget_changes<n>(edit self) {
   for at in 0..@repriced_tallies.size {
     Change { person, duty, .. } = @repriced_tallies.items[at]
-    @tallies[person / lanes].is_listed[duty][person % lanes] = false
+    @is_listed[duty][person] = false
   }
 
   (@repriced.size, @repriced_tallies.size) = (0, 0)
 }
 
-inline fn LaneBoard.strip(self, person: Staffer, day: Day) -> read Strip {
+inline fn LaneBoard.strip<n>(self, person: Staffer, day: Day) -> read Strip {
   @strips[person * @pages + day / lanes]
 }
 
@@ -244,99 +338,86 @@ inline fn Covers.staff(edit self, lane: Int, duty: Kind, change: i32) {
   @leaving[duty][lane] = if surplus > 0 { -spare } else { shortage }
 }
 
-inline fn LaneBoard.recount(edit self, person: Staffer, duty: Kind, change: Step) {
-  edit tallies = @tallies[person / lanes]
-  lane = person % lanes
-  (old_more, old_fewer) = (tallies.one_more[duty][lane], tallies.one_fewer[duty][lane])
+inline fn LaneBoard.recount<n>(edit self, person: Staffer, duty: Kind, change: Step) {
+  (old_more, old_fewer) = (@one_more[duty][person], @one_fewer[duty][person])
   @score += if change > 0 { old_more } else { old_fewer }
 
-  step = tallies.step[duty][lane] + change
+  step = Int(@step[duty][person]) + change
   (more, fewer) = (@steps[step], -@steps[step - 1])
-  tallies.step[duty][lane] = u32(step)
-  (tallies.one_more[duty][lane], tallies.one_fewer[duty][lane]) = (more, fewer)
+  @step[duty][person] = u32(step)
+  (@one_more[duty][person], @one_fewer[duty][person]) = (more, fewer)
 
   // A second look at the same prices would find nothing to change, so a tally is listed only once.
-  has_changed = (more != old_more) | (fewer != old_fewer)
-  was_listed = tallies.is_listed[duty][lane]
-  tallies.is_listed[duty][lane] = was_listed | has_changed
+  has_changed = (more ^ old_more) | (fewer ^ old_fewer) != 0
+  was_listed = @is_listed[duty][person]
+  @is_listed[duty][person] = was_listed | has_changed
   @repriced_tallies.push_if(has_changed & (not was_listed), person, 0, duty)
 }
 
-inline fn LaneBoard.block(edit self, person: Staffer, day: Day, duty: Kind, change: Step) {
+inline fn LaneBoard.block<n>(edit self, person: Staffer, day: Day, duty: Kind, change: Step) {
   edit blocks = @strips[person * @pages + day / lanes].blocks[duty][day % lanes]
-  after = blocks + change
-  has_flipped = blocks + after == 1
-  blocks = u8(after)
-  edit cell = @tiles[day * @groups + person / lanes][duty][person % lanes]
-  cell = i16(cell + Int(has_flipped) * change * blocked)
+  has_flipped = blocks == u8(Int(change < 0))
+  blocks = u8(blocks + change)
+  @columns[day].states[person] ^= u8(Int(has_flipped) << duty)
   @repriced.push_if(has_flipped, person, day, duty)
 }
 
 // The day may be one from the roster before.
-inline fn LaneBoard.block_clashes(edit self, person: Staffer, day: Int, duty: Kind, change: Step) {
+inline fn LaneBoard.block_clashes<n>(
+  edit self,
+  person: Staffer,
+  day: Int,
+  duty: Kind,
+  change: Step,
+) {
   for at in 0..@clashes[duty].size {
     clash = @clashes[duty][at]
     other_day = day + clash.days_later
-    if 0 <= other_day < @days { @block(person, other_day, clash.duty, change) }
+    if 0 <= other_day < @columns.size { @block(person, other_day, clash.duty, change) }
   }
 }
 
-inline fn LaneBoard.block_shifts(edit self, person: Staffer, day: Day, change: Step) {
+inline fn LaneBoard.block_shifts<n>(edit self, person: Staffer, day: Day, change: Step) {
   for duty in 1..duties { @block(person, day, duty, change) }
 }
 
 // A day off is full if working it would make too long a run. When a day changes to work (1) or to
 // rest (-1), that can only alter the day itself and the nearest day off on each side.
-inline fn LaneBoard.update_runs(edit self, person: Staffer, day: Day, change: Step) {
+inline fn LaneBoard.update_runs<n>(edit self, person: Staffer, day: Day, change: Step) {
   limit = @max_run else return
-  at = 64 * person * @words_per_person + limit + 1 + day
-  @worked[at / 64] ^= u64(1) << (at % 64)
+  row = person * @bytes_per_person
+  window = @worked.load_le64(row + day / 8) >> (day % 8)
+  @flip_worked(person, day + run_reach)
 
-  before = ones_before(@worked, at)
-  after = ones_after(@worked, at)
+  // A run that goes out of sight is already too long for its length to matter.
+  (earlier, later) =
+    (window <<% (64 - run_reach), (window >> (run_reach + 1)) & ((1 << run_reach) - 1))
+  (before, after) = ((~earlier).leading_zeros(), (~later).trailing_zeros())
   if before + after >= limit { @block_shifts(person, day, -change) }
 
   left = day - before - 1
-  if left >= 0 {
-    run = ones_before(@worked, at - before - 1) + before
-    if (run < limit) & (run + 1 + after >= limit) { @block_shifts(person, left, change) }
+  left_run = before + (~(earlier <<% (before + 1))).leading_zeros()
+  if (left >= 0) & (left_run < limit) & (left_run + 1 + after >= limit) {
+    @block_shifts(person, left, change)
   }
 
   right = day + after + 1
-  if right < @days {
-    run = ones_after(@worked, at + after + 1) + after
-    if (run < limit) & (run + 1 + before >= limit) { @block_shifts(person, right, change) }
+  right_run = after + (~(later >> (after + 1))).trailing_zeros()
+  if (right < @columns.size) & (right_run < limit) & (right_run + 1 + before >= limit) {
+    @block_shifts(person, right, change)
   }
 }
 
-// These count the set bits next to a position. Each person's bits begin and end with a clear one.
-inline fn ones_before(words: [u64], at: Size) -> Int {
-  var word = at / 64
-  var clear = ~words[word] & ((u64(1) << (at % 64)) - 1)
-  while clear == 0 {
-    word -= 1
-    clear = ~words[word]
-  }
-
-  at - 64 * word - 64 + clear.leading_zeros()
-}
-
-inline fn ones_after(words: [u64], at: Size) -> Int {
-  var word = at / 64
-  var clear = ~words[word] & (~u64(1) <<% (at % 64))
-  while clear == 0 {
-    word += 1
-    clear = ~words[word]
-  }
-
-  64 * word + clear.trailing_zeros() - at - 1
+inline fn LaneBoard.flip_worked<n>(edit self, person: Staffer, bit: Size) {
+  @worked[person * @bytes_per_person + bit / 8] ^= u8(1 << (bit % 8))
 }
 
 // Opens the ward's duties to someone who's still off every day, apart from what leave and the
 // roster before rule out.
-fn LaneBoard.add_rules(edit self, ward: Ward, at: Staffer, person: Person) {
+fn LaneBoard.add_rules<n>(edit self, ward: Ward, at: Staffer, person: Person) {
   for day in 0..ward.days {
     edit strip = @strips[at * @pages + day / lanes]
+    edit column = @columns[day]
     for duty in 0..duties {
       is_open = if ward.shift(u32(duty)) is some(shift) {
         last_day = day + Int(shift.start + shift.minutes > minutes_per_day)
@@ -346,12 +427,9 @@ fn LaneBoard.add_rules(edit self, ward: Ward, at: Staffer, person: Person) {
       }
 
       strip.blocks[duty][day % lanes] = u8(Int(not is_open))
-      cost = strip.wish_cost[duty][day % lanes] - strip.wish_cost[off][day % lanes]
-      @tiles[day * @groups + at / lanes][duty][at % lanes] = if is_open {
-        cost
-      } else {
-        cost + blocked
-      }
+      column.states[at] ^= u8(Int(is_open) << duty)
+      column.wish_costs[duty][at] =
+        strip.wish_cost[duty][day % lanes] - strip.wish_cost[off][day % lanes]
     }
   }
 
@@ -362,16 +440,13 @@ fn LaneBoard.add_rules(edit self, ward: Ward, at: Staffer, person: Person) {
 
   limit = @max_run else return
   run = min(final_run(person.previous), limit)
-  for bit in limit + 1 - run..=limit {
-    @worked[at * @words_per_person + bit / 64] |= u64(1) << (bit % 64)
-  }
-
+  for bit in run_reach - run..run_reach { @flip_worked(at, bit) }
   @repriced.make_room(duties)
   if run == limit { @block_shifts(at, 0, 1) }
 }
 
 // Returns false if they're too heavy.
-fn LaneBoard.add_wishes(edit self, ward: Ward, at: Staffer, person: Person) -> Bool {
+fn LaneBoard.add_wishes<n>(edit self, ward: Ward, at: Staffer, person: Person) -> Bool {
   for wish in person.wishes {
     (:have(duty, days) | :avoid(duty, days)) = wish.request else continue
     is_wanted = wish.request is :have(_, _)
@@ -389,7 +464,7 @@ fn LaneBoard.add_wishes(edit self, ward: Ward, at: Staffer, person: Person) -> B
 }
 
 // Returns false if they're too heavy. People with the same limits share their steps.
-fn LaneBoard.add_totals(
+fn LaneBoard.add_totals<n>(
   edit self,
   ward: Ward,
   at: Staffer,
@@ -407,10 +482,9 @@ fn LaneBoard.add_totals(
     count = if duty == off { ward.days } else { 0 }
     @score += limits.sum(limit => limit.cost(count))
     step = first + 1 + count
-    edit tallies = @tallies[at / lanes]
-    tallies.step[duty][at % lanes] = u32(step)
-    tallies.one_more[duty][at % lanes] = @steps[step]
-    tallies.one_fewer[duty][at % lanes] = -@steps[step - 1]
+    @step[duty][at] = u32(step)
+    @one_more[duty][at] = @steps[step]
+    @one_fewer[duty][at] = -@steps[step - 1]
   }
 
   true

@@ -1,13 +1,13 @@
 import random
-import ./board { Board, forbidden }
+import ./board { Board }
 import ./samples { random_ward, row, ward_of }
 import ./ward { Request, RestRules, Wish }
 
-fn board_of(ward: Ward, roster: Roster) -> LaneBoard {
-  LaneBoard.new(ward, roster) else panic("this ward fits the lanes")
+fn board_of(ward: Ward, roster: Roster) -> LaneBoard<32> {
+  LaneBoard.new<32>(ward, roster) else panic("this ward fits the lanes")
 }
 
-fn expect_same(fast: LaneBoard, plain: Board, person: u32) {
+fn expect_same(fast: LaneBoard<32>, plain: Board, person: u32) {
   expect fast.score == plain.score
   expect fast.repriced.items[..fast.repriced.size].map(each => Placement {
     person: each.person,
@@ -27,7 +27,7 @@ fn expect_same(fast: LaneBoard, plain: Board, person: u32) {
     for to in 0..plain.duties {
       price: Int = fast.price(person, day, from, to)
       expect plain.price(person, u32(day), from, u32(to))
-        == if price > blocked / 2 { forbidden } else { price }
+        == if price == forbidden { board.forbidden } else { price }
       covers = fast.covers[day / lanes]
       expect covers.joining[to][day % lanes] == plain.joining_price(u32(day), u32(to))
       expect covers.leaving[to][day % lanes] == plain.leaving_price(u32(day), u32(to))
@@ -77,15 +77,15 @@ test "it keeps the plain board's prices and changes, even through unsafe rosters
   }
 }
 
-test "a run may be longer than a word of bits, and begin in the roster before" {
-  ann = Person { name: "Ann", previous: row("E".repeat(each(0, 70, 200))) }
-  ward = ward_of(160, [ann], rest: RestRules { minutes: 0, max_run: each(63, 64, 150) })
+test "a run may go out of sight, and begin in the roster before" {
+  ann = Person { name: "Ann", previous: row("E".repeat(each(0, 10, 26, 70))) }
+  ward = ward_of(80, [ann], rest: RestRules { minutes: 0, max_run: each(5, run_reach - 1) })
   var fast = board_of(ward, ward.empty_roster()), plain = Board.new(ward, ward.empty_roster())
-  for step in 0..320 {
-    placement = Placement { person: 0, day: u32(step * 7 % 160), duty: u32(Int(step < 160)) }
+  for step in 0..160 {
+    placement = Placement { person: 0, day: u32(step * 7 % 80), duty: u32(Int(step < 80)) }
     fast.assign(0, placement.day, placement.duty)
     plain.assign(placement)
-    if step % 20 == 0 { expect_same(fast, plain, 0) }
+    if step % 10 == 0 { expect_same(fast, plain, 0) }
   }
 
   expect_same(fast, plain, 0)
@@ -96,7 +96,7 @@ test "a placement can be banned more times than a byte can count" {
   early = Placement { person: 0, day: 0, duty: 1 }
   for _ in 0..300 { fast.ban(early) }
   for _ in 0..300 {
-    expect fast.price(0, 0, 0, 1) == blocked
+    expect fast.price(0, 0, 0, 1) == forbidden
     fast.lift_ban(early)
   }
 
@@ -108,5 +108,5 @@ test "wishes fit the lanes until their weights add up to too much" {
   excess = each(0, 1)
   wishes = [Wish { request, weight: max_cost - 5 }, Wish { request, weight: 5 + excess }]
   ward = ward_of(1, [Person { name: "Ann", wishes }])
-  expect (LaneBoard.new(ward, ward.empty_roster()) is none) == (excess > 0)
+  expect (LaneBoard.new<32>(ward, ward.empty_roster()) is none) == (excess > 0)
 }

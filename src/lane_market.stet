@@ -3,60 +3,48 @@
 import masks
 import random
 import ./lane_board {
-  Changes, Covers, Kind, LaneBoard, Staffer, Strip, Tallies, blocked, duties, lanes, max_cost,
+  Covers, Kind, LaneBoard, Price, Staffer, Strip, TotalsPrice, duties, forbidden, lanes, lowest,
+  max_price,
 }
 import ./moves { Move, MoveFinder, Placement, pick }
 import ./score { shortage_weight }
 import ./ward { Day }
 
-// An offer's price is the sum of three costs, or else `forbidden`. A blocked price is above that,
-// and a day's price is above `max_move_price` if it has a forbidden offer in it.
-const max_price = 3 * max_cost
+// A day's price is above this if it has a forbidden offer in it.
 const max_move_price = max_price + 2 * shortage_weight
-const forbidden = 16_000
-type Price = i16 where -max_price <= it <= forbidden
 
 // This person holds an offer that's forbidden.
 const nobody = 0xffff
-
-// A seat is a crew and a position in it: the duty times `seats_per_crew`, plus the position.
-const seats_per_crew = 0x4000
-const no_seat = 0xffff
 
 // The offers of 32 days, by duty left and duty taken. An "offer" to stay on the same duty has the
 // lowest price that there is, so that nobody ever takes it over.
 type Page {
   prices: [[[Price; lanes]; duties]; duties] = [[[forbidden; lanes]; duties]; duties],
   holders: [[[u16; lanes]; duties]; duties] = [[[nobody; lanes]; duties]; duties],
-  crew_sizes: [[u16; lanes]; duties] = [[0; lanes]; duties],
   day_prices: [i16; lanes] = [forbidden; lanes],
 }
 
-pub type LaneMarket {
-  board: LaneBoard,
+pub type LaneMarket<n> {
+  board: LaneBoard<n>,
   pages: List<Page>,
-  seats: List<[u16; lanes]>,  // by day and group
-  crews: List<u16>,  // by day, duty and position
-  stale_pages: u64,  // Each bit stands for every 64th page.
+  stale_pages: u64,      // Each bit stands for every 64th page.
   withdrawn: List<u16>,  // This has room for the day and duty of each offer that a person holds.
   rng: random.Rng,
 }
 
-pub fn LaneMarket.new(take board: LaneBoard, take rng: random.Rng) -> LaneMarket {
+pub fn LaneMarket.new<n>(take board: LaneBoard<n>, take rng: random.Rng) -> LaneMarket<n> {
   var page = Page {}
   for duty in 0..duties { page.prices[duty][duty] = [-max_price; lanes] }
 
   var market = LaneMarket {
     pages: List.filled(board.pages, page),
-    seats: List<[u16; lanes]>.filled(board.days * board.groups, [no_seat; lanes]),
-    crews: List.filled(board.days * duties * board.people, u16(0)),
     stale_pages: u64.max_value(),
-    withdrawn: List.filled((board.days + 1) * duties, u16(0)),
+    withdrawn: List.filled((board.days() + 1) * duties, u16(0)),
     board,
     rng,
   }
 
-  for day in 0..market.board.days {
+  for day in 0..market.board.days() {
     for person in 0..market.board.people {
       market.join_crew(person, day, market.board.duty(person, day))
     }
@@ -65,7 +53,7 @@ pub fn LaneMarket.new(take board: LaneBoard, take rng: random.Rng) -> LaneMarket
   market
 }
 
-pub LaneMarket is MoveFinder {
+pub LaneMarket<n> is MoveFinder {
   fn score(self) -> Int { @board.score }
   fn duty(self, person: u32, day: u32) -> u32 { u32(@board.duty(person, day)) }
   fn best_move(edit self) -> Move? { @cheapest_move() }
@@ -78,7 +66,7 @@ pub LaneMarket is MoveFinder {
   fn lift_ban(edit self, placement: Placement) { @board.lift_ban(placement) }
 }
 
-simd fn LaneMarket.cheapest_move(edit self) -> Move? {
+simd fn LaneMarket.cheapest_move<n>(edit self) -> Move? {
   @review_changes()
   for at in 0..@board.repriced_tallies.size {
     change = @board.repriced_tallies.items[at]
@@ -98,8 +86,9 @@ simd fn LaneMarket.cheapest_move(edit self) -> Move? {
   @move_at_price(@day_at_price(price), price)
 }
 
-simd fn LaneMarket.change_crew(edit self, person: Staffer, day: Day, to: Kind) {
-  from = @leave_crew(person, day)
+simd fn LaneMarket.change_crew<n>(edit self, person: Staffer, day: Day, to: Kind) {
+  from = @board.duty(person, day)
+  state = @board.leave_crew(person, day, from)
   var held: u64 = 0
   for other in 0..duties {
     held |= u64(Int(@pages[day / lanes].holders[from][other][day % lanes] == person)) << other
@@ -110,39 +99,19 @@ simd fn LaneMarket.change_crew(edit self, person: Staffer, day: Day, to: Kind) {
     held = masks.clear_first_set_bit(held)
   }
 
+  @board.unhide(person, day, state)
   @board.assign(person, day, to)
   @join_crew(person, day, to)
   @mark_stale(day)
 }
 
-inline fn LaneMarket.mark_stale(edit self, day: Day) {
+inline fn LaneMarket.mark_stale<n>(edit self, day: Day) {
   @stale_pages |= u64(1) << (day / lanes % 64)
 }
 
-inline fn LaneMarket.crew_at(self, day: Day, duty: Kind) -> Int {
-  (day * duties + duty) * @board.people
-}
-
-// The last of the crew takes the empty seat. Returns the duty that was left.
-inline fn LaneMarket.leave_crew(edit self, person: Staffer, day: Day) -> Kind {
-  row = day * @board.groups
-  seat = @seats[row + person / lanes][person % lanes]
-  duty = Int(seat) / seats_per_crew
-  size = @pages[day / lanes].crew_sizes[duty][day % lanes] - 1
-  @pages[day / lanes].crew_sizes[duty][day % lanes] = size
-  last = @crews[@crew_at(day, duty) + size]
-  @crews[@crew_at(day, duty) + seat % seats_per_crew] = last
-  @seats[row + last / lanes][last % lanes] = seat
-  @seats[row + person / lanes][person % lanes] = no_seat
-  duty
-}
-
-inline fn LaneMarket.join_crew(edit self, person: Staffer, day: Day, duty: Kind) {
+inline fn LaneMarket.join_crew<n>(edit self, person: Staffer, day: Day, duty: Kind) {
+  @board.join_crew(person, day, duty)
   edit page = @pages[day / lanes]
-  size = page.crew_sizes[duty][day % lanes]
-  page.crew_sizes[duty][day % lanes] = size + 1
-  @crews[(day * duties + duty) * @board.people + size] = u16(person)
-  @seats[day * @board.groups + person / lanes][person % lanes] = u16(duty * seats_per_crew + size)
   for step in 1..duties {
     to = duty ^ step
     page.bid(day, duty, to, person, @board.price(person, day, duty, to))
@@ -150,17 +119,17 @@ inline fn LaneMarket.join_crew(edit self, person: Staffer, day: Day, duty: Kind)
 }
 
 // The person takes over the offer if their price is lower.
-inline fn Page.bid(edit self, day: Day, from: Kind, to: Kind, person: Staffer, price: i16) {
+inline fn Page.bid(edit self, day: Day, from: Kind, to: Kind, person: Staffer, price: Price) {
   (offered, holder) = (@prices[from][to][day % lanes], @holders[from][to][day % lanes])
   @holders[from][to][day % lanes] = if price < offered { u16(person) } else { holder }
   @prices[from][to][day % lanes] = min(price, offered)
 }
 
-inline fn LaneMarket.review_changes(edit self) {
+inline fn LaneMarket.review_changes<n>(edit self) {
   for at in 0..@board.repriced.size {
     change = @board.repriced.items[at]
     (person, day, to) = (Int(change.person), Int(change.day), Int(change.duty))
-    from = Int(@seats[day * @board.groups + person / lanes][person % lanes]) / seats_per_crew
+    from = @board.duty(person, day)
     price = @board.price(person, day, from, to)
     @mark_stale(day)
     edit page = @pages[day / lanes]
@@ -175,18 +144,24 @@ inline fn LaneMarket.review_changes(edit self) {
 
 // Reviews someone's prices into and out of a duty, on every day. The offers that they withdraw are
 // replaced afterward, in order of day and duty.
-inline fn LaneMarket.review_tally(edit self, person: Staffer, duty: Kind) {
+inline fn LaneMarket.review_tally<n>(edit self, person: Staffer, duty: Kind) {
   var count: Size = 0
-  tallies = @board.tallies[person / lanes]
   strips = @board.strips[person * @board.pages..][..@pages.size]
   for number, edit page in @pages {
     strip = strips[number]
     var by_duty = [u32(0); duties], days: u32 = 0, into_duty: u32 = 0
     for step in 1..duties {
       other = duty ^ step
-      by_duty[other] = page.review(strip, tallies, person, duty, other)
+      by_duty[other] =
+        page.review(strip, @board.price_for_totals(person, duty, other), person, duty, other)
       days |= by_duty[other]
-      into_duty |= page.review(strip, tallies, person, other, duty)
+      into_duty |= page.review(
+        strip,
+        @board.price_for_totals(person, other, duty),
+        person,
+        other,
+        duty,
+      )
     }
 
     by_duty[duty] = into_duty
@@ -215,12 +190,11 @@ inline fn LaneMarket.review_tally(edit self, person: Staffer, duty: Kind) {
 inline fn Page.review(
   edit self,
   strip: Strip,
-  tallies: Tallies,
+  for_totals: TotalsPrice,
   person: Staffer,
   from: Kind,
   to: Kind,
 ) -> u32 {
-  for_totals = tallies.one_more[to][person % lanes] + tallies.one_fewer[from][person % lanes]
   (who, duty) = (u16(person), u8(from))
   var prices = [Price(0); lanes]
   for k in 0..lanes {
@@ -237,62 +211,17 @@ inline fn Page.review(
   masks.bitmask_x32(k => (holders[k] == who) & (prices[k] > offered[k]))
 }
 
-// Replaces an offer that's been withdrawn. Going round the crew from a random seat, it's taken by
-// the first who matches the old price, or if nobody does, by the first with the lowest.
-inline fn LaneMarket.find_offer(edit self, day: Day, from: Kind, to: Kind) {
+// Replaces an offer that's been withdrawn. Anyone whose price has fallen below it has yet to be
+// reviewed, so the first person who matches it will do.
+inline fn LaneMarket.find_offer<n>(edit self, day: Day, from: Kind, to: Kind) {
   edit page = @pages[day / lanes]
-  size = page.crew_sizes[from][day % lanes]
-  withdrawn = page.prices[from][to][day % lanes]
-  first_seat = u16(from * seats_per_crew)
-  start = u16(pick(edit @rng, size))
-  tallies = @board.tallies[..]
-  tiles = @board.tiles[day * @board.groups..][..tallies.size]
-  seats = @seats[day * @board.groups..][..tallies.size]
-
-  // Seats are meant to wrap: one in another crew comes out above the size, and one before the start
-  // comes after all the rest.
-  var lows = [i16(forbidden); lanes]
-  for group in 0..tallies.size {
-    for k in 0..lanes {
-      price =
-        tiles[group][to][k] + tallies[group].one_more[to][k] + tallies[group].one_fewer[from][k]
-      lows[k] = if seats[group][k] -% first_seat < size { min(lows[k], price) } else { lows[k] }
-    }
-  }
-
-  low = lowest(lows)
-  enough = max(low, withdrawn)
-  var turns = [u16(0xffff); lanes]
-  for group in 0..tallies.size {
-    for k in 0..lanes {
-      price =
-        tiles[group][to][k] + tallies[group].one_more[to][k] + tallies[group].one_fewer[from][k]
-      position = seats[group][k] -% first_seat
-      turns[k] = if (position < size) & (price <= enough) {
-        min(turns[k], position -% start)
-      } else {
-        turns[k]
-      }
-    }
-  }
-
-  position = if low == forbidden { 0 } else { lowest(turns) +% start }
-  person = @crews[(day * duties + from) * @board.people + position]
-  page.holders[from][to][day % lanes] = if low == forbidden { nobody } else { person }
-  page.prices[from][to][day % lanes] = if low < withdrawn {
-    @board.price(person, day, from, to)
-  } else {
-    low
-  }
+  start = u8(pick(edit @rng, @board.crew_size(day, from)))
+  (person, price) = @board.first_willing(day, from, to, start, page.prices[from][to][day % lanes])
+  page.holders[from][to][day % lanes] = if price == forbidden { nobody } else { u16(person) }
+  page.prices[from][to][day % lanes] = price
 }
 
-inline fn lowest<T: Ordered + Plain>(row: [T; lanes]) -> T {
-  var low = row[0]
-  for k in 0..lanes { low = min(low, row[k]) }
-  low
-}
-
-inline fn LaneMarket.reprice_days(edit self) {
+inline fn LaneMarket.reprice_days<n>(edit self) {
   var stale = replace(edit @stale_pages, 0)
   if @pages.size < 64 { stale &= (u64(1) << @pages.size) - 1 }
   while stale != 0 {
@@ -323,7 +252,7 @@ inline fn Page.reprice(edit self, covers: Covers) {
 }
 
 // Chooses at random among the days that have this price.
-inline fn LaneMarket.day_at_price(edit self, price: i16) -> Day {
+inline fn LaneMarket.day_at_price<n>(edit self, price: i16) -> Day {
   var ties = 0
   for page in @pages { ties += page.days_at(price).count_ones() }
 
@@ -351,7 +280,7 @@ inline fn nth_set_bit(mask: u32, below: Int) -> Int {
 }
 
 // Chooses at random among the day's moves that have this price.
-inline fn LaneMarket.move_at_price(edit self, day: Day, price: i16) -> Move {
+inline fn LaneMarket.move_at_price<n>(edit self, day: Day, price: i16) -> Move {
   (page, covers, lane) = (@pages[day / lanes], @board.covers[day / lanes], day % lanes)
   var tied: u64 = 0
   for from in 0..duties {

@@ -1,4 +1,5 @@
 import ./board { Board }
+import ./lane_board { max_cost }
 import ./market { Market }
 import ./samples { random_ward, ward_of }
 import ./ward { Person, Request, Ward, Wish, off }
@@ -6,7 +7,7 @@ import ./ward { Person, Request, Ward, Wish, off }
 // Makes the same moves, bans and clearings in both markets, which have to agree on every move.
 fn compare(ward: Ward, seed: u64, moves: Int) {
   var rng = random.new(seed), start = ward.empty_roster(), banned = List<Placement>()
-  board = LaneBoard.new(ward, start) else panic("this ward fits the lanes")
+  board = LaneBoard.new<128>(ward, start) else panic("this ward fits the lanes")
   var fast = LaneMarket.new(board, rng), plain = Market.new(Board.new(ward, start), rng)
   for _ in 0..moves {
     found = plain.best_move()

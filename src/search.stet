@@ -77,12 +77,22 @@ pub fn improve(ward: Ward, start: Roster, max_moves: Int, seed: u64) -> Outcome 
 
 // Both markets choose the same moves. The one with lanes is much faster, but can't hold every ward.
 fn propose(ward: Ward, start: Roster, max_moves: Int, seed: u64) -> Proposal {
-  rng = random.stream(seed, 0)
-  if LaneBoard.new(ward, start) is some(board) {
-    return Search.new(ward, start, LaneMarket.new(board, rng), seed).run(max_moves)
+  fast = match ward.staff.size {
+    0..=32 => propose_with_lanes<32>(ward, start, max_moves, seed)
+    33..=64 => propose_with_lanes<64>(ward, start, max_moves, seed)
+    65..=128 => propose_with_lanes<128>(ward, start, max_moves, seed)
+    129..=224 => propose_with_lanes<224>(ward, start, max_moves, seed)
+    else => propose_with_lanes<256>(ward, start, max_moves, seed)
   }
 
-  Search.new(ward, start, Market.new(Board.new(ward, start), rng), seed).run(max_moves)
+  fast
+    else Search.new(ward, start, Market.new(Board.new(ward, start), random.stream(seed, 0)), seed)
+      .run(max_moves)
+}
+
+fn propose_with_lanes<n>(ward: Ward, start: Roster, max_moves: Int, seed: u64) -> Proposal? {
+  market = LaneMarket.new(try LaneBoard.new<n>(ward, start), random.stream(seed, 0))
+  Search.new(ward, start, market, seed).run(max_moves)
 }
 
 fn Search.new<M: MoveFinder>(ward: Ward, start: Roster, take market: M, seed: u64) -> Search<M> {

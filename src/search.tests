@@ -34,6 +34,22 @@ test "the search ends the same way with either market" (seed: u64) {
   }
 }
 
+test "a ward at the edge of what each size of lanes holds ends the same way too" {
+  people = each(32, 33, 64, 65, 128, 129, 224, 225, 256, 257)
+  wishes = [Wish { request: :total(none, 1, 1), weight: 30 }]
+  staff = List.filled_by(people, at => Person { name: "P{at}", wishes })
+  ward = ward_of(2, staff, needed: 3, rest: RestRules { minutes: 0, max_run: 1 })
+  start = ward.empty_roster()
+  expect propose(ward, start, 60, 1) == plain_search(ward, start, 1).run(60)
+}
+
+test "a longer limit on runs than the lanes can see is still kept" {
+  limit = each(27, 28, 29)
+  ward =
+    ward_of(32, [Person { name: "Ann" }], needed: 1, rest: RestRules { minutes: 0, max_run: limit })
+  expect points(ward, improve(ward, ward.empty_roster(), 200, 1).roster) == 1000 * (3 * 32 - 31)
+}
+
 test "it stops at a perfect roster" {
   ward = ward_of(7, List.filled_by(5, at => Person { name: "P{at}" }), needed: 1)
   outcome = improve(ward, ward.empty_roster(), 10_000, 1)
