@@ -1,6 +1,11 @@
 // Notices when the search is going in circles, and decides how long a move's reversal is banned.
 
+// Rosters whose fingerprints begin with the same bits share a slot.
 const slot_bits = 16
+
+// Few slots are in use at a time, so they're found through a table with fewer buckets, which stays
+// in the processor's nearest cache.
+const bucket_bits = 12
 
 // A roster that was last seen longer ago than this isn't part of a circle.
 const longest_circle = 1000
@@ -11,11 +16,16 @@ pub const shortest_ban = 2
 const ring_size = 1024
 type RingPlace = u16 where it < ring_size
 
+// The gap is the number of visits since the last in the same bucket, or `ring_size` if it's too
+// old.
+type Visit { fingerprint: u64 = 0, gap: Gap = ring_size }
+type Gap = Int where 0 < it <= ring_size
+
 // The table never grows. A roster takes over the slot of any other, which is then forgotten, and
 // two rosters could share a fingerprint. Either can only make a ban a little too short or too long.
 pub type Memory {
-  slots: List<RingPlace>,  // by a fingerprint's top bits: where in the ring it was last seen
-  ring: List<u64>,         // by visit, which is numbered from 1
+  buckets: Box<[RingPlace; 1 << bucket_bits]>,  // where in the ring each was last visited
+  ring: Box<[Visit; ring_size]>,                // by visit, which is numbered from 1
   ban_limit: Int,
   visits: Size = 0,
   last_change: Int = 0,    // This is the visit at which the ban last changed.
@@ -29,7 +39,7 @@ pub type Memory {
 pub fn Memory.new(ban_limit: Int) -> Memory {
   require ban_limit >= shortest_ban
 
-  Memory { slots: List.filled(1 << slot_bits, 0), ring: List.filled(ring_size, 0), ban_limit }
+  Memory { buckets: Box.of([0; 1 << bucket_bits]), ring: Box.of([Visit {}; ring_size]), ban_limit }
 }
 
 // Each return lengthens the ban by about an eighth. It shortens at the same rate whenever a circle
@@ -42,13 +52,12 @@ pub fn Memory.visit(edit self, fingerprint: u64) {
   }
 
   @visits += 1
-  edit slot = @slots[Int(fingerprint >> (64 - slot_bits))]
-  circle = (@visits - slot).floor_mod(ring_size)
-  is_return = @ring[slot] == fingerprint and 0 < circle <= longest_circle and circle < @visits
-  slot = u16(@visits % ring_size)
-  @ring[slot] = fingerprint
+  gap = @gap_in_bucket(fingerprint)
+  closed = @circle_closed_by(fingerprint, gap)
+  @buckets[bucket_of(fingerprint)] = u16(@visits % ring_size)
+  @ring[@visits % ring_size] = Visit { fingerprint, gap }
 
-  if is_return {
+  if closed is some(circle) {
     @returns += 1
     @usual_circle = (7 * @usual_circle + circle).ceil_div(8)
     @ban = min(@ban + @ban / 8 + 1, @ban_limit)
@@ -58,4 +67,27 @@ pub fn Memory.visit(edit self, fingerprint: u64) {
     @ban = max(@ban - @ban / 8 - 1, shortest_ban)
     @last_change = @visits
   }
+}
+
+fn bucket_of(fingerprint: u64) -> Int { Int(fingerprint >> (64 - bucket_bits)) }
+
+// A bucket's place in the ring may since have gone to a visit in another.
+fn Memory.gap_in_bucket(self, fingerprint: u64) -> Gap {
+  place = @buckets[bucket_of(fingerprint)]
+  gap = (@visits - 1 - place).floor_mod(ring_size) + 1
+  is_current = (bucket_of(@ring[place].fingerprint) == bucket_of(fingerprint)) & (gap < @visits)
+  if is_current { gap } else { ring_size }
+}
+
+// Goes back through the bucket to the last visit in this slot, to see if it was the same roster's.
+fn Memory.circle_closed_by(self, fingerprint: u64, gap: Gap) -> Int? {
+  var circle: Int = gap
+  while circle <= longest_circle {
+    visit = @ring[(@visits - circle).floor_mod(ring_size)]
+    if visit.fingerprint == fingerprint { return circle }
+    if (visit.fingerprint ^ fingerprint) >> (64 - slot_bits) == 0 { break }
+    circle += visit.gap
+  }
+
+  none
 }

@@ -38,10 +38,10 @@ test "rosters that share a slot aren't taken for each other" {
 // The plain version keeps the whole fingerprint, and the number of its last visit, in each slot.
 test "it finds the returns and circles that a plain table does" (seed: u64) {
   var rng = random.new(seed)
-  rosters = 1 + rng.below(1500)
+  (rosters, spread) = (1 + rng.below(1500), 1 + rng.below(40))
   var memory = Memory.new(40), slots = Map<u64, (u64, Int)>(), returns = 0, usual_circle = 16
   for visit in 1..3000 {
-    fingerprint = print_of(rng.below(rosters)) | u64(Int(rng.chance(0.1)))
+    fingerprint = print_of(rng.below(rosters) * spread) | u64(Int(rng.chance(0.1)))
     slot = fingerprint >> (64 - slot_bits)
     if slots.get(slot) is some((seen, at))
         and seen == fingerprint
