@@ -10,7 +10,7 @@ import ./memory { Memory, shortest_ban }
 import ./moves { MoveFinder, Placement }
 import ./safety { is_safe }
 import ./score
-import ./ward { Roster, Ward, off }
+import ./ward { DayCount, Roster, Ward, off }
 
 // In a ward of any size, so many moves cost nothing that the search can wander among equal rosters
 // without ever coming back to one, and no ban would get it out. So after this many moves without
@@ -20,34 +20,39 @@ const patience = 10
 const max_patch_people = 4
 const max_patch_days = 7
 
+// The history is cut when it has this many changes that are no longer needed.
+const spent_history = 128
+
 pub data Outcome { roster: Roster, moves: Int, returns: Int, longest_ban: Int }
 
 // What a search found, and the score that it worked out for that on the way.
 type Proposal { outcome: Outcome, score: Int }
 
-type Ban { placement: Placement, move_number: Int }
+// What would undo a change, and the move that it was made in.
+type Reversal { placement: Placement, move_number: Size }
 
 type Search<M> {
   market: M,
   people: u32,
-  days: u32,
+  days: DayCount,
   keys: Keys,
   fingerprint: u64,
   memory: Memory,
-  bans: Deque<Ban> = Deque(),  // The oldest is first.
-  moves: Int = 0,
+  moves: Size = 0,
   best_score: Int,
   best_fingerprint: u64,
   rng: random.Rng,
 
   // This is the lowest score since the last patch was cleared, and the move that reached it.
   recent_low: Int,
-  recent_low_move: Int = 0,
+  recent_low_move: Size = 0,
 
-  // The best roster isn't copied. It's the current one with these placements, one for each spot
-  // that has changed since.
-  way_back: List<Placement> = [],
-  has_changed: List<Bool>,  // by person and day
+  // The latest changes, oldest first. The reversals from `first_ban` on are banned. The best roster
+  // isn't copied: it's the current one with the changes from `first_since_best` on undone.
+  history: List<Reversal> = [],
+  first_ban: Size = 0,
+  first_since_best: Size = 0,
+  restored: List<u64>,  // While they're being undone, this has a bit for each spot that has been.
 }
 
 // Returns the best roster that it finds in this many moves, or the start if none is better. The
@@ -101,7 +106,7 @@ fn Search.new<M: MoveFinder>(ward: Ward, start: Roster, take market: M, seed: u6
   fingerprint = keys.fingerprint(start)
   Search {
     people: u32(ward.staff.size),
-    days: u32(ward.days),
+    days: ward.days,
     best_score: market.score(),
     recent_low: market.score(),
     market,
@@ -111,7 +116,7 @@ fn Search.new<M: MoveFinder>(ward: Ward, start: Roster, take market: M, seed: u6
     rng: random.stream(seed, 1),
     // A much longer ban would leave hardly any moves to choose from.
     memory: Memory.new(ban_limit: shortest_ban + spots / 2),
-    has_changed: List.filled(spots, false),
+    restored: List.filled(spots.ceil_div(64), u64(0)),
   }
 }
 
@@ -143,7 +148,7 @@ fn Search.roster<M: MoveFinder>(self) -> Roster {
 
 // Returns false if leave and rest allow no move at all.
 fn Search.make_move<M: MoveFinder>(edit self) -> Bool {
-  while @bans.first() is some(ban) and @moves - ban.move_number >= @memory.ban {
+  while @history.get(@first_ban) is some(ban) and @moves - ban.move_number >= @memory.ban {
     _ = @lift_oldest_ban()
   }
 
@@ -154,13 +159,23 @@ fn Search.make_move<M: MoveFinder>(edit self) -> Bool {
 
   @memory.visit(@fingerprint)
   if @market.score() <= @best_score { @keep_as_best() }
+  @trim_history()
   true
+}
+
+fn Search.trim_history<M: MoveFinder>(edit self) {
+  spent = min(@first_ban, @first_since_best)
+  if spent < max(spent_history, @history.size / 2) { return }
+  @history.remove_range(0, spent)
+  @first_ban -= spent
+  @first_since_best -= spent
 }
 
 // Returns false if there's none.
 fn Search.lift_oldest_ban<M: MoveFinder>(edit self) -> Bool {
-  ban = @bans.pop_front() else return false
+  ban = @history.get(@first_ban) else return false
   @market.lift_ban(ban.placement)
+  @first_ban += 1
   true
 }
 
@@ -188,25 +203,34 @@ fn Search.escape<M: MoveFinder>(edit self) {
 
 fn Search.place<M: MoveFinder>(edit self, placement: Placement) {
   reversal = Placement { ..placement, duty: @market.duty(placement.person, placement.day) }
-  @fingerprint ^= @keys.of(reversal) ^ @keys.of(placement)
+  @keys.prefetch(placement)
   @market.assign(placement)
   @market.ban(reversal)
-  @bans.push_back(Ban { placement: reversal, move_number: @moves })
-  if not replace(edit @has_changed[@spot(placement)], true) { @way_back.push(reversal) }
+  @history.push(Reversal { placement: reversal, move_number: @moves })
+  @fingerprint ^= @keys.of(reversal) ^ @keys.of(placement)
 }
 
 fn Search.keep_as_best<M: MoveFinder>(edit self) {
   (@best_score, @best_fingerprint) = (@market.score(), @fingerprint)
-  while @way_back.pop() is some(placement) { @has_changed[@spot(placement)] = false }
+  @first_since_best = @history.size
 }
 
+// Where a spot has changed several times, its first reversal has the duty to go back to.
 fn Search.return_to_best<M: MoveFinder>(edit self) {
-  for at in 0..@way_back.size { @market.assign(@way_back[at]) }
+  for at in @first_since_best..@history.size {
+    placement = @history[at].placement
+    spot = @spot(placement)
+    bit = u64(1) << (spot % 64)
+    if @restored[spot / 64] & bit == 0 { @market.assign(placement) }
+    @restored[spot / 64] |= bit
+  }
+
+  for at in @first_since_best..@history.size { @restored[@spot(@history[at].placement) / 64] = 0 }
   if @market.score() != @best_score { panic("the way back leads to the best roster") }
   @fingerprint = @best_fingerprint
   @keep_as_best()
 }
 
-fn Search.spot<M: MoveFinder>(self, placement: Placement) -> Int {
+fn Search.spot<M: MoveFinder>(self, placement: Placement) -> Size {
   Int(placement.person) * @days + placement.day
 }

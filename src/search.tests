@@ -64,6 +64,12 @@ test "it stops if nobody can work, whatever they wish" {
   expect outcome.moves == 0 and outcome.roster == ward.empty_roster()
 }
 
+test "it stops if there are no shifts to work" {
+  eager = Person { name: "Ann", wishes: [Wish { request: :avoid(off, [0]), weight: 5 }] }
+  ward = Ward { ..ward_of(2, [eager]), shifts: [], cover: [] }
+  expect improve(ward, ward.empty_roster(), 100, 1).moves == 0
+}
+
 test "in a ward with few rosters it notices circles, and bans for longer" {
   ward = ward_of(3, [Person { name: "Ann" }, Person { name: "Bo" }], needed: 1)
   outcome = improve(ward, ward.empty_roster(), 500, 1)
