@@ -65,6 +65,10 @@ pub data Covers {
 type ShortDay = u16 where it < max_days
 pub data Change { person: u8 = 0, duty: KindByte = 0, day: ShortDay = 0 }
 
+// What one more or one fewer of a duty would cost someone's wishes. `step` is where the first of
+// those is in the board's `steps`.
+type Tally { step: u32 = 0, one_more: Cost = 0, one_fewer: Cost = 0 }
+
 type Blocker { days_later: i8, duty: KindByte }
 
 // A list that can be added to without a branch: write past its end, and then count that or not.
@@ -90,15 +94,13 @@ pub type LaneBoard<n> {
   pub readonly strips: List<Strip>,   // by person and page
   pub readonly covers: List<Covers>,  // by page
   pub readonly repriced: Changes = Changes {},
-  pub readonly repriced_tallies: Changes = Changes {},
-  columns: List<Column<n>>,  // by day
+  pub readonly repriced_tallies: List<(u8, KindByte)> = [],  // Each is a person and a duty.
+  columns: List<Column<n>>,                                  // by day
 
-  // These are by duty and person: what one more or one fewer would cost their wishes for totals,
-  // where the first of those is in `steps`, and whether they're in `repriced_tallies`.
-  one_more: [[Cost; n]; duties] = [[0; n]; duties],
-  one_fewer: [[Cost; n]; duties] = [[0; n]; duties],
-  step: [[u32; n]; duties] = [[0; n]; duties],
-  is_listed: [[Bool; n]; duties] = [[false; n]; duties],
+  // By duty left, duty taken and person, this is what the change would cost their wishes for
+  // totals.
+  totals_prices: [[[TotalsPrice; n]; duties]; duties] = [[[0; n]; duties]; duties],
+  tallies: [[Tally; duties]; n] = [[Tally {}; duties]; n],
 
   // For each set of limits, this has what it costs to go from each count to the next.
   steps: List<Cost> = [],
@@ -143,7 +145,6 @@ pub fn LaneBoard.new<n>(ward: Ward, roster: Roster) -> LaneBoard<n>? {
     max_run: ward.rest.max_run,
   }
 
-  board.repriced_tallies.make_room(people * duties + 1)
   for cover in ward.cover {
     board.covers[cover.day / lanes].staff(cover.day % lanes, cover.shift, i32(-cover.needed))
     board.score += shortage_weight * cover.needed
@@ -185,7 +186,7 @@ pub inline fn LaneBoard.price_for_totals<n>(
   from: Kind,
   to: Kind,
 ) -> TotalsPrice {
-  @one_more[to][person] + @one_fewer[from][person]
+  @totals_prices[from][to][person]
 }
 
 pub inline fn LaneBoard.crew_size<n>(self, day: Day, duty: Kind) -> CrewSize {
@@ -209,14 +210,14 @@ pub inline fn LaneBoard.first_willing<n>(
   for row in 0..n / lanes {
     for k in 0..lanes {
       person = row * lanes + k
-      asked = column.wish_costs[to][person] + @one_more[to][person] + @one_fewer[from][person]
+      asked = column.wish_costs[to][person] + @totals_prices[from][to][person]
       prices[row][k] = if column.states[person] & tested == wanted { asked } else { forbidden }
       lows[k] = min(lows[k], prices[row][k])
     }
   }
 
   // A seat before the start is meant to wrap, so that it comes after all the rest.
-  low = lowest(lows)
+  low = lowest(lows, forbidden)
   (enough, first_seat) = (max(low, price), u16(start) * 256)
   var turns = [u16.max_value(); lanes]
   for row in 0..n / lanes {
@@ -226,12 +227,12 @@ pub inline fn LaneBoard.first_willing<n>(
     }
   }
 
-  person = Int(lowest(turns) % 256)
+  person = Int(lowest(turns, u16.max_value()) % 256)
   (person, if low < price { @price(person, day, from, to) } else { low })
 }
 
-pub inline fn lowest<T: Ordered + Plain>(row: [T; lanes]) -> T {
-  var low = row[0]
+pub inline fn lowest<T: Ordered + Plain>(row: [T; lanes], ceiling: T) -> T {
+  var low = ceiling
   for k in 0..lanes { low = min(low, row[k]) }
   low
 }
@@ -313,12 +314,8 @@ pub inline fn LaneBoard.lift_ban<n>(edit self, placement: Placement) {
 }
 
 pub inline fn LaneBoard.forget_changes<n>(edit self) {
-  for at in 0..@repriced_tallies.size {
-    Change { person, duty, .. } = @repriced_tallies.items[at]
-    @is_listed[duty][person] = false
-  }
-
-  (@repriced.size, @repriced_tallies.size) = (0, 0)
+  @repriced.size = 0
+  @repriced_tallies.clear()
 }
 
 inline fn LaneBoard.strip<n>(self, person: Staffer, day: Day) -> read Strip {
@@ -339,19 +336,26 @@ inline fn Covers.staff(edit self, lane: Int, duty: Kind, change: i32) {
 }
 
 inline fn LaneBoard.recount<n>(edit self, person: Staffer, duty: Kind, change: Step) {
-  (old_more, old_fewer) = (@one_more[duty][person], @one_fewer[duty][person])
-  @score += if change > 0 { old_more } else { old_fewer }
+  edit tally = @tallies[person][duty]
+  @score += if change > 0 { tally.one_more } else { tally.one_fewer }
+  step = Int(tally.step) + change
+  tally.step = u32(step)
+  if (@steps[step] ^ tally.one_more) | (-@steps[step - 1] ^ tally.one_fewer) != 0 {
+    @reprice_tally(person, duty)
+  }
+}
 
-  step = Int(@step[duty][person]) + change
-  (more, fewer) = (@steps[step], -@steps[step - 1])
-  @step[duty][person] = u32(step)
-  (@one_more[duty][person], @one_fewer[duty][person]) = (more, fewer)
+inline fn LaneBoard.reprice_tally<n>(edit self, person: Staffer, duty: Kind) {
+  edit tallies = @tallies[person]
+  step = Int(tallies[duty].step)
+  (tallies[duty].one_more, tallies[duty].one_fewer) = (@steps[step], -@steps[step - 1])
+  for other in 0..duties {
+    @totals_prices[other][duty][person] = tallies[duty].one_more + tallies[other].one_fewer
+    @totals_prices[duty][other][person] = tallies[other].one_more + tallies[duty].one_fewer
+  }
 
   // A second look at the same prices would find nothing to change, so a tally is listed only once.
-  has_changed = (more ^ old_more) | (fewer ^ old_fewer) != 0
-  was_listed = @is_listed[duty][person]
-  @is_listed[duty][person] = was_listed | has_changed
-  @repriced_tallies.push_if(has_changed & (not was_listed), person, 0, duty)
+  @repriced_tallies.push_unique((u8(person), u8(duty)))
 }
 
 inline fn LaneBoard.block<n>(edit self, person: Staffer, day: Day, duty: Kind, change: Step) {
@@ -481,10 +485,8 @@ fn LaneBoard.add_totals<n>(
 
     count = if duty == off { ward.days } else { 0 }
     @score += limits.sum(limit => limit.cost(count))
-    step = first + 1 + count
-    @step[duty][at] = u32(step)
-    @one_more[duty][at] = @steps[step]
-    @one_fewer[duty][at] = -@steps[step - 1]
+    @tallies[at][duty].step = u32(first + 1 + count)
+    @reprice_tally(at, duty)
   }
 
   true

@@ -17,9 +17,7 @@ fn expect_same(fast: LaneBoard<32>, plain: Board, person: u32) {
 
   var tallies = List<(u32, u32)>()
   for tally in plain.repriced_tallies { tallies.push_unique(tally) }
-  expect fast.repriced_tallies.items[..fast.repriced_tallies.size].map(
-    each => (u32(each.person), u32(each.duty))
-  ) == tallies
+  expect fast.repriced_tallies.map(each => (u32(each.0), u32(each.1))) == tallies
 
   for day in 0..plain.days {
     from = plain.duty(person, u32(day))

@@ -69,8 +69,8 @@ pub LaneMarket<n> is MoveFinder {
 simd fn LaneMarket.cheapest_move<n>(edit self) -> Move? {
   @review_changes()
   for at in 0..@board.repriced_tallies.size {
-    change = @board.repriced_tallies.items[at]
-    @review_tally(change.person, change.duty)
+    (person, duty) = @board.repriced_tallies[at]
+    @review_tally(person, duty)
   }
 
   @board.forget_changes()
@@ -81,7 +81,7 @@ simd fn LaneMarket.cheapest_move<n>(edit self) -> Move? {
     for k in 0..lanes { lows[k] = min(lows[k], page.day_prices[k]) }
   }
 
-  price = lowest(lows)
+  price = lowest(lows, forbidden)
   if price > max_move_price { return none }
   @move_at_price(@day_at_price(price), price)
 }
