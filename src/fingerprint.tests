@@ -1,4 +1,4 @@
-import ./samples { row, ward_of }
+import ./samples { random_ward, row, ward_of }
 import ./ward { Person }
 
 test "different rosters have different fingerprints" {
@@ -10,4 +10,26 @@ test "different rosters have different fingerprints" {
   }
 
   expect fingerprints.size == 256
+}
+
+test "listed keys and keys that are drawn again are the same plain series" (seed: u64) {
+  var rng = random.new(seed), series = random.new(0)
+  ward = random_ward(edit rng)
+  keys = Keys.new(ward, max_listed: each(0, max_listed_keys))
+  for person in 0..ward.staff.size {
+    for day in 0..ward.days {
+      plain = List<u64>.filled_by(ward.shifts.size + 1, duty => if duty == off {
+        0
+      } else {
+        series.next()
+      })
+
+      for from, from_key in plain {
+        for to, to_key in plain {
+          placement = Placement { person: u32(person), day: u32(day), duty: u32(to) }
+          expect keys.change(placement, u32(from)) == from_key ^ to_key
+        }
+      }
+    }
+  }
 }

@@ -207,7 +207,7 @@ fn Search.place<M: MoveFinder>(edit self, placement: Placement) {
   @market.assign(placement)
   @market.ban(reversal)
   @history.push(Reversal { placement: reversal, move_number: @moves })
-  @fingerprint ^= @keys.of(reversal) ^ @keys.of(placement)
+  @fingerprint ^= @keys.change(placement, reversal.duty)
 }
 
 fn Search.keep_as_best<M: MoveFinder>(edit self) {
