@@ -48,6 +48,8 @@ type Column<n> {
   crews: [[u8; n]; duties] = [[0; n]; duties],
 }
 
+type Columns<n> = List<Column<n>> where it.size <= max_days
+
 // 32 days of one person. `blocks` counts the reasons why a duty can't be taken now, as on a Board.
 pub data Strip {
   duty: [KindByte; lanes] = [0; lanes],
@@ -95,7 +97,7 @@ pub type LaneBoard<n> {
   pub readonly covers: List<Covers>,  // by page
   pub readonly repriced: Changes = Changes {},
   pub readonly repriced_tallies: List<(u8, KindByte)> = [],  // Each is a person and a duty.
-  columns: List<Column<n>>,                                  // by day
+  columns: Columns<n>,                                       // by day
 
   // By duty left, duty taken and person, this is what the change would cost their wishes for
   // totals.
@@ -137,7 +139,7 @@ pub fn LaneBoard.new<n>(ward: Ward, roster: Roster) -> LaneBoard<n>? {
     pages,
     strips: List.filled(people * pages, Strip {}),
     covers: List.filled(pages, Covers {}),
-    columns: List.filled(ward.days, Column<n> {}),
+    columns: List<Column<n>>.filled(ward.days, Column<n> {}),
     most_changes: clashes.sum(each => each.size) + 3 * duties,
     clashes,
     worked: List.filled(people * bytes_per_person, u8(0)),
@@ -267,28 +269,40 @@ pub inline fn LaneBoard.assign<n>(edit self, person: Staffer, day: Day, to: Kind
   from = @duty(person, day)
   if from == to { return }
 
+  // Each case gets its own copy of the code, which leaves out what a day off doesn't need.
+  if to == off {
+    @change_duty(person, day, from, off)
+  } else if from == off {
+    @change_duty(person, day, off, to)
+  } else {
+    @change_duty(person, day, from, to)
+  }
+}
+
+inline fn LaneBoard.change_duty<n>(edit self, person: Staffer, day: Day, from: Kind, to: Kind) {
   lane = day % lanes
   @strips[person * @pages + day / lanes].duty[lane] = u8(to)
   edit column = @columns[day]
   column.states[person] = (column.states[person] & all_blocked) | u8(to << duties)
   cost = column.wish_costs[to][person]
-  for duty in 0..duties { column.wish_costs[duty][person] -= cost }
+  if cost != 0 {
+    for duty in 0..duties { column.wish_costs[duty][person] -= cost }
+  }
 
   edit covers = @covers[day / lanes]
   @score += Int(cost) + covers.leaving[from][lane] + covers.joining[to][lane]
-  covers.staff(lane, from, -1)
-  covers.staff(lane, to, 1)
+  if from != off { covers.staff(lane, from, -1) }
+  if to != off { covers.staff(lane, to, 1) }
 
   @recount(person, from, -1)
   @recount(person, to, 1)
 
   // Adding first keeps a cell that both duties block from opening in between.
   @repriced.make_room(@most_changes)
-  @block_clashes(person, day, to, 1)
-  @block_clashes(person, day, from, -1)
-  if (from == off) | (to == off) {
-    @update_runs(person, day, if to == off { -1 } else { 1 })
-  }
+  if to != off { @block_clashes(person, day, to, 1) }
+  if from != off { @block_clashes(person, day, from, -1) }
+  if from == off { @update_runs(person, day, 1) }
+  if to == off { @update_runs(person, day, -1) }
 }
 
 // Forbids a placement until `lift_ban` has been called as many times.
@@ -324,15 +338,11 @@ inline fn LaneBoard.strip<n>(self, person: Staffer, day: Day) -> read Strip {
 
 type Step = Int where -1 <= it <= 1
 
-const shortage_prices: [CoverPrice; duties] = [0, shortage_weight, shortage_weight, shortage_weight]
-const spare_prices: [CoverPrice; duties] = [0, spare_weight, spare_weight, spare_weight]
-
 inline fn Covers.staff(edit self, lane: Int, duty: Kind, change: i32) {
   surplus = @surplus[duty][lane] + change
-  (shortage, spare) = (shortage_prices[duty], spare_prices[duty])
   @surplus[duty][lane] = surplus
-  @joining[duty][lane] = if surplus < 0 { -shortage } else { spare }
-  @leaving[duty][lane] = if surplus > 0 { -spare } else { shortage }
+  @joining[duty][lane] = if surplus < 0 { -shortage_weight } else { spare_weight }
+  @leaving[duty][lane] = if surplus > 0 { -spare_weight } else { shortage_weight }
 }
 
 inline fn LaneBoard.recount<n>(edit self, person: Staffer, duty: Kind, change: Step) {

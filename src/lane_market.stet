@@ -62,8 +62,8 @@ pub LaneMarket<n> is MoveFinder {
     @change_crew(placement.person, placement.day, placement.duty)
   }
 
-  fn ban(edit self, placement: Placement) { @board.ban(placement) }
-  fn lift_ban(edit self, placement: Placement) { @board.lift_ban(placement) }
+  inline fn ban(edit self, placement: Placement) { @board.ban(placement) }
+  inline fn lift_ban(edit self, placement: Placement) { @board.lift_ban(placement) }
 }
 
 simd fn LaneMarket.cheapest_move<n>(edit self) -> Move? {
