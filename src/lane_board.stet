@@ -16,16 +16,17 @@ pub const max_people = 256
 // This is the most that someone's wishes may weigh on one day, or for one shift of one total.
 pub const max_cost = 2000
 
-// A price is the sum of three costs. A change that isn't allowed has a price far above any of
-// those.
+// A price is the sum of three costs. Two forbidden prices can be added without overflow.
 pub const max_price = 3 * max_cost
 pub const forbidden = 16_000
 
 // A run is looked for in one word of bits, which reaches this many days each way.
 const run_reach = 28
 
+// These are a person's and a duty's numbers, with ranges that let most guards be dropped.
 pub type Staffer = Int where 0 <= it < max_people
 pub type Kind = Int where 0 <= it < duties
+
 pub type Price = i16 where -max_price <= it <= forbidden
 pub type CoverPrice = i16 where -shortage_weight <= it <= shortage_weight
 pub type TotalsPrice = i16 where -2 * max_cost <= it <= 2 * max_cost
@@ -99,8 +100,7 @@ pub type LaneBoard<n> {
   pub readonly repriced_tallies: List<(u8, KindByte)> = [],  // Each is a person and a duty.
   columns: Columns<n>,                                       // by day
 
-  // By duty left, duty taken and person, this is what the change would cost their wishes for
-  // totals.
+  // What a change would cost someone's wishes for totals, by duty left, duty taken and person.
   totals_prices: [[[TotalsPrice; n]; duties]; duties] = [[[0; n]; duties]; duties],
   tallies: [[Tally; duties]; n] = [[Tally {}; duties]; n],
 
@@ -239,16 +239,21 @@ pub inline fn lowest<T: Ordered + Plain>(row: [T; lanes], ceiling: T) -> T {
   low
 }
 
-// The last of the crew takes the empty seat. Until `rejoin`, the person is willing to do nothing.
-pub inline fn LaneBoard.leave_crew<n>(edit self, person: Staffer, day: Day, duty: Kind) -> u8 {
+// The last of the crew takes the empty seat.
+pub inline fn LaneBoard.leave_crew<n>(edit self, person: Staffer, day: Day, duty: Kind) {
   edit column = @columns[day]
   size = column.crew_sizes[duty] - 1
   (last, position) = (column.crews[duty][size], column.seats[person] / 256)
   column.crew_sizes[duty] = size
   column.crews[duty][position] = last
   column.seats[last] = 256 * position + last
-  state = column.states[person]
-  column.states[person] = state | all_blocked
+}
+
+// `first_willing` goes by duties, so it has to be told to pass over someone who's left their crew.
+// This returns the state to give to `unhide`.
+pub inline fn LaneBoard.hide<n>(edit self, person: Staffer, day: Day) -> u8 {
+  state = @columns[day].states[person]
+  @columns[day].states[person] = state | all_blocked
   state
 }
 

@@ -10,7 +10,7 @@ import ./moves { Move, MoveFinder, Placement, pick }
 import ./score { shortage_weight }
 import ./ward { Day }
 
-// A day's price is above this if it has a forbidden offer in it.
+// A day's price is above this only if none of its moves is allowed.
 const max_move_price = max_price + 2 * shortage_weight
 
 // This person holds an offer that's forbidden.
@@ -88,12 +88,13 @@ simd fn LaneMarket.cheapest_move<n>(edit self) -> Move? {
 
 simd fn LaneMarket.change_crew<n>(edit self, person: Staffer, day: Day, to: Kind) {
   from = @board.duty(person, day)
-  state = @board.leave_crew(person, day, from)
-  var held: u64 = 0
+  @board.leave_crew(person, day, from)
+  var held: u64 = 0  // This has a bit for each offer that the person has to give up.
   for other in 0..duties {
     held |= u64(Int(@pages[day / lanes].holders[from][other][day % lanes] == person)) << other
   }
 
+  state = @board.hide(person, day)
   while held != 0 {
     @find_offer(day, from, held.trailing_zeros())
     held = masks.clear_first_set_bit(held)
@@ -113,7 +114,7 @@ inline fn LaneMarket.join_crew<n>(edit self, person: Staffer, day: Day, duty: Ki
   @board.join_crew(person, day, duty)
   edit page = @pages[day / lanes]
   for step in 1..duties {
-    to = duty ^ step
+    to = duty ^ step  // This goes through the other duties without a branch.
     page.bid(day, duty, to, person, @board.price(person, day, duty, to))
   }
 }

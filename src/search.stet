@@ -90,9 +90,12 @@ fn propose(ward: Ward, start: Roster, max_moves: Int, seed: u64) -> Proposal {
     else => propose_with_lanes<256>(ward, start, max_moves, seed)
   }
 
-  fast
-    else Search.new(ward, start, Market.new(Board.new(ward, start), random.stream(seed, 0)), seed)
-      .run(max_moves)
+  fast else propose_plainly(ward, start, max_moves, seed)
+}
+
+fn propose_plainly(ward: Ward, start: Roster, max_moves: Int, seed: u64) -> Proposal {
+  market = Market.new(Board.new(ward, start), random.stream(seed, 0))
+  Search.new(ward, start, market, seed).run(max_moves)
 }
 
 fn propose_with_lanes<n>(ward: Ward, start: Roster, max_moves: Int, seed: u64) -> Proposal? {

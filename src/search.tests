@@ -29,7 +29,7 @@ test "the search ends the same way with either market" (seed: u64) {
   var start = ward.empty_roster()
   for _ in 0..2 {
     proposal = propose(ward, start, 200, seed)
-    expect proposal == plain_search(ward, start, seed).run(200)
+    expect proposal == propose_plainly(ward, start, 200, seed)
     start = proposal.outcome.roster
   }
 }
@@ -40,7 +40,7 @@ test "a ward at the edge of what each size of lanes holds ends the same way too"
   staff = List.filled_by(people, at => Person { name: "P{at}", wishes })
   ward = ward_of(2, staff, needed: 3, rest: RestRules { minutes: 0, max_run: 1 })
   start = ward.empty_roster()
-  expect propose(ward, start, 60, 1) == plain_search(ward, start, 1).run(60)
+  expect propose(ward, start, 60, 1) == propose_plainly(ward, start, 60, 1)
 }
 
 test "a longer limit on runs than the lanes can see is still kept" {
