@@ -67,8 +67,15 @@ pub data Ward {
 
 pub fn Ward.weekday(self, day: Day) -> Weekday { Weekday.all[(Int(@first_weekday) + day) % 7] }
 
-// Returns none for a day off.
-pub fn Ward.shift(self, duty: Duty) -> read Shift? { @shifts.get(Int(duty) - 1) }
+pub fn Ward.shift(self, duty: Duty) -> read Shift? {
+  // The claims about safety use this too, so they couldn't catch a slip in it.
+  claim if duty == off { result is none }
+  claim every at in 0..@shifts.size {
+    if duty == at + 1 { result is some(shift) and shift == @shifts[at] }
+  }
+
+  @shifts.get(Int(duty) - 1)
+}
 
 pub fn Ward.empty_roster(self) -> Roster { @staff.map(_ => List.filled(@days, off)) }
 
