@@ -68,9 +68,11 @@ pub fn Board.new(ward: Ward, roster: Roster) -> Board {
     max_run: ward.rest.max_run.map(days => Int(days)),
   }
 
-  for cover in ward.cover {
-    board.surplus[cover.day * duties + cover.shift] = -cover.needed
-    board.score += shortage_weight * cover.needed
+  for day, needs in ward.cover {
+    for at, needed in needs {
+      board.surplus[day * duties + at + 1] = -needed
+      board.score += shortage_weight * needed
+    }
   }
 
   for at, person in ward.staff {

@@ -147,9 +147,11 @@ pub fn LaneBoard.new<n>(ward: Ward, roster: Roster) -> LaneBoard<n>? {
     max_run: ward.rest.max_run,
   }
 
-  for cover in ward.cover {
-    board.covers[cover.day / lanes].staff(cover.day % lanes, cover.shift, i32(-cover.needed))
-    board.score += shortage_weight * cover.needed
+  for day, needs in ward.cover {
+    for at, needed in needs {
+      board.covers[day / lanes].staff(day % lanes, at + 1, i32(-needed))
+      board.score += shortage_weight * needed
+    }
   }
 
   var known_steps = Map<List<Limit>, Int>()

@@ -36,8 +36,8 @@ fn section(title: Str, lines: [Text]) -> Text {
 }
 
 fn shortage_line(ward: Ward, shortage: Shortage) -> Text {
-  cover = shortage.cover
-  "{day_name(ward, cover.day)}, {name_of(ward, cover.shift)}: {shortage.missing} short of the {cover.needed} needed"
+  Shortage { day, shift, needed, missing } = shortage
+  "{day_name(ward, day)}, {name_of(ward, shift)}: {missing} short of the {needed} needed"
 }
 
 fn wish_line(ward: Ward, roster: Roster, unmet: UnmetWish) -> Text {

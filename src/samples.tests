@@ -1,7 +1,7 @@
 // Small wards and rosters for the other tests.
 import random
 import ./ward {
-  Cover, Day, Duty, ExtraRest, Leave, Person, Request, RestRules, Shift, Ward, Wish, off,
+  Count, Day, Duty, ExtraRest, Leave, Person, Request, RestRules, Shift, Ward, Wish, off,
 }
 
 pub const three_shifts: List<Shift> = [
@@ -28,11 +28,7 @@ pub fn ward_of(
   needed: Int = 0,
   rest: RestRules = RestRules { minutes: 11 * 60 },
 ) -> Ward {
-  var cover = List<Cover>()
-  for day in 0..days {
-    for shift in [early, late, night] { cover.push(Cover { day, shift, needed }) }
-  }
-
+  cover = List.filled(days, List<Count>.filled(three_shifts.size, needed))
   Ward { days, shifts: three_shifts, cover, rest, staff }
 }
 
@@ -51,13 +47,7 @@ pub fn random_ward(
     minutes: 60 * (1 + rng.below(24)),
   })
 
-  var cover = List<Cover>()
-  for day in 0..days {
-    for shift in 1..=shifts.size {
-      cover.push(Cover { day, shift: u32(shift), needed: rng.below(3) })
-    }
-  }
-
+  cover = List.filled_by(days, _ => List<Count>.filled_by(shifts.size, _ => rng.below(3)))
   rest = RestRules {
     minutes: 60 * rng.below(16),
     extra: List.filled_by(rng.below(3), _ => ExtraRest {

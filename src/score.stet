@@ -1,10 +1,10 @@
 // Counts a roster's score from scratch, with the reason for each point. Lower is better.
-import ./ward { Cover, Duty, Request, Roster, Ward, Wish, off }
+import ./ward { Count, Day, Duty, Request, Roster, Ward, Wish, off }
 
 pub const shortage_weight = 1000
 pub const spare_weight = 1
 
-pub data Shortage { cover: Cover, missing: Int }
+pub data Shortage { day: Day, shift: Duty, needed: Count, missing: Int }
 
 // The misses are the days that went against the wish, or the shifts by which a total is out.
 pub data UnmetWish { person: Size, wish: Wish, misses: Int }
@@ -23,44 +23,48 @@ pub fn Score.points(self) -> Int { @shortage_points() + @wish_points() + @spare_
 pub fn count(ward: Ward, roster: Roster) -> Score {
   require ward.fits(roster)
 
-  Score {
-    shortages: shortages(ward.cover, roster),
-    unmet: unmet_wishes(ward, roster),
-    spare: ward.cover.sum(cover => max(on_shift(roster, cover) - cover.needed, 0)),
-  }
-}
-
-spec fn staffed(roster: Roster, cover: Cover) -> Int {
-  roster.count(row => cover.day < row.size and row[cover.day] == cover.shift)
-}
-
-fn shortages(covers: [Cover], roster: Roster) -> List<Shortage> {
   // Every shift that's short is listed, with how many it lacks, and no other shift is.
-  claim every cover in covers {
-    if staffed(roster, cover) < cover.needed {
-      any listed in result { listed.cover == cover }
+  claim every day in 0..ward.days {
+    every shift in 1..=ward.shifts.size {
+      if staffed(roster, day, shift) < needed(ward, day, shift) {
+        any listed in result.shortages { listed.day == day and listed.shift == shift }
+      }
     }
   }
 
-  claim every listed in result {
-    covers.has(listed.cover)
-      and listed.missing > 0
-      and listed.missing == listed.cover.needed - staffed(roster, listed.cover)
+  claim every listed in result.shortages {
+    listed.missing > 0
+      and listed.needed == needed(ward, listed.day, listed.shift)
+      and listed.missing == listed.needed - staffed(roster, listed.day, listed.shift)
   }
 
-  var found = List<Shortage>()
-  for cover in covers {
-    missing = cover.needed - on_shift(roster, cover)
-    if missing > 0 { found.push(Shortage { cover, missing }) }
+  var shortages = List<Shortage>(), spare = 0
+  for day, needs in ward.cover {
+    for at, wanted in needs {
+      shift = u32(at + 1)
+      missing = wanted - roster.count(row => row[day] == shift)
+      if missing > 0 {
+        shortages.push(Shortage { day, shift, needed: wanted, missing })
+      } else {
+        spare -= missing
+      }
+    }
   }
 
-  found
+  Score { shortages, unmet: unmet_wishes(ward, roster), spare }
 }
 
-fn on_shift(roster: Roster, cover: Cover) -> Int {
-  claim result == staffed(roster, cover)
+// Nobody is needed for a day off, or for a shift or a day that the ward doesn't have.
+spec fn needed(ward: Ward, day: Int, shift: Int) -> Int {
+  if 0 <= day < ward.days and 1 <= shift <= ward.shifts.size {
+    ward.cover[day][shift - 1]
+  } else {
+    0
+  }
+}
 
-  roster.count(row => row[cover.day] == cover.shift)
+spec fn staffed(roster: Roster, day: Int, shift: Int) -> Int {
+  roster.count(row => 0 <= day < row.size and row[day] == shift)
 }
 
 spec fn is_met(request: Request, row: [Duty]) -> Bool {

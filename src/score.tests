@@ -21,9 +21,7 @@ test "the score adds up shortages, wishes and spare shifts" {
   wish = Wish { request: :have(off, [0, 1]), weight: 7 }
   staff = [Person { name: "Ann" }, Person { name: "Bo", wishes: [wish] }]
   score = count(ward_of(2, staff, needed: 1), [row("EL"), row("EN")])
-  expect score.shortages
-      .map(each => "{three_shifts[each.cover.shift - 1].name}{each.cover.day}")
-      .join(" ")
+  expect score.shortages.map(each => "{three_shifts[each.shift - 1].name}{each.day}").join(" ")
     == "L0 N0 E1"
   expect score.unmet == [UnmetWish { person: 1, wish, misses: 2 }]
   expect score.spare == 1

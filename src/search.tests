@@ -66,7 +66,7 @@ test "it stops if nobody can work, whatever they wish" {
 
 test "it stops if there are no shifts to work" {
   eager = Person { name: "Ann", wishes: [Wish { request: :avoid(off, [0]), weight: 5 }] }
-  ward = Ward { ..ward_of(2, [eager]), shifts: [], cover: [] }
+  ward = Ward { ..ward_of(2, [eager]), shifts: [], cover: [[], []] }
   expect improve(ward, ward.empty_roster(), 100, 1).moves == 0
 }
 
@@ -159,9 +159,7 @@ test "it finds a perfect roster in a ward with no slack" {
   })
 
   var ward = ward_of(14, staff, rest: RestRules { minutes: 11 * 60, max_run: 5 })
-  for edit cover in ward.cover {
-    cover.needed = if cover.shift == night { 1 } else { 2 }
-  }
+  for edit needs in ward.cover { needs = [2, 2, 1] }
 
   expect points(ward, rows) == 0
   expect points(ward, improve(ward, ward.empty_roster(), 1_000_000, each(1, 2, 3)).roster) == 0

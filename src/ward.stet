@@ -38,9 +38,6 @@ pub data RestRules {
   max_run: DayCount? = none,  // This is the most days in a row on which someone starts a shift.
 }
 
-// How many people one shift needs on one day.
-pub data Cover { day: Day, shift: Duty, needed: Count }
-
 pub type Request =
   | have(duty: Duty, days: List<Day>)
   | avoid(duty: Duty, days: List<Day>)
@@ -60,10 +57,10 @@ pub data Ward {
   days: DayCount,
   first_weekday: Weekday = :mon,
   shifts: List<Shift>,
-  cover: List<Cover>,  // It has one entry for each shift of each day.
+  cover: List<List<Count>>,  // how many people are needed, by day and then by shift
   rest: RestRules,
   staff: List<Person>,
-}
+} where cover.size == days and cover.all(needs => needs.size == shifts.size)
 
 pub fn Ward.weekday(self, day: Day) -> Weekday { Weekday.all[(Int(@first_weekday) + day) % 7] }
 

@@ -1,7 +1,7 @@
 // Reads a ward's file, whose statements README.md lists.
 import ./ward {
-  Count, Cover, Day, DayCount, Duty, ExtraRest, Leave, Person, Request, RestMinutes, RestRules,
-  Shift, Ward, Weekday, Wish, max_count, max_days, max_rest_days, max_weight, minutes_per_day,
+  Count, Day, DayCount, Duty, ExtraRest, Leave, Person, Request, RestMinutes, RestRules, Shift,
+  Ward, Weekday, Wish, max_count, max_days, max_rest_days, max_weight, minutes_per_day,
 }
 import ./words { BadFile, bad, duty_named, number, range, shift_named }
 
@@ -29,13 +29,9 @@ pub fn parse(text: Str) -> Ward {
   days = draft.days
     else fail BadFile { line: none, message: "it needs a line like: days 28 from mon" }
   minutes = draft.rest else fail BadFile { line: none, message: "it needs a line like: rest 11h" }
-  var cover = List<Cover>()
-  for day in 0..days {
-    for number in 1..=draft.shifts.size {
-      shift = u32(number)
-      cover.push(Cover { day, shift, needed: draft.needed.get((day, shift)) else 0 })
-    }
-  }
+  cover = List.filled_by(days, day => {
+    List<Count>.filled_by(draft.shifts.size, at => draft.needed.get((day, u32(at + 1))) else 0)
+  })
 
   Ward {
     days,

@@ -36,10 +36,12 @@ test "a shift may end at midnight, or last a whole day" {
 
 test "a later cover line replaces an earlier one on its own days" {
   cover = with_lines("cover 3 E,L\ncover 1 E on sat,5-6").cover
-  expect cover.filter(each => each.shift == early).map(each => each.needed)
-    == [3, 1, 3, 3, 1, 1, 3, 3, 1]
-  expect cover.all(each => each.shift != night or each.needed == 0)
-  expect cover.size == 27
+  expect cover.map(needs => needs[0]) == [3, 1, 3, 3, 1, 1, 3, 3, 1]
+  expect cover.all(needs => needs[1..] == [3, 0])
+}
+
+test "a shift that's named after the cover lines needs nobody" {
+  expect with_lines("cover 2 N\nshift D 09:00-17:00").cover == List.filled(9, [0, 0, 2, 0])
 }
 
 test "leave can reach past the last day" {
