@@ -13,8 +13,7 @@ pub table Rule | complaint: Str {
 pub data Breach { person: Size, day: Day, rule: Rule }
 
 pub spec fn is_safe(ward: Ward, roster: Roster) -> Bool {
-  roster.size == ward.staff.size
-    and every at in 0..roster.size { is_safe_row(ward, ward.staff[at], roster[at]) }
+  ward.fits(roster) and every at in 0..roster.size { is_safe_row(ward, ward.staff[at], roster[at]) }
 }
 
 spec fn is_safe_row(ward: Ward, person: Person, row: [Duty]) -> Bool {
@@ -77,6 +76,14 @@ pub proof fn no_minute_is_wrongly_worked(
   claim every earlier in -ward.staff[at].previous.size..day {
     not is_at_work(ward, ward.staff[at], roster[at], earlier, minute)
   }
+}
+
+// The rules pass over a duty that isn't a shift. In a safe roster, and in the days before it, that
+// can only be a day off.
+pub proof fn only_days_off_owe_no_rest(ward: Ward, roster: Roster, at: Size, day: Int) {
+  require is_safe(ward, roster), at < roster.size
+  claim (ward.shift(worked(ward.staff[at], roster[at], day)) is none)
+    == (worked(ward.staff[at], roster[at], day) == off)
 }
 
 spec fn is_at_work(ward: Ward, person: Person, row: [Duty], day: Int, minute: Int) -> Bool {

@@ -60,7 +60,27 @@ pub data Ward {
   cover: List<List<Count>>,  // how many people are needed, by day and then by shift
   rest: RestRules,
   staff: List<Person>,
-} where cover.size == days and cover.all(needs => needs.size == shifts.size)
+}
+  where cover.size == days and cover.all(needs => needs.size == shifts.size),
+    rest.extra.all(extra => extra.fits(shifts.size)),
+    staff.all(person => person.fits(days, shifts.size))
+
+// These say that a value names only days and shifts that a ward has.
+pub fn ExtraRest.fits(self, shifts: Size) -> Bool {
+  off < @after <= shifts and off < @before <= shifts
+}
+
+pub fn Person.fits(self, days: Size, shifts: Size) -> Bool {
+  @previous.all(duty => duty <= shifts) and @wishes.all(wish => wish.request.fits(days, shifts))
+}
+
+pub fn Request.fits(self, day_count: Size, shifts: Size) -> Bool {
+  match self {
+    :have(duty, days) | :avoid(duty, days) => duty <= shifts and days.all(day => day < day_count)
+    :total(none, low, high) => low <= high
+    :total(some(shift), low, high) => off < shift <= shifts and low <= high
+  }
+}
 
 pub fn Ward.weekday(self, day: Day) -> Weekday { Weekday.all[(Int(@first_weekday) + day) % 7] }
 

@@ -1,4 +1,6 @@
 // Reads a ward's file, whose statements README.md lists.
+must only panic explicitly
+
 import ./ward {
   Count, Day, DayCount, Duty, ExtraRest, Leave, Person, Request, RestMinutes, RestRules, Shift,
   Ward, Weekday, Wish, max_count, max_days, max_rest_days, max_weight, minutes_per_day,
@@ -15,12 +17,14 @@ type Draft {
   days: DayCount? = none,
   first_weekday: Weekday = :mon,
   shifts: List<Shift> = [],
-  needed: Map<(Int, Duty), Count> = Map(),
+  needed: Map<(Int, Int), Count> = Map(),  // by day, and position among the shifts
   rest: RestMinutes? = none,
   extra_rest: List<ExtraRest> = [],
   max_run: DayCount? = none,
   staff: Map<Text, Person> = Map(),
 }
+  claim every extra in @extra_rest { extra.fits(@shifts.size) }
+  claim every _, person in @staff { person.fits(@days else 0, @shifts.size) }
 
 pub fn parse(text: Str) -> Ward {
   var draft = Draft {}
@@ -30,7 +34,7 @@ pub fn parse(text: Str) -> Ward {
     else fail BadFile { line: none, message: "it needs a line like: days 28 from mon" }
   minutes = draft.rest else fail BadFile { line: none, message: "it needs a line like: rest 11h" }
   cover = List.filled_by(days, day => {
-    List<Count>.filled_by(draft.shifts.size, at => draft.needed.get((day, u32(at + 1))) else 0)
+    List<Count>.filled_by(draft.shifts.size, at => draft.needed.get((day, at)) else 0)
   })
 
   Ward {
@@ -45,6 +49,7 @@ pub fn parse(text: Str) -> Ward {
 
 fn Draft.add(edit self, statement: [Str]) {
   match statement {
+    [] => {}
     ["days", count, "from", weekday] => @set_days(count, weekday)
     ["shift", name, times] => @add_shift(name, times)
     ["cover", count, shifts] => @set_cover(count, shifts, @every_day())
@@ -62,7 +67,7 @@ fn Draft.add(edit self, statement: [Str]) {
     ["leave", names, days] => @add_leave(names, days)
     ["previous", name, _, ..] => @set_previous(name, statement[2..])
     ["wish", names, _, ..] => @add_wish(names, statement[2..])
-    else => fail bad("expected {usage(statement[0])}")
+    [keyword, ..] => fail bad("expected {usage(keyword)}")
   }
 }
 
@@ -103,14 +108,15 @@ fn Draft.add_shift(edit self, name: Str, times: Str) {
 fn Draft.set_cover(edit self, count: Str, shifts: Str, days: [Day]) {
   needed = number(count, 0, max_count, "a number of people")
   for shift in @shifts_in(shifts) {
-    for day in days { @needed[(day, shift)] = needed }
+    for day in days { @needed[(day, shift - 1)] = needed }
   }
 }
 
 fn Draft.add_extra_rest(edit self, length: Str, afters: Str, befores: Str) {
   minutes = words.duration(length, 24 * max_rest_days)
-  for after in @shifts_in(afters) {
-    for before in @shifts_in(befores) { @extra_rest.push(ExtraRest { after, before, minutes }) }
+  (earlier, later) = (@shifts_in(afters), @shifts_in(befores))
+  for after in earlier {
+    for before in later { @extra_rest.push(ExtraRest { after, before, minutes }) }
   }
 }
 
@@ -164,6 +170,8 @@ fn Draft.add_wish(edit self, names: Str, terms: [Str]) {
 }
 
 fn Draft.request(self, terms: [Str]) -> Request {
+  claim if succeeds { result.fits(@days else 0, @shifts.size) }
+
   match terms {
     ["total", counts] => total(none, counts)
     ["total", counts, shift] => total(shift_named(shift, @shifts), counts)
@@ -188,6 +196,10 @@ fn Draft.every_day(self) -> List<Day> { List<Day>.filled_by(@day_count(), day =>
 
 // Reads a list such as "3,10-12,sat". The days come back in order, and each only once.
 fn Draft.days_in(self, list: Str) -> List<Day> {
+  claim if succeeds {
+    every day in result { day < (@days else 0) }
+  }
+
   var days = List<Day>()
   for item in list.split(',') {
     if Weekday.from_name(item) is some(weekday) {
@@ -206,12 +218,18 @@ fn Draft.days_in(self, list: Str) -> List<Day> {
 
 // Finds a weekday among the first `count` days.
 fn Draft.days_on(self, weekday: Weekday, count: Int) -> List<Int> {
+  claim every day in result { 0 <= day < count }
+
   var days = List<Int>()
   for day in (Int(weekday) - Int(@first_weekday)).floor_mod(7)..count by 7 { days.push(day) }
   days
 }
 
 fn Draft.shifts_in(self, list: Str) -> List<Duty> {
+  claim if succeeds {
+    every shift in result { 0 < shift <= @shifts.size }
+  }
+
   var shifts = List<Duty>()
   for name in list.split(',') { shifts.push(shift_named(name, @shifts)) }
   shifts

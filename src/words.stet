@@ -44,6 +44,8 @@ pub fn time_of_day(word: Str) -> TimeOfDay {
 
 // Reads "11h" or "10h30" as minutes.
 pub fn duration(word: Str, max_hours: Count) -> Int {
+  claim if succeeds { 0 <= result <= 60 * max_hours }
+
   (hours, some(minutes)) =
     word.cut('h') else fail bad("expected hours like 11h or 10h30, not '{word}'")
   extra = if minutes.is_empty() { 0 } else { number(minutes, 0, 59, "minutes") }
@@ -53,6 +55,10 @@ pub fn duration(word: Str, max_hours: Count) -> Int {
 }
 
 pub fn shift_named(word: Str, shifts: [Shift]) -> Duty {
+  claim if succeeds {
+    off < result <= shifts.size and shifts[result - 1].name == word
+  }
+
   at = shifts.find_where(shift => shift.name == word) else fail bad("no shift is called '{word}'")
   u32(at + 1)
 }
