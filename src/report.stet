@@ -21,7 +21,7 @@ pub fn describe(ward: Ward, roster: Roster) -> Text {
 pub fn search_summary(ward: Ward, start: Roster, outcome: Outcome) -> Text {
   """
 
-    Starting score: {score.count(ward, start).points()}
+    Starting score: {score.points(ward, start)}
     Moves: {outcome.moves}
     Returns to a recent roster: {outcome.returns}
     Longest ban: {outcome.longest_ban} moves

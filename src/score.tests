@@ -1,20 +1,20 @@
 import ./samples { early, late, night, row, three_shifts, ward_of }
 import ./ward { Person }
 
-fn misses(request: Request, letters: Str) -> Int { count_misses(request, row(letters)) }
+fn missed(request: Request, letters: Str) -> Int { count_misses(request, row(letters)) }
 
 test "a wish for or against a duty is missed once for each day" {
-  expect misses(:have(off, [0, 1, 2]), "E.NN") == 2
-  expect misses(:have(early, [0]), "E.NN") == 0
-  expect misses(:avoid(night, [0, 1, 2, 3]), "E.NN") == 2
-  expect misses(:avoid(off, [1]), "E.NN") == 1
+  expect missed(:have(off, [0, 1, 2]), "E.NN") == 2
+  expect missed(:have(early, [0]), "E.NN") == 0
+  expect missed(:avoid(night, [0, 1, 2, 3]), "E.NN") == 2
+  expect missed(:avoid(off, [1]), "E.NN") == 1
 }
 
 test "a total is missed by its distance from the range" {
-  expect misses(:total(none, 3, 3), "E.NN") == 0
-  expect misses(:total(none, 0, 1), "E.NN") == 2
-  expect misses(:total(night, 5, 9), "E.NN") == 3
-  expect misses(:total(late, 0, 0), "E.NN") == 0
+  expect missed(:total(none, 3, 3), "E.NN") == 0
+  expect missed(:total(none, 0, 1), "E.NN") == 2
+  expect missed(:total(night, 5, 9), "E.NN") == 3
+  expect missed(:total(late, 0, 0), "E.NN") == 0
 }
 
 test "the score adds up shortages, wishes and spare shifts" {

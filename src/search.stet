@@ -9,7 +9,7 @@ import ./market { Market }
 import ./memory { Memory, shortest_ban }
 import ./moves { MoveFinder, Placement }
 import ./safety { is_safe }
-import ./score
+import ./score { points_of }
 import ./ward { DayCount, Roster, Ward, off }
 
 // In a ward of any size, so many moves cost nothing that the search can wander among equal rosters
@@ -60,7 +60,7 @@ type Search<M> {
 pub fn improve(ward: Ward, start: Roster, max_moves: Int, seed: u64) -> Outcome {
   require ward.fits(start), safety.breaches(ward, start).is_empty()
   claim is_safe(ward, result.roster)
-  claim score.count(ward, result.roster).points() <= score.count(ward, start).points()
+  claim points_of(ward, result.roster) <= points_of(ward, start)
 
   proposal = propose(ward, start, max_moves, seed)
   best = proposal.outcome.roster
@@ -70,10 +70,10 @@ pub fn improve(ward: Ward, start: Roster, max_moves: Int, seed: u64) -> Outcome 
     panic("the search broke a rule of leave or rest")
   }
 
-  points = score.count(ward, best).points()
+  points = score.points(ward, best)
   if points != proposal.score { panic("the search's score doesn't match a fresh count") }
 
-  if points < score.count(ward, start).points() {
+  if points < score.points(ward, start) {
     proposal.outcome
   } else {
     Outcome { ..proposal.outcome, roster: start }
