@@ -10,6 +10,18 @@ import ./ward { Roster, Ward }
 import ./ward_file
 import ./words { BadFile }
 
+// What's printed is the report on the roster that the search returned, for the ward and the start
+// that were read.
+claim before io.write_stdout(text) {
+  any search.improve(ward, start, _, _) returned outcome {
+    text == report.in_full(ward, start, outcome)
+      and (any ward_file.parse(_) returned parsed { parsed == ward })
+      and any starting_roster(_, _) returned given { given == start }
+  }
+}
+
+claim never uses Stdout except [io.write_stdout, cli.read, cli.report]
+
 // Improves a ward's shift roster, and prints it with its shortages and unmet wishes.
 data Options {
   ward: cli.File,
@@ -47,8 +59,7 @@ fn run(options: Options) {
   ward = read_with(options.ward, text => ward_file.parse(text))
   start = starting_roster(ward, options.start)
   outcome = search.improve(ward, start, options.moves, options.seed)
-  text = report.describe(ward, outcome.roster) + report.search_summary(ward, start, outcome)
-  io.write_stdout(text) catch e {
+  io.write_stdout(report.in_full(ward, start, outcome)) catch e {
     fail Refusal { exit_code: 3, lines: ["the output is incomplete: {e.text()}"] }
   }
 }

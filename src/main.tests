@@ -62,6 +62,32 @@ test "a report has the roster, its score, each shortage and each unmet wish" wit
   })
 }
 
+test "without a start everyone begins off, and a perfect roster has nothing to list"
+    with scenarios {
+  with_tool(() => {
+    write_file("ward", "days 1 from mon\nshift D 09:00-17:00\ncover 1 D\nrest 11h\nstaff Ann\n")
+    expect run_command("ward") == CommandResult {
+      stdout: """
+        #   1
+        #   mo
+        Ann D
+
+        Score: 0 = 0 for shortages + 0 for wishes + 0 for spare shifts
+
+        Shortages: none
+
+        Unmet wishes: none
+
+        Starting score: 1000
+        Moves: 1
+        Returns to a recent roster: 0
+        Longest ban: 2 moves
+
+        """,
+    }
+  })
+}
+
 // The part of a report that's about its roster.
 fn findings(output: Str) -> Str { output.cut_text("Starting score").0 }
 
@@ -102,5 +128,9 @@ test "a file that's missing or wrong is named" with scenarios {
       exit_code: 2,
       stderr: "roster: ward:1: nobody on the staff is called 'days'\n",
     }
+
+    write_file("start", "Ann . . . .\n")
+    expect run_command("ward --start start")
+      == CommandResult { exit_code: 2, stderr: "roster: start: 'Bo' has no row\n" }
   })
 }

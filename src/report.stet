@@ -1,24 +1,78 @@
 // What's printed about a roster. Its score is counted here, from the roster that's shown.
 import ./roster_file
-import ./score { Shortage, UnmetWish }
+import ./safety { is_safe }
+import ./score { Shortage, UnmetWish, all_missing, all_spare, all_wish_points, points_of }
 import ./search { Outcome }
 import ./ward { Day, Duty, Roster, Ward, off }
 
-pub fn describe(ward: Ward, roster: Roster) -> Text {
+pub fn in_full(ward: Ward, start: Roster, outcome: Outcome) -> Text {
+  proved require is_safe(ward, outcome.roster)
+  claim result.starts_with(describe(ward, outcome.roster))
+
+  describe(ward, outcome.roster) + search_summary(ward, start, outcome)
+}
+
+fn describe(ward: Ward, roster: Roster) -> Text {
   require ward.fits(roster)
+  proved require is_safe(ward, roster)
+
+  // The roster's grid comes first, and then its true score.
+  claim result.starts_with(roster_file.format(ward, roster).bytes + true_score_line(ward, roster))
+
+  // There's a line for each shortage and each unmet wish that the count finds.
+  claim every listed in score.count(ward, roster).shortages {
+    result.contains(shortage_line(ward, listed))
+  }
+
+  claim every listed in score.count(ward, roster).unmet {
+    result.contains(wish_line(ward, roster, listed))
+  }
 
   counted = score.count(ward, roster)
   var text = roster_file.format(ward, roster)
   text.add(
-    "\n{roster_file.end_mark} {counted.points()} = {counted.shortage_points()} for shortages"
+    score_line(
+      counted.points(),
+      counted.shortage_points(),
+      counted.wish_points(),
+      counted.spare_points(),
+    )
   )
-  text.add(" + {counted.wish_points()} for wishes + {counted.spare_points()} for spare shifts\n")
+  prove text == roster_file.format(ward, roster).bytes + true_score_line(ward, roster)
   text.add(section("Shortages", counted.shortages.map(each => shortage_line(ward, each))))
   text.add(section("Unmet wishes", counted.unmet.map(each => wish_line(ward, roster, each))))
   text
 }
 
-pub fn search_summary(ward: Ward, start: Roster, outcome: Outcome) -> Text {
+spec fn score_text(total: Int, shortages: Int, wishes: Int, spare: Int) -> [u8] {
+  opaque
+  "\nScore: ".bytes
+    + signed_decimal(total)
+    + " = ".bytes
+    + signed_decimal(shortages)
+    + " for shortages + ".bytes
+    + signed_decimal(wishes)
+    + " for wishes + ".bytes
+    + signed_decimal(spare)
+    + " for spare shifts\n".bytes
+}
+
+spec fn true_score_line(ward: Ward, roster: Roster) -> [u8] {
+  score_text(
+    points_of(ward, roster),
+    1000 * all_missing(ward, roster),
+    all_wish_points(ward, roster),
+    all_spare(ward, roster),
+  )
+}
+
+fn score_line(total: Int, shortages: Int, wishes: Int, spare: Int) -> Text {
+  claim result == score_text(total, shortages, wishes, spare)
+
+  "\n{roster_file.end_mark} {total} = {shortages} for shortages + {wishes} for wishes + {spare} for spare shifts\n"
+}
+
+fn search_summary(ward: Ward, start: Roster, outcome: Outcome) -> Text {
   """
 
     Starting score: {score.points(ward, start)}
@@ -32,7 +86,12 @@ pub fn search_summary(ward: Ward, start: Roster, outcome: Outcome) -> Text {
 pub fn day_name(ward: Ward, day: Day) -> Text { "day {day + 1} ({ward.weekday(day).name})" }
 
 fn section(title: Str, lines: [Text]) -> Text {
-  if lines.is_empty() { "\n{title}: none\n" } else { "\n{title}:\n  {lines.join("\n  ")}\n" }
+  claim every line in lines { result.contains(line) }
+
+  if lines.is_empty() { return "\n{title}: none\n" }
+  var text = "\n{title}:\n"
+  for line in lines { text.add("  {line}\n") }
+  text
 }
 
 fn shortage_line(ward: Ward, shortage: Shortage) -> Text {

@@ -22,6 +22,14 @@ printf 'days 1 from mon\nshift D 09:00-17:00\ncover 1 D\nrest 11h\n' > ward
 expect_exit 0 "$PROGRAM" ward
 expect_text out 'day 1 (mon), D: 1 short of the 1 needed'
 
+expect_exit 2 "$PROGRAM" ward --moves many
+expect_text err '--moves'
+
+if [ -w /dev/full ]; then
+  expect_exit 3 sh -c '"$PROGRAM" ward > /dev/full'
+  expect_text err 'the output is incomplete'
+fi
+
 expect_exit 2 "$PROGRAM" missing
 expect_text err 'no such file or folder'
 
