@@ -1,4 +1,5 @@
-import ./samples { early, late, night, row, three_shifts }
+import random
+import ./samples { early, late, night, random_ward, row, three_shifts }
 import ./ward { off }
 
 const opening = """
@@ -66,6 +67,82 @@ test "each kind of wish is read" {
   expect ward.staff[1].wishes.size == 1
 }
 
+fn clock(minutes: Int) -> Text {
+  "{(minutes / 60 % 24).zero_pad(2)}:{(minutes % 60).zero_pad(2)}"
+}
+
+fn hours(minutes: Int) -> Text { "{minutes / 60}h{minutes % 60}" }
+fn word_for(ward: Ward, duty: Duty) -> Text { ward.shift(duty)?.name else "off" }
+
+fn wish_words(ward: Ward, request: Request) -> Text {
+  match request {
+    :have(duty, days) => "{word_for(ward, duty)} on {days.map(day => "{day + 1}").join(",")}"
+    :avoid(duty, days) => "not {wish_words(ward, :have(duty, days))}"
+    :total(none, low, high) => "total {low}-{high}"
+    :total(some(shift), low, high) => "total {low}-{high} {word_for(ward, shift)}"
+  }
+}
+
+// Writes a ward out as README.md describes.
+fn file_for(ward: Ward) -> Text {
+  var lines: List<Text> = ["days {ward.days} from {ward.first_weekday.name}"]
+  for at, shift in ward.shifts {
+    lines.push("shift {shift.name} {clock(shift.start)}-{clock(shift.start + shift.minutes)}")
+    for day, needs in ward.cover { lines.push("cover {needs[at]} {shift.name} on {day + 1}") }
+  }
+
+  lines.push("rest {hours(ward.rest.minutes)}")
+  for extra in ward.rest.extra {
+    (after, before) = (word_for(ward, extra.after), word_for(ward, extra.before))
+    lines.push("rest {hours(extra.minutes)} from {after} to {before}")
+  }
+
+  if ward.rest.max_run is some(days) { lines.push("max-run {days}") }
+  for person in ward.staff {
+    name = person.name
+    lines.push("staff {name}")
+    for leave in person.leave {
+      lines.push("leave {name} {leave.first + 1}-{leave.last + 1}")
+    }
+
+    for wish in person.wishes {
+      lines.push("wish {name} {wish_words(ward, wish.request)} weight {wish.weight}")
+    }
+
+    if not person.previous.is_empty() {
+      lines.push("previous {name} {person.previous.map(duty => word_for(ward, duty)).join(" ")}")
+    }
+  }
+
+  lines.join("\n")
+}
+
+test "no leave, rest, cover or wish is lost or changed on the way in" (
+  seed: u64,
+  first_weekday: Weekday,
+) {
+  var rng = random.new(seed)
+  var ward = Ward { ..random_ward(edit rng, max_days: 20), first_weekday }
+  ward.rest.minutes += rng.below(60)
+  for edit shift in ward.shifts { shift.start += rng.below(60) }
+
+  // A file has no way to write a wish about no days.
+  for edit person in ward.staff {
+    person.wishes.retain(wish => wish.request is not :have(_, []) | :avoid(_, []))
+  }
+
+  expect parse(file_for(ward)) == ward
+}
+
+test "a weekday stands for just the days that fall on it" (first: Weekday, named: Weekday) {
+  ward = parse(
+    "days 15 from {first.name}\nrest 0h\nstaff Ann\nleave Ann {named.name}\nwish Ann off on {named.name}"
+  )
+  days = List<Day>.filled_by(16, day => day).filter(day => ward.weekday(day) == named)
+  expect ward.staff[0].leave == days.map(day => Leave { first: day, last: day })
+  expect ward.staff[0].wishes[0].request == :have(off, days.filter(day => day < 15))
+}
+
 fn complaint_at(line: Str) -> Text { complaint("{opening}\n{line}").trim_prefix("7: ") }
 
 test complaint_at {
@@ -91,11 +168,13 @@ test complaint_at {
   "staff Ann"                    => "'Ann' is already on the staff"
   "staff Cy, Di"                 => "a name can't have a comma, a colon or a control character"
   "days 7 from mon"              => "the days are already given"
+  "wish Ann E at 3"              => "expected {usage("wish")}"
   "holiday Ann 3"                => "expected days, shift, cover, rest, max-run, staff, leave, previous or wish"
 }
 
 test "the days and the rest have to be given" {
   expect complaint("") == "0: it needs a line like: days 28 from mon"
   expect complaint("days 1 from mon") == "0: it needs a line like: rest 11h"
+  expect complaint("days 1 from may") == "1: expected a weekday from mon to sun, not 'may'"
   expect complaint("staff Ann\nleave Ann 1") == "2: the days line has to come before this"
 }
