@@ -1,8 +1,19 @@
 // A roster in flat tables, which say at once what any change of duty would cost, and whether it's
 // allowed. Each change updates only the entries that it affects.
+part proofs/board
+
 import ./moves { Placement }
-import ./score { shortage_weight, spare_weight }
-import ./ward { Duty, Person, RestRules, Roster, Shift, Ward, minutes_per_day, off }
+import ./pricing {
+  all_off, changed, cover_step, day_cost, day_misses, days_of, price_of_change, step_misses,
+  total_step,
+}
+import ./score {
+  misses, missing_on, needed, points_for, points_of, shortage_weight, spare_on, spare_weight,
+  surplus,
+}
+import ./ward {
+  Count, Duty, Person, Request, RestRules, Roster, Shift, Ward, Weight, Wish, minutes_per_day, off,
+}
 
 // The price of a change that isn't allowed. It's above any real price, and two can be added.
 pub const forbidden = 1 << 60
@@ -18,10 +29,10 @@ pub data Clash { days_later: i32, duty: u32 }
 type Tally { count: Int = 0, one_more: Int = 0, one_fewer: Int = 0, limits: List<Limit> = [] }
 
 // A wish for a number of days of one duty.
-pub data Limit { low: Int, high: Int, weight: Int }
+pub data Limit { low: Int, high: Int, weight: Weight }
 
-pub fn Limit.cost(self, count: Int) -> Int {
-  @weight * (max(@low - count, 0) + max(count - @high, 0))
+pub spec fn step_of(limits: [Limit], count: Int) -> Int {
+  limits.sum(limit => limit.weight * (Int(count >= limit.high) - Int(count < limit.low)))
 }
 
 pub inline fn Limit.one_more(self, count: Int) -> Int {
@@ -47,38 +58,26 @@ pub type Board {
   clashes: List<List<Clash>>,  // by duty
   previous_run: List<Int>,     // by person
   max_run: Int?,
+
+  // The tables stand for these.
+  pub readonly ward: ProofOnly<Ward>,
+  pub readonly rows: ProofOnly<Roster>,
 }
 
 pub fn Board.new(ward: Ward, roster: Roster) -> Board {
   require ward.fits(roster)
+  claim result.is_sound() and result.ward == ward and result.rows == roster
 
-  people = ward.staff.size
-  duties = ward.shifts.size + 1
-  var board = Board {
-    people: u32(people),
-    days: u32(ward.days),
-    duties: u32(duties),
-    grid: List.filled(people * ward.days, off),
-    is_run_full: List.filled(people * ward.days, false),
-    cells: List.filled(people * ward.days * duties, Cell {}),
-    tallies: List.filled(people * duties, Tally {}),
-    surplus: List.filled(ward.days * duties, 0),
-    clashes: find_clashes(ward.shifts, ward.rest),
-    previous_run: ward.staff.map(person => final_run(person.previous)),
-    max_run: ward.rest.max_run.map(days => Int(days)),
-  }
+  var board = Board.idle(ward)
+  for at, row in roster {
+    invariant board.is_sound() and identical(board.ward, ward)
+    invariant every done in 0..at { board.rows[done] == roster[done] }
 
-  for day, needs in ward.cover {
-    for at, needed in needs {
-      board.surplus[day * duties + at + 1] = -needed
-      board.score += shortage_weight * needed
-    }
-  }
+    for day, duty in row {
+      invariant board.is_sound() and identical(board.ward, ward)
+      invariant every done in 0..at { board.rows[done] == roster[done] }
+      invariant every done in 0..day { board.rows[at][done] == row[done] }
 
-  for at, person in ward.staff {
-    board.add_rules(ward, u32(at), person)
-    board.add_wishes(ward, u32(at), person)
-    for day, duty in roster[at] {
       board.assign(Placement { person: u32(at), day: u32(day), duty })
     }
 
@@ -86,6 +85,97 @@ pub fn Board.new(ward: Ward, roster: Roster) -> Board {
   }
 
   board
+}
+
+// Everyone is off every day.
+fn Board.idle(ward: Ward) -> Board {
+  claim result.is_sound() and identical(result.ward, ward)
+
+  people = ward.staff.size
+  duties = ward.shifts.size + 1
+  var board = Board {
+    people: u32(people),
+    days: u32(ward.days),
+    duties: u32(duties),
+    score: idle_points(ward),
+    grid: List.filled(people * ward.days, off),
+    is_run_full: List.filled(people * ward.days, false),
+    cells: List.filled(people * ward.days * duties, Cell {}),
+    tallies: List.filled(people * duties, Tally {}),
+    surplus: idle_surplus(ward),
+    clashes: find_clashes(ward.shifts, ward.rest),
+    previous_run: ward.staff.map(person => final_run(person.previous)),
+    max_run: ward.rest.max_run.map(days => Int(days)),
+    ward: proof_only(ward),
+    rows: proof_only(all_off(ward)),
+  }
+
+  for at, person in ward.staff {
+    invariant board.has_shape() and board.has_wishes_of(at)
+
+    board.add_rules(ward, u32(at), person)
+    board.add_wishes(ward, u32(at), person)
+    board.forget_changes()
+  }
+
+  board
+}
+
+fn idle_surplus(ward: Ward) -> List<Int> {
+  claim result.size == ward.days * (ward.shifts.size + 1)
+  claim every day in 0..ward.days {
+    every shift in 1..=ward.shifts.size {
+      result.get(day * (ward.shifts.size + 1) + shift) == surplus(ward, all_off(ward), day, shift)
+    }
+  }
+
+  duties = ward.shifts.size + 1
+  List.filled_by(ward.days * duties, at => if at % duties == off {
+    0
+  } else {
+    -ward.cover[at / duties][at % duties - 1]
+  })
+}
+
+// The score with everyone off.
+pub fn idle_points(ward: Ward) -> Int {
+  claim result == points_of(ward, all_off(ward))
+
+  spec idle = all_off(ward)
+  var missing = 0, points = 0
+  for day, needs in ward.cover {
+    invariant missing == range_list(0, day).sum(done => missing_on(ward, idle, done))
+    invariant range_list(0, day).sum(done => spare_on(ward, idle, done)) == 0
+
+    prove every shift in 1..=needs.size { surplus(ward, idle, day, shift) == -needs[shift - 1] }
+    prove every size in 0..=needs.size {
+      needs[..size].sum()
+        == range_list(1, size + 1).sum(shift => max(-surplus(ward, idle, day, shift), 0))
+    }
+
+    missing += needs.sum(people => Int(people))
+  }
+
+  for at, person in ward.staff {
+    invariant points == range_list(0, at).sum(done => points_for(ward, idle, done))
+
+    spec before = points
+    for index, wish in person.wishes {
+      invariant points
+        == before + person.wishes[..index].sum(done => done.weight * misses(done.request, idle[at]))
+
+      missed = match wish.request {
+        :have(duty, days) => if duty == off { 0 } else { days.size }
+        :avoid(duty, days) => if duty == off { days.size } else { 0 }
+        :total(_, low, _) => low
+      }
+
+      prove missed == misses(wish.request, idle[at])
+      points += wish.weight * missed
+    }
+  }
+
+  shortage_weight * missing + points
 }
 
 pub fn Board.roster(self) -> Roster {
@@ -119,9 +209,26 @@ pub inline fn Board.leaving_price(self, day: u32, duty: u32) -> Int {
 
 // Makes the change even if it's forbidden, and keeps every table right.
 pub fn Board.assign(edit self, placement: Placement) {
+  require placement.person < @people, placement.day < @days, placement.duty < @duties
+  proved require @is_sound()
+  claim @is_sound()
+  claim @rows == changed(old @rows, placement.person, placement.day, placement.duty)
+
   Placement { person, day, duty: to } = placement
   from = @duty(person, day)
   if from == to { return }
+
+  spec (wishes, row) = (@ward.staff[person].wishes, @rows[person])
+  prove from == row[day]
+  prove @wish_cost(person, day, to) == day_cost(wishes, day, to)
+    and @wish_cost(person, day, from) == day_cost(wishes, day, from)
+  prove @tallies[person * @duties + to].one_more == total_step(wishes, @days, to, days_of(row, to))
+  prove @tallies[person * @duties + from].one_fewer
+    == -total_step(wishes, @days, from, days_of(row, from) - 1)
+  prove @joining_price(day, to) == cover_step(to, surplus(@ward, @rows, day, to))
+  prove @leaving_price(day, from) == -cover_step(from, surplus(@ward, @rows, day, from) - 1)
+  proof price_of_change(@ward, @rows, person, day, to)
+  @rows = proof_only(changed(@rows, person, day, to))
 
   cells = @spot(person, day) * @duties
   @score += @cells[cells + to].wish_cost
@@ -134,6 +241,7 @@ pub fn Board.assign(edit self, placement: Placement) {
 
   @recount(person, from, -1)
   @recount(person, to, 1)
+  prove @score == points_of(@ward, @rows)
 
   // Adding first keeps a cell that both duties block from opening in between.
   @block_clashes(person, day, to, 1)
@@ -142,8 +250,19 @@ pub fn Board.assign(edit self, placement: Placement) {
 }
 
 // Forbids a placement until `lift_ban` has been called as many times.
-pub fn Board.ban(edit self, placement: Placement) { @block(placement, 1) }
-pub fn Board.lift_ban(edit self, placement: Placement) { @block(placement, -1) }
+pub fn Board.ban(edit self, placement: Placement) {
+  proved require @is_sound()
+  claim @is_sound()
+
+  @block(placement, 1)
+}
+
+pub fn Board.lift_ban(edit self, placement: Placement) {
+  proved require @is_sound()
+  claim @is_sound()
+
+  @block(placement, -1)
+}
 
 pub fn Board.forget_changes(edit self) {
   @repriced.clear()
@@ -162,6 +281,8 @@ inline fn Board.block(edit self, placement: Placement, change: Int) {
 
 // The day may be one from the roster before.
 fn Board.block_clashes(edit self, person: u32, day: Int, duty: u32, change: Int) {
+  claim has_same_costs(@cells, old @cells)
+
   for at in 0..@clashes[duty].size {
     clash = @clashes[duty][at]
     other_day = day + clash.days_later
@@ -180,8 +301,13 @@ inline fn Board.recount(edit self, person: u32, duty: u32, change: Int) {
 
 // Returns true if a price has changed.
 inline fn Tally.reprice(edit self) -> Bool {
+  claim @one_more == step_of(@limits, @count) and @one_fewer == -step_of(@limits, @count - 1)
+
   var more = 0, fewer = 0
-  for limit in @limits {
+  for at, limit in @limits {
+    invariant more == step_of(@limits[..at], @count)
+      and fewer == -step_of(@limits[..at], @count - 1)
+
     more += limit.one_more(@count)
     fewer -= limit.one_more(@count - 1)
   }
@@ -194,6 +320,8 @@ inline fn Tally.reprice(edit self) -> Bool {
 // A day off is full if working it would make too long a run. When a day changes between work and
 // rest, that can only alter the day itself and the nearest day off on each side.
 fn Board.update_runs(edit self, person: u32, day: u32) {
+  claim has_same_costs(@cells, old @cells)
+
   limit = @max_run else return
   before = @run_before(person, day)
   after = @run_after(person, day)
@@ -228,6 +356,8 @@ inline fn Board.run_after(self, person: u32, day: Int) -> Int {
 }
 
 inline fn Board.mark_run(edit self, person: u32, day: u32, is_full: Bool) {
+  claim has_same_costs(@cells, old @cells)
+
   if replace(edit @is_run_full[@spot(person, day)], is_full) == is_full { return }
   for duty in 1..@duties {
     @block(Placement { person, day, duty: u32(duty) }, if is_full { 1 } else { -1 })
@@ -236,6 +366,8 @@ inline fn Board.mark_run(edit self, person: u32, day: u32, is_full: Bool) {
 
 // Blocks what leave and the roster before rule out.
 fn Board.add_rules(edit self, ward: Ward, at: u32, person: Person) {
+  claim has_same_costs(@cells, old @cells)
+
   for leave in person.leave {
     for number, shift in ward.shifts {
       is_overnight = shift.start + shift.minutes > minutes_per_day
@@ -252,37 +384,115 @@ fn Board.add_rules(edit self, ward: Ward, at: u32, person: Person) {
 
 // Prices the wishes of someone who's still off every day.
 fn Board.add_wishes(edit self, ward: Ward, at: u32, person: Person) {
-  tallies = Int(at) * @duties
-  for wish in person.wishes {
-    weight = wish.weight
-    match wish.request {
-      :have(duty, days) | :avoid(duty, days) => {
-        is_wanted = wish.request is :have(_, _)
-        for day in days {
-          for other in 0..@duties {
-            if (other == duty) != is_wanted {
-              @cells[@spot(at, u32(day)) * @duties + other].wish_cost += weight
+  proved require @has_shape() and @has_wishes_of(at) and identical(ward, @ward)
+  proved require at < @people and identical(person, ward.staff[at]) and @rows == all_off(ward)
+  claim @has_shape() and @has_wishes_of(at + 1)
+
+  for index, wish in person.wishes {
+    invariant @cells.size == (old @cells).size
+    invariant every other in 0..@people {
+      every day in 0..@days {
+        every duty in 0..@duties {
+          @wish_cost(other, day, duty)
+            == if other == at {
+              day_cost(person.wishes[..index], day, duty)
+            } else {
+              (old self).wish_cost(other, day, duty)
             }
-          }
         }
       }
-      :total(_, _, _) => {}
+    }
+
+    @add_wish(at, wish)
+  }
+
+  spec priced = self
+  for duty in 0..@duties {
+    invariant @tallies.size == priced.tallies.size
+    invariant every spot in 0..at * @duties { @tallies[spot] == priced.tallies[spot] }
+    invariant every done in 0..duty {
+      is_tally_of(
+        @tallies[at * @duties + done],
+        person.wishes,
+        @days,
+        done,
+        days_of(@rows[at], done),
+      )
+    }
+
+    var tally = Tally {
+      count: if duty == off { ward.days } else { 0 },
+      limits: limits_on(ward, person, u32(duty)),
+    }
+
+    _ = tally.reprice()
+    @tallies[Int(at) * @duties + duty] = tally
+  }
+}
+
+fn Board.add_wish(edit self, at: u32, wish: Wish) {
+  proved require @has_shape() and at < @people and wish.request.fits(@days, @duties - 1)
+  claim @cells.size == (old @cells).size
+  claim every other in 0..@people {
+    every day in 0..@days {
+      every duty in 0..@duties {
+        @wish_cost(other, day, duty)
+          == (old self).wish_cost(other, day, duty)
+            + if other == at { wish.weight * day_misses(wish.request, day, duty) } else { 0 }
+      }
     }
   }
 
-  for day in 0..@days {
-    @score += @cells[@spot(at, u32(day)) * @duties + off].wish_cost
-  }
+  (:have(named, days) | :avoid(named, days)) = wish.request else return
+  is_wanted = wish.request is :have(_, _)
+  for index, wished in days {
+    invariant @cells.size == (old @cells).size
+    invariant every other in 0..@people {
+      every day in 0..@days {
+        every duty in 0..@duties {
+          @wish_cost(other, day, duty)
+            == (old self).wish_cost(other, day, duty)
+              + if other == at and (duty == named) != is_wanted {
+                wish.weight * days[..index].count(each => each == day)
+              } else {
+                0
+              }
+        }
+      }
+    }
 
-  @tallies[tallies + off].count = ward.days
-  for duty, edit tally in @tallies[tallies..tallies + @duties] {
-    tally.limits = limits_on(ward, person, u32(duty))
-    _ = tally.reprice()
-    @score += tally.limits.sum(limit => limit.cost(tally.count))
+    spec before = self
+    for kind in 0..@duties {
+      invariant @cells.size == (old @cells).size
+      invariant every other in 0..@people {
+        every day in 0..@days {
+          every duty in 0..@duties {
+            @wish_cost(other, day, duty)
+              == before.wish_cost(other, day, duty)
+                + if other == at
+                    and day == wished
+                    and duty < kind
+                    and (duty == named) != is_wanted {
+                      wish.weight
+                    } else {
+                      0
+                    }
+          }
+        }
+      }
+
+      if (kind == named) != is_wanted {
+        @cells[@spot(at, u32(wished)) * @duties + kind].wish_cost += wish.weight
+      }
+    }
   }
 }
 
 pub fn limits_on(ward: Ward, person: Person, duty: Duty) -> List<Limit> {
+  claim every count in -1..=ward.days {
+    step_of(result, count) == total_step(person.wishes, ward.days, duty, count)
+  }
+
   person.wishes.filter_map(wish => match wish.request {
     :total(some(shift), low, high) if shift == duty => Limit { low, high, weight: wish.weight }
     // A range of shifts of any kind is a range of days off.

@@ -60,8 +60,10 @@ test "the tables depend on the roster, and not on the way there, even through un
   placements = all_placements(board)
   for _ in 0..100 { board.assign(placements[rng.below(placements.size)]) }
 
-  board.forget_changes()
-  expect board == Board.new(ward, board.roster())
+  fresh = Board.new(ward, board.roster())
+  expect board.score == fresh.score and board.grid == fresh.grid and board.cells == fresh.cells
+  expect board.tallies == fresh.tallies and board.surplus == fresh.surplus
+  expect board.is_run_full == fresh.is_run_full
 }
 
 test "lifting a ban doesn't open what rest forbids" {

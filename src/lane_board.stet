@@ -1,6 +1,6 @@
 // The board of src/board.stet, laid out for vector instructions. Prices take 16 bits, and come in
 // rows of 32 people or 32 days. It reports the same changes of price, in the same order.
-import ./board { Limit, final_run, find_clashes, limits_on }
+import ./board { Limit, final_run, find_clashes, idle_points, limits_on }
 import ./moves { Placement }
 import ./score { shortage_weight, spare_weight }
 import ./ward { Day, DayCount, Person, Roster, Ward, max_days, minutes_per_day, off }
@@ -137,6 +137,7 @@ pub fn LaneBoard.new<n>(ward: Ward, roster: Roster) -> LaneBoard<n>? {
   var board = LaneBoard<n> {
     people,
     pages,
+    score: idle_points(ward),
     strips: List.filled(people * pages, Strip {}),
     covers: List.filled(pages, Covers {}),
     columns: List<Column<n>>.filled(ward.days, Column<n> {}),
@@ -150,7 +151,6 @@ pub fn LaneBoard.new<n>(ward: Ward, roster: Roster) -> LaneBoard<n>? {
   for day, needs in ward.cover {
     for at, needed in needs {
       board.covers[day / lanes].staff(day % lanes, at + 1, i32(-needed))
-      board.score += shortage_weight * needed
     }
   }
 
@@ -476,7 +476,6 @@ fn LaneBoard.add_wishes<n>(edit self, ward: Ward, at: Staffer, person: Person) -
         if (other == duty) == is_wanted { continue }
         edit cost = @strips[at * @pages + day / lanes].wish_cost[other][day % lanes]
         cost = WishCost.of(cost + wish.weight) else return false
-        if other == off { @score += wish.weight }
       }
     }
   }
@@ -501,7 +500,6 @@ fn LaneBoard.add_totals<n>(
     }
 
     count = if duty == off { ward.days } else { 0 }
-    @score += limits.sum(limit => limit.cost(count))
     @tallies[at][duty].step = u32(first + 1 + count)
     @reprice_tally(at, duty)
   }

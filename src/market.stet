@@ -19,8 +19,11 @@ pub type Market {
   is_stale: List<Bool>,  // by day
   rng: random.Rng,  // It breaks ties, so that the search doesn't favor the first days or people.
 }
+  claim @board.is_sound()
 
 pub fn Market.new(take board: Board, take rng: random.Rng) -> Market {
+  proved require board.is_sound()
+
   days = Int(board.days)
   duties = Int(board.duties)
   var market = Market {

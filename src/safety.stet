@@ -13,7 +13,8 @@ pub table Rule | complaint: Str {
 pub data Breach { person: Size, day: Day, rule: Rule }
 
 pub spec fn is_safe(ward: Ward, roster: Roster) -> Bool {
-  ward.fits(roster) and every at in 0..roster.size { is_safe_row(ward, ward.staff[at], roster[at]) }
+  ward.is_shape_of(roster)
+    and every at in 0..roster.size { is_safe_row(ward, ward.staff[at], roster[at]) }
 }
 
 spec fn is_safe_row(ward: Ward, person: Person, row: [Duty]) -> Bool {

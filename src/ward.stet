@@ -96,7 +96,15 @@ pub fn Ward.shift(self, duty: Duty) -> read Shift? {
 
 pub fn Ward.empty_roster(self) -> Roster { @staff.map(_ => List.filled(@days, off)) }
 
+pub spec fn Ward.is_shape_of(self, roster: Roster) -> Bool {
+  roster.size == @staff.size and every row in roster {
+    row.size == @days and every duty in row { duty <= @shifts.size }
+  }
+}
+
 pub fn Ward.fits(self, roster: Roster) -> Bool {
+  claim result == @is_shape_of(roster)
+
   roster.size == @staff.size
     and roster.all(row => row.size == @days and row.all(duty => duty <= @shifts.size))
 }
