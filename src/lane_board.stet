@@ -1,9 +1,14 @@
 // The board of src/board.stet, laid out for vector instructions. Prices take 16 bits, and come in
 // rows of 32 people or 32 days. It reports the same changes of price, in the same order.
-import ./board { Limit, final_run, find_clashes, idle_points, limits_on }
+part proofs/lane_board
+
+import ./board { Limit, final_run, find_clashes, idle_points, limits_on, step_of }
 import ./moves { Placement }
-import ./score { shortage_weight, spare_weight }
-import ./ward { Day, DayCount, Person, Roster, Ward, max_days, minutes_per_day, off }
+import ./pricing {
+  all_off, changed, cover_step, day_cost, day_misses, days_of, price_of_change, total_step,
+}
+import ./score { points_of, shortage_weight, spare_weight, surplus }
+import ./ward { Day, DayCount, Person, Roster, Ward, Wish, max_days, minutes_per_day, off }
 
 pub const lanes = 32
 
@@ -32,6 +37,7 @@ pub type CoverPrice = i16 where -shortage_weight <= it <= shortage_weight
 pub type TotalsPrice = i16 where -2 * max_cost <= it <= 2 * max_cost
 type Cost = i16 where -max_cost <= it <= max_cost
 type WishCost = i16 where 0 <= it <= max_cost
+type KindCount = Int where 1 <= it <= duties
 type KindByte = u8 where it < duties
 type CrewSize = u16 where it <= max_people
 type PageCount = Int where 0 <= it <= max_days
@@ -92,6 +98,7 @@ const max_blocks_for_ban = 128
 // It has room for n people, which is a whole number of rows.
 pub type LaneBoard<n> {
   pub readonly people: Size,
+  pub readonly kinds: KindCount,  // This is how many of the duties the ward has.
   pub readonly pages: PageCount,  // of 32 days
   pub readonly score: Int = 0,
   pub readonly strips: List<Strip>,   // by person and page
@@ -114,12 +121,41 @@ pub type LaneBoard<n> {
   worked: List<u8>,
   bytes_per_person: PageCount,
   max_run: DayCount?,
+
+  // The tables stand for these.
+  pub readonly ward: ProofOnly<Ward>,
+  pub readonly rows: ProofOnly<Roster>,
 }
 
 // Returns none if the ward has too many shifts or people, too long a run or wishes that are too
 // heavy. Nobody is in a crew yet.
 pub fn LaneBoard.new<n>(ward: Ward, roster: Roster) -> LaneBoard<n>? {
   require ward.fits(roster)
+  claim if result is some(board) {
+    board.is_sound() and board.ward == ward and board.rows == roster
+  }
+
+  var board = try LaneBoard.idle<n>(ward)
+  for at, row in roster {
+    invariant board.is_sound() and identical(board.ward, ward)
+    invariant every done in 0..at { board.rows[done] == roster[done] }
+
+    for day, duty in row {
+      invariant board.is_sound() and identical(board.ward, ward)
+      invariant every done in 0..at { board.rows[done] == roster[done] }
+      invariant every done in 0..day { board.rows[at][done] == row[done] }
+
+      board.assign(at, day, duty)
+      board.forget_changes()
+    }
+  }
+
+  board
+}
+
+// Everyone is off every day.
+fn LaneBoard.idle<n>(ward: Ward) -> LaneBoard<n>? {
+  claim if result is some(board) { board.is_sound() and identical(board.ward, ward) }
 
   people = ward.staff.size
   if ward.shifts.size >= duties or people > n or (ward.rest.max_run else 0) >= run_reach {
@@ -136,39 +172,89 @@ pub fn LaneBoard.new<n>(ward: Ward, roster: Roster) -> LaneBoard<n>? {
   bytes_per_person = ward.days / 8 + 8
   var board = LaneBoard<n> {
     people,
+    kinds: ward.shifts.size + 1,
     pages,
     score: idle_points(ward),
     strips: List.filled(people * pages, Strip {}),
-    covers: List.filled(pages, Covers {}),
+    covers: idle_covers(ward),
     columns: List<Column<n>>.filled(ward.days, Column<n> {}),
     most_changes: clashes.sum(each => each.size) + 3 * duties,
     clashes,
     worked: List.filled(people * bytes_per_person, u8(0)),
     bytes_per_person,
     max_run: ward.rest.max_run,
-  }
-
-  for day, needs in ward.cover {
-    for at, needed in needs {
-      board.covers[day / lanes].staff(day % lanes, at + 1, i32(-needed))
-    }
+    ward: proof_only(ward),
+    rows: proof_only(all_off(ward)),
   }
 
   var known_steps = Map<List<Limit>, Int>()
   for at, person in ward.staff {
+    invariant board.has_shape() and holds_duties(board.columns, board.rows)
+    invariant strips_hold_duties(board.strips, board.pages, board.rows)
+    invariant has_wish_costs(board.strips, board.pages, ward, at)
+    invariant has_change_costs(board.columns, ward, board.rows, at)
+    invariant has_tallies(board.tallies, board.steps, ward, board.rows, at)
+    invariant has_totals_prices(board.totals_prices, board.tallies)
+    invariant has_steps(board.steps, known_steps, ward.days)
+
     if not board.add_wishes(ward, at, person)
         or not board.add_totals(ward, at, person, edit known_steps) {
       return none
     }
 
+    board.add_change_costs(at)
     board.add_rules(ward, at, person)
-    for day, duty in roster[at] {
-      board.assign(at, day, duty)
-      board.forget_changes()
-    }
+    board.forget_changes()
   }
 
   board
+}
+
+fn idle_covers(ward: Ward) -> List<Covers> {
+  require ward.shifts.size < duties
+  claim result.size == (ward.days + lanes - 1) / lanes and has_covers(result, ward, all_off(ward))
+
+  var covers = List.filled(ward.days.ceil_div(lanes), Covers {})
+  for day, needs in ward.cover {
+    invariant covers.size == (ward.days + lanes - 1) / lanes
+    invariant every other in 0..ward.days {
+      every duty in 0..=ward.shifts.size {
+        if other < day or duty == off {
+          is_cover_of(
+            covers[other / lanes],
+            other % lanes,
+            duty,
+            surplus(ward, all_off(ward), other, duty),
+          )
+        } else {
+          covers[other / lanes].surplus[duty][other % lanes] == 0
+        }
+      }
+    }
+
+    for at, needed in needs {
+      invariant covers.size == (ward.days + lanes - 1) / lanes
+      invariant every other in 0..ward.days {
+        every duty in 0..=ward.shifts.size {
+          if other < day or duty == off or (other == day and duty <= at) {
+            is_cover_of(
+              covers[other / lanes],
+              other % lanes,
+              duty,
+              surplus(ward, all_off(ward), other, duty),
+            )
+          } else {
+            covers[other / lanes].surplus[duty][other % lanes] == 0
+          }
+        }
+      }
+
+      prove surplus(ward, all_off(ward), day, at + 1) == -needed
+      covers[day / lanes].staff(day % lanes, at + 1, i32(-needed))
+    }
+  }
+
+  covers
 }
 
 pub inline fn LaneBoard.days<n>(self) -> Size { @columns.size }
@@ -243,6 +329,9 @@ pub inline fn lowest<T: Ordered + Plain>(row: [T; lanes], ceiling: T) -> T {
 
 // The last of the crew takes the empty seat.
 pub inline fn LaneBoard.leave_crew<n>(edit self, person: Staffer, day: Day, duty: Kind) {
+  proved require @is_sound()
+  claim @is_sound()
+
   edit column = @columns[day]
   size = column.crew_sizes[duty] - 1
   (last, position) = (column.crews[duty][size], column.seats[person] / 256)
@@ -254,16 +343,25 @@ pub inline fn LaneBoard.leave_crew<n>(edit self, person: Staffer, day: Day, duty
 // `first_willing` goes by duties, so it has to be told to pass over someone who's left their crew.
 // This returns the state to give to `unhide`.
 pub inline fn LaneBoard.hide<n>(edit self, person: Staffer, day: Day) -> u8 {
+  proved require @is_sound()
+  claim @is_sound()
+
   state = @columns[day].states[person]
   @columns[day].states[person] = state | all_blocked
   state
 }
 
 pub inline fn LaneBoard.unhide<n>(edit self, person: Staffer, day: Day, state: u8) {
-  @columns[day].states[person] = state
+  proved require @is_sound()
+  claim @is_sound()
+
+  @columns[day].states[person] &= ~u8(all_blocked) | state
 }
 
 pub inline fn LaneBoard.join_crew<n>(edit self, person: Staffer, day: Day, duty: Kind) {
+  proved require @is_sound()
+  claim @is_sound()
+
   edit column = @columns[day]
   size = column.crew_sizes[duty]
   column.crews[duty][size] = u8(person)
@@ -273,6 +371,11 @@ pub inline fn LaneBoard.join_crew<n>(edit self, person: Staffer, day: Day, duty:
 
 // Makes the change even if it's forbidden, and keeps every price right.
 pub inline fn LaneBoard.assign<n>(edit self, person: Staffer, day: Day, to: Kind) {
+  require person < @people, day < @days(), to < @kinds
+  proved require @is_sound()
+  claim @is_sound()
+  claim @rows == changed(old @rows, person, day, u32(to))
+
   from = @duty(person, day)
   if from == to { return }
 
@@ -287,22 +390,82 @@ pub inline fn LaneBoard.assign<n>(edit self, person: Staffer, day: Day, to: Kind
 }
 
 inline fn LaneBoard.change_duty<n>(edit self, person: Staffer, day: Day, from: Kind, to: Kind) {
-  lane = day % lanes
-  @strips[person * @pages + day / lanes].duty[lane] = u8(to)
+  proved require @is_sound() and person < @people and day < @ward.days and to < @kinds
+  proved require from == @rows[person][day] and from != to
+  claim @is_sound()
+  claim identical(@rows, changed(old @rows, person, day, u32(to)))
+
+  proof price_of_change(@ward, @rows, person, day, u32(to))
+  @reprice_day(person, day, to)
+  @move_cover(day, from, to)
+  @recount(person, from, -1)
+  @recount(person, to, 1)
+  @rows = proof_only(changed(@rows, person, day, u32(to)))
+  prove @score == points_of(@ward, @rows)
+  prove has_covers(@covers, @ward, @rows)
+  prove has_tallies(@tallies, @steps, @ward, @rows, @people)
+  @reblock(person, day, from, to)
+}
+
+inline fn LaneBoard.reprice_day<n>(edit self, person: Staffer, day: Day, to: Kind) {
+  proved require @is_sound() and person < @people and day < @ward.days and to < @kinds
+
+  spec wishes = (old @ward).staff[person].wishes
+  spec next = changed(old @rows, person, day, u32(to))
+  claim @has_shape() and holds_duties(@columns, next) and strips_hold_duties(@strips, @pages, next)
+  claim has_wish_costs(@strips, @pages, @ward, @people)
+  claim has_change_costs(@columns, @ward, next, @people)
+  claim @score == old @score + day_cost(wishes, day, to) - day_cost(wishes, day, @rows[person][day])
+
+  @strips[person * @pages + day / lanes].duty[day % lanes] = u8(to)
   edit column = @columns[day]
   column.states[person] = (column.states[person] & all_blocked) | u8(to << duties)
   cost = column.wish_costs[to][person]
-  if cost != 0 {
-    for duty in 0..duties { column.wish_costs[duty][person] -= cost }
+  if cost != 0 { column.shift_costs(person, cost) }
+  @score += cost
+}
+
+inline fn Column.shift_costs<n>(edit self, person: Staffer, cost: Cost) {
+  claim every duty in 0..duties {
+    every other in 0..n {
+      @wish_costs[duty][other]
+        == (old @wish_costs)[duty][other] - if other == person { cost } else { 0 }
+    }
   }
 
+  for duty in 0..duties { @wish_costs[duty][person] -= cost }
+}
+
+inline fn LaneBoard.move_cover<n>(edit self, day: Day, from: Kind, to: Kind) {
+  proved require has_covers(@covers, @ward, @rows) and day < @ward.days and from != to
+  proved require from <= @ward.shifts.size and to <= @ward.shifts.size
+  claim @covers.size == (old @covers).size
+  claim every other in 0..@ward.days {
+    every duty in 0..min(@ward.shifts.size + 1, duties) {
+      is_cover_of(
+        @covers[other / lanes],
+        other % lanes,
+        duty,
+        surplus(@ward, @rows, other, duty)
+          + if other == day { Int(duty == to) - Int(duty == from) } else { 0 },
+      )
+    }
+  }
+
+  claim @score
+    == old @score
+      + cover_step(to, surplus(@ward, @rows, day, to))
+      - cover_step(from, surplus(@ward, @rows, day, from) - 1)
+
+  lane = day % lanes
   edit covers = @covers[day / lanes]
-  @score += Int(cost) + covers.leaving[from][lane] + covers.joining[to][lane]
+  @score += Int(covers.leaving[from][lane]) + covers.joining[to][lane]
   if from != off { covers.staff(lane, from, -1) }
   if to != off { covers.staff(lane, to, 1) }
+}
 
-  @recount(person, from, -1)
-  @recount(person, to, 1)
+inline fn LaneBoard.reblock<n>(edit self, person: Staffer, day: Day, from: Kind, to: Kind) {
+  claim @has_prices_of(old self)
 
   // Adding first keeps a cell that both duties block from opening in between.
   @repriced.make_room(@most_changes)
@@ -314,6 +477,9 @@ inline fn LaneBoard.change_duty<n>(edit self, person: Staffer, day: Day, from: K
 
 // Forbids a placement until `lift_ban` has been called as many times.
 pub inline fn LaneBoard.ban<n>(edit self, placement: Placement) {
+  proved require @is_sound()
+  claim @is_sound()
+
   Placement { person, day, duty } = placement
   if @strip(person, day).blocks[duty][day % lanes] >= max_blocks_for_ban {
     @excess_bans.push(placement)
@@ -325,6 +491,9 @@ pub inline fn LaneBoard.ban<n>(edit self, placement: Placement) {
 }
 
 pub inline fn LaneBoard.lift_ban<n>(edit self, placement: Placement) {
+  proved require @is_sound()
+  claim @is_sound()
+
   if not @excess_bans.is_empty() and @excess_bans.find(placement) is some(at) {
     _ = @excess_bans.swap_remove(at)
     return
@@ -353,6 +522,18 @@ inline fn Covers.staff(edit self, lane: Int, duty: Kind, change: i32) {
 }
 
 inline fn LaneBoard.recount<n>(edit self, person: Staffer, duty: Kind, change: Step) {
+  proved require person < n and has_totals_prices(@totals_prices, @tallies)
+
+  spec was = (old @tallies)[person][duty]
+  claim has_totals_prices(@totals_prices, @tallies)
+  claim @tallies == (old @tallies).with_item_at(
+    person,
+    (old @tallies)[person].with_item_at(duty, @tallies[person][duty]),
+  )
+  claim @tallies[person][duty].step == was.step + change
+    and is_priced(@tallies[person][duty], @steps)
+  claim @score == old @score + if change > 0 { was.one_more } else { was.one_fewer }
+
   edit tally = @tallies[person][duty]
   @score += if change > 0 { tally.one_more } else { tally.one_fewer }
   step = Int(tally.step) + change
@@ -363,6 +544,15 @@ inline fn LaneBoard.recount<n>(edit self, person: Staffer, duty: Kind, change: S
 }
 
 inline fn LaneBoard.reprice_tally<n>(edit self, person: Staffer, duty: Kind) {
+  proved require person < n and has_totals_prices(@totals_prices, @tallies)
+  claim has_totals_prices(@totals_prices, @tallies)
+  claim @tallies == (old @tallies).with_item_at(
+    person,
+    (old @tallies)[person].with_item_at(duty, @tallies[person][duty]),
+  )
+  claim @tallies[person][duty].step == (old @tallies)[person][duty].step
+    and is_priced(@tallies[person][duty], @steps)
+
   edit tallies = @tallies[person]
   step = Int(tallies[duty].step)
   (tallies[duty].one_more, tallies[duty].one_fewer) = (@steps[step], -@steps[step - 1])
@@ -376,6 +566,8 @@ inline fn LaneBoard.reprice_tally<n>(edit self, person: Staffer, duty: Kind) {
 }
 
 inline fn LaneBoard.block<n>(edit self, person: Staffer, day: Day, duty: Kind, change: Step) {
+  claim @has_prices_of(old self)
+
   edit blocks = @strips[person * @pages + day / lanes].blocks[duty][day % lanes]
   has_flipped = blocks == u8(Int(change < 0))
   blocks = u8(blocks + change)
@@ -391,7 +583,11 @@ inline fn LaneBoard.block_clashes<n>(
   duty: Kind,
   change: Step,
 ) {
+  claim @has_prices_of(old self)
+
   for at in 0..@clashes[duty].size {
+    invariant @has_prices_of(old self)
+
     clash = @clashes[duty][at]
     other_day = day + clash.days_later
     if 0 <= other_day < @columns.size { @block(person, other_day, clash.duty, change) }
@@ -399,12 +595,16 @@ inline fn LaneBoard.block_clashes<n>(
 }
 
 inline fn LaneBoard.block_shifts<n>(edit self, person: Staffer, day: Day, change: Step) {
+  claim @has_prices_of(old self)
+
   for duty in 1..duties { @block(person, day, duty, change) }
 }
 
 // A day off is full if working it would make too long a run. When a day changes to work (1) or to
 // rest (-1), that can only alter the day itself and the nearest day off on each side.
 inline fn LaneBoard.update_runs<n>(edit self, person: Staffer, day: Day, change: Step) {
+  claim @has_prices_of(old self)
+
   limit = @max_run else return
   row = person * @bytes_per_person
   window = @worked.load_le64(row + day / 8) >> (day % 8)
@@ -436,7 +636,11 @@ inline fn LaneBoard.flip_worked<n>(edit self, person: Staffer, bit: Size) {
 // Opens the ward's duties to someone who's still off every day, apart from what leave and the
 // roster before rule out.
 fn LaneBoard.add_rules<n>(edit self, ward: Ward, at: Staffer, person: Person) {
+  claim @has_prices_of(old self)
+
   for day in 0..ward.days {
+    invariant @has_prices_of(old self)
+
     edit strip = @strips[at * @pages + day / lanes]
     edit column = @columns[day]
     for duty in 0..duties {
@@ -449,12 +653,12 @@ fn LaneBoard.add_rules<n>(edit self, ward: Ward, at: Staffer, person: Person) {
 
       strip.blocks[duty][day % lanes] = u8(Int(not is_open))
       column.states[at] ^= u8(Int(is_open) << duty)
-      column.wish_costs[duty][at] =
-        strip.wish_cost[duty][day % lanes] - strip.wish_cost[off][day % lanes]
     }
   }
 
   for index, duty in person.previous {
+    invariant @has_prices_of(old self)
+
     @repriced.make_room(@most_changes)
     @block_clashes(at, index - person.previous.size, duty, 1)
   }
@@ -468,22 +672,138 @@ fn LaneBoard.add_rules<n>(edit self, ward: Ward, at: Staffer, person: Person) {
 
 // Returns false if they're too heavy.
 fn LaneBoard.add_wishes<n>(edit self, ward: Ward, at: Staffer, person: Person) -> Bool {
-  for wish in person.wishes {
-    (:have(duty, days) | :avoid(duty, days)) = wish.request else continue
-    is_wanted = wish.request is :have(_, _)
-    for day in days {
-      for other in 0..=ward.shifts.size {
-        if (other == duty) == is_wanted { continue }
-        edit cost = @strips[at * @pages + day / lanes].wish_cost[other][day % lanes]
-        cost = WishCost.of(cost + wish.weight) else return false
+  proved require at < ward.staff.size and identical(person, ward.staff[at])
+  proved require has_pages(@strips, @pages, ward) and has_wish_costs(@strips, @pages, ward, at)
+  claim has_same_duties(@strips, old @strips)
+  claim if result { has_wish_costs(@strips, @pages, ward, at + 1) }
+
+  for index, wish in person.wishes {
+    invariant has_same_duties(@strips, old @strips)
+    invariant every other in 0..ward.staff.size {
+      every day in 0..ward.days {
+        every duty in 0..duties {
+          wish_cost_at(@strips, @pages, other, day, duty)
+            == if other == at {
+              cost_of(ward, person.wishes[..index], day, duty)
+            } else {
+              wish_cost_at(old @strips, @pages, other, day, duty)
+            }
+        }
       }
+    }
+
+    if not add_wish(edit @strips, @pages, ward, at, wish) { return false }
+  }
+
+  true
+}
+
+fn add_wish(
+  edit strips: List<Strip>,
+  pages: PageCount,
+  ward: Ward,
+  at: Staffer,
+  wish: Wish,
+) -> Bool {
+  proved require has_pages(strips, pages, ward)
+    and at < ward.staff.size
+    and wish.request.fits(ward.days, ward.shifts.size)
+  claim has_same_duties(strips, old strips)
+  claim if result {
+    every other in 0..ward.staff.size {
+      every day in 0..ward.days {
+        every duty in 0..duties {
+          wish_cost_at(strips, pages, other, day, duty)
+            == wish_cost_at(old strips, pages, other, day, duty)
+              + if other == at and duty <= ward.shifts.size {
+                wish.weight * day_misses(wish.request, day, duty)
+              } else {
+                0
+              }
+        }
+      }
+    }
+  }
+
+  (:have(named, days) | :avoid(named, days)) = wish.request else return true
+  is_wanted = wish.request is :have(_, _)
+  for index, wished in days {
+    invariant has_same_duties(strips, old strips)
+    invariant every other in 0..ward.staff.size {
+      every day in 0..ward.days {
+        every duty in 0..duties {
+          wish_cost_at(strips, pages, other, day, duty)
+            == wish_cost_at(old strips, pages, other, day, duty)
+              + if other == at and duty <= ward.shifts.size and (duty == named) != is_wanted {
+                wish.weight * days[..index].count(each => each == day)
+              } else {
+                0
+              }
+        }
+      }
+    }
+
+    spec before = strips
+    for kind in 0..ward.shifts.size + 1 {
+      invariant has_same_duties(strips, old strips)
+      invariant every other in 0..ward.staff.size {
+        every day in 0..ward.days {
+          every duty in 0..duties {
+            wish_cost_at(strips, pages, other, day, duty)
+              == wish_cost_at(before, pages, other, day, duty)
+                + if other == at
+                    and day == wished
+                    and duty < kind
+                    and (duty == named) != is_wanted {
+                      wish.weight
+                    } else {
+                      0
+                    }
+          }
+        }
+      }
+
+      if (kind == named) == is_wanted { continue }
+      edit cost = strips[at * pages + wished / lanes].wish_cost[kind][wished % lanes]
+      cost = WishCost.of(cost + wish.weight) else return false
     }
   }
 
   true
 }
 
-// Returns false if they're too heavy. People with the same limits share their steps.
+// Prices each change from a day off.
+fn LaneBoard.add_change_costs<n>(edit self, at: Staffer) {
+  proved require @has_shape()
+    and at < @people
+    and identical(@rows, all_off(@ward))
+    and holds_duties(@columns, @rows)
+  proved require has_wish_costs(@strips, @pages, @ward, at + 1)
+    and has_change_costs(@columns, @ward, @rows, at)
+  claim has_change_costs(@columns, @ward, @rows, at + 1)
+  claim @columns.size == (old @columns).size
+    and every day, column in @columns { column.states == (old @columns)[day].states }
+
+  for day in 0..@columns.size {
+    invariant @columns.size == (old @columns).size
+      and every other, column in @columns { column.states == (old @columns)[other].states }
+    invariant has_change_costs(@columns, @ward, @rows, at)
+    invariant every done in 0..day {
+      every duty in 0..duties {
+        @columns[done].wish_costs[duty][at]
+          == wish_cost_at(@strips, @pages, at, done, duty)
+            - wish_cost_at(@strips, @pages, at, done, off)
+      }
+    }
+
+    costs = @strips[at * @pages + day / lanes].wish_cost
+    for duty in 0..duties {
+      @columns[day].wish_costs[duty][at] = costs[duty][day % lanes] - costs[off][day % lanes]
+    }
+  }
+}
+
+// Returns false if they're too heavy.
 fn LaneBoard.add_totals<n>(
   edit self,
   ward: Ward,
@@ -491,18 +811,58 @@ fn LaneBoard.add_totals<n>(
   person: Person,
   edit known: Map<List<Limit>, Int>,
 ) -> Bool {
+  proved require at < min(ward.staff.size, n) and identical(person, ward.staff[at])
+  proved require has_tallies(@tallies, @steps, ward, all_off(ward), at)
+  proved require has_totals_prices(@totals_prices, @tallies) and has_steps(@steps, known, ward.days)
+  claim if result { has_tallies(@tallies, @steps, ward, all_off(ward), at + 1) }
+  claim has_totals_prices(@totals_prices, @tallies) and has_steps(@steps, known, ward.days)
+
   for duty in 0..duties {
-    limits = limits_on(ward, person, u32(duty))
-    if limits.sum(limit => limit.weight) > max_cost { return false }
-    first = known.get_or_insert(limits, @steps.size)
-    if first == @steps.size {
-      for count in -1..=ward.days { @steps.push(i16(limits.sum(limit => limit.one_more(count)))) }
+    invariant has_tallies(@tallies, @steps, ward, all_off(ward), at)
+    invariant has_totals_prices(@totals_prices, @tallies) and has_steps(@steps, known, ward.days)
+    invariant every done in 0..duty {
+      is_tally_of(
+        @tallies[at][done],
+        @steps,
+        person.wishes,
+        ward.days,
+        done,
+        days_of(all_off(ward)[at], done),
+      )
     }
 
+    limits = limits_on(ward, person, u32(duty))
+    if limits.sum(limit => Int(limit.weight)) > max_cost { return false }
+    first = find_steps(edit @steps, edit known, limits, ward.days)
     count = if duty == off { ward.days } else { 0 }
+    prove count == days_of(all_off(ward)[at], duty)
     @tallies[at][duty].step = u32(first + 1 + count)
     @reprice_tally(at, duty)
   }
 
   true
+}
+
+// Returns where the steps for these limits begin. People with the same limits share them.
+fn find_steps(
+  edit steps: List<Cost>,
+  edit known: Map<List<Limit>, Int>,
+  limits: List<Limit>,
+  days: DayCount,
+) -> Int {
+  proved require has_steps(steps, known, days)
+  claim has_steps(steps, known, days) and has_steps_at(steps, result, limits, days)
+  claim (old steps).is_prefix_of(steps)
+
+  if known.get(limits) is some(first) { return first }
+  first = steps.size
+  for count in -1..days + 1 {
+    invariant (old steps).is_prefix_of(steps) and steps.size == first + 1 + count
+    invariant every done in -1..count { steps[first + 1 + done] == step_of(limits, done) }
+
+    steps.push(i16(limits.sum(limit => limit.one_more(count))))
+  }
+
+  known[limits] = first
+  first
 }

@@ -31,8 +31,11 @@ pub type LaneMarket<n> {
   withdrawn: List<u16>,  // This has room for the day and duty of each offer that a person holds.
   rng: random.Rng,
 }
+  claim @board.is_sound()
 
 pub fn LaneMarket.new<n>(take board: LaneBoard<n>, take rng: random.Rng) -> LaneMarket<n> {
+  proved require board.is_sound()
+
   var page = Page {}
   for duty in 0..duties { page.prices[duty][duty] = [-max_price; lanes] }
 
