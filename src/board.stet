@@ -2,18 +2,22 @@
 // allowed. Each change updates only the entries that it affects.
 part proofs/board
 
+import ./blocking {
+  allowed_is_safe, ban_is_lifted, bans_on, clash_reach, clashes_before, all_clashes_change,
+  all_clashes_grow, does_clash, idle_blocks, is_full, is_too_soon, falls_in, run_after_is,
+  run_before_is, leaves_over, lifted, runs_around, runs_change,
+}
 import ./moves { Placement }
 import ./pricing {
-  all_off, changed, cover_step, day_cost, day_misses, days_of, price_of_change, step_misses,
-  total_step,
+  wish_price, all_off, changed, cover_step, day_cost, day_misses, days_of, price_of_change,
+  step_misses, total_step,
 }
+import ./safety { is_safe, is_safe_row }
 import ./score {
   misses, missing_on, needed, points_for, points_of, shortage_weight, spare_on, spare_weight,
   surplus,
 }
-import ./ward {
-  Count, Duty, Person, Request, RestRules, Roster, Shift, Ward, Weight, Wish, minutes_per_day, off,
-}
+import ./ward { Duty, Leave, Person, RestMinutes, Roster, Ward, Weight, Wish, minutes_per_day, off }
 
 // The price of a change that isn't allowed. It's above any real price, and two can be added.
 pub const forbidden = 1 << 60
@@ -27,6 +31,9 @@ pub data Clash { days_later: i32, duty: u32 }
 
 // How many days someone has of a duty, and what one more or one fewer would cost their wishes.
 type Tally { count: Int = 0, one_more: Int = 0, one_fewer: Int = 0, limits: List<Limit> = [] }
+
+// A count goes up by one, or down.
+pub type Step = Int where -1 <= it <= 1
 
 // A wish for a number of days of one duty.
 pub data Limit { low: Int, high: Int, weight: Weight }
@@ -62,11 +69,15 @@ pub type Board {
   // The tables stand for these.
   pub readonly ward: ProofOnly<Ward>,
   pub readonly rows: ProofOnly<Roster>,
+  pub readonly bans: ProofOnly<List<Placement>> = proof_only([]),
 }
 
 pub fn Board.new(ward: Ward, roster: Roster) -> Board {
   require ward.fits(roster)
-  claim result.is_sound() and result.ward == ward and result.rows == roster
+  claim result.is_sound()
+    and result.ward == ward
+    and result.rows == roster
+    and result.bans.is_empty()
 
   var board = Board.idle(ward)
   for at, row in roster {
@@ -89,7 +100,7 @@ pub fn Board.new(ward: Ward, roster: Roster) -> Board {
 
 // Everyone is off every day.
 fn Board.idle(ward: Ward) -> Board {
-  claim result.is_sound() and identical(result.ward, ward)
+  claim result.is_sound() and identical(result.ward, ward) and result.bans.is_empty()
 
   people = ward.staff.size
   duties = ward.shifts.size + 1
@@ -103,7 +114,7 @@ fn Board.idle(ward: Ward) -> Board {
     cells: List.filled(people * ward.days * duties, Cell {}),
     tallies: List.filled(people * duties, Tally {}),
     surplus: idle_surplus(ward),
-    clashes: find_clashes(ward.shifts, ward.rest),
+    clashes: find_clashes(ward),
     previous_run: ward.staff.map(person => final_run(person.previous)),
     max_run: ward.rest.max_run.map(days => Int(days)),
     ward: proof_only(ward),
@@ -111,7 +122,7 @@ fn Board.idle(ward: Ward) -> Board {
   }
 
   for at, person in ward.staff {
-    invariant board.has_shape() and board.has_wishes_of(at)
+    invariant board.has_shape() and board.has_wishes_of(at) and board.has_blocks_of(at)
 
     board.add_rules(ward, u32(at), person)
     board.add_wishes(ward, u32(at), person)
@@ -196,6 +207,25 @@ pub inline fn Board.price(self, person: u32, day: u32, from: u32, to: u32) -> In
   if cell.blocks > 0 { forbidden } else { price }
 }
 
+// A change has its true price, unless it's banned or would break leave or rest.
+pub proof fn price_is_right(board: Board, person: u32, day: u32, to: u32) {
+  require board.is_sound(), is_safe(board.ward, board.rows)
+  require person < board.people, day < board.days, to < board.duties, to != board.rows[person][day]
+
+  spec row = board.rows[person]
+  spec staffer = board.ward.staff[person]
+  claim if board.price(person, day, row[day], to) returns price {
+    if is_safe_row(board.ward, staffer, row.with_item_at(day, to))
+        and bans_on(board.bans, person, day, to) == 0 {
+      price == wish_price(staffer.wishes, row, day, to)
+    } else {
+      price == forbidden
+    }
+  }
+
+  allowed_is_safe(board.ward, staffer, row, day, to)
+}
+
 // What it would cost the ward's cover to have one more person on a duty.
 pub inline fn Board.joining_price(self, day: u32, duty: u32) -> Int {
   if duty == off { return 0 }
@@ -213,6 +243,7 @@ pub fn Board.assign(edit self, placement: Placement) {
   proved require @is_sound()
   claim @is_sound()
   claim @rows == changed(old @rows, placement.person, placement.day, placement.duty)
+  claim @lists_closings_since(old self)
 
   Placement { person, day, duty: to } = placement
   from = @duty(person, day)
@@ -243,25 +274,59 @@ pub fn Board.assign(edit self, placement: Placement) {
   @recount(person, to, 1)
   prove @score == points_of(@ward, @rows)
 
+  @reblock(person, day, from, to, proof_only(old @rows))
+}
+
+inline fn Board.reblock(
+  edit self,
+  person: u32,
+  day: u32,
+  from: Duty,
+  to: Duty,
+  was: ProofOnly<Roster>,
+) {
+  proved require @has_shape()
+    and @holds_rows()
+    and @ward.is_shape_of(was)
+    and @has_blocks_for(was, @people)
+  proved require person < @people and day < @days and to < @duties and from == was[person][day]
+  proved require identical(@rows, changed(was, person, day, to))
+  claim @has_blocks_of(@people) and @follows(old self)
+
+  spec (staffer, row) = (@ward.staff[person], was[person])
+
   // Adding first keeps a cell that both duties block from opening in between.
   @block_clashes(person, day, to, 1)
   @block_clashes(person, day, from, -1)
   if from == off or to == off { @update_runs(person, day) }
+
+  proof all_clashes_change(@ward, staffer, row, day, to)
+  prove every other in 0..@days {
+    @is_marked(person, other) == is_full(@ward, staffer, @rows[person], other)
+  } by {
+    runs_change(staffer, row, day, to, other)
+    runs_change(staffer, row, day, to, day)
+  }
 }
 
 // Forbids a placement until `lift_ban` has been called as many times.
 pub fn Board.ban(edit self, placement: Placement) {
+  require placement.person < @people, placement.day < @days, placement.duty < @duties
   proved require @is_sound()
-  claim @is_sound()
+  claim @is_sound() and @lists_closings_since(old self) and @bans == old @bans + [placement]
 
   @block(placement, 1)
+  @bans = proof_only(@bans + [placement])
 }
 
 pub fn Board.lift_ban(edit self, placement: Placement) {
-  proved require @is_sound()
-  claim @is_sound()
+  require placement.person < @people, placement.day < @days, placement.duty < @duties
+  proved require @is_sound() and @bans.has(placement)
+  claim @is_sound() and @lists_closings_since(old self) and @bans == lifted(old @bans, placement)
 
+  proof ban_is_lifted(@bans, placement)
   @block(placement, -1)
+  @bans = proof_only(lifted(@bans, placement))
 }
 
 pub fn Board.forget_changes(edit self) {
@@ -272,7 +337,19 @@ pub fn Board.forget_changes(edit self) {
 // The position of a person's day in a table that has one entry for each.
 pub inline fn Board.spot(self, person: u32, day: u32) -> Int { Int(person) * @days + day }
 
-inline fn Board.block(edit self, placement: Placement, change: Int) {
+inline fn Board.block(edit self, placement: Placement, change: Step) {
+  proved require placement.day < @days and placement.duty < @duties
+  claim @has_added(
+    old self,
+    (at, other, kind) => if at == placement.person
+        and other == placement.day
+        and kind == placement.duty {
+      change
+    } else {
+      0
+    },
+  )
+
   edit cell = @cells[@spot(placement.person, placement.day) * @duties + placement.duty]
   was_open = cell.blocks == 0
   cell.blocks += change
@@ -280,11 +357,25 @@ inline fn Board.block(edit self, placement: Placement, change: Int) {
 }
 
 // The day may be one from the roster before.
-fn Board.block_clashes(edit self, person: u32, day: Int, duty: u32, change: Int) {
-  claim has_same_costs(@cells, old @cells)
+fn Board.block_clashes(edit self, person: u32, day: Int, duty: u32, change: Step) {
+  proved require is_clash_table(@clashes, @ward) and @duties == @ward.shifts.size + 1
+  claim @has_added(
+    old self,
+    (at, other, kind) => if at == person and does_clash(@ward, duty, other - day, kind) {
+      change
+    } else {
+      0
+    },
+  )
 
-  for at in 0..@clashes[duty].size {
-    clash = @clashes[duty][at]
+  for index in 0..@clashes[duty].size {
+    invariant @has_added(old self, (at, other, kind) => if at == person {
+      change * times_listed(@clashes[duty][..index], other - day, kind)
+    } else {
+      0
+    })
+
+    clash = @clashes[duty][index]
     other_day = day + clash.days_later
     if 0 <= other_day < @days {
       @block(Placement { person, day: u32(other_day), duty: clash.duty }, change)
@@ -320,9 +411,19 @@ inline fn Tally.reprice(edit self) -> Bool {
 // A day off is full if working it would make too long a run. When a day changes between work and
 // rest, that can only alter the day itself and the nearest day off on each side.
 fn Board.update_runs(edit self, person: u32, day: u32) {
-  claim has_same_costs(@cells, old @cells)
+  proved require @has_shape() and @holds_rows() and person < @people and day < @days
+  claim @follows(old self) and @has_only_marked(old self, person)
+  claim every other in 0..@days {
+    @is_marked(person, other)
+      == if @max_run is not none and @is_next_to_run(person, day, other) {
+        is_full(@ward, @ward.staff[person], @rows[person], other)
+      } else {
+        (old self).is_marked(person, other)
+      }
+  }
 
   limit = @max_run else return
+  proof runs_around(@ward.staff[person], @rows[person], day)
   before = @run_before(person, day)
   after = @run_after(person, day)
   is_off = @duty(person, day) == off
@@ -342,54 +443,132 @@ fn Board.update_runs(edit self, person: u32, day: u32) {
 }
 
 inline fn Board.run_before(self, person: u32, day: Int) -> Int {
+  proved require @has_shape() and @holds_rows() and person < @people and 0 <= day < @days
+  claim result == blocking.run_before(@ward.staff[person], @rows[person], day)
+
   row = @spot(person, 0)
   var first = day
-  while first > 0 and @grid[row + first - 1] != off { first -= 1 }
-  if first == 0 { day + @previous_run[person] } else { day - first }
+  while first > 0 and @grid[row + first - 1] != off {
+    invariant 0 <= first <= day and every other in first..day { @rows[person][other] != off }
+
+    first -= 1
+  }
+
+  run = if first == 0 { day + @previous_run[person] } else { day - first }
+  proof run_before_is(@ward.staff[person], @rows[person], day, run)
+  run
 }
 
 inline fn Board.run_after(self, person: u32, day: Int) -> Int {
+  proved require @has_shape() and @holds_rows() and person < @people and 0 <= day < @days
+  claim result == blocking.run_after(@ward.staff[person], @rows[person], day)
+
   row = @spot(person, 0)
   var next = day + 1
-  while next < @days and @grid[row + next] != off { next += 1 }
+  while next < @days and @grid[row + next] != off {
+    invariant day < next <= @days and every other in day + 1..next { @rows[person][other] != off }
+
+    next += 1
+  }
+
+  proof run_after_is(@ward.staff[person], @rows[person], day, next - day - 1)
   next - day - 1
 }
 
-inline fn Board.mark_run(edit self, person: u32, day: u32, is_full: Bool) {
-  claim has_same_costs(@cells, old @cells)
+inline fn Board.mark_run(edit self, person: u32, day: u32, is_now_full: Bool) {
+  proved require person < @people and day < @days
+  claim @follows(old self) and @has_only_marked(old self, person)
+  claim every other in 0..@days {
+    @is_marked(person, other)
+      == if other == day { is_now_full } else { (old self).is_marked(person, other) }
+  }
 
-  if replace(edit @is_run_full[@spot(person, day)], is_full) == is_full { return }
+  if replace(edit @is_run_full[@spot(person, day)], is_now_full) == is_now_full { return }
+  change = if is_now_full { 1 } else { -1 }
   for duty in 1..@duties {
-    @block(Placement { person, day, duty: u32(duty) }, if is_full { 1 } else { -1 })
+    invariant @has_added(
+      old self,
+      (at, other, kind) => if at == person and other == day and off < kind < duty {
+        change
+      } else {
+        0
+      },
+    )
+
+    @block(Placement { person, day, duty: u32(duty) }, change)
   }
 }
 
 // Blocks what leave and the roster before rule out.
-fn Board.add_rules(edit self, ward: Ward, at: u32, person: Person) {
-  claim has_same_costs(@cells, old @cells)
+fn Board.add_rules(edit self, ward: Ward, number: u32, person: Person) {
+  proved require @has_shape() and @holds_rows() and @has_blocks_of(number) and @bans.is_empty()
+  proved require identical(ward, @ward) and identical(@rows, all_off(ward))
+  proved require number < @people and identical(person, ward.staff[number])
+  claim @follows(old self) and @has_blocks_of(number + 1)
 
-  for leave in person.leave {
-    for number, shift in ward.shifts {
-      is_overnight = shift.start + shift.minutes > minutes_per_day
-      for day in max(leave.first - Int(is_overnight), 0)..min(leave.last + 1, ward.days) {
-        @block(Placement { person: at, day: u32(day), duty: u32(number + 1) }, 1)
-      }
-    }
+  for index, leave in person.leave {
+    invariant @has_added(old self, (at, other, kind) => if at == number {
+      person.leave[..index].count(each => falls_in(ward, each, other, kind))
+    } else {
+      0
+    })
+
+    @block_leave(ward, number, leave)
   }
 
-  for index, duty in person.previous { @block_clashes(at, index - person.previous.size, duty, 1) }
+  proof idle_blocks(ward, person, @rows[number])
+  for index, duty in person.previous {
+    invariant @has_added(old self, (at, other, kind) => if at == number {
+      leaves_over(ward, person, other, kind)
+        + clashes_before(ward, person, @rows[number], index - person.previous.size, other, kind)
+    } else {
+      0
+    })
 
-  @update_runs(at, 0)
+    proof all_clashes_grow(ward, person, @rows[number], index - person.previous.size)
+    @block_clashes(number, index - person.previous.size, duty, 1)
+  }
+
+  @update_runs(number, 0)
+}
+
+fn Board.block_leave(edit self, ward: Ward, person: u32, leave: Leave) {
+  proved require @days == ward.days and @duties == ward.shifts.size + 1
+  claim @has_added(
+    old self,
+    (at, other, kind) => Int(at == person and falls_in(ward, leave, other, kind)),
+  )
+
+  for index, shift in ward.shifts {
+    invariant @has_added(
+      old self,
+      (at, other, kind) => Int(
+        at == person and kind <= index and falls_in(ward, leave, other, kind)
+      ),
+    )
+
+    is_overnight = shift.start + shift.minutes > minutes_per_day
+    first = max(leave.first - Int(is_overnight), 0)
+    spec before = self
+    for day in first..min(leave.last + 1, ward.days) {
+      invariant @has_added(
+        before,
+        (at, other, kind) => Int(at == person and kind == index + 1 and first <= other < day),
+      )
+
+      @block(Placement { person, day: u32(day), duty: u32(index + 1) }, 1)
+    }
+  }
 }
 
 // Prices the wishes of someone who's still off every day.
 fn Board.add_wishes(edit self, ward: Ward, at: u32, person: Person) {
   proved require @has_shape() and @has_wishes_of(at) and identical(ward, @ward)
   proved require at < @people and identical(person, ward.staff[at]) and @rows == all_off(ward)
-  claim @has_shape() and @has_wishes_of(at + 1)
+  claim @has_shape() and @has_wishes_of(at + 1) and has_same_blocks(@cells, old @cells)
 
   for index, wish in person.wishes {
-    invariant @cells.size == (old @cells).size
+    invariant has_same_blocks(@cells, old @cells)
     invariant every other in 0..@people {
       every day in 0..@days {
         every duty in 0..@duties {
@@ -432,7 +611,7 @@ fn Board.add_wishes(edit self, ward: Ward, at: u32, person: Person) {
 
 fn Board.add_wish(edit self, at: u32, wish: Wish) {
   proved require @has_shape() and at < @people and wish.request.fits(@days, @duties - 1)
-  claim @cells.size == (old @cells).size
+  claim has_same_blocks(@cells, old @cells)
   claim every other in 0..@people {
     every day in 0..@days {
       every duty in 0..@duties {
@@ -446,7 +625,7 @@ fn Board.add_wish(edit self, at: u32, wish: Wish) {
   (:have(named, days) | :avoid(named, days)) = wish.request else return
   is_wanted = wish.request is :have(_, _)
   for index, wished in days {
-    invariant @cells.size == (old @cells).size
+    invariant has_same_blocks(@cells, old @cells)
     invariant every other in 0..@people {
       every day in 0..@days {
         every duty in 0..@duties {
@@ -463,7 +642,7 @@ fn Board.add_wish(edit self, at: u32, wish: Wish) {
 
     spec before = self
     for kind in 0..@duties {
-      invariant @cells.size == (old @cells).size
+      invariant has_same_blocks(@cells, old @cells)
       invariant every other in 0..@people {
         every day in 0..@days {
           every duty in 0..@duties {
@@ -505,23 +684,29 @@ pub fn limits_on(ward: Ward, person: Person, duty: Duty) -> List<Limit> {
   })
 }
 
-pub fn find_clashes(shifts: [Shift], rules: RestRules) -> List<List<Clash>> {
-  var clashes = List.filled(shifts.size + 1, List<Clash>())
-  for first, past in shifts {
-    for second, next in shifts {
-      var owed: Int = rules.minutes
-      for extra in rules.extra {
-        if extra.after == first + 1 and extra.before == second + 1 {
-          owed = max(owed, extra.minutes)
-        }
-      }
+pub fn find_clashes(ward: Ward) -> List<List<Clash>> {
+  claim is_clash_table(result, ward)
 
-      rested_at = past.start + past.minutes + owed
+  var clashes = List.filled(ward.shifts.size + 1, List<Clash>())
+  for first, past in ward.shifts {
+    invariant lists_clashes_before(clashes, ward, first + 1, 0, 0)
+
+    for second, next in ward.shifts {
+      invariant lists_clashes_before(clashes, ward, first + 1, second + 1, 0)
+
+      rested_at = past.start + past.minutes + rest_owed(ward, first + 1, second + 1)
       var days = 1
       while days * minutes_per_day + next.start < rested_at {
+        invariant days >= 1 and lists_clashes_before(clashes, ward, first + 1, second + 1, days)
+
+        prove is_too_soon(ward, first + 1, days, second + 1)
         clashes[first + 1].push(Clash { days_later: i32(days), duty: u32(second + 1) })
         clashes[second + 1].push(Clash { days_later: i32(-days), duty: u32(first + 1) })
         days += 1
+      }
+
+      prove every k: Int {
+        if k >= days { not is_too_soon(ward, first + 1, k, second + 1) }
       }
     }
   }
@@ -529,6 +714,26 @@ pub fn find_clashes(shifts: [Shift], rules: RestRules) -> List<List<Clash>> {
   clashes
 }
 
+fn rest_owed(ward: Ward, after: Int, before: Int) -> RestMinutes {
+  claim result >= ward.rest.minutes
+  claim every extra in ward.rest.extra {
+    if extra.after == after and extra.before == before { result >= extra.minutes }
+  }
+
+  claim result == ward.rest.minutes or any extra in ward.rest.extra {
+    extra.after == after and extra.before == before and result == extra.minutes
+  }
+
+  var owed = ward.rest.minutes
+  for extra in ward.rest.extra {
+    if extra.after == after and extra.before == before { owed = max(owed, extra.minutes) }
+  }
+
+  owed
+}
+
 pub fn final_run(duties: [Duty]) -> Int {
+  claim is_final_run(duties, result)
+
   duties.size - 1 - (duties.find_last_where(duty => duty == off) else -1)
 }

@@ -2,7 +2,7 @@
 // rows of 32 people or 32 days. It reports the same changes of price, in the same order.
 part proofs/lane_board
 
-import ./board { Limit, final_run, find_clashes, idle_points, limits_on, step_of }
+import ./board { Limit, Step, final_run, find_clashes, idle_points, limits_on, step_of }
 import ./moves { Placement }
 import ./pricing {
   all_off, changed, cover_step, day_cost, day_misses, days_of, price_of_change, total_step,
@@ -163,7 +163,7 @@ fn LaneBoard.idle<n>(ward: Ward) -> LaneBoard<n>? {
   }
 
   var clashes = [List<Blocker>(); duties]
-  for duty, found in find_clashes(ward.shifts, ward.rest) {
+  for duty, found in find_clashes(ward) {
     clashes[duty] =
       found.map(clash => Blocker { days_later: i8(clash.days_later), duty: u8(clash.duty) })
   }
@@ -511,8 +511,6 @@ pub inline fn LaneBoard.forget_changes<n>(edit self) {
 inline fn LaneBoard.strip<n>(self, person: Staffer, day: Day) -> read Strip {
   @strips[person * @pages + day / lanes]
 }
-
-type Step = Int where -1 <= it <= 1
 
 inline fn Covers.staff(edit self, lane: Int, duty: Kind, change: i32) {
   surplus = @surplus[duty][lane] + change

@@ -17,18 +17,18 @@ pub spec fn is_safe(ward: Ward, roster: Roster) -> Bool {
     and every at in 0..roster.size { is_safe_row(ward, ward.staff[at], roster[at]) }
 }
 
-spec fn is_safe_row(ward: Ward, person: Person, row: [Duty]) -> Bool {
+pub spec fn is_safe_row(ward: Ward, person: Person, row: [Duty]) -> Bool {
   every day in 0..row.size { is_safe_day(ward, person, row, day) }
 }
 
-spec fn is_safe_day(ward: Ward, person: Person, row: [Duty], day: Int) -> Bool {
+pub spec fn is_safe_day(ward: Ward, person: Person, row: [Duty], day: Int) -> Bool {
   shift = ward.shift(worked(person, row, day)) else return true
   avoids_leave(person, day, shift)
     and is_rested(ward, person, row, day, shift)
     and has_had_day_off(ward.rest, person, row, day)
 }
 
-spec fn worked(person: Person, row: [Duty], day: Int) -> Duty {
+pub spec fn worked(person: Person, row: [Duty], day: Int) -> Duty {
   if 0 <= day < row.size { return row[day] }
   if -person.previous.size <= day < 0 { person.previous[person.previous.size + day] } else { off }
 }
@@ -36,13 +36,13 @@ spec fn worked(person: Person, row: [Duty], day: Int) -> Duty {
 spec fn starts(day: Int, shift: Shift) -> Int { day * 24 * 60 + shift.start }
 spec fn ends(day: Int, shift: Shift) -> Int { starts(day, shift) + shift.minutes }
 
-spec fn avoids_leave(person: Person, day: Int, shift: Shift) -> Bool {
+pub spec fn avoids_leave(person: Person, day: Int, shift: Shift) -> Bool {
   every leave in person.leave {
     ends(day, shift) <= leave.first * 24 * 60 or starts(day, shift) >= (leave.last + 1) * 24 * 60
   }
 }
 
-spec fn is_rested(ward: Ward, person: Person, row: [Duty], day: Int, shift: Shift) -> Bool {
+pub spec fn is_rested(ward: Ward, person: Person, row: [Duty], day: Int, shift: Shift) -> Bool {
   every earlier in -person.previous.size..day {
     if ward.shift(worked(person, row, earlier)) is some(past) {
       gap = starts(day, shift) - ends(earlier, past)
@@ -51,13 +51,13 @@ spec fn is_rested(ward: Ward, person: Person, row: [Duty], day: Int, shift: Shif
   }
 }
 
-spec fn is_long_enough(rules: RestRules, past: Duty, next: Duty, gap: Int) -> Bool {
+pub spec fn is_long_enough(rules: RestRules, past: Duty, next: Duty, gap: Int) -> Bool {
   gap >= rules.minutes and every extra in rules.extra {
     if extra.after == past and extra.before == next { gap >= extra.minutes }
   }
 }
 
-spec fn has_had_day_off(rules: RestRules, person: Person, row: [Duty], day: Int) -> Bool {
+pub spec fn has_had_day_off(rules: RestRules, person: Person, row: [Duty], day: Int) -> Bool {
   limit = rules.max_run else return true
   any earlier in day - limit..day { worked(person, row, earlier) == off }
 }

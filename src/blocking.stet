@@ -1,0 +1,393 @@
+// The reasons that both boards count against a change of duty, and why a change that has none keeps
+// a roster safe. None of this is run.
+import ./moves { Placement }
+import ./safety {
+  avoids_leave, has_had_day_off, is_long_enough, is_rested, is_safe_day, is_safe_row, worked,
+}
+import ./ward { Duty, Leave, Person, Ward, off }
+
+// Leave, rest and the limit on runs all let someone take this duty.
+pub spec fn is_allowed(ward: Ward, person: Person, row: [Duty], day: Int, duty: Int) -> Bool {
+  leaves_over(ward, person, day, duty) == 0 and shifts_against(ward, person, row, day, duty) == 0
+}
+
+// How many of someone's periods of leave a duty would fall in.
+pub spec fn leaves_over(ward: Ward, person: Person, day: Int, duty: Int) -> Int {
+  claim result >= 0
+
+  person.leave.count(leave => falls_in(ward, leave, day, duty))
+}
+
+pub spec fn falls_in(ward: Ward, leave: Leave, day: Int, duty: Int) -> Bool {
+  shift = ward.shifts.get(duty - 1) else return false
+  leave.first <= day + Int(shift.start + shift.minutes > 24 * 60) and day <= leave.last
+}
+
+// There's one reason for each of someone's shifts that's too near, and one if a run is full.
+pub spec fn shifts_against(ward: Ward, person: Person, row: [Duty], day: Int, duty: Int) -> Int {
+  clashes_before(ward, person, row, row.size, day, duty)
+    + Int(duty != off and is_full(ward, person, row, day))
+}
+
+// No rest reaches further than this many days.
+pub const clash_reach = 8
+
+// This counts only the shifts that are before `end`.
+pub spec fn clashes_before(
+  ward: Ward,
+  person: Person,
+  row: [Duty],
+  end: Int,
+  day: Int,
+  duty: Int,
+) -> Int {
+  opaque
+
+  claim 0 <= result <= 2 * clash_reach + 1
+
+  range_list(day - clash_reach, day + clash_reach + 1)
+    .count(other => other < end and does_clash(ward, worked(person, row, other), day - other, duty))
+}
+
+// Someone who works a duty can't work the other this many days later, or earlier if that's
+// negative.
+pub spec fn does_clash(ward: Ward, duty: Int, days_later: Int, other: Int) -> Bool {
+  opaque
+
+  claim if result {
+    0 < days_later.abs() <= clash_reach
+      and off < duty <= ward.shifts.size
+      and off < other <= ward.shifts.size
+  }
+
+  is_too_soon(ward, duty, days_later, other) or is_too_soon(ward, other, -days_later, duty)
+}
+
+pub spec fn is_too_soon(ward: Ward, past: Int, days_later: Int, next: Int) -> Bool {
+  if not (days_later > 0 and off < past <= ward.shifts.size and off < next <= ward.shifts.size) {
+    return false
+  }
+
+  gap = days_later * 24 * 60
+    + ward.shifts[next - 1].start
+    - ward.shifts[past - 1].start
+    - ward.shifts[past - 1].minutes
+  gap < ward.rest.minutes or any extra in ward.rest.extra {
+    extra.after == past and extra.before == next and gap < extra.minutes
+  }
+}
+
+// A day off is full if working it would make too long a run.
+pub spec fn is_full(ward: Ward, person: Person, row: [Duty], day: Int) -> Bool {
+  ward.rest.max_run is some(limit)
+    and worked(person, row, day) == off
+    and run_before(person, row, day) + run_after(person, row, day) >= limit
+}
+
+pub spec fn run_before(person: Person, row: [Duty], day: Int) -> Int {
+  opaque
+
+  decreases day + person.previous.size
+  claim result >= 0 and worked(person, row, day - result - 1) == off
+  claim every other in day - result..day { worked(person, row, other) != off }
+
+  if worked(person, row, day - 1) == off { 0 } else { 1 + run_before(person, row, day - 1) }
+}
+
+pub spec fn run_after(person: Person, row: [Duty], day: Int) -> Int {
+  opaque
+
+  decreases row.size - day
+  claim result >= 0 and worked(person, row, day + result + 1) == off
+  claim every other in day + 1..day + result + 1 { worked(person, row, other) != off }
+
+  if worked(person, row, day + 1) == off { 0 } else { 1 + run_after(person, row, day + 1) }
+}
+
+pub spec fn bans_on(bans: [Placement], person: Int, day: Int, duty: Int) -> Int {
+  claim result >= 0
+
+  bans.count(ban => ban.person == person and ban.day == day and ban.duty == duty)
+}
+
+// A change in a safe row leaves it safe exactly when nothing counts against it.
+pub proof fn allowed_is_safe(ward: Ward, person: Person, row: [Duty], day: Int, to: Duty) {
+  require is_safe_row(ward, person, row), 0 <= day < row.size, to <= ward.shifts.size
+  require every duty in row { duty <= ward.shifts.size }
+  claim is_allowed(ward, person, row, day, to)
+    == is_safe_row(ward, person, row.with_item_at(day, to))
+
+  if is_allowed(ward, person, row, day, to) {
+    prove every other in 0..row.size {
+      is_safe_day(ward, person, row.with_item_at(day, to), other)
+    } by {
+      day_stays_safe(ward, person, row, day, to, other)
+    }
+  } else if is_safe_row(ward, person, row.with_item_at(day, to)) {
+    safe_is_allowed(ward, person, row, day, to)
+  }
+}
+
+proof fn day_stays_safe(ward: Ward, person: Person, row: [Duty], day: Int, to: Duty, checked: Int) {
+  require 0 <= day < row.size, 0 <= checked < row.size, to <= ward.shifts.size
+  require is_safe_day(ward, person, row, checked), is_allowed(ward, person, row, day, to)
+  require every duty in row { duty <= ward.shifts.size }
+  claim is_safe_day(ward, person, row.with_item_at(day, to), checked)
+
+  spec next = row.with_item_at(day, to)
+  no_clashes(ward, person, row, day, to)
+  prove every other in -person.previous.size..row.size {
+    worked(person, next, other) == if other == day { to } else { worked(person, row, other) }
+  }
+
+  rested_means(ward, person, row, checked)
+  rested_means(ward, person, next, checked)
+  if ward.shift(next[checked]) is some(shift) {
+    prove avoids_leave(person, checked, shift)
+    prove is_rested(ward, person, next, checked, shift)
+    run_means(ward, person, row, checked)
+    run_means(ward, person, next, checked)
+    prove has_had_day_off(ward.rest, person, next, checked)
+  }
+}
+
+proof fn safe_is_allowed(ward: Ward, person: Person, row: [Duty], day: Int, to: Duty) {
+  require 0 <= day < row.size,
+    to <= ward.shifts.size,
+    is_safe_row(ward, person, row.with_item_at(day, to))
+  require every duty in row { duty <= ward.shifts.size }
+  claim is_allowed(ward, person, row, day, to)
+
+  spec next = row.with_item_at(day, to)
+  prove is_safe_day(ward, person, next, day)
+  prove leaves_over(ward, person, day, to) == 0
+  rested_means(ward, person, next, day)
+  prove every other in day - clash_reach..day + clash_reach + 1 {
+    not does_clash(ward, worked(person, row, other), day - other, to)
+  } by {
+    if day < other < row.size {
+      prove is_safe_day(ward, person, next, other)
+      rested_means(ward, person, next, other)
+      prove worked(person, next, day) == to
+    } else if other < day {
+      prove worked(person, next, other) == worked(person, row, other)
+    }
+  }
+
+  no_clashes(ward, person, row, day, to)
+
+  if to != off {
+    spec last = day + run_after(person, row, day)
+    prove last < row.size and worked(person, row, last + 1) == off
+    prove is_safe_day(ward, person, next, last)
+    run_means(ward, person, next, last)
+    prove not is_full(ward, person, row, day)
+  }
+}
+
+proof fn no_clashes(ward: Ward, person: Person, row: [Duty], day: Int, duty: Int) {
+  claim (clashes_before(ward, person, row, row.size, day, duty) == 0)
+    == every other in day - clash_reach..day + clash_reach + 1 {
+      not does_clash(ward, worked(person, row, other), day - other, duty)
+    }
+
+  spec near = range_list(day - clash_reach, day + clash_reach + 1)
+  prove every other in day - clash_reach..day + clash_reach + 1 {
+    near[other - day + clash_reach] == other
+  }
+
+  count_range(
+    near,
+    other => other < row.size and does_clash(ward, worked(person, row, other), day - other, duty),
+  )
+}
+
+proof fn rested_means(ward: Ward, person: Person, row: [Duty], day: Int) {
+  require 0 <= day < row.size
+  claim if ward.shift(row[day]) is some(shift) {
+    is_rested(ward, person, row, day, shift) == every earlier in day - clash_reach..day {
+      not is_too_soon(ward, worked(person, row, earlier), day - earlier, row[day])
+    }
+  }
+}
+
+proof fn run_means(ward: Ward, person: Person, row: [Duty], day: Int) {
+  claim has_had_day_off(ward.rest, person, row, day)
+    == (ward.rest.max_run is none or run_before(person, row, day) < (ward.rest.max_run else 0))
+}
+
+// A change adds its new duty's clashes, and takes away its old one's.
+pub proof fn all_clashes_change(ward: Ward, person: Person, row: [Duty], day: Int, to: Duty) {
+  require 0 <= day < row.size
+  claim every other in 0..row.size {
+    every duty: Int {
+      clashes_before(ward, person, row.with_item_at(day, to), row.size, other, duty)
+        == clashes_before(ward, person, row, row.size, other, duty)
+          + Int(does_clash(ward, to, other - day, duty))
+          - Int(does_clash(ward, row[day], other - day, duty))
+    }
+  } by {
+    clashes_change(ward, person, row, day, to, other, duty)
+  }
+}
+
+proof fn clashes_change(
+  ward: Ward,
+  person: Person,
+  row: [Duty],
+  day: Int,
+  to: Duty,
+  other: Int,
+  duty: Int,
+) {
+  require 0 <= day < row.size
+  claim clashes_before(ward, person, row.with_item_at(day, to), row.size, other, duty)
+    == clashes_before(ward, person, row, row.size, other, duty)
+      + Int(does_clash(ward, to, other - day, duty))
+      - Int(does_clash(ward, row[day], other - day, duty))
+
+  spec near = range_list(other - clash_reach, other + clash_reach + 1)
+  spec next = row.with_item_at(day, to)
+  if (other - day).abs() <= clash_reach {
+    count_differs_at(
+      near,
+      day - other + clash_reach,
+      each => each < row.size and does_clash(ward, worked(person, next, each), other - each, duty),
+      each => each < row.size and does_clash(ward, worked(person, row, each), other - each, duty),
+    )
+  } else {
+    count_same(
+      near,
+      each => each < row.size and does_clash(ward, worked(person, next, each), other - each, duty),
+      each => each < row.size and does_clash(ward, worked(person, row, each), other - each, duty),
+    )
+  }
+}
+
+// The clashes with the roster before can be added a day at a time.
+pub proof fn all_clashes_grow(ward: Ward, person: Person, row: [Duty], end: Int) {
+  claim every day in 0..row.size {
+    every duty: Int {
+      clashes_before(ward, person, row, end + 1, day, duty)
+        == clashes_before(ward, person, row, end, day, duty)
+          + Int(does_clash(ward, worked(person, row, end), day - end, duty))
+    }
+  } by {
+    clashes_grow(ward, person, row, end, day, duty)
+  }
+}
+
+proof fn clashes_grow(ward: Ward, person: Person, row: [Duty], end: Int, day: Int, duty: Int) {
+  claim clashes_before(ward, person, row, end + 1, day, duty)
+    == clashes_before(ward, person, row, end, day, duty)
+      + Int(does_clash(ward, worked(person, row, end), day - end, duty))
+
+  spec near = range_list(day - clash_reach, day + clash_reach + 1)
+  if (day - end).abs() <= clash_reach {
+    count_differs_at(
+      near,
+      end - day + clash_reach,
+      each => each < end + 1 and does_clash(ward, worked(person, row, each), day - each, duty),
+      each => each < end and does_clash(ward, worked(person, row, each), day - each, duty),
+    )
+  } else {
+    count_same(
+      near,
+      each => each < end + 1 and does_clash(ward, worked(person, row, each), day - each, duty),
+      each => each < end and does_clash(ward, worked(person, row, each), day - each, duty),
+    )
+  }
+}
+
+// Someone who's off every day has only the roster before against them.
+pub proof fn idle_blocks(ward: Ward, person: Person, row: [Duty]) {
+  require every each in row { each == off }
+  claim every day in 0..row.size {
+    every duty: Int {
+      clashes_before(ward, person, row, -person.previous.size, day, duty) == 0
+        and clashes_before(ward, person, row, row.size, day, duty)
+          == clashes_before(ward, person, row, 0, day, duty)
+    }
+  } by {
+    count_same(
+      range_list(day - clash_reach, day + clash_reach + 1),
+      each => each < row.size and does_clash(ward, worked(person, row, each), day - each, duty),
+      each => each < 0 and does_clash(ward, worked(person, row, each), day - each, duty),
+    )
+  }
+
+  claim every day in 0..row.size {
+    is_full(ward, person, row, day)
+      == (day == 0 and ward.rest.max_run is some(limit) and run_before(person, row, 0) >= limit)
+  }
+}
+
+// A run is the only length that has a day off at its end, and none within it.
+pub proof fn run_before_is(person: Person, row: [Duty], day: Int, run: Int) {
+  require run >= 0, worked(person, row, day - run - 1) == off
+  require every other in day - run..day { worked(person, row, other) != off }
+  claim run_before(person, row, day) == run
+}
+
+pub proof fn run_after_is(person: Person, row: [Duty], day: Int, run: Int) {
+  require run >= 0, worked(person, row, day + run + 1) == off
+  require every other in day + 1..day + run + 1 { worked(person, row, other) != off }
+  claim run_after(person, row, day) == run
+}
+
+// A change can only alter the runs around the day itself and the nearest day off on each side.
+pub proof fn runs_change(person: Person, row: [Duty], day: Int, to: Duty, other: Int) {
+  require 0 <= day < row.size
+
+  spec next = row.with_item_at(day, to)
+  spec before = run_before(person, row, day)
+  spec after = run_after(person, row, day)
+  claim if other == day or (worked(person, row, other) == off and other != day + after + 1) {
+    run_before(person, next, other) == run_before(person, row, other)
+  }
+
+  claim if other == day or (worked(person, row, other) == off and other != day - before - 1) {
+    run_after(person, next, other) == run_after(person, row, other)
+  }
+
+  claim if (to == off) == (row[day] == off) {
+    run_before(person, next, other) == run_before(person, row, other)
+      and run_after(person, next, other) == run_after(person, row, other)
+  }
+
+  spec (a, b) =
+    (other - run_before(person, next, other) - 1, other - run_before(person, row, other) - 1)
+  spec (c, d) =
+    (other + run_after(person, next, other) + 1, other + run_after(person, row, other) + 1)
+  prove a == day or worked(person, row, a) == off
+  prove b == day or worked(person, next, b) == off
+  prove c == day or worked(person, row, c) == off
+  prove d == day or worked(person, next, d) == off
+}
+
+// What the nearest day off on each side of a day sees, looking back toward it.
+pub proof fn runs_around(person: Person, row: [Duty], day: Int) {
+  spec before = run_before(person, row, day)
+  spec after = run_after(person, row, day)
+  spec is_off = worked(person, row, day) == off
+  claim run_after(person, row, day - before - 1) == before + if is_off { 0 } else { 1 + after }
+  claim run_before(person, row, day + after + 1) == after + if is_off { 0 } else { 1 + before }
+}
+
+// Lifting a ban takes away the oldest that's like it.
+pub spec fn lifted(bans: [Placement], ban: Placement) -> [Placement] {
+  if bans.find(ban) is some(at) { bans.without(at) } else { bans }
+}
+
+pub proof fn ban_is_lifted(bans: [Placement], ban: Placement) {
+  require bans.has(ban)
+  claim every person: Int {
+    every day: Int {
+      every duty: Int {
+        bans_on(lifted(bans, ban), person, day, duty)
+          == bans_on(bans, person, day, duty)
+            - Int(ban.person == person and ban.day == day and ban.duty == duty)
+      }
+    }
+  }
+}
