@@ -25,6 +25,10 @@ pub spec fn falls_in(ward: Ward, leave: Leave, day: Int, duty: Int) -> Bool {
 
 // There's one reason for each of someone's shifts that's too near, and one if a run is full.
 pub spec fn shifts_against(ward: Ward, person: Person, row: [Duty], day: Int, duty: Int) -> Int {
+  opaque
+
+  claim 0 <= result <= 2 * clash_reach + 2
+
   clashes_before(ward, person, row, row.size, day, duty)
     + Int(duty != off and is_full(ward, person, row, day))
 }
@@ -387,6 +391,100 @@ pub proof fn ban_is_lifted(bans: [Placement], ban: Placement) {
         bans_on(lifted(bans, ban), person, day, duty)
           == bans_on(bans, person, day, duty)
             - Int(ban.person == person and ban.day == day and ban.duty == duty)
+      }
+    }
+  }
+}
+
+// When a day changes to work (1) or to rest (-1), this is how much fuller another day gets.
+pub spec fn filling(
+  person: Person,
+  row: [Duty],
+  limit: Int,
+  day: Int,
+  change: Int,
+  other: Int,
+) -> Int {
+  opaque
+
+  claim result == 0 or result == change or result == -change
+
+  (before, after) = (run_before(person, row, day), run_after(person, row, day))
+  (left, right) = (day - before - 1, day + after + 1)
+  (left_run, right_run) =
+    (before + run_before(person, row, left), after + run_after(person, row, right))
+  if other == day and before + after >= limit { return -change }
+  if other == left and left_run < limit and left_run + 1 + after >= limit { return change }
+  if other == right and right_run < limit and right_run + 1 + before >= limit { change } else { 0 }
+}
+
+pub spec fn run_blocks(
+  ward: Ward,
+  person: Person,
+  row: [Duty],
+  day: Int,
+  change: Int,
+  other: Int,
+  duty: Int,
+) -> Int {
+  if duty != off and ward.rest.max_run is some(limit) {
+    filling(person, row, limit, day, change, other)
+  } else {
+    0
+  }
+}
+
+// What counts against each duty after a change, and that no count goes below 0 on the way there.
+pub proof fn reasons_change(ward: Ward, person: Person, row: [Duty], day: Int, to: Duty) {
+  require 0 <= day < row.size
+  claim every other in 0..row.size {
+    every duty: Int {
+      midway = shifts_against(ward, person, row, other, duty)
+        + Int(does_clash(ward, to, other - day, duty))
+        - Int(does_clash(ward, row[day], other - day, duty))
+      runs = if to == off and row[day] != off {
+        run_blocks(ward, person, row, day, -1, other, duty)
+      } else if to != off and row[day] == off {
+        run_blocks(ward, person, row, day, 1, other, duty)
+      } else {
+        0
+      }
+
+      midway >= 0
+        and shifts_against(ward, person, row.with_item_at(day, to), other, duty) == midway + runs
+    }
+  }
+
+  all_clashes_change(ward, person, row, day, to)
+  fullness_changes(ward, person, row, day, to)
+}
+
+proof fn fullness_changes(ward: Ward, person: Person, row: [Duty], day: Int, to: Duty) {
+  require 0 <= day < row.size
+  claim every other in 0..row.size {
+    Int(is_full(ward, person, row.with_item_at(day, to), other))
+      == Int(is_full(ward, person, row, other))
+        + if ward.rest.max_run is some(limit) {
+          filling(person, row, limit, day, Int(to != off) - Int(row[day] != off), other)
+        } else {
+          0
+        }
+  } by {
+    runs_change(person, row, day, to, other)
+    runs_change(person, row, day, to, day)
+    runs_around(person, row, day)
+    runs_around(person, row.with_item_at(day, to), day)
+  }
+}
+
+pub proof fn ban_is_swapped_out(bans: [Placement], at: Int) {
+  require 0 <= at < bans.size
+  claim every person: Int {
+    every day: Int {
+      every duty: Int {
+        bans_on(bans.swap_removed(at), person, day, duty)
+          == bans_on(bans, person, day, duty)
+            - Int(bans[at].person == person and bans[at].day == day and bans[at].duty == duty)
       }
     }
   }

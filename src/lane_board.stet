@@ -2,13 +2,21 @@
 // rows of 32 people or 32 days. It reports the same changes of price, in the same order.
 part proofs/lane_board
 
-import ./board { Limit, Step, final_run, find_clashes, idle_points, limits_on, step_of }
+import ./blocking {
+  all_clashes_grow, allowed_is_safe, ban_is_lifted, ban_is_swapped_out, bans_on, clashes_before,
+  does_clash, filling, reasons_change, run_blocks, idle_blocks, is_full, leaves_over, lifted,
+  run_after, run_before, run_before_is, shifts_against,
+}
+import ./board {
+  Clash, Limit, Step, final_run, find_clashes, idle_points, is_clash_table, limits_on, step_of,
+}
 import ./moves { Placement }
 import ./pricing {
   all_off, changed, cover_step, day_cost, day_misses, days_of, price_of_change, total_step,
 }
+import ./safety { is_safe, is_safe_row, worked }
 import ./score { points_of, shortage_weight, spare_weight, surplus }
-import ./ward { Day, DayCount, Person, Roster, Ward, Wish, max_days, minutes_per_day, off }
+import ./ward { Day, DayCount, Duty, Person, Roster, Ward, Wish, max_days, minutes_per_day, off }
 
 pub const lanes = 32
 
@@ -84,10 +92,15 @@ type Blocker { days_later: i8, duty: KindByte }
 pub data Changes { items: List<Change> = [], size: Size = 0 }
 
 inline fn Changes.make_room(edit self, more: Size) {
+  proved require @size <= @items.size
+  claim @size + more <= @items.size and (old @items).is_prefix_of(@items)
+
   if @items.size - @size < more { @items.grow_by(@size + more, Change {}) }
 }
 
 inline fn Changes.push_if(edit self, is_wanted: Bool, person: Staffer, day: Day, duty: Kind) {
+  proved require @size < @items.size
+
   @items[@size] = Change { person: u8(person), duty: u8(duty), day: u16(day) }
   @size += Int(is_wanted)
 }
@@ -125,6 +138,7 @@ pub type LaneBoard<n> {
   // The tables stand for these.
   pub readonly ward: ProofOnly<Ward>,
   pub readonly rows: ProofOnly<Roster>,
+  pub readonly bans: ProofOnly<List<Placement>> = proof_only([]),
 }
 
 // Returns none if the ward has too many shifts or people, too long a run or wishes that are too
@@ -132,7 +146,7 @@ pub type LaneBoard<n> {
 pub fn LaneBoard.new<n>(ward: Ward, roster: Roster) -> LaneBoard<n>? {
   require ward.fits(roster)
   claim if result is some(board) {
-    board.is_sound() and board.ward == ward and board.rows == roster
+    board.is_sound() and board.ward == ward and board.rows == roster and board.bans.is_empty()
   }
 
   var board = try LaneBoard.idle<n>(ward)
@@ -155,19 +169,16 @@ pub fn LaneBoard.new<n>(ward: Ward, roster: Roster) -> LaneBoard<n>? {
 
 // Everyone is off every day.
 fn LaneBoard.idle<n>(ward: Ward) -> LaneBoard<n>? {
-  claim if result is some(board) { board.is_sound() and identical(board.ward, ward) }
+  claim if result is some(board) {
+    board.is_sound() and identical(board.ward, ward) and board.bans.is_empty()
+  }
 
   people = ward.staff.size
   if ward.shifts.size >= duties or people > n or (ward.rest.max_run else 0) >= run_reach {
     return none
   }
 
-  var clashes = [List<Blocker>(); duties]
-  for duty, found in find_clashes(ward) {
-    clashes[duty] =
-      found.map(clash => Blocker { days_later: i8(clash.days_later), duty: u8(clash.duty) })
-  }
-
+  clashes = blockers_of(ward)
   pages = ward.days.ceil_div(lanes)
   bytes_per_person = ward.days / 8 + 8
   var board = LaneBoard<n> {
@@ -178,7 +189,11 @@ fn LaneBoard.idle<n>(ward: Ward) -> LaneBoard<n>? {
     strips: List.filled(people * pages, Strip {}),
     covers: idle_covers(ward),
     columns: List<Column<n>>.filled(ward.days, Column<n> {}),
-    most_changes: clashes.sum(each => each.size) + 3 * duties,
+    most_changes: clashes[0].size
+      + clashes[1].size
+      + clashes[2].size
+      + clashes[3].size
+      + 3 * duties,
     clashes,
     worked: List.filled(people * bytes_per_person, u8(0)),
     bytes_per_person,
@@ -196,6 +211,9 @@ fn LaneBoard.idle<n>(ward: Ward) -> LaneBoard<n>? {
     invariant has_tallies(board.tallies, board.steps, ward, board.rows, at)
     invariant has_totals_prices(board.totals_prices, board.tallies)
     invariant has_steps(board.steps, known_steps, ward.days)
+    invariant board.has_states()
+      and board.has_blocks_for(board.rows, at)
+      and board.has_worked(board.rows, at)
 
     if not board.add_wishes(ward, at, person)
         or not board.add_totals(ward, at, person, edit known_steps) {
@@ -208,6 +226,34 @@ fn LaneBoard.idle<n>(ward: Ward) -> LaneBoard<n>? {
   }
 
   board
+}
+
+fn blockers_of(ward: Ward) -> [List<Blocker>; duties] {
+  require ward.shifts.size < duties
+  claim has_blockers(result, ward)
+
+  var clashes = [List<Blocker>(); duties]
+  table = find_clashes(ward)
+  for duty, found in table {
+    invariant every done in 0..duties {
+      if done < duty {
+        are_blockers_of(clashes[done], ward, done)
+      } else {
+        clashes[done].is_empty()
+      }
+    }
+
+    clashes[duty] =
+      found.map(clash => Blocker { days_later: i8(clash.days_later), duty: u8(clash.duty) })
+    prove every k: Int {
+      every other: Int {
+        times_listed(clashes[duty], k, other) == board.times_listed(found, k, other)
+      }
+    }
+  }
+
+  prove are_blockers_of(clashes[off], ward, off)
+  clashes
 }
 
 fn idle_covers(ward: Ward) -> List<Covers> {
@@ -343,19 +389,13 @@ pub inline fn LaneBoard.leave_crew<n>(edit self, person: Staffer, day: Day, duty
 // `first_willing` goes by duties, so it has to be told to pass over someone who's left their crew.
 // This returns the state to give to `unhide`.
 pub inline fn LaneBoard.hide<n>(edit self, person: Staffer, day: Day) -> u8 {
-  proved require @is_sound()
-  claim @is_sound()
-
   state = @columns[day].states[person]
   @columns[day].states[person] = state | all_blocked
   state
 }
 
 pub inline fn LaneBoard.unhide<n>(edit self, person: Staffer, day: Day, state: u8) {
-  proved require @is_sound()
-  claim @is_sound()
-
-  @columns[day].states[person] &= ~u8(all_blocked) | state
+  @columns[day].states[person] = state
 }
 
 pub inline fn LaneBoard.join_crew<n>(edit self, person: Staffer, day: Day, duty: Kind) {
@@ -374,7 +414,7 @@ pub inline fn LaneBoard.assign<n>(edit self, person: Staffer, day: Day, to: Kind
   require person < @people, day < @days(), to < @kinds
   proved require @is_sound()
   claim @is_sound()
-  claim @rows == changed(old @rows, person, day, u32(to))
+  claim @rows == changed(old @rows, person, day, u32(to)) and @lists_closings_since(old self)
 
   from = @duty(person, day)
   if from == to { return }
@@ -394,6 +434,7 @@ inline fn LaneBoard.change_duty<n>(edit self, person: Staffer, day: Day, from: K
   proved require from == @rows[person][day] and from != to
   claim @is_sound()
   claim identical(@rows, changed(old @rows, person, day, u32(to)))
+    and @lists_closings_since(old self)
 
   proof price_of_change(@ward, @rows, person, day, u32(to))
   @reprice_day(person, day, to)
@@ -404,7 +445,7 @@ inline fn LaneBoard.change_duty<n>(edit self, person: Staffer, day: Day, from: K
   prove @score == points_of(@ward, @rows)
   prove has_covers(@covers, @ward, @rows)
   prove has_tallies(@tallies, @steps, @ward, @rows, @people)
-  @reblock(person, day, from, to)
+  @reblock(person, day, from, to, proof_only(old @rows))
 }
 
 inline fn LaneBoard.reprice_day<n>(edit self, person: Staffer, day: Day, to: Kind) {
@@ -413,7 +454,7 @@ inline fn LaneBoard.reprice_day<n>(edit self, person: Staffer, day: Day, to: Kin
   spec wishes = (old @ward).staff[person].wishes
   spec next = changed(old @rows, person, day, u32(to))
   claim @has_shape() and holds_duties(@columns, next) and strips_hold_duties(@strips, @pages, next)
-  claim has_wish_costs(@strips, @pages, @ward, @people)
+  claim has_wish_costs(@strips, @pages, @ward, @people) and @has_blocking_of(old self)
   claim has_change_costs(@columns, @ward, next, @people)
   claim @score == old @score + day_cost(wishes, day, to) - day_cost(wishes, day, @rows[person][day])
 
@@ -464,23 +505,73 @@ inline fn LaneBoard.move_cover<n>(edit self, day: Day, from: Kind, to: Kind) {
   if to != off { covers.staff(lane, to, 1) }
 }
 
-inline fn LaneBoard.reblock<n>(edit self, person: Staffer, day: Day, from: Kind, to: Kind) {
-  claim @has_prices_of(old self)
+inline fn LaneBoard.reblock<n>(
+  edit self,
+  person: Staffer,
+  day: Day,
+  from: Kind,
+  to: Kind,
+  was: ProofOnly<Roster>,
+) {
+  proved require @has_shape() and @has_states() and @ward.is_shape_of(was)
+  proved require @has_blocks_for(was, @people) and @has_worked(was, @people)
+  proved require person < @people and day < @ward.days and from == was[person][day] and from != to
+  proved require identical(@rows, changed(was, person, day, u32(to)))
+  claim @follows(old self) and @has_blocks_for(@rows, @people) and @has_worked(@rows, @people)
+
+  spec (staffer, row, next) = (@ward.staff[person], was[person], @rows[person])
+  prove identical(next, row.with_item_at(day, u32(to)))
+  proof reasons_change(@ward, staffer, row, day, u32(to))
+  prove every other in 0..@ward.days {
+    every kind in 0..duties {
+      0
+        <= @blocks(person, other, kind) - shifts_against(@ward, staffer, row, other, kind)
+        <= max_blocks_for_ban + 1
+    }
+  }
+
+  @move_clashes(person, day, from, to)
+  if from == off { @update_runs(person, day, 1, was) }
+  if to == off { @update_runs(person, day, -1, was) }
+  prove @has_changed(
+    old self,
+    person,
+    (other, kind) => shifts_against(@ward, staffer, next, other, kind)
+      - shifts_against(@ward, staffer, row, other, kind),
+  )
+}
+
+// This leaves room in the list for the changes to runs.
+inline fn LaneBoard.move_clashes<n>(edit self, person: Staffer, day: Day, from: Kind, to: Kind) {
+  proved require @can_block(person, 0) and from != to
+  proved require @can_add(person, (other, kind) => Int(does_clash(@ward, to, other - day, kind)))
+  proved require @can_add(
+    person,
+    (other, kind) => Int(does_clash(@ward, to, other - day, kind))
+      - Int(does_clash(@ward, from, other - day, kind)),
+  )
+  claim @can_block(person, 3 * (duties - 1))
+  claim @has_changed(
+    old self,
+    person,
+    (other, kind) => Int(does_clash(@ward, to, other - day, kind))
+      - Int(does_clash(@ward, from, other - day, kind)),
+  )
 
   // Adding first keeps a cell that both duties block from opening in between.
   @repriced.make_room(@most_changes)
   if to != off { @block_clashes(person, day, to, 1) }
   if from != off { @block_clashes(person, day, from, -1) }
-  if from == off { @update_runs(person, day, 1) }
-  if to == off { @update_runs(person, day, -1) }
 }
 
 // Forbids a placement until `lift_ban` has been called as many times.
 pub inline fn LaneBoard.ban<n>(edit self, placement: Placement) {
+  require placement.person < @people, placement.day < @days(), placement.duty < @kinds
   proved require @is_sound()
-  claim @is_sound()
+  claim @is_sound() and @lists_closings_since(old self) and @bans == old @bans + [placement]
 
   Placement { person, day, duty } = placement
+  @bans = proof_only(@bans + [placement])
   if @strip(person, day).blocks[duty][day % lanes] >= max_blocks_for_ban {
     @excess_bans.push(placement)
     return
@@ -491,14 +582,20 @@ pub inline fn LaneBoard.ban<n>(edit self, placement: Placement) {
 }
 
 pub inline fn LaneBoard.lift_ban<n>(edit self, placement: Placement) {
-  proved require @is_sound()
-  claim @is_sound()
+  require placement.person < @people, placement.day < @days(), placement.duty < @kinds
+  proved require @is_sound() and @bans.has(placement)
+  claim @is_sound() and @lists_closings_since(old self) and @bans == lifted(old @bans, placement)
 
+  proof ban_is_lifted(@bans, placement)
+  prove bans_on(@bans, placement.person, placement.day, placement.duty) > 0
+  @bans = proof_only(lifted(@bans, placement))
   if not @excess_bans.is_empty() and @excess_bans.find(placement) is some(at) {
     _ = @excess_bans.swap_remove(at)
+    proof ban_is_swapped_out(old @excess_bans, at)
     return
   }
 
+  prove bans_on(@excess_bans, placement.person, placement.day, placement.duty) == 0
   @repriced.make_room(1)
   @block(placement.person, placement.day, placement.duty, -1)
 }
@@ -564,13 +661,28 @@ inline fn LaneBoard.reprice_tally<n>(edit self, person: Staffer, duty: Kind) {
 }
 
 inline fn LaneBoard.block<n>(edit self, person: Staffer, day: Day, duty: Kind, change: Step) {
-  claim @has_prices_of(old self)
+  proved require @can_block(person, 1) and day < @ward.days and change != 0
+  proved require 0 <= @blocks(person, day, duty) + change <= 255
+  claim @has_added(old self, person, 1, (other, kind) => if other == day and kind == duty {
+    change
+  } else {
+    0
+  })
 
   edit blocks = @strips[person * @pages + day / lanes].blocks[duty][day % lanes]
   has_flipped = blocks == u8(Int(change < 0))
   blocks = u8(blocks + change)
-  @columns[day].states[person] ^= u8(Int(has_flipped) << duty)
+  @columns[day].states[person] = flip_if(has_flipped, @columns[day].states[person], duty)
   @repriced.push_if(has_flipped, person, day, duty)
+}
+
+inline fn flip_if(is_wanted: Bool, state: u8, duty: Kind) -> u8 {
+  claim result / 16 == state / 16
+  claim every kind in 0..duties {
+    is_blocked(result, kind) == (is_blocked(state, kind) != (is_wanted and kind == duty))
+  }
+
+  state ^ u8(Int(is_wanted) << duty)
 }
 
 // The day may be one from the roster before.
@@ -581,91 +693,362 @@ inline fn LaneBoard.block_clashes<n>(
   duty: Kind,
   change: Step,
 ) {
-  claim @has_prices_of(old self)
+  proved require @can_block(person, @clashes[duty].size)
+    and day.abs() <= Size.max_items()
+    and change != 0
+  proved require @can_add(person, (other, kind) => if does_clash(@ward, duty, other - day, kind) {
+    change
+  } else {
+    0
+  })
+
+  claim @has_added(
+    old self,
+    person,
+    @clashes[duty].size,
+    (other, kind) => if does_clash(@ward, duty, other - day, kind) { change } else { 0 },
+  )
 
   for at in 0..@clashes[duty].size {
-    invariant @has_prices_of(old self)
+    invariant @has_added(
+      old self,
+      person,
+      at,
+      (other, kind) => change * times_listed(@clashes[duty][..at], other - day, kind),
+    )
 
     clash = @clashes[duty][at]
     other_day = day + clash.days_later
+    prove times_listed(@clashes[duty][..at], clash.days_later, clash.duty)
+      < times_listed(@clashes[duty], clash.days_later, clash.duty)
     if 0 <= other_day < @columns.size { @block(person, other_day, clash.duty, change) }
   }
 }
 
-inline fn LaneBoard.block_shifts<n>(edit self, person: Staffer, day: Day, change: Step) {
-  claim @has_prices_of(old self)
+inline fn LaneBoard.block_shifts_if<n>(
+  edit self,
+  is_wanted: Bool,
+  person: Staffer,
+  day: Int,
+  change: Step,
+) {
+  proved require @can_block(person, duties - 1) and change != 0
+  proved require if is_wanted {
+    0 <= day < @ward.days
+      and every kind in 1..duties { 0 <= @blocks(person, day, kind) + change <= 255 }
+  }
 
-  for duty in 1..duties { @block(person, day, duty, change) }
+  claim @has_added(
+    old self,
+    person,
+    duties - 1,
+    (other, kind) => if is_wanted and other == day and kind != off { change } else { 0 },
+  )
+
+  if not is_wanted { return }
+  for duty in 1..duties {
+    invariant @has_added(
+      old self,
+      person,
+      duty - 1,
+      (other, kind) => if other == day and off < kind < duty { change } else { 0 },
+    )
+
+    @block(person, day, duty, change)
+  }
 }
 
 // A day off is full if working it would make too long a run. When a day changes to work (1) or to
 // rest (-1), that can only alter the day itself and the nearest day off on each side.
-inline fn LaneBoard.update_runs<n>(edit self, person: Staffer, day: Day, change: Step) {
-  claim @has_prices_of(old self)
+inline fn LaneBoard.update_runs<n>(
+  edit self,
+  person: Staffer,
+  day: Day,
+  change: Step,
+  was: ProofOnly<Roster>,
+) {
+  proved require @can_block(person, 3 * (duties - 1)) and day < @ward.days and change != 0
+  proved require @ward.is_shape_of(was) and @has_worked(was, @people)
+  proved require identical(@rows, changed(was, person, day, @rows[person][day]))
+    and (@rows[person][day] == off) != (was[person][day] == off)
+  proved require @can_add(
+    person,
+    (other, kind) => run_blocks(@ward, @ward.staff[person], was[person], day, change, other, kind),
+  )
+  claim @has_changed(
+    old self,
+    person,
+    (other, kind) => run_blocks(@ward, @ward.staff[person], was[person], day, change, other, kind),
+  )
+  claim @has_worked(@rows, @people)
 
   limit = @max_run else return
-  row = person * @bytes_per_person
-  window = @worked.load_le64(row + day / 8) >> (day % 8)
-  @flip_worked(person, day + run_reach)
+  window = @flip_worked(person, day, was)
+  (before, left_run) = runs_before(window)
+  (after, right_run) = runs_after(window)
+  (left, right) = (day - before - 1, day + after + 1)
+  is_own = before + after >= limit
+  is_left = (left >= 0) & (left_run < limit) & (left_run + 1 + after >= limit)
+  is_right = (right < @columns.size) & (right_run < limit) & (right_run + 1 + before >= limit)
 
-  // A run that goes out of sight is already too long for its length to matter.
-  (earlier, later) =
-    (window <<% (64 - run_reach), (window >> (run_reach + 1)) & ((1 << run_reach) - 1))
-  (before, after) = ((~earlier).leading_zeros(), (~later).trailing_zeros())
-  if before + after >= limit { @block_shifts(person, day, -change) }
-
-  left = day - before - 1
-  left_run = before + (~(earlier <<% (before + 1))).leading_zeros()
-  if (left >= 0) & (left_run < limit) & (left_run + 1 + after >= limit) {
-    @block_shifts(person, left, change)
+  spec (staffer, row) = (@ward.staff[person], was[person])
+  prove every other in 0..@ward.days {
+    filling(staffer, row, limit, day, change, other)
+      == if is_own and other == day {
+        -change
+      } else if (is_left and other == left) or (is_right and other == right) {
+        change
+      } else {
+        0
+      }
+  } by {
+    window_shows_runs(staffer, row, day, window, before, left_run, after, right_run)
   }
 
-  right = day + after + 1
-  right_run = after + (~(later >> (after + 1))).trailing_zeros()
-  if (right < @columns.size) & (right_run < limit) & (right_run + 1 + before >= limit) {
-    @block_shifts(person, right, change)
+  prove left < day < right
+  prove every other in 0..@ward.days {
+    every kind in 1..duties {
+      0 <= @blocks(person, other, kind) + filling(staffer, row, limit, day, change, other) <= 255
+    }
   }
+
+  spec (own_change, left_change, right_change) = (
+    filling(staffer, row, limit, day, change, day),
+    filling(staffer, row, limit, day, change, left),
+    filling(staffer, row, limit, day, change, right),
+  )
+  prove if is_own { own_change == -change }
+  prove if is_left { left_change == change }
+  prove if is_right { right_change == change }
+  spec start = self
+  @block_shifts_if(is_own, person, day, -change)
+  prove if is_left {
+    every kind in 1..duties {
+      @blocks(person, left, kind) == start.blocks(person, left, kind)
+    }
+  }
+
+  prove if is_right {
+    every kind in 1..duties {
+      @blocks(person, right, kind) == start.blocks(person, right, kind)
+    }
+  }
+
+  @block_shifts_if(is_left, person, left, change)
+  prove if is_right {
+    every kind in 1..duties {
+      @blocks(person, right, kind) == start.blocks(person, right, kind)
+    }
+  }
+
+  @block_shifts_if(is_right, person, right, change)
 }
 
-inline fn LaneBoard.flip_worked<n>(edit self, person: Staffer, bit: Size) {
-  @worked[person * @bytes_per_person + bit / 8] ^= u8(1 << (bit % 8))
+// Returns the bits around that day, as they were.
+inline fn LaneBoard.flip_worked<n>(
+  edit self,
+  person: Staffer,
+  day: Day,
+  was: ProofOnly<Roster>,
+) -> u64 {
+  proved require @has_shape() and person < @people and day < @ward.days and @max_run is not none
+  proved require @ward.is_shape_of(was) and @has_worked(was, @people)
+  proved require identical(@rows, changed(was, person, day, @rows[person][day]))
+    and (@rows[person][day] == off) != (was[person][day] == off)
+  claim @has_worked(@rows, @people)
+  claim every at in 0..=2 * run_reach {
+    is_set(result, at) == (worked(@ward.staff[person], was[person], day - run_reach + at) != off)
+  }
+
+  window = read_window(@worked, person * @bytes_per_person, day)
+  flip_bit(edit @worked, person * @bytes_per_person, day + run_reach)
+  window
+}
+
+// Returns the 57 bits from this one on.
+inline fn read_window(bits: [u8], row: Size, first: Size) -> u64 {
+  proved require row + first / 8 + 8 <= bits.size
+  claim every at in 0..=2 * run_reach { is_set(result, at) == has_bit(bits, row, first + at) }
+
+  word = bits.load_le64(row + first / 8)
+  prove every byte in 0..8 {
+    every bit in 0..8 {
+      is_set(word, 8 * byte + bit) == is_set(bits[row + first / 8 + byte], bit)
+    }
+  }
+
+  prove every at in 0..=2 * run_reach {
+    is_set(word >> (first % 8), at) == is_set(word, at + first % 8)
+  }
+
+  word >> (first % 8)
+}
+
+inline fn flip_bit(edit bits: [u8], row: Size, bit: Size) {
+  proved require row + bit / 8 < bits.size
+  claim every at, byte in bits {
+    every place in 0..8 {
+      is_set(byte, place)
+        == (is_set((old bits)[at], place) != (at == row + bit / 8 and place == bit % 8))
+    }
+  }
+
+  bits[row + bit / 8] ^= u8(1 << (bit % 8))
+}
+
+// Returns the run that leads up to the window's middle, and then that with the run before it too. A
+// run that goes out of sight is already too long for its length to matter.
+inline fn runs_before(window: u64) -> (Int, Int) {
+  claim is_run_down(window, run_reach, result.0)
+  claim if result.0 == run_reach {
+    result.1 == run_reach
+  } else {
+    is_run_down(window, run_reach - result.0 - 1, result.1 - result.0)
+  }
+
+  earlier = window <<% (64 - run_reach)
+  run = (~earlier).leading_zeros()
+  (run, run + (~(earlier <<% (run + 1))).leading_zeros())
+}
+
+inline fn runs_after(window: u64) -> (Int, Int) {
+  claim is_run_up(window, run_reach, result.0)
+  claim if result.0 == run_reach {
+    result.1 == run_reach
+  } else {
+    is_run_up(window, run_reach + result.0 + 1, result.1 - result.0)
+  }
+
+  later = (window >> (run_reach + 1)) & ((1 << run_reach) - 1)
+  run = (~later).trailing_zeros()
+  (run, run + (~(later >> (run + 1))).trailing_zeros())
 }
 
 // Opens the ward's duties to someone who's still off every day, apart from what leave and the
 // roster before rule out.
 fn LaneBoard.add_rules<n>(edit self, ward: Ward, at: Staffer, person: Person) {
-  claim @has_prices_of(old self)
+  proved require @has_shape() and @has_states() and @bans.is_empty() and @excess_bans.is_empty()
+  proved require @has_blocks_for(@rows, at) and @has_worked(@rows, at)
+  proved require identical(ward, @ward) and identical(@rows, all_off(ward))
+  proved require at < @people and identical(person, ward.staff[at])
+  claim @follows(old self) and @has_blocks_for(@rows, at + 1) and @has_worked(@rows, at + 1)
 
   for day in 0..ward.days {
-    invariant @has_prices_of(old self)
+    invariant @has_changed(
+      old self,
+      at,
+      (other, kind) => -Int(other < day and is_offered(ward, person, other, kind)),
+    )
 
-    edit strip = @strips[at * @pages + day / lanes]
-    edit column = @columns[day]
+    @repriced.make_room(duties)
+    spec before = self
     for duty in 0..duties {
-      is_open = if ward.shift(u32(duty)) is some(shift) {
-        last_day = day + Int(shift.start + shift.minutes > minutes_per_day)
-        not person.leave.any(leave => leave.first <= last_day and day <= leave.last)
-      } else {
-        duty == off
-      }
+      invariant @has_added(
+        before,
+        at,
+        duty,
+        (other, kind) => -Int(
+          other == day and kind < duty and is_offered(ward, person, other, kind)
+        ),
+      )
 
-      strip.blocks[duty][day % lanes] = u8(Int(not is_open))
-      column.states[at] ^= u8(Int(is_open) << duty)
+      if is_free_for(ward, person, day, duty) { @block(at, day, duty, -1) }
     }
   }
 
-  for index, duty in person.previous {
-    invariant @has_prices_of(old self)
+  @add_previous(at, person)
+  prove @has_changed(
+    old self,
+    at,
+    (other, kind) => shifts_against(ward, person, @rows[at], other, kind)
+      - Int(is_offered(ward, person, other, kind)),
+  )
+  @add_worked(at, person)
+}
 
+fn LaneBoard.add_previous<n>(edit self, at: Staffer, person: Person) {
+  proved require @can_block(at, 0)
+    and identical(person, @ward.staff[at])
+    and identical(@rows, all_off(@ward))
+  proved require every day in 0..@ward.days {
+    every duty in 0..duties { @blocks(at, day, duty) <= 1 }
+  }
+
+  claim @has_changed(
+    old self,
+    at,
+    (other, kind) => shifts_against(@ward, person, @rows[at], other, kind),
+  )
+
+  proof idle_blocks(@ward, person, @rows[at])
+  for index, duty in person.previous {
+    invariant @has_changed(
+      old self,
+      at,
+      (other, kind) => clashes_before(
+        @ward,
+        person,
+        @rows[at],
+        index - person.previous.size,
+        other,
+        kind,
+      ),
+    )
+
+    proof all_clashes_grow(@ward, person, @rows[at], index - person.previous.size)
     @repriced.make_room(@most_changes)
     @block_clashes(at, index - person.previous.size, duty, 1)
   }
 
-  limit = @max_run else return
-  run = min(final_run(person.previous), limit)
-  for bit in run_reach - run..run_reach { @flip_worked(at, bit) }
+  run = final_run(person.previous)
+  is_run_full = @max_run is some(limit) and run >= limit
+  proof run_before_is(person, @rows[at], 0, run)
+  prove every other in 0..@ward.days {
+    every kind in 0..duties {
+      shifts_against(@ward, person, @rows[at], other, kind)
+        == clashes_before(@ward, person, @rows[at], 0, other, kind)
+          + Int(is_run_full and other == 0 and kind != off)
+    }
+  }
+
+  prove every kind in 1..duties {
+    @blocks(at, 0, kind) <= 1 + clashes_before(@ward, person, @rows[at], 0, 0, kind)
+  }
+
   @repriced.make_room(duties)
-  if run == limit { @block_shifts(at, 0, 1) }
+  @block_shifts_if(is_run_full, at, 0, 1)
+}
+
+fn is_free_for(ward: Ward, person: Person, day: Day, duty: Kind) -> Bool {
+  claim result == is_offered(ward, person, day, duty)
+
+  shift = ward.shift(u32(duty)) else return duty == off
+  last_day = day + Int(shift.start + shift.minutes > minutes_per_day)
+  not person.leave.any(leave => leave.first <= last_day and day <= leave.last)
+}
+
+fn LaneBoard.add_worked<n>(edit self, at: Staffer, person: Person) {
+  proved require @has_shape() and @has_worked(@rows, at) and identical(@rows, all_off(@ward))
+  proved require at < @people and identical(person, @ward.staff[at])
+  claim @has_worked(@rows, at + 1)
+
+  if @max_run is none { return }
+  for bit in 0..run_reach {
+    invariant @worked.size == (old @worked).size
+    invariant every other in 0..@people {
+      every each in 0..8 * @bytes_per_person {
+        has_bit(@worked, other * @bytes_per_person, each)
+          == if other == at and each < bit {
+            worked(person, @rows[at], each - run_reach) != off
+          } else {
+            has_bit(old @worked, other * @bytes_per_person, each)
+          }
+      }
+    }
+
+    duty = person.previous.get(person.previous.size - run_reach + bit) else off
+    if duty != off { flip_bit(edit @worked, at * @bytes_per_person, bit) }
+  }
 }
 
 // Returns false if they're too heavy.

@@ -11,6 +11,9 @@ pub spec fn LaneBoard.is_sound<n>(self) -> Bool {
     and has_change_costs(@columns, @ward, @rows, @people)
     and has_tallies(@tallies, @steps, @ward, @rows, @people)
     and has_totals_prices(@totals_prices, @tallies)
+    and @has_states()
+    and @has_blocks_for(@rows, @people)
+    and @has_worked(@rows, @people)
     and @score == points_of(@ward, @rows)
 }
 
@@ -23,6 +26,12 @@ pub spec fn LaneBoard.has_shape<n>(self) -> Bool {
     and @pages == (@ward.days + lanes - 1) / lanes
     and @strips.size == @people * @pages
     and @covers.size == @pages
+    and has_blockers(@clashes, @ward)
+    and @most_changes
+      == @clashes[0].size + @clashes[1].size + @clashes[2].size + @clashes[3].size + 3 * duties
+    and @max_run == @ward.rest.max_run
+    and (@max_run else 0) < run_reach
+    and @bytes_per_person == @ward.days / 8 + 8
 }
 
 spec fn holds_duties<n>(columns: [Column<n>], rows: Roster) -> Bool {
@@ -181,5 +190,225 @@ spec fn has_pages(strips: [Strip], pages: Int, ward: Ward) -> Bool {
 spec fn has_same_duties(now: [Strip], was: [Strip]) -> Bool {
   now.size == was.size and every at, strip in now {
     strip.duty == was[at].duty and strip.blocks == was[at].blocks
+  }
+}
+
+spec fn times_listed(list: [Blocker], days_later: Int, duty: Int) -> Int {
+  list.count(clash => clash.days_later == days_later and clash.duty == duty)
+}
+
+spec fn are_blockers_of(list: [Blocker], ward: Ward, duty: Int) -> Bool {
+  every k: Int {
+    every other: Int {
+      times_listed(list, k, other) == Int(does_clash(ward, duty, k, other))
+    }
+  }
+}
+
+spec fn has_blockers(table: [List<Blocker>; duties], ward: Ward) -> Bool {
+  every duty in 0..duties { are_blockers_of(table[duty], ward, duty) }
+}
+
+pub spec fn LaneBoard.blocks<n>(self, person: Int, day: Int, duty: Int) -> Int {
+  strip = @strips.get(person * @pages + day / lanes) else return 1
+  if day >= 0 and 0 <= duty < duties { strip.blocks[duty][day % lanes] } else { 1 }
+}
+
+spec fn is_blocked(state: u8, duty: Int) -> Bool { 0 <= duty < duties and (state >> duty) & 1 == 1 }
+
+// The columns say what's blocked just as the strips do, and a lane with nobody in it is all
+// blocked.
+spec fn LaneBoard.has_states<n>(self) -> Bool {
+  @repriced.size <= @repriced.items.size and every day, column in @columns {
+    every person in 0..n {
+      every duty in 0..duties {
+        is_blocked(column.states[person], duty)
+          == (person >= @people or @blocks(person, day, duty) > 0)
+      }
+    }
+  }
+}
+
+// The ward has this duty, and it doesn't fall in the person's leave.
+spec fn is_offered(ward: Ward, person: Person, day: Int, duty: Int) -> Bool {
+  duty <= ward.shifts.size and leaves_over(ward, person, day, duty) == 0
+}
+
+// The first so many people have a block for each reason against each duty. The rest, and the days
+// that only fill out a page, have one block on everything.
+spec fn LaneBoard.has_blocks_for<n>(self, rows: Roster, people: Int) -> Bool {
+  rows.size == @ward.staff.size and every at, person in @ward.staff {
+    every day in 0..@pages * lanes {
+      every duty in 0..duties {
+        excess = bans_on(@excess_bans, at, day, duty)
+        counted = bans_on(@bans, at, day, duty) - excess
+        if at >= people or day >= @ward.days {
+          @blocks(at, day, duty) == 1
+        } else {
+          Int(excess > 0) <= counted <= max_blocks_for_ban
+            and @blocks(at, day, duty)
+              == Int(not is_offered(@ward, person, day, duty))
+                + shifts_against(@ward, person, rows[at], day, duty)
+                + counted
+        }
+      }
+    }
+  }
+}
+
+spec fn is_set(word: u64, at: Int) -> Bool { 0 <= at < 64 and (word >> at) & 1 == 1 }
+
+spec fn has_bit(bits: [u8], row: Int, at: Int) -> Bool {
+  is_set(bits.get(row + at / 8) else 0, at % 8)
+}
+
+// If runs have a limit, the first so many people have a bit for each day that's worked.
+spec fn LaneBoard.has_worked<n>(self, rows: Roster, people: Int) -> Bool {
+  rows.size == @ward.staff.size
+    and @worked.size == rows.size * @bytes_per_person
+    and (@max_run is none or every at, person in @ward.staff {
+      every bit in 0..8 * @bytes_per_person {
+        has_bit(@worked, at * @bytes_per_person, bit)
+          == (at < people and worked(person, rows[at], bit - run_reach) != off)
+      }
+    })
+}
+
+// Going down or up from a place in the window, this many bits are set before one isn't.
+spec fn is_run_down(window: u64, from: Int, run: Int) -> Bool {
+  0 <= run <= from and not is_set(window, from - run - 1) and every at in 0..run_reach {
+    if from - run <= at < from { is_set(window, at) }
+  }
+}
+
+spec fn is_run_up(window: u64, from: Int, run: Int) -> Bool {
+  0 <= run <= 2 * run_reach - from
+    and (from + run == 2 * run_reach or not is_set(window, from + run + 1))
+    and every at in 0..=2 * run_reach {
+      if from < at <= from + run { is_set(window, at) }
+    }
+}
+
+proof fn window_shows_runs(
+  person: Person,
+  row: [Duty],
+  day: Int,
+  window: u64,
+  before: Int,
+  left_run: Int,
+  after: Int,
+  right_run: Int,
+) {
+  require every at in 0..=2 * run_reach {
+    is_set(window, at) == (worked(person, row, day - run_reach + at) != off)
+  }
+
+  require is_run_down(window, run_reach, before), is_run_up(window, run_reach, after)
+  require if before == run_reach {
+    left_run == run_reach
+  } else {
+    is_run_down(window, run_reach - before - 1, left_run - before)
+  }
+
+  require if after == run_reach {
+    right_run == run_reach
+  } else {
+    is_run_up(window, run_reach + after + 1, right_run - after)
+  }
+
+  claim before == min(run_before(person, row, day), run_reach)
+  claim after == min(run_after(person, row, day), run_reach)
+  claim if before < run_reach {
+    left_run == min(before + run_before(person, row, day - before - 1), run_reach - 1)
+  }
+
+  claim if after < run_reach {
+    right_run == min(after + run_after(person, row, day + after + 1), run_reach - 1)
+  }
+
+  prove every other in day - run_reach..=day + run_reach {
+    is_set(window, other - day + run_reach) == (worked(person, row, other) != off)
+  }
+}
+
+// There's room to list this many changes to someone's blocks.
+spec fn LaneBoard.can_block<n>(self, person: Int, changes: Int) -> Bool {
+  @has_shape()
+    and @has_states()
+    and person < @people
+    and @repriced.size + changes <= @repriced.items.size
+}
+
+// Each of someone's counts of blocks would still fit its byte.
+spec fn LaneBoard.can_add<n>(self, person: Int, added: fn(Int, Int) -> Int) -> Bool {
+  every day in 0..@ward.days {
+    every duty in 0..duties { 0 <= @blocks(person, day, duty) + added(day, duty) <= 255 }
+  }
+}
+
+// One person's blocks have changed by this much, and used no more than this much room in the list.
+spec fn LaneBoard.has_added<n>(
+  self,
+  was: LaneBoard<n>,
+  person: Int,
+  changes: Int,
+  added: fn(Int, Int) -> Int,
+) -> Bool {
+  @has_changed(was, person, added)
+    and @repriced.items.size == was.repriced.items.size
+    and @repriced.size <= was.repriced.size + changes
+}
+
+spec fn LaneBoard.has_changed<n>(
+  self,
+  was: LaneBoard<n>,
+  person: Int,
+  added: fn(Int, Int) -> Int,
+) -> Bool {
+  @follows(was) and every at in 0..@people {
+    every day in 0..@pages * lanes {
+      every duty in 0..duties {
+        @blocks(at, day, duty)
+          == was.blocks(at, day, duty)
+            + if at == person and day < @ward.days { added(day, duty) } else { 0 }
+      }
+    }
+  }
+}
+
+// No price has changed, and no placement has been closed without being listed.
+spec fn LaneBoard.follows<n>(self, was: LaneBoard<n>) -> Bool {
+  @has_prices_of(was) and @has_states() and @lists_closings_since(was)
+}
+
+spec fn LaneBoard.has_blocking_of<n>(self, was: LaneBoard<n>) -> Bool {
+  @strips.size == was.strips.size
+    and @columns.size == was.columns.size
+    and (every at, strip in @strips { strip.blocks == was.strips[at].blocks })
+    and every day, column in @columns {
+      every person in 0..n {
+        every duty in 0..duties {
+          is_blocked(column.states[person], duty)
+            == is_blocked(was.columns[day].states[person], duty)
+        }
+      }
+    }
+}
+
+pub spec fn LaneBoard.lists_closings_since<n>(self, was: LaneBoard<n>) -> Bool {
+  every person in 0..@people {
+    every day in 0..@ward.days {
+      every duty in 0..duties {
+        if was.is_open_or_listed(person, day, duty) { @is_open_or_listed(person, day, duty) }
+      }
+    }
+  }
+}
+
+pub spec fn LaneBoard.is_open_or_listed<n>(self, person: Int, day: Int, duty: Int) -> Bool {
+  @blocks(person, day, duty) == 0 or any at in 0..min(@repriced.size, @repriced.items.size) {
+    @repriced.items[at].person == person
+      and @repriced.items[at].day == day
+      and @repriced.items[at].duty == duty
   }
 }
