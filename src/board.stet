@@ -7,7 +7,7 @@ import ./blocking {
   all_clashes_grow, does_clash, idle_blocks, is_full, is_too_soon, falls_in, run_after_is,
   run_before_is, leaves_over, lifted, runs_around, runs_change,
 }
-import ./moves { Placement }
+import ./moves { Placement, has_duty, may_change }
 import ./pricing {
   wish_price, all_off, changed, cover_step, day_cost, day_misses, days_of, price_of_change,
   step_misses, total_step,
@@ -122,7 +122,10 @@ fn Board.idle(ward: Ward) -> Board {
   }
 
   for at, person in ward.staff {
-    invariant board.has_shape() and board.has_wishes_of(at) and board.has_blocks_of(at)
+    invariant board.has_shape()
+      and board.has_wishes_of(at)
+      and board.has_blocks_of(at)
+      and board.lists_its_own()
 
     board.add_rules(ward, u32(at), person)
     board.add_wishes(ward, u32(at), person)
@@ -338,7 +341,7 @@ pub fn Board.forget_changes(edit self) {
 pub inline fn Board.spot(self, person: u32, day: u32) -> Int { Int(person) * @days + day }
 
 inline fn Board.block(edit self, placement: Placement, change: Step) {
-  proved require placement.day < @days and placement.duty < @duties
+  proved require placement.person < @people and placement.day < @days and placement.duty < @duties
   claim @has_added(
     old self,
     (at, other, kind) => if at == placement.person
@@ -358,7 +361,9 @@ inline fn Board.block(edit self, placement: Placement, change: Step) {
 
 // The day may be one from the roster before.
 fn Board.block_clashes(edit self, person: u32, day: Int, duty: u32, change: Step) {
-  proved require is_clash_table(@clashes, @ward) and @duties == @ward.shifts.size + 1
+  proved require is_clash_table(@clashes, @ward)
+    and @duties == @ward.shifts.size + 1
+    and person < @people
   claim @has_added(
     old self,
     (at, other, kind) => if at == person and does_clash(@ward, duty, other - day, kind) {
@@ -533,7 +538,7 @@ fn Board.add_rules(edit self, ward: Ward, number: u32, person: Person) {
 }
 
 fn Board.block_leave(edit self, ward: Ward, person: u32, leave: Leave) {
-  proved require @days == ward.days and @duties == ward.shifts.size + 1
+  proved require @days == ward.days and @duties == ward.shifts.size + 1 and person < @people
   claim @has_added(
     old self,
     (at, other, kind) => Int(at == person and falls_in(ward, leave, other, kind)),

@@ -8,7 +8,7 @@ import ./lane_board {
 }
 import ./moves { Move, MoveFinder, Placement, pick }
 import ./score { shortage_weight }
-import ./ward { Day }
+import ./ward { Day, Roster, Ward }
 
 // A day's price is above this only if none of its moves is allowed.
 const max_move_price = max_price + 2 * shortage_weight
@@ -31,7 +31,6 @@ pub type LaneMarket<n> {
   withdrawn: List<u16>,  // This has room for the day and duty of each offer that a person holds.
   rng: random.Rng,
 }
-  claim @board.is_sound()
 
 pub fn LaneMarket.new<n>(take board: LaneBoard<n>, take rng: random.Rng) -> LaneMarket<n> {
   proved require board.is_sound()
@@ -57,6 +56,11 @@ pub fn LaneMarket.new<n>(take board: LaneBoard<n>, take rng: random.Rng) -> Lane
 }
 
 pub LaneMarket<n> is MoveFinder {
+  spec fn is_sound(self) -> Bool { @board.is_sound() }
+  spec fn ward(self) -> Ward { @board.ward }
+  spec fn rows(self) -> Roster { @board.rows }
+  spec fn bans(self) -> [Placement] { @board.bans }
+
   fn score(self) -> Int { @board.score }
   fn duty(self, person: u32, day: u32) -> u32 { u32(@board.duty(person, day)) }
   fn best_move(edit self) -> Move? { @cheapest_move() }

@@ -8,6 +8,7 @@ pub spec fn Board.is_sound(self) -> Bool {
     and @has_surplus()
     and @has_wishes_of(@people)
     and @has_blocks_of(@people)
+    and @lists_its_own()
     and @score == points_of(@ward, @rows)
 }
 
@@ -142,6 +143,13 @@ spec fn Board.follows(self, was: Board) -> Bool {
   @cells.size == was.cells.size
     and (every at, cell in @cells { cell.wish_cost == was.cells[at].wish_cost })
     and @lists_closings_since(was)
+    and (@lists_its_own() or not was.lists_its_own())
+}
+
+spec fn Board.lists_its_own(self) -> Bool {
+  (every listed in @repriced {
+    listed.person < @people and listed.day < @days and listed.duty < @duties
+  }) and every listed in @repriced_tallies { listed.0 < @people and listed.1 < @duties }
 }
 
 pub spec fn Board.lists_closings_since(self, was: Board) -> Bool {
@@ -206,5 +214,15 @@ spec fn lists_clashes_before(
           )
         }
       }
+  }
+}
+
+pub proof fn open_is_allowed(board: Board, person: Int, day: Int, from: Int, to: Int) {
+  require board.is_sound()
+  claim if has_duty(board.rows, person, day, from)
+      and 0 <= to < board.duties
+      and from != to
+      and board.blocks(person, day, to) <= 0 {
+    may_change(board.ward, board.rows, board.bans, person, day, from, to)
   }
 }
