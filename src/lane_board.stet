@@ -10,7 +10,7 @@ import ./blocking {
 import ./board {
   Clash, Limit, Step, final_run, find_clashes, idle_points, is_clash_table, limits_on, step_of,
 }
-import ./moves { Placement }
+import ./moves { Placement, has_duty, may_change }
 import ./pricing {
   all_off, changed, cover_step, day_cost, day_misses, days_of, price_of_change, total_step,
 }
@@ -57,10 +57,19 @@ const duty_bits = (duties - 1) << duties
 // One day of the whole staff. Those who share a duty are a crew, and their order in it breaks ties.
 type Column<n> {
   states: [u8; n] = [all_blocked; n],
-  seats: [u16; n] = [0; n],  // Each is 256 times a position in a crew, plus the person.
+  seats: [u16; n],  // Each is 256 times a position in a crew, plus the person.
   wish_costs: [[Cost; n]; duties] = [[0; n]; duties],  // of changing to each duty
   crew_sizes: [CrewSize; duties] = [0; duties],
   crews: [[u8; n]; duties] = [[0; n]; duties],
+}
+  claim every person, seat in @seats { seat % 256 == person % 256 }
+
+fn Column.new<n>() -> Column<n> {
+  claim every state in result.states { state == all_blocked }
+
+  var seats = [u16(0); n]
+  for person, edit seat in seats { seat = u16(person % 256) }
+  Column { seats }
 }
 
 type Columns<n> = List<Column<n>> where it.size <= max_days
@@ -144,7 +153,7 @@ pub type LaneBoard<n> {
 // Returns none if the ward has too many shifts or people, too long a run or wishes that are too
 // heavy. Nobody is in a crew yet.
 pub fn LaneBoard.new<n>(ward: Ward, roster: Roster) -> LaneBoard<n>? {
-  require ward.fits(roster)
+  require ward.fits(roster), n <= max_people
   claim if result is some(board) {
     board.is_sound() and board.ward == ward and board.rows == roster and board.bans.is_empty()
   }
@@ -169,6 +178,7 @@ pub fn LaneBoard.new<n>(ward: Ward, roster: Roster) -> LaneBoard<n>? {
 
 // Everyone is off every day.
 fn LaneBoard.idle<n>(ward: Ward) -> LaneBoard<n>? {
+  proved require n <= max_people
   claim if result is some(board) {
     board.is_sound() and identical(board.ward, ward) and board.bans.is_empty()
   }
@@ -188,7 +198,7 @@ fn LaneBoard.idle<n>(ward: Ward) -> LaneBoard<n>? {
     score: idle_points(ward),
     strips: List.filled(people * pages, Strip {}),
     covers: idle_covers(ward),
-    columns: List<Column<n>>.filled(ward.days, Column<n> {}),
+    columns: List<Column<n>>.filled(ward.days, Column.new<n>()),
     most_changes: clashes[0].size
       + clashes[1].size
       + clashes[2].size
@@ -311,6 +321,8 @@ pub inline fn LaneBoard.duty<n>(self, person: Staffer, day: Day) -> Kind {
 
 // What it would cost someone's wishes to take a duty in place of the one that they have that day.
 pub inline fn LaneBoard.price<n>(self, person: Staffer, day: Day, from: Kind, to: Kind) -> Price {
+  claim (result == forbidden) == @is_shut(person, day, to)
+
   column = @columns[day]
   price = column.wish_costs[to][person] + @price_for_totals(person, from, to)
   if (column.states[person] >> to) & 1 == 0 { price } else { forbidden }
@@ -340,11 +352,39 @@ pub inline fn LaneBoard.first_willing<n>(
   start: u8,
   price: Price,
 ) -> (Staffer, Price) {
+  proved require n <= max_people
+  claim result.1 == forbidden or @is_willing(result.0, day, from, to)
+
   column = @columns[day]
   (tested, wanted) = (u8(duty_bits | (1 << to)), u8(from << duties))
+  prove every state: u8 {
+    (state & tested == wanted)
+      == ((state & duty_bits) >> duties == from and not is_blocked(state, to))
+  }
+
   var prices = [[Price(0); lanes]; n / lanes], lows = [Price(forbidden); lanes]
   for row in 0..n / lanes {
+    invariant every done in 0..row {
+      every k in 0..lanes {
+        prices[done][k] == forbidden or column.states[done * lanes + k] & tested == wanted
+      }
+    }
+
+    invariant every k in 0..lanes {
+      lows[k] == forbidden or any done in 0..row { prices[done][k] == lows[k] }
+    }
+
+    spec (earlier, earlier_lows) = (prices, lows)
     for k in 0..lanes {
+      invariant every done in 0..row { prices[done] == earlier[done] }
+      invariant every lane in 0..k {
+        prices[row][lane] == forbidden or column.states[row * lanes + lane] & tested == wanted
+      }
+
+      invariant every lane in 0..lanes {
+        lows[lane] == earlier_lows[lane] or (lane < k and lows[lane] == prices[row][lane])
+      }
+
       person = row * lanes + k
       asked = column.wish_costs[to][person] + @totals_prices[from][to][person]
       prices[row][k] = if column.states[person] & tested == wanted { asked } else { forbidden }
@@ -352,22 +392,76 @@ pub inline fn LaneBoard.first_willing<n>(
     }
   }
 
-  // A seat before the start is meant to wrap, so that it comes after all the rest.
   low = lowest(lows, forbidden)
-  (enough, first_seat) = (max(low, price), u16(start) * 256)
+  person = column.first_seated(prices, start, max(low, min(price, forbidden - 1)))
+  prove if low < forbidden {
+    any row in 0..n / lanes {
+      any k in 0..lanes { prices[row][k] == low }
+    }
+  }
+
+  prove if low < forbidden { @is_willing(person, day, from, to) }
+  (person, if low < price { @price(person, day, from, to) } else { low })
+}
+
+// Going round the seats from the start, finds the first person who asks no more than is enough.
+inline fn Column.first_seated<n>(
+  self,
+  prices: [[Price; lanes]; n / lanes],
+  start: u8,
+  enough: Price,
+) -> Staffer {
+  proved require n <= max_people
+  claim if any row in 0..n / lanes {
+    any k in 0..lanes { prices[row][k] <= enough }
+  } {
+    result / lanes < n / lanes and prices[result / lanes][result % lanes] <= enough
+  }
+
+  // A seat before the start is meant to wrap, so that it comes after all the rest.
+  first_seat = u16(start) * 256
   var turns = [u16.max_value(); lanes]
   for row in 0..n / lanes {
+    invariant every lane in 0..lanes {
+      is_turn_of(prices, enough, turns[lane]) or turns[lane] == u16.max_value()
+    }
+
+    invariant every done in 0..row {
+      every lane in 0..lanes {
+        if prices[done][lane] <= enough { is_turn_of(prices, enough, turns[lane]) }
+      }
+    }
+
     for k in 0..lanes {
-      turn = column.seats[row * lanes + k] -% first_seat
+      invariant every lane in 0..lanes {
+        is_turn_of(prices, enough, turns[lane]) or turns[lane] == u16.max_value()
+      }
+
+      invariant every done in 0..row {
+        every lane in 0..lanes {
+          if prices[done][lane] <= enough { is_turn_of(prices, enough, turns[lane]) }
+        }
+      }
+
+      invariant every lane in 0..k {
+        if prices[row][lane] <= enough { is_turn_of(prices, enough, turns[lane]) }
+      }
+
+      turn = @seats[row * lanes + k] -% first_seat
+      prove turn % 256 == row * lanes + k
+      prove if prices[row][k] <= enough { is_turn_of(prices, enough, turn) }
       turns[k] = if prices[row][k] <= enough { min(turns[k], turn) } else { turns[k] }
     }
   }
 
-  person = Int(lowest(turns, u16.max_value()) % 256)
-  (person, if low < price { @price(person, day, from, to) } else { low })
+  Int(lowest(turns, u16.max_value()) % 256)
 }
 
 pub inline fn lowest<T: Ordered + Plain>(row: [T; lanes], ceiling: T) -> T {
+  claim (result == ceiling or row.has(result))
+    and result <= ceiling
+    and every each in row { result <= each }
+
   var low = ceiling
   for k in 0..lanes { low = min(low, row[k]) }
   low
@@ -389,12 +483,23 @@ pub inline fn LaneBoard.leave_crew<n>(edit self, person: Staffer, day: Day, duty
 // `first_willing` goes by duties, so it has to be told to pass over someone who's left their crew.
 // This returns the state to give to `unhide`.
 pub inline fn LaneBoard.hide<n>(edit self, person: Staffer, day: Day) -> u8 {
+  claim @has_hidden(old self, person, day, result)
+
   state = @columns[day].states[person]
   @columns[day].states[person] = state | all_blocked
   state
 }
 
-pub inline fn LaneBoard.unhide<n>(edit self, person: Staffer, day: Day, state: u8) {
+pub inline fn LaneBoard.unhide<n>(
+  edit self,
+  person: Staffer,
+  day: Day,
+  state: u8,
+  was: ProofOnly<LaneBoard<n>>,
+) {
+  proved require @has_hidden(was, person, day, state)
+  claim identical(self, was)
+
   @columns[day].states[person] = state
 }
 

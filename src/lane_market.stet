@@ -1,12 +1,15 @@
 // The market of src/market.stet, on a LaneBoard. It makes the same offers and draws the same random
 // numbers, and so chooses the same moves, but it looks at 32 people or 32 days at a time.
+part proofs/lane_market
+
 import masks
 import random
 import ./lane_board {
   Covers, Kind, LaneBoard, Price, Staffer, Strip, TotalsPrice, duties, forbidden, lanes, lowest,
-  max_price,
+  max_price, max_people, free_is_allowed, hidden_is_unwilling, strip_shows_free, willing_is_free,
 }
-import ./moves { Move, MoveFinder, Placement, pick }
+import ./moves { Move, MoveFinder, Placement, has_duty, is_fair, pick }
+import ./pricing { changed }
 import ./score { shortage_weight }
 import ./ward { Day, Roster, Ward }
 
@@ -34,9 +37,17 @@ pub type LaneMarket<n> {
 
 pub fn LaneMarket.new<n>(take board: LaneBoard<n>, take rng: random.Rng) -> LaneMarket<n> {
   proved require board.is_sound()
+  claim result.is_sound() and identical(result.board.ward, board.ward)
+  claim result.board.rows == board.rows and result.board.bans == board.bans
 
   var page = Page {}
-  for duty in 0..duties { page.prices[duty][duty] = [-max_price; lanes] }
+  for duty in 0..duties {
+    invariant every from in 0..duties {
+      every to in 0..duties { from == to or page.prices[from][to] == [forbidden; lanes] }
+    }
+
+    page.prices[duty][duty] = [-max_price; lanes]
+  }
 
   var market = LaneMarket {
     pages: List.filled(board.pages, page),
@@ -47,7 +58,11 @@ pub fn LaneMarket.new<n>(take board: LaneBoard<n>, take rng: random.Rng) -> Lane
   }
 
   for day in 0..market.board.days() {
+    invariant market.is_in_order()
+
     for person in 0..market.board.people {
+      invariant market.is_in_order()
+
       market.join_crew(person, day, market.board.duty(person, day))
     }
   }
@@ -56,7 +71,7 @@ pub fn LaneMarket.new<n>(take board: LaneBoard<n>, take rng: random.Rng) -> Lane
 }
 
 pub LaneMarket<n> is MoveFinder {
-  spec fn is_sound(self) -> Bool { @board.is_sound() }
+  spec fn is_sound(self) -> Bool { @is_in_order() }
   spec fn ward(self) -> Ward { @board.ward }
   spec fn rows(self) -> Roster { @board.rows }
   spec fn bans(self) -> [Placement] { @board.bans }
@@ -74,8 +89,14 @@ pub LaneMarket<n> is MoveFinder {
 }
 
 simd fn LaneMarket.cheapest_move<n>(edit self) -> Move? {
+  proved require @is_in_order()
+  claim @is_in_order()
+  claim if result is some(move) { is_fair(move, @board.ward, @board.rows, @board.bans) }
+
   @review_changes()
   for at in 0..@board.repriced_tallies.size {
+    invariant @pages.size == @board.pages and is_all_current(@pages, @board)
+
     (person, duty) = @board.repriced_tallies[at]
     @review_tally(person, duty)
   }
@@ -94,23 +115,55 @@ simd fn LaneMarket.cheapest_move<n>(edit self) -> Move? {
 }
 
 simd fn LaneMarket.change_crew<n>(edit self, person: Staffer, day: Day, to: Kind) {
+  proved require @is_in_order() and person < @board.people and day < @board.ward.days
+  claim @is_in_order() and @board.rows == changed(old @board.rows, person, day, u32(to))
+
   from = @board.duty(person, day)
+  prove has_duty(@board.rows, person, day, from)
   @board.leave_crew(person, day, from)
+  @withdraw_offers(person, day, from)
+  @board.assign(person, day, to)
+  prove has_offers(@pages, @board)
+  @join_crew(person, day, to)
+  @mark_stale(day)
+}
+
+inline fn LaneMarket.withdraw_offers<n>(edit self, person: Staffer, day: Day, from: Kind) {
+  proved require @is_in_order() and has_duty(@board.rows, person, day, from)
+  claim identical(@board, old @board) and is_newer(@pages, old @pages, @board)
+  claim every to in 0..duties {
+    price_at(@pages, day, from, to) == forbidden or holder_at(@pages, day, from, to) != person
+  }
+
   var held: u64 = 0  // This has a bit for each offer that the person has to give up.
   for other in 0..duties {
+    invariant held < 16 and every done in 0..other {
+      if holder_at(@pages, day, from, done) == person { (held >> done) & 1 == 1 }
+    }
+
     held |= u64(Int(@pages[day / lanes].holders[from][other][day % lanes] == person)) << other
   }
 
+  proof willing_is_free(@board)
   state = @board.hide(person, day)
+  proof hidden_is_unwilling(@board, old @board, person, day, state)
   while held != 0 {
+    invariant held < 16 and is_newer(@pages, old @pages, old @board)
+    invariant every to in 0..duties {
+      (held >> to) & 1 == 1
+        or price_at(@pages, day, from, to) == forbidden
+        or holder_at(@pages, day, from, to) != person
+    }
+
+    prove every to in 0..duties {
+      to == held.trailing_zeros() or (masks.clear_first_set_bit(held) >> to) & 1 == (held >> to) & 1
+    }
+
     @find_offer(day, from, held.trailing_zeros())
     held = masks.clear_first_set_bit(held)
   }
 
-  @board.unhide(person, day, state)
-  @board.assign(person, day, to)
-  @join_crew(person, day, to)
-  @mark_stale(day)
+  @board.unhide(person, day, state, proof_only(old @board))
 }
 
 inline fn LaneMarket.mark_stale<n>(edit self, day: Day) {
@@ -118,47 +171,99 @@ inline fn LaneMarket.mark_stale<n>(edit self, day: Day) {
 }
 
 inline fn LaneMarket.join_crew<n>(edit self, person: Staffer, day: Day, duty: Kind) {
+  proved require @is_in_order() and has_duty(@board.rows, person, day, duty)
+  claim @is_in_order()
+
   @board.join_crew(person, day, duty)
-  edit page = @pages[day / lanes]
   for step in 1..duties {
+    invariant is_newer(@pages, old @pages, @board)
+
     to = duty ^ step  // This goes through the other duties without a branch.
-    page.bid(day, duty, to, person, @board.price(person, day, duty, to))
+    @bid(day, duty, to, person, @board.price(person, day, duty, to))
   }
 }
 
 // The person takes over the offer if their price is lower.
-inline fn Page.bid(edit self, day: Day, from: Kind, to: Kind, person: Staffer, price: Price) {
-  (offered, holder) = (@prices[from][to][day % lanes], @holders[from][to][day % lanes])
-  @holders[from][to][day % lanes] = if price < offered { u16(person) } else { holder }
-  @prices[from][to][day % lanes] = min(price, offered)
+inline fn LaneMarket.bid<n>(
+  edit self,
+  day: Day,
+  from: Kind,
+  to: Kind,
+  person: Staffer,
+  price: Price,
+) {
+  proved require price == forbidden or @board.is_free(person, day, from, to)
+  claim is_newer(@pages, old @pages, @board)
+
+  edit page = @pages[day / lanes]
+  (offered, holder) = (page.prices[from][to][day % lanes], page.holders[from][to][day % lanes])
+  page.holders[from][to][day % lanes] = if price < offered { u16(person) } else { holder }
+  page.prices[from][to][day % lanes] = min(price, offered)
 }
 
 inline fn LaneMarket.review_changes<n>(edit self) {
+  proved require @is_in_order()
+  claim @pages.size == @board.pages and is_all_current(@pages, @board)
+
   for at in 0..@board.repriced.size {
-    change = @board.repriced.items[at]
-    (person, day, to) = (Int(change.person), Int(change.day), Int(change.duty))
-    from = @board.duty(person, day)
-    price = @board.price(person, day, from, to)
-    @mark_stale(day)
-    edit page = @pages[day / lanes]
-    if (page.holders[from][to][day % lanes] == person)
-        & (price > page.prices[from][to][day % lanes]) {
-      @find_offer(day, from, to)
-    } else {
-      page.bid(day, from, to, person, price)
+    invariant is_newer(@pages, old @pages, @board)
+    invariant every done in 0..at {
+      every from in 0..duties {
+        listed = @board.repriced.items[done]
+        holder_at(@pages, listed.day, from, listed.duty) != listed.person
+          or is_current(@pages, @board, listed.day, from, listed.duty)
+      }
     }
+
+    change = @board.repriced.items[at]
+    @review_change(change.person, change.day, change.duty)
+  }
+}
+
+inline fn LaneMarket.review_change<n>(edit self, person: Staffer, day: Day, to: Kind) {
+  proved require @is_in_order()
+  claim is_newer(@pages, old @pages, @board)
+  claim every from in 0..duties {
+    holder_at(@pages, day, from, to) != person or is_current(@pages, @board, day, from, to)
+  }
+
+  proof willing_is_free(@board)
+  from = @board.duty(person, day)
+  price = @board.price(person, day, from, to)
+  prove (price != forbidden) == @board.is_willing(person, day, from, to)
+  prove every other in 0..duties {
+    if has_duty(@board.rows, person, day, other) { other == from }
+  }
+
+  @mark_stale(day)
+  page = @pages[day / lanes]
+  if (page.holders[from][to][day % lanes] == person)
+      & (price > page.prices[from][to][day % lanes]) {
+    @find_offer(day, from, to)
+  } else {
+    @bid(day, from, to, person, price)
   }
 }
 
 // Reviews someone's prices into and out of a duty, on every day. The offers that they withdraw are
 // replaced afterward, in order of day and duty.
 inline fn LaneMarket.review_tally<n>(edit self, person: Staffer, duty: Kind) {
+  proved require @board.is_sound() and @pages.size == @board.pages
+  claim is_newer(@pages, old @pages, @board)
+
   var count: Size = 0
   strips = @board.strips[person * @board.pages..][..@pages.size]
+  prove person < @board.people
   for number, edit page in @pages {
+    invariant is_newer(@pages, old @pages, @board)
+
+    proof strip_shows_free(@board, person, number)
+    spec before = page
     strip = strips[number]
     var by_duty = [u32(0); duties], days: u32 = 0, into_duty: u32 = 0
     for step in 1..duties {
+      invariant page.has_taken_bids(before, strip, person)
+
       other = duty ^ step
       by_duty[other] =
         page.review(strip, @board.price_for_totals(person, duty, other), person, duty, other)
@@ -185,7 +290,10 @@ inline fn LaneMarket.review_tally<n>(edit self, person: Staffer, duty: Kind) {
     }
   }
 
+  proof willing_is_free(@board)
   for at in 0..count {
+    invariant is_newer(@pages, old @pages, @board)
+
     offer = Int(@withdrawn[at])
     @find_offer(offer / duties, @board.duty(person, offer / duties), offer % duties)
   }
@@ -203,15 +311,26 @@ inline fn Page.review(
   from: Kind,
   to: Kind,
 ) -> u32 {
+  claim @has_taken_bids(old self, strip, person)
+
   (who, duty) = (u16(person), u8(from))
   var prices = [Price(0); lanes]
   for k in 0..lanes {
+    invariant every done in 0..k {
+      prices[done] == forbidden or (strip.duty[done] == from and strip.blocks[to][done] == 0)
+    }
+
     price = strip.wish_cost[to][k] - strip.wish_cost[from][k] + for_totals
     prices[k] = if (strip.duty[k] == duty) & (strip.blocks[to][k] == 0) { price } else { forbidden }
   }
 
   (offered, holders) = (@prices[from][to], @holders[from][to])
   for k in 0..lanes {
+    invariant @has_taken_bids(old self, strip, person)
+    invariant every later in k..lanes {
+      @prices[from][to][later] == offered[later] and @holders[from][to][later] == holders[later]
+    }
+
     @holders[from][to][k] = if prices[k] < offered[k] { who } else { holders[k] }
     @prices[from][to][k] = min(prices[k], offered[k])
   }
@@ -222,6 +341,15 @@ inline fn Page.review(
 // Replaces an offer that's been withdrawn. Anyone whose price has fallen below it has yet to be
 // reviewed, so the first person who matches it will do.
 inline fn LaneMarket.find_offer<n>(edit self, day: Day, from: Kind, to: Kind) {
+  proved require n <= max_people
+  claim changes_all(
+    @pages,
+    old @pages,
+    (other, left, taken) => other == day and left == from and taken == to,
+  )
+  claim price_at(@pages, day, from, to) == forbidden
+    or @board.is_willing(holder_at(@pages, day, from, to), day, from, to)
+
   edit page = @pages[day / lanes]
   start = u8(pick(edit @rng, @board.crew_size(day, from)))
   (person, price) = @board.first_willing(day, from, to, start, page.prices[from][to][day % lanes])
@@ -230,11 +358,17 @@ inline fn LaneMarket.find_offer<n>(edit self, day: Day, from: Kind, to: Kind) {
 }
 
 inline fn LaneMarket.reprice_days<n>(edit self) {
+  claim has_same_offers(@pages, old @pages)
+
   var stale = replace(edit @stale_pages, 0)
   if @pages.size < 64 { stale &= (u64(1) << @pages.size) - 1 }
   while stale != 0 {
+    invariant has_same_offers(@pages, old @pages)
+
     var number = stale.trailing_zeros()
     while number < @pages.size {
+      invariant has_same_offers(@pages, old @pages)
+
       @pages[number].reprice(@board.covers[number])
       number += 64
     }
@@ -277,6 +411,16 @@ inline fn LaneMarket.day_at_price<n>(edit self, price: i16) -> Day {
 
 inline fn Page.days_at(self, price: i16) -> u32 { masks.bitmask_x32(k => @day_prices[k] == price) }
 
+inline fn with_bit_if(is_wanted: Bool, bits: u64, at: Int) -> u64 {
+  proved require bits < 1 << 16 and 0 <= at < 16
+  claim result < 1 << 16
+  claim every bit in 0..16 {
+    ((result >> bit) & 1 == 1) == ((bits >> bit) & 1 == 1 or (is_wanted and bit == at))
+  }
+
+  bits | (u64(Int(is_wanted)) << at)
+}
+
 // Returns the position of the set bit that has this many below it.
 inline fn nth_set_bit(mask: u32, below: Int) -> Int {
   var at = 0
@@ -289,20 +433,40 @@ inline fn nth_set_bit(mask: u32, below: Int) -> Int {
 
 // Chooses at random among the day's moves that have this price.
 inline fn LaneMarket.move_at_price<n>(edit self, day: Day, price: i16) -> Move {
+  proved require @board.is_sound() and is_all_current(@pages, @board) and price <= max_move_price
+  claim is_fair(result, @board.ward, @board.rows, @board.bans)
+
   (page, covers, lane) = (@pages[day / lanes], @board.covers[day / lanes], day % lanes)
   var tied: u64 = 0
   for from in 0..duties {
+    invariant has_real_offers(@pages, day, tied)
+
     for to in 0..duties {
+      invariant has_real_offers(@pages, day, tied)
+
       if from == to { continue }
       alone = covers.leaving[from][lane] + covers.joining[to][lane]
       total = page.prices[from][to][lane] + min(alone, page.prices[to][from][lane])
-      tied |= u64(Int(total == price)) << (from * duties + to)
+      prove if total == price { price_at(@pages, day, from, to) != forbidden }
+      tied = with_bit_if(total == price, tied, from * duties + to)
     }
   }
 
   if tied == 0 { panic("a day's price is the price of one of its moves") }
   var chosen = 0, ties = 0
   while tied != 0 {
+    invariant has_real_offers(@pages, day, tied) and ties >= 0
+    invariant if ties == 0 {
+      tied != 0
+    } else {
+      0 <= chosen < 16 and price_at(@pages, day, chosen / duties, chosen % duties) != forbidden
+    }
+
+    prove (tied >> tied.trailing_zeros()) & 1 == 1 and tied.trailing_zeros() < 16
+    prove every at in 0..16 {
+      (masks.clear_first_set_bit(tied) >> at) & 1 <= (tied >> at) & 1
+    }
+
     ties += 1
     next = tied.trailing_zeros()
     chosen = if pick(edit @rng, ties) == 0 { next } else { chosen }
@@ -311,6 +475,9 @@ inline fn LaneMarket.move_at_price<n>(edit self, day: Day, price: i16) -> Move {
 
   (from, to) = (chosen / duties, chosen % duties)
   is_swap = page.prices[to][from][lane] < covers.leaving[from][lane] + covers.joining[to][lane]
+  prove is_current(@pages, @board, day, from, to) and is_current(@pages, @board, day, to, from)
+  proof free_is_allowed(@board, page.holders[from][to][lane], day, from, to)
+  proof free_is_allowed(@board, page.holders[to][from][lane], day, to, from)
   Move {
     price,
     day: u32(day),

@@ -90,4 +90,8 @@ pub spec fn may_change(
 }
 
 // Returns a random number below the count, or 0 if that's 0, without a division.
-pub inline fn pick(edit rng: random.Rng, count: Int) -> Int { Int(rng.next().mul_high(u64(count))) }
+pub inline fn pick(edit rng: random.Rng, count: Int) -> Int {
+  claim 0 <= result < max(count, 1)
+
+  Int(rng.next().mul_high(u64(count)))
+}

@@ -20,7 +20,7 @@ pub spec fn LaneBoard.is_sound<n>(self) -> Bool {
 pub spec fn LaneBoard.has_shape<n>(self) -> Bool {
   @ward.is_shape_of(@rows)
     and @people == @ward.staff.size
-    and @people <= n
+    and @people <= n <= max_people
     and @kinds == @ward.shifts.size + 1
     and @columns.size == @ward.days
     and @pages == (@ward.days + lanes - 1) / lanes
@@ -410,5 +410,113 @@ pub spec fn LaneBoard.is_open_or_listed<n>(self, person: Int, day: Int, duty: In
     @repriced.items[at].person == person
       and @repriced.items[at].day == day
       and @repriced.items[at].duty == duty
+  }
+}
+
+// The person has the first duty, and nothing blocks the second.
+pub spec fn LaneBoard.is_free<n>(self, person: Int, day: Int, from: Int, to: Int) -> Bool {
+  has_duty(@rows, person, day, from) and @blocks(person, day, to) == 0
+}
+
+// The columns say so, and the person isn't hidden.
+pub spec fn LaneBoard.is_willing<n>(self, person: Int, day: Int, from: Int, to: Int) -> Bool {
+  0 <= person < n
+    and 0 <= day < @columns.size
+    and (@columns[day].states[person] & duty_bits) >> duties == from
+    and not @is_shut(person, day, to)
+}
+
+pub spec fn LaneBoard.is_shut<n>(self, person: Int, day: Int, duty: Int) -> Bool {
+  not (0 <= person < n and 0 <= day < @columns.size)
+    or is_blocked(@columns[day].states[person], duty)
+}
+
+// One person's state on one day was this, and is now all blocked. Nothing else has changed.
+pub spec fn LaneBoard.has_hidden<n>(
+  self,
+  was: LaneBoard<n>,
+  person: Int,
+  day: Int,
+  state: u8,
+) -> Bool {
+  0 <= person < n
+    and 0 <= day < @columns.size
+    and @columns.size == was.columns.size
+    and identical(LaneBoard { ..self, columns: was.columns }, was)
+    and state == was.columns[day].states[person]
+    and @columns[day].states[person] == state | all_blocked
+    and every at, column in @columns {
+      earlier = was.columns[at]
+      column.seats == earlier.seats
+        and column.wish_costs == earlier.wish_costs
+        and column.crews == earlier.crews
+        and column.crew_sizes == earlier.crew_sizes
+        and every other in 0..n {
+          (at == day and other == person) or column.states[other] == earlier.states[other]
+        }
+    }
+}
+
+spec fn is_turn_of(prices: [[Price; lanes]], enough: Int, turn: u16) -> Bool {
+  prices.get(turn % 256 / lanes) is some(row) and row[turn % 256 % lanes] <= enough
+}
+
+pub proof fn willing_is_free<n>(board: LaneBoard<n>) {
+  require board.is_sound()
+  claim every person: Int {
+    every day: Int {
+      every from in 0..duties {
+        every to in 0..duties {
+          board.is_willing(person, day, from, to) == board.is_free(person, day, from, to)
+        }
+      }
+    }
+  }
+}
+
+pub proof fn hidden_is_unwilling<n>(
+  board: LaneBoard<n>,
+  was: LaneBoard<n>,
+  hidden: Int,
+  day: Int,
+  state: u8,
+) {
+  require board.has_hidden(was, hidden, day, state)
+  claim every person: Int {
+    every from in 0..duties {
+      every to in 0..duties {
+        if board.is_willing(person, day, from, to) {
+          person != hidden and was.is_willing(person, day, from, to)
+        }
+      }
+    }
+  }
+
+  prove every to in 0..duties { is_blocked(state | all_blocked, to) }
+}
+
+pub proof fn strip_shows_free<n>(board: LaneBoard<n>, person: Int, page: Int) {
+  require board.is_sound(), 0 <= person < board.people, 0 <= page < board.pages
+  claim board.strips.get(person * board.pages + page) is some(strip)
+    and every day in page * lanes..(page + 1) * lanes {
+      every to in 0..duties {
+        if strip.blocks[to][day % lanes] == 0 {
+          board.is_free(person, day, strip.duty[day % lanes], to)
+        }
+      }
+    }
+
+  prove every day in page * lanes..(page + 1) * lanes {
+    every to in 0..duties {
+      if board.blocks(person, day, to) == 0 { day < board.ward.days }
+    }
+  }
+}
+
+pub proof fn free_is_allowed<n>(board: LaneBoard<n>, person: Int, day: Int, from: Int, to: Int) {
+  require board.is_sound(), 0 <= to < duties, from != to
+  claim if has_duty(board.rows, person, day, from) {
+    board.is_free(person, day, from, to)
+      == may_change(board.ward, board.rows, board.bans, person, day, from, to)
   }
 }
