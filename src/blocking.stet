@@ -1,10 +1,12 @@
 // The reasons that both boards count against a change of duty, and why a change that has none keeps
 // a roster safe. None of this is run.
 import ./moves { Placement }
+import ./pricing { changed }
 import ./safety {
-  avoids_leave, has_had_day_off, is_long_enough, is_rested, is_safe_day, is_safe_row, worked,
+  avoids_leave, has_had_day_off, is_long_enough, is_rested, is_safe, is_safe_day, is_safe_row,
+  worked,
 }
-import ./ward { Duty, Leave, Person, Ward, off }
+import ./ward { Duty, Leave, Person, Roster, Ward, off }
 
 // Leave, rest and the limit on runs all let someone take this duty.
 pub spec fn is_allowed(ward: Ward, person: Person, row: [Duty], day: Int, duty: Int) -> Bool {
@@ -488,4 +490,18 @@ pub proof fn ban_is_swapped_out(bans: [Placement], at: Int) {
       }
     }
   }
+}
+
+// A day off is always allowed.
+pub proof fn change_is_safe(ward: Ward, roster: Roster, person: Int, day: Int, to: Duty) {
+  require is_safe(ward, roster),
+    0 <= person < roster.size,
+    0 <= day < ward.days,
+    to <= ward.shifts.size
+  require to == off or is_allowed(ward, ward.staff[person], roster[person], day, to)
+  claim is_safe(ward, changed(roster, person, day, to))
+
+  no_clashes(ward, ward.staff[person], roster[person], day, to)
+  prove is_allowed(ward, ward.staff[person], roster[person], day, to)
+  allowed_is_safe(ward, ward.staff[person], roster[person], day, to)
 }

@@ -75,8 +75,8 @@ pub type Board {
 pub fn Board.new(ward: Ward, roster: Roster) -> Board {
   require ward.fits(roster)
   claim result.is_sound()
-    and result.ward == ward
-    and result.rows == roster
+    and identical(result.ward, ward)
+    and identical(result.rows, roster)
     and result.bans.is_empty()
 
   var board = Board.idle(ward)

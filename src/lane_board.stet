@@ -155,7 +155,10 @@ pub type LaneBoard<n> {
 pub fn LaneBoard.new<n>(ward: Ward, roster: Roster) -> LaneBoard<n>? {
   require ward.fits(roster), n <= max_people
   claim if result is some(board) {
-    board.is_sound() and board.ward == ward and board.rows == roster and board.bans.is_empty()
+    board.is_sound()
+      and identical(board.ward, ward)
+      and identical(board.rows, roster)
+      and board.bans.is_empty()
   }
 
   var board = try LaneBoard.idle<n>(ward)
@@ -889,64 +892,75 @@ inline fn LaneBoard.update_runs<n>(
 
   limit = @max_run else return
   window = @flip_worked(person, day, was)
+  spec (staffer, row) = (@ward.staff[person], was[person])
+  ends = RunEnds.new(window, day, @columns.size, limit, proof_only(staffer), proof_only(row))
+  prove every other in 0..@ward.days {
+    every kind in 0..duties {
+      run_blocks(@ward, staffer, row, day, change, other, kind) == ends.blocks(change, other, kind)
+    }
+  }
+
+  @block_run_ends(person, ends, change)
+}
+
+// A day that has changed and the nearest day off on each side, with whether each is affected.
+type RunEnds { day: Int, left: Int, right: Int, is_own: Bool, is_left: Bool, is_right: Bool }
+
+inline fn RunEnds.new(
+  window: u64,
+  day: Day,
+  days: Size,
+  limit: DayCount,
+  person: ProofOnly<Person>,
+  row: ProofOnly<List<Duty>>,
+) -> RunEnds {
+  proved require day < row.size
+    and limit < run_reach
+    and days == row.size
+    and shows(window, person, row, day)
+  claim result.are_within(days)
+  claim every other in 0..days {
+    every change: Step {
+      filling(person, row, limit, day, change, other) == result.filling(change, other)
+    }
+  }
+
   (before, left_run) = runs_before(window)
   (after, right_run) = runs_after(window)
   (left, right) = (day - before - 1, day + after + 1)
-  is_own = before + after >= limit
-  is_left = (left >= 0) & (left_run < limit) & (left_run + 1 + after >= limit)
-  is_right = (right < @columns.size) & (right_run < limit) & (right_run + 1 + before >= limit)
-
-  spec (staffer, row) = (@ward.staff[person], was[person])
-  prove every other in 0..@ward.days {
-    filling(staffer, row, limit, day, change, other)
-      == if is_own and other == day {
-        -change
-      } else if (is_left and other == left) or (is_right and other == right) {
-        change
-      } else {
-        0
-      }
-  } by {
-    window_shows_runs(staffer, row, day, window, before, left_run, after, right_run)
+  proof window_shows_runs(person, row, day, window, before, left_run, after, right_run)
+  RunEnds {
+    day,
+    left,
+    right,
+    is_own: before + after >= limit,
+    is_left: (left >= 0) & (left_run < limit) & (left_run + 1 + after >= limit),
+    is_right: (right < days) & (right_run < limit) & (right_run + 1 + before >= limit),
   }
+}
 
-  prove left < day < right
-  prove every other in 0..@ward.days {
-    every kind in 1..duties {
-      0 <= @blocks(person, other, kind) + filling(staffer, row, limit, day, change, other) <= 255
-    }
-  }
+inline fn LaneBoard.block_run_ends<n>(edit self, person: Staffer, ends: RunEnds, change: Step) {
+  proved require @can_block(person, 3 * (duties - 1))
+    and change != 0
+    and ends.are_within(@ward.days)
+  proved require @can_add(person, (other, kind) => ends.blocks(change, other, kind))
+  claim @has_changed(old self, person, (other, kind) => ends.blocks(change, other, kind))
 
-  spec (own_change, left_change, right_change) = (
-    filling(staffer, row, limit, day, change, day),
-    filling(staffer, row, limit, day, change, left),
-    filling(staffer, row, limit, day, change, right),
-  )
-  prove if is_own { own_change == -change }
-  prove if is_left { left_change == change }
-  prove if is_right { right_change == change }
-  spec start = self
-  @block_shifts_if(is_own, person, day, -change)
-  prove if is_left {
-    every kind in 1..duties {
-      @blocks(person, left, kind) == start.blocks(person, left, kind)
-    }
-  }
+  @block_shifts_if(ends.is_own, person, ends.day, -change)
+  prove @has_changed(old self, person, (other, kind) => if other == ends.day {
+    ends.blocks(change, other, kind)
+  } else {
+    0
+  })
 
-  prove if is_right {
-    every kind in 1..duties {
-      @blocks(person, right, kind) == start.blocks(person, right, kind)
-    }
-  }
+  @block_shifts_if(ends.is_left, person, ends.left, change)
+  prove @has_changed(old self, person, (other, kind) => if other != ends.right {
+    ends.blocks(change, other, kind)
+  } else {
+    0
+  })
 
-  @block_shifts_if(is_left, person, left, change)
-  prove if is_right {
-    every kind in 1..duties {
-      @blocks(person, right, kind) == start.blocks(person, right, kind)
-    }
-  }
-
-  @block_shifts_if(is_right, person, right, change)
+  @block_shifts_if(ends.is_right, person, ends.right, change)
 }
 
 // Returns the bits around that day, as they were.
@@ -961,9 +975,7 @@ inline fn LaneBoard.flip_worked<n>(
   proved require identical(@rows, changed(was, person, day, @rows[person][day]))
     and (@rows[person][day] == off) != (was[person][day] == off)
   claim @has_worked(@rows, @people)
-  claim every at in 0..=2 * run_reach {
-    is_set(result, at) == (worked(@ward.staff[person], was[person], day - run_reach + at) != off)
-  }
+  claim shows(result, @ward.staff[person], was[person], day)
 
   window = read_window(@worked, person * @bytes_per_person, day)
   flip_bit(edit @worked, person * @bytes_per_person, day + run_reach)

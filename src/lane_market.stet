@@ -71,7 +71,12 @@ pub fn LaneMarket.new<n>(take board: LaneBoard<n>, take rng: random.Rng) -> Lane
 }
 
 pub LaneMarket<n> is MoveFinder {
-  spec fn is_sound(self) -> Bool { @is_in_order() }
+  spec fn is_sound(self) -> Bool {
+    opaque
+
+    @is_in_order()
+  }
+
   spec fn ward(self) -> Ward { @board.ward }
   spec fn rows(self) -> Roster { @board.rows }
   spec fn bans(self) -> [Placement] { @board.bans }

@@ -64,7 +64,12 @@ pub fn Market.new(take board: Board, take rng: random.Rng) -> Market {
 }
 
 pub Market is MoveFinder {
-  spec fn is_sound(self) -> Bool { @is_in_order() }
+  spec fn is_sound(self) -> Bool {
+    opaque
+
+    @is_in_order()
+  }
+
   spec fn ward(self) -> Ward { @board.ward }
   spec fn rows(self) -> Roster { @board.rows }
   spec fn bans(self) -> [Placement] { @board.bans }

@@ -18,6 +18,8 @@ pub spec fn is_safe(ward: Ward, roster: Roster) -> Bool {
 }
 
 pub spec fn is_safe_row(ward: Ward, person: Person, row: [Duty]) -> Bool {
+  opaque
+
   every day in 0..row.size { is_safe_day(ward, person, row, day) }
 }
 

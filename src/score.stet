@@ -23,6 +23,8 @@ pub fn Score.points(self) -> Int { @shortage_points() + @wish_points() + @spare_
 // The score, as README.md defines it. The weights are written out, so that a slip in the constants
 // above can't change it too.
 pub spec fn points_of(ward: Ward, roster: Roster) -> Int {
+  opaque
+
   1000 * all_missing(ward, roster) + all_wish_points(ward, roster) + all_spare(ward, roster)
 }
 

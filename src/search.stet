@@ -1,16 +1,20 @@
 // Tabu search. It always makes the cheapest move that's allowed, even a bad one, and then bans the
 // people who moved from going back to those duties for a while.
+part proofs/search
+
 import random
+import ./blocking { change_is_safe }
 import ./board { Board }
 import ./fingerprint { Keys }
 import ./lane_board { LaneBoard }
 import ./lane_market { LaneMarket }
 import ./market { Market }
 import ./memory { Memory, shortest_ban }
-import ./moves { MoveFinder, Placement }
+import ./moves { MoveFinder, Placement, has_duty, is_within }
+import ./pricing { changed }
 import ./safety { is_safe }
 import ./score { points_of }
-import ./ward { DayCount, Roster, Ward, off }
+import ./ward { DayCount, Duty, Roster, Ward, off }
 
 // In a ward of any size, so many moves cost nothing that the search can wander among equal rosters
 // without ever coming back to one, and no ban would get it out. So after this many moves without
@@ -27,6 +31,13 @@ pub data Outcome { roster: Roster, moves: Int, returns: Int, longest_ban: Int }
 
 // What a search found, and the score that it worked out for that on the way.
 type Proposal { outcome: Outcome, score: Int }
+
+// The roster is safe, the score is its true one, and that's no worse than the start's.
+spec fn is_good(proposal: Proposal, ward: Ward, start: Roster) -> Bool {
+  is_safe(ward, proposal.outcome.roster)
+    and proposal.score == points_of(ward, proposal.outcome.roster)
+    and proposal.score <= points_of(ward, start)
+}
 
 // What would undo a change, and the move that it was made in.
 type Reversal { placement: Placement, move_number: Size }
@@ -53,6 +64,9 @@ type Search<M> {
   first_ban: Size = 0,
   first_since_best: Size = 0,
   restored: List<u64>,  // While they're being undone, this has a bit for each spot that has been.
+
+  ward: ProofOnly<Ward>,
+  best: ProofOnly<Roster>,
 }
 
 // Returns the best roster that it finds in this many moves, or the start if none is better. The
@@ -65,7 +79,8 @@ pub fn improve(ward: Ward, start: Roster, max_moves: Int, seed: u64) -> Outcome 
   proposal = propose(ward, start, max_moves, seed)
   best = proposal.outcome.roster
 
-  // The search only proposes. The plain check and the plain count decide.
+  // `propose` is proved to pass both checks. They cost little, and don't rest on the compiler's
+  // vector code.
   if not safety.breaches(ward, best).is_empty() {
     panic("the search broke a rule of leave or rest")
   }
@@ -82,6 +97,9 @@ pub fn improve(ward: Ward, start: Roster, max_moves: Int, seed: u64) -> Outcome 
 
 // Both markets choose the same moves. The one with lanes is much faster, but can't hold every ward.
 fn propose(ward: Ward, start: Roster, max_moves: Int, seed: u64) -> Proposal {
+  proved require is_safe(ward, start)
+  claim is_good(result, ward, start)
+
   fast = match ward.staff.size {
     0..=32 => propose_with_lanes<32>(ward, start, max_moves, seed)
     33..=64 => propose_with_lanes<64>(ward, start, max_moves, seed)
@@ -94,16 +112,27 @@ fn propose(ward: Ward, start: Roster, max_moves: Int, seed: u64) -> Proposal {
 }
 
 fn propose_plainly(ward: Ward, start: Roster, max_moves: Int, seed: u64) -> Proposal {
+  proved require is_safe(ward, start)
+  claim is_good(result, ward, start)
+
   market = Market.new(Board.new(ward, start), random.stream(seed, 0))
   Search.new(ward, start, market, seed).run(max_moves)
 }
 
 fn propose_with_lanes<n>(ward: Ward, start: Roster, max_moves: Int, seed: u64) -> Proposal? {
+  proved require is_safe(ward, start)
+  claim if result is some(proposal) { is_good(proposal, ward, start) }
+
   market = LaneMarket.new(try LaneBoard.new<n>(ward, start), random.stream(seed, 0))
   Search.new(ward, start, market, seed).run(max_moves)
 }
 
 fn Search.new<M: MoveFinder>(ward: Ward, start: Roster, take market: M, seed: u64) -> Search<M> {
+  proved require is_safe(ward, start) and market.is_sound() and market.bans().is_empty()
+  proved require identical(market.ward(), ward) and identical(market.rows(), start)
+  claim result.is_between_moves() and identical(result.ward, ward)
+  claim result.best_score == points_of(ward, start)
+
   spots = ward.staff.size * ward.days
   keys = Keys.new(ward)
   fingerprint = keys.fingerprint(start)
@@ -120,12 +149,19 @@ fn Search.new<M: MoveFinder>(ward: Ward, start: Roster, take market: M, seed: u6
     // A much longer ban would leave hardly any moves to choose from.
     memory: Memory.new(ban_limit: shortest_ban + spots / 2),
     restored: List.filled(spots.ceil_div(64), u64(0)),
+    ward: proof_only(ward),
+    best: proof_only(start),
   }
 }
 
 fn Search.run<M: MoveFinder>(take self, max_moves: Int) -> Proposal {
+  proved require @is_between_moves()
+  claim is_good(result, old @ward, old @best)
+
   @memory.visit(@fingerprint)
   while @moves < max_moves and @best_score > 0 {
+    invariant @is_between_moves() and @best_score <= old @best_score
+
     if not @make_move() { break }
     if @market.score() < @recent_low { @note_low() }
     if @moves - @recent_low_move > patience { @escape() }
@@ -143,6 +179,9 @@ fn Search.run<M: MoveFinder>(take self, max_moves: Int) -> Proposal {
 }
 
 fn Search.roster<M: MoveFinder>(self) -> Roster {
+  proved require @is_on(@ward)
+  claim result == @market.rows()
+
   List.filled_by(
     @people,
     person => List.filled_by(@days, day => @market.duty(u32(person), u32(day))),
@@ -151,14 +190,23 @@ fn Search.roster<M: MoveFinder>(self) -> Roster {
 
 // Returns false if leave and rest allow no move at all.
 fn Search.make_move<M: MoveFinder>(edit self) -> Bool {
+  proved require @is_between_moves()
+  claim @is_between_moves() and @best_score <= old @best_score
+
   while @history.get(@first_ban) is some(ban) and @moves - ban.move_number >= @memory.ban {
+    invariant @is_between_moves()
+
     _ = @lift_oldest_ban()
   }
 
   move = @market.best_move() else return @lift_oldest_ban()
   @moves += 1
+  proof change_is_safe(@ward, @market.rows(), move.person, move.day, move.to)
   @place(Placement { person: move.person, day: move.day, duty: move.to })
-  if move.partner is some(person) { @place(Placement { person, day: move.day, duty: move.from }) }
+  if move.partner is some(person) {
+    proof change_is_safe(@ward, @market.rows(), person, move.day, move.from)
+    @place(Placement { person, day: move.day, duty: move.from })
+  }
 
   @memory.visit(@fingerprint)
   if @market.score() <= @best_score { @keep_as_best() }
@@ -167,35 +215,53 @@ fn Search.make_move<M: MoveFinder>(edit self) -> Bool {
 }
 
 fn Search.trim_history<M: MoveFinder>(edit self) {
+  proved require @is_in_order()
+  claim @is_in_order()
+
   spent = min(@first_ban, @first_since_best)
   if spent < max(spent_history, @history.size / 2) { return }
   @history.remove_range(0, spent)
   @first_ban -= spent
   @first_since_best -= spent
+  prove identical(@history[@first_since_best..], (old @history)[old @first_since_best..])
 }
 
 // Returns false if there's none.
 fn Search.lift_oldest_ban<M: MoveFinder>(edit self) -> Bool {
+  proved require @is_in_order()
+  claim @is_in_order() and identical(@market.rows(), (old @market).rows())
+
   ban = @history.get(@first_ban) else return false
+  prove @market.bans()[0] == ban.placement
   @market.lift_ban(ban.placement)
   @first_ban += 1
   true
 }
 
 fn Search.note_low<M: MoveFinder>(edit self) {
+  proved require @market.is_sound()
+
   (@recent_low, @recent_low_move) = (@market.score(), @moves)
 }
 
 // Taking people off their shifts can't break leave or rest, and the bans stop the next moves from
 // simply putting them back.
 fn Search.escape<M: MoveFinder>(edit self) {
+  proved require @is_between_moves()
+  claim @is_between_moves() and @best_score == old @best_score
+
   @return_to_best()
   days = 1 + @rng.below(min(max_patch_days, @days))
   first_day = @rng.below(@days - days + 1)
   for _ in 0..1 + @rng.below(max_patch_people) {
+    invariant @is_between_moves()
+
     person = u32(@rng.below(@people))
     for day in first_day..first_day + days {
+      invariant @is_between_moves()
+
       if @market.duty(person, u32(day)) != off {
+        proof change_is_safe(@ward, @market.rows(), person, day, off)
         @place(Placement { person, day: u32(day), duty: off })
       }
     }
@@ -205,33 +271,94 @@ fn Search.escape<M: MoveFinder>(edit self) {
 }
 
 fn Search.place<M: MoveFinder>(edit self, placement: Placement) {
+  proved require @is_in_order() and is_within(placement, @ward)
+  claim @is_in_order()
+  claim identical(
+    @market.rows(),
+    changed((old @market).rows(), placement.person, placement.day, placement.duty),
+  )
+
   reversal = Placement { ..placement, duty: @market.duty(placement.person, placement.day) }
   @keys.prefetch(placement)
   @market.assign(placement)
   @market.ban(reversal)
   @history.push(Reversal { placement: reversal, move_number: @moves })
+  prove identical(
+    @history[@first_since_best..][..@history.size - 1 - @first_since_best],
+    (old @history)[@first_since_best..],
+  )
   @fingerprint ^= @keys.change(placement, reversal.duty)
 }
 
 fn Search.keep_as_best<M: MoveFinder>(edit self) {
+  proved require @is_on(@ward)
+  claim identical(@best, @market.rows()) and @best_score == points_of(@ward, @best)
+  claim leads_back(@history, @first_since_best, @market.rows(), @best)
+
   (@best_score, @best_fingerprint) = (@market.score(), @fingerprint)
   @first_since_best = @history.size
+  @best = proof_only(@market.rows())
 }
 
 // Where a spot has changed several times, its first reversal has the duty to go back to.
 fn Search.return_to_best<M: MoveFinder>(edit self) {
+  proved require @is_in_order()
+  claim @is_between_moves() and @best_score == old @best_score and identical(@market.rows(), @best)
+
+  spec changes = @history[@first_since_best..]
   for at in @first_since_best..@history.size {
+    invariant @is_on(@ward)
+      and identical(@market.bans(), (old @market).bans())
+      and @restored.size == (old @restored).size
+    invariant every spot in 0..64 * @restored.size {
+      if has_bit(@restored, spot) { @has_spot(@first_since_best, spot) }
+    }
+
+    invariant every person in 0..@people {
+      every day in 0..@days {
+        undone = first_duty(changes[..at - @first_since_best], person, day)
+        has_bit(@restored, person * @days + day) == (undone is not none)
+          and @market.rows()[person][day] == (undone else (old @market).rows()[person][day])
+      }
+    }
+
     placement = @history[at].placement
-    spot = @spot(placement)
-    bit = u64(1) << (spot % 64)
-    if @restored[spot / 64] & bit == 0 { @market.assign(placement) }
-    @restored[spot / 64] |= bit
+    prove identical(
+      changes[..at + 1 - @first_since_best][..at - @first_since_best],
+      changes[..at - @first_since_best],
+    )
+    if not set_bit(edit @restored, @spot(placement)) { @market.assign(placement) }
   }
 
-  for at in @first_since_best..@history.size { @restored[@spot(@history[at].placement) / 64] = 0 }
-  if @market.score() != @best_score { panic("the way back leads to the best roster") }
+  prove identical(changes[..@history.size - @first_since_best], changes)
+  prove @market.rows() == @best
+  for at in @first_since_best..@history.size {
+    invariant @restored.size == (old @restored).size
+    invariant every spot in 0..64 * @restored.size {
+      if has_bit(@restored, spot) { @has_spot(at, spot) }
+    }
+
+    @restored[@spot(@history[at].placement) / 64] = 0
+  }
+
   @fingerprint = @best_fingerprint
   @keep_as_best()
+}
+
+// Returns true if it was already set.
+inline fn set_bit(edit bits: [u64], at: Size) -> Bool {
+  claim result == has_bit(old bits, at)
+  claim every other: Int {
+    has_bit(bits, other) == (has_bit(old bits, other) or other == at)
+  }
+
+  (word, bit) = (bits[at / 64], u64(1) << (at % 64))
+  prove every place in 0..64 {
+    (((word | bit) >> place) & 1 == 1) == ((word >> place) & 1 == 1 or place == at % 64)
+  }
+
+  bits[at / 64] = word | bit
+  word & bit != 0
 }
 
 fn Search.spot<M: MoveFinder>(self, placement: Placement) -> Size {

@@ -289,6 +289,29 @@ spec fn is_run_up(window: u64, from: Int, run: Int) -> Bool {
     }
 }
 
+// The window has a bit for each day that's worked, with this day in its middle.
+spec fn shows(window: u64, person: Person, row: [Duty], day: Int) -> Bool {
+  every at in 0..=2 * run_reach {
+    is_set(window, at) == (worked(person, row, day - run_reach + at) != off)
+  }
+}
+
+spec fn RunEnds.are_within(self, days: Int) -> Bool {
+  @left < @day < @right
+    and 0 <= @day < days
+    and (not @is_left or @left >= 0)
+    and (not @is_right or @right < days)
+}
+
+spec fn RunEnds.filling(self, change: Int, day: Int) -> Int {
+  if @is_own and day == @day { return -change }
+  if (@is_left and day == @left) or (@is_right and day == @right) { change } else { 0 }
+}
+
+spec fn RunEnds.blocks(self, change: Int, day: Int, duty: Int) -> Int {
+  if duty == off { 0 } else { @filling(change, day) }
+}
+
 proof fn window_shows_runs(
   person: Person,
   row: [Duty],
@@ -299,9 +322,7 @@ proof fn window_shows_runs(
   after: Int,
   right_run: Int,
 ) {
-  require every at in 0..=2 * run_reach {
-    is_set(window, at) == (worked(person, row, day - run_reach + at) != off)
-  }
+  require shows(window, person, row, day)
 
   require is_run_down(window, run_reach, before), is_run_up(window, run_reach, after)
   require if before == run_reach {
