@@ -95,6 +95,8 @@ pub data Change { person: u8 = 0, duty: KindByte = 0, day: ShortDay = 0 }
 // those is in the board's `steps`.
 type Tally { step: u32 = 0, one_more: Cost = 0, one_fewer: Cost = 0 }
 
+const max_steps = max_people * duties * (max_days + 2)
+
 type Blocker { days_later: i8, duty: KindByte }
 
 // A list that can be added to without a branch: write past its end, and then count that or not.
@@ -154,6 +156,7 @@ pub type LaneBoard<n> {
 // heavy. Nobody is in a crew yet.
 pub fn LaneBoard.new<n>(ward: Ward, roster: Roster) -> LaneBoard<n>? {
   require ward.fits(roster), n <= max_people
+  claim never panics except [add_points, idle_points]
   claim if result is some(board) {
     board.is_sound()
       and identical(board.ward, ward)
@@ -182,6 +185,7 @@ pub fn LaneBoard.new<n>(ward: Ward, roster: Roster) -> LaneBoard<n>? {
 // Everyone is off every day.
 fn LaneBoard.idle<n>(ward: Ward) -> LaneBoard<n>? {
   proved require n <= max_people
+  claim never panics except [idle_points]
   claim if result is some(board) {
     board.is_sound() and identical(board.ward, ward) and board.bans.is_empty()
   }
@@ -224,6 +228,7 @@ fn LaneBoard.idle<n>(ward: Ward) -> LaneBoard<n>? {
     invariant has_tallies(board.tallies, board.steps, ward, board.rows, at)
     invariant has_totals_prices(board.totals_prices, board.tallies)
     invariant has_steps(board.steps, known_steps, ward.days)
+    invariant board.steps.size <= at * duties * (max_days + 2) and known_steps.size <= at * duties
     invariant board.has_states()
       and board.has_blocks_for(board.rows, at)
       and board.has_worked(board.rows, at)
@@ -521,6 +526,7 @@ pub inline fn LaneBoard.join_crew<n>(edit self, person: Staffer, day: Day, duty:
 pub inline fn LaneBoard.assign<n>(edit self, person: Staffer, day: Day, to: Kind) {
   require person < @people, day < @days(), to < @kinds
   proved require @is_sound()
+  claim never panics except [add_points]
   claim @is_sound()
   claim @rows == changed(old @rows, person, day, u32(to)) and @lists_closings_since(old self)
 
@@ -540,6 +546,7 @@ pub inline fn LaneBoard.assign<n>(edit self, person: Staffer, day: Day, to: Kind
 inline fn LaneBoard.change_duty<n>(edit self, person: Staffer, day: Day, from: Kind, to: Kind) {
   proved require @is_sound() and person < @people and day < @ward.days and to < @kinds
   proved require from == @rows[person][day] and from != to
+  claim never panics except [add_points]
   claim @is_sound()
   claim identical(@rows, changed(old @rows, person, day, u32(to)))
     and @lists_closings_since(old self)
@@ -547,6 +554,14 @@ inline fn LaneBoard.change_duty<n>(edit self, person: Staffer, day: Day, from: K
   proof price_of_change(@ward, @rows, person, day, u32(to))
   @reprice_day(person, day, to)
   @move_cover(day, from, to)
+  prove 1 <= days_of(@rows[person], from) <= @ward.days
+    and 0 <= days_of(@rows[person], to) < @ward.days
+  prove @steps.get(
+    @tallies[person][from].step - days_of(@rows[person], from) + (days_of(@rows[person], from) - 2)
+  ) is not none
+  prove @steps.get(@tallies[person][from].step - days_of(@rows[person], from) + @ward.days)
+    is not none
+  prove @steps.get(@tallies[person][to].step - days_of(@rows[person], to) + @ward.days) is not none
   @recount(person, from, -1)
   @recount(person, to, 1)
   @rows = proof_only(changed(@rows, person, day, u32(to)))
@@ -561,20 +576,33 @@ inline fn LaneBoard.reprice_day<n>(edit self, person: Staffer, day: Day, to: Kin
 
   spec wishes = (old @ward).staff[person].wishes
   spec next = changed(old @rows, person, day, u32(to))
+  claim never panics except [add_points]
   claim @has_shape() and holds_duties(@columns, next) and strips_hold_duties(@strips, @pages, next)
   claim has_wish_costs(@strips, @pages, @ward, @people) and @has_blocking_of(old self)
   claim has_change_costs(@columns, @ward, next, @people)
   claim @score == old @score + day_cost(wishes, day, to) - day_cost(wishes, day, @rows[person][day])
+
+  prove every duty in 0..duties { 0 <= cost_of(@ward, wishes, day, duty) <= max_cost } by {
+    prove cost_of(@ward, wishes, day, duty) == wish_cost_at(@strips, @pages, person, day, duty)
+  }
+
+  prove every duty in 0..duties {
+    @columns[day].wish_costs[duty][person] - @columns[day].wish_costs[to][person]
+      == cost_of(@ward, wishes, day, duty) - cost_of(@ward, wishes, day, to)
+  }
 
   @strips[person * @pages + day / lanes].duty[day % lanes] = u8(to)
   edit column = @columns[day]
   column.states[person] = (column.states[person] & all_blocked) | u8(to << duties)
   cost = column.wish_costs[to][person]
   if cost != 0 { column.shift_costs(person, cost) }
-  @score += cost
+  add_points(edit @score, cost)
 }
 
 inline fn Column.shift_costs<n>(edit self, person: Staffer, cost: Cost) {
+  proved require person < n
+    and every duty in 0..duties { (@wish_costs[duty][person] - cost).abs() <= max_cost }
+  claim never panics
   claim every duty in 0..duties {
     every other in 0..n {
       @wish_costs[duty][other]
@@ -582,12 +610,23 @@ inline fn Column.shift_costs<n>(edit self, person: Staffer, cost: Cost) {
     }
   }
 
-  for duty in 0..duties { @wish_costs[duty][person] -= cost }
+  for kind in 0..duties {
+    invariant every duty in 0..duties {
+      every other in 0..n {
+        @wish_costs[duty][other]
+          == (old @wish_costs)[duty][other] - if other == person and duty < kind { cost } else { 0 }
+      }
+    }
+
+    @wish_costs[kind][person] -= cost
+  }
 }
 
 inline fn LaneBoard.move_cover<n>(edit self, day: Day, from: Kind, to: Kind) {
   proved require has_covers(@covers, @ward, @rows) and day < @ward.days and from != to
   proved require from <= @ward.shifts.size and to <= @ward.shifts.size
+  proved require @rows.size <= max_people and @ward.shifts.size < duties
+  claim never panics except [add_points]
   claim @covers.size == (old @covers).size
   claim every other in 0..@ward.days {
     every duty in 0..min(@ward.shifts.size + 1, duties) {
@@ -608,7 +647,7 @@ inline fn LaneBoard.move_cover<n>(edit self, day: Day, from: Kind, to: Kind) {
 
   lane = day % lanes
   edit covers = @covers[day / lanes]
-  @score += Int(covers.leaving[from][lane]) + covers.joining[to][lane]
+  add_points(edit @score, Int(covers.leaving[from][lane]) + covers.joining[to][lane])
   if from != off { covers.staff(lane, from, -1) }
   if to != off { covers.staff(lane, to, 1) }
 }
@@ -625,6 +664,7 @@ inline fn LaneBoard.reblock<n>(
   proved require @has_blocks_for(was, @people) and @has_worked(was, @people)
   proved require person < @people and day < @ward.days and from == was[person][day] and from != to
   proved require identical(@rows, changed(was, person, day, u32(to)))
+  claim never panics
   claim @follows(old self) and @has_blocks_for(@rows, @people) and @has_worked(@rows, @people)
 
   spec (staffer, row, next) = (@ward.staff[person], was[person], @rows[person])
@@ -676,6 +716,7 @@ inline fn LaneBoard.move_clashes<n>(edit self, person: Staffer, day: Day, from: 
 pub inline fn LaneBoard.ban<n>(edit self, placement: Placement) {
   require placement.person < @people, placement.day < @days(), placement.duty < @kinds
   proved require @is_sound()
+  claim never panics
   claim @is_sound() and @lists_closings_since(old self) and @bans == old @bans + [placement]
 
   Placement { person, day, duty } = placement
@@ -692,6 +733,7 @@ pub inline fn LaneBoard.ban<n>(edit self, placement: Placement) {
 pub inline fn LaneBoard.lift_ban<n>(edit self, placement: Placement) {
   require placement.person < @people, placement.day < @days(), placement.duty < @kinds
   proved require @is_sound() and @bans.has(placement)
+  claim never panics
   claim @is_sound() and @lists_closings_since(old self) and @bans == lifted(old @bans, placement)
 
   proof ban_is_lifted(@bans, placement)
@@ -717,6 +759,9 @@ inline fn LaneBoard.strip<n>(self, person: Staffer, day: Day) -> read Strip {
   @strips[person * @pages + day / lanes]
 }
 
+// Nothing says that a score fits in 64 bits, though it would take a file of terabytes not to.
+inline fn add_points(edit score: Int, points: Int) { score += points }
+
 inline fn Covers.staff(edit self, lane: Int, duty: Kind, change: i32) {
   surplus = @surplus[duty][lane] + change
   @surplus[duty][lane] = surplus
@@ -726,8 +771,10 @@ inline fn Covers.staff(edit self, lane: Int, duty: Kind, change: i32) {
 
 inline fn LaneBoard.recount<n>(edit self, person: Staffer, duty: Kind, change: Step) {
   proved require person < n and has_totals_prices(@totals_prices, @tallies)
+  proved require 1 <= @tallies[person][duty].step + change < @steps.size <= max_steps
 
   spec was = (old @tallies)[person][duty]
+  claim never panics except [add_points]
   claim has_totals_prices(@totals_prices, @tallies)
   claim @tallies == (old @tallies).with_item_at(
     person,
@@ -738,7 +785,7 @@ inline fn LaneBoard.recount<n>(edit self, person: Staffer, duty: Kind, change: S
   claim @score == old @score + if change > 0 { was.one_more } else { was.one_fewer }
 
   edit tally = @tallies[person][duty]
-  @score += if change > 0 { tally.one_more } else { tally.one_fewer }
+  add_points(edit @score, if change > 0 { tally.one_more } else { tally.one_fewer })
   step = Int(tally.step) + change
   tally.step = u32(step)
   if (@steps[step] ^ tally.one_more) | (-@steps[step - 1] ^ tally.one_fewer) != 0 {
@@ -1048,6 +1095,7 @@ fn LaneBoard.add_rules<n>(edit self, ward: Ward, at: Staffer, person: Person) {
   proved require @has_blocks_for(@rows, at) and @has_worked(@rows, at)
   proved require identical(ward, @ward) and identical(@rows, all_off(ward))
   proved require at < @people and identical(person, ward.staff[at])
+  claim never panics
   claim @follows(old self) and @has_blocks_for(@rows, at + 1) and @has_worked(@rows, at + 1)
 
   for day in 0..ward.days {
@@ -1311,12 +1359,17 @@ fn LaneBoard.add_totals<n>(
 ) -> Bool {
   proved require at < min(ward.staff.size, n) and identical(person, ward.staff[at])
   proved require has_tallies(@tallies, @steps, ward, all_off(ward), at)
+  proved require @steps.size <= at * duties * (max_days + 2) and known.size <= at * duties
   proved require has_totals_prices(@totals_prices, @tallies) and has_steps(@steps, known, ward.days)
+  claim never panics
+  claim @steps.size <= (at + 1) * duties * (max_days + 2) and known.size <= (at + 1) * duties
   claim if result { has_tallies(@tallies, @steps, ward, all_off(ward), at + 1) }
   claim has_totals_prices(@totals_prices, @tallies) and has_steps(@steps, known, ward.days)
 
   for duty in 0..duties {
     invariant has_tallies(@tallies, @steps, ward, all_off(ward), at)
+    invariant @steps.size <= (at * duties + duty) * (max_days + 2)
+      and known.size <= at * duties + duty
     invariant has_totals_prices(@totals_prices, @tallies) and has_steps(@steps, known, ward.days)
     invariant every done in 0..duty {
       is_tally_of(
@@ -1330,7 +1383,7 @@ fn LaneBoard.add_totals<n>(
     }
 
     limits = limits_on(ward, person, u32(duty))
-    if limits.sum(limit => Int(limit.weight)) > max_cost { return false }
+    if not are_light(limits) { return false }
     first = find_steps(edit @steps, edit known, limits, ward.days)
     count = if duty == off { ward.days } else { 0 }
     prove count == days_of(all_off(ward)[at], duty)
@@ -1349,6 +1402,11 @@ fn find_steps(
   days: DayCount,
 ) -> Int {
   proved require has_steps(steps, known, days)
+  proved require limits.sum(limit => limit.weight) <= max_cost
+    and steps.size + days + 2 <= max_steps
+    and known.size < max_people * duties
+  claim never panics
+  claim steps.size <= (old steps).size + days + 2 and known.size <= (old known).size + 1
   claim has_steps(steps, known, days) and has_steps_at(steps, result, limits, days)
   claim (old steps).is_prefix_of(steps)
 
@@ -1358,9 +1416,40 @@ fn find_steps(
     invariant (old steps).is_prefix_of(steps) and steps.size == first + 1 + count
     invariant every done in -1..count { steps[first + 1 + done] == step_of(limits, done) }
 
-    steps.push(i16(limits.sum(limit => limit.one_more(count))))
+    steps.push(step_at(limits, count))
   }
 
   known[limits] = first
   first
+}
+
+fn are_light(limits: [Limit]) -> Bool {
+  claim never panics
+  claim result == (limits.sum(limit => limit.weight) <= max_cost)
+
+  var weight = 0
+  for at, limit in limits {
+    invariant weight == limits[..at].sum(each => each.weight) and 0 <= weight <= max_cost
+
+    weight += limit.weight
+    if weight > max_cost { return false }
+  }
+
+  true
+}
+
+fn step_at(limits: [Limit], count: Int) -> Cost {
+  proved require limits.sum(limit => limit.weight) <= max_cost
+  claim never panics
+  claim result == step_of(limits, count)
+
+  var step = 0
+  for at, limit in limits {
+    invariant step == step_of(limits[..at], count)
+    invariant step.abs() <= limits[..at].sum(each => each.weight) <= max_cost
+
+    step += limit.one_more(count)
+  }
+
+  i16(step)
 }

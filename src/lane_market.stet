@@ -316,6 +316,7 @@ inline fn Page.review(
   from: Kind,
   to: Kind,
 ) -> u32 {
+  claim never panics
   claim @has_taken_bids(old self, strip, person)
 
   (who, duty) = (u16(person), u8(from))
@@ -383,6 +384,8 @@ inline fn LaneMarket.reprice_days<n>(edit self) {
 }
 
 inline fn Page.reprice(edit self, covers: Covers) {
+  claim never panics
+
   var best = [i16(forbidden); lanes]
   for first in 1..duties {
     for second in 0..first {

@@ -14,6 +14,7 @@ pub spec fn LaneBoard.is_sound<n>(self) -> Bool {
     and @has_states()
     and @has_blocks_for(@rows, @people)
     and @has_worked(@rows, @people)
+    and @steps.size <= max_steps
     and @score == points_of(@ward, @rows)
 }
 
