@@ -1,0 +1,160 @@
+#!/usr/bin/env python3
+"""Runs the built program on random wards at and just past each limit of the vector code.
+
+Each report is judged from its text, by rules that are written here from README.md alone.
+"""
+import os
+import random
+import re
+import subprocess
+
+DAY = 1440
+
+
+def make_person(rng, days, shifts, weights):
+    duties = [".", *shifts]
+    wishes = []
+    for _ in range(rng.randrange(4)):
+        if rng.random() < 0.5:
+            low = rng.randrange(days + 2)
+            wish = ("total", rng.choice([None, *shifts]), (low, low + rng.randrange(3)))
+        else:
+            some_days = rng.sample(range(days), rng.randint(1, min(days, 4)))
+            wish = (rng.choice(["have", "not"]), rng.choice(duties), some_days)
+        wishes.append((*wish, rng.choice(weights)))
+    starts = [rng.randrange(days + 1) for _ in range(rng.randrange(3))]
+    return {
+        "leave": [(first, first + rng.randrange(3)) for first in starts],
+        "previous": rng.choices(rng.choice([duties, list(shifts)]), k=rng.choice([0, 3, 9, 27, 40])),
+        "wishes": wishes,
+    }
+
+
+def make_ward(rng):
+    people, days = rng.choice([(3, 5), (2, 33), (4, 65), (33, 8), (129, 3), (256, 2), (257, 2)])
+    count = rng.choice([1, 2, 3, 3, 4])
+    shifts = {f"S{at}": (rng.randrange(DAY), rng.choice([1, 480, 750, DAY])) for at in range(count)}
+    weights = rng.choice([[1, 30], [500], [1, 1000], [2000], [2001, 1_000_000]])
+    staff = {f"P{at}": make_person(rng, days, shifts, weights) for at in range(people)}
+    if weights[-1] in (1000, 2000):  # One more wish on a day or a total could tip it past 2,000.
+        for person in staff.values():
+            del person["wishes"][2000 // weights[-1]:]
+    needs = [0, 1, 2, people // 3, 1_000_000]
+    return {
+        "days": days,
+        "shifts": shifts,
+        "cover": {(day, shift): rng.choice(needs) for day in range(days) for shift in shifts},
+        "rest": rng.choice([0, 0, 660, 661, 7 * DAY]),
+        "extra": [
+            (rng.choice(list(shifts)), rng.choice(list(shifts)), rng.choice([2760, 7 * DAY]))
+            for _ in range(rng.randrange(3))
+        ],
+        "max_run": rng.choice([None, 1, 5, 27, 28]),
+        "staff": staff,
+    }
+
+
+def ward_text(ward):
+    clock = lambda minutes: f"{minutes // 60 % 24:02}:{minutes % 60:02}"
+    hours = lambda minutes: f"{minutes // 60}h{minutes % 60:02}"
+    lines = [f"days {ward['days']} from mon", f"rest {hours(ward['rest'])}"]
+    lines += [f"shift {s} {clock(at)}-{clock(at + long)}" for s, (at, long) in ward["shifts"].items()]
+    lines += [f"cover {needed} {shift} on {day + 1}" for (day, shift), needed in ward["cover"].items()]
+    lines += [f"rest {hours(owed)} from {past} to {shift}" for past, shift, owed in ward["extra"]]
+    if ward["max_run"]:
+        lines.append(f"max-run {ward['max_run']}")
+    for name, person in ward["staff"].items():
+        lines.append(f"staff {name}")
+        lines += [f"leave {name} {first + 1}-{last + 1}" for first, last in person["leave"]]
+        if person["previous"]:
+            lines.append(f"previous {name} {' '.join(person['previous'])}")
+        for kind, duty, terms, weight in person["wishes"]:
+            if kind == "total":
+                words = f"total {terms[0]}-{terms[1]} {duty or ''}"
+            else:
+                words = f"{kind.replace('have', '')} {duty} on {','.join(str(d + 1) for d in terms)}"
+            lines.append(f"wish {name} {words} weight {weight}")
+    return "\n".join(lines)
+
+
+def is_safe(ward, person, row):
+    worked, run = [], 0
+    for day, duty in enumerate(person["previous"] + row, -len(person["previous"])):
+        run = 0 if duty == "." else run + 1
+        if duty == ".":
+            continue
+        start = DAY * day + ward["shifts"][duty][0]
+        end = start + ward["shifts"][duty][1]
+        if day >= 0:
+            if run > (ward["max_run"] or run):
+                return False
+            if any(start < DAY * (last + 1) and end > DAY * first for first, last in person["leave"]):
+                return False
+            for past, past_end in worked:
+                extras = [owed for *pair, owed in ward["extra"] if pair == [past, duty]]
+                if start - past_end < max([ward["rest"], *extras]):
+                    return False
+        worked.append((duty, end))
+    return True
+
+
+def count(ward, rows):
+    """Returns the score, the shortages and the unmet wishes."""
+    score, shortages, unmet = 0, [], []
+    for (day, shift), needed in ward["cover"].items():
+        missing = needed - sum(row[day] == shift for row in rows.values())
+        score += 1000 * missing if missing > 0 else -missing
+        if missing > 0:
+            shortages.append((str(day + 1), shift, str(missing), str(needed)))
+    for name, row in rows.items():
+        for kind, duty, terms, weight in ward["staff"][name]["wishes"]:
+            if kind == "total":
+                total = row.count(duty) if duty else len(row) - row.count(".")
+                misses = max(terms[0] - total, total - terms[1], 0)
+            else:
+                misses = sum((row[day] == duty) == (kind == "not") for day in terms)
+            score += weight * misses
+            if misses:
+                unmet.append((name, str(weight * misses)))
+    return score, shortages, unmet
+
+
+def search(ward, start, seed):
+    """Returns the roster that's printed, or None if the start is refused."""
+    with open("start", "w") as file:
+        file.writelines(f"{name} {' '.join(row)}\n" for name, row in start.items())
+    command = [os.environ["PROGRAM"], "ward", "--start", "start", "--moves", "600", "--seed", str(seed)]
+    run = subprocess.run(command, capture_output=True, text=True)
+    is_start_safe = all(is_safe(ward, ward["staff"][name], row) for name, row in start.items())
+    assert run.returncode == (0 if is_start_safe else 1), (seed, run.stderr)
+    if not is_start_safe:
+        assert run.stdout == "", seed
+        return None
+
+    grid = [line.replace("-", ".").split() for line in run.stdout.split("\n\n")[0].splitlines()[2:]]
+    rows = {name: row for name, *row in grid}
+    assert list(rows) == list(start) and all(len(row) == ward["days"] for row in rows.values()), seed
+    assert all(is_safe(ward, ward["staff"][name], row) for name, row in rows.items()), seed
+
+    score, shortages, unmet = count(ward, rows)
+    start_score = count(ward, start)[0]
+    assert f"\nScore: {score} = " in run.stdout and f"Starting score: {start_score}\n" in run.stdout, seed
+    assert re.findall(r"day (\d+) \(\w+\), (\w+): (\d+) short of the (\d+)", run.stdout) == shortages, seed
+    assert re.findall(r"(\w+) wanted .* \(\+(\d+)\)", run.stdout) == unmet, seed
+    assert score < start_score or rows == start, seed
+    return rows
+
+
+refusals = 0
+for seed in range(200):
+    rng = random.Random(seed)
+    ward = make_ward(rng)
+    with open("ward", "w") as file:
+        file.write(ward_text(ward))
+    rows = search(ward, {name: ["."] * ward["days"] for name in ward["staff"]}, seed)
+
+    # The manager edits one day of the report, which may or may not leave it safe.
+    rng.choice(list(rows.values()))[rng.randrange(ward["days"])] = rng.choice(list(ward["shifts"]))
+    refusals += search(ward, rows, seed) is None
+
+assert 40 < refusals < 160, refusals
