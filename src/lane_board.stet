@@ -13,6 +13,7 @@ import ./board {
 import ./moves { Placement, has_duty, may_change }
 import ./pricing {
   all_off, changed, cover_step, day_cost, day_misses, days_of, price_of_change, total_step,
+  wish_price,
 }
 import ./safety { is_safe, is_safe_row, worked }
 import ./score { points_of, shortage_weight, spare_weight, surplus }
@@ -334,6 +335,30 @@ pub inline fn LaneBoard.price<n>(self, person: Staffer, day: Day, from: Kind, to
   column = @columns[day]
   price = column.wish_costs[to][person] + @price_for_totals(person, from, to)
   if (column.states[person] >> to) & 1 == 0 { price } else { forbidden }
+}
+
+// A change has its true price, unless it's banned or would break leave or rest.
+pub proof fn price_is_right<n>(board: LaneBoard<n>, person: Staffer, day: Day, to: Kind) {
+  require board.is_sound(), is_safe(board.ward, board.rows)
+  require person < board.people,
+    day < board.ward.days,
+    to < board.kinds,
+    to != board.rows[person][day]
+
+  spec row = board.rows[person]
+  spec staffer = board.ward.staff[person]
+  claim if board.price(person, day, row[day], to) returns price {
+    if is_safe_row(board.ward, staffer, row.with_item_at(day, u32(to)))
+        and bans_on(board.bans, person, day, to) == 0 {
+      price == wish_price(staffer.wishes, row, day, to)
+    } else {
+      price == forbidden
+    }
+  }
+
+  allowed_is_safe(board.ward, staffer, row, day, u32(to))
+  willing_is_free(board)
+  free_is_allowed(board, person, day, row[day], to)
 }
 
 pub inline fn LaneBoard.price_for_totals<n>(
