@@ -3,8 +3,7 @@
 import ./moves { Placement }
 import ./pricing { changed }
 import ./safety {
-  avoids_leave, has_had_day_off, is_long_enough, is_rested, is_safe, is_safe_day, is_safe_row,
-  worked,
+  avoids_leave, has_had_day_off, is_rested, is_safe, is_safe_day, is_safe_row, worked,
 }
 import ./ward { Duty, Leave, Person, Roster, Ward, off }
 

@@ -3,19 +3,18 @@
 part proofs/board
 
 import ./blocking {
-  allowed_is_safe, ban_is_lifted, bans_on, clash_reach, clashes_before, all_clashes_change,
-  all_clashes_grow, does_clash, idle_blocks, is_full, is_too_soon, falls_in, run_after_is,
-  run_before_is, leaves_over, lifted, runs_around, runs_change,
+  all_clashes_change, all_clashes_grow, allowed_is_safe, ban_is_lifted, bans_on, clash_reach,
+  clashes_before, does_clash, falls_in, idle_blocks, is_full, is_too_soon, leaves_over, lifted,
+  run_after_is, run_before_is, runs_around, runs_change,
 }
 import ./moves { Placement, has_duty, may_change }
 import ./pricing {
-  wish_price, all_off, changed, cover_step, day_cost, day_misses, days_of, price_of_change,
-  step_misses, total_step,
+  all_off, changed, cover_step, day_cost, day_misses, days_of, price_of_change, total_step,
+  wish_price,
 }
 import ./safety { is_safe, is_safe_row }
 import ./score {
-  misses, missing_on, needed, points_for, points_of, shortage_weight, spare_on, spare_weight,
-  surplus,
+  misses, missing_on, points_for, points_of, shortage_weight, spare_on, spare_weight, surplus,
 }
 import ./ward { Duty, Leave, Person, RestMinutes, Roster, Ward, Weight, Wish, minutes_per_day, off }
 

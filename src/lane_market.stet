@@ -5,8 +5,8 @@ part proofs/lane_market
 import masks
 import random
 import ./lane_board {
-  Covers, Kind, LaneBoard, Price, Staffer, Strip, TotalsPrice, duties, forbidden, lanes, lowest,
-  max_price, max_people, free_is_allowed, hidden_is_unwilling, strip_shows_free, willing_is_free,
+  Covers, Kind, LaneBoard, Price, Staffer, Strip, TotalsPrice, duties, forbidden, free_is_allowed,
+  hidden_is_unwilling, lanes, lowest, max_people, max_price, strip_shows_free, willing_is_free,
 }
 import ./moves { Move, MoveFinder, Placement, has_duty, is_fair, pick }
 import ./pricing { changed }

@@ -1,7 +1,6 @@
 // What the tables of both boards have to hold for their scores to be right. None of this is run.
 import ./score {
-  all_missing, all_spare, all_wish_points, misses, missing_on, points_for, points_of, spare_on,
-  surplus,
+  all_missing, all_spare, misses, missing_on, points_for, points_of, spare_on, surplus,
 }
 import ./ward { Duty, Request, Roster, Ward, Wish, off }
 
