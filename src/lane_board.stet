@@ -160,34 +160,12 @@ pub inline fn LaneBoard.duty<n>(self, person: Staffer, day: Day) -> Kind {
 // What it would cost someone's wishes to take a duty in place of the one that they have that day.
 pub inline fn LaneBoard.price<n>(self, person: Staffer, day: Day, from: Kind, to: Kind) -> Price {
   claim (result == forbidden) == @is_shut(person, day, to)
+  claim @is_true_price(person, day, from, to, result)
 
+  proof price_is_right(self, person, day, from, to)
   column = @columns[day]
   price = column.wish_costs[to][person] + @price_for_totals(person, from, to)
   if (column.states[person] >> to) & 1 == 0 { price } else { forbidden }
-}
-
-// A change has its true price, unless it's banned or would break leave or rest.
-pub proof fn price_is_right<n>(board: LaneBoard<n>, person: Staffer, day: Day, to: Kind) {
-  require board.is_sound(), is_safe(board.ward, board.rows)
-  require person < board.people,
-    day < board.ward.days,
-    to < board.kinds,
-    to != board.rows[person][day]
-
-  spec row = board.rows[person]
-  spec staffer = board.ward.staff[person]
-  claim if board.price(person, day, row[day], to) returns price {
-    if is_safe_row(board.ward, staffer, row.with_item_at(day, u32(to)))
-        and bans_on(board.bans, person, day, to) == 0 {
-      price == wish_price(staffer.wishes, row, day, to)
-    } else {
-      price == forbidden
-    }
-  }
-
-  allowed_is_safe(board.ward, staffer, row, day, u32(to))
-  willing_is_free(board)
-  free_is_allowed(board, person, day, row[day], to)
 }
 
 pub inline fn LaneBoard.price_for_totals<n>(

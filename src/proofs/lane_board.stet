@@ -542,3 +542,58 @@ pub proof fn free_is_allowed<n>(board: LaneBoard<n>, person: Int, day: Int, from
       == may_change(board.ward, board.rows, board.bans, person, day, from, to)
   }
 }
+
+// A change has its true price, unless it's banned or would break leave or rest.
+pub spec fn LaneBoard.is_true_price<n>(
+  self,
+  person: Staffer,
+  day: Day,
+  from: Kind,
+  to: Kind,
+  price: Int,
+) -> Bool {
+  opaque
+
+  if not (@is_sound()
+      and is_safe(@ward, @rows)
+      and has_duty(@rows, person, day, from)
+      and to < @kinds
+      and to != from) {
+    return true
+  }
+
+  (staffer, row) = (@ward.staff[person], @rows[person])
+  if is_safe_row(@ward, staffer, row.with_item_at(day, u32(to)))
+      and bans_on(@bans, person, day, to) == 0 {
+    price == wish_price(staffer.wishes, row, day, to)
+  } else {
+    price == forbidden
+  }
+}
+
+proof fn price_is_right<n>(board: LaneBoard<n>, person: Staffer, day: Day, from: Kind, to: Kind) {
+  claim if person < n and day < board.columns.size {
+    board.is_true_price(
+      person,
+      day,
+      from,
+      to,
+      if board.is_shut(person, day, to) {
+        forbidden
+      } else {
+        board.columns[day].wish_costs[to][person] + board.totals_prices[from][to][person]
+      },
+    )
+  }
+
+  if board.is_sound()
+      and is_safe(board.ward, board.rows)
+      and has_duty(board.rows, person, day, from)
+      and to < board.kinds
+      and to != from {
+    allowed_is_safe(board.ward, board.ward.staff[person], board.rows[person], day, u32(to))
+    willing_is_free(board)
+    free_is_allowed(board, person, day, from, to)
+    prove board.is_willing(person, day, from, to) == not board.is_shut(person, day, to)
+  }
+}
