@@ -11,7 +11,7 @@
 ## Rules that must always hold
 1. Nobody is scheduled during their leave.
 2. Nobody is scheduled without the rest that the ward requires.
-3. Every shift that's short of staff is listed, and so is every unmet wish.
+3. Every shift that's short of staff is listed once, and so is every unmet wish.
 4. The printed score is what I'd get by counting the printed roster afresh.
 5. The roster that I get back never scores worse than the one that I started with.
 
