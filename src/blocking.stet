@@ -2,9 +2,7 @@
 // a roster safe. None of this is run.
 import ./moves { Placement }
 import ./pricing { changed }
-import ./safety {
-  avoids_leave, has_had_day_off, is_rested, is_safe, is_safe_day, is_safe_row, worked,
-}
+import ./safety { has_had_day_off, is_safe, is_safe_day, is_safe_row, worked }
 import ./ward { Duty, Leave, Person, Roster, Ward, off }
 
 // Leave, rest and the limit on runs all let someone take this duty.
@@ -141,19 +139,8 @@ proof fn day_stays_safe(ward: Ward, person: Person, row: [Duty], day: Int, to: D
 
   spec next = row.with_item_at(day, to)
   no_clashes(ward, person, row, day, to)
-  prove every other in -person.previous.size..row.size {
-    worked(person, next, other) == if other == day { to } else { worked(person, row, other) }
-  }
 
-  rested_means(ward, person, row, checked)
-  rested_means(ward, person, next, checked)
-  if ward.shift(next[checked]) is some(shift) {
-    prove avoids_leave(person, checked, shift)
-    prove is_rested(ward, person, next, checked, shift)
-    run_means(ward, person, row, checked)
-    run_means(ward, person, next, checked)
-    prove has_had_day_off(ward.rest, person, next, checked)
-  }
+  if ward.shift(next[checked]) is some(shift) { run_means(ward, person, row, checked) }
 }
 
 proof fn safe_is_allowed(ward: Ward, person: Person, row: [Duty], day: Int, to: Duty) {
@@ -164,29 +151,14 @@ proof fn safe_is_allowed(ward: Ward, person: Person, row: [Duty], day: Int, to: 
   claim is_allowed(ward, person, row, day, to)
 
   spec next = row.with_item_at(day, to)
-  prove is_safe_day(ward, person, next, day)
-  prove leaves_over(ward, person, day, to) == 0
-  rested_means(ward, person, next, day)
   prove every other in day - clash_reach..day + clash_reach + 1 {
     not does_clash(ward, worked(person, row, other), day - other, to)
-  } by {
-    if day < other < row.size {
-      prove is_safe_day(ward, person, next, other)
-      rested_means(ward, person, next, other)
-      prove worked(person, next, day) == to
-    } else if other < day {
-      prove worked(person, next, other) == worked(person, row, other)
-    }
   }
-
-  no_clashes(ward, person, row, day, to)
 
   if to != off {
     spec last = day + run_after(person, row, day)
     prove last < row.size and worked(person, row, last + 1) == off
     prove is_safe_day(ward, person, next, last)
-    run_means(ward, person, next, last)
-    prove not is_full(ward, person, row, day)
   }
 }
 
@@ -199,20 +171,6 @@ proof fn no_clashes(ward: Ward, person: Person, row: [Duty], day: Int, duty: Int
   spec near = range_list(day - clash_reach, day + clash_reach + 1)
   prove every other in day - clash_reach..day + clash_reach + 1 {
     near[other - day + clash_reach] == other
-  }
-
-  count_range(
-    near,
-    other => other < row.size and does_clash(ward, worked(person, row, other), day - other, duty),
-  )
-}
-
-proof fn rested_means(ward: Ward, person: Person, row: [Duty], day: Int) {
-  require 0 <= day < row.size
-  claim if ward.shift(row[day]) is some(shift) {
-    is_rested(ward, person, row, day, shift) == every earlier in day - clash_reach..day {
-      not is_too_soon(ward, worked(person, row, earlier), day - earlier, row[day])
-    }
   }
 }
 
@@ -260,12 +218,6 @@ proof fn clashes_change(
       each => each < row.size and does_clash(ward, worked(person, next, each), other - each, duty),
       each => each < row.size and does_clash(ward, worked(person, row, each), other - each, duty),
     )
-  } else {
-    count_same(
-      near,
-      each => each < row.size and does_clash(ward, worked(person, next, each), other - each, duty),
-      each => each < row.size and does_clash(ward, worked(person, row, each), other - each, duty),
-    )
   }
 }
 
@@ -295,12 +247,6 @@ proof fn clashes_grow(ward: Ward, person: Person, row: [Duty], end: Int, day: In
       each => each < end + 1 and does_clash(ward, worked(person, row, each), day - each, duty),
       each => each < end and does_clash(ward, worked(person, row, each), day - each, duty),
     )
-  } else {
-    count_same(
-      near,
-      each => each < end + 1 and does_clash(ward, worked(person, row, each), day - each, duty),
-      each => each < end and does_clash(ward, worked(person, row, each), day - each, duty),
-    )
   }
 }
 
@@ -313,12 +259,6 @@ pub proof fn idle_blocks(ward: Ward, person: Person, row: [Duty]) {
         and clashes_before(ward, person, row, row.size, day, duty)
           == clashes_before(ward, person, row, 0, day, duty)
     }
-  } by {
-    count_same(
-      range_list(day - clash_reach, day + clash_reach + 1),
-      each => each < row.size and does_clash(ward, worked(person, row, each), day - each, duty),
-      each => each < 0 and does_clash(ward, worked(person, row, each), day - each, duty),
-    )
   }
 
   claim every day in 0..row.size {
@@ -359,15 +299,6 @@ pub proof fn runs_change(person: Person, row: [Duty], day: Int, to: Duty, other:
     run_before(person, next, other) == run_before(person, row, other)
       and run_after(person, next, other) == run_after(person, row, other)
   }
-
-  spec (a, b) =
-    (other - run_before(person, next, other) - 1, other - run_before(person, row, other) - 1)
-  spec (c, d) =
-    (other + run_after(person, next, other) + 1, other + run_after(person, row, other) + 1)
-  prove a == day or worked(person, row, a) == off
-  prove b == day or worked(person, next, b) == off
-  prove c == day or worked(person, row, c) == off
-  prove d == day or worked(person, next, d) == off
 }
 
 // What the nearest day off on each side of a day sees, looking back toward it.
@@ -472,9 +403,6 @@ proof fn fullness_changes(ward: Ward, person: Person, row: [Duty], day: Int, to:
         }
   } by {
     runs_change(person, row, day, to, other)
-    runs_change(person, row, day, to, day)
-    runs_around(person, row, day)
-    runs_around(person, row.with_item_at(day, to), day)
   }
 }
 
@@ -500,7 +428,7 @@ pub proof fn change_is_safe(ward: Ward, roster: Roster, person: Int, day: Int, t
   require to == off or is_allowed(ward, ward.staff[person], roster[person], day, to)
   claim is_safe(ward, changed(roster, person, day, to))
 
-  no_clashes(ward, ward.staff[person], roster[person], day, to)
   prove is_allowed(ward, ward.staff[person], roster[person], day, to)
+
   allowed_is_safe(ward, ward.staff[person], roster[person], day, to)
 }

@@ -9,8 +9,7 @@ import ./blocking {
 }
 import ./moves { Placement, has_duty, may_change }
 import ./pricing {
-  all_off, changed, cover_step, day_cost, day_misses, days_of, price_of_change, total_step,
-  wish_price,
+  all_off, changed, day_cost, day_misses, days_of, price_of_change, total_step, wish_price,
 }
 import ./safety { is_safe, is_safe_row }
 import ./score {
@@ -80,9 +79,6 @@ pub fn Board.new(ward: Ward, roster: Roster) -> Board {
 
   var board = Board.idle(ward)
   for at, row in roster {
-    invariant board.is_sound() and identical(board.ward, ward)
-    invariant every done in 0..at { board.rows[done] == roster[done] }
-
     for day, duty in row {
       invariant board.is_sound() and identical(board.ward, ward)
       invariant every done in 0..at { board.rows[done] == roster[done] }
@@ -255,11 +251,6 @@ pub fn Board.assign(edit self, placement: Placement) {
   prove from == row[day]
   prove @wish_cost(person, day, to) == day_cost(wishes, day, to)
     and @wish_cost(person, day, from) == day_cost(wishes, day, from)
-  prove @tallies[person * @duties + to].one_more == total_step(wishes, @days, to, days_of(row, to))
-  prove @tallies[person * @duties + from].one_fewer
-    == -total_step(wishes, @days, from, days_of(row, from) - 1)
-  prove @joining_price(day, to) == cover_step(to, surplus(@ward, @rows, day, to))
-  prove @leaving_price(day, from) == -cover_step(from, surplus(@ward, @rows, day, from) - 1)
   proof price_of_change(@ward, @rows, person, day, to)
   @rows = proof_only(changed(@rows, person, day, to))
 
@@ -399,10 +390,7 @@ inline fn Tally.reprice(edit self) -> Bool {
   claim @one_more == step_of(@limits, @count) and @one_fewer == -step_of(@limits, @count - 1)
 
   var more = 0, fewer = 0
-  for at, limit in @limits {
-    invariant more == step_of(@limits[..at], @count)
-      and fewer == -step_of(@limits[..at], @count - 1)
-
+  for limit in @limits {
     more += limit.one_more(@count)
     fewer -= limit.one_more(@count - 1)
   }
@@ -452,11 +440,7 @@ inline fn Board.run_before(self, person: u32, day: Int) -> Int {
 
   row = @spot(person, 0)
   var first = day
-  while first > 0 and @grid[row + first - 1] != off {
-    invariant 0 <= first <= day and every other in first..day { @rows[person][other] != off }
-
-    first -= 1
-  }
+  while first > 0 and @grid[row + first - 1] != off { first -= 1 }
 
   run = if first == 0 { day + @previous_run[person] } else { day - first }
   proof run_before_is(@ward.staff[person], @rows[person], day, run)
@@ -469,11 +453,7 @@ inline fn Board.run_after(self, person: u32, day: Int) -> Int {
 
   row = @spot(person, 0)
   var next = day + 1
-  while next < @days and @grid[row + next] != off {
-    invariant day < next <= @days and every other in day + 1..next { @rows[person][other] != off }
-
-    next += 1
-  }
+  while next < @days and @grid[row + next] != off { next += 1 }
 
   proof run_after_is(@ward.staff[person], @rows[person], day, next - day - 1)
   next - day - 1
@@ -544,13 +524,6 @@ fn Board.block_leave(edit self, ward: Ward, person: u32, leave: Leave) {
   )
 
   for index, shift in ward.shifts {
-    invariant @has_added(
-      old self,
-      (at, other, kind) => Int(
-        at == person and kind <= index and falls_in(ward, leave, other, kind)
-      ),
-    )
-
     is_overnight = shift.start + shift.minutes > minutes_per_day
     first = max(leave.first - Int(is_overnight), 0)
     spec before = self
@@ -591,7 +564,6 @@ fn Board.add_wishes(edit self, ward: Ward, at: u32, person: Person) {
 
   spec priced = self
   for duty in 0..@duties {
-    invariant @tallies.size == priced.tallies.size
     invariant every spot in 0..at * @duties { @tallies[spot] == priced.tallies[spot] }
     invariant every done in 0..duty {
       is_tally_of(
@@ -629,7 +601,6 @@ fn Board.add_wish(edit self, at: u32, wish: Wish) {
   (:have(named, days) | :avoid(named, days)) = wish.request else return
   is_wanted = wish.request is :have(_, _)
   for index, wished in days {
-    invariant has_same_blocks(@cells, old @cells)
     invariant every other in 0..@people {
       every day in 0..@days {
         every duty in 0..@duties {
@@ -646,7 +617,6 @@ fn Board.add_wish(edit self, at: u32, wish: Wish) {
 
     spec before = self
     for kind in 0..@duties {
-      invariant has_same_blocks(@cells, old @cells)
       invariant every other in 0..@people {
         every day in 0..@days {
           every duty in 0..@duties {

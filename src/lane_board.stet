@@ -4,8 +4,8 @@ part lane_board/setup, lane_board/blocks, proofs/lane_board
 
 import ./blocking {
   all_clashes_grow, allowed_is_safe, ban_is_lifted, ban_is_swapped_out, bans_on, clashes_before,
-  does_clash, filling, idle_blocks, leaves_over, lifted, reasons_change, run_after, run_before,
-  run_before_is, run_blocks, shifts_against,
+  does_clash, filling, idle_blocks, leaves_over, lifted, reasons_change, run_before_is, run_blocks,
+  shifts_against,
 }
 import ./board { Limit, Step, final_run, find_clashes, idle_points, limits_on, step_of }
 import ./moves { Placement, has_duty, may_change }
@@ -214,15 +214,9 @@ pub inline fn LaneBoard.first_willing<n>(
       lows[k] == forbidden or any done in 0..row { prices[done][k] == lows[k] }
     }
 
-    spec (earlier, earlier_lows) = (prices, lows)
     for k in 0..lanes {
-      invariant every done in 0..row { prices[done] == earlier[done] }
       invariant every lane in 0..k {
         prices[row][lane] == forbidden or column.states[row * lanes + lane] & tested == wanted
-      }
-
-      invariant every lane in 0..lanes {
-        lows[lane] == earlier_lows[lane] or (lane < k and lows[lane] == prices[row][lane])
       }
 
       person = row * lanes + k
@@ -273,23 +267,7 @@ inline fn Column.first_seated<n>(
     }
 
     for k in 0..lanes {
-      invariant every lane in 0..lanes {
-        is_turn_of(prices, enough, turns[lane]) or turns[lane] == u16.max_value()
-      }
-
-      invariant every done in 0..row {
-        every lane in 0..lanes {
-          if prices[done][lane] <= enough { is_turn_of(prices, enough, turns[lane]) }
-        }
-      }
-
-      invariant every lane in 0..k {
-        if prices[row][lane] <= enough { is_turn_of(prices, enough, turns[lane]) }
-      }
-
       turn = @seats[row * lanes + k] -% first_seat
-      prove turn % 256 == row * lanes + k
-      prove if prices[row][k] <= enough { is_turn_of(prices, enough, turn) }
       turns[k] = if prices[row][k] <= enough { min(turns[k], turn) } else { turns[k] }
     }
   }
@@ -442,16 +420,7 @@ inline fn Column.shift_costs<n>(edit self, person: Staffer, cost: Cost) {
     }
   }
 
-  for kind in 0..duties {
-    invariant every duty in 0..duties {
-      every other in 0..n {
-        @wish_costs[duty][other]
-          == (old @wish_costs)[duty][other] - if other == person and duty < kind { cost } else { 0 }
-      }
-    }
-
-    @wish_costs[kind][person] -= cost
-  }
+  for kind in 0..duties { @wish_costs[kind][person] -= cost }
 }
 
 inline fn LaneBoard.move_cover<n>(edit self, day: Day, from: Kind, to: Kind) {
@@ -493,7 +462,8 @@ inline fn LaneBoard.strip<n>(self, person: Staffer, day: Day) -> read Strip {
   @strips[person * @pages + day / lanes]
 }
 
-// Nothing says that a score fits in 64 bits, though it would take a file of terabytes not to.
+// This is the one sum that may keep its guard: the score has 64 bits, and no bound is claimed for
+// it.
 inline fn add_points(edit score: Int, points: Int) { score += points }
 
 inline fn Covers.staff(edit self, lane: Int, duty: Kind, change: i32) {

@@ -41,13 +41,7 @@ pub fn LaneMarket.new<n>(take board: LaneBoard<n>, take rng: random.Rng) -> Lane
   claim result.board.rows == board.rows and result.board.bans == board.bans
 
   var page = Page {}
-  for duty in 0..duties {
-    invariant every from in 0..duties {
-      every to in 0..duties { from == to or page.prices[from][to] == [forbidden; lanes] }
-    }
-
-    page.prices[duty][duty] = [-max_price; lanes]
-  }
+  for duty in 0..duties { page.prices[duty][duty] = [-max_price; lanes] }
 
   var market = LaneMarket {
     pages: List.filled(board.pages, page),
@@ -61,8 +55,6 @@ pub fn LaneMarket.new<n>(take board: LaneBoard<n>, take rng: random.Rng) -> Lane
     invariant market.is_in_order()
 
     for person in 0..market.board.people {
-      invariant market.is_in_order()
-
       market.join_crew(person, day, market.board.duty(person, day))
     }
   }
@@ -124,7 +116,6 @@ simd fn LaneMarket.change_crew<n>(edit self, person: Staffer, day: Day, to: Kind
   claim @is_in_order() and @board.rows == changed(old @board.rows, person, day, u32(to))
 
   from = @board.duty(person, day)
-  prove has_duty(@board.rows, person, day, from)
   @board.leave_crew(person, day, from)
   @withdraw_offers(person, day, from)
   @board.assign(person, day, to)
@@ -160,10 +151,6 @@ inline fn LaneMarket.withdraw_offers<n>(edit self, person: Staffer, day: Day, fr
         or holder_at(@pages, day, from, to) != person
     }
 
-    prove every to in 0..duties {
-      to == held.trailing_zeros() or (masks.clear_first_set_bit(held) >> to) & 1 == (held >> to) & 1
-    }
-
     @find_offer(day, from, held.trailing_zeros())
     held = masks.clear_first_set_bit(held)
   }
@@ -181,8 +168,6 @@ inline fn LaneMarket.join_crew<n>(edit self, person: Staffer, day: Day, duty: Ki
 
   @board.join_crew(person, day, duty)
   for step in 1..duties {
-    invariant is_newer(@pages, old @pages, @board)
-
     to = duty ^ step  // This goes through the other duties without a branch.
     @bid(day, duty, to, person, @board.price(person, day, duty, to))
   }
@@ -211,7 +196,6 @@ inline fn LaneMarket.review_changes<n>(edit self) {
   claim @pages.size == @board.pages and is_all_current(@pages, @board)
 
   for at in 0..@board.repriced.size {
-    invariant is_newer(@pages, old @pages, @board)
     invariant every done in 0..at {
       every from in 0..duties {
         listed = @board.repriced.items[done]
@@ -235,7 +219,6 @@ inline fn LaneMarket.review_change<n>(edit self, person: Staffer, day: Day, to: 
   proof willing_is_free(@board)
   from = @board.duty(person, day)
   price = @board.price(person, day, from, to)
-  prove (price != forbidden) == @board.is_willing(person, day, from, to)
   prove every other in 0..duties {
     if has_duty(@board.rows, person, day, other) { other == from }
   }
@@ -258,7 +241,6 @@ inline fn LaneMarket.review_tally<n>(edit self, person: Staffer, duty: Kind) {
 
   var count: Size = 0
   strips = @board.strips[person * @board.pages..][..@pages.size]
-  prove person < @board.people
   for number, edit page in @pages {
     invariant is_newer(@pages, old @pages, @board)
 
@@ -297,8 +279,6 @@ inline fn LaneMarket.review_tally<n>(edit self, person: Staffer, duty: Kind) {
 
   proof willing_is_free(@board)
   for at in 0..count {
-    invariant is_newer(@pages, old @pages, @board)
-
     offer = Int(@withdrawn[at])
     @find_offer(offer / duties, @board.duty(person, offer / duties), offer % duties)
   }
@@ -322,21 +302,12 @@ inline fn Page.review(
   (who, duty) = (u16(person), u8(from))
   var prices = [Price(0); lanes]
   for k in 0..lanes {
-    invariant every done in 0..k {
-      prices[done] == forbidden or (strip.duty[done] == from and strip.blocks[to][done] == 0)
-    }
-
     price = strip.wish_cost[to][k] - strip.wish_cost[from][k] + for_totals
     prices[k] = if (strip.duty[k] == duty) & (strip.blocks[to][k] == 0) { price } else { forbidden }
   }
 
   (offered, holders) = (@prices[from][to], @holders[from][to])
   for k in 0..lanes {
-    invariant @has_taken_bids(old self, strip, person)
-    invariant every later in k..lanes {
-      @prices[from][to][later] == offered[later] and @holders[from][to][later] == holders[later]
-    }
-
     @holders[from][to][k] = if prices[k] < offered[k] { who } else { holders[k] }
     @prices[from][to][k] = min(prices[k], offered[k])
   }
@@ -369,12 +340,8 @@ inline fn LaneMarket.reprice_days<n>(edit self) {
   var stale = replace(edit @stale_pages, 0)
   if @pages.size < 64 { stale &= (u64(1) << @pages.size) - 1 }
   while stale != 0 {
-    invariant has_same_offers(@pages, old @pages)
-
     var number = stale.trailing_zeros()
     while number < @pages.size {
-      invariant has_same_offers(@pages, old @pages)
-
       @pages[number].reprice(@board.covers[number])
       number += 64
     }
@@ -450,12 +417,9 @@ inline fn LaneMarket.move_at_price<n>(edit self, day: Day, price: i16) -> Move {
     invariant has_real_offers(@pages, day, tied)
 
     for to in 0..duties {
-      invariant has_real_offers(@pages, day, tied)
-
       if from == to { continue }
       alone = covers.leaving[from][lane] + covers.joining[to][lane]
       total = page.prices[from][to][lane] + min(alone, page.prices[to][from][lane])
-      prove if total == price { price_at(@pages, day, from, to) != forbidden }
       tied = with_bit_if(total == price, tied, from * duties + to)
     }
   }
@@ -470,11 +434,6 @@ inline fn LaneMarket.move_at_price<n>(edit self, day: Day, price: i16) -> Move {
       0 <= chosen < 16 and price_at(@pages, day, chosen / duties, chosen % duties) != forbidden
     }
 
-    prove (tied >> tied.trailing_zeros()) & 1 == 1 and tied.trailing_zeros() < 16
-    prove every at in 0..16 {
-      (masks.clear_first_set_bit(tied) >> at) & 1 <= (tied >> at) & 1
-    }
-
     ties += 1
     next = tied.trailing_zeros()
     chosen = if pick(edit @rng, ties) == 0 { next } else { chosen }
@@ -484,6 +443,8 @@ inline fn LaneMarket.move_at_price<n>(edit self, day: Day, price: i16) -> Move {
   (from, to) = (chosen / duties, chosen % duties)
   is_swap = page.prices[to][from][lane] < covers.leaving[from][lane] + covers.joining[to][lane]
   prove is_current(@pages, @board, day, from, to) and is_current(@pages, @board, day, to, from)
+
+  // Both offers are current, so the person and any partner may make their changes.
   proof free_is_allowed(@board, page.holders[from][to][lane], day, from, to)
   proof free_is_allowed(@board, page.holders[to][from][lane], day, to, from)
   Move {

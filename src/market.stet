@@ -187,8 +187,6 @@ fn Market.apply_price_changes(edit self) {
 
     (person, duty) = @board.repriced_tallies[at]
     for day in 0..@board.days {
-      invariant @is_all_current()
-
       from = @board.duty(person, u32(day))
       if from == duty {
         @review_day(person, u32(day))
@@ -207,8 +205,6 @@ inline fn Market.review_day(edit self, person: u32, day: u32) {
 
   from = @board.duty(person, day)
   for to in 0..@board.duties {
-    invariant @is_newer_than(old self)
-
     if to != from { @review(person, day, from, u32(to)) }
   }
 }
@@ -301,16 +297,14 @@ fn Market.move_at_price(edit self, day: u32, price: Int) -> Move {
     invariant if chosen is some(move) { is_fair(move, @board.ward, @board.rows, @board.bans) }
 
     for to in 0..@board.duties {
-      invariant if chosen is some(move) { is_fair(move, @board.ward, @board.rows, @board.bans) }
-
       there = @offers[@offer_at(day, u32(from), u32(to))]
       back = @offers[@offer_at(day, u32(to), u32(from))]
       alone = @board.leaving_price(day, u32(from)) + @board.joining_price(day, u32(to))
       if there.price + min(alone, back.price) != price { continue }
 
+      // Both offers are current, so the person and any partner may make their changes.
       proof open_is_allowed(@board, there.person, day, from, to)
       proof open_is_allowed(@board, back.person, day, to, from)
-      prove @is_current(day, from, to) and @is_current(day, to, from)
       ties += 1
       if pick(edit @rng, ties) > 0 { continue }
       partner: u32? = if back.price < alone { back.person } else { none }

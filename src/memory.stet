@@ -139,10 +139,6 @@ fn Memory.circle_closed_by(self, fingerprint: u64, gap: Gap) -> Int? {
     ((other ^ fingerprint) >> 48 == 0) == (other >> 48 == fingerprint >> 48)
   } by bits
 
-  prove every other: u64 {
-    if other >> 48 == fingerprint >> 48 { bucket_of(other) == bucket_of(fingerprint) }
-  }
-
   var circle: Int = gap
   while circle <= longest_circle {
     invariant circle >= 1
@@ -153,7 +149,6 @@ fn Memory.circle_closed_by(self, fingerprint: u64, gap: Gap) -> Int? {
     invariant has_kept_slot(@seen, max(@visits - circle, @visits - longest_circle - 1), fingerprint)
 
     visit = @ring[(@visits + 1 - circle).floor_mod(ring_size)]
-    prove is_record_of(visit, @seen, @visits - circle)
     if visit.fingerprint == fingerprint { return circle }
     if (visit.fingerprint ^ fingerprint) >> (64 - slot_bits) == 0 { break }
     circle += visit.gap

@@ -163,14 +163,12 @@ fn count_cover(ward: Ward, roster: Roster) -> (List<Shortage>, Int) {
 
   var shortages = List<Shortage>(), spare = 0
   for day, needs in ward.cover {
-    invariant every listed in shortages { listed.day < day }
     invariant shortages.sum(each => each.missing)
       == range_list(0, day).sum(done => missing_on(ward, roster, done))
     invariant spare == range_list(0, day).sum(done => spare_on(ward, roster, done))
 
     spec (missing_before, spare_before) = (shortages.sum(each => each.missing), spare)
     for at, wanted in needs {
-      invariant every listed in shortages { comes_before(listed, day, at + 1) }
       invariant shortages.sum(each => each.missing)
         == missing_before
           + range_list(1, at + 1).sum(shift => max(-surplus(ward, roster, day, shift), 0))
@@ -180,7 +178,6 @@ fn count_cover(ward: Ward, roster: Roster) -> (List<Shortage>, Int) {
 
       duty = u32(at + 1)
       missing = wanted - roster.count(row => row[day] == duty)
-      prove missing == -surplus(ward, roster, day, duty)
       if missing > 0 {
         shortages.push(Shortage { day, shift: duty, needed: wanted, missing })
       } else {

@@ -161,6 +161,7 @@ fn Search.run<M: MoveFinder>(take self, max_moves: Int) -> Proposal {
 
   @memory.visit(@fingerprint)
   while @moves < max_moves and @best_score > 0 {
+    // The roster is safe after every move, and the best one only gets better.
     invariant @is_between_moves() and @best_score <= old @best_score
 
     if not @make_move() { break }
@@ -195,8 +196,6 @@ fn Search.make_move<M: MoveFinder>(edit self) -> Bool {
   claim @is_between_moves() and @best_score <= old @best_score
 
   while @history.get(@first_ban) is some(ban) and @moves - ban.move_number >= @memory.ban {
-    invariant @is_between_moves()
-
     _ = @lift_oldest_ban()
   }
 
@@ -224,7 +223,6 @@ fn Search.trim_history<M: MoveFinder>(edit self) {
   @history.remove_range(0, spent)
   @first_ban -= spent
   @first_since_best -= spent
-  prove identical(@history[@first_since_best..], (old @history)[old @first_since_best..])
 }
 
 // Returns false if there's none.
@@ -233,7 +231,6 @@ fn Search.lift_oldest_ban<M: MoveFinder>(edit self) -> Bool {
   claim @is_in_order() and identical(@market.rows(), (old @market).rows())
 
   ban = @history.get(@first_ban) else return false
-  prove @market.bans()[0] == ban.placement
   @market.lift_ban(ban.placement)
   @first_ban += 1
   true
@@ -259,8 +256,6 @@ fn Search.escape<M: MoveFinder>(edit self) {
 
     person = u32(@rng.below(@people))
     for day in first_day..first_day + days {
-      invariant @is_between_moves()
-
       if @market.duty(person, u32(day)) != off {
         proof change_is_safe(@ward, @market.rows(), person, day, off)
         @place(Placement { person, day: u32(day), duty: off })
@@ -311,9 +306,6 @@ fn Search.return_to_best<M: MoveFinder>(edit self) {
     invariant @is_on(@ward)
       and identical(@market.bans(), (old @market).bans())
       and @restored.size == (old @restored).size
-    invariant every spot in 0..64 * @restored.size {
-      if has_bit(@restored, spot) { @has_spot(@first_since_best, spot) }
-    }
 
     invariant every person in 0..@people {
       every day in 0..@days {
@@ -331,10 +323,8 @@ fn Search.return_to_best<M: MoveFinder>(edit self) {
     if not set_bit(edit @restored, @spot(placement)) { @market.assign(placement) }
   }
 
-  prove identical(changes[..@history.size - @first_since_best], changes)
   prove @market.rows() == @best
   for at in @first_since_best..@history.size {
-    invariant @restored.size == (old @restored).size
     invariant every spot in 0..64 * @restored.size {
       if has_bit(@restored, spot) { @has_spot(at, spot) }
     }
@@ -354,9 +344,6 @@ inline fn set_bit(edit bits: [u64], at: Size) -> Bool {
   }
 
   (word, bit) = (bits[at / 64], u64(1) << (at % 64))
-  prove every place in 0..64 {
-    (((word | bit) >> place) & 1 == 1) == ((word >> place) & 1 == 1 or place == at % 64)
-  }
 
   bits[at / 64] = word | bit
   word & bit != 0

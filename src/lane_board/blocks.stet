@@ -259,7 +259,6 @@ inline fn RunEnds.new(
   (before, left_run) = runs_before(window)
   (after, right_run) = runs_after(window)
   (left, right) = (day - before - 1, day + after + 1)
-  proof window_shows_runs(person, row, day, window, before, left_run, after, right_run)
   RunEnds {
     day,
     left,
@@ -323,10 +322,6 @@ inline fn read_window(bits: [u8], row: Size, first: Size) -> u64 {
     every bit in 0..8 {
       is_set(word, 8 * byte + bit) == is_set(bits[row + first / 8 + byte], bit)
     }
-  }
-
-  prove every at in 0..=2 * run_reach {
-    is_set(word >> (first % 8), at) == is_set(word, at + first % 8)
   }
 
   word >> (first % 8)

@@ -16,7 +16,6 @@ pub fn LaneBoard.new<n>(ward: Ward, roster: Roster) -> LaneBoard<n>? {
   var board = try LaneBoard.idle<n>(ward)
   for at, row in roster {
     invariant board.is_sound() and identical(board.ward, ward)
-    invariant every done in 0..at { board.rows[done] == roster[done] }
 
     for day, duty in row {
       invariant board.is_sound() and identical(board.ward, ward)
@@ -129,24 +128,7 @@ fn idle_covers(ward: Ward) -> List<Covers> {
 
   var covers = List.filled(ward.days.ceil_div(lanes), Covers {})
   for day, needs in ward.cover {
-    invariant covers.size == (ward.days + lanes - 1) / lanes
-    invariant every other in 0..ward.days {
-      every duty in 0..=ward.shifts.size {
-        if other < day or duty == off {
-          is_cover_of(
-            covers[other / lanes],
-            other % lanes,
-            duty,
-            surplus(ward, all_off(ward), other, duty),
-          )
-        } else {
-          covers[other / lanes].surplus[duty][other % lanes] == 0
-        }
-      }
-    }
-
     for at, needed in needs {
-      invariant covers.size == (ward.days + lanes - 1) / lanes
       invariant every other in 0..ward.days {
         every duty in 0..=ward.shifts.size {
           if other < day or duty == off or (other == day and duty <= at) {
@@ -162,7 +144,6 @@ fn idle_covers(ward: Ward) -> List<Covers> {
         }
       }
 
-      prove surplus(ward, all_off(ward), day, at + 1) == -needed
       covers[day / lanes].staff(day % lanes, at + 1, i32(-needed))
     }
   }
@@ -281,7 +262,6 @@ fn LaneBoard.add_worked<n>(edit self, at: Staffer, person: Person) {
 
   if @max_run is none { return }
   for bit in 0..run_reach {
-    invariant @worked.size == (old @worked).size
     invariant every other in 0..@people {
       every each in 0..8 * @bytes_per_person {
         has_bit(@worked, other * @bytes_per_person, each)
@@ -306,7 +286,6 @@ fn LaneBoard.add_wishes<n>(edit self, ward: Ward, at: Staffer, person: Person) -
   claim if result { has_wish_costs(@strips, @pages, ward, at + 1) }
 
   for index, wish in person.wishes {
-    invariant has_same_duties(@strips, old @strips)
     invariant every other in 0..ward.staff.size {
       every day in 0..ward.days {
         every duty in 0..duties {
@@ -356,7 +335,6 @@ fn add_wish(
   (:have(named, days) | :avoid(named, days)) = wish.request else return true
   is_wanted = wish.request is :have(_, _)
   for index, wished in days {
-    invariant has_same_duties(strips, old strips)
     invariant every other in 0..ward.staff.size {
       every day in 0..ward.days {
         every duty in 0..duties {
@@ -373,7 +351,6 @@ fn add_wish(
 
     spec before = strips
     for kind in 0..ward.shifts.size + 1 {
-      invariant has_same_duties(strips, old strips)
       invariant every other in 0..ward.staff.size {
         every day in 0..ward.days {
           every duty in 0..duties {
@@ -413,8 +390,6 @@ fn LaneBoard.add_change_costs<n>(edit self, at: Staffer) {
     and every day, column in @columns { column.states == (old @columns)[day].states }
 
   for day in 0..@columns.size {
-    invariant @columns.size == (old @columns).size
-      and every other, column in @columns { column.states == (old @columns)[other].states }
     invariant has_change_costs(@columns, @ward, @rows, at)
     invariant every done in 0..day {
       every duty in 0..duties {
@@ -468,7 +443,6 @@ fn LaneBoard.add_totals<n>(
     if not are_light(limits) { return false }
     first = find_steps(edit @steps, edit known, limits, ward.days)
     count = if duty == off { ward.days } else { 0 }
-    prove count == days_of(all_off(ward)[at], duty)
     @tallies[at][duty].step = u32(first + 1 + count)
     @reprice_tally(at, duty)
   }
@@ -496,7 +470,6 @@ fn find_steps(
   first = steps.size
   for count in -1..days + 1 {
     invariant (old steps).is_prefix_of(steps) and steps.size == first + 1 + count
-    invariant every done in -1..count { steps[first + 1 + done] == step_of(limits, done) }
 
     steps.push(step_at(limits, count))
   }
@@ -510,9 +483,7 @@ fn are_light(limits: [Limit]) -> Bool {
   claim result == (limits.sum(limit => limit.weight) <= max_cost)
 
   var weight = 0
-  for at, limit in limits {
-    invariant weight == limits[..at].sum(each => each.weight) and 0 <= weight <= max_cost
-
+  for limit in limits {
     weight += limit.weight
     if weight > max_cost { return false }
   }
@@ -527,7 +498,6 @@ fn step_at(limits: [Limit], count: Int) -> Cost {
 
   var step = 0
   for at, limit in limits {
-    invariant step == step_of(limits[..at], count)
     invariant step.abs() <= limits[..at].sum(each => each.weight) <= max_cost
 
     step += limit.one_more(count)

@@ -313,46 +313,6 @@ spec fn RunEnds.blocks(self, change: Int, day: Int, duty: Int) -> Int {
   if duty == off { 0 } else { @filling(change, day) }
 }
 
-proof fn window_shows_runs(
-  person: Person,
-  row: [Duty],
-  day: Int,
-  window: u64,
-  before: Int,
-  left_run: Int,
-  after: Int,
-  right_run: Int,
-) {
-  require shows(window, person, row, day)
-
-  require is_run_down(window, run_reach, before), is_run_up(window, run_reach, after)
-  require if before == run_reach {
-    left_run == run_reach
-  } else {
-    is_run_down(window, run_reach - before - 1, left_run - before)
-  }
-
-  require if after == run_reach {
-    right_run == run_reach
-  } else {
-    is_run_up(window, run_reach + after + 1, right_run - after)
-  }
-
-  claim before == min(run_before(person, row, day), run_reach)
-  claim after == min(run_after(person, row, day), run_reach)
-  claim if before < run_reach {
-    left_run == min(before + run_before(person, row, day - before - 1), run_reach - 1)
-  }
-
-  claim if after < run_reach {
-    right_run == min(after + run_after(person, row, day + after + 1), run_reach - 1)
-  }
-
-  prove every other in day - run_reach..=day + run_reach {
-    is_set(window, other - day + run_reach) == (worked(person, row, other) != off)
-  }
-}
-
 // There's room to list this many changes to someone's blocks.
 spec fn LaneBoard.can_block<n>(self, person: Int, changes: Int) -> Bool {
   @has_shape()
@@ -513,8 +473,6 @@ pub proof fn hidden_is_unwilling<n>(
       }
     }
   }
-
-  prove every to in 0..duties { is_blocked(state | all_blocked, to) }
 }
 
 pub proof fn strip_shows_free<n>(board: LaneBoard<n>, person: Int, page: Int) {
