@@ -134,3 +134,16 @@ test "a file that's missing or wrong is named" with scenarios {
       == CommandResult { exit_code: 2, stderr: "roster: start: 'Bo' has no row\n" }
   })
 }
+
+test "a shift from 24:00 isn't put a day early, and so into leave" with scenarios {
+  with_tool(() => {
+    write_file(
+      "ward",
+      "days 2 from mon\nshift N 24:00-08:00\ncover 1 N on 1\nrest 11h\nstaff Ann\nleave Ann 2\n",
+    )
+    expect run_command("ward --moves 10") == CommandResult {
+      exit_code: 2,
+      stderr: "roster: ward:2: a shift can't start at 24:00: write 00:00, and count it on the next day\n",
+    }
+  })
+}
