@@ -35,6 +35,24 @@ test "a shift may end at midnight, or last a whole day" {
   expect ward.shifts[3].minutes == 8 * 60 and ward.shifts[4].minutes == 24 * 60
 }
 
+// In minutes after the day's first midnight, so 24:00 is 1,440.
+type WrittenTime = Int where 0 <= it <= 24 * 60
+
+test "a shift starts when it's said to, and ends when the clock next shows its end" (
+  start: WrittenTime,
+  end: WrittenTime,
+) {
+  times = [start, end].map(time => "{time / 60}:{(time % 60).zero_pad(2)}").join("-")
+  ward = with_lines("shift X {times}") catch _ {
+    expect start == 24 * 60  // It wouldn't start on the day that it belongs to.
+    return
+  }
+
+  shift = ward.shifts[3]
+  expect shift.start == start
+  expect clock(start + shift.minutes) == clock(end)
+}
+
 test "a later cover line replaces an earlier one on its own days" {
   cover = with_lines("cover 3 E,L\ncover 1 E on sat,5-6").cover
   expect cover.map(needs => needs[0]) == [3, 1, 3, 3, 1, 1, 3, 3, 1]
