@@ -19,6 +19,8 @@
 - Cover is a minimum, and anyone on the staff can work any shift, but only one shift a day.
 - A shift belongs to the day that it starts on, for cover, wishes and runs of days.
 - A shift that ends at the time that it starts lasts 24 hours.
+- A shift may end at `24:00`, but one that starts then is refused, since that's `00:00` on the next
+  day, and it would belong to that one.
 - Shifts can't overlap, even with `rest 0h`. Where several rests apply, the longest is owed.
 - A rest from one kind of shift to another is owed even if other shifts come between them.
 - Someone with no `previous` line is taken to be fully rested on day 1. Previous days aren't checked

@@ -3,7 +3,7 @@ must only panic explicitly
 
 import ./ward {
   Count, Day, DayCount, Duty, ExtraRest, Leave, Person, Request, RestMinutes, RestRules, Shift,
-  Ward, Weekday, Wish, max_count, max_days, max_rest_days, max_weight, minutes_per_day,
+  TimeOfDay, Ward, Weekday, Wish, max_count, max_days, max_rest_days, max_weight, minutes_per_day,
 }
 import ./words { BadFile, bad, duty_named, number, range, shift_named }
 
@@ -99,7 +99,8 @@ fn Draft.add_shift(edit self, name: Str, times: Str) {
   }
 
   (from, some(to)) = times.cut('-') else fail bad("expected {usage("shift")}")
-  start = words.time_of_day(from)
+  start = TimeOfDay.of(words.time_of_day(from))
+    else fail bad("a shift can't start at 24:00: write 00:00, and count it on the next day")
   end = words.time_of_day(to)
   minutes = if end > start { end - start } else { end + minutes_per_day - start }
   @shifts.push(Shift { name, start, minutes })

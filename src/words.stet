@@ -1,5 +1,5 @@
 // Reads files that have one statement on each line, and the values in their words.
-import ./ward { Count, Duty, Shift, TimeOfDay, off }
+import ./ward { Count, Duty, Shift, minutes_per_day, off }
 
 // Something is wrong with the line that's being read.
 pub data BadLine { message: Text }
@@ -34,9 +34,11 @@ pub fn range(word: Str, low: Count, high: Count, what: Str) -> (Count, Count) {
   (first, last)
 }
 
-// Reads "07:30" as minutes after midnight. "24:00" is midnight too.
-pub fn time_of_day(word: Str) -> TimeOfDay {
-  if word == "24:00" { return 0 }
+// Reads "07:30" as minutes after midnight. "24:00" is the midnight that ends the day.
+pub fn time_of_day(word: Str) -> Int {
+  claim if succeeds { 0 <= result <= minutes_per_day }
+
+  if word == "24:00" { return minutes_per_day }
   (hours, some(minutes)) = word.cut(':') else fail bad("expected a time like 07:30, not '{word}'")
   if minutes.size != 2 { fail bad("expected a time like 07:30, not '{word}'") }
   60 * number(hours, 0, 23, "an hour") + number(minutes, 0, 59, "minutes")
