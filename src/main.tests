@@ -147,3 +147,13 @@ test "a shift from 24:00 isn't put a day early, and so into leave" with scenario
     }
   })
 }
+
+test "leave isn't lost in a comment that ends with a lone CR" with scenarios {
+  with_tool(() => {
+    write_file(
+      "ward",
+      "days 1 from mon\nshift D 09:00-17:00\ncover 1 D\nrest 11h\nstaff Ann # new\rleave Ann 1\n",
+    )
+    expect run_command("ward --moves 10").stdout.contains("\nAnn -\n")
+  })
+}
