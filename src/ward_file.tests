@@ -135,21 +135,50 @@ fn file_for(ward: Ward) -> Text {
   lines.join("\n")
 }
 
+// A file has no way to write a wish about no days.
+fn writable_ward(edit rng: random.Rng) -> Ward {
+  var ward = random_ward(edit rng, max_days: 20)
+  for edit person in ward.staff {
+    person.wishes.retain(wish => wish.request is not :have(_, []) | :avoid(_, []))
+  }
+
+  ward
+}
+
 test "no leave, rest, cover or wish is lost or changed on the way in" (
   seed: u64,
   first_weekday: Weekday,
 ) {
   var rng = random.new(seed)
-  var ward = Ward { ..random_ward(edit rng, max_days: 20), first_weekday }
+  var ward = Ward { ..writable_ward(edit rng), first_weekday }
   ward.rest.minutes += rng.below(60)
   for edit shift in ward.shifts { shift.start += rng.below(60) }
 
-  // A file has no way to write a wish about no days.
-  for edit person in ward.staff {
-    person.wishes.retain(wish => wish.request is not :have(_, []) | :avoid(_, []))
+  expect parse(file_for(ward)) == ward
+}
+
+// These are all of Unicode's mandatory line breaks.
+const line_breaks: List<Text> = [
+  "\n",
+  "\r\n",
+  "\r",
+  "\u{b}",
+  "\u{c}",
+  "\u{85}",
+  "\u{2028}",
+  "\u{2029}",
+]
+
+test "each line counts as one, however it ends and whatever comment it has" (seed: u64) {
+  var rng = random.new(seed), text = ""
+  plain = file_for(writable_ward(edit rng))
+  for line in plain.lines() {
+    comment = ["", "#", " # leave P0 1"][rng.below(3)]
+    text.add("{line}{comment}{line_breaks[rng.below(line_breaks.size)]}")
   }
 
-  expect parse(file_for(ward)) == ward
+  expect parse(text) == parse(plain)
+  expect complaint("{text}holiday").starts_with("{plain.lines().size + 1}: ")
 }
 
 test "a weekday stands for just the days that fall on it" (first: Weekday, named: Weekday) {
