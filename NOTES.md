@@ -34,5 +34,6 @@
   off there, and `-` doesn't grant leave. Everything from a line that begins `Score:` is ignored.
 - If no roster scores lower than the start, the start comes back unchanged. Otherwise any shift may
   have moved, since the score doesn't count changes.
+- In both files, a line ends at any of Unicode's line breaks, such as a lone CR or a form feed.
 - Names are case-sensitive, and can't have a comma, a colon or a control character. A shift can't be
   called `off`, `.`, `-`, `not`, `total`, `on` or `weight`.

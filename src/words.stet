@@ -9,9 +9,23 @@ pub data BadFile { line: Int?, message: Text }
 
 pub fn bad(take message: Text) -> BadLine { BadLine { message } }
 
+// Text that's pasted in from other programs can end its lines with these. CR LF has to come first.
+const other_line_ends: List<Text> = [
+  "\r\n",
+  "\r",
+  "\u{b}",
+  "\u{c}",
+  "\u{85}",
+  "\u{2028}",
+  "\u{2029}",
+]
+
 // Passes on the words of each line that has any. A # starts a comment.
 pub fn each_statement(text: Str, read_statement: fn([Str]) fails BadLine) {
-  for index, line in text.trim_prefix("\u{feff}").lines() {
+  var plain: Text = text.trim_prefix("\u{feff}")
+  for line_end in other_line_ends { plain = plain.replace(line_end, "\n") }
+
+  for index, line in plain.lines() {
     words = line.cut('#').0.words().list()
     if words.is_empty() { continue }
     read_statement(words) catch e { fail BadFile { line: index + 1, message: e.message } }
