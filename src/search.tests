@@ -106,6 +106,14 @@ test "the running fingerprint is the roster's, even after a patch is cleared" (s
   }
 }
 
+test "a roster that's better for having a patch cleared isn't thrown away" {
+  ward = ward_of(1, [Person { name: "Ann" }], needed: 0)
+  var search = plain_search(ward, [row("E")], 1)
+  search.escape()
+  expect search.roster() == [row(".")]
+  expect search.run(0).outcome.roster == [row(".")]
+}
+
 test "a roster that can't be improved comes back unchanged" {
   ward = ward_of(2, [Person { name: "Ann" }, Person { name: "Bo" }], needed: 1)
   start: Roster = [row("EL"), row("NN")]
