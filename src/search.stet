@@ -252,7 +252,7 @@ fn Search.escape<M: MoveFinder>(edit self) {
   days = 1 + @rng.below(min(max_patch_days, @days))
   first_day = @rng.below(@days - days + 1)
   for _ in 0..1 + @rng.below(max_patch_people) {
-    invariant @is_between_moves()
+    invariant @is_in_order() and is_safe(@ward, @market.rows())
 
     person = u32(@rng.below(@people))
     for day in first_day..first_day + days {

@@ -19,9 +19,11 @@ spec fn Search.is_on<M: MoveFinder>(self, ward: Ward) -> Bool {
     and every change in @history { is_within(change.placement, ward) }
 }
 
-// The roster that the search is at is safe too.
+// The roster that the search is at is safe too, and is no better than the one that it's keeping.
 spec fn Search.is_between_moves<M: MoveFinder>(self) -> Bool {
-  @is_in_order() and is_safe(@ward, @market.rows())
+  @is_in_order()
+    and is_safe(@ward, @market.rows())
+    and @best_score <= points_of(@ward, @market.rows())
 }
 
 spec fn has_bans(bans: [Placement], history: [Reversal], first: Size) -> Bool {
