@@ -246,7 +246,7 @@ fn Search.note_low<M: MoveFinder>(edit self) {
 // simply putting them back.
 fn Search.escape<M: MoveFinder>(edit self) {
   proved require @is_between_moves()
-  claim @is_between_moves() and @best_score == old @best_score
+  claim @is_between_moves() and @best_score <= old @best_score
 
   @return_to_best()
   days = 1 + @rng.below(min(max_patch_days, @days))
@@ -263,6 +263,7 @@ fn Search.escape<M: MoveFinder>(edit self) {
     }
   }
 
+  if @market.score() < @best_score { @keep_as_best() }
   @note_low()
 }
 
