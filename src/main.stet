@@ -44,6 +44,10 @@ fn read_with<T: Owned>(file: cli.File, parse: fn(Str) -> T fails BadFile) -> T {
 }
 
 fn starting_roster(ward: Ward, file: cli.File?) -> Roster {
+  claim if succeeds and file is not none {
+    any roster_file.parse(_, _) returned parsed { parsed == result }
+  }
+
   named = file else return ward.empty_roster()
   roster = read_with(named, text => roster_file.parse(ward, text))
   lines = safety.breaches(ward, roster).map(breach => {
@@ -56,6 +60,11 @@ fn starting_roster(ward: Ward, file: cli.File?) -> Roster {
 }
 
 fn run(options: Options) {
+  // A starting roster that was asked for is used, and a run that succeeds has printed one report.
+  claim before starting_roster(_, file) { (file is none) == (options.start is none) }
+  claim io.write_stdout.calls.size <= 1
+  claim if succeeds { io.write_stdout returned _ }
+
   ward = read_with(options.ward, text => ward_file.parse(text))
   start = starting_roster(ward, options.start)
   outcome = search.improve(ward, start, options.moves, options.seed)
