@@ -73,6 +73,7 @@ type Search<M> {
 // same seed gives the same answer.
 pub fn improve(ward: Ward, start: Roster, max_moves: Int, seed: u64) -> Outcome {
   require ward.fits(start), safety.breaches(ward, start).is_empty()
+  claim terminates
   claim is_safe(ward, result.roster)
   claim points_of(ward, result.roster) <= points_of(ward, start)
   claim result.roster == start or points_of(ward, result.roster) < points_of(ward, start)
@@ -132,7 +133,7 @@ fn Search.new<M: MoveFinder>(ward: Ward, start: Roster, take market: M, seed: u6
   proved require is_safe(ward, start) and market.is_sound() and market.bans().is_empty()
   proved require identical(market.ward(), ward) and identical(market.rows(), start)
   claim result.is_between_moves() and identical(result.ward, ward)
-  claim result.best_score == points_of(ward, start)
+  claim result.best_score == points_of(ward, start) and result.moves == 0
 
   spots = ward.staff.size * ward.days
   keys = Keys.new(ward)
@@ -157,12 +158,17 @@ fn Search.new<M: MoveFinder>(ward: Ward, start: Roster, take market: M, seed: u6
 
 fn Search.run<M: MoveFinder>(take self, max_moves: Int) -> Proposal {
   proved require @is_between_moves()
+  proved require @moves == 0
   claim is_good(result, old @ward, old @best)
 
   @memory.visit(@fingerprint)
   while @moves < max_moves and @best_score > 0 {
     // The roster is safe after every move, and the best one only gets better.
     invariant @is_between_moves() and @best_score <= old @best_score
+    invariant @moves - @recent_low_move <= patience
+
+    // Each time around, it makes a move or else lifts a ban.
+    decreases (max_moves - @moves, @history.size - @first_ban)
 
     if not @make_move() { break }
     if @market.score() < @recent_low { @note_low() }
@@ -195,7 +201,15 @@ fn Search.make_move<M: MoveFinder>(edit self) -> Bool {
   proved require @is_between_moves()
   claim @is_between_moves() and @best_score <= old @best_score
 
+  // It moves, lifts a ban or gives up.
+  claim @moves == old @moves + 1
+    or (@moves == old @moves
+      and @history.size == (old @history).size
+      and (@first_ban > old @first_ban or not result))
+
   while @history.get(@first_ban) is some(ban) and @moves - ban.move_number >= @memory.ban {
+    decreases @history.size - @first_ban
+
     _ = @lift_oldest_ban()
   }
 
@@ -229,6 +243,7 @@ fn Search.trim_history<M: MoveFinder>(edit self) {
 fn Search.lift_oldest_ban<M: MoveFinder>(edit self) -> Bool {
   proved require @is_in_order()
   claim @is_in_order() and identical(@market.rows(), (old @market).rows())
+  claim result == (old @first_ban < @history.size) and @first_ban == old @first_ban + Int(result)
 
   ban = @history.get(@first_ban) else return false
   @market.lift_ban(ban.placement)
@@ -238,6 +253,7 @@ fn Search.lift_oldest_ban<M: MoveFinder>(edit self) -> Bool {
 
 fn Search.note_low<M: MoveFinder>(edit self) {
   proved require @market.is_sound()
+  claim @recent_low_move == @moves
 
   (@recent_low, @recent_low_move) = (@market.score(), @moves)
 }
@@ -247,6 +263,7 @@ fn Search.note_low<M: MoveFinder>(edit self) {
 fn Search.escape<M: MoveFinder>(edit self) {
   proved require @is_between_moves()
   claim @is_between_moves() and @best_score <= old @best_score
+  claim @recent_low_move == @moves
 
   @return_to_best()
   days = 1 + @rng.below(min(max_patch_days, @days))
