@@ -1,3 +1,4 @@
+import ./board { forbidden }
 import ./samples { night, random_ward, row, ward_of }
 import ./ward { Day, Duty, Leave, Person, RestRules, Wish }
 
@@ -93,6 +94,39 @@ test "a move isn't reversed while it's banned" {
     }
 
     history.push(now)
+  }
+}
+
+// Tries every change of duty, alone and with each partner, at the board's own prices.
+fn lowest_price(board: Board) -> Int? {
+  var prices = List<Int>()
+  staff = List.filled_by(board.people, at => u32(at))
+  for day in List.filled_by(board.days, at => u32(at)) {
+    for person in staff {
+      from = board.duty(person, day)
+      for to in List.filled_by(board.duties, at => u32(at)).filter(duty => duty != from) {
+        own = board.price(person, day, from, to)
+        prices.push(own + board.leaving_price(day, from) + board.joining_price(day, to))
+        for partner in staff.filter(other => board.duty(other, day) == to) {
+          prices.push(own + board.price(partner, day, to, from))
+        }
+      }
+    }
+  }
+
+  prices.filter(price => price < forbidden / 2).min()
+}
+
+test "the market's move is still the cheapest after the search goes back and clears a patch" (
+  seed: u64,
+) {
+  var rng = random.new(seed)
+  ward = random_ward(edit rng, max_people: 8, max_days: 10)
+  var search = plain_search(ward, ward.empty_roster(), seed)
+  for _ in 0..60 {
+    if rng.chance(0.15) { search.escape() } else { _ = search.make_move() }
+    var market = copy search.market
+    expect market.best_move()?.price == lowest_price(market.board)
   }
 }
 
