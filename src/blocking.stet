@@ -428,7 +428,5 @@ pub proof fn change_is_safe(ward: Ward, roster: Roster, person: Int, day: Int, t
   require to == off or is_allowed(ward, ward.staff[person], roster[person], day, to)
   claim is_safe(ward, changed(roster, person, day, to))
 
-  prove is_allowed(ward, ward.staff[person], roster[person], day, to)
-
   allowed_is_safe(ward, ward.staff[person], roster[person], day, to)
 }

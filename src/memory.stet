@@ -141,7 +141,6 @@ fn Memory.circle_closed_by(self, fingerprint: u64, gap: Gap) -> Int? {
 
   var circle: Int = gap
   while circle <= longest_circle {
-    invariant circle >= 1
     invariant if circle <= longest_circle {
       circle <= @visits and bucket_of(@seen[@visits - circle]) == bucket_of(fingerprint)
     }

@@ -18,7 +18,6 @@ pub fn LaneBoard.new<n>(ward: Ward, roster: Roster) -> LaneBoard<n>? {
     invariant board.is_sound() and identical(board.ward, ward)
 
     for day, duty in row {
-      invariant board.is_sound() and identical(board.ward, ward)
       invariant every done in 0..at { board.rows[done] == roster[done] }
       invariant every done in 0..day { board.rows[at][done] == row[done] }
 
