@@ -7,6 +7,12 @@
   Leave runs from midnight to midnight, and no minute of a shift may fall in it.
 - **What about the nights when the clocks change?** Days are numbered, not dated, and each has 24
   hours. In the spring, the manager has to allow for the lost hour in the rest rule.
+- **Should a `-` in a starting roster be refused where the ward gives no leave?** A report shows leave
+  that way, but here it only means a day off, so a manager who types one in to book leave can find a
+  shift there. Refusing it would also refuse an old report once some leave has been canceled.
+- **Should everyone need a `previous` line?** Someone without one is taken to be fully rested on day
+  1, so forgetting it can put an early shift straight after a night. Requiring it would make even a
+  ward's first roster need a line for each person.
 
 ## Rules that must always hold
 1. Nobody is scheduled during their leave.
@@ -23,7 +29,8 @@
   day, and it would belong to that one.
 - Shifts can't overlap, even with `rest 0h`. Where several rests apply, the longest is owed.
 - A rest from one kind of shift to another is owed even if other shifts come between them.
-- Someone with no `previous` line is taken to be fully rested on day 1. Previous days aren't checked
+- The minutes of a rest may have one digit, so `10h5` is ten hours and five minutes.
+- Any day before those in a `previous` line is taken to be a day off. Previous days aren't checked
   against each other, and add nothing to cover or totals.
 - Leave may run past the last day, or start on the day after it, which rules out the last night.
   Leave that starts any later is refused as a likely slip.
@@ -31,9 +38,10 @@
 - A wish that weighs more than 1,000 can win over cover. No wish can win over leave or rest.
 - A wish that's given twice counts twice. A day that's named twice in one wish counts once.
 - A starting roster needs a full row for everyone, in any order. `off`, `.` and `-` all mean a day
-  off there, and `-` doesn't grant leave. Everything from a line that begins `Score:` is ignored.
+  off there. Everything from a line whose first word is `Score:` is ignored.
 - If no roster scores lower than the start, the start comes back unchanged. Otherwise any shift may
   have moved, since the score doesn't count changes.
+- The report's count of returns is of moves. Going back to the best roster to clear a patch isn't one.
 - In both files, a line ends at any of Unicode's line breaks, such as a lone CR or a form feed.
 - Names are case-sensitive, and can't have a comma, a colon or a control character. A shift can't be
   called `off`, `.`, `-`, `not`, `total`, `on` or `weight`.
