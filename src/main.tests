@@ -157,3 +157,17 @@ test "leave isn't lost in a comment that ends with a lone CR" with scenarios {
     expect run_command("ward --moves 10").stdout.contains("\nAnn -\n")
   })
 }
+
+test "leave that's typed into a starting roster is refused, and not given a shift" with scenarios {
+  with_tool(() => {
+    write_file(
+      "ward",
+      "days 3 from mon\nshift D 08:00-16:00\nrest 11h\ncover 1 D\nstaff Ann Bob\nwish Ann total 3\n",
+    )
+    write_file("start", "Ann D - D\nBob . . .\n")
+    expect run_command("ward --start start{each("", " --moves 0")}") == CommandResult {
+      exit_code: 2,
+      stderr: "roster: start:1: 'Ann' has '-' on day 2, but no leave then: add a leave line to the ward, or else write '.'\n",
+    }
+  })
+}
