@@ -1,6 +1,7 @@
 // A roster as a grid, with a line for each person and a word for each day.
 import unicode
-import ./ward { Duty, Roster, Ward, off }
+import ./safety { avoids_leave }
+import ./ward { Duty, Person, Roster, Ward, off }
 import ./words { BadFile, bad, duty_named }
 
 // A report's grid ends at the line that begins with this, so a whole report can be read back.
@@ -10,12 +11,14 @@ const weekday_width = 2
 
 pub fn parse(ward: Ward, text: Str) -> Roster {
   var rows = Map<Text, List<Duty>>(), has_ended = false
-  names = Set.of(ward.staff.map(person => person.name))
+  var positions = Map<Text, Size>()
+  for at, person in ward.staff { positions[person.name] = at }
+
   words.each_statement(text, statement => {
     name = statement[0]
     has_ended = has_ended or name == end_mark
     if has_ended { return }
-    if not names.has(name) { fail bad("nobody on the staff is called '{name}'") }
+    at = positions.get(name) else fail bad("nobody on the staff is called '{name}'")
     if rows.has(name) { fail bad("'{name}' already has a row") }
     if statement.size - 1 != ward.days {
       fail bad(
@@ -23,10 +26,7 @@ pub fn parse(ward: Ward, text: Str) -> Roster {
       )
     }
 
-    var row = List<Duty>()
-    row.reserve(ward.days)
-    for word in statement[1..] { row.push(duty_named(word, ward.shifts)) }
-    rows[name] = row
+    rows[name] = parse_row(ward, ward.staff[at], statement[1..])
   })
 
   var roster = Roster()
@@ -36,6 +36,22 @@ pub fn parse(ward: Ward, text: Str) -> Roster {
   }
 
   roster
+}
+
+fn parse_row(ward: Ward, person: Person, cells: [Str]) -> List<Duty> {
+  // Any shift on a day that's marked with - would break leave, so no safe roster has one.
+  claim if succeeds {
+    every day, cell in cells {
+      if cell == "-" {
+        every shift in ward.shifts { not avoids_leave(person, day, shift) }
+      }
+    }
+  }
+
+  var row = List<Duty>()
+  row.reserve(cells.size)
+  for cell in cells { row.push(duty_named(cell, ward.shifts)) }
+  row
 }
 
 // The columns are one space apart, so that four weeks fit across a terminal.

@@ -1,5 +1,7 @@
 import random
+import ./report
 import ./samples { random_ward, row, ward_of }
+import ./search
 import ./ward { Leave, Person }
 
 fn three_days() -> Ward {
@@ -75,10 +77,12 @@ test "rows may come in any order, and the rest of a report is left out" {
     == [row("E.."), row(".LL")]
 }
 
-fn complaint(text: Str) -> Text {
-  _ = parse(three_days(), text) catch e { return "{e.line else 0}: {e.message}" }
+fn complaint_about(ward: Ward, text: Str) -> Text {
+  _ = parse(ward, text) catch e { return "{e.line else 0}: {e.message}" }
   "none"
 }
+
+fn complaint(text: Str) -> Text { complaint_about(three_days(), text) }
 
 test complaint {
   "Bo . . ."           => "0: 'Zoë' has no row"
@@ -86,4 +90,36 @@ test complaint {
   "Bo . . X"           => "1: no shift is called 'X'"
   "Cy . . ."           => "1: nobody on the staff is called 'Cy'"
   "Bo . . .\nBo . . ." => "2: 'Bo' already has a row"
+}
+
+test "any report is read back as a start for its own ward" (seed: u64) {
+  var rng = random.new(seed)
+  ward = random_ward(edit rng)
+  start = ward.empty_roster()
+  outcome = search.improve(ward, start, rng.below(50), seed)
+  expect parse(ward, report.in_full(ward, start, outcome)) == outcome.roster
+}
+
+test "a roster is refused at its first - that isn't leave, and at no other day off" (seed: u64) {
+  var rng = random.new(seed)
+  ward = random_ward(edit rng)
+  var staff = copy ward.staff, text = "", mistakes = List<Text>()
+  rng.shuffle(edit staff)
+  for line, person in staff {
+    leave_days = person.leave.flat_map(
+      leave => List.filled_by(leave.last - leave.first + 1, at => leave.first + at)
+    )
+    text.add(person.name)
+    for day in 0..ward.days {
+      is_marked = rng.chance(if leave_days.has(day) { 0.5 } else { 0.1 })
+      text.add(if is_marked { " -" } else if rng.chance(0.5) { " ." } else { " off" })
+      if is_marked and not leave_days.has(day) {
+        mistakes.push("{line + 1}: '{person.name}' has '-' on day {day + 1},")
+      }
+    }
+
+    text.add("\n")
+  }
+
+  expect complaint_about(ward, text).starts_with(mistakes.first() else "none")
 }
