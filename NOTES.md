@@ -7,9 +7,6 @@
   Leave runs from midnight to midnight, and no minute of a shift may fall in it.
 - **What about the nights when the clocks change?** Days are numbered, not dated, and each has 24
   hours. In the spring, the manager has to allow for the lost hour in the rest rule.
-- **Should a `-` in a starting roster be refused where the ward gives no leave?** A report shows leave
-  that way, but here it only means a day off, so a manager who types one in to book leave can find a
-  shift there. Refusing it would also refuse an old report once some leave has been canceled.
 - **Should everyone need a `previous` line?** Someone without one is taken to be fully rested on day
   1, so forgetting it can put an early shift straight after a night. Requiring it would make even a
   ward's first roster need a line for each person.
@@ -20,6 +17,8 @@
 3. Every shift that's short of staff is listed once, and so is every unmet wish.
 4. The printed score is what I'd get by counting the printed roster afresh.
 5. The roster that I get back never scores worse than the one that I started with.
+6. Nobody gets a shift on a day that my starting roster marks with `-`.
+7. Any report is accepted as a start for the ward that it was made for.
 
 ## Other rules
 - Cover is a minimum, and anyone on the staff can work any shift, but only one shift a day.
@@ -37,8 +36,10 @@
 - A day of leave counts as a day off, both for runs of days and for wishes.
 - A wish that weighs more than 1,000 can win over cover. No wish can win over leave or rest.
 - A wish that's given twice counts twice. A day that's named twice in one wish counts once.
-- A starting roster needs a full row for everyone, in any order. `off`, `.` and `-` all mean a day
-  off there. Everything from a line whose first word is `Score:` is ignored.
+- A starting roster needs a full row for everyone, in any order. `off` and `.` mean a day off there,
+  even on a day of leave. Everything from a line whose first word is `Score:` is ignored.
+- A starting roster's first `-` that isn't leave is refused before leave and rest are checked. In the
+  ward's own file, `-` means any day off.
 - If no roster scores lower than the start, the start comes back unchanged. Otherwise any shift may
   have moved, since the score doesn't count changes.
 - The report's count of returns is of moves. Going back to the best roster to clear a patch isn't one.

@@ -165,9 +165,75 @@ test "leave that's typed into a starting roster is refused, and not given a shif
       "days 3 from mon\nshift D 08:00-16:00\nrest 11h\ncover 1 D\nstaff Ann Bob\nwish Ann total 3\n",
     )
     write_file("start", "Ann D - D\nBob . . .\n")
-    expect run_command("ward --start start{each("", " --moves 0")}") == CommandResult {
-      exit_code: 2,
-      stderr: "roster: start:1: 'Ann' has '-' on day 2, but no leave then: add a leave line to the ward, or else write '.'\n",
-    }
+    expect run_command("ward --start start{each("", " --moves 0")}") == refusal_of_dash(1, "Ann", 2)
+  })
+}
+
+// Its `previous` line has a - on days that aren't leave.
+fn week_with_leave(bobs_days: Str) -> Text {
+  """
+    days 7 from mon
+    shift D 08:00-16:00
+    shift N 21:00-07:00
+    rest 11h
+    cover 1 D
+    staff Ann Bob
+    previous Bob D - -
+    leave Ann sat,sun
+    leave Bob {bobs_days}
+
+    """
+}
+
+const weeks_report = """
+  #   1  2  3  4  5  6  7
+  #   mo tu we th fr sa su
+  Ann .  D  D  D  .  -  -
+  Bob D  -  -  -  D  D  D
+
+  Score: 0 = 0 for shortages + 0 for wishes + 0 for spare shifts
+
+  Shortages: none
+
+  Unmet wishes: none
+
+  Starting score: 0
+  Moves: 0
+  Returns to a recent roster: 0
+  Longest ban: 2 moves
+
+  """
+
+fn refusal_of_dash(line: Int, name: Str, day: Int) -> CommandResult {
+  CommandResult {
+    exit_code: 2,
+    stderr: "roster: start:{line}: '{name}' has '-' on day {day}, but no leave then: add a leave line to the ward, or else write '.'\n",
+  }
+}
+
+test "a day of leave may be written as any day off" with scenarios {
+  with_tool(() => {
+    write_file("ward", week_with_leave("2-4"))
+    write_file(
+      "start",
+      "Bob D - off . D D D  # was - on day 5\nAnn . D D D . - -\nScore: 0\nAnn - - - - - - -\n",
+    )
+    expect run_command("ward --start start --moves 0") == CommandResult { stdout: weeks_report }
+  })
+}
+
+test "a report is refused once some of its leave has been canceled" with scenarios {
+  with_tool(() => {
+    write_file("ward", week_with_leave("2-3"))
+    write_file("start", weeks_report)
+    expect run_command("ward --start start --moves 0") == refusal_of_dash(4, "Bob", 4)
+  })
+}
+
+test "a - that isn't leave is refused before leave and rest are checked" with scenarios {
+  with_tool(() => {
+    write_file("ward", week_with_leave("2-4"))
+    write_file("start", "Ann N D . . . - -\nBob . - - - . . -\n")
+    expect run_command("ward --start start") == refusal_of_dash(2, "Bob", 7)
   })
 }

@@ -50,7 +50,16 @@ fn parse_row(ward: Ward, person: Person, cells: [Str]) -> List<Duty> {
 
   var row = List<Duty>()
   row.reserve(cells.size)
-  for cell in cells { row.push(duty_named(cell, ward.shifts)) }
+  for day, cell in cells {
+    if cell == "-" and not person.is_on_leave(day) {
+      fail bad(
+        "'{person.name}' has '-' on day {day + 1}, but no leave then: add a leave line to the ward, or else write '.'"
+      )
+    }
+
+    row.push(duty_named(cell, ward.shifts))
+  }
+
   row
 }
 
@@ -90,8 +99,7 @@ pub fn format(ward: Ward, roster: Roster) -> Text {
       if ward.shift(duty) is some(shift) {
         grid.add(shift.name, shift_widths[duty - 1], widths[day])
       } else {
-        is_leave = person.leave.any(leave => leave.first <= day <= leave.last)
-        grid.add(if is_leave { "-" } else { "." }, 1, widths[day])
+        grid.add(if person.is_on_leave(day) { "-" } else { "." }, 1, widths[day])
       }
     }
 

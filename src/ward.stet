@@ -82,6 +82,10 @@ pub fn Request.fits(self, day_count: Size, shifts: Size) -> Bool {
   }
 }
 
+pub fn Person.is_on_leave(self, day: Int) -> Bool {
+  @leave.any(leave => leave.first <= day <= leave.last)
+}
+
 pub fn Ward.weekday(self, day: Day) -> Weekday { Weekday.all[(Int(@first_weekday) + day) % 7] }
 
 pub fn Ward.shift(self, duty: Duty) -> read Shift? {
