@@ -1,15 +1,7 @@
 # Notes
 
 ## Open questions about the spec
-- **What if the starting roster breaks leave or rest?** No safe roster may score as well as it does,
-  so the spec's promises can't both be kept. It's refused, and each shift at fault is named.
-- **Is a night shift that ends on the first morning of leave "during leave"?** It's taken to be.
-  Leave runs from midnight to midnight, and no minute of a shift may fall in it.
-- **What about the nights when the clocks change?** Days are numbered, not dated, and each has 24
-  hours. In the spring, the manager has to allow for the lost hour in the rest rule.
-- **Should everyone need a `previous` line?** Someone without one is taken to be fully rested on day
-  1, so forgetting it can put an early shift straight after a night. Requiring it would make even a
-  ward's first roster need a line for each person.
+None.
 
 ## Rules that must always hold
 1. Nobody is scheduled during their leave.
@@ -23,12 +15,15 @@
 ## Other rules
 - Cover is a minimum, and anyone on the staff can work any shift, but only one shift a day.
 - A shift belongs to the day that it starts on, for cover, wishes and runs of days.
+- Leave runs from midnight to midnight, so a night that runs into it is during leave.
+- Every day has 24 hours, whatever the clocks do.
 - A shift that ends at the time that it starts lasts 24 hours.
 - A shift may end at `24:00`, but one that starts then is refused, since that's `00:00` on the next
   day, and it would belong to that one.
 - Shifts can't overlap, even with `rest 0h`. Where several rests apply, the longest is owed.
 - A rest from one kind of shift to another is owed even if other shifts come between them.
 - The minutes of a rest may have one digit, so `10h5` is ten hours and five minutes.
+- Nobody needs a `previous` line.
 - Any day before those in a `previous` line is taken to be a day off. Previous days aren't checked
   against each other, and add nothing to cover or totals.
 - Leave may run past the last day, or start on the day after it, which rules out the last night.
@@ -36,6 +31,7 @@
 - A day of leave counts as a day off, both for runs of days and for wishes.
 - A wish that weighs more than 1,000 can win over cover. No wish can win over leave or rest.
 - A wish that's given twice counts twice. A day that's named twice in one wish counts once.
+- A starting roster that breaks leave or rest is refused, and each shift at fault is named.
 - A starting roster needs a full row for everyone, in any order. `off` and `.` mean a day off there,
   even on a day of leave. Everything from a line whose first word is `Score:` is ignored.
 - A starting roster's first `-` that isn't leave is refused before leave and rest are checked. In the
