@@ -237,3 +237,57 @@ test "a - that isn't leave is refused before leave and rest are checked" with sc
     expect run_command("ward --start start") == refusal_of_dash(2, "Bob", 7)
   })
 }
+
+const on_call_ward = """
+  days 28 from mon
+  shift C 08:00-08:00
+  rest 48h
+  cover 1 C
+  staff Ann Bob Cy
+  leave Bob 2
+  wish Ann off on 8
+  wish Ann C on 9 weight 25
+  wish Bob C on 20 weight 25
+  wish Cy off on 1 weight 5
+  wish Cy C on 16 weight 25
+  wish Cy off on 19 weight 25
+
+  """
+
+const on_call_report = """
+  #   1  2  3  4  5  6  7  8  9  10 11 12 13 14 15 16 17 18 19 20 21 22 23 24 25 26 27 28
+  #   mo tu we th fr sa su mo tu we th fr sa su mo tu we th fr sa su mo tu we th fr sa su
+  Ann C  .  .  C  .  .  C  .  .  C  .  .  C  .  .  C  .  .  C  .  .  C  .  .  C  .  .  C
+  Bob .  -  C  .  .  C  .  .  C  .  .  C  .  .  C  .  .  C  .  .  C  .  .  C  .  .  C  .
+  Cy  .  C  .  .  C  .  .  C  .  .  C  .  .  C  .  .  C  .  .  C  .  .  C  .  .  C  .  .
+
+  Score: 75 = 0 for shortages + 75 for wishes + 0 for spare shifts
+
+  Shortages: none
+
+  Unmet wishes:
+    Ann wanted to work C on day 9 (+25)
+    Bob wanted to work C on day 20 (+25)
+    Cy wanted to work C on day 16 (+25)
+
+  Starting score: 75
+  Moves: 0
+  Returns to a recent roster: 0
+  Longest ban: 2 moves
+
+  """
+
+test "taking turns covers an on-call rota" with scenarios {
+  with_tool(() => {
+    write_file("ward", on_call_ward)
+    write_file(
+      "start",
+      """
+        Ann C . . C . . C . . C . . C . . C . . C . . C . . C . . C
+        Bob . . C . . C . . C . . C . . C . . C . . C . . C . . C .
+        Cy . C . . C . . C . . C . . C . . C . . C . . C . . C . .
+        """,
+    )
+    expect run_command("ward --start start --moves 0") == CommandResult { stdout: on_call_report }
+  })
+}
