@@ -291,3 +291,46 @@ test "taking turns covers an on-call rota" with scenarios {
     expect run_command("ward --start start --moves 0") == CommandResult { stdout: on_call_report }
   })
 }
+
+const long_rest_ward = """
+  days 8 from mon
+  shift D 08:00-16:00
+  rest 144h
+  cover 1 D
+  staff Ann
+  wish Ann D on 3,7
+
+  """
+
+const long_rest_report = """
+  #   1  2  3  4  5  6  7  8
+  #   mo tu we th fr sa su mo
+  Ann D  .  .  .  .  .  .  D
+
+  Score: 6020 = 6000 for shortages + 20 for wishes + 0 for spare shifts
+
+  Shortages:
+    day 2 (tue), D: 1 short of the 1 needed
+    day 3 (wed), D: 1 short of the 1 needed
+    day 4 (thu), D: 1 short of the 1 needed
+    day 5 (fri), D: 1 short of the 1 needed
+    day 6 (sat), D: 1 short of the 1 needed
+    day 7 (sun), D: 1 short of the 1 needed
+
+  Unmet wishes:
+    Ann wanted to work D on days 3, 7 (+20)
+
+  Starting score: 6020
+  Moves: 0
+  Returns to a recent roster: 0
+  Longest ban: 2 moves
+
+  """
+
+test "two shifts fit in eight days with six days of rest" with scenarios {
+  with_tool(() => {
+    write_file("ward", long_rest_ward)
+    write_file("start", "Ann D . . . . . . D\n")
+    expect run_command("ward --start start --moves 0") == CommandResult { stdout: long_rest_report }
+  })
+}

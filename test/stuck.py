@@ -33,3 +33,13 @@ wish Cy off on 1 weight 5
 wish Cy C on 16 weight 25
 wish Cy off on 19 weight 25
 """)
+
+# The cheapest shift is always one that's wished for, and that leaves no room for a second.
+expect_on_ten_seeds(6020, """\
+days 8 from mon
+shift D 08:00-16:00
+rest 144h
+cover 1 D
+staff Ann
+wish Ann D on 3,7
+""")
