@@ -1,16 +1,11 @@
 #!/usr/bin/env python3
-"""Runs the built program, with its default moves, on small wards where a search can get stuck."""
-import os
-import re
-import subprocess
+"""Runs the built program on small wards where a search can get stuck."""
+from small_wards import long_rest, misses, rota_in_turns, score, three_shifts, wishes_alone
 
-
-def score(ward, *options):
-    with open("ward", "w") as file:
-        file.write(ward)
-    command = [os.environ["PROGRAM"], "ward", *options]
-    report = subprocess.run(command, check=True, stdout=subprocess.PIPE, text=True).stdout
-    return int(re.search(r"^Score: (\d+)", report, re.M)[1])
+# These wards are drawn the same way each time. They get a fifth of the default moves.
+kinds = [rota_in_turns, long_rest, wishes_alone, three_shifts]
+missed = {draw.__name__: misses(draw, 40, "--moves", "200000") for draw in kinds}
+assert not any(missed.values()), missed
 
 
 def expect_on_ten_seeds(best, ward):
