@@ -11,6 +11,7 @@ None.
 5. The roster that I get back never scores worse than the one that I started with.
 6. Nobody gets a shift on a day that my starting roster marks with `-`.
 7. Any report is accepted as a start for the ward that it was made for.
+8. The same files and seed give the same report.
 
 ## Other rules
 - Cover is a minimum, and anyone on the staff can work any shift, but only one shift a day.
@@ -38,7 +39,9 @@ None.
   ward's own file, `-` means any day off.
 - If no roster scores lower than the start, the start comes back unchanged. Otherwise any shift may
   have moved, since the score doesn't count changes.
-- The report's count of returns is of moves. Going back to the best roster to clear a patch isn't one.
+- The report's count of returns is of moves. Going back to the best roster to clear a patch isn't one,
+  and nor is a fresh start. A ward with few rosters has many returns even after its best is found.
+- A search that keeps coming back has to get out, but it needn't find the best roster that there is.
 - In both files, a line ends at any of Unicode's line breaks, such as a lone CR or a form feed.
 - Names are case-sensitive, and can't have a comma, a colon or a control character. A shift can't be
   called `off`, `.`, `-`, `not`, `total`, `on` or `weight`.

@@ -11,7 +11,7 @@ import ./lane_board {
 import ./moves { Move, MoveFinder, Placement, has_duty, is_fair, pick }
 import ./pricing { changed }
 import ./score { shortage_weight }
-import ./ward { Day, Roster, Ward }
+import ./ward { Day, Roster, Ward, off }
 
 // A day's price is above this only if none of its moves is allowed.
 const max_move_price = max_price + 2 * shortage_weight
@@ -75,6 +75,14 @@ pub LaneMarket<n> is MoveFinder {
 
   fn score(self) -> Int { @board.score }
   fn duty(self, person: u32, day: u32) -> u32 { u32(@board.duty(person, day)) }
+
+  fn is_open(self, placement: Placement) -> Bool {
+    Placement { person, day, duty } = placement
+    proof willing_is_free(@board)
+    proof free_is_allowed(@board, person, day, off, duty)
+    @board.price(person, day, off, duty) != forbidden
+  }
+
   fn best_move(edit self) -> Move? { @cheapest_move() }
 
   fn assign(edit self, placement: Placement) {

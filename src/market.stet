@@ -9,7 +9,7 @@ import random
 import ./board { Board, forbidden, open_is_allowed }
 import ./moves { Move, MoveFinder, Placement, has_duty, is_fair, is_within, pick }
 import ./pricing { changed }
-import ./ward { Roster, Ward }
+import ./ward { Roster, Ward, off }
 
 // Among those who have one duty on a day, this person would change to another most cheaply. If
 // nobody can, the price is `forbidden` and the person means nothing.
@@ -76,6 +76,13 @@ pub Market is MoveFinder {
 
   fn score(self) -> Int { @board.score }
   fn duty(self, person: u32, day: u32) -> u32 { @board.duty(person, day) }
+
+  fn is_open(self, placement: Placement) -> Bool {
+    Placement { person, day, duty } = placement
+    proof open_is_allowed(@board, person, day, off, duty)
+    @board.price(person, day, off, duty) != forbidden
+  }
+
   fn best_move(edit self) -> Move? { @cheapest_move() }
   fn assign(edit self, placement: Placement) { @change_crew(placement) }
   fn ban(edit self, placement: Placement) { @board.ban(placement) }

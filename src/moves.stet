@@ -3,7 +3,7 @@ import random
 import ./blocking { bans_on, is_allowed, lifted }
 import ./pricing { changed }
 import ./score { points_of }
-import ./ward { Duty, Roster, Ward }
+import ./ward { Duty, Roster, Ward, off }
 
 // One person doing one duty on one day.
 pub data Placement { person: u32, day: u32, duty: Duty }
@@ -26,6 +26,14 @@ pub trait MoveFinder: Owned {
   duty(self, person: u32, day: u32) -> Duty
     proved require @is_sound() and person < @ward().staff.size and day < @ward().days
     claim has_duty(@rows(), person, day, result)
+
+  // Says whether someone who's off that day may take up this shift.
+  is_open(self, placement: Placement) -> Bool
+    proved require @is_sound() and is_within(placement, @ward()) and placement.duty != off
+    proved require has_duty(@rows(), placement.person, placement.day, off)
+    claim if result {
+      may_change(@ward(), @rows(), @bans(), placement.person, placement.day, off, placement.duty)
+    }
 
   // Returns the cheapest move that's allowed, even if it makes the roster worse.
   best_move(edit self) -> Move?

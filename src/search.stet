@@ -14,7 +14,7 @@ import ./moves { MoveFinder, Placement, has_duty, is_within }
 import ./pricing { changed }
 import ./safety { is_safe }
 import ./score { points_of }
-import ./ward { DayCount, Duty, Roster, Ward, off }
+import ./ward { Day, DayCount, Duty, Roster, Ward, off }
 
 // In a ward of any size, so many moves cost nothing that the search can wander among equal rosters
 // without ever coming back to one, and no ban would get it out. So after this many moves without
@@ -23,6 +23,10 @@ import ./ward { DayCount, Duty, Roster, Ward, off }
 const patience = 10
 const max_patch_people = 4
 const max_patch_days = 7
+
+// A search is circling if more than one move in this many is a return. In trials on ordinary wards,
+// no more than about one in 400 was.
+const circling_moves_per_return = 200
 
 // The history is cut when it has this many changes that are no longer needed.
 const spent_history = 128
@@ -42,6 +46,9 @@ spec fn is_good(proposal: Proposal, ward: Ward, start: Roster) -> Bool {
 // What would undo a change, and the move that it was made in.
 type Reversal { placement: Placement, move_number: Size }
 
+// A roster and its score.
+type Record { roster: Roster, score: Int }
+
 type Search<M> {
   market: M,
   people: u32,
@@ -57,6 +64,13 @@ type Search<M> {
   // This is the lowest score since the last patch was cleared, and the move that reached it.
   recent_low: Int,
   recent_low_move: Size = 0,
+
+  // "The best roster" is the best since the last fresh start. This is the best from before that.
+  record: Record,
+
+  // These are the counts of moves and returns when the best roster last got better.
+  gain_move: Size = 0,
+  gain_returns: Int = 0,
 
   // The latest changes, oldest first. The reversals from `first_ban` on are banned. The best roster
   // isn't copied: it's the current one with the changes from `first_since_best` on undone.
@@ -118,7 +132,7 @@ fn propose_plainly(ward: Ward, start: Roster, max_moves: Int, seed: u64) -> Prop
   claim is_good(result, ward, start)
 
   market = Market.new(Board.new(ward, start), random.stream(seed, 0))
-  Search.new(ward, start, market, seed).run(max_moves)
+  Search.new(ward, start, market, seed).run(ward, max_moves)
 }
 
 fn propose_with_lanes<n>(ward: Ward, start: Roster, max_moves: Int, seed: u64) -> Proposal? {
@@ -126,7 +140,7 @@ fn propose_with_lanes<n>(ward: Ward, start: Roster, max_moves: Int, seed: u64) -
   claim if result is some(proposal) { is_good(proposal, ward, start) }
 
   market = LaneMarket.new(try LaneBoard.new<n>(ward, start), random.stream(seed, 0))
-  Search.new(ward, start, market, seed).run(max_moves)
+  Search.new(ward, start, market, seed).run(ward, max_moves)
 }
 
 fn Search.new<M: MoveFinder>(ward: Ward, start: Roster, take market: M, seed: u64) -> Search<M> {
@@ -134,6 +148,7 @@ fn Search.new<M: MoveFinder>(ward: Ward, start: Roster, take market: M, seed: u6
   proved require identical(market.ward(), ward) and identical(market.rows(), start)
   claim result.is_between_moves() and identical(result.ward, ward)
   claim result.best_score == points_of(ward, start) and result.moves == 0
+  claim result.has_true_record()
 
   spots = ward.staff.size * ward.days
   keys = Keys.new(ward)
@@ -143,6 +158,7 @@ fn Search.new<M: MoveFinder>(ward: Ward, start: Roster, take market: M, seed: u6
     days: ward.days,
     best_score: market.score(),
     recent_low: market.score(),
+    record: Record { roster: start, score: market.score() },
     market,
     keys,
     fingerprint,
@@ -156,15 +172,15 @@ fn Search.new<M: MoveFinder>(ward: Ward, start: Roster, take market: M, seed: u6
   }
 }
 
-fn Search.run<M: MoveFinder>(take self, max_moves: Int) -> Proposal {
-  proved require @is_between_moves()
+fn Search.run<M: MoveFinder>(take self, ward: Ward, max_moves: Int) -> Proposal {
+  proved require @is_between_moves() and @has_true_record() and identical(ward, @ward)
   proved require @moves == 0
   claim is_good(result, old @ward, old @best)
 
   @memory.visit(@fingerprint)
   while @moves < max_moves and @best_score > 0 {
-    // The roster is safe after every move, and the best one only gets better.
-    invariant @is_between_moves() and @best_score <= old @best_score
+    // The roster is safe after every move, and what it would return only gets better.
+    invariant @is_between_moves() and @has_true_record() and @kept_score() <= old @best_score
     invariant @moves - @recent_low_move <= patience
 
     // Each time around, it makes a move or else lifts a ban.
@@ -172,18 +188,20 @@ fn Search.run<M: MoveFinder>(take self, max_moves: Int) -> Proposal {
 
     if not @make_move() { break }
     if @market.score() < @recent_low { @note_low() }
-    if @moves - @recent_low_move > patience { @escape() }
+    if @moves - @recent_low_move > patience {
+      if @is_stuck() { @start_afresh(ward) } else { @escape() }
+    }
   }
 
-  @return_to_best()
+  @update_record()
   outcome = Outcome {
-    roster: @roster(),
+    roster: @record.roster,
     moves: @moves,
     returns: @memory.returns,
     longest_ban: @memory.longest_ban,
   }
 
-  Proposal { outcome, score: @best_score }
+  Proposal { outcome, score: @record.score }
 }
 
 fn Search.roster<M: MoveFinder>(self) -> Roster {
@@ -258,8 +276,7 @@ fn Search.note_low<M: MoveFinder>(edit self) {
   (@recent_low, @recent_low_move) = (@market.score(), @moves)
 }
 
-// Taking people off their shifts can't break leave or rest, and the bans stop the next moves from
-// simply putting them back.
+// Clears a patch of the best roster. The bans stop the next moves from simply putting it back.
 fn Search.escape<M: MoveFinder>(edit self) {
   proved require @is_between_moves()
   claim @is_between_moves() and @best_score <= old @best_score
@@ -272,16 +289,104 @@ fn Search.escape<M: MoveFinder>(edit self) {
     invariant @is_in_order() and is_safe(@ward, @market.rows())
 
     person = u32(@rng.below(@people))
-    for day in first_day..first_day + days {
-      if @market.duty(person, u32(day)) != off {
-        proof change_is_safe(@ward, @market.rows(), person, day, off)
-        @place(Placement { person, day: u32(day), duty: off })
-      }
-    }
+    @clear(person, first_day, first_day + days)
   }
 
   if @market.score() < @best_score { @keep_as_best() }
   @note_low()
+}
+
+// A patch can't mend a roster whose shifts all have to move together, as in a rota of strict turns,
+// and the cheapest moves may only ever refill it one way. The search then keeps coming back, or
+// wanders among equal rosters. A larger ward gains more from patches and less from a fresh start,
+// so it waits longer: 20 people for a month may wander for over a million moves.
+fn Search.is_stuck<M: MoveFinder>(self) -> Bool {
+  spots = Int(@people) * @days
+  (moves, returns) = (@moves - @gain_move, @memory.returns - @gain_returns)
+  is_circling = returns > spots and returns > moves / circling_moves_per_return
+  is_circling or moves / spots > 4 * spots
+}
+
+// Puts the best roster aside, and goes on from a random one, however bad.
+fn Search.start_afresh<M: MoveFinder>(edit self, ward: Ward) {
+  proved require @is_between_moves() and @has_true_record() and identical(ward, @ward)
+  claim @is_between_moves() and @has_true_record() and @kept_score() <= (old self).kept_score()
+  claim @recent_low_move == @moves
+
+  @update_record()
+  for person in 0..@people {
+    invariant @is_in_order() and is_safe(@ward, @market.rows())
+
+    @clear(u32(person), 0, @days)
+  }
+
+  while @lift_oldest_ban() {
+    invariant @is_in_order() and is_safe(@ward, @market.rows())
+    decreases @history.size - @first_ban
+  }
+
+  @fill_at_random(ward)
+  @keep_as_best()
+  @note_gain()
+  @note_low()
+}
+
+// Going outward from one day puts each shift close to the last, so that people fall into turns.
+// Half of the rosters ignore the cover, since it may be wishes that ask for the shifts.
+fn Search.fill_at_random<M: MoveFinder>(edit self, ward: Ward) {
+  proved require @is_in_order() and is_safe(@ward, @market.rows()) and identical(ward, @ward)
+  claim @is_in_order() and is_safe(@ward, @market.rows())
+
+  follows_cover = @rng.chance(0.5)
+  middle = @rng.below(@days)
+  for step in 0..@days {
+    invariant @is_in_order() and is_safe(@ward, @market.rows())
+
+    day = if step <= middle { middle - step } else { step }
+    first = @rng.below(ward.shifts.size)
+    for turn in 0..ward.shifts.size {
+      invariant @is_in_order() and is_safe(@ward, @market.rows())
+
+      at = (first + turn) % ward.shifts.size
+      wanted = if follows_cover { ward.cover[day][at] } else { @rng.below(Int(@people) + 1) }
+      @fill_shift(day, u32(at + 1), wanted)
+    }
+  }
+}
+
+// Goes round the staff from anyone, until the shift has enough of those who may work it.
+fn Search.fill_shift<M: MoveFinder>(edit self, day: Day, shift: Duty, wanted: Int) {
+  proved require @is_in_order() and is_safe(@ward, @market.rows())
+  proved require day < @days and off < shift <= @ward.shifts.size
+  claim @is_in_order() and is_safe(@ward, @market.rows())
+
+  var missing = wanted
+  first = @rng.below(@people)
+  for turn in 0..@people {
+    invariant @is_in_order() and is_safe(@ward, @market.rows())
+
+    if missing == 0 { break }
+    placement = Placement { person: u32((first + turn) % @people), day: u32(day), duty: shift }
+    if @market.duty(placement.person, placement.day) == off and @market.is_open(placement) {
+      proof change_is_safe(@ward, @market.rows(), placement.person, day, shift)
+      @place(placement)
+      missing -= 1
+    }
+  }
+}
+
+// Taking people off their shifts can't break leave or rest.
+fn Search.clear<M: MoveFinder>(edit self, person: u32, first_day: Size, end_day: Size) {
+  proved require @is_in_order() and is_safe(@ward, @market.rows())
+  proved require person < @people and end_day <= @days
+  claim @is_in_order() and is_safe(@ward, @market.rows())
+
+  for day in first_day..end_day {
+    if @market.duty(person, u32(day)) != off {
+      proof change_is_safe(@ward, @market.rows(), person, day, off)
+      @place(Placement { person, day: u32(day), duty: off })
+    }
+  }
 }
 
 fn Search.place<M: MoveFinder>(edit self, placement: Placement) {
@@ -309,9 +414,23 @@ fn Search.keep_as_best<M: MoveFinder>(edit self) {
   claim identical(@best, @market.rows()) and @best_score == points_of(@ward, @best)
   claim leads_back(@history, @first_since_best, @market.rows(), @best)
 
+  if @market.score() < @best_score { @note_gain() }
   (@best_score, @best_fingerprint) = (@market.score(), @fingerprint)
   @first_since_best = @history.size
   @best = proof_only(@market.rows())
+}
+
+fn Search.note_gain<M: MoveFinder>(edit self) {
+  (@gain_move, @gain_returns) = (@moves, @memory.returns)
+}
+
+// Goes back to the best roster, which becomes the record unless that's better.
+fn Search.update_record<M: MoveFinder>(edit self) {
+  proved require @is_in_order() and @has_true_record()
+  claim @is_between_moves() and @has_true_record() and @record.score == (old self).kept_score()
+
+  @return_to_best()
+  if @best_score <= @record.score { @record = Record { roster: @roster(), score: @best_score } }
 }
 
 // Where a spot has changed several times, its first reversal has the duty to go back to.

@@ -145,7 +145,45 @@ test "a roster that's better for having a patch cleared isn't thrown away" {
   var search = plain_search(ward, [row("E")], 1)
   search.escape()
   expect search.roster() == [row(".")]
-  expect search.run(0).outcome.roster == [row(".")]
+  expect search.run(ward, 0).outcome.roster == [row(".")]
+}
+
+test "after a fresh start, both markets still make the same, cheapest move" (seed: u64) {
+  var rng = random.new(seed)
+  (people, days) = [(4, 8), (4, 8), (40, 3), (2, 40)][rng.below(4)]
+  ward = random_ward(edit rng, people, days, max_weight: 500)
+  start = ward.empty_roster()
+  board = LaneBoard.new<64>(ward, start) else panic("this ward fits the lanes")
+  var fast = Search.new(ward, start, LaneMarket.new(board, random.stream(seed, 0)), seed)
+  var plain = plain_search(ward, start, seed)
+  for _ in 0..3 {
+    fast.start_afresh(ward)
+    plain.start_afresh(ward)
+    var market = copy plain.market
+    expect market.best_move()?.price == lowest_price(market.board)
+    for _ in 0..10 {
+      expect fast.make_move() == plain.make_move() and fast.roster() == plain.roster()
+    }
+  }
+}
+
+test "a fresh start is safe and has its own fingerprint, and the best roster outlasts it" (
+  seed: u64,
+) {
+  var rng = random.new(seed)
+  ward = random_ward(edit rng)
+  var search = plain_search(ward, ward.empty_roster(), seed)
+  var lowest = points(ward, ward.empty_roster())
+  for _ in 0..40 {
+    if rng.chance(0.2) { search.start_afresh(ward) } else { _ = search.make_move() }
+    roster = search.roster()
+    expect safety.breaches(ward, roster).is_empty()
+    expect search.fingerprint == search.keys.fingerprint(roster)
+    lowest = min(lowest, points(ward, roster))
+  }
+
+  search.update_record()
+  expect search.record.score == lowest and points(ward, search.record.roster) == lowest
 }
 
 test "a roster that can't be improved comes back unchanged" {

@@ -1,5 +1,7 @@
 #!/usr/bin/env python3
 """Runs the built program on small wards where a search can get stuck."""
+from concurrent.futures import ThreadPoolExecutor
+
 from small_wards import long_rest, misses, rota_in_turns, score, three_shifts, wishes_alone
 
 # These wards are drawn the same way each time. They get a fifth of the default moves.
@@ -9,7 +11,8 @@ assert not any(missed.values()), missed
 
 
 def expect_on_ten_seeds(best, ward):
-    scores = [score(ward, "--seed", str(seed)) for seed in range(1, 11)]
+    with ThreadPoolExecutor() as pool:
+        scores = list(pool.map(lambda seed: score(ward, "--seed", str(seed)), range(1, 11)))
     assert scores == [best] * 10, scores
 
 

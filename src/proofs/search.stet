@@ -26,6 +26,13 @@ spec fn Search.is_between_moves<M: MoveFinder>(self) -> Bool {
     and @best_score <= points_of(@ward, @market.rows())
 }
 
+spec fn Search.has_true_record<M: MoveFinder>(self) -> Bool {
+  is_safe(@ward, @record.roster) and @record.score == points_of(@ward, @record.roster)
+}
+
+// The score of the roster that the search would return if it ended now.
+spec fn Search.kept_score<M: MoveFinder>(self) -> Int { min(@best_score, @record.score) }
+
 spec fn has_bans(bans: [Placement], history: [Reversal], first: Size) -> Bool {
   first + bans.size == history.size
     and every at, ban in bans { ban == history[first + at].placement }
