@@ -376,7 +376,7 @@ fn Search.fill_shift<M: MoveFinder>(edit self, day: Day, shift: Duty, wanted: In
 }
 
 // Taking people off their shifts can't break leave or rest.
-fn Search.clear<M: MoveFinder>(edit self, person: u32, first_day: Size, end_day: Size) {
+inline fn Search.clear<M: MoveFinder>(edit self, person: u32, first_day: Size, end_day: Size) {
   proved require @is_in_order() and is_safe(@ward, @market.rows())
   proved require person < @people and end_day <= @days
   claim @is_in_order() and is_safe(@ward, @market.rows())
@@ -389,7 +389,7 @@ fn Search.clear<M: MoveFinder>(edit self, person: u32, first_day: Size, end_day:
   }
 }
 
-fn Search.place<M: MoveFinder>(edit self, placement: Placement) {
+inline fn Search.place<M: MoveFinder>(edit self, placement: Placement) {
   proved require @is_in_order() and is_within(placement, @ward)
   claim @is_in_order()
   claim identical(
@@ -409,7 +409,7 @@ fn Search.place<M: MoveFinder>(edit self, placement: Placement) {
   @fingerprint ^= @keys.change(placement, reversal.duty)
 }
 
-fn Search.keep_as_best<M: MoveFinder>(edit self) {
+inline fn Search.keep_as_best<M: MoveFinder>(edit self) {
   proved require @is_on(@ward)
   claim identical(@best, @market.rows()) and @best_score == points_of(@ward, @best)
   claim leads_back(@history, @first_since_best, @market.rows(), @best)
