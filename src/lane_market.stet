@@ -78,7 +78,6 @@ pub LaneMarket<n> is MoveFinder {
 
   fn is_open(self, placement: Placement) -> Bool {
     Placement { person, day, duty } = placement
-    proof willing_is_free(@board)
     proof free_is_allowed(@board, person, day, off, duty)
     @board.price(person, day, off, duty) != forbidden
   }

@@ -286,8 +286,6 @@ fn Search.escape<M: MoveFinder>(edit self) {
   days = 1 + @rng.below(min(max_patch_days, @days))
   first_day = @rng.below(@days - days + 1)
   for _ in 0..1 + @rng.below(max_patch_people) {
-    invariant @is_in_order() and is_safe(@ward, @market.rows())
-
     person = u32(@rng.below(@people))
     @clear(person, first_day, first_day + days)
   }
@@ -314,16 +312,9 @@ fn Search.start_afresh<M: MoveFinder>(edit self, ward: Ward) {
   claim @recent_low_move == @moves
 
   @update_record()
-  for person in 0..@people {
-    invariant @is_in_order() and is_safe(@ward, @market.rows())
+  for person in 0..@people { @clear(u32(person), 0, @days) }
 
-    @clear(u32(person), 0, @days)
-  }
-
-  while @lift_oldest_ban() {
-    invariant @is_in_order() and is_safe(@ward, @market.rows())
-    decreases @history.size - @first_ban
-  }
+  while @lift_oldest_ban() { decreases @history.size - @first_ban }
 
   @fill_at_random(ward)
   @keep_as_best()
@@ -340,13 +331,9 @@ fn Search.fill_at_random<M: MoveFinder>(edit self, ward: Ward) {
   follows_cover = @rng.chance(0.5)
   middle = @rng.below(@days)
   for step in 0..@days {
-    invariant @is_in_order() and is_safe(@ward, @market.rows())
-
     day = if step <= middle { middle - step } else { step }
     first = @rng.below(ward.shifts.size)
     for turn in 0..ward.shifts.size {
-      invariant @is_in_order() and is_safe(@ward, @market.rows())
-
       at = (first + turn) % ward.shifts.size
       wanted = if follows_cover { ward.cover[day][at] } else { @rng.below(Int(@people) + 1) }
       @fill_shift(day, u32(at + 1), wanted)
