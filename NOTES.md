@@ -1,17 +1,22 @@
 # Notes
 
 ## Open questions about the spec
-None.
+1. Is a mend refused if a past shift breaks only `max-run`? The ticket refuses a past that breaks
+   "leave or rest", and names `max-run` only for dropping. It's refused, as a start is, since the
+   shift can't be dropped and rule 2 below covers runs. So lowering `max-run` can rule out a mend.
 
 ## Rules that must always hold
 1. Nobody is scheduled during their leave.
 2. Nobody is scheduled without the rest that the ward requires.
 3. Every shift that's short of staff is listed once, and so is every unmet wish.
-4. The printed score is what I'd get by counting the printed roster afresh.
-5. The roster that I get back never scores worse than the one that I started with.
-6. Nobody gets a shift on a day that my starting roster marks with `-`.
-7. Any report is accepted as a start for the ward that it was made for.
+4. The printed score is what I'd get by counting the printed roster afresh, with a mend's changes.
+5. The roster that I get back never scores worse than the one that I started with. A mend starts
+   with what's left of the published roster once the shifts that can't be worked are dropped.
+6. Nobody gets a shift on a day that my starting or published roster marks with `-`.
+7. Any report is accepted by `--start` and `--mend` for the ward that it was made for.
 8. The same files and seed give the same report.
+9. In a mend, every day before `--from` comes back exactly as published.
+10. Every difference from the published roster is listed once, and no other change is.
 
 ## Other rules
 - Cover is a minimum, and anyone on the staff can work any shift, but only one shift a day.
@@ -38,7 +43,19 @@ None.
 - A starting roster's first `-` that isn't leave is refused before leave and rest are checked. In the
   ward's own file, `-` means any day off.
 - If no roster scores lower than the start, the start comes back unchanged. Otherwise any shift may
-  have moved, since the score doesn't count changes.
+  have moved, since only a mend's score counts changes.
+- A published roster is read as a starting one is, but someone with no row was published off every day.
+- A mend's past counts for rest, runs, totals and the score, and its shortages and unmet wishes are
+  listed. If it breaks leave or rest, even by a night that runs into leave on the `--from` day, the
+  mend is refused, and just the past shifts at fault are named.
+- From `--from` on, each person's days are taken in order, and a shift is dropped if it breaks leave,
+  rest or `max-run`, given the days before and the shifts kept so far. So of two that clash, the later
+  one goes. The search may put it back.
+- A change is one person's day that differs from the published one, however it came to. Each adds
+  `--change-cost` to the score. They're listed by the order of staff and then by day, with leave as `off`.
+- A mend ends early only if its whole score is 0, with the past and the changes counted.
+- `--mend` with `--start`, and `--from` or `--change-cost` without `--mend`, are refused before any
+  file is read. A value out of range is refused before the published roster is.
 - The report's count of returns is of moves. Going back to the best roster to clear a patch isn't one,
   and nor is a fresh start. A ward with few rosters has many returns even after its best is found.
 - A search that keeps coming back has to get out, but it needn't find the best roster that there is.
