@@ -9,7 +9,8 @@ pub const end_mark = "Score:"
 
 const weekday_width = 2
 
-pub fn parse(ward: Ward, text: Str) -> Roster {
+// If rows are optional, someone who has none is off every day.
+pub fn parse(ward: Ward, text: Str, are_rows_optional: Bool = false) -> Roster {
   var rows = Map<Text, List<Duty>>(), has_ended = false
   var positions = Map<Text, Size>()
   for at, person in ward.staff { positions[person.name] = at }
@@ -31,8 +32,11 @@ pub fn parse(ward: Ward, text: Str) -> Roster {
 
   var roster = Roster()
   for person in ward.staff {
-    roster.push(rows.swap_remove(person.name)
-      else fail BadFile { line: none, message: "'{person.name}' has no row" })
+    if not are_rows_optional and not rows.has(person.name) {
+      fail BadFile { line: none, message: "'{person.name}' has no row" }
+    }
+
+    roster.push(rows.swap_remove(person.name) else List.filled(ward.days, off))
   }
 
   roster

@@ -77,6 +77,12 @@ test "rows may come in any order, and the rest of a report is left out" {
     == [row("E.."), row(".LL")]
 }
 
+test "if rows are optional, someone who has none is off, but a short row is still refused" {
+  expect parse(three_days(), "Bo E L N", are_rows_optional: true) == [row("..."), row("ELN")]
+  expect parse(three_days(), "", are_rows_optional: true) == [row("..."), row("...")]
+  expect parse(three_days(), "Bo", are_rows_optional: true) fails BadFile { line: 1, .. }
+}
+
 fn complaint_about(ward: Ward, text: Str) -> Text {
   _ = parse(ward, text) catch e { return "{e.line else 0}: {e.message}" }
   "none"
