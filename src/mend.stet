@@ -1,6 +1,8 @@
-// The plain rules for mending a roster that has been published: what's a change, and what it costs.
+// The plain rules for mending a roster that has been published: what's past, what's dropped, and
+// what changes cost.
+import ./safety { is_safe, is_safe_day }
 import ./score
-import ./ward { Day, Duty, Roster, Ward, Weight }
+import ./ward { Day, Duty, Person, Roster, Ward, Weight, off }
 
 // The days before `first_day` are past.
 pub data Mend { published: Roster, first_day: Day, change_cost: Weight }
@@ -8,6 +10,52 @@ pub data Mend { published: Roster, first_day: Day, change_cost: Weight }
 pub data Change { person: Size, day: Day, from: Duty, to: Duty }
 
 pub fn Mend.fits(self, ward: Ward) -> Bool { ward.fits(@published) and @first_day < ward.days }
+
+pub spec fn Mend.keeps_past(self, roster: Roster) -> Bool {
+  roster.size == @published.size and every person in 0..roster.size {
+    every day in 0..@first_day {
+      duty_at(roster, person, day) == duty_at(@published, person, day)
+    }
+  }
+}
+
+// The published roster, with everyone off from the first day that may change.
+pub fn Mend.past(self, ward: Ward) -> Roster {
+  require @fits(ward)
+  claim ward.is_shape_of(result) and @keeps_past(result)
+  claim every row in result {
+    every day in @first_day..row.size { row[day] == off }
+  }
+
+  @published.map(row => row[..@first_day] + List.filled(ward.days - @first_day, off))
+}
+
+// The published roster without the shifts that can no longer be worked.
+pub fn Mend.start(self, ward: Ward) -> Roster {
+  require @fits(ward), safety.breaches(ward, @past(ward)).is_empty()
+  claim is_safe(ward, result) and @keeps_past(result)
+  claim every at, row in result {
+    every day in @first_day..row.size {
+      is_kept_if_safe(ward, ward.staff[at], row, day, @published[at][day])
+    }
+  }
+
+  var roster = @past(ward)
+  for at, edit row in roster {
+    for day in @first_day..ward.days {
+      row[day] = @published[at][day]
+      if safety.broken_rule(ward, ward.staff[at], row, day) is not none { row[day] = off }
+    }
+  }
+
+  roster
+}
+
+// The day has this duty if that's safe after the days before it, and otherwise is a day off.
+spec fn is_kept_if_safe(ward: Ward, person: Person, row: [Duty], day: Int, duty: Duty) -> Bool {
+  0 <= day < row.size
+    and row[day] == if is_safe_day(ward, person, row[..day] + [duty], day) { duty } else { off }
+}
 
 // A mend's score, as README.md defines it.
 pub spec fn Mend.points_of(self, ward: Ward, roster: Roster) -> Int {

@@ -115,7 +115,8 @@ pub fn breaches(ward: Ward, roster: Roster) -> List<Breach> {
   found
 }
 
-fn broken_rule(ward: Ward, person: Person, row: [Duty], day: Day) -> Rule? {
+// It looks only at this day and those before it.
+pub fn broken_rule(ward: Ward, person: Person, row: [Duty], day: Day) -> Rule? {
   require day < row.size
   claim (result is none) == is_safe_day(ward, person, row, day)
 
