@@ -1,7 +1,9 @@
 // Small wards and rosters for the other tests.
 import random
+import ./mend { Mend }
+import ./safety
 import ./ward {
-  Count, Day, Duty, ExtraRest, Leave, Person, Request, RestRules, Shift, Ward, Wish, off,
+  Count, Day, Duty, ExtraRest, Leave, Person, Request, RestRules, Roster, Shift, Ward, Wish, off,
 }
 
 pub const three_shifts: List<Shift> = [
@@ -72,6 +74,22 @@ pub fn random_ward(
   })
 
   Ward { days, shifts, cover, rest, staff }
+}
+
+// It needn't be safe.
+pub fn random_roster(edit rng: random.Rng, ward: Ward) -> Roster {
+  ward.staff.map(_ => List.filled_by(ward.days, _ => random_duty(edit rng, ward.shifts)))
+}
+
+// Its past is safe, and the later days needn't be.
+pub fn random_mend(edit rng: random.Rng, ward: Ward) -> Mend {
+  var published = random_roster(edit rng, ward)
+  first_day = rng.below(ward.days)
+  for breach in safety.breaches(ward, published) {
+    if breach.day < first_day { published[breach.person][breach.day] = off }
+  }
+
+  Mend { published, first_day, change_cost: 1 + rng.below(if rng.chance(0.2) { 3000 } else { 60 }) }
 }
 
 fn random_duty(edit rng: random.Rng, shifts: [Shift]) -> Duty { u32(rng.below(shifts.size + 1)) }

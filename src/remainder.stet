@@ -1,0 +1,72 @@
+// The days of a mend that may still change, as a ward of their own, which the usual search can
+// take. The past becomes everyone's previous days, so no move can touch it. Each published duty
+// becomes a wish, so a change costs its points only while it stands.
+import ./mend { Mend }
+import ./score { total_of }
+import ./ward { Day, Duty, Leave, Person, Request, Roster, Ward, Weight, Wish }
+
+pub fn ward_for(ward: Ward, mend: Mend) -> Ward {
+  require mend.fits(ward)
+
+  first = mend.first_day
+  Ward {
+    days: ward.days - first,
+    first_weekday: ward.weekday(first),
+    shifts: ward.shifts,
+    cover: ward.cover[first..],
+    rest: ward.rest,
+    staff: List.filled_by(ward.staff.size, at => {
+      (past, planned) = (mend.published[at][..first], mend.published[at][first..])
+      person_after(ward.staff[at], past, wishes_for(planned, ward.shifts.size, mend.change_cost))
+    }),
+  }
+}
+
+pub fn without_past(mend: Mend, roster: Roster) -> Roster {
+  roster.map(row => copy row[mend.first_day..])
+}
+
+pub fn with_past(mend: Mend, remaining: Roster) -> Roster {
+  List.filled_by(remaining.size, at => mend.published[at][..mend.first_day] + remaining[at])
+}
+
+fn person_after(person: Person, past: [Duty], added: [Wish]) -> Person {
+  own = person.wishes.map(wish => Wish { ..wish, request: request_after(wish.request, past) })
+  Person {
+    name: person.name,
+    leave: leave_after(person.leave, past.size),
+    wishes: own + added,
+    previous: person.previous + past,
+  }
+}
+
+fn leave_after(periods: [Leave], first: Day) -> List<Leave> {
+  periods
+    .filter(leave => leave.last >= first)
+    .map(leave => Leave { first: max(leave.first - first, 0), last: leave.last - first })
+}
+
+// If the past is already over a total, every further shift is one more too many.
+fn request_after(request: Request, past: [Duty]) -> Request {
+  match request {
+    :have(duty, days) => :have(duty, days_after(days, past.size))
+    :avoid(duty, days) => :avoid(duty, days_after(days, past.size))
+    :total(shift, low, high) => {
+      worked = total_of(shift, past)
+      :total(shift, max(low - worked, 0), max(high - worked, 0))
+    }
+  }
+}
+
+fn days_after(days: [Day], first: Day) -> List<Day> {
+  days.filter(day => day >= first).map(day => day - first)
+}
+
+// There's a wish for each duty, on the days that it's planned for.
+fn wishes_for(planned: [Duty], shifts: Size, weight: Weight) -> List<Wish> {
+  days = List<Day>.filled_by(planned.size, day => day)
+  List.filled_by(shifts + 1, duty => Wish {
+    request: :have(u32(duty), days.filter(day => planned[day] == duty)),
+    weight,
+  })
+}
