@@ -2,10 +2,28 @@
 // take. The past becomes everyone's previous days, so no move can touch it. Each published duty
 // becomes a wish, so a change costs its points only while it stands.
 import ./mend { Mend }
+import ./safety { is_safe }
 import ./score { total_of }
+import ./search { Outcome }
 import ./ward { Day, Duty, Leave, Person, Request, Roster, Ward, Weight, Wish }
 
-pub fn ward_for(ward: Ward, mend: Mend) -> Ward {
+// Returns the best mend that it finds in this many moves, or the start if none is better.
+pub fn improve(ward: Ward, mend: Mend, start: Roster, max_moves: Int, seed: u64) -> Outcome {
+  require mend.fits(ward)
+  proved require is_safe(ward, start) and mend.keeps_past(start)
+  claim terminates
+  claim is_safe(ward, result.roster) and mend.keeps_past(result.roster)
+  claim result.roster == start or mend.points_of(ward, result.roster) < mend.points_of(ward, start)
+
+  (remaining, rows) = (ward_for(ward, mend), without_past(mend, start))
+
+  // These are the points that the past has settled. The search's goal is a whole score of 0.
+  settled = mend.points(ward, start) - score.points(remaining, rows)
+  outcome = search.improve(remaining, rows, max_moves, seed, goal: -settled)
+  Outcome { ..outcome, roster: with_past(mend, outcome.roster) }
+}
+
+fn ward_for(ward: Ward, mend: Mend) -> Ward {
   require mend.fits(ward)
 
   first = mend.first_day
@@ -22,11 +40,11 @@ pub fn ward_for(ward: Ward, mend: Mend) -> Ward {
   }
 }
 
-pub fn without_past(mend: Mend, roster: Roster) -> Roster {
+fn without_past(mend: Mend, roster: Roster) -> Roster {
   roster.map(row => copy row[mend.first_day..])
 }
 
-pub fn with_past(mend: Mend, remaining: Roster) -> Roster {
+fn with_past(mend: Mend, remaining: Roster) -> Roster {
   List.filled_by(remaining.size, at => mend.published[at][..mend.first_day] + remaining[at])
 }
 

@@ -84,15 +84,15 @@ type Search<M> {
 }
 
 // Returns the best roster that it finds in this many moves, or the start if none is better. The
-// same seed gives the same answer.
-pub fn improve(ward: Ward, start: Roster, max_moves: Int, seed: u64) -> Outcome {
+// same seed gives the same answer. It ends early if the score falls to the goal.
+pub fn improve(ward: Ward, start: Roster, max_moves: Int, seed: u64, goal: Int = 0) -> Outcome {
   require ward.fits(start), safety.breaches(ward, start).is_empty()
   claim terminates
   claim is_safe(ward, result.roster)
   claim points_of(ward, result.roster) <= points_of(ward, start)
   claim result.roster == start or points_of(ward, result.roster) < points_of(ward, start)
 
-  proposal = propose(ward, start, max_moves, seed)
+  proposal = propose(ward, start, max_moves, seed, goal)
   best = proposal.outcome.roster
 
   // `propose` is proved to pass both checks. They cost little, and don't rest on the compiler's
@@ -112,35 +112,41 @@ pub fn improve(ward: Ward, start: Roster, max_moves: Int, seed: u64) -> Outcome 
 }
 
 // Both markets choose the same moves. The one with lanes is much faster, but can't hold every ward.
-fn propose(ward: Ward, start: Roster, max_moves: Int, seed: u64) -> Proposal {
+fn propose(ward: Ward, start: Roster, max_moves: Int, seed: u64, goal: Int) -> Proposal {
   proved require is_safe(ward, start)
   claim is_good(result, ward, start)
 
   fast = match ward.staff.size {
-    0..=32 => propose_with_lanes<32>(ward, start, max_moves, seed)
-    33..=64 => propose_with_lanes<64>(ward, start, max_moves, seed)
-    65..=128 => propose_with_lanes<128>(ward, start, max_moves, seed)
-    129..=224 => propose_with_lanes<224>(ward, start, max_moves, seed)
-    else => propose_with_lanes<256>(ward, start, max_moves, seed)
+    0..=32 => propose_with_lanes<32>(ward, start, max_moves, seed, goal)
+    33..=64 => propose_with_lanes<64>(ward, start, max_moves, seed, goal)
+    65..=128 => propose_with_lanes<128>(ward, start, max_moves, seed, goal)
+    129..=224 => propose_with_lanes<224>(ward, start, max_moves, seed, goal)
+    else => propose_with_lanes<256>(ward, start, max_moves, seed, goal)
   }
 
-  fast else propose_plainly(ward, start, max_moves, seed)
+  fast else propose_plainly(ward, start, max_moves, seed, goal)
 }
 
-fn propose_plainly(ward: Ward, start: Roster, max_moves: Int, seed: u64) -> Proposal {
+fn propose_plainly(ward: Ward, start: Roster, max_moves: Int, seed: u64, goal: Int) -> Proposal {
   proved require is_safe(ward, start)
   claim is_good(result, ward, start)
 
   market = Market.new(Board.new(ward, start), random.stream(seed, 0))
-  Search.new(ward, start, market, seed).run(ward, max_moves)
+  Search.new(ward, start, market, seed).run(ward, max_moves, goal)
 }
 
-fn propose_with_lanes<n>(ward: Ward, start: Roster, max_moves: Int, seed: u64) -> Proposal? {
+fn propose_with_lanes<n>(
+  ward: Ward,
+  start: Roster,
+  max_moves: Int,
+  seed: u64,
+  goal: Int,
+) -> Proposal? {
   proved require is_safe(ward, start)
   claim if result is some(proposal) { is_good(proposal, ward, start) }
 
   market = LaneMarket.new(try LaneBoard.new<n>(ward, start), random.stream(seed, 0))
-  Search.new(ward, start, market, seed).run(ward, max_moves)
+  Search.new(ward, start, market, seed).run(ward, max_moves, goal)
 }
 
 fn Search.new<M: MoveFinder>(ward: Ward, start: Roster, take market: M, seed: u64) -> Search<M> {
@@ -172,13 +178,13 @@ fn Search.new<M: MoveFinder>(ward: Ward, start: Roster, take market: M, seed: u6
   }
 }
 
-fn Search.run<M: MoveFinder>(take self, ward: Ward, max_moves: Int) -> Proposal {
+fn Search.run<M: MoveFinder>(take self, ward: Ward, max_moves: Int, goal: Int) -> Proposal {
   proved require @is_between_moves() and @has_true_record() and identical(ward, @ward)
   proved require @moves == 0
   claim is_good(result, old @ward, old @best)
 
   @memory.visit(@fingerprint)
-  while @moves < max_moves and @best_score > 0 {
+  while @moves < max_moves and @best_score > goal {
     // The roster is safe after every move, and what it would return only gets better.
     invariant @is_between_moves() and @has_true_record() and @kept_score() <= old @best_score
     invariant @moves - @recent_low_move <= patience

@@ -29,8 +29,8 @@ test "the search ends the same way with either market" (seed: u64) {
   ward = random_ward(edit rng, max_people: 6, max_days: 12)
   var start = ward.empty_roster()
   for _ in 0..2 {
-    proposal = propose(ward, start, 200, seed)
-    expect proposal == propose_plainly(ward, start, 200, seed)
+    proposal = propose(ward, start, 200, seed, 0)
+    expect proposal == propose_plainly(ward, start, 200, seed, 0)
     start = proposal.outcome.roster
   }
 }
@@ -41,7 +41,7 @@ test "a ward at the edge of what each size of lanes holds ends the same way too"
   staff = List.filled_by(people, at => Person { name: "P{at}", wishes })
   ward = ward_of(2, staff, needed: 3, rest: RestRules { minutes: 0, max_run: 1 })
   start = ward.empty_roster()
-  expect propose(ward, start, 60, 1) == propose_plainly(ward, start, 60, 1)
+  expect propose(ward, start, 60, 1, 0) == propose_plainly(ward, start, 60, 1, 0)
 }
 
 test "a longer limit on runs than the lanes can see is still kept" {
@@ -145,7 +145,7 @@ test "a roster that's better for having a patch cleared isn't thrown away" {
   var search = plain_search(ward, [row("E")], 1)
   search.escape()
   expect search.roster() == [row(".")]
-  expect search.run(ward, 0).outcome.roster == [row(".")]
+  expect search.run(ward, 0, 0).outcome.roster == [row(".")]
 }
 
 test "after a fresh start, both markets still make the same, cheapest move" (seed: u64) {
