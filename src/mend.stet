@@ -75,7 +75,11 @@ pub fn Mend.points(self, ward: Ward, roster: Roster) -> Int {
   require @fits(ward), ward.fits(roster)
   claim result == @points_of(ward, roster)
 
-  score.points(ward, roster) + @change_cost * @changes(ward, roster).size
+  score.points(ward, roster) + @change_points(ward, roster)
+}
+
+pub fn Mend.change_points(self, ward: Ward, roster: Roster) -> Int {
+  @change_cost * @changes(ward, roster).size
 }
 
 pub fn Mend.changes(self, ward: Ward, roster: Roster) -> List<Change> {

@@ -1,6 +1,7 @@
 import random
+import ./remainder
 import ./report
-import ./samples { random_ward, row, ward_of }
+import ./samples { random_mend, random_ward, row, ward_of }
 import ./search
 import ./ward { Leave, Person }
 
@@ -104,6 +105,18 @@ test "any report is read back as a start for its own ward" (seed: u64) {
   start = ward.empty_roster()
   outcome = search.improve(ward, start, rng.below(50), seed)
   expect parse(ward, report.in_full(ward, start, outcome)) == outcome.roster
+}
+
+test "a mend's report is read back too, and has a line for each change" (seed: u64) {
+  var rng = random.new(seed)
+  ward = random_ward(edit rng)
+  mend = random_mend(edit rng, ward)
+  start = mend.start(ward)
+  outcome = remainder.improve(ward, mend, start, rng.below(50), seed)
+  text = report.in_full(ward, start, outcome, mend)
+  expect parse(ward, text, are_rows_optional: each(false, true)) == outcome.roster
+  expect text.lines().count(line => line.contains(", day "))
+    == mend.changes(ward, outcome.roster).size
 }
 
 test "a roster is refused at its first - that isn't leave, and at no other day off" (seed: u64) {
