@@ -1,23 +1,31 @@
-// roster WARD [--start FILE] [--moves N] [--seed N]
+// roster WARD [--start FILE | --mend FILE [--from DAY] [--change-cost N]] [--moves N] [--seed N]
 import cli
 import io
 import system
+import ./mend { Mend }
+import ./remainder
 import ./report
 import ./roster_file
 import ./safety
 import ./search
-import ./ward { Roster, Ward }
+import ./ward { Roster, Ward, max_weight }
 import ./ward_file
 import ./words { BadFile }
 
 // What's printed is the report on the roster that the search returned, for the ward and the start
-// that were read.
+// or the mend that were read.
 claim before io.write_stdout(text) {
-  any search.improve(ward, start, _, _) returned outcome {
+  (any search.improve(ward, start, _, _, _) returned outcome {
     text == report.in_full(ward, start, outcome)
       and (any ward_file.parse(_) returned parsed { parsed == ward })
       and any starting_roster(_, _) returned given { given == start }
-  }
+  })
+    or any remainder.improve(ward, mend, start, _, _) returned outcome {
+      text == report.in_full(ward, start, outcome, mend)
+        and (any ward_file.parse(_) returned parsed { parsed == ward })
+        and (any read_mend(_, _, _) returned given { given == mend })
+        and start == mend.start(ward)
+    }
 }
 
 claim never uses Stdout except [io.write_stdout, cli.read, cli.report]
@@ -26,11 +34,18 @@ claim never uses Stdout except [io.write_stdout, cli.read, cli.report]
 data Options {
   ward: cli.File,
   start: cli.File?,  // the roster to start from, or an earlier report; without it, everyone is off
+  mend: cli.File?,  // the published roster, to be mended with few changes
+  from: Int?,  // the first day that a mend may change, or else day 1
+  change_cost: Int?,  // what each change adds to a mend's score, from 1 to a million, or else 50
   moves: Size = 1_000_000,  // the most moves to try; 0 only scores the starting roster
   seed: u64 = 1,  // another seed takes the search another way
 }
 
-Options is cli.Cli { ward as "WARD", start as "--start FILE" }
+Options is cli.Cli {
+  ward as "WARD", start as "--start FILE", mend as "--mend FILE", from as "--from DAY"
+}
+
+const default_change_cost = 50
 
 // A run ends early with an exit code, and a line for each thing that's wrong.
 data Refusal { exit_code: u8, lines: List<Text> }
@@ -45,30 +60,86 @@ fn read_with<T: Owned>(file: cli.File, parse: fn(Str) -> T fails BadFile) -> T {
 
 fn starting_roster(ward: Ward, file: cli.File?) -> Roster {
   claim if succeeds and file is not none {
-    any roster_file.parse(_, _) returned parsed { parsed == result }
+    any roster_file.parse(_, _, _) returned parsed { parsed == result }
   }
 
   named = file else return ward.empty_roster()
   roster = read_with(named, text => roster_file.parse(ward, text))
-  lines = safety.breaches(ward, roster).map(breach => {
-    name = ward.staff[breach.person].name
-    "{named}: {name}'s shift on {report.day_name(ward, breach.day)} {breach.rule.complaint}"
-  })
-
-  if not lines.is_empty() { fail Refusal { exit_code: 1, lines } }
+  check_safety(ward, named, roster)
   roster
 }
 
+fn read_mend(ward: Ward, file: cli.File, options: Options) -> Mend {
+  claim if succeeds {
+    result.first_day + 1 == (options.from else 1)
+      and result.change_cost == (options.change_cost else 50)
+      and any roster_file.parse(_, _, _) returned parsed { parsed == result.published }
+  }
+
+  (from, change_cost) = (options.from else 1, options.change_cost else default_change_cost)
+  var lines = List<Text>()
+  if not 1 <= from <= ward.days { lines.push("--from has to be a day from 1 to {ward.days}") }
+  if not 1 <= change_cost <= max_weight {
+    lines.push("--change-cost has to be from 1 to {max_weight}")
+  }
+
+  if not lines.is_empty() { fail Refusal { exit_code: 2, lines } }
+  published = read_with(file, text => roster_file.parse(ward, text, are_rows_optional: true))
+  mend = Mend { published, first_day: from - 1, change_cost }
+  check_safety(ward, file, mend.past(ward))
+  mend
+}
+
+fn check_safety(ward: Ward, file: cli.File, roster: Roster) {
+  lines = safety.breaches(ward, roster).map(breach => {
+    name = ward.staff[breach.person].name
+    "{file}: {name}'s shift on {report.day_name(ward, breach.day)} {breach.rule.complaint}"
+  })
+
+  if not lines.is_empty() { fail Refusal { exit_code: 1, lines } }
+}
+
+fn check_pairings(options: Options) {
+  var lines = List<Text>()
+  if options.mend is none {
+    if options.from is not none { lines.push("--from needs --mend") }
+    if options.change_cost is not none { lines.push("--change-cost needs --mend") }
+  } else if options.start is not none {
+    lines.push("--mend can't be used with --start")
+  }
+
+  if not lines.is_empty() { fail Refusal { exit_code: 2, lines } }
+}
+
 fn run(options: Options) {
-  // A starting roster that was asked for is used, and a run that succeeds has printed one report.
-  claim before starting_roster(_, file) { (file is none) == (options.start is none) }
+  // A starting roster or a mend that was asked for is used, and a run that succeeds has printed one
+  // report.
+  claim before starting_roster(_, file) {
+    (file is none) == (options.start is none) and options.mend is none
+  }
+
+  claim before read_mend(_, _, given) {
+    options.start is none
+      and given.from == options.from
+      and given.change_cost == options.change_cost
+  }
+
   claim io.write_stdout.calls.size <= 1
   claim if succeeds { io.write_stdout returned _ }
 
+  check_pairings(options)
   ward = read_with(options.ward, text => ward_file.parse(text))
-  start = starting_roster(ward, options.start)
-  outcome = search.improve(ward, start, options.moves, options.seed)
-  io.write_stdout(report.in_full(ward, start, outcome)) catch e {
+  output = if options.mend is some(file) {
+    mend = read_mend(ward, file, options)
+    start = mend.start(ward)
+    outcome = remainder.improve(ward, mend, start, options.moves, options.seed)
+    report.in_full(ward, start, outcome, mend)
+  } else {
+    start = starting_roster(ward, options.start)
+    report.in_full(ward, start, search.improve(ward, start, options.moves, options.seed))
+  }
+
+  io.write_stdout(output) catch e {
     fail Refusal { exit_code: 3, lines: ["the output is incomplete: {e.text()}"] }
   }
 }
