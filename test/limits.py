@@ -119,33 +119,77 @@ def count(ward, rows):
     return score, shortages, unmet
 
 
-def search(ward, start, seed):
-    """Returns the roster that's printed, or None if the start is refused."""
+def run_with(option, rows, seed, *more):
     with open("start", "w") as file:
-        file.writelines(f"{name} {' '.join(row)}\n" for name, row in start.items())
-    command = [os.environ["PROGRAM"], "ward", "--start", "start", "--moves", "600", "--seed", str(seed)]
-    run = subprocess.run(command, capture_output=True, text=True)
-    is_start_safe = all(is_safe(ward, ward["staff"][name], row) for name, row in start.items())
-    assert run.returncode == (0 if is_start_safe else 1), (seed, run.stderr)
-    if not is_start_safe:
-        assert run.stdout == "", seed
-        return None
+        file.writelines(f"{name} {' '.join(row)}\n" for name, row in rows.items())
+    command = [os.environ["PROGRAM"], "ward", option, "start", "--moves", "600", "--seed", str(seed), *more]
+    return subprocess.run(command, capture_output=True, text=True)
 
-    grid = [line.replace("-", ".").split() for line in run.stdout.split("\n\n")[0].splitlines()[2:]]
+
+def check_report(ward, report, start, seed, change_points=lambda rows: 0):
+    """Returns the roster that's printed."""
+    grid = [line.replace("-", ".").split() for line in report.split("\n\n")[0].splitlines()[2:]]
     rows = {name: row for name, *row in grid}
     assert list(rows) == list(start) and all(len(row) == ward["days"] for row in rows.values()), seed
     assert all(is_safe(ward, ward["staff"][name], row) for name, row in rows.items()), seed
 
     score, shortages, unmet = count(ward, rows)
-    start_score = count(ward, start)[0]
-    assert f"\nScore: {score} = " in run.stdout and f"Starting score: {start_score}\n" in run.stdout, seed
-    assert re.findall(r"day (\d+) \(\w+\), (\w+): (\d+) short of the (\d+)", run.stdout) == shortages, seed
-    assert re.findall(r"(\w+) wanted .* \(\+(\d+)\)", run.stdout) == unmet, seed
+    score += change_points(rows)
+    start_score = count(ward, start)[0] + change_points(start)
+    assert f"\nScore: {score} = " in report and f"Starting score: {start_score}\n" in report, seed
+    assert re.findall(r"day (\d+) \(\w+\), (\w+): (\d+) short of the (\d+)", report) == shortages, seed
+    assert re.findall(r"(\w+) wanted .* \(\+(\d+)\)", report) == unmet, seed
     assert score < start_score or rows == start, seed
     return rows
 
 
-refusals = 0
+def search(ward, start, seed):
+    """Returns the roster that's printed, or None if the start is refused."""
+    run = run_with("--start", start, seed)
+    is_start_safe = all(is_safe(ward, ward["staff"][name], row) for name, row in start.items())
+    assert run.returncode == (0 if is_start_safe else 1), (seed, run.stderr)
+    if not is_start_safe:
+        assert run.stdout == "", seed
+        return None
+    return check_report(ward, run.stdout, start, seed)
+
+
+def without_unsafe_shifts(ward, person, row):
+    kept = []
+    for duty in row:
+        kept.append(duty if is_safe(ward, person, kept + [duty]) else ".")
+    return kept
+
+
+def mend(ward, listed, first, cost, seed):
+    """Returns the roster that's printed, or None if the past is refused."""
+    run = run_with("--mend", listed, seed, "--from", str(first + 1), "--change-cost", str(cost))
+    published = {name: listed.get(name, ["."] * ward["days"]) for name in ward["staff"]}
+    at_fault = {name for name, row in published.items() if not is_safe(ward, ward["staff"][name], row[:first])}
+    assert run.returncode == (1 if at_fault else 0), (seed, run.stderr)
+    if at_fault:
+        named = re.findall(r"(\w+)'s shift on day (\d+)", run.stderr)
+        assert run.stdout == "" and {name for name, _ in named} == at_fault, seed
+        assert all(int(day) <= first for _, day in named), seed
+        return None
+
+    def changes(rows):
+        return [
+            (name, str(day + 1), was.replace(".", "off"), duty.replace(".", "off"))
+            for name, row in rows.items()
+            for day, (was, duty) in enumerate(zip(published[name], row))
+            if was != duty
+        ]
+
+    start = {name: without_unsafe_shifts(ward, ward["staff"][name], row) for name, row in published.items()}
+    rows = check_report(ward, run.stdout, start, seed, lambda rows: cost * len(changes(rows)))
+    assert all(row[:first] == published[name][:first] for name, row in rows.items()), seed
+    assert re.findall(r"(\w+), day (\d+) \(\w+\): (\w+) to (\w+)", run.stdout) == changes(rows), seed
+    assert f" + {cost * len(changes(rows))} for changes\n" in run.stdout, seed
+    return rows
+
+
+refusals = refused_mends = 0
 for seed in range(200):
     rng = random.Random(seed)
     ward = make_ward(rng)
@@ -157,4 +201,14 @@ for seed in range(200):
     rng.choice(list(rows.values()))[rng.randrange(ward["days"])] = rng.choice(list(ward["shifts"]))
     refusals += search(ward, rows, seed) is None
 
+    # That roster is published. Then someone falls sick, and someone else's row is left out.
+    sick_day = rng.randrange(ward["days"])
+    rng.choice(list(ward["staff"].values()))["leave"].append((sick_day, sick_day + 6))
+    with open("ward", "w") as file:
+        file.write(ward_text(ward))
+    del rows[rng.choice(list(rows))]
+    first = rng.choice([0, sick_day, rng.randrange(ward["days"])])
+    refused_mends += mend(ward, rows, first, rng.choice([1, 50, 2000, 2001, 1_000_000]), seed) is None
+
 assert 40 < refusals < 160, refusals
+assert 10 < refused_mends < 100, refused_mends
