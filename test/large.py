@@ -49,12 +49,16 @@ def check_safety(person, row):
             assert start - (1440 * past_day + SHIFTS[past][1]) >= 60 * hours
 
 
-def check_report(report, staff, days, cover):
+def rows_in(report):
     grid = [line.split() for line in report.split("\n\n")[0].splitlines()[2:]]
-    rows = {name: "".join(duties).replace("-", ".") for name, *duties in grid}
+    return {name: "".join(duties).replace("-", ".") for name, *duties in grid}
+
+
+def check_report(report, staff, days, cover, change_points=0):
+    rows = rows_in(report)
     assert list(rows) == list(staff) and all(len(row) == days for row in rows.values())
 
-    score, shortages, unmet = 0, [], []
+    score, shortages, unmet = change_points, [], []
     for day, column in enumerate(zip(*rows.values())):
         for shift, needed in cover.items():
             missing = needed - column.count(shift)
@@ -98,6 +102,25 @@ def try_ward(people, days, cover, has_enough_staff, moves=1_000_000):
     again = run("--start", "report", "--seed", "2", "--moves", "10000")
     assert f"Starting score: {score}\n" in again
     assert check_report(again, staff, days, cover)[0] <= score
+
+    # Someone's leave is moved to a week in the middle, and the report is mended from the day before.
+    first = days // 2
+    staff["P0"]["leave"] = range(first + 1, first + 8)
+    with open("ward", "w") as file:
+        file.write(ward_text(staff, days, cover))
+    published = rows_in(report)
+    with open("published", "w") as file:
+        file.writelines(f"{name} {' '.join(row)}\n" for name, row in published.items())
+    mended = run("--mend", "published", "--from", str(first + 1), "--moves", "10000")
+    changes = [
+        (name, day + 1)
+        for name, row in rows_in(mended).items()
+        for day, duty in enumerate(row)
+        if duty != published[name][day]
+    ]
+    assert changes and all(day > first for _, day in changes)
+    assert [(name, int(day)) for name, day in re.findall(r"(\w+), day (\d+) ", mended)] == changes
+    check_report(mended, staff, days, cover, 50 * len(changes))
 
 
 try_ward(30, 28, {"E": 7, "L": 6, "N": 4}, has_enough_staff=True)
