@@ -1,6 +1,6 @@
 // The plain rules for mending a roster that has been published: what's past, what's dropped, and
 // what changes cost.
-import ./safety { is_safe, is_safe_day }
+import ./safety { is_safe, is_safe_day, is_safe_row, worked }
 import ./score
 import ./ward { Day, Duty, Person, Roster, Ward, Weight, off }
 
@@ -42,13 +42,41 @@ pub fn Mend.start(self, ward: Ward) -> Roster {
 
   var roster = @past(ward)
   for at, edit row in roster {
-    for day in @first_day..ward.days {
-      row[day] = @published[at][day]
-      if safety.broken_rule(ward, ward.staff[at], row, day) is not none { row[day] = off }
-    }
+    fill_safely(edit row, ward, ward.staff[at], @published[at], @first_day)
   }
 
   roster
+}
+
+// From the first day on, it takes each planned duty in turn, unless that would break a rule.
+fn fill_safely(edit row: [Duty], ward: Ward, person: Person, planned: [Duty], first: Day) {
+  proved require is_safe_row(ward, person, row) and first <= row.size and row.size == planned.size
+  claim is_safe_row(ward, person, row) and every day in 0..first { row[day] == (old row)[day] }
+  claim every day in first..row.size { is_kept_if_safe(ward, person, row, day, planned[day]) }
+
+  for day in first..row.size {
+    invariant every done in 0..first { row[done] == (old row)[done] }
+    invariant every done in 0..day { is_safe_day(ward, person, row, done) }
+    invariant every done in first..day { is_kept_if_safe(ward, person, row, done, planned[done]) }
+
+    spec before = row
+    row[day] = planned[day]
+    proof later_days_are_ignored(ward, person, row, before[..day] + [planned[day]], day + 1)
+    if safety.broken_rule(ward, person, row, day) is not none { row[day] = off }
+    proof later_days_are_ignored(ward, person, row, before, day)
+    prove every done in 0..=day { row[..done] == before[..done] }
+  }
+}
+
+pub proof fn later_days_are_ignored(ward: Ward, person: Person, a: [Duty], b: [Duty], end: Int) {
+  require end <= a.size, end <= b.size, every day in 0..end { a[day] == b[day] }
+  claim every day in 0..end {
+    is_safe_day(ward, person, a, day) == is_safe_day(ward, person, b, day)
+  }
+
+  prove every day: Int {
+    if day < end { worked(person, a, day) == worked(person, b, day) }
+  }
 }
 
 // The day has this duty if that's safe after the days before it, and otherwise is a day off.
@@ -68,7 +96,12 @@ pub spec fn all_changes(published: Roster, roster: Roster) -> Int {
 
 pub spec fn changes_for(published: Roster, roster: Roster, at: Int) -> Int {
   if not (0 <= at < roster.size and at < published.size) { return 0 }
-  range_list(0, roster[at].size).count(day => published[at].get(day) != roster[at].get(day))
+  differences(published[at], roster[at], roster[at].size)
+}
+
+// This counts only the days before `end`.
+pub spec fn differences(planned: [Duty], row: [Duty], end: Int) -> Int {
+  range_list(0, end).count(day => planned.get(day) != row.get(day))
 }
 
 pub fn Mend.points(self, ward: Ward, roster: Roster) -> Int {
@@ -89,7 +122,12 @@ pub fn Mend.changes(self, ward: Ward, roster: Roster) -> List<Change> {
 
   var found = List<Change>()
   for person, row in roster {
+    invariant found.size == range_list(0, person).sum(done => changes_for(@published, roster, done))
+
+    spec before = found.size
     for day, to in row {
+      invariant found.size == before + differences(@published[person], row, day)
+
       from = @published[person][day]
       if from != to { found.push(Change { person, day, from, to }) }
     }
