@@ -1,6 +1,6 @@
 // The plain rules for mending a roster that has been published: what's past, what's dropped, and
 // what changes cost.
-import ./safety { is_safe, is_safe_day, is_safe_row, worked }
+import ./safety { is_safe, is_safe_day, is_safe_row }
 import ./score
 import ./ward { Day, Duty, Person, Roster, Ward, Weight, off }
 
@@ -55,27 +55,11 @@ fn fill_safely(edit row: [Duty], ward: Ward, person: Person, planned: [Duty], fi
   claim every day in first..row.size { is_kept_if_safe(ward, person, row, day, planned[day]) }
 
   for day in first..row.size {
-    invariant every done in 0..first { row[done] == (old row)[done] }
     invariant every done in 0..day { is_safe_day(ward, person, row, done) }
     invariant every done in first..day { is_kept_if_safe(ward, person, row, done, planned[done]) }
 
-    spec before = row
     row[day] = planned[day]
-    proof later_days_are_ignored(ward, person, row, before[..day] + [planned[day]], day + 1)
     if safety.broken_rule(ward, person, row, day) is not none { row[day] = off }
-    proof later_days_are_ignored(ward, person, row, before, day)
-    prove every done in 0..=day { row[..done] == before[..done] }
-  }
-}
-
-pub proof fn later_days_are_ignored(ward: Ward, person: Person, a: [Duty], b: [Duty], end: Int) {
-  require end <= a.size, end <= b.size, every day in 0..end { a[day] == b[day] }
-  claim every day in 0..end {
-    is_safe_day(ward, person, a, day) == is_safe_day(ward, person, b, day)
-  }
-
-  prove every day: Int {
-    if day < end { worked(person, a, day) == worked(person, b, day) }
   }
 }
 

@@ -3,16 +3,14 @@
 // becomes a wish, so a change costs its points only while it stands.
 part proofs/remainder
 
-import ./mend { Mend, all_changes, changes_for, differences, later_days_are_ignored }
-import ./safety {
-  avoids_leave, has_had_day_off, is_rested, is_safe, is_safe_day, is_safe_row, worked,
-}
+import ./mend { Mend, all_changes, changes_for, differences }
+import ./safety { is_safe, is_safe_row }
 import ./score {
   all_missing, all_spare, all_wish_points, misses, missing_on, points_for, points_of, spare_on,
   surplus, total_of,
 }
 import ./search { Outcome }
-import ./ward { Day, Duty, Leave, Person, Request, Roster, Shift, Ward, Weight, Wish, off }
+import ./ward { Day, Duty, Leave, Person, Request, Roster, Ward, Weight, Wish, off }
 
 // Returns the best mend that it finds in this many moves, or the start if none is better.
 pub fn improve(ward: Ward, mend: Mend, start: Roster, max_moves: Int, seed: u64) -> Outcome {
@@ -116,8 +114,6 @@ fn days_with(planned: [Duty], duty: Int) -> List<Day> {
 
   var days = List<Day>()
   for day, each in planned {
-    invariant are_days_with(days, planned, duty, day)
-
     if each == duty { days.push(day) }
   }
 

@@ -126,37 +126,6 @@ proof fn row_stays_safe(
   require past.size <= start.size, every day in 0..past.size { start[day] == past[day] }
   require is_safe_row(ward, person, start), is_safe_row(remaining, after, row)
   claim is_safe_row(ward, person, past + row)
-
-  later_days_are_ignored(ward, person, start, past + row, past.size)
-  prove every day in past.size..past.size + row.size {
-    is_safe_day(ward, person, past + row, day)
-  } by {
-    day_stays_safe(ward, remaining, person, after, past, row, day - past.size)
-  }
-}
-
-proof fn day_stays_safe(
-  ward: Ward,
-  remaining: Ward,
-  person: Person,
-  after: Person,
-  past: [Duty],
-  row: [Duty],
-  day: Int,
-) {
-  require remaining.shifts == ward.shifts, remaining.rest == ward.rest
-  require after.previous == person.previous + past,
-    is_leave_after(after.leave, person.leave, past.size)
-  require 0 <= day, is_safe_day(remaining, after, row, day)
-  claim is_safe_day(ward, person, past + row, past.size + day)
-
-  prove every other: Int {
-    worked(person, past + row, other) == worked(after, row, other - past.size)
-  }
-
-  prove every other: Int {
-    worked(person, past + row, other + past.size) == worked(after, row, other)
-  }
 }
 
 // The points that no change to the remaining days could alter.
@@ -278,18 +247,6 @@ proof fn same_day(ward: Ward, a: Roster, day: Int, other: Ward, b: Roster, other
 
   prove every shift in 1..=ward.shifts.size {
     surplus(ward, a, day, shift) == surplus(other, b, other_day, shift)
-  } by {
-    same_crew(a, day, b, other_day, shift)
-  }
-}
-
-proof fn same_crew(a: [List<Duty>], day: Int, b: [List<Duty>], other_day: Int, shift: Int) {
-  require a.size == b.size, every at in 0..a.size { a[at].get(day) == b[at].get(other_day) }
-  claim a.count(row => 0 <= day < row.size and row[day] == shift)
-    == b.count(row => 0 <= other_day < row.size and row[other_day] == shift)
-
-  if a.size > 0 {
-    same_crew(a[..a.size - 1], day, b[..b.size - 1], other_day, shift)
   }
 }
 
