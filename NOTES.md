@@ -55,7 +55,7 @@
   `--change-cost` to the score. They're listed by the order of staff and then by day, with leave as `off`.
 - A mend ends early only if its whole score is 0, with the past and the changes counted.
 - `--mend` with `--start`, and `--from` or `--change-cost` without `--mend`, are refused before any
-  file is read. A value out of range is refused before the published roster is.
+  file is read. A value out of range is refused before the published roster is read.
 - The report's count of returns is of moves. Going back to the best roster to clear a patch isn't one,
   and nor is a fresh start. A ward with few rosters has many returns even after its best is found.
 - A search that keeps coming back has to get out, but it needn't find the best roster that there is.
