@@ -1,9 +1,10 @@
 # Notes
 
 ## Open questions about the spec
-1. Is a mend refused if a past shift breaks only `max-run`? The ticket refuses a past that breaks
-   "leave or rest", and names `max-run` only for dropping. It's refused, as a start is, since the
-   shift can't be dropped and rule 2 below covers runs. So lowering `max-run` can rule out a mend.
+1. What if a kept person has a published shift that now breaks leave, rest or `max-run`? The ticket
+   says that everyone named keeps their shifts, but rules 1 and 2 below come first. So that shift is
+   dropped, as anyone's is, and is listed and scored as a change, and they have to be told. Their
+   other days stay. The other way would be to refuse the mend.
 
 ## Rules that must always hold
 1. Nobody is scheduled during their leave.
@@ -17,6 +18,7 @@
 8. The same files and seed give the same report.
 9. In a mend, every day before `--from` comes back exactly as published.
 10. Every difference from the published roster is listed once, and no other change is.
+11. No gain in the score ever costs a kept person a shift or a day off. Their row is the start's.
 
 ## Other rules
 - Cover is a minimum, and anyone on the staff can work any shift, but only one shift a day.
@@ -46,16 +48,20 @@
   have moved, since only a mend's score counts changes.
 - A published roster is read as a starting one is, but someone with no row was published off every day.
 - A mend's past counts for rest, runs, totals and the score, and its shortages and unmet wishes are
-  listed. If it breaks leave or rest, even by a night that runs into leave on the `--from` day, the
-  mend is refused, and just the past shifts at fault are named.
+  listed. If it breaks leave, rest or `max-run`, even by a night that runs into leave on the `--from`
+  day, the mend is refused with exit 1, and just the past shifts at fault are named.
 - From `--from` on, each person's days are taken in order, and a shift is dropped if it breaks leave,
   rest or `max-run`, given the days before and the shifts kept so far. So of two that clash, the later
-  one goes. The search may put it back.
+  one goes. The search may put it back, unless that person is kept.
 - A change is one person's day that differs from the published one, however it came to. Each adds
   `--change-cost` to the score. They're listed by the order of staff and then by day, with leave as `off`.
-- A mend ends early only if its whole score is 0, with the past and the changes counted.
-- `--mend` with `--start`, and `--from` or `--change-cost` without `--mend`, are refused before any
-  file is read. A value out of range is refused before the published roster is read.
+- A kept person's shifts give cover or are spare, and their unmet wishes are scored and listed.
+- A mend ends early only if its whole score is 0, with the past, the changes and kept people counted,
+  or if there's no move to make, as when everyone is kept.
+- `--mend` with `--start`, `--from`, `--change-cost` or `--keep` without `--mend`, and an empty name
+  in `--keep`, are refused before any file is read. A value out of range, or a name that isn't on the
+  staff, is refused before the published roster is read. Each such name is given once.
+- Only a comma separates the names in `--keep`, so a space after one is part of the next name.
 - The report's count of returns is of moves. Going back to the best roster to clear a patch isn't one,
   and nor is a fresh start. A ward with few rosters has many returns even after its best is found.
 - A search that keeps coming back has to get out, but it needn't find the best roster that there is.
