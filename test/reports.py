@@ -22,13 +22,26 @@ DIGESTS = {
     "heavy": "daf127d4abc8c568",
 }
 
+MEND_DIGESTS = {
+    "20x28": "1d16e69a286c6a8c",
+    "40x35": "ae5b6d2018b21201",
+    "60x42": "c7a708ecd6098fc0",
+    "200x365": "2fe94a8bfb481208",
+    "tiny": "20312b9084b988a9",
+    "long": "6ddf00e9c6d0a6d9",
+    "crowd": "d8814e41ee4560df",
+    "6-shifts": "bad6e5d706351b7a",
+    "20-shifts": "c146f271ee986895",
+    "heavy": "9fea521398875e84",
+}
+
 
 def run(*options):
     command = [os.environ["PROGRAM"], "ward", "--moves", "100000", *options]
     return subprocess.run(command, check=True, stdout=subprocess.PIPE).stdout
 
 
-found = {}
+found, mends = {}, {}
 for name, text in WARDS.items():
     with open("ward", "w") as file:
         file.write(text)
@@ -37,4 +50,9 @@ for name, text in WARDS.items():
         file.write(first)
     found[name] = hashlib.sha256(first + run("--start", "report", "--seed", "2")).hexdigest()[:16]
 
+    with open("ward", "a") as file:
+        file.write("leave P0 4-7\n")
+    mends[name] = hashlib.sha256(run("--mend", "report", "--from", "3")).hexdigest()[:16]
+
 assert found == DIGESTS, found
+assert mends == MEND_DIGESTS, mends
