@@ -4,8 +4,12 @@ import ./safety { is_safe, is_safe_day, is_safe_row }
 import ./score
 import ./ward { Day, Duty, Person, Roster, Ward, Weight, off }
 
-// The days before `first_day` are past.
-pub data Mend { published: Roster, first_day: Day, change_cost: Weight }
+pub data Mend {
+  published: Roster,
+  first_day: Day,  // The days before this one are past.
+  change_cost: Weight,
+  kept: Set<Size> = Set(),  // These are the rows of the people who are to be left alone.
+}
 
 pub data Change { person: Size, day: Day, from: Duty, to: Duty }
 

@@ -1,6 +1,7 @@
-// The days of a mend that may still change, as a ward of their own, which the usual search can
-// take. The past becomes everyone's previous days, so no move can touch it. Each published duty
-// becomes a wish, so a change costs its points only while it stands.
+// The days and people of a mend that may still change, as a ward of their own, which the usual
+// search can take. The past becomes everyone's previous days, and kept people are left out, with
+// their shifts taken off the cover, so no move can touch either. Each published duty becomes a
+// wish, so a change costs its points only while it stands.
 part proofs/remainder
 
 import ./mend { Mend, all_changes, changes_for, differences }
@@ -10,7 +11,7 @@ import ./score {
   surplus, total_of,
 }
 import ./search { Outcome }
-import ./ward { Day, Duty, Leave, Person, Request, Roster, Ward, Weight, Wish, off }
+import ./ward { Count, Day, Duty, Leave, Person, Request, Roster, Ward, Weight, Wish, off }
 
 // Returns the best mend that it finds in this many moves, or the start if none is better.
 pub fn improve(ward: Ward, mend: Mend, start: Roster, max_moves: Int, seed: u64) -> Outcome {
@@ -18,14 +19,18 @@ pub fn improve(ward: Ward, mend: Mend, start: Roster, max_moves: Int, seed: u64)
   proved require is_safe(ward, start) and mend.keeps_past(start)
   claim terminates
   claim is_safe(ward, result.roster) and mend.keeps_past(result.roster)
+  claim every at, row in result.roster {
+    if mend.kept.has(at) { row == start[at] }
+  }
+
   claim result.roster == start or mend.points_of(ward, result.roster) < mend.points_of(ward, start)
 
-  (remaining, rows) = (ward_for(ward, mend), without_past(mend, start))
+  (remaining, rows) = (ward_for(ward, mend, start), remaining_rows(mend, start))
 
-  // These are the points that the past has settled. The search's goal is a whole score of 0.
+  // The past and the kept people have settled these points. The goal is a whole score of 0.
   settled = mend.points(ward, start) - score.points(remaining, rows)
   outcome = search.improve(remaining, rows, max_moves, seed, goal: -settled)
-  roster = with_past(mend, outcome.roster)
+  roster = with_rows(mend, start, outcome.roster)
 
   proof stays_safe(ward, mend, remaining, start, roster, outcome.roster)
   proof points_add_up(ward, mend, remaining, start, rows)
@@ -33,7 +38,7 @@ pub fn improve(ward: Ward, mend: Mend, start: Roster, max_moves: Int, seed: u64)
   Outcome { ..outcome, roster }
 }
 
-fn ward_for(ward: Ward, mend: Mend) -> Ward {
+fn ward_for(ward: Ward, mend: Mend, start: Roster) -> Ward {
   require mend.fits(ward)
   claim is_ward_for(result, ward, mend)
 
@@ -42,21 +47,42 @@ fn ward_for(ward: Ward, mend: Mend) -> Ward {
     days: ward.days - first,
     first_weekday: ward.weekday(first),
     shifts: ward.shifts,
-    cover: ward.cover[first..],
+    cover: cover_left(ward, mend, start),
     rest: ward.rest,
-    staff: List.filled_by(ward.staff.size, at => {
+    staff: people(mend, are_kept: false).map(at => {
       (past, planned) = (mend.published[at][..first], mend.published[at][first..])
       person_after(ward.staff[at], past, wishes_for(planned, ward.shifts.size, mend.change_cost))
     }),
   }
 }
 
-fn without_past(mend: Mend, roster: Roster) -> Roster {
-  roster.map(row => copy row[mend.first_day..])
+// Returns the rows of those who are kept, or of the others, in order.
+fn people(mend: Mend, are_kept: Bool) -> List<Size> {
+  List<Size>.filled_by(mend.published.size, at => at).filter(at => mend.kept.has(at) == are_kept)
 }
 
-fn with_past(mend: Mend, remaining: Roster) -> Roster {
-  List.filled_by(remaining.size, at => mend.published[at][..mend.first_day] + remaining[at])
+// If kept people alone give a shift all that it needs, anyone else on it is spare.
+fn cover_left(ward: Ward, mend: Mend, start: Roster) -> List<List<Count>> {
+  kept = people(mend, are_kept: true)
+  List.filled_by(ward.days - mend.first_day, later => {
+    day = mend.first_day + later
+    List<Count>.filled_by(ward.shifts.size, shift => {
+      max(ward.cover[day][shift] - kept.count(at => start[at][day] == shift + 1), 0)
+    })
+  })
+}
+
+fn remaining_rows(mend: Mend, roster: Roster) -> Roster {
+  people(mend, are_kept: false).map(at => copy roster[at][mend.first_day..])
+}
+
+fn with_rows(mend: Mend, start: Roster, rows: Roster) -> Roster {
+  var roster = start
+  for index, at in people(mend, are_kept: false) {
+    roster[at][mend.first_day..].copy_from(rows[index])
+  }
+
+  roster
 }
 
 fn person_after(person: Person, past: [Duty], added: [Wish]) -> Person {

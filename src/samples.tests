@@ -81,7 +81,7 @@ pub fn random_roster(edit rng: random.Rng, ward: Ward) -> Roster {
   ward.staff.map(_ => List.filled_by(ward.days, _ => random_duty(edit rng, ward.shifts)))
 }
 
-// Its past is safe, and the later days needn't be.
+// Its past is safe, and the later days needn't be. Half of them keep nobody.
 pub fn random_mend(edit rng: random.Rng, ward: Ward) -> Mend {
   var published = random_roster(edit rng, ward)
   first_day = rng.below(ward.days)
@@ -89,7 +89,10 @@ pub fn random_mend(edit rng: random.Rng, ward: Ward) -> Mend {
     if breach.day < first_day { published[breach.person][breach.day] = off }
   }
 
-  Mend { published, first_day, change_cost: 1 + rng.below(if rng.chance(0.2) { 3000 } else { 60 }) }
+  change_cost = 1 + rng.below(if rng.chance(0.2) { 3000 } else { 60 })
+  share = if rng.chance(0.5) { 0.0 } else { 0.5 }
+  kept = Set.of(List<Size>.filled_by(ward.staff.size, at => at).filter(_ => rng.chance(share)))
+  Mend { published, first_day, change_cost, kept }
 }
 
 fn random_duty(edit rng: random.Rng, shifts: [Shift]) -> Duty { u32(rng.below(shifts.size + 1)) }
