@@ -1,4 +1,5 @@
-// roster WARD [--start FILE | --mend FILE [--from DAY] [--change-cost N]] [--moves N] [--seed N]
+// roster WARD [--start FILE | --mend FILE [--from DAY] [--change-cost N] [--keep NAMES]...]
+//   [--moves N] [--seed N]
 import cli
 import io
 import system
@@ -37,15 +38,29 @@ data Options {
   mend: cli.File?,  // the published roster, to be mended with few changes
   from: Int?,  // the first day that a mend may change, or else day 1
   change_cost: Int?,  // what each change adds to a mend's score, from 1 to a million, or else 50
+  keep: List<Text>,  // the people whom a mend leaves alone, as in Jun,Ada
   moves: Size = 1_000_000,  // the most moves to try; 0 only scores the starting roster
   seed: u64 = 1,  // another seed takes the search another way
 }
 
 Options is cli.Cli {
-  ward as "WARD", start as "--start FILE", mend as "--mend FILE", from as "--from DAY"
+  ward as "WARD",
+  start as "--start FILE",
+  mend as "--mend FILE",
+  from as "--from DAY",
+  keep as "--keep NAMES"
 }
 
 const default_change_cost = 50
+
+fn Options.kept_names(self) -> Set<Text> {
+  var names = Set<Text>()
+  for list in @keep {
+    for name in list.split(',') { names.add(name) }
+  }
+
+  names
+}
 
 // A run ends early with an exit code, and a line for each thing that's wrong.
 data Refusal { exit_code: u8, lines: List<Text> }
@@ -83,9 +98,21 @@ fn read_mend(ward: Ward, file: cli.File, options: Options) -> Mend {
     lines.push("--change-cost has to be from 1 to {max_weight}")
   }
 
+  names = options.kept_names()
+  for name in names {
+    if not ward.staff.any(person => person.name == name) {
+      lines.push("--keep: nobody on the staff is called '{name}'")
+    }
+  }
+
   if not lines.is_empty() { fail Refusal { exit_code: 2, lines } }
+  var kept = Set<Size>()
+  for at, person in ward.staff {
+    if names.has(person.name) { kept.add(at) }
+  }
+
   published = read_with(file, text => roster_file.parse(ward, text, are_rows_optional: true))
-  mend = Mend { published, first_day: from - 1, change_cost }
+  mend = Mend { published, first_day: from - 1, change_cost, kept }
   check_safety(ward, file, mend.past(ward))
   mend
 }
@@ -99,15 +126,17 @@ fn check_safety(ward: Ward, file: cli.File, roster: Roster) {
   if not lines.is_empty() { fail Refusal { exit_code: 1, lines } }
 }
 
-fn check_pairings(options: Options) {
+fn check_options(options: Options) {
   var lines = List<Text>()
   if options.mend is none {
     if options.from is not none { lines.push("--from needs --mend") }
     if options.change_cost is not none { lines.push("--change-cost needs --mend") }
+    if not options.keep.is_empty() { lines.push("--keep needs --mend") }
   } else if options.start is not none {
     lines.push("--mend can't be used with --start")
   }
 
+  if options.kept_names().has("") { lines.push("--keep has an empty name") }
   if not lines.is_empty() { fail Refusal { exit_code: 2, lines } }
 }
 
@@ -127,7 +156,7 @@ fn run(options: Options) {
   claim io.write_stdout.calls.size <= 1
   claim if succeeds { io.write_stdout returned _ }
 
-  check_pairings(options)
+  check_options(options)
   ward = read_with(options.ward, text => ward_file.parse(text))
   output = if options.mend is some(file) {
     mend = read_mend(ward, file, options)
