@@ -80,7 +80,7 @@ def check_report(report, staff, days, cover, change_points=0):
     return score, len(shortages)
 
 
-def try_ward(people, days, cover, has_enough_staff, moves=1_000_000):
+def try_ward(people, days, cover, has_enough_staff, has_stand_ins, moves=1_000_000):
     rng = random.Random(people)
     staff = {f"P{at}": make_person(rng, days) for at in range(people)}
     with open("ward", "w") as file:
@@ -111,19 +111,29 @@ def try_ward(people, days, cover, has_enough_staff, moves=1_000_000):
     published = rows_in(report)
     with open("published", "w") as file:
         file.writelines(f"{name} {' '.join(row)}\n" for name, row in published.items())
-    mended = run("--mend", "published", "--from", str(first + 1), "--moves", "10000")
-    changes = [
-        (name, day + 1)
-        for name, row in rows_in(mended).items()
-        for day, duty in enumerate(row)
-        if duty != published[name][day]
-    ]
-    assert changes and all(day > first for _, day in changes)
-    assert [(name, int(day)) for name, day in re.findall(r"(\w+), day (\d+) ", mended)] == changes
-    check_report(mended, staff, days, cover, 50 * len(changes))
+
+    def mend(*options):
+        """Returns the names of those who have to be called."""
+        mended = run("--mend", "published", "--from", str(first + 1), "--moves", "10000", *options)
+        changes = [
+            (name, day + 1)
+            for name, row in rows_in(mended).items()
+            for day, duty in enumerate(row)
+            if duty != published[name][day]
+        ]
+        assert changes and all(day > first for _, day in changes)
+        assert [(name, int(day)) for name, day in re.findall(r"(\w+), day (\d+) ", mended)] == changes
+        check_report(mended, staff, days, cover, 50 * len(changes))
+        return {name for name, _ in changes}
+
+    # No stand-in answers, and nor does P1.
+    called = mend() - {"P0"}
+    assert bool(called) == has_stand_ins
+    kept = called | {"P1"}
+    assert not kept & mend("--keep", ",".join(sorted(kept)))
 
 
-try_ward(30, 28, {"E": 7, "L": 6, "N": 4}, has_enough_staff=True)
-try_ward(30, 28, {"E": 10, "L": 9, "N": 7}, has_enough_staff=False)
-try_ward(200, 366, {"E": 50, "L": 40, "N": 25}, has_enough_staff=True, moves=300_000)
-try_ward(10, 3660, {"E": 2, "L": 1, "N": 1}, has_enough_staff=True, moves=100_000)
+try_ward(30, 28, {"E": 7, "L": 6, "N": 4}, has_enough_staff=True, has_stand_ins=True)
+try_ward(30, 28, {"E": 10, "L": 9, "N": 7}, has_enough_staff=False, has_stand_ins=False)
+try_ward(200, 366, {"E": 50, "L": 40, "N": 25}, has_enough_staff=True, has_stand_ins=True, moves=300_000)
+try_ward(10, 3660, {"E": 2, "L": 1, "N": 1}, has_enough_staff=True, has_stand_ins=False, moves=100_000)

@@ -161,9 +161,10 @@ def without_unsafe_shifts(ward, person, row):
     return kept
 
 
-def mend(ward, listed, first, cost, seed):
+def mend(ward, listed, first, cost, seed, kept=()):
     """Returns the roster that's printed, or None if the past is refused."""
-    run = run_with("--mend", listed, seed, "--from", str(first + 1), "--change-cost", str(cost))
+    keep = ["--keep", ",".join(kept)] if kept else []
+    run = run_with("--mend", listed, seed, "--from", str(first + 1), "--change-cost", str(cost), *keep)
     published = {name: listed.get(name, ["."] * ward["days"]) for name in ward["staff"]}
     at_fault = {name for name, row in published.items() if not is_safe(ward, ward["staff"][name], row[:first])}
     assert run.returncode == (1 if at_fault else 0), (seed, run.stderr)
@@ -184,6 +185,8 @@ def mend(ward, listed, first, cost, seed):
     start = {name: without_unsafe_shifts(ward, ward["staff"][name], row) for name, row in published.items()}
     rows = check_report(ward, run.stdout, start, seed, lambda rows: cost * len(changes(rows)))
     assert all(row[:first] == published[name][:first] for name, row in rows.items()), seed
+    assert all(rows[name] == start[name] for name in kept), seed
+    assert set(kept) != set(rows) or "\nMoves: 0\n" in run.stdout, seed
     assert re.findall(r"(\w+), day (\d+) \(\w+\): (\w+) to (\w+)", run.stdout) == changes(rows), seed
     assert f" + {cost * len(changes(rows))} for changes\n" in run.stdout, seed
     return rows
@@ -208,7 +211,13 @@ for seed in range(200):
         file.write(ward_text(ward))
     del rows[rng.choice(list(rows))]
     first = rng.choice([0, sick_day, rng.randrange(ward["days"])])
-    refused_mends += mend(ward, rows, first, rng.choice([1, 50, 2000, 2001, 1_000_000]), seed) is None
+    cost = rng.choice([1, 50, 2000, 2001, 1_000_000])
+    refused_mends += mend(ward, rows, first, cost, seed) is None
+
+    # Then some people can't be reached. Leaving out just one can bring a ward within a limit.
+    names = list(ward["staff"])
+    kept = rng.sample(names, rng.choice([1, 1, len(names) // 2, len(names) - 1, len(names)]))
+    mend(ward, rows, first, cost, seed, kept)
 
 assert 40 < refusals < 160, refusals
 assert 10 < refused_mends < 100, refused_mends
