@@ -91,6 +91,11 @@ fn read_mend(ward: Ward, file: cli.File, options: Options) -> Mend {
       and any roster_file.parse(_, _, _) returned parsed { parsed == result.published }
   }
 
+  // Everyone who's named is kept, and nobody else is.
+  claim if succeeds {
+    every at, person in ward.staff { result.kept.has(at) == options.kept_names().has(person.name) }
+  }
+
   (from, change_cost) = (options.from else 1, options.change_cost else default_change_cost)
   var lines = List<Text>()
   if not 1 <= from <= ward.days { lines.push("--from has to be a day from 1 to {ward.days}") }
@@ -108,6 +113,10 @@ fn read_mend(ward: Ward, file: cli.File, options: Options) -> Mend {
   if not lines.is_empty() { fail Refusal { exit_code: 2, lines } }
   var kept = Set<Size>()
   for at, person in ward.staff {
+    invariant every other, member in ward.staff {
+      kept.has(other) == (other < at and names.has(member.name))
+    }
+
     if names.has(person.name) { kept.add(at) }
   }
 
@@ -151,6 +160,7 @@ fn run(options: Options) {
     options.start is none
       and given.from == options.from
       and given.change_cost == options.change_cost
+      and given.keep == options.keep
   }
 
   claim io.write_stdout.calls.size <= 1

@@ -44,6 +44,11 @@ pub fn Mend.start(self, ward: Ward) -> Roster {
     }
   }
 
+  // Nobody loses a shift from a row that can still be worked.
+  claim every at, row in @published {
+    if is_safe_row(ward, ward.staff[at], row) { result[at] == row }
+  }
+
   var roster = @past(ward)
   for at, edit row in roster {
     fill_safely(edit row, ward, ward.staff[at], @published[at], @first_day)
@@ -57,10 +62,16 @@ fn fill_safely(edit row: [Duty], ward: Ward, person: Person, planned: [Duty], fi
   proved require is_safe_row(ward, person, row) and first <= row.size and row.size == planned.size
   claim is_safe_row(ward, person, row) and every day in 0..first { row[day] == (old row)[day] }
   claim every day in first..row.size { is_kept_if_safe(ward, person, row, day, planned[day]) }
+  claim if is_safe_row(ward, person, planned) and (old row)[..first] == planned[..first] {
+    row == planned
+  }
 
   for day in first..row.size {
     invariant every done in 0..day { is_safe_day(ward, person, row, done) }
     invariant every done in first..day { is_kept_if_safe(ward, person, row, done, planned[done]) }
+    invariant if is_safe_row(ward, person, planned) and (old row)[..first] == planned[..first] {
+      every done in 0..day { row[done] == planned[done] }
+    }
 
     row[day] = planned[day]
     if safety.broken_rule(ward, person, row, day) is not none { row[day] = off }

@@ -7,8 +7,8 @@ part proofs/remainder
 import ./mend { Mend, all_changes, changes_for, differences }
 import ./safety { is_safe, is_safe_row }
 import ./score {
-  all_missing, all_spare, all_wish_points, misses, missing_on, points_for, points_of, spare_on,
-  surplus, total_of,
+  all_missing, all_spare, all_wish_points, misses, missing_on, needed, points_for, points_of,
+  spare_on, surplus, total_of,
 }
 import ./search { Outcome }
 import ./ward { Count, Day, Duty, Leave, Person, Request, Roster, Ward, Weight, Wish, off }
@@ -33,14 +33,15 @@ pub fn improve(ward: Ward, mend: Mend, start: Roster, max_moves: Int, seed: u64)
   roster = with_rows(mend, start, outcome.roster)
 
   proof stays_safe(ward, mend, remaining, start, roster, outcome.roster)
-  proof points_add_up(ward, mend, remaining, start, rows)
-  proof points_add_up(ward, mend, remaining, roster, outcome.roster)
+  proof points_add_up(ward, mend, remaining, start, start, rows)
+  proof points_add_up(ward, mend, remaining, start, roster, outcome.roster)
   Outcome { ..outcome, roster }
 }
 
 fn ward_for(ward: Ward, mend: Mend, start: Roster) -> Ward {
   require mend.fits(ward)
-  claim is_ward_for(result, ward, mend)
+  proved require ward.is_shape_of(start)
+  claim is_ward_for(result, ward, mend, start)
 
   first = mend.first_day
   Ward {
@@ -58,11 +59,16 @@ fn ward_for(ward: Ward, mend: Mend, start: Roster) -> Ward {
 
 // Returns the rows of those who are kept, or of the others, in order.
 fn people(mend: Mend, are_kept: Bool) -> List<Size> {
+  claim result.map(at => Int(at)) == people_below(mend, are_kept, mend.published.size)
+
   List<Size>.filled_by(mend.published.size, at => at).filter(at => mend.kept.has(at) == are_kept)
 }
 
 // If kept people alone give a shift all that it needs, anyone else on it is spare.
 fn cover_left(ward: Ward, mend: Mend, start: Roster) -> List<List<Count>> {
+  proved require mend.fits(ward) and ward.is_shape_of(start)
+  claim is_cover_left(result, ward, mend, start)
+
   kept = people(mend, are_kept: true)
   List.filled_by(ward.days - mend.first_day, later => {
     day = mend.first_day + later
@@ -77,8 +83,21 @@ fn remaining_rows(mend: Mend, roster: Roster) -> Roster {
 }
 
 fn with_rows(mend: Mend, start: Roster, rows: Roster) -> Roster {
+  proved require start.size == mend.published.size and mend.keeps_past(start)
+  proved require rows.size == others(mend).size
+  claim is_joined(result, mend, start, rows)
+
   var roster = start
   for index, at in people(mend, are_kept: false) {
+    invariant roster.size == start.size
+    invariant every other, row in roster {
+      if not others(mend)[..index].has(other) { row == start[other] }
+    }
+
+    invariant every done in 0..index {
+      roster[others(mend)[done]] == start[others(mend)[done]][..mend.first_day] + rows[done]
+    }
+
     roster[at][mend.first_day..].copy_from(rows[index])
   }
 

@@ -1,20 +1,58 @@
-// Why a roster for the remaining days is safe, and better, when it's joined to the past.
+// Why a roster for the remaining days and people is safe, and better, when it's joined to the rest.
 part of remainder
 
-spec fn is_ward_for(remaining: Ward, ward: Ward, mend: Mend) -> Bool {
+// The rows before `end` of those who are kept, or of the others.
+spec fn people_below(mend: Mend, are_kept: Bool, end: Int) -> [Int] {
+  decreases end
+  claim every at in result { 0 <= at < end and mend.kept.has(at) == are_kept }
+  claim every at in 0..end {
+    if mend.kept.has(at) == are_kept { result.has(at) }
+  }
+
+  claim every j in 0..result.size {
+    every i in 0..j { result[i] < result[j] }
+  }
+
+  if end <= 0 { return [] }
+  before = people_below(mend, are_kept, end - 1)
+  if mend.kept.has(end - 1) == are_kept { before + [end - 1] } else { before }
+}
+
+spec fn others(mend: Mend) -> [Int] { people_below(mend, false, mend.published.size) }
+
+spec fn is_ward_for(remaining: Ward, ward: Ward, mend: Mend, start: Roster) -> Bool {
   first = mend.first_day
   ward.is_shape_of(mend.published)
+    and ward.is_shape_of(start)
     and remaining.days == ward.days - first
     and remaining.shifts == ward.shifts
-    and remaining.cover == ward.cover[first..]
+    and is_cover_left(remaining.cover, ward, mend, start)
     and remaining.rest == ward.rest
-    and remaining.staff.size == ward.staff.size
-    and every at, person in ward.staff {
-      (after, row) = (remaining.staff[at], mend.published[at])
+    and remaining.staff.size == others(mend).size
+    and every index, at in others(mend) {
+      (person, after, row) = (ward.staff[at], remaining.staff[index], mend.published[at])
       after.wishes.size == person.wishes.size + ward.shifts.size + 1
         and is_person_after(after, person, row[..first])
         and are_wishes_for(after.wishes[person.wishes.size..], row[first..], mend.change_cost)
     }
+}
+
+spec fn is_cover_left(cover: [List<Count>], ward: Ward, mend: Mend, start: Roster) -> Bool {
+  cover.size == ward.days - mend.first_day and every later, needs in cover {
+    day = mend.first_day + later
+    needs.size == ward.shifts.size and every shift, left in needs {
+      left == max(ward.cover[day][shift] - kept_on(mend, start, day, shift + 1), 0)
+    }
+  }
+}
+
+// How many kept people work this shift.
+spec fn kept_on(mend: Mend, start: Roster, day: Int, shift: Int) -> Int {
+  people_below(mend, true, start.size).count(at => works(start, at, day, shift))
+}
+
+spec fn works(roster: Roster, at: Int, day: Int, shift: Int) -> Bool {
+  0 <= at < roster.size and 0 <= day < roster[at].size and roster[at][day] == shift
 }
 
 spec fn is_person_after(after: Person, person: Person, past: [Duty]) -> Bool {
@@ -78,12 +116,18 @@ spec fn are_days_with(days: [Day], planned: [Duty], duty: Int, end: Int) -> Bool
   days.map(day => Int(day)) == range_list(0, end).filter(day => planned.get(day) == duty)
 }
 
-// Each row of the whole roster is its published past, and then its remaining row.
-spec fn is_joined(whole: Roster, mend: Mend, rows: Roster) -> Bool {
-  whole.size == rows.size and rows.size == mend.published.size and every at, row in rows {
-    mend.first_day <= mend.published[at].size
-      and whole[at] == mend.published[at][..mend.first_day] + row
-  }
+// A kept person's row is the start's. Any other is its published past, and then its remaining row.
+spec fn is_joined(whole: Roster, mend: Mend, start: Roster, rows: Roster) -> Bool {
+  whole.size == mend.published.size
+    and start.size == whole.size
+    and rows.size == others(mend).size
+    and (every at, row in whole {
+      if mend.kept.has(at) { row == start[at] }
+    })
+    and every index, at in others(mend) {
+      mend.first_day <= mend.published[at].size
+        and whole[at] == mend.published[at][..mend.first_day] + rows[index]
+    }
 }
 
 proof fn stays_safe(
@@ -94,19 +138,19 @@ proof fn stays_safe(
   whole: Roster,
   rows: Roster,
 ) {
-  require is_ward_for(remaining, ward, mend), is_safe(ward, start), mend.keeps_past(start)
-  require is_safe(remaining, rows), is_joined(whole, mend, rows)
+  require is_ward_for(remaining, ward, mend, start), is_safe(ward, start), mend.keeps_past(start)
+  require is_safe(remaining, rows), is_joined(whole, mend, start, rows)
   claim is_safe(ward, whole)
 
-  prove every at in 0..whole.size { is_safe_row(ward, ward.staff[at], whole[at]) } by {
+  prove every index, at in others(mend) { is_safe_row(ward, ward.staff[at], whole[at]) } by {
     row_stays_safe(
       ward,
       remaining,
       ward.staff[at],
-      remaining.staff[at],
+      remaining.staff[index],
       start[at],
       mend.published[at][..mend.first_day],
-      rows[at],
+      rows[index],
     )
   }
 }
@@ -128,22 +172,35 @@ proof fn row_stays_safe(
   claim is_safe_row(ward, person, past + row)
 }
 
-// The points that no change to the remaining days could alter.
-spec fn settled_points(ward: Ward, mend: Mend) -> Int {
+// The points that no change to the remaining days and people could alter.
+spec fn settled_points(ward: Ward, mend: Mend, start: Roster) -> Int {
   past = range_list(0, mend.first_day)
   1000 * past.sum(day => missing_on(ward, mend.published, day))
-    + past.sum(day => spare_on(ward, mend.published, day))
-    + range_list(0, ward.staff.size).sum(at => settled_for(ward, mend, at))
+    + range_list(0, ward.days).sum(day => settled_spare(ward, mend, start, day))
+    + range_list(0, ward.staff.size).sum(at => settled_for(ward, mend, start, at))
 }
 
-spec fn settled_for(ward: Ward, mend: Mend, at: Int) -> Int {
+spec fn settled_spare(ward: Ward, mend: Mend, start: Roster, day: Int) -> Int {
+  if day < mend.first_day { return spare_on(ward, mend.published, day) }
+  range_list(1, ward.shifts.size + 1).sum(shift => kept_spare(ward, mend, start, day, shift))
+}
+
+spec fn kept_spare(ward: Ward, mend: Mend, start: Roster, day: Int, shift: Int) -> Int {
+  max(kept_on(mend, start, day, shift) - needed(ward, day, shift), 0)
+}
+
+spec fn settled_for(ward: Ward, mend: Mend, start: Roster, at: Int) -> Int {
   if not (0 <= at < ward.staff.size
       and at < mend.published.size
       and mend.first_day <= mend.published[at].size) {
     return 0
   }
 
-  settled_wishes(ward.staff[at].wishes, mend.published[at][..mend.first_day])
+  if mend.kept.has(at) {
+    points_for(ward, start, at) + mend.change_cost * changes_for(mend.published, start, at)
+  } else {
+    settled_wishes(ward.staff[at].wishes, mend.published[at][..mend.first_day])
+  }
 }
 
 spec fn settled_wishes(wishes: [Wish], past: [Duty]) -> Int {
@@ -163,62 +220,77 @@ spec fn wish_points(wishes: [Wish], row: [Duty]) -> Int {
 }
 
 // So the search weighs just what the mend's score does.
-proof fn points_add_up(ward: Ward, mend: Mend, remaining: Ward, whole: Roster, rows: Roster) {
-  require is_ward_for(remaining, ward, mend),
-    remaining.is_shape_of(rows),
-    is_joined(whole, mend, rows)
-  claim mend.points_of(ward, whole) == settled_points(ward, mend) + points_of(remaining, rows)
+proof fn points_add_up(
+  ward: Ward,
+  mend: Mend,
+  remaining: Ward,
+  start: Roster,
+  whole: Roster,
+  rows: Roster,
+) {
+  require is_ward_for(remaining, ward, mend, start), mend.keeps_past(start)
+  require remaining.is_shape_of(rows), is_joined(whole, mend, start, rows)
+  claim mend.points_of(ward, whole)
+    == settled_points(ward, mend, start) + points_of(remaining, rows)
 
-  cover_adds_up(ward, mend, remaining, whole, rows)
-  prove every at in 0..ward.staff.size {
+  cover_adds_up(ward, mend, remaining, start, whole, rows)
+  prove every index, at in others(mend) {
     points_for(ward, whole, at) + mend.change_cost * changes_for(mend.published, whole, at)
-      == settled_for(ward, mend, at) + points_for(remaining, rows, at)
+      == settled_for(ward, mend, start, at) + points_for(remaining, rows, index)
   } by {
     person_adds_up(
       ward.staff[at],
-      remaining.staff[at],
+      remaining.staff[index],
       mend.published[at],
       mend.first_day,
-      rows[at],
+      rows[index],
       mend.change_cost,
     )
   }
 
   sums_balance(
+    mend,
     ward.staff.size,
     mend.change_cost,
     at => points_for(ward, whole, at),
     at => changes_for(mend.published, whole, at),
-    at => settled_for(ward, mend, at),
-    at => points_for(remaining, rows, at),
+    at => settled_for(ward, mend, start, at),
+    index => points_for(remaining, rows, index),
   )
 }
 
-proof fn cover_adds_up(ward: Ward, mend: Mend, remaining: Ward, whole: Roster, rows: Roster) {
-  require is_ward_for(remaining, ward, mend),
-    remaining.is_shape_of(rows),
-    is_joined(whole, mend, rows)
+proof fn cover_adds_up(
+  ward: Ward,
+  mend: Mend,
+  remaining: Ward,
+  start: Roster,
+  whole: Roster,
+  rows: Roster,
+) {
+  require is_ward_for(remaining, ward, mend, start), mend.keeps_past(start)
+  require remaining.is_shape_of(rows), is_joined(whole, mend, start, rows)
 
   spec first = mend.first_day
   claim all_missing(ward, whole)
     == range_list(0, first).sum(day => missing_on(ward, mend.published, day))
       + all_missing(remaining, rows)
   claim all_spare(ward, whole)
-    == range_list(0, first).sum(day => spare_on(ward, mend.published, day))
+    == range_list(0, ward.days).sum(day => settled_spare(ward, mend, start, day))
       + all_spare(remaining, rows)
 
   prove every day in 0..first {
     missing_on(ward, whole, day) == missing_on(ward, mend.published, day)
       and spare_on(ward, whole, day) == spare_on(ward, mend.published, day)
   } by {
-    same_day(ward, whole, day, ward, mend.published, day)
+    same_day(ward, whole, mend.published, day)
   }
 
   prove every day in first..ward.days {
     missing_on(ward, whole, day) == missing_on(remaining, rows, day - first)
-      and spare_on(ward, whole, day) == spare_on(remaining, rows, day - first)
+      and spare_on(ward, whole, day)
+        == settled_spare(ward, mend, start, day) + spare_on(remaining, rows, day - first)
   } by {
-    same_day(ward, whole, day, remaining, rows, day - first)
+    day_adds_up(ward, mend, remaining, start, whole, rows, day)
   }
 
   sum_splits(
@@ -228,26 +300,75 @@ proof fn cover_adds_up(ward: Ward, mend: Mend, remaining: Ward, whole: Roster, r
     day => missing_on(ward, mend.published, day),
     day => missing_on(remaining, rows, day),
   )
-  sum_splits(
+  sum_overlaps(
     first,
     ward.days,
     day => spare_on(ward, whole, day),
-    day => spare_on(ward, mend.published, day),
+    day => settled_spare(ward, mend, start, day),
     day => spare_on(remaining, rows, day),
   )
 }
 
-proof fn same_day(ward: Ward, a: Roster, day: Int, other: Ward, b: Roster, other_day: Int) {
-  require 0 <= day < ward.days,
-    0 <= other_day < other.days,
-    ward.cover[day] == other.cover[other_day]
-  require a.size == b.size, every at in 0..a.size { a[at].get(day) == b[at].get(other_day) }
-  claim missing_on(ward, a, day) == missing_on(other, b, other_day)
-  claim spare_on(ward, a, day) == spare_on(other, b, other_day)
+proof fn same_day(ward: Ward, a: Roster, b: Roster, day: Int) {
+  require a.size == b.size, every at in 0..a.size { a[at].get(day) == b[at].get(day) }
+  claim missing_on(ward, a, day) == missing_on(ward, b, day)
+  claim spare_on(ward, a, day) == spare_on(ward, b, day)
 
   prove every shift in 1..=ward.shifts.size {
-    surplus(ward, a, day, shift) == surplus(other, b, other_day, shift)
+    surplus(ward, a, day, shift) == surplus(ward, b, day, shift)
   }
+}
+
+proof fn day_adds_up(
+  ward: Ward,
+  mend: Mend,
+  remaining: Ward,
+  start: Roster,
+  whole: Roster,
+  rows: Roster,
+  day: Int,
+) {
+  require is_ward_for(remaining, ward, mend, start), mend.keeps_past(start)
+  require remaining.is_shape_of(rows), is_joined(whole, mend, start, rows)
+  require mend.first_day <= day < ward.days
+
+  spec later = day - mend.first_day
+  claim missing_on(ward, whole, day) == missing_on(remaining, rows, later)
+  claim spare_on(ward, whole, day)
+    == settled_spare(ward, mend, start, day) + spare_on(remaining, rows, later)
+
+  prove every shift in 1..=ward.shifts.size {
+    surplus(ward, whole, day, shift)
+        == kept_spare(ward, mend, start, day, shift) + surplus(remaining, rows, later, shift)
+      and (kept_spare(ward, mend, start, day, shift) == 0
+        or surplus(remaining, rows, later, shift) >= 0)
+  } by {
+    crew_adds_up(mend, start, whole, rows, day, shift, whole.size)
+  }
+}
+
+// Each person on a shift is either kept or one of the others.
+proof fn crew_adds_up(
+  mend: Mend,
+  start: Roster,
+  whole: Roster,
+  rows: Roster,
+  day: Int,
+  shift: Int,
+  end: Int,
+) {
+  require is_joined(whole, mend, start, rows), mend.first_day <= day, 0 <= end <= whole.size
+
+  spec (later, done) = (day - mend.first_day, people_below(mend, false, end))
+
+  require done.size <= rows.size, every index, at in done { others(mend)[index] == at }
+  decreases end
+
+  claim whole[..end].count(row => 0 <= day < row.size and row[day] == shift)
+    == people_below(mend, true, end).count(at => works(start, at, day, shift))
+      + rows[..done.size].count(row => 0 <= later < row.size and row[later] == shift)
+
+  if end > 0 { crew_adds_up(mend, start, whole, rows, day, shift, end - 1) }
 }
 
 proof fn person_adds_up(
@@ -406,7 +527,25 @@ proof fn sum_splits(
   if end > first { sum_splits(first, end - 1, f, early, late) }
 }
 
+proof fn sum_overlaps(
+  first: Int,
+  end: Int,
+  f: fn(Int) -> Int,
+  base: fn(Int) -> Int,
+  late: fn(Int) -> Int,
+) {
+  require 0 <= first, every at in 0..min(first, end) { f(at) == base(at) }
+  require every at in first..end { f(at) == base(at) + late(at - first) }
+  decreases end
+  claim range_list(0, end).sum(f)
+    == range_list(0, end).sum(base) + range_list(0, end - first).sum(late)
+
+  if end > 0 { sum_overlaps(first, end - 1, f, base, late) }
+}
+
+// The last function counts only those who aren't kept, by their place among themselves.
 proof fn sums_balance(
+  mend: Mend,
   end: Int,
   scale: Int,
   a: fn(Int) -> Int,
@@ -414,11 +553,16 @@ proof fn sums_balance(
   c: fn(Int) -> Int,
   d: fn(Int) -> Int,
 ) {
-  require every at in 0..end { a(at) + scale * b(at) == c(at) + d(at) }
+  spec (all, free) = (range_list(0, end), people_below(mend, false, end))
+
+  require every at in 0..end {
+    if mend.kept.has(at) { a(at) + scale * b(at) == c(at) }
+  }
+
+  require every index, at in free { a(at) + scale * b(at) == c(at) + d(index) }
   decreases end
 
-  spec all = range_list(0, end)
-  claim all.sum(a) + scale * all.sum(b) == all.sum(c) + all.sum(d)
+  claim all.sum(a) + scale * all.sum(b) == all.sum(c) + range_list(0, free.size).sum(d)
 
-  if end > 0 { sums_balance(end - 1, scale, a, b, c, d) }
+  if end > 0 { sums_balance(mend, end - 1, scale, a, b, c, d) }
 }
