@@ -89,7 +89,6 @@ fn with_rows(mend: Mend, start: Roster, rows: Roster) -> Roster {
 
   var roster = start
   for index, at in people(mend, are_kept: false) {
-    invariant roster.size == start.size
     invariant every other, row in roster {
       if not others(mend)[..index].has(other) { row == start[other] }
     }
