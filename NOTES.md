@@ -1,10 +1,7 @@
 # Notes
 
 ## Open questions about the spec
-1. What if a kept person has a published shift that now breaks leave, rest or `max-run`? The ticket
-   says that everyone named keeps their shifts, but rules 1 and 2 below come first. So that shift is
-   dropped, as anyone's is, and is listed and scored as a change, and they have to be told. Their
-   other days stay. The other way would be to refuse the mend.
+None.
 
 ## Rules that must always hold
 1. Nobody is scheduled during their leave.
