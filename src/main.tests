@@ -893,3 +893,60 @@ test "a past that breaks only max-run is refused, even for someone who's kept" w
     }
   })
 }
+
+const trio_ward = "days 4 from mon\nshift D 08:00-20:00\ncover 1 D\nrest 11h\nstaff Ann Bob Cy\n"
+const trio_heading = "#   1  2  3  4\n#   mo tu we th\n"
+
+const refusal_of_no_rows = CommandResult {
+  exit_code: 2,
+  stderr: "roster: published: it has no rows, so there's no roster to mend\n",
+}
+
+test "a published roster with no rows is refused" with scenarios {
+  with_tool(() => {
+    write_file("ward", trio_ward)
+    write_file("published", each("", trio_heading, "Score: 0\n"))
+    expect run_command("ward --mend published --from 3 --moves 10") == refusal_of_no_rows
+  })
+}
+
+test "a ward with no staff needs no rows" with scenarios {
+  with_tool(() => {
+    write_file("ward", "days 4 from mon\nrest 11h\n")
+    write_file("published", each("", run_command("ward").stdout))
+    mended = run_command("ward --mend published")
+    expect mended.exit_code == 0 and mended.stderr == ""
+  })
+}
+
+test "someone whose row was cut off is named" with scenarios {
+  with_tool(() => {
+    write_file("ward", trio_ward)
+    write_file("published", "{trio_heading}Ann D  .  D  .\nBob .  D  .  .\n")
+    expect run_command("ward --mend published --from 3 --moves 0") == CommandResult {
+      stdout: """
+        #   1  2  3  4
+        #   mo tu we th
+        Ann D  .  D  .
+        Bob .  D  .  .
+        Cy  .  .  .  .
+
+        Score: 1000 = 1000 for shortages + 0 for wishes + 0 for spare shifts + 0 for changes
+
+        Shortages:
+          day 4 (thu), D: 1 short of the 1 needed
+
+        Unmet wishes: none
+
+        Changes: none
+
+        Starting score: 1000
+        Moves: 0
+        Returns to a recent roster: 0
+        Longest ban: 2 moves
+
+        """,
+      stderr: "roster: published: 'Cy' has no row, so counts as published off\n",
+    }
+  })
+}
