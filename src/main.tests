@@ -1,4 +1,5 @@
 // These tests run the real main on a simulated machine.
+import random
 import server/scenarios { CommandResult, run_command, write_file }
 
 const ward_text = """
@@ -947,6 +948,37 @@ test "someone whose row was cut off is named" with scenarios {
 
         """,
       stderr: "roster: published: 'Cy' has no row, so counts as published off\n",
+    }
+  })
+}
+
+fn warnings_about(names: [Text], file: Str = "published") -> Text {
+  names.map(name => "roster: {file}: '{name}' has no row, so counts as published off\n").join("")
+}
+
+test "whatever is lost from a published roster, a mend refuses it or names all who lost shifts" (
+  seed: u64,
+) with scenarios {
+  with_tool(() => {
+    var rng = random.new(seed)
+    rows: List<Text> = ["Ann D  .  D  .", "Bob .  D  .  .", "Cy  .  .  .  D"]
+    var left = rows.filter(_ => rng.chance(0.7))
+    rng.shuffle(edit left)
+    whole = "{left.join("\n")}\n\nScore: 0\n"
+    text = whole.first_bytes(rng.below(whole.size + 1))
+    write_file("ward", trio_ward)
+    write_file("published", text)
+
+    keep = ["", "--keep Bob", "--keep Ann,Bob,Cy"][rng.below(3)]
+    mended = run_command("ward --mend published --from {1 + rng.below(4)} --moves 0 {keep}")
+    if mended.exit_code == 0 {
+      lost = rows.filter(row => not mended.stdout.contains(row)).map(row => "{row.cut(' ').0}")
+      expect lost.size < rows.size
+      expect mended.stderr == warnings_about(lost)
+    } else {
+      expect mended.exit_code == 2 and mended.stdout == ""
+      expect mended.stderr.starts_with("roster: published:")
+      expect left.is_empty() or not text.ends_with("\n")
     }
   })
 }
