@@ -16,6 +16,7 @@ None.
 9. In a mend, every day before `--from` comes back exactly as published.
 10. Every difference from the published roster is listed once, and no other change is.
 11. No gain in the score ever costs a kept person a shift or a day off. Their row is the start's.
+12. A mend never takes someone to have no row without telling me.
 
 ## Other rules
 - Cover is a minimum, and anyone on the staff can work any shift, but only one shift a day.
@@ -43,7 +44,8 @@ None.
   ward's own file, `-` means any day off.
 - If no roster scores lower than the start, the start comes back unchanged. Otherwise any shift may
   have moved, since only a mend's score counts changes.
-- A published roster is read as a starting one is, but someone with no row was published off every day.
+- Those who have no row in a published roster are named as soon as it has been read, so even if its
+  past is then refused.
 - A mend's past counts for rest, runs, totals and the score, and its shortages and unmet wishes are
   listed. If it breaks leave, rest or `max-run`, even by a night that runs into leave on the `--from`
   day, the mend is refused with exit 1, and just the past shifts at fault are named.

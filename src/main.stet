@@ -9,7 +9,7 @@ import ./report
 import ./roster_file
 import ./safety
 import ./search
-import ./ward { Roster, Ward, max_weight }
+import ./ward { Roster, Ward, max_weight, off }
 import ./ward_file
 import ./words { BadFile }
 
@@ -65,6 +65,8 @@ fn Options.kept_names(self) -> Set<Text> {
 // A run ends early with an exit code, and a line for each thing that's wrong.
 data Refusal { exit_code: u8, lines: List<Text> }
 
+fn complain(line: Str) { Log.line("roster: {system.unquoted_line(line)}") }
+
 fn read_with<T: Owned>(file: cli.File, parse: fn(Str) -> T fails BadFile) -> T {
   text = io.read_text(file.path()) catch e { fail Refusal { exit_code: 2, lines: [e.unquoted()] } }
   parse(text) catch e {
@@ -75,7 +77,7 @@ fn read_with<T: Owned>(file: cli.File, parse: fn(Str) -> T fails BadFile) -> T {
 
 fn starting_roster(ward: Ward, file: cli.File?) -> Roster {
   claim if succeeds and file is not none {
-    any roster_file.parse(_, _, _) returned parsed { parsed == result }
+    any roster_file.parse(_, _) returned parsed { parsed == result }
   }
 
   named = file else return ward.empty_roster()
@@ -84,11 +86,41 @@ fn starting_roster(ward: Ward, file: cli.File?) -> Roster {
   roster
 }
 
+fn fill_missing_rows(ward: Ward, file: cli.File, rows: roster_file.Rows) -> Roster {
+  require rows.size == ward.staff.size
+
+  // Each person's row is the one that was read, or else they had none and have been named.
+  claim result.size == rows.size and every at, row in rows {
+    if row is some(given) { result[at] == given }
+  }
+
+  claim every at, row in rows {
+    if row is none { warn_of_no_row(_, ward.staff[at].name) called }
+  }
+
+  for at, row in rows {
+    invariant every done in 0..at {
+      if rows[done] is none { warn_of_no_row(_, ward.staff[done].name) called }
+    }
+
+    if row is none { warn_of_no_row(file, ward.staff[at].name) }
+  }
+
+  rows.map(row => row else List.filled(ward.days, off))
+}
+
+fn warn_of_no_row(file: cli.File, name: Str) {
+  complain("{file}: '{name}' has no row, so counts as published off")
+}
+
 fn read_mend(ward: Ward, file: cli.File, options: Options) -> Mend {
   claim if succeeds {
     result.first_day + 1 == (options.from else 1)
       and result.change_cost == (options.change_cost else 50)
-      and any roster_file.parse(_, _, _) returned parsed { parsed == result.published }
+      and any fill_missing_rows(_, _, rows) returned filled {
+        filled == result.published
+          and any roster_file.parse_published(_, _) returned parsed { parsed == rows }
+      }
   }
 
   // Everyone who's named is kept, and nobody else is.
@@ -120,7 +152,8 @@ fn read_mend(ward: Ward, file: cli.File, options: Options) -> Mend {
     if names.has(person.name) { kept.add(at) }
   }
 
-  published = read_with(file, text => roster_file.parse(ward, text, are_rows_optional: true))
+  rows = read_with(file, text => roster_file.parse_published(ward, text))
+  published = fill_missing_rows(ward, file, rows)
   mend = Mend { published, first_day: from - 1, change_cost, kept }
   check_safety(ward, file, mend.past(ward))
   mend
@@ -186,7 +219,7 @@ fn run(options: Options) {
 fn main() -> u8 {
   options = cli.read<Options>("roster") catch e { return cli.report(e) }
   run(options) catch refusal {
-    for line in refusal.lines { Log.line("roster: {system.unquoted_line(line)}") }
+    for line in refusal.lines { complain(line) }
     return refusal.exit_code
   }
 

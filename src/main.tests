@@ -564,6 +564,7 @@ test "someone who has no row was published off every day" with scenarios {
         Longest ban: 2 moves
 
         """,
+      stderr: warnings_about(["Locum"]),
     }
   })
 }
@@ -593,6 +594,7 @@ test "a past that breaks rest or max-run is refused" with scenarios {
     expect run_command("ward --mend start --from 4") == CommandResult {
       exit_code: 1,
       stderr: """
+        roster: start: 'Cy' has no row, so counts as published off
         roster: start: Ann's shift on day 3 (sun) makes too many days in a row
         roster: start: Bo's shift on day 1 (fri) comes too soon after an earlier shift
 
@@ -836,6 +838,7 @@ test "someone who's kept and has no row stays off" with scenarios {
         Longest ban: 2 moves
 
         """,
+      stderr: warnings_about(["Locum"]),
     }
   })
 }

@@ -9,9 +9,31 @@ pub const end_mark = "Score:"
 
 const weekday_width = 2
 
-// If rows are optional, someone who has none is off every day.
-pub fn parse(ward: Ward, text: Str, are_rows_optional: Bool = false) -> Roster {
-  var rows = Map<Text, List<Duty>>(), has_ended = false
+// Each of the staff's rows, in order, or none for someone who isn't in the file.
+pub type Rows = List<List<Duty>?>
+
+// A starting roster has a row for everyone.
+pub fn parse(ward: Ward, text: Str) -> Roster {
+  var roster = Roster()
+  for at, row in parse_rows(ward, text) {
+    roster.push(row else fail BadFile { line: none, message: "'{ward.staff[at].name}' has no row" })
+  }
+
+  roster
+}
+
+// A published one may lack some, since people may have joined.
+pub fn parse_published(ward: Ward, text: Str) -> Rows {
+  rows = parse_rows(ward, text)
+  if not ward.staff.is_empty() and rows.all(row => row is none) {
+    fail BadFile { line: none, message: "it has no rows, so there's no roster to mend" }
+  }
+
+  rows
+}
+
+fn parse_rows(ward: Ward, text: Str) -> Rows {
+  var rows = Rows.filled(ward.staff.size, none), has_ended = false
   var positions = Map<Text, Size>()
   for at, person in ward.staff { positions[person.name] = at }
 
@@ -20,26 +42,17 @@ pub fn parse(ward: Ward, text: Str, are_rows_optional: Bool = false) -> Roster {
     has_ended = has_ended or name == end_mark
     if has_ended { return }
     at = positions.get(name) else fail bad("nobody on the staff is called '{name}'")
-    if rows.has(name) { fail bad("'{name}' already has a row") }
+    if rows[at] is not none { fail bad("'{name}' already has a row") }
     if statement.size - 1 != ward.days {
       fail bad(
         "expected {ward.days.with_noun("day", "days")} for '{name}', not {statement.size - 1}"
       )
     }
 
-    rows[name] = parse_row(ward, ward.staff[at], statement[1..])
+    rows[at] = parse_row(ward, ward.staff[at], statement[1..])
   })
 
-  var roster = Roster()
-  for person in ward.staff {
-    if not are_rows_optional and not rows.has(person.name) {
-      fail BadFile { line: none, message: "'{person.name}' has no row" }
-    }
-
-    roster.push(rows.swap_remove(person.name) else List.filled(ward.days, off))
-  }
-
-  roster
+  rows
 }
 
 fn parse_row(ward: Ward, person: Person, cells: [Str]) -> List<Duty> {

@@ -78,10 +78,11 @@ test "rows may come in any order, and the rest of a report is left out" {
     == [row("E.."), row(".LL")]
 }
 
-test "if rows are optional, someone who has none is off, but a short row is still refused" {
-  expect parse(three_days(), "Bo E L N", are_rows_optional: true) == [row("..."), row("ELN")]
-  expect parse(three_days(), "", are_rows_optional: true) == [row("..."), row("...")]
-  expect parse(three_days(), "Bo", are_rows_optional: true) fails BadFile { line: 1, .. }
+test "a published roster may lack some rows, but not all of them or part of one" {
+  expect parse_published(three_days(), "Bo E L N") == [none, row("ELN")]
+  expect parse_published(three_days(), "Bo . . .") == [none, row("...")]
+  expect parse_published(three_days(), "") fails BadFile { line: none, .. }
+  expect parse_published(three_days(), "Bo") fails BadFile { line: 1, .. }
 }
 
 fn complaint_about(ward: Ward, text: Str) -> Text {
@@ -114,7 +115,8 @@ test "a mend's report is read back too, and has a line for each change" (seed: u
   start = mend.start(ward)
   outcome = remainder.improve(ward, mend, start, rng.below(50), seed)
   text = report.in_full(ward, start, outcome, mend)
-  expect parse(ward, text, are_rows_optional: each(false, true)) == outcome.roster
+  expect parse(ward, text) == outcome.roster
+  expect parse_published(ward, text) == outcome.roster.map(duties => some(duties))
   expect text.lines().count(line => line.contains(", day "))
     == mend.changes(ward, outcome.roster).size
 }

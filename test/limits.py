@@ -168,6 +168,8 @@ def mend(ward, listed, first, cost, seed, kept=()):
     published = {name: listed.get(name, ["."] * ward["days"]) for name in ward["staff"]}
     at_fault = {name for name, row in published.items() if not is_safe(ward, ward["staff"][name], row[:first])}
     assert run.returncode == (1 if at_fault else 0), (seed, run.stderr)
+    warned_of = re.findall(r"'(\w+)' has no row, so counts as published off\n", run.stderr)
+    assert warned_of == [name for name in ward["staff"] if name not in listed], seed
     if at_fault:
         named = re.findall(r"(\w+)'s shift on day (\d+)", run.stderr)
         assert run.stdout == "" and {name for name, _ in named} == at_fault, seed
