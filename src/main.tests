@@ -985,3 +985,57 @@ test "whatever is lost from a published roster, a mend refuses it or names all w
     }
   })
 }
+
+// Ann has worked the night of day 2, which ends at 08:00.
+fn with_sickness(leave: Str, scene: fn()) {
+  ward = ann_away_ward.replace("leave Ann 5\nwish Bob off on 4 weight 20", leave)
+  published = "Ann N N N N N\nBob D D D . .\nCy  . . . D D\n"
+  scenarios.run(main, autostart: false, files: [("ward", ward), ("published", published)], scene)
+}
+
+test "leave from the end of a night leaves that night as it was worked" with scenarios {
+  with_sickness("leave Ann 3-4 from 08:00", () => {
+    expect run_command("ward --mend published --from 3 --moves 0") == CommandResult {
+      stdout: """
+        #   1  2  3  4  5
+        #   mo tu we th fr
+        Ann N  N  -  -  N
+        Bob D  D  D  .  .
+        Cy  .  .  .  D  D
+
+        Score: 2100 = 2000 for shortages + 0 for wishes + 0 for spare shifts + 100 for changes
+
+        Shortages:
+          day 3 (wed), N: 1 short of the 1 needed
+          day 4 (thu), N: 1 short of the 1 needed
+
+        Unmet wishes: none
+
+        Changes:
+          Ann, day 3 (wed): N to off
+          Ann, day 4 (thu): N to off
+
+        Starting score: 2100
+        Moves: 0
+        Returns to a recent roster: 0
+        Longest ban: 2 moves
+
+        """,
+    }
+  })
+}
+
+test "a past night is refused if it has a minute in any line's leave" with scenarios {
+  leave = each(
+    "leave Ann 3-4 from 07:59",
+    "leave Ann 3-4",
+    "leave Ann 3-4 from 08:00\nleave Ann 3",
+    "leave Ann 3 from 07:00\nleave Ann 3-4 from 08:00",
+  )
+  with_sickness(leave, () => {
+    expect run_command("ward --mend published --from 3") == CommandResult {
+      exit_code: 1,
+      stderr: "roster: published: Ann's shift on day 2 (tue) falls in leave\n",
+    }
+  })
+}
