@@ -1,6 +1,7 @@
 // These tests run the real main on a simulated machine.
 import random
 import server/scenarios { CommandResult, run_command, write_file }
+import ./samples { clock }
 
 const ward_text = """
   days 4 from fri
@@ -1036,6 +1037,51 @@ test "a past night is refused if it has a minute in any line's leave" with scena
     expect run_command("ward --mend published --from 3") == CommandResult {
       exit_code: 1,
       stderr: "roster: published: Ann's shift on day 2 (tue) falls in leave\n",
+    }
+  })
+}
+
+test "a search, a start and a mend each allow just the shifts that no leave line rules out" (
+  seed: u64,
+) with scenarios {
+  with_tool(() => {
+    var rng = random.new(seed)
+    start = rng.below(1440)
+    end = start + 1 + rng.below(1440)
+    var lines: List<Text> = [
+      "days 6 from mon\nrest 0h\nstaff Ann",
+      "shift X {clock(start)}-{clock(end)}",
+      "wish Ann X weight {[100, 5000][rng.below(2)]}",  // The heavier one needs the plain board.
+    ]
+
+    var cells = List<Text>.filled(6, "X")
+    for _ in 0..=rng.below(3) {
+      first = rng.below(7)
+      last = first + rng.below(2)
+      from = [0, end - 1, end, end + 1, start + 1, 1439][rng.below(6)] % 1440
+      time = if from == 0 and rng.chance(0.5) { "" } else { "from {clock(from)}" }
+      lines.push("leave Ann {first + 1}-{last + 1} {time}")
+      for day, edit cell in cells {
+        if first <= day <= last { cell = "-" }
+        if cell == "X" and day == first - 1 and end > 1440 + from { cell = "." }
+      }
+    }
+
+    write_file("ward", lines.join("\n"))
+    best = "\nAnn {cells.join("  ")}\n"
+    expect run_command("ward --moves 10").stdout.contains(best)
+
+    // She's down for one shift, which is past unless it's on the last day.
+    worked = rng.below(6)
+    write_file("start", "Ann{" .".repeat(worked)} X{" .".repeat(5 - worked)}")
+    is_allowed = cells[worked] == "X"
+    expect run_command("ward --start start --moves 0").exit_code == if is_allowed { 0 } else { 1 }
+    mended = run_command("ward --mend start --from {min(worked + 2, 6)} --moves 10")
+    if is_allowed or worked == 5 {
+      for edit cell in cells[..worked] { cell = cell.replace("X", ".") }
+      expect mended.stdout.contains("\nAnn {cells.join("  ")}\n")
+    } else {
+      expect mended.exit_code == 1
     }
   })
 }

@@ -23,6 +23,10 @@ pub fn row(letters: Str) -> List<Duty> {
   )
 }
 
+pub fn clock(minutes: Int) -> Text {
+  "{(minutes / 60 % 24).zero_pad(2)}:{(minutes % 60).zero_pad(2)}"
+}
+
 // A ward whose three shifts each need the same number of people every day.
 pub fn ward_of(
   days: Int,

@@ -1,5 +1,5 @@
 import random
-import ./samples { early, late, night, random_ward, row, three_shifts }
+import ./samples { clock, early, late, night, random_ward, row, three_shifts }
 import ./ward { off }
 
 const opening = """
@@ -83,10 +83,6 @@ test "each kind of wish is read" {
     Wish { request: :total(night, 2, 2), weight: 3 },
   ]
   expect ward.staff[1].wishes.size == 1
-}
-
-fn clock(minutes: Int) -> Text {
-  "{(minutes / 60 % 24).zero_pad(2)}:{(minutes % 60).zero_pad(2)}"
 }
 
 fn hours(minutes: Int) -> Text { "{minutes / 60}h{minutes % 60}" }
