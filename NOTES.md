@@ -4,7 +4,7 @@
 None.
 
 ## Rules that must always hold
-1. Nobody is scheduled during their leave.
+1. Nobody works a minute of their leave, or starts a shift on one of its days.
 2. Nobody is scheduled without the rest that the ward requires.
 3. Every shift that's short of staff is listed once, and so is every unmet wish.
 4. The printed score is what I'd get by counting the printed roster afresh, with a mend's changes.
@@ -21,7 +21,8 @@ None.
 ## Other rules
 - Cover is a minimum, and anyone on the staff can work any shift, but only one shift a day.
 - A shift belongs to the day that it starts on, for cover, wishes and runs of days.
-- Leave runs from midnight to midnight, so a night that runs into it is during leave.
+- Leave ends at midnight, even if it starts `from` a time. That time's hour may have one digit, as a
+  shift's may.
 - Every day has 24 hours, whatever the clocks do.
 - A shift that ends at the time that it starts lasts 24 hours.
 - A shift may end at `24:00`, but one that starts then is refused, since that's `00:00` on the next

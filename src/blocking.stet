@@ -19,7 +19,7 @@ pub spec fn leaves_over(ward: Ward, person: Person, day: Int, duty: Int) -> Int 
 
 pub spec fn falls_in(ward: Ward, leave: Leave, day: Int, duty: Int) -> Bool {
   shift = ward.shifts.get(duty - 1) else return false
-  leave.first <= day + Int(shift.start + shift.minutes > 24 * 60) and day <= leave.last
+  leave.first <= day + Int(shift.start + shift.minutes > 24 * 60 + leave.from) and day <= leave.last
 }
 
 // There's one reason for each of someone's shifts that's too near, and one if a run is full.

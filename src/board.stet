@@ -524,8 +524,8 @@ fn Board.block_leave(edit self, ward: Ward, person: u32, leave: Leave) {
   )
 
   for index, shift in ward.shifts {
-    is_overnight = shift.start + shift.minutes > minutes_per_day
-    first = max(leave.first - Int(is_overnight), 0)
+    runs_into_leave = shift.start + shift.minutes > minutes_per_day + leave.from
+    first = max(leave.first - Int(runs_into_leave), 0)
     spec before = self
     for day in first..min(leave.last + 1, ward.days) {
       invariant @has_added(

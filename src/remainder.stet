@@ -120,7 +120,7 @@ fn leave_after(periods: [Leave], first: Day) -> List<Leave> {
 
   periods
     .filter(leave => leave.last >= first)
-    .map(leave => Leave { first: max(leave.first - first, 0), last: leave.last - first })
+    .map(leave => Leave { ..leave, first: max(leave.first - first, 0), last: leave.last - first })
 }
 
 // If the past is already over a total, every further shift is one more too many.

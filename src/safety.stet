@@ -40,7 +40,8 @@ spec fn ends(day: Int, shift: Shift) -> Int { starts(day, shift) + shift.minutes
 
 pub spec fn avoids_leave(person: Person, day: Int, shift: Shift) -> Bool {
   every leave in person.leave {
-    ends(day, shift) <= leave.first * 24 * 60 or starts(day, shift) >= (leave.last + 1) * 24 * 60
+    (day < leave.first and ends(day, shift) <= leave.first * 24 * 60 + leave.from)
+      or starts(day, shift) >= (leave.last + 1) * 24 * 60
   }
 }
 
@@ -65,7 +66,7 @@ pub spec fn has_had_day_off(rules: RestRules, person: Person, row: [Duty], day: 
 }
 
 // The harm that the rules are there to prevent, minute by minute: in a safe roster, nobody is at
-// work on a day of their leave, or in two shifts at once.
+// work during their leave, in a shift that starts on one of its days, or in two shifts at once.
 pub proof fn no_minute_is_wrongly_worked(
   ward: Ward,
   roster: Roster,
@@ -75,7 +76,11 @@ pub proof fn no_minute_is_wrongly_worked(
 ) {
   require is_safe(ward, roster), at < roster.size
   require is_at_work(ward, ward.staff[at], roster[at], day, minute)
-  claim every leave in ward.staff[at].leave { not leave.first <= minute / (24 * 60) <= leave.last }
+  claim every leave in ward.staff[at].leave {
+    not leave.first * 24 * 60 + leave.from <= minute < (leave.last + 1) * 24 * 60
+  }
+
+  claim not ward.staff[at].is_on_leave(day)
   claim every earlier in -ward.staff[at].previous.size..day {
     not is_at_work(ward, ward.staff[at], roster[at], earlier, minute)
   }
@@ -130,8 +135,12 @@ pub fn broken_rule(ward: Ward, person: Person, row: [Duty], day: Day) -> Rule? {
 fn falls_in_leave(person: Person, day: Day, shift: Shift) -> Bool {
   claim result == not avoids_leave(person, day, shift)
 
-  last_day = if shift.start + shift.minutes > minutes_per_day { day + 1 } else { day }
-  person.leave.any(leave => leave.first <= last_day and day <= leave.last)
+  past_midnight = shift.start + shift.minutes - minutes_per_day
+  person.leave.any(
+    leave => leave.first <= day + 1
+      and day <= leave.last
+      and (leave.first <= day or past_midnight > leave.from)
+  )
 }
 
 fn comes_too_soon(ward: Ward, person: Person, row: [Duty], day: Day, shift: Shift) -> Bool {

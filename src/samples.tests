@@ -68,7 +68,8 @@ pub fn random_ward(
     name: "P{at}",
     leave: List.filled_by(rng.below(3) / 2 + rng.below(3) / 2, _ => {
       first = rng.below(days + 1)
-      Leave { first, last: first + rng.below(3) }
+      from = if rng.chance(0.5) { 0 } else { 60 * rng.below(24) }
+      Leave { first, last: first + rng.below(3), from }
     }),
     wishes: List.filled_by(rng.below(5), _ => Wish {
       request: random_request(edit rng, shifts, days),

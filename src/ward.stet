@@ -26,8 +26,9 @@ pub const off: Duty = 0
 // It has a row for each of the ward's staff, in order, with a duty for each day.
 pub type Roster = List<List<Duty>>
 
-// Both ends are included, and may be past the last day of the roster.
-pub data Leave { first: Count, last: Count }
+// Both ends are included, and may be past the last day of the roster. No shift may start on these
+// days, but one from the day before may run on until `from` on the first of them.
+pub data Leave { first: Count, last: Count, from: TimeOfDay = 0 }
 
 // A rest that's owed between two kinds of shift, even if other shifts come between them.
 pub data ExtraRest { after: Duty, before: Duty, minutes: RestMinutes }

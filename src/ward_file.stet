@@ -64,7 +64,8 @@ fn Draft.add(edit self, statement: [Str]) {
       @max_run = number(days, 1, max_days, "a number of days")
     }
     ["staff", _, ..] => for name in statement[1..] { @add_person(name) }
-    ["leave", names, days] => @add_leave(names, days)
+    ["leave", names, days] => @add_leave(names, days, from: 0)
+    ["leave", names, days, "from", time] => @add_leave_from(names, days, time)
     ["previous", name, _, ..] => @set_previous(name, statement[2..])
     ["wish", names, _, ..] => @add_wish(names, statement[2..])
     [keyword, ..] => fail bad("expected {usage(keyword)}")
@@ -78,7 +79,7 @@ table usage(keyword: Str) -> Str {
   "rest"     => "rest HOURS [from SHIFTS to SHIFTS]"
   "max-run"  => "max-run COUNT"
   "staff"    => "staff NAME..."
-  "leave"    => "leave NAMES DAYS"
+  "leave"    => "leave NAMES DAYS [from HH:MM]"
   "previous" => "previous NAME DUTY..."
   "wish"     => "wish NAMES [not] DUTY [on DAYS] [weight N], or wish NAMES total RANGE [SHIFT] [weight N]"
   else       => "days, shift, cover, rest, max-run, staff, leave, previous or wish"
@@ -127,7 +128,17 @@ fn Draft.add_person(edit self, name: Str) {
   @staff[name] = Person { name }
 }
 
-fn Draft.add_leave(edit self, names: Str, days: Str) {
+fn Draft.add_leave_from(edit self, names: Str, days: Str, time: Str) {
+  if days.has(',') or Weekday.from_name(days) is not none {
+    fail bad("leave with 'from' needs one day's number or one range, not '{days}'")
+  }
+
+  from = TimeOfDay.of(words.time_of_day(time))
+    else fail bad("expected a time from 00:00 to 23:59, not '{time}'")
+  @add_leave(names, days, from)
+}
+
+fn Draft.add_leave(edit self, names: Str, days: Str, from: TimeOfDay) {
   // The last night of the roster can run into the day after it, so leave may start there.
   day_after = @day_count() + 1
   var periods = List<Leave>()
@@ -139,7 +150,7 @@ fn Draft.add_leave(edit self, names: Str, days: Str) {
 
     (first, last) = range(item, 1, max_count, "a day")
     if first > day_after { fail bad("leave from day {first} is beyond this roster") }
-    periods.push(Leave { first: first - 1, last: last - 1 })
+    periods.push(Leave { first: first - 1, last: last - 1, from })
   }
 
   for name in names.split(',') {

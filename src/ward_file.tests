@@ -69,6 +69,13 @@ test "leave can reach past the last day" {
   expect ward.staff[1].leave.map(leave => leave.first) == [7, 2, 9]
 }
 
+test "leave can start at a time of day, even on the day after the last" {
+  ward = with_lines("leave Ann,Bo 8-20 from 7:30\nleave Bo 10 from 23:59")
+  sick = Leave { first: 7, last: 19, from: 450 }
+  expect ward.staff[0].leave == [sick]
+  expect ward.staff[1].leave == [sick, Leave { first: 9, last: 9, from: 1439 }]
+}
+
 test "each kind of wish is read" {
   ward = with_lines("""
     wish Ann off on 9,sat,1-2 weight 30
@@ -116,7 +123,8 @@ fn file_for(ward: Ward) -> Text {
     name = person.name
     lines.push("staff {name}")
     for leave in person.leave {
-      lines.push("leave {name} {leave.first + 1}-{leave.last + 1}")
+      time = if leave.from == 0 { "" } else { " from {clock(leave.from)}" }
+      lines.push("leave {name} {leave.first + 1}-{leave.last + 1}{time}")
     }
 
     for wish in person.wishes {
@@ -199,7 +207,14 @@ test complaint_at {
   "leave Cy 3"                   => "nobody on the staff is called 'Cy'"
   "leave Ann 5-3"                => "'5-3' runs backward"
   "leave Ann 11"                 => "leave from day 11 is beyond this roster"
-  "leave Ann 3 4"                => "expected leave NAMES DAYS"
+  "leave Ann 3 4"                => "expected leave NAMES DAYS [from HH:MM]"
+  "leave Ann 3 from"             => "expected leave NAMES DAYS [from HH:MM]"
+  "leave Ann 3,4 from 07:30"     => "leave with 'from' needs one day's number or one range, not '3,4'"
+  "leave Ann sat from 00:00"     => "leave with 'from' needs one day's number or one range, not 'sat'"
+  "leave Ann 11 from 07:30"      => "leave from day 11 is beyond this roster"
+  "leave Ann 3 from 24:00"       => "expected a time from 00:00 to 23:59, not '24:00'"
+  "leave Ann 3 from 07:60"       => "expected minutes from 0 to 59, not '60'"
+  "leave Ann 3 from 7"           => "expected a time like 07:30, not '7'"
   "cover 1 X"                    => "no shift is called 'X'"
   "cover 1 E on 10"              => "expected a day from 1 to 9, not '10'"
   "wish Ann E weight 0"          => "expected a weight from 1 to 1000000, not '0'"

@@ -23,8 +23,9 @@ def make_person(rng, days, shifts, weights):
             wish = (rng.choice(["have", "not"]), rng.choice(duties), some_days)
         wishes.append((*wish, rng.choice(weights)))
     starts = [rng.randrange(days + 1) for _ in range(rng.randrange(3))]
+    times = [(at + long - early) % DAY for at, long in shifts.values() for early in (0, 1)]
     return {
-        "leave": [(first, first + rng.randrange(3)) for first in starts],
+        "leave": [(first, first + rng.randrange(3), rng.choice([0, rng.choice(times)])) for first in starts],
         "previous": rng.choices(rng.choice([duties, list(shifts)]), k=rng.choice([0, 3, 9, 27, 40])),
         "wishes": wishes,
     }
@@ -65,7 +66,8 @@ def ward_text(ward):
         lines.append(f"max-run {ward['max_run']}")
     for name, person in ward["staff"].items():
         lines.append(f"staff {name}")
-        lines += [f"leave {name} {first + 1}-{last + 1}" for first, last in person["leave"]]
+        for first, last, time in person["leave"]:
+            lines.append(f"leave {name} {first + 1}-{last + 1}" + (f" from {clock(time)}" if time else ""))
         if person["previous"]:
             lines.append(f"previous {name} {' '.join(person['previous'])}")
         for kind, duty, terms, weight in person["wishes"]:
@@ -88,8 +90,9 @@ def is_safe(ward, person, row):
         if day >= 0:
             if run > (ward["max_run"] or run):
                 return False
-            if any(start < DAY * (last + 1) and end > DAY * first for first, last in person["leave"]):
-                return False
+            for first, last, time in person["leave"]:
+                if first <= day <= last or (day < first and end > DAY * first + time):
+                    return False
             for past, past_end in worked:
                 extras = [owed for *pair, owed in ward["extra"] if pair == [past, duty]]
                 if start - past_end < max([ward["rest"], *extras]):
@@ -208,7 +211,7 @@ for seed in range(200):
 
     # That roster is published. Then someone falls sick, and someone else's row is left out.
     sick_day = rng.randrange(ward["days"])
-    rng.choice(list(ward["staff"].values()))["leave"].append((sick_day, sick_day + 6))
+    rng.choice(list(ward["staff"].values()))["leave"].append((sick_day, sick_day + 6, rng.choice([0, DAY - 1])))
     with open("ward", "w") as file:
         file.write(ward_text(ward))
     del rows[rng.choice(list(rows))]

@@ -250,8 +250,12 @@ fn is_free_for(ward: Ward, person: Person, day: Day, duty: Kind) -> Bool {
   claim result == is_offered(ward, person, day, duty)
 
   shift = ward.shift(u32(duty)) else return duty == off
-  last_day = day + Int(shift.start + shift.minutes > minutes_per_day)
-  not person.leave.any(leave => leave.first <= last_day and day <= leave.last)
+  past_midnight = shift.start + shift.minutes - minutes_per_day
+  not person.leave.any(
+    leave => leave.first <= day + 1
+      and day <= leave.last
+      and (leave.first <= day or past_midnight > leave.from)
+  )
 }
 
 fn LaneBoard.add_worked<n>(edit self, at: Staffer, person: Person) {

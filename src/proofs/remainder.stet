@@ -70,7 +70,9 @@ spec fn is_person_after(after: Person, person: Person, past: [Duty]) -> Bool {
 spec fn is_leave_after(after: [Leave], periods: [Leave], first: Int) -> Bool {
   every leave in periods {
     leave.last < first or any moved in after {
-      moved.first == max(leave.first - first, 0) and moved.last == leave.last - first
+      moved.first == max(leave.first - first, 0)
+        and moved.last == leave.last - first
+        and moved.from == leave.from
     }
   }
 }
