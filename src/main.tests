@@ -1085,3 +1085,39 @@ test "a search, a start and a mend each allow just the shifts that no leave line
     }
   })
 }
+
+fn refusal_of_late_row(line: Int, name: Str) -> CommandResult {
+  CommandResult {
+    exit_code: 2,
+    stderr: "roster: published:{line}: '{name}' has a row here, but rows go above 'Score:'\n",
+  }
+}
+
+test "a row that's added to the end of a report is refused" with scenarios {
+  with_tool(() => {
+    write_file("ward", trio_ward)
+    write_file(
+      "published",
+      """
+        {trio_heading}Ann D  .  D  .
+        Bob .  D  .  .
+
+        Score: 1000 = 1000 for shortages + 0 for wishes + 0 for spare shifts
+        Cy . off . D  # new locum
+
+        """,
+    )
+    options = each("--mend published --from 3 --keep Cy", "--start published")
+    expect run_command("ward {options} --moves 10") == refusal_of_late_row(7, "Cy")
+  })
+}
+
+test "a report with a mend appended is refused at the mend's first row" with scenarios {
+  with_tool(() => {
+    write_file("ward", week_with_leave("2-5"))
+    write_file("published", weeks_report)
+    write_file("published", weeks_report + run_command("ward --mend published --moves 10").stdout)
+    expect run_command("ward {each("--mend", "--start")} published --moves 10")
+      == refusal_of_late_row(18, "Ann")
+  })
+}
