@@ -3,7 +3,8 @@ import ./remainder
 import ./report
 import ./samples { random_mend, random_ward, row, ward_of }
 import ./search
-import ./ward { Leave, Person }
+import ./ward { Count, Leave, Person }
+import ./ward_file
 
 fn three_days() -> Ward {
   ward_of(3, [Person { name: "Zoë", leave: [Leave { first: 2, last: 5 }] }, Person { name: "Bo" }])
@@ -143,4 +144,59 @@ test "a roster is refused at its first - that isn't leave, and at no other day o
   }
 
   expect complaint_about(ward, text).starts_with(mistakes.first() else "none")
+}
+
+test "no row is passed over, wherever it's put below a report's grid, but any other line is" (
+  seed: u64,
+) {
+  var rng = random.new(seed)
+  ward = random_ward(edit rng)
+  start = ward.empty_roster()
+  whole = report.in_full(ward, start, search.improve(ward, start, 0, seed))
+
+  name = ward.staff[rng.below(ward.staff.size)].name
+  duties = ward.shifts.map(shift => shift.name) + [".", "-", "off"]
+  var added = [name] + List.filled_by(rng.below(ward.days + 2), _ => duties[rng.below(duties.size)])
+  has_other_word = rng.chance(0.3)
+  if has_other_word { added[rng.below(added.size)] = "sick" }
+
+  var lines = whole.lines().map(line => "{line}")
+  score_at = lines.find_where(line => line.starts_with("Score:")) else panic("it has a score")
+  at = score_at + 1 + rng.below(lines.size - score_at)
+  lines.insert(
+    at,
+    "{["", "  "][rng.below(2)]}{added.join(" ")}{["", "#new", " # new"][rng.below(3)]}",
+  )
+  text = lines.join("\n")
+  if has_other_word or added.size == 1 {
+    expect parse(ward, text) == start
+  } else {
+    expect complaint_about(ward, text).starts_with("{at + 1}: '{name}' has a row here")
+    expect parse_published(ward, text) fails BadFile { .. }
+  }
+}
+
+test "a report reads back even if its own words are the names of the staff and the shifts" (
+  seed: u64,
+) {
+  var rng = random.new(seed)
+  plain = random_ward(edit rng)
+  mend = random_mend(edit rng, plain)
+  start = mend.start(plain)
+  outcome = remainder.improve(plain, mend, start, 0, seed)
+  findings = report.in_full(plain, start, outcome, mend)
+
+  // Each word becomes a name wherever a ward's file would allow that.
+  var shifts = copy plain.shifts, staff = copy plain.staff
+  for word in findings.words() {
+    _ = {
+      named = ward_file.parse("days 1 from mon\nrest 0h\nshift {word} 08:00-16:00\nstaff {word}")
+      if not shifts.any(shift => shift.name == word) { shifts.extend(named.shifts) }
+      if not staff.any(person => person.name == word) { staff.extend(named.staff) }
+    } catch _ {}
+  }
+
+  cover = List.filled(plain.days, List<Count>.filled(shifts.size, 0))
+  rows = parse_published(Ward { ..plain, shifts, cover, staff }, findings)
+  expect rows.filter_map(each => each) == start
 }
