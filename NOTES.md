@@ -40,7 +40,7 @@ None.
 - A wish that's given twice counts twice. A day that's named twice in one wish counts once.
 - A starting roster that breaks leave or rest is refused, and each shift at fault is named.
 - A starting roster needs a full row for everyone, in any order. `off` and `.` mean a day off there,
-  even on a day of leave. Everything from a line whose first word is `Score:` is ignored.
+  even on a day of leave. Its rows end at a line whose first word is `Score:`.
 - A starting roster's first `-` that isn't leave is refused before leave and rest are checked. In the
   ward's own file, `-` means any day off.
 - If no roster scores lower than the start, the start comes back unchanged. Otherwise any shift may

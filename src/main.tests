@@ -216,11 +216,12 @@ fn refusal_of_dash(line: Int, name: Str, day: Int) -> CommandResult {
 test "a day of leave may be written as any day off" with scenarios {
   with_tool(() => {
     write_file("ward", week_with_leave("2-4"))
-    write_file(
-      "start",
-      "Bob D - off . D D D  # was - on day 5\nAnn . D D D . - -\nScore: 0\nAnn - - - - - - -\n",
-    )
+    text = "Bob D - off . D D D  # was - on day 5\nAnn . D D D . - -\nScore: 0\n"
+    write_file("start", text)
     expect run_command("ward --start start --moves 0") == CommandResult { stdout: weeks_report }
+
+    write_file("published", "{text}Ann - - - - - - -\n")
+    expect run_command("ward --start published --moves 0") == refusal_of_late_row(4, "Ann")
   })
 }
 

@@ -40,7 +40,15 @@ fn parse_rows(ward: Ward, text: Str) -> Rows {
   words.each_statement(text, statement => {
     name = statement[0]
     has_ended = has_ended or name == end_mark
-    if has_ended { return }
+    if has_ended {
+      has_only_duties = statement[1..].all(word => words.is_duty(word, ward.shifts))
+      if statement.size > 1 and has_only_duties and positions.has(name) {
+        fail bad("'{name}' has a row here, but rows go above '{end_mark}'")
+      }
+
+      return
+    }
+
     at = positions.get(name) else fail bad("nobody on the staff is called '{name}'")
     if rows[at] is not none { fail bad("'{name}' already has a row") }
     if statement.size - 1 != ward.days {

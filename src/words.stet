@@ -79,7 +79,13 @@ pub fn shift_named(word: Str, shifts: [Shift]) -> Duty {
   u32(at + 1)
 }
 
-// A report shows a day off as . and a day of leave as -.
 pub fn duty_named(word: Str, shifts: [Shift]) -> Duty {
-  if word is "off" | "." | "-" { off } else { shift_named(word, shifts) }
+  if is_day_off(word) { off } else { shift_named(word, shifts) }
 }
+
+pub fn is_duty(word: Str, shifts: [Shift]) -> Bool {
+  is_day_off(word) or shifts.any(shift => shift.name == word)
+}
+
+// A report shows a day off as . and a day of leave as -.
+fn is_day_off(word: Str) -> Bool { word is "off" | "." | "-" }
