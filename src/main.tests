@@ -1122,3 +1122,25 @@ test "a report with a mend appended is refused at the mend's first row" with sce
       == refusal_of_late_row(18, "Ann")
   })
 }
+
+test "a general cover line after an exception is refused" with scenarios {
+  with_tool(() => {
+    write_file(
+      "ward",
+      """
+        days 7 from mon
+        shift E 07:00-15:00
+        shift L 14:00-22:00
+        rest 11h
+        cover 2 E on mon
+        cover 1 L,E
+        staff Ann Bob Cy
+
+        """,
+    )
+    expect run_command("ward --moves 10") == CommandResult {
+      exit_code: 2,
+      stderr: "roster: ward:6: this would replace the cover for 'E' on certain days: the general line goes first\n",
+    }
+  })
+}
