@@ -59,6 +59,31 @@ test "a later cover line replaces an earlier one on its own days" {
   expect cover.all(needs => needs[1..] == [3, 0])
 }
 
+test "only another exception ever replaces an exception's cover" (seed: u64) {
+  var rng = random.new(seed), text = copy opening
+  var general = [0; 3], exceptions = Map<(Int, Int), Int>()  // by day and shift
+  for line in 7..13 {
+    (needed, day, is_general) = (rng.below(3), rng.below(9), rng.chance(0.5))
+    shifts = List.filled_by(1 + rng.below(2), _ => rng.below(3))
+    text.add("\ncover {needed} {shifts.map(at => three_shifts[at].name).join(",")}")
+    if not is_general {
+      text.add(" on {day + 1}")
+      for at in shifts { exceptions[(day, at)] = needed }
+    } else if exceptions.any((key, _) => shifts.has(key.1)) {
+      expect complaint(text).starts_with("{line}: this would replace")
+      return
+    } else {
+      for at in shifts { general[at] = needed }
+    }
+
+    for checked, needs in parse(text).cover {
+      for at, count in needs {
+        expect count == (exceptions.get((checked, at)) else general[at])
+      }
+    }
+  }
+}
+
 test "a shift that's named after the cover lines needs nobody" {
   expect with_lines("cover 2 N\nshift D 09:00-17:00").cover == List.filled(9, [0, 0, 2, 0])
 }
