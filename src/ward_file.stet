@@ -18,6 +18,7 @@ type Draft {
   first_weekday: Weekday = :mon,
   shifts: List<Shift> = [],
   needed: Map<(Int, Int), Count> = Map(),  // by day, and position among the shifts
+  excepted: Set<Duty> = Set(),             // the shifts that a cover line with `on` has named
   rest: RestMinutes? = none,
   extra_rest: List<ExtraRest> = [],
   max_run: DayCount? = none,
@@ -52,8 +53,8 @@ fn Draft.add(edit self, statement: [Str]) {
     [] => {}
     ["days", count, "from", weekday] => @set_days(count, weekday)
     ["shift", name, times] => @add_shift(name, times)
-    ["cover", count, shifts] => @set_cover(count, shifts, @every_day())
-    ["cover", count, shifts, "on", days] => @set_cover(count, shifts, @days_in(days))
+    ["cover", count, shifts] => @set_cover(count, shifts, on: none)
+    ["cover", count, shifts, "on", days] => @set_cover(count, shifts, on: days)
     ["rest", length] => {
       if @rest is not none { fail bad("the rest between any two shifts is already given") }
       @rest = words.duration(length, 24 * max_rest_days)
@@ -107,9 +108,19 @@ fn Draft.add_shift(edit self, name: Str, times: Str) {
   @shifts.push(Shift { name, start, minutes })
 }
 
-fn Draft.set_cover(edit self, count: Str, shifts: Str, days: [Day]) {
+fn Draft.set_cover(edit self, count: Str, shifts: Str, on: Str?) {
+  days = if on is some(list) { @days_in(list) } else { @every_day() }
   needed = number(count, 0, max_count, "a number of people")
   for shift in @shifts_in(shifts) {
+    if on is not none {
+      @excepted.add(shift)
+    } else if @excepted.has(shift) {
+      name = @shifts[shift - 1].name
+      fail bad(
+        "this would replace the cover for '{name}' on certain days: the general line goes first"
+      )
+    }
+
     for day in days { @needed[(day, shift - 1)] = needed }
   }
 }

@@ -84,6 +84,11 @@ test "only another exception ever replaces an exception's cover" (seed: u64) {
   }
 }
 
+test "a general cover line can't follow an exception, even one about every day or none" {
+  text = "days 2 from mon\nshift D 08:00-16:00\ncover 1 D on {each("1-2", "sun")}\ncover 1 D"
+  expect complaint(text).starts_with("4: this would replace")
+}
+
 test "a shift that's named after the cover lines needs nobody" {
   expect with_lines("cover 2 N\nshift D 09:00-17:00").cover == List.filled(9, [0, 0, 2, 0])
 }
