@@ -1144,3 +1144,13 @@ test "a general cover line after an exception is refused" with scenarios {
     }
   })
 }
+
+test "a # in a name doesn't lose the rest of the staff" with scenarios {
+  with_tool(() => {
+    write_file("ward", trio_ward.replace("Bob Cy", "Locum#1 Bob"))
+    expect run_command("ward --moves 10") == CommandResult {
+      exit_code: 2,
+      stderr: "roster: ward:5: a name can't have a '#': to start a comment, put a space before it\n",
+    }
+  })
+}
