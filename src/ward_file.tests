@@ -215,6 +215,21 @@ test "each line counts as one, however it ends and whatever comment it has" (see
   expect complaint("{text}holiday").starts_with("{plain.lines().size + 1}: ")
 }
 
+test "the staff are the whole words before a comment, or else their line is refused" (seed: u64) {
+  var rng = random.new(seed)
+  written = List.filled_by(1 + rng.below(4), at => {
+    ["P{at}", "{at}ë", "P{at}#", "P{at}#1", "#", "#P{at}"][rng.below(if at == 0 { 4 } else { 6 })]
+  })
+
+  text = "days 1 from mon\nrest 0h\nstaff {written.join([" ", "\t", "  "][rng.below(3)])}"
+  meant = written[..written.find_where(word => word.starts_with("#")) else written.size]
+  if meant.any(name => name.has('#')) {
+    expect complaint(text).starts_with("3: a name can't have a '#'")
+  } else {
+    expect parse(text).staff.map(person => person.name) == meant
+  }
+}
+
 test "a weekday stands for just the days that fall on it" (first: Weekday, named: Weekday) {
   ward = parse(
     "days 15 from {first.name}\nrest 0h\nstaff Ann\nleave Ann {named.name}\nwish Ann off on {named.name}"
