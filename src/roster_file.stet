@@ -37,7 +37,7 @@ fn parse_rows(ward: Ward, text: Str) -> Rows {
   var positions = Map<Text, Size>()
   for at, person in ward.staff { positions[person.name] = at }
 
-  words.each_statement(text, statement => {
+  words.each_statement(text, (statement, _) => {
     name = statement[0]
     has_ended = has_ended or name == end_mark
     if has_ended {

@@ -79,6 +79,10 @@ test "rows may come in any order, and the rest of a report is left out" {
     == [row("E.."), row(".LL")]
 }
 
+test "a comment may touch a row, even that of someone who's called staff" {
+  expect parse(ward_of(2, [Person { name: "staff" }]), "staff E L#swapped") == [row("EL")]
+}
+
 test "a published roster may lack some rows, but not all of them or part of one" {
   expect parse_published(three_days(), "Bo E L N") == [none, row("ELN")]
   expect parse_published(three_days(), "Bo . . .") == [none, row("...")]

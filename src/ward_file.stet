@@ -29,7 +29,13 @@ type Draft {
 
 pub fn parse(text: Str) -> Ward {
   var draft = Draft {}
-  words.each_statement(text, statement => draft.add(statement))
+  words.each_statement(text, (statement, touches_comment) => {
+    if touches_comment and statement is ["staff", _, ..] {
+      fail bad("a name can't have a '#': to start a comment, put a space before it")
+    }
+
+    draft.add(statement)
+  })
 
   days = draft.days
     else fail BadFile { line: none, message: "it needs a line like: days 28 from mon" }

@@ -207,7 +207,8 @@ test "each line counts as one, however it ends and whatever comment it has" (see
   var rng = random.new(seed), text = ""
   plain = file_for(writable_ward(edit rng))
   for line in plain.lines() {
-    comment = ["", "#", " # leave P0 1"][rng.below(3)]
+    bare = if line.starts_with("staff ") { " #" } else { "#" }  // It mustn't touch a name there.
+    comment = ["", bare, " # leave P0 1"][rng.below(3)]
     text.add("{line}{comment}{line_breaks[rng.below(line_breaks.size)]}")
   }
 

@@ -20,15 +20,20 @@ const other_line_ends: List<Text> = [
   "\u{2029}",
 ]
 
-// Passes on the words of each line that has any. A # starts a comment.
-pub fn each_statement(text: Str, read_statement: fn([Str]) fails BadLine) {
+// Passes on the words of each line that has any, and whether a comment touches the last of them.
+// A # starts a comment.
+pub fn each_statement(text: Str, read_statement: fn([Str], Bool) fails BadLine) {
   var plain: Text = text.trim_prefix("\u{feff}")
   for line_end in other_line_ends { plain = plain.replace(line_end, "\n") }
 
   for index, line in plain.lines() {
-    words = line.cut('#').0.words().list()
+    (statement, comment) = line.cut('#')
+    words = statement.words().list()
     if words.is_empty() { continue }
-    read_statement(words) catch e { fail BadFile { line: index + 1, message: e.message } }
+    touches_comment = comment is not none and statement.ends_with(words[words.size - 1])
+    read_statement(words, touches_comment) catch e {
+      fail BadFile { line: index + 1, message: e.message }
+    }
   }
 }
 
