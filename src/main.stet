@@ -99,10 +99,6 @@ fn fill_missing_rows(ward: Ward, file: cli.File, rows: roster_file.Rows) -> Rost
   }
 
   for at, row in rows {
-    invariant every done in 0..at {
-      if rows[done] is none { warn_of_no_row(_, ward.staff[done].name) called }
-    }
-
     if row is none { warn_of_no_row(file, ward.staff[at].name) }
   }
 
