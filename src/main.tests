@@ -1154,3 +1154,40 @@ test "a # in a name doesn't lose the rest of the staff" with scenarios {
     }
   })
 }
+
+test "cover, comments and notes that only look like those mistakes are accepted" with scenarios {
+  with_tool(() => {
+    write_file(
+      "ward",
+      """
+        days 7 from mon
+        shift D 08:00-16:00
+        shift N 21:00-07:00
+        rest 11h
+        cover 1 N on fri
+        cover 2 D
+        cover 1 D
+        cover 0 D on sun
+        staff Ann Bob #1 team#2
+        previous Bob D - -
+        leave Ann 6-7 from 07:00
+        leave Bob 2-4#course
+
+        """,
+    )
+    write_file(
+      "start",
+      """
+        Bob D - off . D D .  # was - on day 5
+        Ann . D D D N - -
+        Score: 0
+          Ann wanted to be off on day 2 (+10)
+        Bob off sick
+        Ann
+
+        """,
+    )
+    stdout = weeks_report.replace("D  .  -  -\n", "D  N  -  -\n").replace("D  D  D\n", "D  D  .\n")
+    expect run_command("ward --start start --moves 0") == CommandResult { stdout }
+  })
+}
