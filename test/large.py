@@ -1,10 +1,9 @@
 #!/usr/bin/env python3
 """Runs the built program on large wards, and checks each report from its printed text alone."""
-import os
 import random
 import re
-import subprocess
-import time
+
+from program import roster_in, roster_text, run, score_in
 
 # Each shift's start and end, in minutes after its own day's midnight.
 SHIFTS = {"E": (420, 900), "L": (840, 1320), "N": (1290, 1890)}
@@ -39,7 +38,7 @@ def ward_text(staff, days, cover):
 
 
 def check_safety(person, row):
-    assert max(map(len, row.split("."))) <= 5
+    assert max(map(len, "".join(row).split("."))) <= 5
     worked = [(day, shift) for day, shift in enumerate(row) if shift != "."]
     for at, (day, shift) in enumerate(worked):
         start, end = (1440 * day + minute for minute in SHIFTS[shift])
@@ -49,13 +48,8 @@ def check_safety(person, row):
             assert start - (1440 * past_day + SHIFTS[past][1]) >= 60 * hours
 
 
-def rows_in(report):
-    grid = [line.split() for line in report.split("\n\n")[0].splitlines()[2:]]
-    return {name: "".join(duties).replace("-", ".") for name, *duties in grid}
-
-
 def check_report(report, staff, days, cover, change_points=0):
-    rows = rows_in(report)
+    rows = roster_in(report)
     assert list(rows) == list(staff) and all(len(row) == days for row in rows.values())
 
     score, shortages, unmet = change_points, [], []
@@ -76,48 +70,35 @@ def check_report(report, staff, days, cover, change_points=0):
 
     assert re.findall(r"day (\d+) \(\w+\), (\w): (\d+) short", report) == shortages
     assert re.findall(r"(\w+) wanted .* \(\+(\d+)\)", report) == unmet
-    assert int(re.search(r"^Score: (\d+)", report, re.M)[1]) == score
+    assert score_in(report) == score
     return score, len(shortages)
 
 
 def try_ward(people, days, cover, has_enough_staff, has_stand_ins, moves=1_000_000):
     rng = random.Random(people)
     staff = {f"P{at}": make_person(rng, days) for at in range(people)}
-    with open("ward", "w") as file:
-        file.write(ward_text(staff, days, cover))
-
-    def run(*options):
-        command = [os.environ["PROGRAM"], "ward", *options]
-        return subprocess.run(command, check=True, stdout=subprocess.PIPE, text=True).stdout
-
-    began = time.monotonic()
-    report = run("--moves", str(moves))
-    seconds = time.monotonic() - began
+    ward = ward_text(staff, days, cover)
+    _, report, _, seconds = run(ward, "--moves", moves)
     score, shortages = check_report(report, staff, days, cover)
     assert (shortages == 0) == has_enough_staff
     print(f"{people} people, {days} days: score {score} in {seconds:.1f} s")
 
-    with open("report", "w") as file:
-        file.write(report)
-    again = run("--start", "report", "--seed", "2", "--moves", "10000")
+    again = run(ward, "--seed", 2, "--moves", 10_000, start=report).report
     assert f"Starting score: {score}\n" in again
     assert check_report(again, staff, days, cover)[0] <= score
 
     # Someone's leave is moved to a week in the middle, and the report is mended from the day before.
     first = days // 2
     staff["P0"]["leave"] = range(first + 1, first + 8)
-    with open("ward", "w") as file:
-        file.write(ward_text(staff, days, cover))
-    published = rows_in(report)
-    with open("published", "w") as file:
-        file.writelines(f"{name} {' '.join(row)}\n" for name, row in published.items())
+    ward = ward_text(staff, days, cover)
+    published = roster_in(report)
 
     def mend(*options):
         """Returns the names of those who have to be called."""
-        mended = run("--mend", "published", "--from", str(first + 1), "--moves", "10000", *options)
+        mended = run(ward, "--from", first + 1, "--moves", 10_000, *options, mend=roster_text(published)).report
         changes = [
             (name, day + 1)
-            for name, row in rows_in(mended).items()
+            for name, row in roster_in(mended).items()
             for day, duty in enumerate(row)
             if duty != published[name][day]
         ]

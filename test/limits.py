@@ -3,10 +3,10 @@
 
 Each report is judged from its text, by rules that are written here from README.md alone.
 """
-import os
 import random
 import re
-import subprocess
+
+from program import attempt, roster_in, roster_text
 
 DAY = 1440
 
@@ -122,17 +122,9 @@ def count(ward, rows):
     return score, shortages, unmet
 
 
-def run_with(option, rows, seed, *more):
-    with open("start", "w") as file:
-        file.writelines(f"{name} {' '.join(row)}\n" for name, row in rows.items())
-    command = [os.environ["PROGRAM"], "ward", option, "start", "--moves", "600", "--seed", str(seed), *more]
-    return subprocess.run(command, capture_output=True, text=True)
-
-
 def check_report(ward, report, start, seed, change_points=lambda rows: 0):
     """Returns the roster that's printed."""
-    grid = [line.replace("-", ".").split() for line in report.split("\n\n")[0].splitlines()[2:]]
-    rows = {name: row for name, *row in grid}
+    rows = roster_in(report)
     assert list(rows) == list(start) and all(len(row) == ward["days"] for row in rows.values()), seed
     assert all(is_safe(ward, ward["staff"][name], row) for name, row in rows.items()), seed
 
@@ -148,13 +140,13 @@ def check_report(ward, report, start, seed, change_points=lambda rows: 0):
 
 def search(ward, start, seed):
     """Returns the roster that's printed, or None if the start is refused."""
-    run = run_with("--start", start, seed)
+    run = attempt(ward_text(ward), "--moves", 600, "--seed", seed, start=roster_text(start))
     is_start_safe = all(is_safe(ward, ward["staff"][name], row) for name, row in start.items())
-    assert run.returncode == (0 if is_start_safe else 1), (seed, run.stderr)
+    assert run.exit_code == (0 if is_start_safe else 1), (seed, run.stderr)
     if not is_start_safe:
-        assert run.stdout == "", seed
+        assert run.report == "", seed
         return None
-    return check_report(ward, run.stdout, start, seed)
+    return check_report(ward, run.report, start, seed)
 
 
 def without_unsafe_shifts(ward, person, row):
@@ -167,15 +159,16 @@ def without_unsafe_shifts(ward, person, row):
 def mend(ward, listed, first, cost, seed, kept=()):
     """Returns the roster that's printed, or None if the past is refused."""
     keep = ["--keep", ",".join(kept)] if kept else []
-    run = run_with("--mend", listed, seed, "--from", str(first + 1), "--change-cost", str(cost), *keep)
+    options = ["--moves", 600, "--seed", seed, "--from", first + 1, "--change-cost", cost, *keep]
+    run = attempt(ward_text(ward), *options, mend=roster_text(listed))
     published = {name: listed.get(name, ["."] * ward["days"]) for name in ward["staff"]}
     at_fault = {name for name, row in published.items() if not is_safe(ward, ward["staff"][name], row[:first])}
-    assert run.returncode == (1 if at_fault else 0), (seed, run.stderr)
+    assert run.exit_code == (1 if at_fault else 0), (seed, run.stderr)
     warned_of = re.findall(r"'(\w+)' has no row, so counts as published off\n", run.stderr)
     assert warned_of == [name for name in ward["staff"] if name not in listed], seed
     if at_fault:
         named = re.findall(r"(\w+)'s shift on day (\d+)", run.stderr)
-        assert run.stdout == "" and {name for name, _ in named} == at_fault, seed
+        assert run.report == "" and {name for name, _ in named} == at_fault, seed
         assert all(int(day) <= first for _, day in named), seed
         return None
 
@@ -188,12 +181,12 @@ def mend(ward, listed, first, cost, seed, kept=()):
         ]
 
     start = {name: without_unsafe_shifts(ward, ward["staff"][name], row) for name, row in published.items()}
-    rows = check_report(ward, run.stdout, start, seed, lambda rows: cost * len(changes(rows)))
+    rows = check_report(ward, run.report, start, seed, lambda rows: cost * len(changes(rows)))
     assert all(row[:first] == published[name][:first] for name, row in rows.items()), seed
     assert all(rows[name] == start[name] for name in kept), seed
-    assert set(kept) != set(rows) or "\nMoves: 0\n" in run.stdout, seed
-    assert re.findall(r"(\w+), day (\d+) \(\w+\): (\w+) to (\w+)", run.stdout) == changes(rows), seed
-    assert f" + {cost * len(changes(rows))} for changes\n" in run.stdout, seed
+    assert set(kept) != set(rows) or "\nMoves: 0\n" in run.report, seed
+    assert re.findall(r"(\w+), day (\d+) \(\w+\): (\w+) to (\w+)", run.report) == changes(rows), seed
+    assert f" + {cost * len(changes(rows))} for changes\n" in run.report, seed
     return rows
 
 
@@ -201,8 +194,6 @@ refusals = refused_mends = 0
 for seed in range(200):
     rng = random.Random(seed)
     ward = make_ward(rng)
-    with open("ward", "w") as file:
-        file.write(ward_text(ward))
     rows = search(ward, {name: ["."] * ward["days"] for name in ward["staff"]}, seed)
 
     # The manager edits one day of the report, which may or may not leave it safe.
@@ -212,8 +203,6 @@ for seed in range(200):
     # That roster is published. Then someone falls sick, and someone else's row is left out.
     sick_day = rng.randrange(ward["days"])
     rng.choice(list(ward["staff"].values()))["leave"].append((sick_day, sick_day + 6, rng.choice([0, DAY - 1])))
-    with open("ward", "w") as file:
-        file.write(ward_text(ward))
     del rows[rng.choice(list(rows))]
     first = rng.choice([0, sick_day, rng.randrange(ward["days"])])
     cost = rng.choice([1, 50, 2000, 2001, 1_000_000])

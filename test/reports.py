@@ -4,9 +4,8 @@
 A change that's meant to take the search another way has to replace the digests.
 """
 import hashlib
-import os
-import subprocess
 
+from program import run
 from wards import WARDS
 
 DIGESTS = {
@@ -36,23 +35,19 @@ MEND_DIGESTS = {
 }
 
 
-def run(*options):
-    command = [os.environ["PROGRAM"], "ward", "--moves", "100000", *options]
-    return subprocess.run(command, check=True, stdout=subprocess.PIPE).stdout
+def report(ward, *options, **roster):
+    return run(ward, "--moves", 100_000, *options, **roster).report
+
+
+def digest(text):
+    return hashlib.sha256(text.encode()).hexdigest()[:16]
 
 
 found, mends = {}, {}
 for name, text in WARDS.items():
-    with open("ward", "w") as file:
-        file.write(text)
-    first = run()
-    with open("report", "wb") as file:
-        file.write(first)
-    found[name] = hashlib.sha256(first + run("--start", "report", "--seed", "2")).hexdigest()[:16]
-
-    with open("ward", "a") as file:
-        file.write("leave P0 4-7\n")
-    mends[name] = hashlib.sha256(run("--mend", "report", "--from", "3")).hexdigest()[:16]
+    first = report(text)
+    found[name] = digest(first + report(text, "--seed", 2, start=first))
+    mends[name] = digest(report(text + "leave P0 4-7\n", "--from", 3, mend=first))
 
 assert found == DIGESTS, found
 assert mends == MEND_DIGESTS, mends

@@ -1,30 +1,11 @@
 """Draws months in which someone is newly away for a week, and mends each in two ways."""
-import os
 import random
-import re
-import subprocess
-import tempfile
-import time
 from collections import namedtuple
 
+from program import roster_in, roster_text, run, score_in
 from wards import ward_text
 
 Result = namedtuple("Result", "score changes shortages seconds")
-
-
-def run(ward, option, rows, *options):
-    """Returns the printed roster, the report and the time that it took."""
-    with tempfile.TemporaryDirectory(dir=".") as folder:
-        with open(f"{folder}/ward", "w") as file:
-            file.write(ward)
-        with open(f"{folder}/rows", "w") as file:
-            file.writelines(f"{name} {' '.join(row)}\n" for name, row in rows.items())
-        command = [os.environ["PROGRAM"], f"{folder}/ward", option, f"{folder}/rows", *options]
-        began = time.monotonic()
-        report = subprocess.run(command, check=True, stdout=subprocess.PIPE, text=True).stdout
-        seconds = time.monotonic() - began
-    grid = [line.replace("-", ".").split() for line in report.split("\n\n")[0].splitlines()[2:]]
-    return {name: row for name, *row in grid}, report, seconds
 
 
 def mend_both_ways(number):
@@ -33,7 +14,7 @@ def mend_both_ways(number):
     people, days = rng.randint(20, 40), rng.randint(28, 31)
     ward = ward_text(people, days)
     idle = {f"P{at}": ["."] * days for at in range(people)}
-    published = run(ward, "--start", idle)[0]
+    published = roster_in(run(ward, start=roster_text(idle)).report)
 
     first = rng.randrange(1, days - 6)
     week = slice(first, first + 7)
@@ -47,11 +28,12 @@ def mend_both_ways(number):
         for day, duty in enumerate(row)
     )
 
-    def result(rows, report, seconds):
+    def result(mended):
+        rows = roster_in(mended.report)
         changes = sum(was != duty for name, row in rows.items() for was, duty in zip(published[name], row))
-        return Result(int(re.search(r"^Score: (\d+)", report, re.M)[1]), changes, report.count(" short of "), seconds)
+        return Result(score_in(mended.report), changes, mended.report.count(" short of "), mended.seconds)
 
     return (
-        result(*run(ward, "--mend", published, "--from", str(first + 1))),
-        result(*run(ward + wishes, "--start", start)),
+        result(run(ward, "--from", first + 1, mend=roster_text(published))),
+        result(run(ward + wishes, start=roster_text(start))),
     )

@@ -1,11 +1,9 @@
 """Draws small wards, and works out the lowest score that each can have, without the program."""
 import itertools
-import os
 import random
-import re
-import subprocess
-import tempfile
 from concurrent.futures import ThreadPoolExecutor
+
+from program import run, score_in
 
 # Each shift's start and end, in hours after its own day's midnight.
 ON_CALL = {"C": (8, 32)}
@@ -97,21 +95,12 @@ def lowest_score(ward, ceiling):
     return min(lowest.values())
 
 
-def score(text, *options):
-    with tempfile.NamedTemporaryFile("w", dir=".") as file:
-        file.write(text)
-        file.flush()
-        command = [os.environ["PROGRAM"], file.name, *options]
-        report = subprocess.run(command, check=True, stdout=subprocess.PIPE, text=True).stdout
-    return int(re.search(r"^Score: (\d+)", report, re.M)[1])
-
-
 def misses(draw, count, *options):
     """Returns how far the program is above the lowest score, for each ward where it is."""
 
     def excess(number):
         ward = draw(random.Random(number))
-        found = score(ward_text(ward), *options)
+        found = score_in(run(ward_text(ward), *options).report)
         return found - lowest_score(ward, ceiling=found)
 
     with ThreadPoolExecutor() as pool:

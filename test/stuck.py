@@ -2,17 +2,18 @@
 """Runs the built program on small wards where a search can get stuck."""
 from concurrent.futures import ThreadPoolExecutor
 
-from small_wards import long_rest, misses, rota_in_turns, score, three_shifts, wishes_alone
+from program import run, score_in
+from small_wards import long_rest, misses, rota_in_turns, three_shifts, wishes_alone
 
 # These wards are drawn the same way each time. They get a fifth of the default moves.
 kinds = [rota_in_turns, long_rest, wishes_alone, three_shifts]
-missed = {draw.__name__: misses(draw, 40, "--moves", "200000") for draw in kinds}
+missed = {draw.__name__: misses(draw, 40, "--moves", 200_000) for draw in kinds}
 assert not any(missed.values()), missed
 
 
 def expect_on_ten_seeds(best, ward):
     with ThreadPoolExecutor() as pool:
-        scores = list(pool.map(lambda seed: score(ward, "--seed", str(seed)), range(1, 11)))
+        scores = list(pool.map(lambda seed: score_in(run(ward, "--seed", seed).report), range(1, 11)))
     assert scores == [best] * 10, scores
 
 
