@@ -12,6 +12,7 @@ import tempfile
 import time
 
 sys.path.insert(0, str(pathlib.Path(__file__).parent.parent / "test"))
+from ward_model import ward_text
 from wards import WARDS
 
 parser = argparse.ArgumentParser()
@@ -39,6 +40,6 @@ def compare(label, *arguments):
 with tempfile.TemporaryDirectory() as folder:
     ward, report = pathlib.Path(folder, "ward"), pathlib.Path(folder, "report")
     for name in options.wards:
-        ward.write_text(WARDS[name])
+        ward.write_text(ward_text(WARDS[name]))
         report.write_text(compare(name, ward))
         compare(f"{name} again", ward, "--start", report, "--seed", "2")

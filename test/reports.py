@@ -6,6 +6,7 @@ A change that's meant to take the search another way has to replace the digests.
 import hashlib
 
 from program import run
+from ward_model import ward_text
 from wards import WARDS
 
 DIGESTS = {
@@ -44,7 +45,8 @@ def digest(text):
 
 
 found, mends = {}, {}
-for name, text in WARDS.items():
+for name, ward in WARDS.items():
+    text = ward_text(ward)
     first = report(text)
     found[name] = digest(first + report(text, "--seed", 2, start=first))
     mends[name] = digest(report(text + "leave P0 4-7\n", "--from", 3, mend=first))

@@ -3,7 +3,8 @@ import random
 from collections import namedtuple
 
 from program import roster_in, roster_text, run, score_in
-from wards import ward_text
+from ward_model import ward_text
+from wards import typical_ward
 
 Result = namedtuple("Result", "score changes shortages seconds")
 
@@ -12,7 +13,7 @@ def mend_both_ways(number):
     """Returns the results of --mend, and of writing every published duty as a wish."""
     rng = random.Random(number)
     people, days = rng.randint(20, 40), rng.randint(28, 31)
-    ward = ward_text(people, days)
+    ward = ward_text(typical_ward(people, days))
     idle = {f"P{at}": ["."] * days for at in range(people)}
     published = roster_in(run(ward, start=roster_text(idle)).report)
 

@@ -1,60 +1,63 @@
-"""The wards that the program is timed on, for reports.py and bench/load.py."""
+"""Draws wards like real ones, with three shifts, and has those that the program is timed on."""
 import random
 
-RULES = """shift E 07:00-15:00
-shift L 14:00-22:00
-shift N 21:30-07:30
-rest 11h
-rest 46h from N to E,L
-max-run 5"""
-PREVIOUS = ["E E . .", ". E E L", "L L N N", "N N . .", ". . E E", "E L L .", ". L L L", ". . . N"]
+from ward_model import HOUR, DayWish, ExtraRest, Leave, Person, Shift, Total, Ward, daily_cover
+
+PREVIOUS = ["EE..", ".EEL", "LLNN", "NN..", "..EE", "ELL.", ".LLL", "...N"]
+
+# Each is a duty, and whether it's wanted.
+REQUESTS = [(".", True), (".", True), ("E", True), ("L", True), ("E", False), ("N", False)]
 
 
-def person_lines(rng, name, days):
-    """Returns someone's lines in the ward's file, and how many shifts they're contracted for."""
+def with_usual_rules(days, staff, needs):
+    return Ward(
+        days=days,
+        shifts={"E": Shift(7 * HOUR, 8 * HOUR), "L": Shift(14 * HOUR, 8 * HOUR), "N": Shift(21 * HOUR + 30, 10 * HOUR)},
+        cover=daily_cover(days, needs),
+        staff=staff,
+        rest=11 * HOUR,
+        extra_rests=[ExtraRest("N", "E", 46 * HOUR), ExtraRest("N", "L", 46 * HOUR)],
+        max_run=5,
+    )
+
+
+def typical_person(rng, days, contract_weight):
+    """Returns someone, and how many shifts they're contracted for."""
     weeks = days // 7
-    leave = [week for week in range(weeks) if rng.random() < 1 / 9]
+    leave = [Leave(7 * week, 7 * week + 6) for week in range(weeks) if rng.random() < 1 / 9]
     total = round((days - 7 * len(leave)) / 7 * rng.choice([5, 5, 4.5, 4, 3]))
-    lines = [f"staff {name}", f"previous {name} {rng.choice(PREVIOUS)}"]
-    lines += [f"leave {name} {7 * week + 1}-{7 * week + 7}" for week in leave]
-    lines.append(f"wish {name} total {total} weight 30")
-    lines.append(f"wish {name} total 0-{total // 3} N weight 20")
-    for week in range(rng.randrange(4), weeks, 4):
-        lines.append(f"wish {name} off on {7 * week + 6}-{7 * week + 7} weight 15")
+    previous = list(rng.choice(PREVIOUS))
+    wishes = [Total(None, total, total, contract_weight), Total("N", 0, total // 3, 20)]
+    wishes += [DayWish(".", [7 * week + 5, 7 * week + 6], 15) for week in range(rng.randrange(4), weeks, 4)]
     for _ in range(weeks):
-        duty = rng.choice(["off", "off", "E", "L", "not E", "not N"])
-        lines.append(f"wish {name} {duty} on {1 + rng.randrange(days)}")
-    return lines, total
+        duty, is_wanted = rng.choice(REQUESTS)
+        wishes.append(DayWish(duty, [rng.randrange(days)], is_wanted=is_wanted))
+    return Person(leave, wishes, previous), total
 
 
-def ward_text(people, days, rules=RULES):
+def typical_ward(people, days, more_shifts=0, contract_weight=30):
+    """The cover takes nearly all the contracted shifts. Of any more shifts, the first three need someone."""
     rng = random.Random(f"{people} {days} 0")
-    lines, contracted = [f"days {days} from mon", rules], 0
-    for at in range(people):
-        own, total = person_lines(rng, f"P{at}", days)
-        lines += own
-        contracted += total
-    daily = int(0.98 * contracted / days)
+    staff, totals = zip(*(typical_person(rng, days, contract_weight) for _ in range(people)))
+    daily = int(0.98 * sum(totals) / days)
     nights, lates = daily // 4, daily // 3
-    lines += [f"cover {daily - lates - nights} E", f"cover {lates} L", f"cover {nights} N"]
-    return "\n".join(lines) + "\n"
-
-
-def many_shifts(count):
-    times = [f"shift S{at} {6 + at % 12:02}:00-{12 + at % 12:02}:30" for at in range(count - 3)]
-    return "\n".join([RULES, *times, "cover 1 S0,S1,S2"])
+    needs = {"E": daily - lates - nights, "L": lates, "N": nights}
+    needs.update({f"S{at}": int(at < 3) for at in range(more_shifts)})
+    ward = with_usual_rules(days, {f"P{at}": person for at, person in enumerate(staff)}, needs)
+    ward.shifts.update({f"S{at}": Shift((6 + at % 12) * HOUR, 6 * HOUR + 30) for at in range(more_shifts)})
+    return ward
 
 
 # The first four are the usual load. The rest check that it hasn't been favored at others' expense.
 WARDS = {
-    "20x28": ward_text(20, 28),
-    "40x35": ward_text(40, 35),
-    "60x42": ward_text(60, 42),
-    "200x365": ward_text(200, 365),
-    "tiny": ward_text(3, 7),
-    "long": ward_text(10, 3660),
-    "crowd": ward_text(1000, 28),
-    "6-shifts": ward_text(40, 35, rules=many_shifts(6)),
-    "20-shifts": ward_text(40, 35, rules=many_shifts(20)),
-    "heavy": ward_text(40, 35).replace("weight 30", "weight 1000000"),
+    "20x28": typical_ward(20, 28),
+    "40x35": typical_ward(40, 35),
+    "60x42": typical_ward(60, 42),
+    "200x365": typical_ward(200, 365),
+    "tiny": typical_ward(3, 7),
+    "long": typical_ward(10, 3660),
+    "crowd": typical_ward(1000, 28),
+    "6-shifts": typical_ward(40, 35, more_shifts=3),
+    "20-shifts": typical_ward(40, 35, more_shifts=17),
+    "heavy": typical_ward(40, 35, contract_weight=1_000_000),
 }
