@@ -2,8 +2,9 @@
 import random
 from collections import namedtuple
 
+from judge import changes
 from program import roster_in, roster_text, run, score_in
-from ward_model import ward_text
+from ward_model import Leave, ward_text
 from wards import typical_ward
 
 Result = namedtuple("Result", "score changes shortages seconds")
@@ -13,14 +14,13 @@ def mend_both_ways(number):
     """Returns the results of --mend, and of writing every published duty as a wish."""
     rng = random.Random(number)
     people, days = rng.randint(20, 40), rng.randint(28, 31)
-    ward = ward_text(typical_ward(people, days))
-    idle = {f"P{at}": ["."] * days for at in range(people)}
-    published = roster_in(run(ward, start=roster_text(idle)).report)
+    ward = typical_ward(people, days)
+    published = roster_in(run(ward_text(ward), start=roster_text(ward.idle_roster())).report)
 
     first = rng.randrange(1, days - 6)
     week = slice(first, first + 7)
     away = rng.choice([name for name, row in published.items() if row[first - 1] != "N" and row[week].count(".") < 4])
-    ward += f"leave {away} {first + 1}-{first + 7}\n"
+    ward.staff[away].leave.append(Leave(first, first + 6))
     start = {name: list(row) for name, row in published.items()}
     start[away][week] = ["."] * 7
     wishes = "".join(
@@ -30,11 +30,10 @@ def mend_both_ways(number):
     )
 
     def result(mended):
-        rows = roster_in(mended.report)
-        changes = sum(was != duty for name, row in rows.items() for was, duty in zip(published[name], row))
-        return Result(score_in(mended.report), changes, mended.report.count(" short of "), mended.seconds)
+        changed = changes(published, roster_in(mended.report))
+        return Result(score_in(mended.report), len(changed), mended.report.count(" short of "), mended.seconds)
 
     return (
-        result(run(ward, "--from", first + 1, mend=roster_text(published))),
-        result(run(ward + wishes, start=roster_text(start))),
+        result(run(ward_text(ward), "--from", first + 1, mend=roster_text(published))),
+        result(run(ward_text(ward) + wishes, start=roster_text(start))),
     )

@@ -34,6 +34,9 @@ class Ward:
     extra_rests: list = field(default_factory=list)
     max_run: int = None
 
+    def idle_roster(self):
+        return {name: ["."] * self.days for name in self.staff}
+
 
 def daily_cover(days, needs):
     return {(day, shift): needed for day in range(days) for shift, needed in needs.items()}
