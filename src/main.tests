@@ -3,7 +3,7 @@ import random
 import server/scenarios { CommandResult, run_command, write_file }
 import ./samples { clock }
 
-const ward_text = """
+const mixed_ward = """
   days 4 from fri
   shift D 07:00-19:30
   shift N 19:00-07:30
@@ -24,14 +24,19 @@ const ward_text = """
 
   """
 
-const start_text = "Ann D D D .\nBo N N . N\nCy . D . .\n"
+const mixed_start = "Ann D D D .\nBo N N . N\nCy . D . .\n"
 
-fn with_tool(scene: fn()) {
-  scenarios.run(main, autostart: false, files: [("ward", ward_text), ("start", start_text)], scene)
+// Puts each text that's given in a file, which has its parameter's name.
+fn with_files(ward: Str, start: Str? = none, published: Str? = none, scene: fn()) {
+  scenarios.run(main, autostart: false, files: [("ward", ward)], () => {
+    if start is some(text) { write_file("start", text) }
+    if published is some(text) { write_file("published", text) }
+    scene()
+  })
 }
 
 test "a report has the roster, its score, each shortage and each unmet wish" with scenarios {
-  with_tool(() => {
+  with_files(mixed_ward, start: mixed_start, () => {
     expect run_command("ward --start start --moves 0") == CommandResult {
       stdout: """
         #   1  2  3  4
@@ -66,8 +71,8 @@ test "a report has the roster, its score, each shortage and each unmet wish" wit
 
 test "without a start everyone begins off, and a perfect roster has nothing to list"
     with scenarios {
-  with_tool(() => {
-    write_file("ward", "days 1 from mon\nshift D 09:00-17:00\ncover 1 D\nrest 11h\nstaff Ann\n")
+  ward = "days 1 from mon\nshift D 09:00-17:00\ncover 1 D\nrest 11h\nstaff Ann\n"
+  with_files(ward, () => {
     expect run_command("ward") == CommandResult {
       stdout: """
         #   1
@@ -95,7 +100,7 @@ fn findings(output: Str) -> Str { output.cut_text("Starting score").0 }
 
 test "the search improves a roster, and its report scores the same when it's read back"
     with scenarios {
-  with_tool(() => {
+  with_files(mixed_ward, start: mixed_start, () => {
     first = run_command("ward --start start --moves 300")
     expect first.stdout.contains("Score: 2030 ")  // Trying every roster finds none that's better.
     expect first.stdout.contains("Starting score: 3114\n")
@@ -108,8 +113,7 @@ test "the search improves a roster, and its report scores the same when it's rea
 }
 
 test "a starting roster that breaks leave or rest is refused" with scenarios {
-  with_tool(() => {
-    write_file("start", "Ann D D D D\nBo D . . .\nCy . N . .\n")
+  with_files(mixed_ward, start: "Ann D D D D\nBo D . . .\nCy . N . .\n", () => {
     expect run_command("ward --start start") == CommandResult {
       exit_code: 1,
       stderr: """
@@ -123,7 +127,7 @@ test "a starting roster that breaks leave or rest is refused" with scenarios {
 }
 
 test "a file that's missing or wrong is named" with scenarios {
-  with_tool(() => {
+  with_files(mixed_ward, start: "Ann . . . .\n", () => {
     expect run_command("x")
       == CommandResult { exit_code: 2, stderr: "roster: x: no such file or folder\n" }
     expect run_command("ward --start ward") == CommandResult {
@@ -131,18 +135,14 @@ test "a file that's missing or wrong is named" with scenarios {
       stderr: "roster: ward:1: nobody on the staff is called 'days'\n",
     }
 
-    write_file("start", "Ann . . . .\n")
     expect run_command("ward --start start")
       == CommandResult { exit_code: 2, stderr: "roster: start: 'Bo' has no row\n" }
   })
 }
 
 test "a shift from 24:00 isn't put a day early, and so into leave" with scenarios {
-  with_tool(() => {
-    write_file(
-      "ward",
-      "days 2 from mon\nshift N 24:00-08:00\ncover 1 N on 1\nrest 11h\nstaff Ann\nleave Ann 2\n",
-    )
+  ward = "days 2 from mon\nshift N 24:00-08:00\ncover 1 N on 1\nrest 11h\nstaff Ann\nleave Ann 2\n"
+  with_files(ward, () => {
     expect run_command("ward --moves 10") == CommandResult {
       exit_code: 2,
       stderr: "roster: ward:2: a shift can't start at 24:00: write 00:00, and count it on the next day\n",
@@ -151,23 +151,18 @@ test "a shift from 24:00 isn't put a day early, and so into leave" with scenario
 }
 
 test "leave isn't lost in a comment that ends with a lone CR" with scenarios {
-  with_tool(() => {
-    write_file(
-      "ward",
-      "days 1 from mon\nshift D 09:00-17:00\ncover 1 D\nrest 11h\nstaff Ann # new\rleave Ann 1\n",
-    )
+  ward = "days 1 from mon\nshift D 09:00-17:00\ncover 1 D\nrest 11h\nstaff Ann # new\rleave Ann 1\n"
+  with_files(ward, () => {
     expect run_command("ward --moves 10").stdout.contains("\nAnn -\n")
   })
 }
 
 test "leave that's typed into a starting roster is refused, and not given a shift" with scenarios {
-  with_tool(() => {
-    write_file(
-      "ward",
-      "days 3 from mon\nshift D 08:00-16:00\nrest 11h\ncover 1 D\nstaff Ann Bob\nwish Ann total 3\n",
-    )
-    write_file("start", "Ann D - D\nBob . . .\n")
-    expect run_command("ward --start start{each("", " --moves 0")}") == refusal_of_dash(1, "Ann", 2)
+  ward =
+    "days 3 from mon\nshift D 08:00-16:00\nrest 11h\ncover 1 D\nstaff Ann Bob\nwish Ann total 3\n"
+  with_files(ward, start: "Ann D - D\nBob . . .\n", () => {
+    expect run_command("ward --start start{each("", " --moves 0")}")
+      == refusal_of_dash("start", 1, "Ann", 2)
   })
 }
 
@@ -206,38 +201,36 @@ const weeks_report = """
 
   """
 
-fn refusal_of_dash(line: Int, name: Str, day: Int) -> CommandResult {
+fn refusal_of_dash(file: Str, line: Int, name: Str, day: Int) -> CommandResult {
   CommandResult {
     exit_code: 2,
-    stderr: "roster: start:{line}: '{name}' has '-' on day {day}, but no leave then: add a leave line to the ward, or else write '.'\n",
+    stderr: "roster: {file}:{line}: '{name}' has '-' on day {day}, but no leave then: add a leave line to the ward, or else write '.'\n",
   }
 }
 
-test "a day of leave may be written as any day off" with scenarios {
-  with_tool(() => {
-    write_file("ward", week_with_leave("2-4"))
-    text = "Bob D - off . D D D  # was - on day 5\nAnn . D D D . - -\nScore: 0\n"
-    write_file("start", text)
-    expect run_command("ward --start start --moves 0") == CommandResult { stdout: weeks_report }
+const roster_with_leave = "Bob D - off . D D D  # was - on day 5\nAnn . D D D . - -\nScore: 0\n"
 
-    write_file("published", "{text}Ann - - - - - - -\n")
-    expect run_command("ward --start published --moves 0") == refusal_of_late_row(4, "Ann")
+test "a day of leave may be written as any day off" with scenarios {
+  with_files(week_with_leave("2-4"), start: roster_with_leave, () => {
+    expect run_command("ward --start start --moves 0") == CommandResult { stdout: weeks_report }
+  })
+}
+
+test "a late row is refused even if it has only leave" with scenarios {
+  with_files(week_with_leave("2-4"), start: "{roster_with_leave}Ann - - - - - - -\n", () => {
+    expect run_command("ward --start start --moves 0") == refusal_of_late_row("start", 4, "Ann")
   })
 }
 
 test "a report is refused once some of its leave has been canceled" with scenarios {
-  with_tool(() => {
-    write_file("ward", week_with_leave("2-3"))
-    write_file("start", weeks_report)
-    expect run_command("ward --start start --moves 0") == refusal_of_dash(4, "Bob", 4)
+  with_files(week_with_leave("2-3"), start: weeks_report, () => {
+    expect run_command("ward --start start --moves 0") == refusal_of_dash("start", 4, "Bob", 4)
   })
 }
 
 test "a - that isn't leave is refused before leave and rest are checked" with scenarios {
-  with_tool(() => {
-    write_file("ward", week_with_leave("2-4"))
-    write_file("start", "Ann N D . . . - -\nBob . - - - . . -\n")
-    expect run_command("ward --start start") == refusal_of_dash(2, "Bob", 7)
+  with_files(week_with_leave("2-4"), start: "Ann N D . . . - -\nBob . - - - . . -\n", () => {
+    expect run_command("ward --start start") == refusal_of_dash("start", 2, "Bob", 7)
   })
 }
 
@@ -281,16 +274,12 @@ const on_call_report = """
   """
 
 test "taking turns covers an on-call rota" with scenarios {
-  with_tool(() => {
-    write_file("ward", on_call_ward)
-    write_file(
-      "start",
-      """
-        Ann C . . C . . C . . C . . C . . C . . C . . C . . C . . C
-        Bob . . C . . C . . C . . C . . C . . C . . C . . C . . C .
-        Cy . C . . C . . C . . C . . C . . C . . C . . C . . C . .
-        """,
-    )
+  start = """
+    Ann C . . C . . C . . C . . C . . C . . C . . C . . C . . C
+    Bob . . C . . C . . C . . C . . C . . C . . C . . C . . C .
+    Cy . C . . C . . C . . C . . C . . C . . C . . C . . C . .
+    """
+  with_files(on_call_ward, start: start, () => {
     expect run_command("ward --start start --moves 0") == CommandResult { stdout: on_call_report }
   })
 }
@@ -331,9 +320,7 @@ const long_rest_report = """
   """
 
 test "two shifts fit in eight days with six days of rest" with scenarios {
-  with_tool(() => {
-    write_file("ward", long_rest_ward)
-    write_file("start", "Ann D . . . . . . D\n")
+  with_files(long_rest_ward, start: "Ann D . . . . . . D\n", () => {
     expect run_command("ward --start start --moves 0") == CommandResult { stdout: long_rest_report }
   })
 }
@@ -350,14 +337,10 @@ const ann_away_ward = """
 
   """
 
-fn with_ann_away(scene: fn()) {
-  published = "Cy  . . D D D\nAnn D D . N N\nBob N N N . .\n"
-  files = [("ward", ann_away_ward), ("published", published)]
-  scenarios.run(main, autostart: false, files: files.map(x => (x.0, x.1.bytes)), scene)
-}
+const ann_away_roster = "Cy  . . D D D\nAnn D D . N N\nBob N N N . .\n"
 
 test "a mend starts by dropping the shifts that can no longer be worked" with scenarios {
-  with_ann_away(() => {
+  with_files(ann_away_ward, published: ann_away_roster, () => {
     expect run_command("ward --mend published --from 3 --moves 0") == CommandResult {
       stdout: """
         #   1  2  3  4  5
@@ -389,7 +372,7 @@ test "a mend starts by dropping the shifts that can no longer be worked" with sc
 }
 
 test "a mend covers the dropped shifts, and lists each change" with scenarios {
-  with_ann_away(() => {
+  with_files(ann_away_ward, published: ann_away_roster, () => {
     expect run_command("ward --mend published --from 3 --moves 2") == CommandResult {
       stdout: """
         #   1  2  3  4  5
@@ -422,22 +405,18 @@ test "a mend covers the dropped shifts, and lists each change" with scenarios {
 }
 
 test "the past stays, whatever wishes or cover would gain" with scenarios {
-  with_tool(() => {
-    write_file(
-      "ward",
-      """
-        days 4 from sat
-        shift D 08:00-16:00
-        cover 1 D
-        rest 11h
-        staff Ann Bob
-        wish Ann off on 1 weight 5000
-        wish Bob off on 3 weight 120
-        wish Ann off on 4 weight 90
+  ward = """
+    days 4 from sat
+    shift D 08:00-16:00
+    cover 1 D
+    rest 11h
+    staff Ann Bob
+    wish Ann off on 1 weight 5000
+    wish Bob off on 3 weight 120
+    wish Ann off on 4 weight 90
 
-        """,
-    )
-    write_file("published", "Ann D . . D\nBob . . D .\n")
+    """
+  with_files(ward, published: "Ann D . . D\nBob . . D .\n", () => {
     expect run_command("ward --mend published --from 3 --moves 1") == CommandResult {
       stdout: """
         #   1  2  3  4
@@ -470,23 +449,19 @@ test "the past stays, whatever wishes or cover would gain" with scenarios {
 
 test "shifts that break rest or max-run are dropped in order, at the cost that's given"
     with scenarios {
-  with_tool(() => {
-    write_file(
-      "ward",
-      """
-        days 7 from mon
-        shift E 07:00-15:00
-        shift L 14:00-22:00
-        cover 1 E
-        rest 11h
-        max-run 2
-        staff Ann Bob
-        previous Ann E
-        wish Ann total 6
+  ward = """
+    days 7 from mon
+    shift E 07:00-15:00
+    shift L 14:00-22:00
+    cover 1 E
+    rest 11h
+    max-run 2
+    staff Ann Bob
+    previous Ann E
+    wish Ann total 6
 
-        """,
-    )
-    write_file("published", "Ann E E E E E E E\nBob . L E E . . .\n")
+    """
+  with_files(ward, published: "Ann E E E E E E E\nBob . L E E . . .\n", () => {
     expect run_command("ward --mend published --change-cost 7 --moves 0") == CommandResult {
       stdout: """
         #   1  2  3  4  5  6  7
@@ -519,31 +494,25 @@ test "shifts that break rest or max-run are dropped in order, at the cost that's
 }
 
 test "someone who has no row was published off every day" with scenarios {
-  with_tool(() => {
-    write_file(
-      "ward",
-      """
-        days 3 from fri
-        shift D 08:00-16:00
-        cover 1 D
-        rest 11h
-        staff Ann Locum Bob
-        leave Bob 2
+  ward = """
+    days 3 from fri
+    shift D 08:00-16:00
+    cover 1 D
+    rest 11h
+    staff Ann Locum Bob
+    leave Bob 2
 
-        """,
-    )
-    write_file(
-      "published",
-      """
-        #   1  2  3
-        #   fr sa su
-        Ann D  D  .
-        Bob .  -  D
+    """
+  published = """
+    #   1  2  3
+    #   fr sa su
+    Ann D  D  .
+    Bob .  -  D
 
-        Score: 0 = 0 for shortages + 0 for wishes + 0 for spare shifts
+    Score: 0 = 0 for shortages + 0 for wishes + 0 for spare shifts
 
-        """,
-    )
+    """
+  with_files(ward, published: published, () => {
     expect run_command("ward --mend published --from 3") == CommandResult {
       stdout: """
         #     1  2  3
@@ -572,7 +541,7 @@ test "someone who has no row was published off every day" with scenarios {
 }
 
 test "a mend's report is accepted as a start, and needs no more mending" with scenarios {
-  with_ann_away(() => {
+  with_files(ann_away_ward, published: ann_away_roster, () => {
     write_file("report", run_command("ward --mend published --from 3 --moves 50").stdout)
     expect run_command("ward --start report --moves 0").stdout.contains("\nScore: 20 = ")
     again = run_command("ward --mend report --moves 50").stdout
@@ -581,7 +550,7 @@ test "a mend's report is accepted as a start, and needs no more mending" with sc
 }
 
 test "a past night that runs into leave is refused, and no later shift is named" with scenarios {
-  with_ann_away(() => {
+  with_files(ann_away_ward, published: ann_away_roster, () => {
     expect run_command("ward --mend published --from 5") == CommandResult {
       exit_code: 1,
       stderr: "roster: published: Ann's shift on day 4 (thu) falls in leave\n",
@@ -590,15 +559,14 @@ test "a past night that runs into leave is refused, and no later shift is named"
 }
 
 test "a past that breaks rest or max-run is refused" with scenarios {
-  with_tool(() => {
-    write_file("ward", ward_text.replace("max-run 3", "max-run 2"))
-    write_file("start", "Ann D D D D\nBo D . . .\n")
-    expect run_command("ward --mend start --from 4") == CommandResult {
+  ward = mixed_ward.replace("max-run 3", "max-run 2")
+  with_files(ward, published: "Ann D D D D\nBo D . . .\n", () => {
+    expect run_command("ward --mend published --from 4") == CommandResult {
       exit_code: 1,
       stderr: """
-        roster: start: 'Cy' has no row, so counts as published off
-        roster: start: Ann's shift on day 3 (sun) makes too many days in a row
-        roster: start: Bo's shift on day 1 (fri) comes too soon after an earlier shift
+        roster: published: 'Cy' has no row, so counts as published off
+        roster: published: Ann's shift on day 3 (sun) makes too many days in a row
+        roster: published: Bo's shift on day 1 (fri) comes too soon after an earlier shift
 
         """,
     }
@@ -606,19 +574,19 @@ test "a past that breaks rest or max-run is refused" with scenarios {
 }
 
 test "a published roster is refused for a - that isn't leave, past or not" with scenarios {
-  with_tool(() => {
-    write_file("start", "Ann D - D .\n")
-    expect run_command("ward --mend start --from {each(1, 4)}") == refusal_of_dash(1, "Ann", 2)
+  with_files(mixed_ward, published: "Ann D - D .\n", () => {
+    expect run_command("ward --mend published --from {each(1, 4)}")
+      == refusal_of_dash("published", 1, "Ann", 2)
   })
 }
 
 test "a mend's options are named if they're misused or out of range" with scenarios {
-  with_ann_away(() => {
+  with_files(ann_away_ward, published: ann_away_roster, () => {
     (bad_day, bad_cost) =
       ("--from has to be a day from 1 to 5", "--change-cost has to be from 1 to 1000000")
     (options, complaints) = each(
-      ("--mend published --start published", "--mend can't be used with --start"),
-      ("--start published --from 3", "--from needs --mend"),
+      ("--mend published --start start", "--mend can't be used with --start"),
+      ("--start start --from 3", "--from needs --mend"),
       ("--from 1 --change-cost 50", "--from needs --mend\nroster: --change-cost needs --mend"),
       ("--mend published --from 6", bad_day),
       ("--mend published --from -1", bad_day),
@@ -631,7 +599,7 @@ test "a mend's options are named if they're misused or out of range" with scenar
 }
 
 test "a change may cost from 1 to a million" with scenarios {
-  with_ann_away(() => {
+  with_files(ann_away_ward, published: ann_away_roster, () => {
     // At 1, it pays to make a fifth change for Bob's wish. At a million, no shortage is worth one.
     (cost, points) = each((1, 5), (1_000_000, 2_000_000))
     report = run_command("ward --mend published --from 4 --change-cost {cost} --moves 50").stdout
@@ -652,14 +620,10 @@ const stand_in_ward = """
   """
 
 // Ann can't work on day 3, and Bob would be the first choice to stand in.
-fn with_stand_ins(scene: fn()) {
-  published = "Ann D . D .\nBob . D . .\nCy  . . . D\nDee . . . .\n"
-  files = [("ward", stand_in_ward), ("published", published)]
-  scenarios.run(main, autostart: false, files: files.map(x => (x.0, x.1.bytes)), scene)
-}
+const stand_in_roster = "Ann D . D .\nBob . D . .\nCy  . . . D\nDee . . . .\n"
 
 test "if the first choice is kept, the next best stands in" with scenarios {
-  with_stand_ins(() => {
+  with_files(stand_in_ward, published: stand_in_roster, () => {
     expect run_command("ward --mend published --from 2 --moves 1").stdout
       .contains("\n  Bob, day 3 ")
     expect run_command("ward --mend published --from 2 --keep Bob --moves 1") == CommandResult {
@@ -693,7 +657,7 @@ test "if the first choice is kept, the next best stands in" with scenarios {
 }
 
 test "several people may be kept at once" with scenarios {
-  with_stand_ins(() => {
+  with_files(stand_in_ward, published: stand_in_roster, () => {
     expect run_command("ward --mend published --from 2 --keep Cy,Bob --moves 1") == CommandResult {
       stdout: """
         #   1  2  3  4
@@ -725,7 +689,7 @@ test "several people may be kept at once" with scenarios {
 }
 
 test "kept names add up and count once, even if that leaves a shortage" with scenarios {
-  with_stand_ins(() => {
+  with_files(stand_in_ward, published: stand_in_roster, () => {
     expect run_command("ward --mend published --from 2 --keep Bob --keep Dee,Cy,Dee --moves 1")
       == CommandResult {
         stdout: """
@@ -757,21 +721,17 @@ test "kept names add up and count once, even if that leaves a shortage" with sce
 }
 
 test "a kept person's shifts give cover, and stay whatever their wishes weigh" with scenarios {
-  with_tool(() => {
-    write_file(
-      "ward",
-      """
-        days 4 from mon
-        shift D 08:00-20:00
-        cover 1 D
-        rest 11h
-        staff Ann Bob
-        wish Ann off on 2 weight 80
-        wish Bob off on 2,4 weight 1000000
+  ward = """
+    days 4 from mon
+    shift D 08:00-20:00
+    cover 1 D
+    rest 11h
+    staff Ann Bob
+    wish Ann off on 2 weight 80
+    wish Bob off on 2,4 weight 1000000
 
-        """,
-    )
-    write_file("published", "Ann D D D .\nBob . D . D\n")
+    """
+  with_files(ward, published: "Ann D D D .\nBob . D . D\n", () => {
     expect run_command("ward --mend published --keep Bob --moves 1") == CommandResult {
       stdout: """
         #   1  2  3  4
@@ -800,21 +760,17 @@ test "a kept person's shifts give cover, and stay whatever their wishes weigh" w
 }
 
 test "someone who's kept and has no row stays off" with scenarios {
-  with_tool(() => {
-    write_file(
-      "ward",
-      """
-        days 4 from mon
-        shift D 08:00-20:00
-        cover 1 D
-        rest 11h
-        staff Ann Bob Locum
-        leave Ann 4
-        wish Bob total 2 weight 60
+  ward = """
+    days 4 from mon
+    shift D 08:00-20:00
+    cover 1 D
+    rest 11h
+    staff Ann Bob Locum
+    leave Ann 4
+    wish Bob total 2 weight 60
 
-        """,
-    )
-    write_file("published", "Ann D . . D\nBob . D D .\n")
+    """
+  with_files(ward, published: "Ann D . . D\nBob . D D .\n", () => {
     expect run_command("ward --mend published --from 3 --keep Locum --moves 1") == CommandResult {
       stdout: """
         #     1  2  3  4
@@ -846,7 +802,7 @@ test "someone who's kept and has no row stays off" with scenarios {
 }
 
 test "if everyone is kept, the start comes back with no search" with scenarios {
-  with_stand_ins(() => {
+  with_files(stand_in_ward, published: stand_in_roster, () => {
     start = run_command("ward --mend published --moves 0")
     expect start.stdout.contains("\nScore: 1050 = ")
     expect run_command("ward --mend published --keep Ann,Bob,Cy,Dee") == start
@@ -854,7 +810,7 @@ test "if everyone is kept, the start comes back with no search" with scenarios {
 }
 
 test "a kept person still loses a shift that falls in leave, and only that" with scenarios {
-  with_ann_away(() => {
+  with_files(ann_away_ward, published: ann_away_roster, () => {
     report =
       run_command("ward --mend published --from 3 --change-cost 1 --keep Ann --moves 50").stdout
     expect report.contains("\nAnn D  D  .  .  -\n")
@@ -863,11 +819,11 @@ test "a kept person still loses a shift that falls in leave, and only that" with
 }
 
 test "--keep is refused without --mend, or with a name that's empty or unknown" with scenarios {
-  with_stand_ins(() => {
+  with_files(stand_in_ward, published: stand_in_roster, () => {
     (empty, unknown) = ("--keep has an empty name", "--keep: nobody on the staff is called")
     (options, complaints) = each(
       ("ward --keep Bob", "--keep needs --mend"),
-      ("missing --start published --keep Bob", "--keep needs --mend"),
+      ("missing --start start --keep Bob", "--keep needs --mend"),
       ("ward --mend published --keep=", empty),
       ("ward --mend published --keep Bob,", empty),
       ("missing --mend published --keep Bob,,Cy --keep ,", empty),
@@ -879,20 +835,16 @@ test "--keep is refused without --mend, or with a name that's empty or unknown" 
 }
 
 test "a past that breaks only max-run is refused, even for someone who's kept" with scenarios {
-  with_tool(() => {
-    write_file(
-      "ward",
-      """
-        days 4 from mon
-        shift D 08:00-20:00
-        cover 1 D
-        rest 11h
-        max-run 2
-        staff Ann Bob
+  ward = """
+    days 4 from mon
+    shift D 08:00-20:00
+    cover 1 D
+    rest 11h
+    max-run 2
+    staff Ann Bob
 
-        """,
-    )
-    write_file("published", "Ann D D D .\nBob . . . D\n")
+    """
+  with_files(ward, published: "Ann D D D .\nBob . . . D\n", () => {
     expect run_command("ward --mend published --from 4{each("", " --keep Ann")}") == CommandResult {
       exit_code: 1,
       stderr: "roster: published: Ann's shift on day 3 (wed) makes too many days in a row\n",
@@ -909,16 +861,13 @@ const refusal_of_no_rows = CommandResult {
 }
 
 test "a published roster with no rows is refused" with scenarios {
-  with_tool(() => {
-    write_file("ward", trio_ward)
-    write_file("published", each("", trio_heading, "Score: 0\n"))
+  with_files(trio_ward, published: each("", trio_heading, "Score: 0\n"), () => {
     expect run_command("ward --mend published --from 3 --moves 10") == refusal_of_no_rows
   })
 }
 
 test "a ward with no staff needs no rows" with scenarios {
-  with_tool(() => {
-    write_file("ward", "days 4 from mon\nrest 11h\n")
+  with_files("days 4 from mon\nrest 11h\n", () => {
     write_file("published", each("", run_command("ward").stdout))
     mended = run_command("ward --mend published")
     expect mended.exit_code == 0 and mended.stderr == ""
@@ -926,9 +875,8 @@ test "a ward with no staff needs no rows" with scenarios {
 }
 
 test "someone whose row was cut off is named" with scenarios {
-  with_tool(() => {
-    write_file("ward", trio_ward)
-    write_file("published", "{trio_heading}Ann D  .  D  .\nBob .  D  .  .\n")
+  published = "{trio_heading}Ann D  .  D  .\nBob .  D  .  .\n"
+  with_files(trio_ward, published: published, () => {
     expect run_command("ward --mend published --from 3 --moves 0") == CommandResult {
       stdout: """
         #   1  2  3  4
@@ -957,23 +905,21 @@ test "someone whose row was cut off is named" with scenarios {
   })
 }
 
-fn warnings_about(names: [Text], file: Str = "published") -> Text {
-  names.map(name => "roster: {file}: '{name}' has no row, so counts as published off\n").join("")
+fn warnings_about(names: [Text]) -> Text {
+  names.map(name => "roster: published: '{name}' has no row, so counts as published off\n").join("")
 }
 
 test "whatever is lost from a published roster, a mend refuses it or names all who lost shifts" (
   seed: u64,
 ) with scenarios {
-  with_tool(() => {
-    var rng = random.new(seed)
-    rows: List<Text> = ["Ann D  .  D  .", "Bob .  D  .  .", "Cy  .  .  .  D"]
-    var left = rows.filter(_ => rng.chance(0.7))
-    rng.shuffle(edit left)
-    whole = "{left.join("\n")}\n\nScore: 0\n"
-    text = whole.first_bytes(rng.below(whole.size + 1))
-    write_file("ward", trio_ward)
-    write_file("published", text)
+  var rng = random.new(seed)
+  rows: List<Text> = ["Ann D  .  D  .", "Bob .  D  .  .", "Cy  .  .  .  D"]
+  var left = rows.filter(_ => rng.chance(0.7))
+  rng.shuffle(edit left)
+  whole = "{left.join("\n")}\n\nScore: 0\n"
+  text = whole.first_bytes(rng.below(whole.size + 1))
 
+  with_files(trio_ward, published: text, () => {
     keep = ["", "--keep Bob", "--keep Ann,Bob,Cy"][rng.below(3)]
     mended = run_command("ward --mend published --from {1 + rng.below(4)} --moves 0 {keep}")
     if mended.exit_code == 0 {
@@ -988,15 +934,24 @@ test "whatever is lost from a published roster, a mend refuses it or names all w
   })
 }
 
-// Ann has worked the night of day 2, which ends at 08:00.
-fn with_sickness(leave: Str, scene: fn()) {
-  ward = ann_away_ward.replace("leave Ann 5\nwish Bob off on 4 weight 20", leave)
-  published = "Ann N N N N N\nBob D D D . .\nCy  . . . D D\n"
-  scenarios.run(main, autostart: false, files: [("ward", ward), ("published", published)], scene)
+fn sickness_ward(leave: Str) -> Text {
+  """
+    days 5 from mon
+    shift D 08:00-20:00
+    shift N 20:00-08:00
+    cover 1 D,N
+    rest 11h
+    staff Ann Bob Cy
+    {leave}
+
+    """
 }
 
+// Ann has worked the night of day 2, which ends at 08:00.
+const sickness_roster = "Ann N N N N N\nBob D D D . .\nCy  . . . D D\n"
+
 test "leave from the end of a night leaves that night as it was worked" with scenarios {
-  with_sickness("leave Ann 3-4 from 08:00", () => {
+  with_files(sickness_ward("leave Ann 3-4 from 08:00"), published: sickness_roster, () => {
     expect run_command("ward --mend published --from 3 --moves 0") == CommandResult {
       stdout: """
         #   1  2  3  4  5
@@ -1034,7 +989,7 @@ test "a past night is refused if it has a minute in any line's leave" with scena
     "leave Ann 3-4 from 08:00\nleave Ann 3",
     "leave Ann 3 from 07:00\nleave Ann 3-4 from 08:00",
   )
-  with_sickness(leave, () => {
+  with_files(sickness_ward(leave), published: sickness_roster, () => {
     expect run_command("ward --mend published --from 3") == CommandResult {
       exit_code: 1,
       stderr: "roster: published: Ann's shift on day 2 (tue) falls in leave\n",
@@ -1045,39 +1000,38 @@ test "a past night is refused if it has a minute in any line's leave" with scena
 test "a search, a start and a mend each allow just the shifts that no leave line rules out" (
   seed: u64,
 ) with scenarios {
-  with_tool(() => {
-    var rng = random.new(seed)
-    start = rng.below(1440)
-    end = start + 1 + rng.below(1440)
-    var lines: List<Text> = [
-      "days 6 from mon\nrest 0h\nstaff Ann",
-      "shift X {clock(start)}-{clock(end)}",
-      "wish Ann X weight {[100, 5000][rng.below(2)]}",  // The heavier one needs the plain board.
-    ]
+  var rng = random.new(seed)
+  start = rng.below(1440)
+  end = start + 1 + rng.below(1440)
+  var lines: List<Text> = [
+    "days 6 from mon\nrest 0h\nstaff Ann",
+    "shift X {clock(start)}-{clock(end)}",
+    "wish Ann X weight {[100, 5000][rng.below(2)]}",  // The heavier one needs the plain board.
+  ]
 
-    var cells = List<Text>.filled(6, "X")
-    for _ in 0..=rng.below(3) {
-      first = rng.below(7)
-      last = first + rng.below(2)
-      from = [0, end - 1, end, end + 1, start + 1, 1439][rng.below(6)] % 1440
-      time = if from == 0 and rng.chance(0.5) { "" } else { "from {clock(from)}" }
-      lines.push("leave Ann {first + 1}-{last + 1} {time}")
-      for day, edit cell in cells {
-        if first <= day <= last { cell = "-" }
-        if cell == "X" and day == first - 1 and end > 1440 + from { cell = "." }
-      }
+  var cells = List<Text>.filled(6, "X")
+  for _ in 0..=rng.below(3) {
+    first = rng.below(7)
+    last = first + rng.below(2)
+    from = [0, end - 1, end, end + 1, start + 1, 1439][rng.below(6)] % 1440
+    time = if from == 0 and rng.chance(0.5) { "" } else { "from {clock(from)}" }
+    lines.push("leave Ann {first + 1}-{last + 1} {time}")
+    for day, edit cell in cells {
+      if first <= day <= last { cell = "-" }
+      if cell == "X" and day == first - 1 and end > 1440 + from { cell = "." }
     }
+  }
 
-    write_file("ward", lines.join("\n"))
+  // She's down for one shift, which is past in the mend unless it's on the last day.
+  worked = rng.below(6)
+  roster = "Ann{" .".repeat(worked)} X{" .".repeat(5 - worked)}"
+  with_files(lines.join("\n"), start: roster, published: roster, () => {
     best = "\nAnn {cells.join("  ")}\n"
     expect run_command("ward --moves 10").stdout.contains(best)
 
-    // She's down for one shift, which is past unless it's on the last day.
-    worked = rng.below(6)
-    write_file("start", "Ann{" .".repeat(worked)} X{" .".repeat(5 - worked)}")
     is_allowed = cells[worked] == "X"
     expect run_command("ward --start start --moves 0").exit_code == if is_allowed { 0 } else { 1 }
-    mended = run_command("ward --mend start --from {min(worked + 2, 6)} --moves 10")
+    mended = run_command("ward --mend published --from {min(worked + 2, 6)} --moves 10")
     if is_allowed or worked == 5 {
       for edit cell in cells[..worked] { cell = cell.replace("X", ".") }
       expect mended.stdout.contains("\nAnn {cells.join("  ")}\n")
@@ -1087,57 +1041,49 @@ test "a search, a start and a mend each allow just the shifts that no leave line
   })
 }
 
-fn refusal_of_late_row(line: Int, name: Str) -> CommandResult {
+fn refusal_of_late_row(file: Str, line: Int, name: Str) -> CommandResult {
   CommandResult {
     exit_code: 2,
-    stderr: "roster: published:{line}: '{name}' has a row here, but rows go above 'Score:'\n",
+    stderr: "roster: {file}:{line}: '{name}' has a row here, but rows go above 'Score:'\n",
   }
 }
 
 test "a row that's added to the end of a report is refused" with scenarios {
-  with_tool(() => {
-    write_file("ward", trio_ward)
-    write_file(
-      "published",
-      """
-        {trio_heading}Ann D  .  D  .
-        Bob .  D  .  .
+  report = """
+    {trio_heading}Ann D  .  D  .
+    Bob .  D  .  .
 
-        Score: 1000 = 1000 for shortages + 0 for wishes + 0 for spare shifts
-        Cy . off . D  # new locum
+    Score: 1000 = 1000 for shortages + 0 for wishes + 0 for spare shifts
+    Cy . off . D  # new locum
 
-        """,
-    )
-    options = each("--mend published --from 3 --keep Cy", "--start published")
-    expect run_command("ward {options} --moves 10") == refusal_of_late_row(7, "Cy")
+    """
+  with_files(trio_ward, () => {
+    write_file("report", report)
+    options = each("--mend report --from 3 --keep Cy", "--start report")
+    expect run_command("ward {options} --moves 10") == refusal_of_late_row("report", 7, "Cy")
   })
 }
 
 test "a report with a mend appended is refused at the mend's first row" with scenarios {
-  with_tool(() => {
-    write_file("ward", week_with_leave("2-5"))
-    write_file("published", weeks_report)
-    write_file("published", weeks_report + run_command("ward --mend published --moves 10").stdout)
-    expect run_command("ward {each("--mend", "--start")} published --moves 10")
-      == refusal_of_late_row(18, "Ann")
+  with_files(week_with_leave("2-5"), published: weeks_report, () => {
+    write_file("report", weeks_report + run_command("ward --mend published --moves 10").stdout)
+    expect run_command("ward {each("--mend", "--start")} report --moves 10")
+      == refusal_of_late_row("report", 18, "Ann")
   })
 }
 
 test "a general cover line after an exception is refused" with scenarios {
-  with_tool(() => {
-    write_file(
-      "ward",
-      """
-        days 7 from mon
-        shift E 07:00-15:00
-        shift L 14:00-22:00
-        rest 11h
-        cover 2 E on mon
-        cover 1 L,E
-        staff Ann Bob Cy
+  ward = """
+    days 7 from mon
+    shift E 07:00-15:00
+    shift L 14:00-22:00
+    rest 11h
+    cover 2 E on mon
+    cover 1 L,E
+    staff Ann Bob Cy
 
-        """,
-    )
+    """
+  with_files(ward, () => {
     expect run_command("ward --moves 10") == CommandResult {
       exit_code: 2,
       stderr: "roster: ward:6: this would replace the cover for 'E' on certain days: the general line goes first\n",
@@ -1146,8 +1092,7 @@ test "a general cover line after an exception is refused" with scenarios {
 }
 
 test "a # in a name doesn't lose the rest of the staff" with scenarios {
-  with_tool(() => {
-    write_file("ward", trio_ward.replace("Bob Cy", "Locum#1 Bob"))
+  with_files(trio_ward.replace("Bob Cy", "Locum#1 Bob"), () => {
     expect run_command("ward --moves 10") == CommandResult {
       exit_code: 2,
       stderr: "roster: ward:5: a name can't have a '#': to start a comment, put a space before it\n",
@@ -1156,37 +1101,31 @@ test "a # in a name doesn't lose the rest of the staff" with scenarios {
 }
 
 test "cover, comments and notes that only look like those mistakes are accepted" with scenarios {
-  with_tool(() => {
-    write_file(
-      "ward",
-      """
-        days 7 from mon
-        shift D 08:00-16:00
-        shift N 21:00-07:00
-        rest 11h
-        cover 1 N on fri
-        cover 2 D
-        cover 1 D
-        cover 0 D on sun
-        staff Ann Bob #1 team#2
-        previous Bob D - -
-        leave Ann 6-7 from 07:00
-        leave Bob 2-4#course
+  ward = """
+    days 7 from mon
+    shift D 08:00-16:00
+    shift N 21:00-07:00
+    rest 11h
+    cover 1 N on fri
+    cover 2 D
+    cover 1 D
+    cover 0 D on sun
+    staff Ann Bob #1 team#2
+    previous Bob D - -
+    leave Ann 6-7 from 07:00
+    leave Bob 2-4#course
 
-        """,
-    )
-    write_file(
-      "start",
-      """
-        Bob D - off . D D .  # was - on day 5
-        Ann . D D D N - -
-        Score: 0
-          Ann wanted to be off on day 2 (+10)
-        Bob off sick
-        Ann
+    """
+  start = """
+    Bob D - off . D D .  # was - on day 5
+    Ann . D D D N - -
+    Score: 0
+      Ann wanted to be off on day 2 (+10)
+    Bob off sick
+    Ann
 
-        """,
-    )
+    """
+  with_files(ward, start: start, () => {
     stdout = weeks_report.replace("D  .  -  -\n", "D  N  -  -\n").replace("D  D  D\n", "D  D  .\n")
     expect run_command("ward --start start --moves 0") == CommandResult { stdout }
   })
