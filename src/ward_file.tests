@@ -260,6 +260,11 @@ test complaint_at {
   "leave Ann 11 from 07:30"      => "leave from day 11 is beyond this roster"
   "leave Ann 3 from 24:00"       => "expected a time from 00:00 to 23:59, not '24:00'"
   "leave Ann 3 from 07:60"       => "expected minutes from 0 to 59, not '60'"
+  "leave Ann 11,x"               => "leave from day 11 is beyond this roster"
+  "leave Cy 3,x from 7"          => "leave with 'from' needs one day's number or one range, not '3,x'"
+  "leave Cy x from 7"            => "expected a time like 07:30, not '7'"
+  "staff Ann Cy#1"               => "a name can't have a '#': to start a comment, put a space before it"
+  "staff#"                       => "expected staff NAME..."
   "leave Ann 3 from 7"           => "expected a time like 07:30, not '7'"
   "cover 1 X"                    => "no shift is called 'X'"
   "cover 1 E on 10"              => "expected a day from 1 to 9, not '10'"

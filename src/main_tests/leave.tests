@@ -49,6 +49,42 @@ test "a search, a start and a mend each allow just the shifts that no leave line
   })
 }
 
+test "leave on a weekday rules out the night before, even from the day after the last"
+    with scenarios {
+  ward = """
+    days 3 from fri
+    shift N 21:00-07:00
+    cover 1 N
+    rest 11h
+    staff Ann Bob
+    leave Ann sat
+    leave Bob mon
+
+    """
+  with_files(ward, () => {
+    expect run_command("ward") == CommandResult {
+      stdout: """
+        #   1  2  3
+        #   fr sa su
+        Ann .  -  N
+        Bob N  N  .
+
+        Score: 0 = 0 for shortages + 0 for wishes + 0 for spare shifts
+
+        Shortages: none
+
+        Unmet wishes: none
+
+        Starting score: 3000
+        Moves: 3
+        Returns to a recent roster: 0
+        Longest ban: 2 moves
+
+        """,
+    }
+  })
+}
+
 fn sickness_ward(leave: Str) -> Text {
   """
     days 5 from mon

@@ -45,6 +45,7 @@ test "--keep is refused without --mend, or with a name that's empty or unknown" 
       ("ward --mend published --keep Bob,", empty),
       ("missing --mend published --keep Bob,,Cy --keep ,", empty),
       ("ward --mend published --keep Bob,Zoe", "{unknown} 'Zoe'"),
+      ("ward --mend missing --keep Bob,Zoe", "{unknown} 'Zoe'"),
       ("ward --mend missing --keep Zoe,bob --keep Zoe", "{unknown} 'Zoe'\nroster: {unknown} 'bob'"),
     )
     expect run_command(options) == CommandResult { exit_code: 2, stderr: "roster: {complaints}\n" }

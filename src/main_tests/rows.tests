@@ -6,6 +6,13 @@ import ./fixtures { trio_ward, warnings_about, week_with_leave, weeks_report }
 
 const trio_heading = "#   1  2  3  4\n#   mo tu we th\n"
 
+test "a start needs a row for everyone" with scenarios {
+  with_files(trio_ward, start: "Ann D . D .\nBob . D . D\n", () => {
+    expect run_command("ward --start start")
+      == CommandResult { exit_code: 2, stderr: "roster: start: 'Cy' has no row\n" }
+  })
+}
+
 test "someone who has no row was published off every day" with scenarios {
   ward = """
     days 3 from fri
@@ -80,6 +87,15 @@ test "someone whose row was cut off is named" with scenarios {
 
         """,
       stderr: "roster: published: 'Cy' has no row, so counts as published off\n",
+    }
+  })
+}
+
+test "someone who has no row is named even if the past is then refused" with scenarios {
+  with_files("{trio_ward}leave Ann 1\n", published: "Ann D . D .\nBob . D . D\n", () => {
+    expect run_command("ward --mend published --from 3") == CommandResult {
+      exit_code: 1,
+      stderr: "{warnings_about(["Cy"])}roster: published: Ann's shift on day 1 (mon) falls in leave\n",
     }
   })
 }

@@ -39,6 +39,54 @@ test "a report has the roster, its score, each shortage and each unmet wish" wit
   })
 }
 
+test "a report fits its columns to long names, and words each kind of wish" with scenarios {
+  ward = """
+    days 4 from sat
+    shift Early 07:00-15:00
+    shift L 12:30-20:30
+    cover 1 Early,L
+    rest 10h30
+    staff Ann Bartholomew
+    wish Ann not L on sat,1-2 weight 7
+    wish Ann not off
+    wish Ann total 0-1 Early weight 20
+    wish Bartholomew L on mon,tue
+    wish Bartholomew total 3-4 weight 30
+
+    """
+  with_files(ward, start: "Bartholomew Early Early . .\nAnn L Early Early .\n", () => {
+    expect run_command("ward --start start --moves 0") == CommandResult {
+      stdout: """
+        #           1     2     3     4
+        #           sa    su    mo    tu
+        Ann         L     Early Early .
+        Bartholomew Early Early .     .
+
+        Score: 4088 = 4000 for shortages + 87 for wishes + 1 for spare shifts
+
+        Shortages:
+          day 2 (sun), L: 1 short of the 1 needed
+          day 3 (mon), L: 1 short of the 1 needed
+          day 4 (tue), Early: 1 short of the 1 needed
+          day 4 (tue), L: 1 short of the 1 needed
+
+        Unmet wishes:
+          Ann wanted not to work L on day 1 (+7)
+          Ann wanted to work on day 4 (+10)
+          Ann wanted 0 to 1 Early shift, and has 2 (+20)
+          Bartholomew wanted to work L on days 3, 4 (+20)
+          Bartholomew wanted 3 to 4 shifts, and has 2 (+30)
+
+        Starting score: 4088
+        Moves: 0
+        Returns to a recent roster: 0
+        Longest ban: 2 moves
+
+        """,
+    }
+  })
+}
+
 test "without a start everyone begins off, and a perfect roster has nothing to list"
     with scenarios {
   ward = "days 1 from mon\nshift D 09:00-17:00\ncover 1 D\nrest 11h\nstaff Ann\n"
@@ -92,6 +140,26 @@ test "a starting roster that breaks leave or rest is refused" with scenarios {
         roster: start: Cy's shift on day 2 (sat) falls in leave
 
         """,
+    }
+  })
+}
+
+test "a longer rest is owed after a previous day too" with scenarios {
+  ward = """
+    days 3 from mon
+    shift E 07:00-15:00
+    shift N 21:30-07:30
+    cover 1 E
+    rest 11h
+    rest 46h from N to E
+    staff Ann
+    previous Ann E N
+
+    """
+  with_files(ward, start: "Ann . E E\n", () => {
+    expect run_command("ward --start start") == CommandResult {
+      exit_code: 1,
+      stderr: "roster: start: Ann's shift on day 2 (tue) comes too soon after an earlier shift\n",
     }
   })
 }

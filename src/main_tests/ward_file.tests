@@ -20,6 +20,15 @@ test "leave isn't lost in a comment that ends with a lone CR" with scenarios {
   })
 }
 
+test "leave from a time can't be on a weekday" with scenarios {
+  with_files("{trio_ward}leave Ann tue from 07:30\n", () => {
+    expect run_command("ward") == CommandResult {
+      exit_code: 2,
+      stderr: "roster: ward:6: leave with 'from' needs one day's number or one range, not 'tue'\n",
+    }
+  })
+}
+
 test "a general cover line after an exception is refused" with scenarios {
   ward = """
     days 7 from mon
@@ -76,5 +85,37 @@ test "cover, comments and notes that only look like those mistakes are accepted"
   with_files(ward, start: start, () => {
     stdout = weeks_report.replace("D  .  -  -\n", "D  N  -  -\n").replace("D  D  D\n", "D  D  .\n")
     expect run_command("ward --start start --moves 0") == CommandResult { stdout }
+  })
+}
+
+test "a byte-order mark, CRs, touching comments and a person called staff are all read"
+    with scenarios {
+  ward = "\u{feff}days 3 from mon\r\nshift N 20:00-08:00#night\r\ncover 1 N\r\nrest 11h\r\n"
+    + "staff staff Bob # new\rleave staff 4 from 8:00\r\nleave Bob 2 from 08:00\r\nleave Bob 2-3\r\n"
+  with_files(ward, published: "staff . N N#agreed\r\nBob N . -\r\n", () => {
+    expect run_command("ward --mend published --moves 0") == CommandResult {
+      stdout: """
+        #     1  2  3
+        #     mo tu we
+        staff .  N  N
+        Bob   .  -  -
+
+        Score: 1050 = 1000 for shortages + 0 for wishes + 0 for spare shifts + 50 for changes
+
+        Shortages:
+          day 1 (mon), N: 1 short of the 1 needed
+
+        Unmet wishes: none
+
+        Changes:
+          Bob, day 1 (mon): N to off
+
+        Starting score: 1050
+        Moves: 0
+        Returns to a recent roster: 0
+        Longest ban: 2 moves
+
+        """,
+    }
   })
 }
