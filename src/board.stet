@@ -187,10 +187,6 @@ pub fn idle_points(ward: Ward) -> Int {
   shortage_weight * missing + points
 }
 
-pub fn Board.roster(self) -> Roster {
-  List.filled_by(@people, person => List.filled_by(@days, day => @duty(u32(person), u32(day))))
-}
-
 pub inline fn Board.duty(self, person: u32, day: u32) -> u32 { @grid[@spot(person, day)] }
 
 // What it would cost someone's wishes to take a duty in place of the one that they have that day.

@@ -1,4 +1,5 @@
 import random
+import ./helpers { roster_on }
 import ./safety
 import ./samples { random_ward, row, ward_of }
 
@@ -18,7 +19,7 @@ fn all_placements(board: Board) -> List<Placement> {
 // Compares the price of every change with the plain check and the plain count, and returns the
 // changes that are allowed.
 fn check_prices(ward: Ward, board: Board) -> List<Placement> {
-  roster = board.roster()
+  roster = roster_on(board)
   expect board.score == score.count(ward, roster).points()
 
   var allowed = List<Placement>()
@@ -60,7 +61,7 @@ test "the tables depend on the roster, and not on the way there, even through un
   placements = all_placements(board)
   for _ in 0..100 { board.assign(placements[rng.below(placements.size)]) }
 
-  fresh = Board.new(ward, board.roster())
+  fresh = Board.new(ward, roster_on(board))
   expect board.score == fresh.score and board.grid == fresh.grid and board.cells == fresh.cells
   expect board.tallies == fresh.tallies and board.surplus == fresh.surplus
   expect board.is_run_full == fresh.is_run_full

@@ -1,4 +1,5 @@
 import ./board { Board }
+import ./helpers { placements_of }
 import ./lane_board { max_cost }
 import ./market { Market }
 import ./samples { random_ward, ward_of }
@@ -14,11 +15,7 @@ fn compare(ward: Ward, seed: u64, moves: Int) {
     expect fast.best_move() == found
     move = found else return
 
-    var changes: List<Placement> = [Placement { person: move.person, day: move.day, duty: move.to }]
-    if move.partner is some(person) {
-      changes.push(Placement { person, day: move.day, duty: move.from })
-    }
-
+    var changes = placements_of(move)
     while rng.chance(0.3) {
       changes.push(Placement {
         person: u32(rng.below(ward.staff.size)),

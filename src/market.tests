@@ -1,18 +1,8 @@
+import ./helpers { placements_of, roster_on }
 import ./safety
 import ./samples { random_ward, row, ward_of }
 import ./score
 import ./ward { Person, Roster, Ward, Wish, off }
-
-fn placements_of(move: Move) -> List<Placement> {
-  var placements: List<Placement> = [
-    Placement { person: move.person, day: move.day, duty: move.to },
-  ]
-  if move.partner is some(person) {
-    placements.push(Placement { person, day: move.day, duty: move.from })
-  }
-
-  placements
-}
 
 // The score after these changes, by the plain check and count, if they're allowed.
 fn score_after(ward: Ward, roster: Roster, changes: [Placement], banned: [Placement]) -> Int? {
@@ -47,7 +37,7 @@ fn best_score_after_move(ward: Ward, board: Board, banned: [Placement]) -> Int? 
     }
   }
 
-  roster = board.roster()
+  roster = roster_on(board)
   moves.filter_map(changes => score_after(ward, roster, changes, banned)).min()
 }
 
@@ -63,7 +53,7 @@ test "the best move is as good as the best that trying them all finds" (seed: u6
     }
 
     expect expected == market.board.score + move.price
-    expect expected == score_after(ward, market.board.roster(), placements_of(move), banned)
+    expect expected == score_after(ward, roster_on(market.board), placements_of(move), banned)
     for placement in placements_of(move) {
       reversal = Placement { ..placement, duty: market.board.duty(placement.person, placement.day) }
       market.assign(placement)

@@ -1,8 +1,5 @@
-import ./samples { early, late, night, row, ward_of }
+import ./samples { ann, bo, early, eleven_hours, late, night, row, ward_of }
 import ./ward { Leave, RestRules }
-
-const ann = Person { name: "Ann" }
-const bo = Person { name: "Bo" }
 
 test "a dropped shift is one change and a swap is two, and each adds its cost" {
   ward = ward_of(2, [ann, bo], needed: 1)
@@ -17,8 +14,6 @@ test "a dropped shift is one change and a swap is two, and each adds its cost" {
   expect mend.points(ward, roster) == 4000 + 3 * 7
   expect mend.points(ward, mend.published) == 3000
 }
-
-const eleven_hours = RestRules { minutes: 11 * 60 }
 
 fn kept(letters: Str, person: Person = ann, rest: RestRules = eleven_hours) -> List<Duty> {
   mend = Mend { published: [row(letters)], first_day: 0, change_cost: 50 }

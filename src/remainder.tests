@@ -1,4 +1,5 @@
 import random
+import ./helpers { safe_rows }
 import ./samples { random_mend, random_roster, random_ward, row, ward_of }
 import ./ward { Leave, Person }
 
@@ -48,15 +49,9 @@ test "in a tiny ward it does as well as trying every roster that keeps the same 
   var rng = random.new(seed)
   ward = random_ward(edit rng, max_people: 2, max_days: 3)
   mend = random_mend(edit rng, ward)
-  duties = List<Duty>.filled_by(ward.shifts.size + 1, at => u32(at))
   var rosters: List<Roster> = [[]]
   for at, person in ward.staff {
-    var rows: List<List<Duty>> = [mend.published[at][..mend.first_day]]
-    for _ in mend.first_day..ward.days {
-      rows = rows.flat_map(start => duties.map(duty => start + [duty]))
-    }
-
-    rows.retain(each => safety.breaches(Ward { ..ward, staff: [person] }, [each]).is_empty())
+    var rows = safe_rows(ward, person, mend.published[at][..mend.first_day])
     if mend.kept.has(at) { rows = [mend.start(ward)[at]] }
     rosters = rosters.flat_map(start => rows.map(each => start + [each]))
   }

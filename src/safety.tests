@@ -1,8 +1,5 @@
-import ./samples { early, night, row, ward_of }
+import ./samples { ann, early, eleven_hours, night, row, ward_of }
 import ./ward { ExtraRest, Leave }
-
-const ann = Person { name: "Ann" }
-const eleven_hours = RestRules { minutes: 11 * 60 }
 
 fn faults(letters: Str, person: Person = ann, rest: RestRules = eleven_hours) -> Text {
   found = breaches(ward_of(letters.size, [person], rest: rest), [row(letters)])

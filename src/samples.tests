@@ -16,6 +16,10 @@ pub const early: Duty = 1
 pub const late: Duty = 2
 pub const night: Duty = 3
 
+pub const ann = Person { name: "Ann" }
+pub const bo = Person { name: "Bo" }
+pub const eleven_hours = RestRules { minutes: 11 * 60 }
+
 // Reads a row such as "EL.N".
 pub fn row(letters: Str) -> List<Duty> {
   letters.bytes.map(
@@ -32,7 +36,7 @@ pub fn ward_of(
   days: Int,
   staff: [Person],
   needed: Int = 0,
-  rest: RestRules = RestRules { minutes: 11 * 60 },
+  rest: RestRules = eleven_hours,
 ) -> Ward {
   cover = List.filled(days, List<Count>.filled(three_shifts.size, needed))
   Ward { days, shifts: three_shifts, cover, rest, staff }

@@ -1,8 +1,8 @@
 import ./board { forbidden }
+import ./helpers { safe_rows }
 import ./samples { night, random_ward, row, ward_of }
+import ./score { points }
 import ./ward { Day, Duty, Leave, Person, RestRules, Wish }
-
-fn points(ward: Ward, roster: Roster) -> Int { score.count(ward, roster).points() }
 
 fn plain_search(ward: Ward, start: Roster, seed: u64) -> Search<Market> {
   Search.new(ward, start, Market.new(Board.new(ward, start), random.stream(seed, 0)), seed)
@@ -190,17 +190,6 @@ test "a roster that can't be improved comes back unchanged" {
   ward = ward_of(2, [Person { name: "Ann" }, Person { name: "Bo" }], needed: 1)
   start: Roster = [row("EL"), row("NN")]
   expect improve(ward, start, 300, 1).roster == start
-}
-
-fn safe_rows(ward: Ward, person: Person) -> List<List<Duty>> {
-  duties = List<Duty>.filled_by(ward.shifts.size + 1, at => u32(at))
-  var rows: List<List<Duty>> = [[]]
-  for _ in 0..ward.days {
-    rows = rows.flat_map(start => duties.map(duty => start + [duty]))
-  }
-
-  alone = Ward { ..ward, staff: [person] }
-  rows.filter(each => safety.breaches(alone, [each]).is_empty())
 }
 
 test "in a tiny ward it does as well as trying every roster" (seed: u64) {
