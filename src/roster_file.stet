@@ -2,7 +2,7 @@
 import unicode
 import ./safety { avoids_leave }
 import ./ward { Duty, Person, Roster, Ward, off }
-import ./words { BadFile, bad, duty_named }
+import ./words { BadFile, Source, bad, duty_named }
 
 // A report's grid ends at the line that begins with this, so a whole report can be read back.
 pub const end_mark = "Score:"
@@ -32,35 +32,39 @@ pub fn parse_published(ward: Ward, text: Str) -> Rows {
   rows
 }
 
+// Each name on the staff has the position of its row.
+type Positions = Map<Text, Size>
+
 fn parse_rows(ward: Ward, text: Str) -> Rows {
-  var rows = Rows.filled(ward.staff.size, none), has_ended = false
-  var positions = Map<Text, Size>()
+  var rows = Rows.filled(ward.staff.size, none), positions = Positions()
   for at, person in ward.staff { positions[person.name] = at }
 
-  words.each_statement(text, (statement, _) => {
-    name = statement[0]
-    has_ended = has_ended or name == end_mark
-    if has_ended {
-      has_only_duties = statement[1..].all(word => words.is_duty(word, ward.shifts))
-      if statement.size > 1 and has_only_duties and positions.has(name) {
-        fail bad("'{name}' has a row here, but rows go above '{end_mark}'")
-      }
-
-      return
-    }
-
-    at = positions.get(name) else fail bad("nobody on the staff is called '{name}'")
-    if rows[at] is not none { fail bad("'{name}' already has a row") }
-    if statement.size - 1 != ward.days {
-      fail bad(
-        "expected {ward.days.with_noun("day", "days")} for '{name}', not {statement.size - 1}"
-      )
-    }
-
-    rows[at] = parse_row(ward, ward.staff[at], statement[1..])
-  })
-
+  source = Source(text)
+  statements = source.statements()
+  end = statements.find_where(each => each.first_word() == end_mark) else statements.size
+  words.read_each(statements[..end], row => add_row(edit rows, ward, positions, row.words()))
+  words.read_each(statements[end..], note => check_is_no_row(ward, positions, note.words()))
   rows
+}
+
+fn add_row(edit rows: Rows, ward: Ward, positions: Positions, line: [Str]) {
+  (name, cells) = (line[0], line[1..])
+  at = positions.get(name) else fail bad("nobody on the staff is called '{name}'")
+  if rows[at] is not none { fail bad("'{name}' already has a row") }
+  if cells.size != ward.days {
+    fail bad("expected {ward.days.with_noun("day", "days")} for '{name}', not {cells.size}")
+  }
+
+  rows[at] = parse_row(ward, ward.staff[at], cells)
+}
+
+// What's below the grid is passed over, so a row that was added there would be lost.
+fn check_is_no_row(ward: Ward, positions: Positions, line: [Str]) {
+  (name, cells) = (line[0], line[1..])
+  has_only_duties = cells.all(word => words.is_duty(word, ward.shifts))
+  if not cells.is_empty() and has_only_duties and positions.has(name) {
+    fail bad("'{name}' has a row here, but rows go above '{end_mark}'")
+  }
 }
 
 fn parse_row(ward: Ward, person: Person, cells: [Str]) -> List<Duty> {

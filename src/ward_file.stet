@@ -5,7 +5,7 @@ import ./ward {
   Count, Day, DayCount, Duty, ExtraRest, Leave, Person, Request, RestMinutes, RestRules, Shift,
   TimeOfDay, Ward, Weekday, Wish, max_count, max_days, max_rest_days, max_weight, minutes_per_day,
 }
-import ./words { BadFile, bad, duty_named, number, range, shift_named }
+import ./words { BadFile, Source, Statement, bad, duty_named, number, range, shift_named }
 
 const default_weight = 10
 
@@ -29,13 +29,8 @@ type Draft {
 
 pub fn parse(text: Str) -> Ward {
   var draft = Draft {}
-  words.each_statement(text, (statement, touches_comment) => {
-    if touches_comment and statement is ["staff", _, ..] {
-      fail bad("a name can't have a '#': to start a comment, put a space before it")
-    }
-
-    draft.add(statement)
-  })
+  source = Source(text)
+  words.read_each(source.statements(), statement => draft.add(statement))
 
   days = draft.days
     else fail BadFile { line: none, message: "it needs a line like: days 28 from mon" }
@@ -54,8 +49,9 @@ pub fn parse(text: Str) -> Ward {
   }
 }
 
-fn Draft.add(edit self, statement: [Str]) {
-  match statement {
+fn Draft.add(edit self, statement: Statement) {
+  terms = statement.words()
+  match terms {
     [] => {}
     ["days", count, "from", weekday] => @set_days(count, weekday)
     ["shift", name, times] => @add_shift(name, times)
@@ -70,11 +66,11 @@ fn Draft.add(edit self, statement: [Str]) {
       if @max_run is not none { fail bad("max-run is already given") }
       @max_run = number(days, 1, max_days, "a number of days")
     }
-    ["staff", _, ..] => for name in statement[1..] { @add_person(name) }
+    ["staff", _, ..] => @add_staff(statement, terms[1..])
     ["leave", names, days] => @add_leave(names, days, from: 0)
     ["leave", names, days, "from", time] => @add_leave_from(names, days, time)
-    ["previous", name, _, ..] => @set_previous(name, statement[2..])
-    ["wish", names, _, ..] => @add_wish(names, statement[2..])
+    ["previous", name, _, ..] => @set_previous(name, terms[2..])
+    ["wish", names, _, ..] => @add_wish(names, terms[2..])
     [keyword, ..] => fail bad("expected {usage(keyword)}")
   }
 }
@@ -139,10 +135,13 @@ fn Draft.add_extra_rest(edit self, length: Str, afters: Str, befores: Str) {
   }
 }
 
-fn Draft.add_person(edit self, name: Str) {
-  check_name(name)
-  if @staff.has(name) { fail bad("'{name}' is already on the staff") }
-  @staff[name] = Person { name }
+fn Draft.add_staff(edit self, statement: Statement, names: [Str]) {
+  check_no_name_is_cut(statement)
+  for name in names {
+    check_name(name)
+    if @staff.has(name) { fail bad("'{name}' is already on the staff") }
+    @staff[name] = Person { name }
+  }
 }
 
 fn Draft.add_leave_from(edit self, names: Str, days: Str, time: Str) {
@@ -270,5 +269,12 @@ fn unknown_person(name: Str) -> words.BadLine { bad("nobody on the staff is call
 fn check_name(name: Str) {
   if name.char_list().any(c => c is ',' | ':' or c.is_unsafe_to_print()) {
     fail bad("a name can't have a comma, a colon or a control character")
+  }
+}
+
+// A # in a name would start a comment, and the rest of the line's staff would be lost.
+fn check_no_name_is_cut(statement: Statement) {
+  if statement.touches_comment() {
+    fail bad("a name can't have a '#': to start a comment, put a space before it")
   }
 }

@@ -216,6 +216,11 @@ test "each line counts as one, however it ends and whatever comment it has" (see
   expect complaint("{text}holiday").starts_with("{plain.lines().size + 1}: ")
 }
 
+test "byte-order marks at the start are passed over, but a line with a no-break space isn't" {
+  expect parse("{"\u{feff}".repeat(each(1, 2))}{opening}\n \t") == parse(opening)
+  expect complaint("{opening}\n\u{a0}").starts_with("7: expected days, shift,")
+}
+
 test "the staff are the whole words before a comment, or else their line is refused" (seed: u64) {
   var rng = random.new(seed)
   written = List.filled_by(1 + rng.below(4), at => {

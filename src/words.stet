@@ -20,19 +20,44 @@ const other_line_ends: List<Text> = [
   "\u{2029}",
 ]
 
-// Passes on the words of each line that has any, and whether a comment touches the last of them.
-// A # starts a comment.
-pub fn each_statement(text: Str, read_statement: fn([Str], Bool) fails BadLine) {
+// A file's text, with every line ending in a plain LF.
+pub type Source { text: Text }
+
+pub fn Source.new(text: Str) -> Source {
   var plain: Text = text.trim_prefix("\u{feff}")
   for line_end in other_line_ends { plain = plain.replace(line_end, "\n") }
 
-  for index, line in plain.lines() {
-    (statement, comment) = line.cut('#')
-    words = statement.words().list()
-    if words.is_empty() { continue }
-    touches_comment = comment is not none and statement.ends_with(words[words.size - 1])
-    read_statement(words, touches_comment) catch e {
-      fail BadFile { line: index + 1, message: e.message }
+  Source { text: plain }
+}
+
+// There's a statement on each line that has a word before any #, which starts a comment.
+pub fn Source.statements(self) -> List<Statement> {
+  var statements = List<Statement>()
+  for index, line in @text.lines() {
+    statement = Statement { line_number: index + 1, line }
+    if statement.first_word() is not none { statements.push(statement) }
+  }
+
+  statements
+}
+
+pub type Statement { line_number: Int, line: Str }
+
+pub fn Statement.words(self) -> List<Str> { @line.cut('#').0.words().list() }
+
+pub fn Statement.first_word(self) -> Str? { @line.cut('#').0.words().first() }
+
+// Says whether a comment follows the last word with no space between them.
+pub fn Statement.touches_comment(self) -> Bool {
+  (text, comment) = @line.cut('#')
+  comment is not none and text.trim_end() == text
+}
+
+// Stops at the first statement that's refused, and says which line that's on.
+pub fn read_each(statements: [Statement], read_statement: fn(Statement) fails BadLine) {
+  for statement in statements {
+    read_statement(statement) catch e {
+      fail BadFile { line: statement.line_number, message: e.message }
     }
   }
 }
