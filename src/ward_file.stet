@@ -5,7 +5,7 @@ import ./ward {
   Count, Day, DayCount, Duty, ExtraRest, Leave, Person, Request, RestMinutes, RestRules, Shift,
   TimeOfDay, Ward, Weekday, Wish, max_count, max_days, max_rest_days, max_weight, minutes_per_day,
 }
-import ./words { BadFile, Source, Statement, bad, duty_named, number, range, shift_named }
+import ./words { BadFile, BadLine, Source, Statement, bad, duty_named, number, range, shift_named }
 
 const default_weight = 10
 
@@ -67,7 +67,7 @@ fn Draft.add(edit self, statement: Statement) {
       @max_run = number(days, 1, max_days, "a number of days")
     }
     ["staff", _, ..] => @add_staff(statement, terms[1..])
-    ["leave", names, days] => @add_leave(names, days, from: 0)
+    ["leave", names, days] => @add_leave(names, day_items(days), from: 0)
     ["leave", names, days, "from", time] => @add_leave_from(names, days, time)
     ["previous", name, _, ..] => @set_previous(name, terms[2..])
     ["wish", names, _, ..] => @add_wish(names, terms[2..])
@@ -145,29 +145,24 @@ fn Draft.add_staff(edit self, statement: Statement, names: [Str]) {
 }
 
 fn Draft.add_leave_from(edit self, names: Str, days: Str, time: Str) {
-  if days.has(',') or Weekday.from_name(days) is not none {
+  items = day_items(days)
+  if items is not [:numbers(_)] {
     fail bad("leave with 'from' needs one day's number or one range, not '{days}'")
   }
 
   from = TimeOfDay.of(words.time_of_day(time))
     else fail bad("expected a time from 00:00 to 23:59, not '{time}'")
-  @add_leave(names, days, from)
+  @add_leave(names, items, from)
 }
 
-fn Draft.add_leave(edit self, names: Str, days: Str, from: TimeOfDay) {
+fn Draft.add_leave(edit self, names: Str, days: [DayItem], from: TimeOfDay) {
   // The last night of the roster can run into the day after it, so leave may start there.
   day_after = @day_count() + 1
   var periods = List<Leave>()
-  for item in days.split(',') {
-    if Weekday.from_name(item) is some(weekday) {
-      for day in @days_on(weekday, day_after) { periods.push(Leave { first: day, last: day }) }
-      continue
-    }
-
-    (first, last) = range(item, 1, max_count, "a day")
-    if first > day_after { fail bad("leave from day {first} is beyond this roster") }
-    periods.push(Leave { first: first - 1, last: last - 1, from })
-  }
+  @each_range(days, day_after, max_count, (first, last) => {
+    if first >= day_after { fail bad("leave from day {first + 1} is beyond this roster") }
+    periods.push(Leave { first, last, from })
+  })
 
   for name in names.split(',') {
     edit person = @staff.get(name) else fail unknown_person(name)
@@ -222,35 +217,55 @@ fn Draft.day_count(self) -> DayCount {
 
 fn Draft.every_day(self) -> List<Day> { List<Day>.filled_by(@day_count(), day => day) }
 
-// Reads a list such as "3,10-12,sat". The days come back in order, and each only once.
+// The days come back in order, and each only once.
 fn Draft.days_in(self, list: Str) -> List<Day> {
   claim if succeeds {
     every day in result { day < (@days else 0) }
   }
 
+  count = @day_count()
   var days = List<Day>()
-  for item in list.split(',') {
-    if Weekday.from_name(item) is some(weekday) {
-      for day in @days_on(weekday, @day_count()) { days.push(day) }
-      continue
-    }
-
-    (first, last) = range(item, 1, @day_count(), "a day")
-    for day in first - 1..last { days.push(day) }
-  }
+  @each_range(day_items(list), count, count, (first, last) => {
+    for day in first..=last { days.push(day) }
+  })
 
   days.sort()
   days.dedup()
   days
 }
 
-// Finds a weekday among the first `count` days.
-fn Draft.days_on(self, weekday: Weekday, count: Int) -> List<Int> {
-  claim every day in result { 0 <= day < count }
+// A list of days, such as "3,10-12,sat", has these between its commas.
+type DayItem = weekday(Weekday) | numbers(Str)
 
-  var days = List<Int>()
-  for day in (Int(weekday) - Int(@first_weekday)).floor_mod(7)..count by 7 { days.push(day) }
-  days
+fn day_items(list: Str) -> List<DayItem> {
+  list.split(',').map(word => if Weekday.from_name(word) is some(weekday) {
+    DayItem.weekday(weekday)
+  } else {
+    :numbers(word)
+  })
+}
+
+// Passes on the first and last day of each range, counted from 0. A weekday is a range of one day
+// for each time that it comes in the first `count` days.
+inline fn Draft.each_range(
+  self,
+  items: [DayItem],
+  count: Count,
+  max_number: Count,
+  add_range: fn(Int, Int) fails BadLine,
+) {
+  for item in items {
+    match item {
+      :weekday(weekday) => {
+        first = (Int(weekday) - Int(@first_weekday)).floor_mod(7)
+        for day in first..count by 7 { add_range(day, day) }
+      }
+      :numbers(word) => {
+        (first, last) = range(word, 1, max_number, "a day")
+        add_range(first - 1, last - 1)
+      }
+    }
+  }
 }
 
 fn Draft.shifts_in(self, list: Str) -> List<Duty> {
