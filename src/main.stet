@@ -11,7 +11,7 @@ import ./safety
 import ./search
 import ./ward { Roster, Ward, max_weight, off }
 import ./ward_file
-import ./words { BadFile }
+import ./words { BadFile, unknown_person }
 
 // What's printed is the report on the roster that the search returned, for the ward and the start
 // or the mend that were read.
@@ -51,7 +51,12 @@ Options is cli.Cli {
   keep as "--keep NAMES"
 }
 
-const default_change_cost = 50
+fn Options.first_day_number(self) -> Int { @from else 1 }
+fn Options.cost_of_change(self) -> Int { @change_cost else 50 }
+
+spec fn Options.are_in_range(self, ward: Ward) -> Bool {
+  1 <= @first_day_number() <= ward.days and 1 <= @cost_of_change() <= max_weight
+}
 
 fn Options.kept_names(self) -> Set<Text> {
   var names = Set<Text>()
@@ -66,6 +71,45 @@ fn Options.kept_names(self) -> Set<Text> {
 data Refusal { exit_code: u8, lines: List<Text> }
 
 fn complain(line: Str) { Log.line("roster: {system.unquoted_line(line)}") }
+
+// Options are checked in two rounds, each as early as it can be. The first needs no file, and is
+// before any is read.
+fn check_options_alone(options: Options) {
+  var lines = List<Text>()
+  if options.mend is none {
+    if options.from is not none { lines.push("--from needs --mend") }
+    if options.change_cost is not none { lines.push("--change-cost needs --mend") }
+    if not options.keep.is_empty() { lines.push("--keep needs --mend") }
+  } else if options.start is not none {
+    lines.push("--mend can't be used with --start")
+  }
+
+  if options.kept_names().has("") { lines.push("--keep has an empty name") }
+  if not lines.is_empty() { fail Refusal { exit_code: 2, lines } }
+}
+
+// The second round needs the ward's days and staff, and is before any roster is read. It has the
+// cost too, so that all the wrong values are named together.
+fn check_option_values(ward: Ward, options: Options) {
+  claim if succeeds { options.are_in_range(ward) }
+
+  var lines = List<Text>()
+  if not 1 <= options.first_day_number() <= ward.days {
+    lines.push("--from has to be a day from 1 to {ward.days}")
+  }
+
+  if not 1 <= options.cost_of_change() <= max_weight {
+    lines.push("--change-cost has to be from 1 to {max_weight}")
+  }
+
+  for name in options.kept_names() {
+    if not ward.staff.any(person => person.name == name) {
+      lines.push("--keep: {unknown_person(name).message}")
+    }
+  }
+
+  if not lines.is_empty() { fail Refusal { exit_code: 2, lines } }
+}
 
 fn read_with<T: Owned>(file: cli.File, parse: fn(Str) -> T fails BadFile) -> T {
   text = io.read_text(file.path()) catch e { fail Refusal { exit_code: 2, lines: [e.unquoted()] } }
@@ -110,6 +154,7 @@ fn warn_of_no_row(file: cli.File, name: Str) {
 }
 
 fn read_mend(ward: Ward, file: cli.File, options: Options) -> Mend {
+  proved require options.are_in_range(ward)
   claim if succeeds {
     result.first_day + 1 == (options.from else 1)
       and result.change_cost == (options.change_cost else 50)
@@ -124,35 +169,28 @@ fn read_mend(ward: Ward, file: cli.File, options: Options) -> Mend {
     every at, person in ward.staff { result.kept.has(at) == options.kept_names().has(person.name) }
   }
 
-  (from, change_cost) = (options.from else 1, options.change_cost else default_change_cost)
-  var lines = List<Text>()
-  if not 1 <= from <= ward.days { lines.push("--from has to be a day from 1 to {ward.days}") }
-  if not 1 <= change_cost <= max_weight {
-    lines.push("--change-cost has to be from 1 to {max_weight}")
+  rows = read_with(file, text => roster_file.parse_published(ward, text))
+  Mend {
+    published: fill_missing_rows(ward, file, rows),
+    first_day: options.first_day_number() - 1,
+    change_cost: options.cost_of_change(),
+    kept: rows_of(ward, options.kept_names()),
   }
+}
 
-  names = options.kept_names()
-  for name in names {
-    if not ward.staff.any(person => person.name == name) {
-      lines.push("--keep: nobody on the staff is called '{name}'")
-    }
-  }
+fn rows_of(ward: Ward, names: Set<Text>) -> Set<Size> {
+  claim every at, person in ward.staff { result.has(at) == names.has(person.name) }
 
-  if not lines.is_empty() { fail Refusal { exit_code: 2, lines } }
-  var kept = Set<Size>()
+  var rows = Set<Size>()
   for at, person in ward.staff {
     invariant every other, member in ward.staff {
-      kept.has(other) == (other < at and names.has(member.name))
+      rows.has(other) == (other < at and names.has(member.name))
     }
 
-    if names.has(person.name) { kept.add(at) }
+    if names.has(person.name) { rows.add(at) }
   }
 
-  rows = read_with(file, text => roster_file.parse_published(ward, text))
-  published = fill_missing_rows(ward, file, rows)
-  mend = Mend { published, first_day: from - 1, change_cost, kept }
-  check_safety(ward, file, mend.past(ward))
-  mend
+  rows
 }
 
 fn check_safety(ward: Ward, file: cli.File, roster: Roster) {
@@ -162,20 +200,6 @@ fn check_safety(ward: Ward, file: cli.File, roster: Roster) {
   })
 
   if not lines.is_empty() { fail Refusal { exit_code: 1, lines } }
-}
-
-fn check_options(options: Options) {
-  var lines = List<Text>()
-  if options.mend is none {
-    if options.from is not none { lines.push("--from needs --mend") }
-    if options.change_cost is not none { lines.push("--change-cost needs --mend") }
-    if not options.keep.is_empty() { lines.push("--keep needs --mend") }
-  } else if options.start is not none {
-    lines.push("--mend can't be used with --start")
-  }
-
-  if options.kept_names().has("") { lines.push("--keep has an empty name") }
-  if not lines.is_empty() { fail Refusal { exit_code: 2, lines } }
 }
 
 fn run(options: Options) {
@@ -195,10 +219,12 @@ fn run(options: Options) {
   claim io.write_stdout.calls.size <= 1
   claim if succeeds { io.write_stdout returned _ }
 
-  check_options(options)
+  check_options_alone(options)
   ward = read_with(options.ward, text => ward_file.parse(text))
   output = if options.mend is some(file) {
+    check_option_values(ward, options)
     mend = read_mend(ward, file, options)
+    check_safety(ward, file, mend.past(ward))
     start = mend.start(ward)
     outcome = remainder.improve(ward, mend, start, options.moves, options.seed)
     report.in_full(ward, start, outcome, mend)

@@ -2,7 +2,7 @@
 import unicode
 import ./safety { avoids_leave }
 import ./ward { Duty, Person, Roster, Ward, off }
-import ./words { BadFile, Source, bad, duty_named }
+import ./words { BadFile, Source, bad, duty_named, unknown_person }
 
 // A report's grid ends at the line that begins with this, so a whole report can be read back.
 pub const end_mark = "Score:"
@@ -49,7 +49,7 @@ fn parse_rows(ward: Ward, text: Str) -> Rows {
 
 fn add_row(edit rows: Rows, ward: Ward, positions: Positions, line: [Str]) {
   (name, cells) = (line[0], line[1..])
-  at = positions.get(name) else fail bad("nobody on the staff is called '{name}'")
+  at = positions.get(name) else fail unknown_person(name)
   if rows[at] is not none { fail bad("'{name}' already has a row") }
   if cells.size != ward.days {
     fail bad("expected {ward.days.with_noun("day", "days")} for '{name}', not {cells.size}")

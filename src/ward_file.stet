@@ -5,7 +5,9 @@ import ./ward {
   Count, Day, DayCount, Duty, ExtraRest, Leave, Person, Request, RestMinutes, RestRules, Shift,
   TimeOfDay, Ward, Weekday, Wish, max_count, max_days, max_rest_days, max_weight, minutes_per_day,
 }
-import ./words { BadFile, BadLine, Source, Statement, bad, duty_named, number, range, shift_named }
+import ./words {
+  BadFile, BadLine, Source, Statement, bad, duty_named, number, range, shift_named, unknown_person,
+}
 
 const default_weight = 10
 
@@ -277,8 +279,6 @@ fn Draft.shifts_in(self, list: Str) -> List<Duty> {
   for name in list.split(',') { shifts.push(shift_named(name, @shifts)) }
   shifts
 }
-
-fn unknown_person(name: Str) -> words.BadLine { bad("nobody on the staff is called '{name}'") }
 
 // A report prints names as they are, and has to read back as a roster.
 fn check_name(name: Str) {

@@ -9,6 +9,8 @@ pub data BadFile { line: Int?, message: Text }
 
 pub fn bad(take message: Text) -> BadLine { BadLine { message } }
 
+pub fn unknown_person(name: Str) -> BadLine { bad("nobody on the staff is called '{name}'") }
+
 // Text that's pasted in from other programs can end its lines with these. CR LF has to come first.
 const other_line_ends: List<Text> = [
   "\r\n",
