@@ -7,7 +7,7 @@ import ./blocking {
   does_clash, filling, idle_blocks, leaves_over, lifted, reasons_change, run_before_is, run_blocks,
   shifts_against,
 }
-import ./board { Limit, Step, final_run, find_clashes, idle_points, limits_on, step_of }
+import ./board_rules { Limit, Step, final_run, find_clashes, idle_points, limits_on, step_of }
 import ./moves { Placement, has_duty, may_change }
 import ./pricing {
   all_off, changed, cover_step, day_cost, day_misses, days_of, price_of_change, total_step,

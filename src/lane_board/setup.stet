@@ -112,7 +112,7 @@ fn blockers_of(ward: Ward) -> [List<Blocker>; duties] {
       found.map(clash => Blocker { days_later: i8(clash.days_later), duty: u8(clash.duty) })
     prove every k: Int {
       every other: Int {
-        times_listed(clashes[duty], k, other) == board.times_listed(found, k, other)
+        times_listed(clashes[duty], k, other) == board_rules.times_listed(found, k, other)
       }
     }
   }
