@@ -274,9 +274,9 @@ inline fn Board.block(edit self, placement: Placement, change: Step) {
   proved require placement.person < @people and placement.day < @days and placement.duty < @duties
   claim @has_added(
     old self,
-    (at, other, kind) => if at == placement.person
+    (at, other, taken) => if at == placement.person
         and other == placement.day
-        and kind == placement.duty {
+        and taken == placement.duty {
       change
     } else {
       0
@@ -296,7 +296,7 @@ fn Board.block_clashes(edit self, person: u32, day: Int, duty: u32, change: Step
     and person < @people
   claim @has_added(
     old self,
-    (at, other, kind) => if at == person and does_clash(@ward, duty, other - day, kind) {
+    (at, other, taken) => if at == person and does_clash(@ward, duty, other - day, taken) {
       change
     } else {
       0
@@ -304,8 +304,8 @@ fn Board.block_clashes(edit self, person: u32, day: Int, duty: u32, change: Step
   )
 
   for index in 0..@clashes[duty].size {
-    invariant @has_added(old self, (at, other, kind) => if at == person {
-      change * times_listed(@clashes[duty][..index], other - day, kind)
+    invariant @has_added(old self, (at, other, taken) => if at == person {
+      change * times_listed(@clashes[duty][..index], other - day, taken)
     } else {
       0
     })
@@ -412,7 +412,7 @@ inline fn Board.mark_run(edit self, person: u32, day: u32, is_now_full: Bool) {
   for duty in 1..@duties {
     invariant @has_added(
       old self,
-      (at, other, kind) => if at == person and other == day and off < kind < duty {
+      (at, other, taken) => if at == person and other == day and off < taken < duty {
         change
       } else {
         0
@@ -431,8 +431,8 @@ fn Board.add_rules(edit self, ward: Ward, number: u32, person: Person) {
   claim @follows(old self) and @has_blocks_of(number + 1)
 
   for index, leave in person.leave {
-    invariant @has_added(old self, (at, other, kind) => if at == number {
-      person.leave[..index].count(each => falls_in(ward, each, other, kind))
+    invariant @has_added(old self, (at, other, taken) => if at == number {
+      person.leave[..index].count(each => falls_in(ward, each, other, taken))
     } else {
       0
     })
@@ -442,9 +442,9 @@ fn Board.add_rules(edit self, ward: Ward, number: u32, person: Person) {
 
   proof idle_blocks(ward, person, @rows[number])
   for index, duty in person.previous {
-    invariant @has_added(old self, (at, other, kind) => if at == number {
-      leaves_over(ward, person, other, kind)
-        + clashes_before(ward, person, @rows[number], index - person.previous.size, other, kind)
+    invariant @has_added(old self, (at, other, taken) => if at == number {
+      leaves_over(ward, person, other, taken)
+        + clashes_before(ward, person, @rows[number], index - person.previous.size, other, taken)
     } else {
       0
     })
@@ -460,7 +460,7 @@ fn Board.block_leave(edit self, ward: Ward, person: u32, leave: Leave) {
   proved require @days == ward.days and @duties == ward.shifts.size + 1 and person < @people
   claim @has_added(
     old self,
-    (at, other, kind) => Int(at == person and falls_in(ward, leave, other, kind)),
+    (at, other, taken) => Int(at == person and falls_in(ward, leave, other, taken)),
   )
 
   for index, shift in ward.shifts {
@@ -470,7 +470,7 @@ fn Board.block_leave(edit self, ward: Ward, person: u32, leave: Leave) {
     for day in first..min(leave.last + 1, ward.days) {
       invariant @has_added(
         before,
-        (at, other, kind) => Int(at == person and kind == index + 1 and first <= other < day),
+        (at, other, taken) => Int(at == person and taken == index + 1 and first <= other < day),
       )
 
       @block(Placement { person, day: u32(day), duty: u32(index + 1) }, 1)
@@ -556,7 +556,7 @@ fn Board.add_wish(edit self, at: u32, wish: Wish) {
     }
 
     spec before = self
-    for kind in 0..@duties {
+    for taken in 0..@duties {
       invariant every other in 0..@people {
         every day in 0..@days {
           every duty in 0..@duties {
@@ -564,7 +564,7 @@ fn Board.add_wish(edit self, at: u32, wish: Wish) {
               == before.wish_cost(other, day, duty)
                 + if other == at
                     and day == wished
-                    and duty < kind
+                    and duty < taken
                     and (duty == named) != is_wanted {
                       wish.weight
                     } else {
@@ -574,8 +574,8 @@ fn Board.add_wish(edit self, at: u32, wish: Wish) {
         }
       }
 
-      if (kind == named) != is_wanted {
-        @cells[@spot(at, u32(wished)) * @duties + kind].wish_cost += wish.weight
+      if (taken == named) != is_wanted {
+        @cells[@spot(at, u32(wished)) * @duties + taken].wish_cost += wish.weight
       }
     }
   }

@@ -19,8 +19,8 @@ import ./ward { Day, DayCount, Duty, Person, Roster, Ward, Wish, max_days, minut
 
 pub const lanes = 32
 
-// A ward with fewer duties has the rest blocked.
-pub const duties = 4
+// The tables have room for this many duties, and a ward with fewer has the rest blocked.
+pub const max_duties = 4
 
 // A person's number fits in a byte.
 pub const max_people = 256
@@ -35,31 +35,31 @@ pub const forbidden = 16_000
 // A run is looked for in one word of bits, which reaches this many days each way.
 const run_reach = 28
 
-// These are a person's and a duty's numbers, with ranges that let most guards be dropped.
+// These are a person's number and a Duty, with ranges that let most guards be dropped.
 pub type Staffer = Int where 0 <= it < max_people
-pub type Kind = Int where 0 <= it < duties
+pub type LaneDuty = Int where 0 <= it < max_duties
 
 pub type Price = i16 where -max_price <= it <= forbidden
 pub type CoverPrice = i16 where -shortage_weight <= it <= shortage_weight
 pub type TotalsPrice = i16 where -2 * max_cost <= it <= 2 * max_cost
 type Cost = i16 where -max_cost <= it <= max_cost
 type WishCost = i16 where 0 <= it <= max_cost
-type KindCount = Int where 1 <= it <= duties
-type KindByte = u8 where it < duties
+type DutyCount = Int where 1 <= it <= max_duties
+type DutyByte = u8 where it < max_duties
 type CrewSize = u16 where it <= max_people
 type PageCount = Int where 0 <= it <= max_days
 
 // A state has a bit for each duty that's blocked, and above those, the person's own duty.
-const all_blocked = (1 << duties) - 1
-const duty_bits = (duties - 1) << duties
+const all_blocked = (1 << max_duties) - 1
+const duty_bits = (max_duties - 1) << max_duties
 
 // One day of the whole staff. Those who share a duty are a crew, and their order in it breaks ties.
 type Column<n> {
   states: [u8; n] = [all_blocked; n],
   seats: [u16; n],  // Each is 256 times a position in a crew, plus the person.
-  wish_costs: [[Cost; n]; duties] = [[0; n]; duties],  // of changing to each duty
-  crew_sizes: [CrewSize; duties] = [0; duties],
-  crews: [[u8; n]; duties] = [[0; n]; duties],
+  wish_costs: [[Cost; n]; max_duties] = [[0; n]; max_duties],  // of changing to each duty
+  crew_sizes: [CrewSize; max_duties] = [0; max_duties],
+  crews: [[u8; n]; max_duties] = [[0; n]; max_duties],
 }
   claim every person, seat in @seats { seat % 256 == person % 256 }
 
@@ -75,43 +75,46 @@ type Columns<n> = List<Column<n>> where it.size <= max_days
 
 // 32 days of one person. `blocks` counts the reasons why a duty can't be taken now, as on a Board.
 pub data Strip {
-  duty: [KindByte; lanes] = [0; lanes],
-  blocks: [[u8; lanes]; duties] = [[1; lanes]; duties],
-  wish_cost: [[WishCost; lanes]; duties] = [[0; lanes]; duties],
+  duty: [DutyByte; lanes] = [0; lanes],
+  blocks: [[u8; lanes]; max_duties] = [[1; lanes]; max_duties],
+  wish_cost: [[WishCost; lanes]; max_duties] = [[0; lanes]; max_duties],
 }
 
 // What it would cost the cover of each of 32 days to have one more or one fewer person on a duty.
 pub data Covers {
-  joining: [[CoverPrice; lanes]; duties] = [[0; lanes]; duties],
-  leaving: [[CoverPrice; lanes]; duties] = [[0; lanes]; duties],
-  surplus: [[i32; lanes]; duties] = [[0; lanes]; duties],
+  joining: [[CoverPrice; lanes]; max_duties] = [[0; lanes]; max_duties],
+  leaving: [[CoverPrice; lanes]; max_duties] = [[0; lanes]; max_duties],
+  surplus: [[i32; lanes]; max_duties] = [[0; lanes]; max_duties],
 }
 
 type ShortDay = u16 where it < max_days
-pub data Change { person: u8 = 0, duty: KindByte = 0, day: ShortDay = 0 }
+
+// It's a Placement in four bytes.
+pub data LanePlacement { person: u8 = 0, duty: DutyByte = 0, day: ShortDay = 0 }
 
 // What one more or one fewer of a duty would cost someone's wishes. `step` is where the first of
 // those is in the board's `steps`.
 type Tally { step: u32 = 0, one_more: Cost = 0, one_fewer: Cost = 0 }
 
-const max_steps = max_people * duties * (max_days + 2)
+const max_steps = max_people * max_duties * (max_days + 2)
 
-type Blocker { days_later: i8, duty: KindByte }
+// It's a Clash in two bytes.
+type LaneClash { days_later: i8, duty: DutyByte }
 
 // A list that can be added to without a branch: write past its end, and then count that or not.
-pub data Changes { items: List<Change> = [], size: Size = 0 }
+pub data Changes { items: List<LanePlacement> = [], size: Size = 0 }
 
 inline fn Changes.make_room(edit self, more: Size) {
   proved require @size <= @items.size
   claim @size + more <= @items.size and (old @items).is_prefix_of(@items)
 
-  if @items.size - @size < more { @items.grow_by(@size + more, Change {}) }
+  if @items.size - @size < more { @items.grow_by(@size + more, LanePlacement {}) }
 }
 
-inline fn Changes.push_if(edit self, is_wanted: Bool, person: Staffer, day: Day, duty: Kind) {
+inline fn Changes.push_if(edit self, is_wanted: Bool, person: Staffer, day: Day, duty: LaneDuty) {
   proved require @size < @items.size
 
-  @items[@size] = Change { person: u8(person), duty: u8(duty), day: u16(day) }
+  @items[@size] = LanePlacement { person: u8(person), duty: u8(duty), day: u16(day) }
   @size += Int(is_wanted)
 }
 
@@ -121,22 +124,22 @@ const max_blocks_for_ban = 128
 // It has room for n people, which is a whole number of rows.
 pub type LaneBoard<n> {
   pub readonly people: Size,
-  pub readonly kinds: KindCount,  // This is how many of the duties the ward has.
-  pub readonly pages: PageCount,  // of 32 days
+  pub readonly duties: DutyCount,  // This is how many the ward has, with the day off.
+  pub readonly pages: PageCount,   // of 32 days
   pub readonly score: Int = 0,
   pub readonly strips: List<Strip>,   // by person and page
   pub readonly covers: List<Covers>,  // by page
   pub readonly repriced: Changes = Changes {},
-  pub readonly repriced_tallies: List<(u8, KindByte)> = [],  // Each is a person and a duty.
+  pub readonly repriced_tallies: List<(u8, DutyByte)> = [],  // Each is a person and a duty.
   columns: Columns<n>,                                       // by day
 
   // What a change would cost someone's wishes for totals, by duty left, duty taken and person.
-  totals_prices: [[[TotalsPrice; n]; duties]; duties] = [[[0; n]; duties]; duties],
-  tallies: [[Tally; duties]; n] = [[Tally {}; duties]; n],
+  totals_prices: [[[TotalsPrice; n]; max_duties]; max_duties] = [[[0; n]; max_duties]; max_duties],
+  tallies: [[Tally; max_duties]; n] = [[Tally {}; max_duties]; n],
 
   // For each set of limits, this has what it costs to go from each count to the next.
   steps: List<Cost> = [],
-  clashes: [List<Blocker>; duties],
+  clashes: [List<LaneClash>; max_duties],
   most_changes: Size,  // This is the most prices that one assignment can change.
   excess_bans: List<Placement> = [],
 
@@ -153,12 +156,18 @@ pub type LaneBoard<n> {
 
 pub inline fn LaneBoard.days<n>(self) -> Size { @columns.size }
 
-pub inline fn LaneBoard.duty<n>(self, person: Staffer, day: Day) -> Kind {
-  (@columns[day].states[person] & duty_bits) >> duties
+pub inline fn LaneBoard.duty<n>(self, person: Staffer, day: Day) -> LaneDuty {
+  (@columns[day].states[person] & duty_bits) >> max_duties
 }
 
 // What it would cost someone's wishes to take a duty in place of the one that they have that day.
-pub inline fn LaneBoard.price<n>(self, person: Staffer, day: Day, from: Kind, to: Kind) -> Price {
+pub inline fn LaneBoard.price<n>(
+  self,
+  person: Staffer,
+  day: Day,
+  from: LaneDuty,
+  to: LaneDuty,
+) -> Price {
   claim (result == forbidden) == @is_shut(person, day, to)
   claim @is_true_price(person, day, from, to, result)
 
@@ -171,13 +180,13 @@ pub inline fn LaneBoard.price<n>(self, person: Staffer, day: Day, from: Kind, to
 pub inline fn LaneBoard.price_for_totals<n>(
   self,
   person: Staffer,
-  from: Kind,
-  to: Kind,
+  from: LaneDuty,
+  to: LaneDuty,
 ) -> TotalsPrice {
   @totals_prices[from][to][person]
 }
 
-pub inline fn LaneBoard.crew_size<n>(self, day: Day, duty: Kind) -> CrewSize {
+pub inline fn LaneBoard.crew_size<n>(self, day: Day, duty: LaneDuty) -> CrewSize {
   @columns[day].crew_sizes[duty]
 }
 
@@ -187,8 +196,8 @@ pub inline fn LaneBoard.crew_size<n>(self, day: Day, duty: Kind) -> CrewSize {
 pub inline fn LaneBoard.first_willing<n>(
   self,
   day: Day,
-  from: Kind,
-  to: Kind,
+  from: LaneDuty,
+  to: LaneDuty,
   start: u8,
   price: Price,
 ) -> (Staffer, Price) {
@@ -196,10 +205,10 @@ pub inline fn LaneBoard.first_willing<n>(
   claim result.1 == forbidden or @is_willing(result.0, day, from, to)
 
   column = @columns[day]
-  (tested, wanted) = (u8(duty_bits | (1 << to)), u8(from << duties))
+  (tested, wanted) = (u8(duty_bits | (1 << to)), u8(from << max_duties))
   prove every state: u8 {
     (state & tested == wanted)
-      == ((state & duty_bits) >> duties == from and not is_blocked(state, to))
+      == ((state & duty_bits) >> max_duties == from and not is_blocked(state, to))
   }
 
   var prices = [[Price(0); lanes]; n / lanes], lows = [Price(forbidden); lanes]
@@ -286,7 +295,7 @@ pub inline fn lowest<T: Ordered + Plain>(row: [T; lanes], ceiling: T) -> T {
 }
 
 // The last of the crew takes the empty seat.
-pub inline fn LaneBoard.leave_crew<n>(edit self, person: Staffer, day: Day, duty: Kind) {
+pub inline fn LaneBoard.leave_crew<n>(edit self, person: Staffer, day: Day, duty: LaneDuty) {
   proved require @is_sound()
   claim @is_sound()
 
@@ -321,7 +330,7 @@ pub inline fn LaneBoard.unhide<n>(
   @columns[day].states[person] = state
 }
 
-pub inline fn LaneBoard.join_crew<n>(edit self, person: Staffer, day: Day, duty: Kind) {
+pub inline fn LaneBoard.join_crew<n>(edit self, person: Staffer, day: Day, duty: LaneDuty) {
   proved require @is_sound()
   claim @is_sound()
 
@@ -333,8 +342,8 @@ pub inline fn LaneBoard.join_crew<n>(edit self, person: Staffer, day: Day, duty:
 }
 
 // Makes the change even if it's forbidden, and keeps every price right.
-pub inline fn LaneBoard.assign<n>(edit self, person: Staffer, day: Day, to: Kind) {
-  require person < @people, day < @days(), to < @kinds
+pub inline fn LaneBoard.assign<n>(edit self, person: Staffer, day: Day, to: LaneDuty) {
+  require person < @people, day < @days(), to < @duties
   proved require @is_sound()
   claim never panics except [add_points]
   claim @is_sound()
@@ -353,8 +362,14 @@ pub inline fn LaneBoard.assign<n>(edit self, person: Staffer, day: Day, to: Kind
   }
 }
 
-inline fn LaneBoard.change_duty<n>(edit self, person: Staffer, day: Day, from: Kind, to: Kind) {
-  proved require @is_sound() and person < @people and day < @ward.days and to < @kinds
+inline fn LaneBoard.change_duty<n>(
+  edit self,
+  person: Staffer,
+  day: Day,
+  from: LaneDuty,
+  to: LaneDuty,
+) {
+  proved require @is_sound() and person < @people and day < @ward.days and to < @duties
   proved require from == @rows[person][day] and from != to
   claim never panics except [add_points]
   claim @is_sound()
@@ -381,8 +396,8 @@ inline fn LaneBoard.change_duty<n>(edit self, person: Staffer, day: Day, from: K
   @reblock(person, day, from, to, proof_only(old @rows))
 }
 
-inline fn LaneBoard.reprice_day<n>(edit self, person: Staffer, day: Day, to: Kind) {
-  proved require @is_sound() and person < @people and day < @ward.days and to < @kinds
+inline fn LaneBoard.reprice_day<n>(edit self, person: Staffer, day: Day, to: LaneDuty) {
+  proved require @is_sound() and person < @people and day < @ward.days and to < @duties
 
   spec wishes = (old @ward).staff[person].wishes
   spec next = changed(old @rows, person, day, u32(to))
@@ -392,18 +407,18 @@ inline fn LaneBoard.reprice_day<n>(edit self, person: Staffer, day: Day, to: Kin
   claim has_change_costs(@columns, @ward, next, @people)
   claim @score == old @score + day_cost(wishes, day, to) - day_cost(wishes, day, @rows[person][day])
 
-  prove every duty in 0..duties { 0 <= cost_of(@ward, wishes, day, duty) <= max_cost } by {
+  prove every duty in 0..max_duties { 0 <= cost_of(@ward, wishes, day, duty) <= max_cost } by {
     prove cost_of(@ward, wishes, day, duty) == wish_cost_at(@strips, @pages, person, day, duty)
   }
 
-  prove every duty in 0..duties {
+  prove every duty in 0..max_duties {
     @columns[day].wish_costs[duty][person] - @columns[day].wish_costs[to][person]
       == cost_of(@ward, wishes, day, duty) - cost_of(@ward, wishes, day, to)
   }
 
   @strips[person * @pages + day / lanes].duty[day % lanes] = u8(to)
   edit column = @columns[day]
-  column.states[person] = (column.states[person] & all_blocked) | u8(to << duties)
+  column.states[person] = (column.states[person] & all_blocked) | u8(to << max_duties)
   cost = column.wish_costs[to][person]
   if cost != 0 { column.shift_costs(person, cost) }
   add_points(edit @score, cost)
@@ -411,26 +426,26 @@ inline fn LaneBoard.reprice_day<n>(edit self, person: Staffer, day: Day, to: Kin
 
 inline fn Column.shift_costs<n>(edit self, person: Staffer, cost: Cost) {
   proved require person < n
-    and every duty in 0..duties { (@wish_costs[duty][person] - cost).abs() <= max_cost }
+    and every duty in 0..max_duties { (@wish_costs[duty][person] - cost).abs() <= max_cost }
   claim never panics
-  claim every duty in 0..duties {
+  claim every duty in 0..max_duties {
     every other in 0..n {
       @wish_costs[duty][other]
         == (old @wish_costs)[duty][other] - if other == person { cost } else { 0 }
     }
   }
 
-  for kind in 0..duties { @wish_costs[kind][person] -= cost }
+  for taken in 0..max_duties { @wish_costs[taken][person] -= cost }
 }
 
-inline fn LaneBoard.move_cover<n>(edit self, day: Day, from: Kind, to: Kind) {
+inline fn LaneBoard.move_cover<n>(edit self, day: Day, from: LaneDuty, to: LaneDuty) {
   proved require has_covers(@covers, @ward, @rows) and day < @ward.days and from != to
   proved require from <= @ward.shifts.size and to <= @ward.shifts.size
-  proved require @rows.size <= max_people and @ward.shifts.size < duties
+  proved require @rows.size <= max_people and @ward.shifts.size < max_duties
   claim never panics except [add_points]
   claim @covers.size == (old @covers).size
   claim every other in 0..@ward.days {
-    every duty in 0..min(@ward.shifts.size + 1, duties) {
+    every duty in 0..min(@ward.shifts.size + 1, max_duties) {
       is_cover_of(
         @covers[other / lanes],
         other % lanes,
@@ -466,14 +481,14 @@ inline fn LaneBoard.strip<n>(self, person: Staffer, day: Day) -> read Strip {
 // it.
 inline fn add_points(edit score: Int, points: Int) { score += points }
 
-inline fn Covers.staff(edit self, lane: Int, duty: Kind, change: i32) {
+inline fn Covers.staff(edit self, lane: Int, duty: LaneDuty, change: i32) {
   surplus = @surplus[duty][lane] + change
   @surplus[duty][lane] = surplus
   @joining[duty][lane] = if surplus < 0 { -shortage_weight } else { spare_weight }
   @leaving[duty][lane] = if surplus > 0 { -spare_weight } else { shortage_weight }
 }
 
-inline fn LaneBoard.recount<n>(edit self, person: Staffer, duty: Kind, change: Step) {
+inline fn LaneBoard.recount<n>(edit self, person: Staffer, duty: LaneDuty, change: Step) {
   proved require person < n and has_totals_prices(@totals_prices, @tallies)
   proved require 1 <= @tallies[person][duty].step + change < @steps.size <= max_steps
 
@@ -497,7 +512,7 @@ inline fn LaneBoard.recount<n>(edit self, person: Staffer, duty: Kind, change: S
   }
 }
 
-inline fn LaneBoard.reprice_tally<n>(edit self, person: Staffer, duty: Kind) {
+inline fn LaneBoard.reprice_tally<n>(edit self, person: Staffer, duty: LaneDuty) {
   proved require person < n and has_totals_prices(@totals_prices, @tallies)
   claim has_totals_prices(@totals_prices, @tallies)
   claim @tallies == (old @tallies).with_item_at(
@@ -510,7 +525,7 @@ inline fn LaneBoard.reprice_tally<n>(edit self, person: Staffer, duty: Kind) {
   edit tallies = @tallies[person]
   step = Int(tallies[duty].step)
   (tallies[duty].one_more, tallies[duty].one_fewer) = (@steps[step], -@steps[step - 1])
-  for other in 0..duties {
+  for other in 0..max_duties {
     @totals_prices[other][duty][person] = tallies[duty].one_more + tallies[other].one_fewer
     @totals_prices[duty][other][person] = tallies[other].one_more + tallies[duty].one_fewer
   }

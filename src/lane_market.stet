@@ -5,8 +5,9 @@ part proofs/lane_market
 import masks
 import random
 import ./lane_board {
-  Covers, Kind, LaneBoard, Price, Staffer, Strip, TotalsPrice, duties, forbidden, free_is_allowed,
-  hidden_is_unwilling, lanes, lowest, max_people, max_price, strip_shows_free, willing_is_free,
+  Covers, LaneDuty, LaneBoard, Price, Staffer, Strip, TotalsPrice, max_duties, forbidden,
+  free_is_allowed, hidden_is_unwilling, lanes, lowest, max_people, max_price, strip_shows_free,
+  willing_is_free,
 }
 import ./moves { Move, MoveFinder, Placement, has_duty, is_fair, pick }
 import ./pricing { changed }
@@ -22,8 +23,9 @@ const nobody = 0xffff
 // The offers of 32 days, by duty left and duty taken. An "offer" to stay on the same duty has the
 // lowest price that there is, so that nobody ever takes it over.
 type Page {
-  prices: [[[Price; lanes]; duties]; duties] = [[[forbidden; lanes]; duties]; duties],
-  holders: [[[u16; lanes]; duties]; duties] = [[[nobody; lanes]; duties]; duties],
+  prices: [[[Price; lanes]; max_duties]; max_duties] =
+    [[[forbidden; lanes]; max_duties]; max_duties],
+  holders: [[[u16; lanes]; max_duties]; max_duties] = [[[nobody; lanes]; max_duties]; max_duties],
   day_prices: [i16; lanes] = [forbidden; lanes],
 }
 
@@ -41,12 +43,12 @@ pub fn LaneMarket.new<n>(take board: LaneBoard<n>, take rng: random.Rng) -> Lane
   claim result.board.rows == board.rows and result.board.bans == board.bans
 
   var page = Page {}
-  for duty in 0..duties { page.prices[duty][duty] = [-max_price; lanes] }
+  for duty in 0..max_duties { page.prices[duty][duty] = [-max_price; lanes] }
 
   var market = LaneMarket {
     pages: List.filled(board.pages, page),
     stale_pages: u64.max_value(),
-    withdrawn: List.filled((board.days() + 1) * duties, u16(0)),
+    withdrawn: List.filled((board.days() + 1) * max_duties, u16(0)),
     board,
     rng,
   }
@@ -118,7 +120,7 @@ simd fn LaneMarket.cheapest_move<n>(edit self) -> Move? {
   @move_at_price(@day_at_price(price), price)
 }
 
-simd fn LaneMarket.change_crew<n>(edit self, person: Staffer, day: Day, to: Kind) {
+simd fn LaneMarket.change_crew<n>(edit self, person: Staffer, day: Day, to: LaneDuty) {
   proved require @is_in_order() and person < @board.people and day < @board.ward.days
   claim @is_in_order() and @board.rows == changed(old @board.rows, person, day, u32(to))
 
@@ -131,15 +133,15 @@ simd fn LaneMarket.change_crew<n>(edit self, person: Staffer, day: Day, to: Kind
   @mark_stale(day)
 }
 
-inline fn LaneMarket.withdraw_offers<n>(edit self, person: Staffer, day: Day, from: Kind) {
+inline fn LaneMarket.withdraw_offers<n>(edit self, person: Staffer, day: Day, from: LaneDuty) {
   proved require @is_in_order() and has_duty(@board.rows, person, day, from)
   claim identical(@board, old @board) and is_newer(@pages, old @pages, @board)
-  claim every to in 0..duties {
+  claim every to in 0..max_duties {
     price_at(@pages, day, from, to) == forbidden or holder_at(@pages, day, from, to) != person
   }
 
   var held: u64 = 0  // This has a bit for each offer that the person has to give up.
-  for other in 0..duties {
+  for other in 0..max_duties {
     invariant held < 16 and every done in 0..other {
       if holder_at(@pages, day, from, done) == person { (held >> done) & 1 == 1 }
     }
@@ -152,7 +154,7 @@ inline fn LaneMarket.withdraw_offers<n>(edit self, person: Staffer, day: Day, fr
   proof hidden_is_unwilling(@board, old @board, person, day, state)
   while held != 0 {
     invariant held < 16 and is_newer(@pages, old @pages, old @board)
-    invariant every to in 0..duties {
+    invariant every to in 0..max_duties {
       (held >> to) & 1 == 1
         or price_at(@pages, day, from, to) == forbidden
         or holder_at(@pages, day, from, to) != person
@@ -169,12 +171,12 @@ inline fn LaneMarket.mark_stale<n>(edit self, day: Day) {
   @stale_pages |= u64(1) << (day / lanes % 64)
 }
 
-inline fn LaneMarket.join_crew<n>(edit self, person: Staffer, day: Day, duty: Kind) {
+inline fn LaneMarket.join_crew<n>(edit self, person: Staffer, day: Day, duty: LaneDuty) {
   proved require @is_in_order() and has_duty(@board.rows, person, day, duty)
   claim @is_in_order()
 
   @board.join_crew(person, day, duty)
-  for step in 1..duties {
+  for step in 1..max_duties {
     to = duty ^ step  // This goes through the other duties without a branch.
     @bid(day, duty, to, person, @board.price(person, day, duty, to))
   }
@@ -184,8 +186,8 @@ inline fn LaneMarket.join_crew<n>(edit self, person: Staffer, day: Day, duty: Ki
 inline fn LaneMarket.bid<n>(
   edit self,
   day: Day,
-  from: Kind,
-  to: Kind,
+  from: LaneDuty,
+  to: LaneDuty,
   person: Staffer,
   price: Price,
 ) {
@@ -204,7 +206,7 @@ inline fn LaneMarket.review_changes<n>(edit self) {
 
   for at in 0..@board.repriced.size {
     invariant every done in 0..at {
-      every from in 0..duties {
+      every from in 0..max_duties {
         listed = @board.repriced.items[done]
         holder_at(@pages, listed.day, from, listed.duty) != listed.person
           or is_current(@pages, @board, listed.day, from, listed.duty)
@@ -216,17 +218,17 @@ inline fn LaneMarket.review_changes<n>(edit self) {
   }
 }
 
-inline fn LaneMarket.review_change<n>(edit self, person: Staffer, day: Day, to: Kind) {
+inline fn LaneMarket.review_change<n>(edit self, person: Staffer, day: Day, to: LaneDuty) {
   proved require @is_in_order()
   claim is_newer(@pages, old @pages, @board)
-  claim every from in 0..duties {
+  claim every from in 0..max_duties {
     holder_at(@pages, day, from, to) != person or is_current(@pages, @board, day, from, to)
   }
 
   proof willing_is_free(@board)
   from = @board.duty(person, day)
   price = @board.price(person, day, from, to)
-  prove every other in 0..duties {
+  prove every other in 0..max_duties {
     if has_duty(@board.rows, person, day, other) { other == from }
   }
 
@@ -242,7 +244,7 @@ inline fn LaneMarket.review_change<n>(edit self, person: Staffer, day: Day, to: 
 
 // Reviews someone's prices into and out of a duty, on every day. The offers that they withdraw are
 // replaced afterward, in order of day and duty.
-inline fn LaneMarket.review_tally<n>(edit self, person: Staffer, duty: Kind) {
+inline fn LaneMarket.review_tally<n>(edit self, person: Staffer, duty: LaneDuty) {
   proved require @board.is_sound() and @pages.size == @board.pages
   claim is_newer(@pages, old @pages, @board)
 
@@ -254,8 +256,8 @@ inline fn LaneMarket.review_tally<n>(edit self, person: Staffer, duty: Kind) {
     proof strip_shows_free(@board, person, number)
     spec before = page
     strip = strips[number]
-    var by_duty = [u32(0); duties], days: u32 = 0, into_duty: u32 = 0
-    for step in 1..duties {
+    var by_duty = [u32(0); max_duties], days: u32 = 0, into_duty: u32 = 0
+    for step in 1..max_duties {
       invariant page.has_taken_bids(before, strip, person)
 
       other = duty ^ step
@@ -275,8 +277,8 @@ inline fn LaneMarket.review_tally<n>(edit self, person: Staffer, duty: Kind) {
     days |= into_duty
     while days != 0 {
       lane = days.trailing_zeros()
-      for to in 0..duties {
-        @withdrawn[count] = u16((number * lanes + lane) * duties + to)
+      for to in 0..max_duties {
+        @withdrawn[count] = u16((number * lanes + lane) * max_duties + to)
         count += (by_duty[to] >> lane) & 1
       }
 
@@ -287,7 +289,7 @@ inline fn LaneMarket.review_tally<n>(edit self, person: Staffer, duty: Kind) {
   proof willing_is_free(@board)
   for at in 0..count {
     offer = Int(@withdrawn[at])
-    @find_offer(offer / duties, @board.duty(person, offer / duties), offer % duties)
+    @find_offer(offer / max_duties, @board.duty(person, offer / max_duties), offer % max_duties)
   }
 
   @stale_pages = u64.max_value()
@@ -300,8 +302,8 @@ inline fn Page.review(
   strip: Strip,
   for_totals: TotalsPrice,
   person: Staffer,
-  from: Kind,
-  to: Kind,
+  from: LaneDuty,
+  to: LaneDuty,
 ) -> u32 {
   claim never panics
   claim @has_taken_bids(old self, strip, person)
@@ -324,7 +326,7 @@ inline fn Page.review(
 
 // Replaces an offer that's been withdrawn. Anyone whose price has fallen below it has yet to be
 // reviewed, so the first person who matches it will do.
-inline fn LaneMarket.find_offer<n>(edit self, day: Day, from: Kind, to: Kind) {
+inline fn LaneMarket.find_offer<n>(edit self, day: Day, from: LaneDuty, to: LaneDuty) {
   proved require n <= max_people
   claim changes_all(
     @pages,
@@ -361,7 +363,7 @@ inline fn Page.reprice(edit self, covers: Covers) {
   claim never panics
 
   var best = [i16(forbidden); lanes]
-  for first in 1..duties {
+  for first in 1..max_duties {
     for second in 0..first {
       for k in 0..lanes {
         (there, back) = (@prices[first][second][k], @prices[second][first][k])
@@ -420,14 +422,14 @@ inline fn LaneMarket.move_at_price<n>(edit self, day: Day, price: i16) -> Move {
 
   (page, covers, lane) = (@pages[day / lanes], @board.covers[day / lanes], day % lanes)
   var tied: u64 = 0
-  for from in 0..duties {
+  for from in 0..max_duties {
     invariant has_real_offers(@pages, day, tied)
 
-    for to in 0..duties {
+    for to in 0..max_duties {
       if from == to { continue }
       alone = covers.leaving[from][lane] + covers.joining[to][lane]
       total = page.prices[from][to][lane] + min(alone, page.prices[to][from][lane])
-      tied = with_bit_if(total == price, tied, from * duties + to)
+      tied = with_bit_if(total == price, tied, from * max_duties + to)
     }
   }
 
@@ -438,7 +440,8 @@ inline fn LaneMarket.move_at_price<n>(edit self, day: Day, price: i16) -> Move {
     invariant if ties == 0 {
       tied != 0
     } else {
-      0 <= chosen < 16 and price_at(@pages, day, chosen / duties, chosen % duties) != forbidden
+      0 <= chosen < 16
+        and price_at(@pages, day, chosen / max_duties, chosen % max_duties) != forbidden
     }
 
     ties += 1
@@ -447,7 +450,7 @@ inline fn LaneMarket.move_at_price<n>(edit self, day: Day, price: i16) -> Move {
     tied = masks.clear_first_set_bit(tied)
   }
 
-  (from, to) = (chosen / duties, chosen % duties)
+  (from, to) = (chosen / max_duties, chosen % max_duties)
   is_swap = page.prices[to][from][lane] < covers.leaving[from][lane] + covers.joining[to][lane]
   prove is_current(@pages, @board, day, from, to) and is_current(@pages, @board, day, to, from)
 

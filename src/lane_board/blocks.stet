@@ -5,8 +5,8 @@ inline fn LaneBoard.reblock<n>(
   edit self,
   person: Staffer,
   day: Day,
-  from: Kind,
-  to: Kind,
+  from: LaneDuty,
+  to: LaneDuty,
   was: ProofOnly<Roster>,
 ) {
   proved require @has_shape() and @has_states() and @ward.is_shape_of(was)
@@ -20,9 +20,9 @@ inline fn LaneBoard.reblock<n>(
   prove identical(next, row.with_item_at(day, u32(to)))
   proof reasons_change(@ward, staffer, row, day, u32(to))
   prove every other in 0..@ward.days {
-    every kind in 0..duties {
+    every taken in 0..max_duties {
       0
-        <= @blocks(person, other, kind) - shifts_against(@ward, staffer, row, other, kind)
+        <= @blocks(person, other, taken) - shifts_against(@ward, staffer, row, other, taken)
         <= max_blocks_for_ban + 1
     }
   }
@@ -33,26 +33,32 @@ inline fn LaneBoard.reblock<n>(
   prove @has_changed(
     old self,
     person,
-    (other, kind) => shifts_against(@ward, staffer, next, other, kind)
-      - shifts_against(@ward, staffer, row, other, kind),
+    (other, taken) => shifts_against(@ward, staffer, next, other, taken)
+      - shifts_against(@ward, staffer, row, other, taken),
   )
 }
 
 // This leaves room in the list for the changes to runs.
-inline fn LaneBoard.move_clashes<n>(edit self, person: Staffer, day: Day, from: Kind, to: Kind) {
+inline fn LaneBoard.move_clashes<n>(
+  edit self,
+  person: Staffer,
+  day: Day,
+  from: LaneDuty,
+  to: LaneDuty,
+) {
   proved require @can_block(person, 0) and from != to
-  proved require @can_add(person, (other, kind) => Int(does_clash(@ward, to, other - day, kind)))
+  proved require @can_add(person, (other, taken) => Int(does_clash(@ward, to, other - day, taken)))
   proved require @can_add(
     person,
-    (other, kind) => Int(does_clash(@ward, to, other - day, kind))
-      - Int(does_clash(@ward, from, other - day, kind)),
+    (other, taken) => Int(does_clash(@ward, to, other - day, taken))
+      - Int(does_clash(@ward, from, other - day, taken)),
   )
-  claim @can_block(person, 3 * (duties - 1))
+  claim @can_block(person, 3 * (max_duties - 1))
   claim @has_changed(
     old self,
     person,
-    (other, kind) => Int(does_clash(@ward, to, other - day, kind))
-      - Int(does_clash(@ward, from, other - day, kind)),
+    (other, taken) => Int(does_clash(@ward, to, other - day, taken))
+      - Int(does_clash(@ward, from, other - day, taken)),
   )
 
   // Adding first keeps a cell that both duties block from opening in between.
@@ -63,7 +69,7 @@ inline fn LaneBoard.move_clashes<n>(edit self, person: Staffer, day: Day, from: 
 
 // Forbids a placement until `lift_ban` has been called as many times.
 pub inline fn LaneBoard.ban<n>(edit self, placement: Placement) {
-  require placement.person < @people, placement.day < @days(), placement.duty < @kinds
+  require placement.person < @people, placement.day < @days(), placement.duty < @duties
   proved require @is_sound()
   claim never panics
   claim @is_sound() and @lists_closings_since(old self) and @bans == old @bans + [placement]
@@ -80,7 +86,7 @@ pub inline fn LaneBoard.ban<n>(edit self, placement: Placement) {
 }
 
 pub inline fn LaneBoard.lift_ban<n>(edit self, placement: Placement) {
-  require placement.person < @people, placement.day < @days(), placement.duty < @kinds
+  require placement.person < @people, placement.day < @days(), placement.duty < @duties
   proved require @is_sound() and @bans.has(placement)
   claim never panics
   claim @is_sound() and @lists_closings_since(old self) and @bans == lifted(old @bans, placement)
@@ -99,10 +105,10 @@ pub inline fn LaneBoard.lift_ban<n>(edit self, placement: Placement) {
   @block(placement.person, placement.day, placement.duty, -1)
 }
 
-inline fn LaneBoard.block<n>(edit self, person: Staffer, day: Day, duty: Kind, change: Step) {
+inline fn LaneBoard.block<n>(edit self, person: Staffer, day: Day, duty: LaneDuty, change: Step) {
   proved require @can_block(person, 1) and day < @ward.days and change != 0
   proved require 0 <= @blocks(person, day, duty) + change <= 255
-  claim @has_added(old self, person, 1, (other, kind) => if other == day and kind == duty {
+  claim @has_added(old self, person, 1, (other, taken) => if other == day and taken == duty {
     change
   } else {
     0
@@ -115,10 +121,10 @@ inline fn LaneBoard.block<n>(edit self, person: Staffer, day: Day, duty: Kind, c
   @repriced.push_if(has_flipped, person, day, duty)
 }
 
-inline fn flip_if(is_wanted: Bool, state: u8, duty: Kind) -> u8 {
+inline fn flip_if(is_wanted: Bool, state: u8, duty: LaneDuty) -> u8 {
   claim result / 16 == state / 16
-  claim every kind in 0..duties {
-    is_blocked(result, kind) == (is_blocked(state, kind) != (is_wanted and kind == duty))
+  claim every taken in 0..max_duties {
+    is_blocked(result, taken) == (is_blocked(state, taken) != (is_wanted and taken == duty))
   }
 
   state ^ u8(Int(is_wanted) << duty)
@@ -129,13 +135,13 @@ inline fn LaneBoard.block_clashes<n>(
   edit self,
   person: Staffer,
   day: Int,
-  duty: Kind,
+  duty: LaneDuty,
   change: Step,
 ) {
   proved require @can_block(person, @clashes[duty].size)
     and day.abs() <= Size.max_items()
     and change != 0
-  proved require @can_add(person, (other, kind) => if does_clash(@ward, duty, other - day, kind) {
+  proved require @can_add(person, (other, taken) => if does_clash(@ward, duty, other - day, taken) {
     change
   } else {
     0
@@ -145,7 +151,7 @@ inline fn LaneBoard.block_clashes<n>(
     old self,
     person,
     @clashes[duty].size,
-    (other, kind) => if does_clash(@ward, duty, other - day, kind) { change } else { 0 },
+    (other, taken) => if does_clash(@ward, duty, other - day, taken) { change } else { 0 },
   )
 
   for at in 0..@clashes[duty].size {
@@ -153,7 +159,7 @@ inline fn LaneBoard.block_clashes<n>(
       old self,
       person,
       at,
-      (other, kind) => change * times_listed(@clashes[duty][..at], other - day, kind),
+      (other, taken) => change * times_listed(@clashes[duty][..at], other - day, taken),
     )
 
     clash = @clashes[duty][at]
@@ -171,26 +177,26 @@ inline fn LaneBoard.block_shifts_if<n>(
   day: Int,
   change: Step,
 ) {
-  proved require @can_block(person, duties - 1) and change != 0
+  proved require @can_block(person, max_duties - 1) and change != 0
   proved require if is_wanted {
     0 <= day < @ward.days
-      and every kind in 1..duties { 0 <= @blocks(person, day, kind) + change <= 255 }
+      and every taken in 1..max_duties { 0 <= @blocks(person, day, taken) + change <= 255 }
   }
 
   claim @has_added(
     old self,
     person,
-    duties - 1,
-    (other, kind) => if is_wanted and other == day and kind != off { change } else { 0 },
+    max_duties - 1,
+    (other, taken) => if is_wanted and other == day and taken != off { change } else { 0 },
   )
 
   if not is_wanted { return }
-  for duty in 1..duties {
+  for duty in 1..max_duties {
     invariant @has_added(
       old self,
       person,
       duty - 1,
-      (other, kind) => if other == day and off < kind < duty { change } else { 0 },
+      (other, taken) => if other == day and off < taken < duty { change } else { 0 },
     )
 
     @block(person, day, duty, change)
@@ -206,18 +212,34 @@ inline fn LaneBoard.update_runs<n>(
   change: Step,
   was: ProofOnly<Roster>,
 ) {
-  proved require @can_block(person, 3 * (duties - 1)) and day < @ward.days and change != 0
+  proved require @can_block(person, 3 * (max_duties - 1)) and day < @ward.days and change != 0
   proved require @ward.is_shape_of(was) and @has_worked(was, @people)
   proved require identical(@rows, changed(was, person, day, @rows[person][day]))
     and (@rows[person][day] == off) != (was[person][day] == off)
   proved require @can_add(
     person,
-    (other, kind) => run_blocks(@ward, @ward.staff[person], was[person], day, change, other, kind),
+    (other, taken) => run_blocks(
+      @ward,
+      @ward.staff[person],
+      was[person],
+      day,
+      change,
+      other,
+      taken,
+    ),
   )
   claim @has_changed(
     old self,
     person,
-    (other, kind) => run_blocks(@ward, @ward.staff[person], was[person], day, change, other, kind),
+    (other, taken) => run_blocks(
+      @ward,
+      @ward.staff[person],
+      was[person],
+      day,
+      change,
+      other,
+      taken,
+    ),
   )
   claim @has_worked(@rows, @people)
 
@@ -226,8 +248,9 @@ inline fn LaneBoard.update_runs<n>(
   spec (staffer, row) = (@ward.staff[person], was[person])
   ends = RunEnds.new(window, day, @columns.size, limit, proof_only(staffer), proof_only(row))
   prove every other in 0..@ward.days {
-    every kind in 0..duties {
-      run_blocks(@ward, staffer, row, day, change, other, kind) == ends.blocks(change, other, kind)
+    every taken in 0..max_duties {
+      run_blocks(@ward, staffer, row, day, change, other, taken)
+        == ends.blocks(change, other, taken)
     }
   }
 
@@ -270,22 +293,22 @@ inline fn RunEnds.new(
 }
 
 inline fn LaneBoard.block_run_ends<n>(edit self, person: Staffer, ends: RunEnds, change: Step) {
-  proved require @can_block(person, 3 * (duties - 1))
+  proved require @can_block(person, 3 * (max_duties - 1))
     and change != 0
     and ends.are_within(@ward.days)
-  proved require @can_add(person, (other, kind) => ends.blocks(change, other, kind))
-  claim @has_changed(old self, person, (other, kind) => ends.blocks(change, other, kind))
+  proved require @can_add(person, (other, taken) => ends.blocks(change, other, taken))
+  claim @has_changed(old self, person, (other, taken) => ends.blocks(change, other, taken))
 
   @block_shifts_if(ends.is_own, person, ends.day, -change)
-  prove @has_changed(old self, person, (other, kind) => if other == ends.day {
-    ends.blocks(change, other, kind)
+  prove @has_changed(old self, person, (other, taken) => if other == ends.day {
+    ends.blocks(change, other, taken)
   } else {
     0
   })
 
   @block_shifts_if(ends.is_left, person, ends.left, change)
-  prove @has_changed(old self, person, (other, kind) => if other != ends.right {
-    ends.blocks(change, other, kind)
+  prove @has_changed(old self, person, (other, taken) => if other != ends.right {
+    ends.blocks(change, other, taken)
   } else {
     0
   })

@@ -38,16 +38,16 @@ fn LaneBoard.idle<n>(ward: Ward) -> LaneBoard<n>? {
   }
 
   people = ward.staff.size
-  if ward.shifts.size >= duties or people > n or (ward.rest.max_run else 0) >= run_reach {
+  if ward.shifts.size >= max_duties or people > n or (ward.rest.max_run else 0) >= run_reach {
     return none
   }
 
-  clashes = blockers_of(ward)
+  clashes = find_lane_clashes(ward)
   pages = ward.days.ceil_div(lanes)
   bytes_per_person = ward.days / 8 + 8
   var board = LaneBoard<n> {
     people,
-    kinds: ward.shifts.size + 1,
+    duties: ward.shifts.size + 1,
     pages,
     score: idle_points(ward),
     strips: List.filled(people * pages, Strip {}),
@@ -57,7 +57,7 @@ fn LaneBoard.idle<n>(ward: Ward) -> LaneBoard<n>? {
       + clashes[1].size
       + clashes[2].size
       + clashes[3].size
-      + 3 * duties,
+      + 3 * max_duties,
     clashes,
     worked: List.filled(people * bytes_per_person, u8(0)),
     bytes_per_person,
@@ -75,7 +75,8 @@ fn LaneBoard.idle<n>(ward: Ward) -> LaneBoard<n>? {
     invariant has_tallies(board.tallies, board.steps, ward, board.rows, at)
     invariant has_totals_prices(board.totals_prices, board.tallies)
     invariant has_steps(board.steps, known_steps, ward.days)
-    invariant board.steps.size <= at * duties * (max_days + 2) and known_steps.size <= at * duties
+    invariant board.steps.size <= at * max_duties * (max_days + 2)
+      and known_steps.size <= at * max_duties
     invariant board.has_states()
       and board.has_blocks_for(board.rows, at)
       and board.has_worked(board.rows, at)
@@ -93,23 +94,19 @@ fn LaneBoard.idle<n>(ward: Ward) -> LaneBoard<n>? {
   board
 }
 
-fn blockers_of(ward: Ward) -> [List<Blocker>; duties] {
-  require ward.shifts.size < duties
-  claim has_blockers(result, ward)
+fn find_lane_clashes(ward: Ward) -> [List<LaneClash>; max_duties] {
+  require ward.shifts.size < max_duties
+  claim is_clash_table(result, ward)
 
-  var clashes = [List<Blocker>(); duties]
+  var clashes = [List<LaneClash>(); max_duties]
   table = find_clashes(ward)
   for duty, found in table {
-    invariant every done in 0..duties {
-      if done < duty {
-        are_blockers_of(clashes[done], ward, done)
-      } else {
-        clashes[done].is_empty()
-      }
+    invariant every done in 0..max_duties {
+      if done < duty { are_clashes_of(clashes[done], ward, done) } else { clashes[done].is_empty() }
     }
 
     clashes[duty] =
-      found.map(clash => Blocker { days_later: i8(clash.days_later), duty: u8(clash.duty) })
+      found.map(clash => LaneClash { days_later: i8(clash.days_later), duty: u8(clash.duty) })
     prove every k: Int {
       every other: Int {
         times_listed(clashes[duty], k, other) == board_rules.times_listed(found, k, other)
@@ -117,12 +114,12 @@ fn blockers_of(ward: Ward) -> [List<Blocker>; duties] {
     }
   }
 
-  prove are_blockers_of(clashes[off], ward, off)
+  prove are_clashes_of(clashes[off], ward, off)
   clashes
 }
 
 fn idle_covers(ward: Ward) -> List<Covers> {
-  require ward.shifts.size < duties
+  require ward.shifts.size < max_duties
   claim result.size == (ward.days + lanes - 1) / lanes and has_covers(result, ward, all_off(ward))
 
   var covers = List.filled(ward.days.ceil_div(lanes), Covers {})
@@ -164,18 +161,18 @@ fn LaneBoard.add_rules<n>(edit self, ward: Ward, at: Staffer, person: Person) {
     invariant @has_changed(
       old self,
       at,
-      (other, kind) => -Int(other < day and is_offered(ward, person, other, kind)),
+      (other, taken) => -Int(other < day and is_offered(ward, person, other, taken)),
     )
 
-    @repriced.make_room(duties)
+    @repriced.make_room(max_duties)
     spec before = self
-    for duty in 0..duties {
+    for duty in 0..max_duties {
       invariant @has_added(
         before,
         at,
         duty,
-        (other, kind) => -Int(
-          other == day and kind < duty and is_offered(ward, person, other, kind)
+        (other, taken) => -Int(
+          other == day and taken < duty and is_offered(ward, person, other, taken)
         ),
       )
 
@@ -187,8 +184,8 @@ fn LaneBoard.add_rules<n>(edit self, ward: Ward, at: Staffer, person: Person) {
   prove @has_changed(
     old self,
     at,
-    (other, kind) => shifts_against(ward, person, @rows[at], other, kind)
-      - Int(is_offered(ward, person, other, kind)),
+    (other, taken) => shifts_against(ward, person, @rows[at], other, taken)
+      - Int(is_offered(ward, person, other, taken)),
   )
   @add_worked(at, person)
 }
@@ -198,13 +195,13 @@ fn LaneBoard.add_previous<n>(edit self, at: Staffer, person: Person) {
     and identical(person, @ward.staff[at])
     and identical(@rows, all_off(@ward))
   proved require every day in 0..@ward.days {
-    every duty in 0..duties { @blocks(at, day, duty) <= 1 }
+    every duty in 0..max_duties { @blocks(at, day, duty) <= 1 }
   }
 
   claim @has_changed(
     old self,
     at,
-    (other, kind) => shifts_against(@ward, person, @rows[at], other, kind),
+    (other, taken) => shifts_against(@ward, person, @rows[at], other, taken),
   )
 
   proof idle_blocks(@ward, person, @rows[at])
@@ -212,13 +209,13 @@ fn LaneBoard.add_previous<n>(edit self, at: Staffer, person: Person) {
     invariant @has_changed(
       old self,
       at,
-      (other, kind) => clashes_before(
+      (other, taken) => clashes_before(
         @ward,
         person,
         @rows[at],
         index - person.previous.size,
         other,
-        kind,
+        taken,
       ),
     )
 
@@ -231,22 +228,22 @@ fn LaneBoard.add_previous<n>(edit self, at: Staffer, person: Person) {
   is_run_full = @max_run is some(limit) and run >= limit
   proof run_before_is(person, @rows[at], 0, run)
   prove every other in 0..@ward.days {
-    every kind in 0..duties {
-      shifts_against(@ward, person, @rows[at], other, kind)
-        == clashes_before(@ward, person, @rows[at], 0, other, kind)
-          + Int(is_run_full and other == 0 and kind != off)
+    every taken in 0..max_duties {
+      shifts_against(@ward, person, @rows[at], other, taken)
+        == clashes_before(@ward, person, @rows[at], 0, other, taken)
+          + Int(is_run_full and other == 0 and taken != off)
     }
   }
 
-  prove every kind in 1..duties {
-    @blocks(at, 0, kind) <= 1 + clashes_before(@ward, person, @rows[at], 0, 0, kind)
+  prove every taken in 1..max_duties {
+    @blocks(at, 0, taken) <= 1 + clashes_before(@ward, person, @rows[at], 0, 0, taken)
   }
 
-  @repriced.make_room(duties)
+  @repriced.make_room(max_duties)
   @block_shifts_if(is_run_full, at, 0, 1)
 }
 
-fn is_free_for(ward: Ward, person: Person, day: Day, duty: Kind) -> Bool {
+fn is_free_for(ward: Ward, person: Person, day: Day, duty: LaneDuty) -> Bool {
   claim result == is_offered(ward, person, day, duty)
 
   shift = ward.shift(u32(duty)) else return duty == off
@@ -291,7 +288,7 @@ fn LaneBoard.add_wishes<n>(edit self, ward: Ward, at: Staffer, person: Person) -
   for index, wish in person.wishes {
     invariant every other in 0..ward.staff.size {
       every day in 0..ward.days {
-        every duty in 0..duties {
+        every duty in 0..max_duties {
           wish_cost_at(@strips, @pages, other, day, duty)
             == if other == at {
               cost_of(ward, person.wishes[..index], day, duty)
@@ -322,7 +319,7 @@ fn add_wish(
   claim if result {
     every other in 0..ward.staff.size {
       every day in 0..ward.days {
-        every duty in 0..duties {
+        every duty in 0..max_duties {
           wish_cost_at(strips, pages, other, day, duty)
             == wish_cost_at(old strips, pages, other, day, duty)
               + if other == at and duty <= ward.shifts.size {
@@ -340,7 +337,7 @@ fn add_wish(
   for index, wished in days {
     invariant every other in 0..ward.staff.size {
       every day in 0..ward.days {
-        every duty in 0..duties {
+        every duty in 0..max_duties {
           wish_cost_at(strips, pages, other, day, duty)
             == wish_cost_at(old strips, pages, other, day, duty)
               + if other == at and duty <= ward.shifts.size and (duty == named) != is_wanted {
@@ -353,15 +350,15 @@ fn add_wish(
     }
 
     spec before = strips
-    for kind in 0..ward.shifts.size + 1 {
+    for taken in 0..ward.shifts.size + 1 {
       invariant every other in 0..ward.staff.size {
         every day in 0..ward.days {
-          every duty in 0..duties {
+          every duty in 0..max_duties {
             wish_cost_at(strips, pages, other, day, duty)
               == wish_cost_at(before, pages, other, day, duty)
                 + if other == at
                     and day == wished
-                    and duty < kind
+                    and duty < taken
                     and (duty == named) != is_wanted {
                       wish.weight
                     } else {
@@ -371,8 +368,8 @@ fn add_wish(
         }
       }
 
-      if (kind == named) == is_wanted { continue }
-      edit cost = strips[at * pages + wished / lanes].wish_cost[kind][wished % lanes]
+      if (taken == named) == is_wanted { continue }
+      edit cost = strips[at * pages + wished / lanes].wish_cost[taken][wished % lanes]
       cost = WishCost.of(cost + wish.weight) else return false
     }
   }
@@ -395,7 +392,7 @@ fn LaneBoard.add_change_costs<n>(edit self, at: Staffer) {
   for day in 0..@columns.size {
     invariant has_change_costs(@columns, @ward, @rows, at)
     invariant every done in 0..day {
-      every duty in 0..duties {
+      every duty in 0..max_duties {
         @columns[done].wish_costs[duty][at]
           == wish_cost_at(@strips, @pages, at, done, duty)
             - wish_cost_at(@strips, @pages, at, done, off)
@@ -403,7 +400,7 @@ fn LaneBoard.add_change_costs<n>(edit self, at: Staffer) {
     }
 
     costs = @strips[at * @pages + day / lanes].wish_cost
-    for duty in 0..duties {
+    for duty in 0..max_duties {
       @columns[day].wish_costs[duty][at] = costs[duty][day % lanes] - costs[off][day % lanes]
     }
   }
@@ -419,17 +416,18 @@ fn LaneBoard.add_totals<n>(
 ) -> Bool {
   proved require at < min(ward.staff.size, n) and identical(person, ward.staff[at])
   proved require has_tallies(@tallies, @steps, ward, all_off(ward), at)
-  proved require @steps.size <= at * duties * (max_days + 2) and known.size <= at * duties
+  proved require @steps.size <= at * max_duties * (max_days + 2) and known.size <= at * max_duties
   proved require has_totals_prices(@totals_prices, @tallies) and has_steps(@steps, known, ward.days)
   claim never panics
-  claim @steps.size <= (at + 1) * duties * (max_days + 2) and known.size <= (at + 1) * duties
+  claim @steps.size <= (at + 1) * max_duties * (max_days + 2)
+    and known.size <= (at + 1) * max_duties
   claim if result { has_tallies(@tallies, @steps, ward, all_off(ward), at + 1) }
   claim has_totals_prices(@totals_prices, @tallies) and has_steps(@steps, known, ward.days)
 
-  for duty in 0..duties {
+  for duty in 0..max_duties {
     invariant has_tallies(@tallies, @steps, ward, all_off(ward), at)
-    invariant @steps.size <= (at * duties + duty) * (max_days + 2)
-      and known.size <= at * duties + duty
+    invariant @steps.size <= (at * max_duties + duty) * (max_days + 2)
+      and known.size <= at * max_duties + duty
     invariant has_totals_prices(@totals_prices, @tallies) and has_steps(@steps, known, ward.days)
     invariant every done in 0..duty {
       is_tally_of(
@@ -463,7 +461,7 @@ fn find_steps(
   proved require has_steps(steps, known, days)
   proved require limits.sum(limit => limit.weight) <= max_cost
     and steps.size + days + 2 <= max_steps
-    and known.size < max_people * duties
+    and known.size < max_people * max_duties
   claim never panics
   claim steps.size <= (old steps).size + days + 2 and known.size <= (old known).size + 1
   claim has_steps(steps, known, days) and has_steps_at(steps, result, limits, days)

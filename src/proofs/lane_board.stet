@@ -22,14 +22,14 @@ pub spec fn LaneBoard.has_shape<n>(self) -> Bool {
   @ward.is_shape_of(@rows)
     and @people == @ward.staff.size
     and @people <= n <= max_people
-    and @kinds == @ward.shifts.size + 1
+    and @duties == @ward.shifts.size + 1
     and @columns.size == @ward.days
     and @pages == (@ward.days + lanes - 1) / lanes
     and @strips.size == @people * @pages
     and @covers.size == @pages
-    and has_blockers(@clashes, @ward)
+    and is_clash_table(@clashes, @ward)
     and @most_changes
-      == @clashes[0].size + @clashes[1].size + @clashes[2].size + @clashes[3].size + 3 * duties
+      == @clashes[0].size + @clashes[1].size + @clashes[2].size + @clashes[3].size + 3 * max_duties
     and @max_run == @ward.rest.max_run
     and (@max_run else 0) < run_reach
     and @bytes_per_person == @ward.days / 8 + 8
@@ -51,15 +51,16 @@ spec fn strips_hold_duties(strips: [Strip], pages: Int, rows: Roster) -> Bool {
 
 spec fn has_covers(covers: [Covers], ward: Ward, rows: Roster) -> Bool {
   every day in 0..ward.days {
-    covers.get(day / lanes) is some(page) and every duty in 0..min(ward.shifts.size + 1, duties) {
-      is_cover_of(page, day % lanes, duty, surplus(ward, rows, day, duty))
-    }
+    covers.get(day / lanes) is some(page)
+      and every duty in 0..min(ward.shifts.size + 1, max_duties) {
+        is_cover_of(page, day % lanes, duty, surplus(ward, rows, day, duty))
+      }
   }
 }
 
 spec fn is_cover_of(page: Covers, lane: Int, duty: Int, extra: Int) -> Bool {
   0 <= lane < lanes
-    and 0 <= duty < duties
+    and 0 <= duty < max_duties
     and (duty == off or page.surplus[duty][lane] == extra)
     and page.joining[duty][lane] == cover_step(duty, extra)
     and page.leaving[duty][lane] == -cover_step(duty, extra - 1)
@@ -72,14 +73,14 @@ spec fn cost_of(ward: Ward, wishes: [Wish], day: Int, duty: Int) -> Int {
 
 spec fn wish_cost_at(strips: [Strip], pages: Int, person: Int, day: Int, duty: Int) -> Int {
   strip = strips.get(person * pages + day / lanes) else return 0
-  if day >= 0 and 0 <= duty < duties { strip.wish_cost[duty][day % lanes] } else { 0 }
+  if day >= 0 and 0 <= duty < max_duties { strip.wish_cost[duty][day % lanes] } else { 0 }
 }
 
 // The first so many people have their wishes priced, and the rest have no costs yet.
 spec fn has_wish_costs(strips: [Strip], pages: Int, ward: Ward, people: Int) -> Bool {
   every at, person in ward.staff {
     every day in 0..ward.days {
-      every duty in 0..duties {
+      every duty in 0..max_duties {
         wish_cost_at(strips, pages, at, day, duty)
           == if at < people { cost_of(ward, person.wishes, day, duty) } else { 0 }
       }
@@ -93,7 +94,7 @@ spec fn has_change_costs<n>(columns: [Column<n>], ward: Ward, rows: Roster, peop
     and people <= min(rows.size, n)
     and every at in 0..people {
       every day in 0..ward.days {
-        every duty in 0..duties {
+        every duty in 0..max_duties {
           columns[day].wish_costs[duty][at]
             == cost_of(ward, ward.staff[at].wishes, day, duty)
               - day_cost(ward.staff[at].wishes, day, rows[at][day])
@@ -103,14 +104,14 @@ spec fn has_change_costs<n>(columns: [Column<n>], ward: Ward, rows: Roster, peop
 }
 
 spec fn has_tallies<n>(
-  tallies: [[Tally; duties]; n],
+  tallies: [[Tally; max_duties]; n],
   steps: [Cost],
   ward: Ward,
   rows: Roster,
   people: Int,
 ) -> Bool {
   ward.is_shape_of(rows) and people <= min(rows.size, n) and every at in 0..people {
-    every duty in 0..duties {
+    every duty in 0..max_duties {
       is_tally_of(
         tallies[at][duty],
         steps,
@@ -150,12 +151,12 @@ spec fn has_steps_at(steps: [Cost], first: Int, limits: [Limit], days: Int) -> B
 }
 
 spec fn has_totals_prices<n>(
-  prices: [[[TotalsPrice; n]; duties]; duties],
-  tallies: [[Tally; duties]; n],
+  prices: [[[TotalsPrice; n]; max_duties]; max_duties],
+  tallies: [[Tally; max_duties]; n],
 ) -> Bool {
   every person in 0..n {
-    every from in 0..duties {
-      every to in 0..duties {
+    every from in 0..max_duties {
+      every to in 0..max_duties {
         prices[from][to][person] == tallies[person][to].one_more + tallies[person][from].one_fewer
       }
     }
@@ -185,7 +186,7 @@ spec fn is_priced(tally: Tally, steps: [Cost]) -> Bool {
 spec fn has_pages(strips: [Strip], pages: Int, ward: Ward) -> Bool {
   pages == (ward.days + lanes - 1) / lanes
     and strips.size == ward.staff.size * pages
-    and ward.shifts.size < duties
+    and ward.shifts.size < max_duties
 }
 
 spec fn has_same_duties(now: [Strip], was: [Strip]) -> Bool {
@@ -194,11 +195,11 @@ spec fn has_same_duties(now: [Strip], was: [Strip]) -> Bool {
   }
 }
 
-spec fn times_listed(list: [Blocker], days_later: Int, duty: Int) -> Int {
+spec fn times_listed(list: [LaneClash], days_later: Int, duty: Int) -> Int {
   list.count(clash => clash.days_later == days_later and clash.duty == duty)
 }
 
-spec fn are_blockers_of(list: [Blocker], ward: Ward, duty: Int) -> Bool {
+spec fn are_clashes_of(list: [LaneClash], ward: Ward, duty: Int) -> Bool {
   every k: Int {
     every other: Int {
       times_listed(list, k, other) == Int(does_clash(ward, duty, k, other))
@@ -206,23 +207,25 @@ spec fn are_blockers_of(list: [Blocker], ward: Ward, duty: Int) -> Bool {
   }
 }
 
-spec fn has_blockers(table: [List<Blocker>; duties], ward: Ward) -> Bool {
-  every duty in 0..duties { are_blockers_of(table[duty], ward, duty) }
+spec fn is_clash_table(table: [List<LaneClash>; max_duties], ward: Ward) -> Bool {
+  every duty in 0..max_duties { are_clashes_of(table[duty], ward, duty) }
 }
 
 pub spec fn LaneBoard.blocks<n>(self, person: Int, day: Int, duty: Int) -> Int {
   strip = @strips.get(person * @pages + day / lanes) else return 1
-  if day >= 0 and 0 <= duty < duties { strip.blocks[duty][day % lanes] } else { 1 }
+  if day >= 0 and 0 <= duty < max_duties { strip.blocks[duty][day % lanes] } else { 1 }
 }
 
-spec fn is_blocked(state: u8, duty: Int) -> Bool { 0 <= duty < duties and (state >> duty) & 1 == 1 }
+spec fn is_blocked(state: u8, duty: Int) -> Bool {
+  0 <= duty < max_duties and (state >> duty) & 1 == 1
+}
 
 // The columns say what's blocked just as the strips do, and a lane with nobody in it is all
 // blocked.
 spec fn LaneBoard.has_states<n>(self) -> Bool {
   @repriced.size <= @repriced.items.size and every day, column in @columns {
     every person in 0..n {
-      every duty in 0..duties {
+      every duty in 0..max_duties {
         is_blocked(column.states[person], duty)
           == (person >= @people or @blocks(person, day, duty) > 0)
       }
@@ -240,7 +243,7 @@ spec fn is_offered(ward: Ward, person: Person, day: Int, duty: Int) -> Bool {
 spec fn LaneBoard.has_blocks_for<n>(self, rows: Roster, people: Int) -> Bool {
   rows.size == @ward.staff.size and every at, person in @ward.staff {
     every day in 0..@pages * lanes {
-      every duty in 0..duties {
+      every duty in 0..max_duties {
         excess = bans_on(@excess_bans, at, day, duty)
         counted = bans_on(@bans, at, day, duty) - excess
         if at >= people or day >= @ward.days {
@@ -324,7 +327,7 @@ spec fn LaneBoard.can_block<n>(self, person: Int, changes: Int) -> Bool {
 // Each of someone's counts of blocks would still fit its byte.
 spec fn LaneBoard.can_add<n>(self, person: Int, added: fn(Int, Int) -> Int) -> Bool {
   every day in 0..@ward.days {
-    every duty in 0..duties { 0 <= @blocks(person, day, duty) + added(day, duty) <= 255 }
+    every duty in 0..max_duties { 0 <= @blocks(person, day, duty) + added(day, duty) <= 255 }
   }
 }
 
@@ -349,7 +352,7 @@ spec fn LaneBoard.has_changed<n>(
 ) -> Bool {
   @follows(was) and every at in 0..@people {
     every day in 0..@pages * lanes {
-      every duty in 0..duties {
+      every duty in 0..max_duties {
         @blocks(at, day, duty)
           == was.blocks(at, day, duty)
             + if at == person and day < @ward.days { added(day, duty) } else { 0 }
@@ -369,7 +372,7 @@ spec fn LaneBoard.has_blocking_of<n>(self, was: LaneBoard<n>) -> Bool {
     and (every at, strip in @strips { strip.blocks == was.strips[at].blocks })
     and every day, column in @columns {
       every person in 0..n {
-        every duty in 0..duties {
+        every duty in 0..max_duties {
           is_blocked(column.states[person], duty)
             == is_blocked(was.columns[day].states[person], duty)
         }
@@ -380,7 +383,7 @@ spec fn LaneBoard.has_blocking_of<n>(self, was: LaneBoard<n>) -> Bool {
 pub spec fn LaneBoard.lists_closings_since<n>(self, was: LaneBoard<n>) -> Bool {
   every person in 0..@people {
     every day in 0..@ward.days {
-      every duty in 0..duties {
+      every duty in 0..max_duties {
         if was.is_open_or_listed(person, day, duty) { @is_open_or_listed(person, day, duty) }
       }
     }
@@ -404,7 +407,7 @@ pub spec fn LaneBoard.is_free<n>(self, person: Int, day: Int, from: Int, to: Int
 pub spec fn LaneBoard.is_willing<n>(self, person: Int, day: Int, from: Int, to: Int) -> Bool {
   0 <= person < n
     and 0 <= day < @columns.size
-    and (@columns[day].states[person] & duty_bits) >> duties == from
+    and (@columns[day].states[person] & duty_bits) >> max_duties == from
     and not @is_shut(person, day, to)
 }
 
@@ -447,8 +450,8 @@ pub proof fn willing_is_free<n>(board: LaneBoard<n>) {
   require board.is_sound()
   claim every person: Int {
     every day: Int {
-      every from in 0..duties {
-        every to in 0..duties {
+      every from in 0..max_duties {
+        every to in 0..max_duties {
           board.is_willing(person, day, from, to) == board.is_free(person, day, from, to)
         }
       }
@@ -465,8 +468,8 @@ pub proof fn hidden_is_unwilling<n>(
 ) {
   require board.has_hidden(was, hidden, day, state)
   claim every person: Int {
-    every from in 0..duties {
-      every to in 0..duties {
+    every from in 0..max_duties {
+      every to in 0..max_duties {
         if board.is_willing(person, day, from, to) {
           person != hidden and was.is_willing(person, day, from, to)
         }
@@ -479,7 +482,7 @@ pub proof fn strip_shows_free<n>(board: LaneBoard<n>, person: Int, page: Int) {
   require board.is_sound(), 0 <= person < board.people, 0 <= page < board.pages
   claim board.strips.get(person * board.pages + page) is some(strip)
     and every day in page * lanes..(page + 1) * lanes {
-      every to in 0..duties {
+      every to in 0..max_duties {
         if strip.blocks[to][day % lanes] == 0 {
           board.is_free(person, day, strip.duty[day % lanes], to)
         }
@@ -487,14 +490,14 @@ pub proof fn strip_shows_free<n>(board: LaneBoard<n>, person: Int, page: Int) {
     }
 
   prove every day in page * lanes..(page + 1) * lanes {
-    every to in 0..duties {
+    every to in 0..max_duties {
       if board.blocks(person, day, to) == 0 { day < board.ward.days }
     }
   }
 }
 
 pub proof fn free_is_allowed<n>(board: LaneBoard<n>, person: Int, day: Int, from: Int, to: Int) {
-  require board.is_sound(), 0 <= to < duties, from != to
+  require board.is_sound(), 0 <= to < max_duties, from != to
   claim if has_duty(board.rows, person, day, from) {
     board.is_free(person, day, from, to)
       == may_change(board.ward, board.rows, board.bans, person, day, from, to)
@@ -506,8 +509,8 @@ pub spec fn LaneBoard.is_true_price<n>(
   self,
   person: Staffer,
   day: Day,
-  from: Kind,
-  to: Kind,
+  from: LaneDuty,
+  to: LaneDuty,
   price: Int,
 ) -> Bool {
   opaque
@@ -515,7 +518,7 @@ pub spec fn LaneBoard.is_true_price<n>(
   if not (@is_sound()
       and is_safe(@ward, @rows)
       and has_duty(@rows, person, day, from)
-      and to < @kinds
+      and to < @duties
       and to != from) {
     return true
   }
@@ -529,7 +532,13 @@ pub spec fn LaneBoard.is_true_price<n>(
   }
 }
 
-proof fn price_is_right<n>(board: LaneBoard<n>, person: Staffer, day: Day, from: Kind, to: Kind) {
+proof fn price_is_right<n>(
+  board: LaneBoard<n>,
+  person: Staffer,
+  day: Day,
+  from: LaneDuty,
+  to: LaneDuty,
+) {
   claim if person < n and day < board.columns.size {
     board.is_true_price(
       person,
@@ -547,7 +556,7 @@ proof fn price_is_right<n>(board: LaneBoard<n>, person: Staffer, day: Day, from:
   if board.is_sound()
       and is_safe(board.ward, board.rows)
       and has_duty(board.rows, person, day, from)
-      and to < board.kinds
+      and to < board.duties
       and to != from {
     allowed_is_safe(board.ward, board.ward.staff[person], board.rows[person], day, u32(to))
     willing_is_free(board)
