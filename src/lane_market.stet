@@ -5,9 +5,9 @@ part proofs/lane_market
 import masks
 import random
 import ./lane_board {
-  Covers, LaneDuty, LaneBoard, Price, Staffer, Strip, TotalsPrice, max_duties, forbidden,
-  free_is_allowed, hidden_is_unwilling, lanes, lowest, max_people, max_price, strip_shows_free,
-  willing_is_free,
+  Covers, LaneBoard, LaneDuty, Price, Staffer, Strip, TotalsPrice, forbidden, hidden_is_unwilling,
+  lanes, lowest, max_duties, max_people, max_price, open_is_allowed, strip_shows_open,
+  willing_is_open,
 }
 import ./moves { Move, MoveFinder, Placement, has_duty, is_fair, pick }
 import ./pricing { changed }
@@ -16,6 +16,9 @@ import ./ward { Day, Roster, Ward, off }
 
 // A day's price is above this only if none of its moves is allowed.
 const max_move_price = max_price + 2 * shortage_weight
+
+// A day has an offer for each duty left and duty taken.
+const duty_pairs = max_duties * max_duties
 
 // This person holds an offer that's forbidden.
 const nobody = 0xffff
@@ -80,7 +83,7 @@ pub LaneMarket<n> is MoveFinder {
 
   fn is_open(self, placement: Placement) -> Bool {
     Placement { person, day, duty } = placement
-    proof free_is_allowed(@board, person, day, off, duty)
+    proof open_is_allowed(@board, person, day, off, duty)
     @board.price(person, day, off, duty) != forbidden
   }
 
@@ -142,18 +145,18 @@ inline fn LaneMarket.withdraw_offers<n>(edit self, person: Staffer, day: Day, fr
 
   var held: u64 = 0  // This has a bit for each offer that the person has to give up.
   for other in 0..max_duties {
-    invariant held < 16 and every done in 0..other {
+    invariant held < 1 << max_duties and every done in 0..other {
       if holder_at(@pages, day, from, done) == person { (held >> done) & 1 == 1 }
     }
 
     held |= u64(Int(@pages[day / lanes].holders[from][other][day % lanes] == person)) << other
   }
 
-  proof willing_is_free(@board)
+  proof willing_is_open(@board)
   state = @board.hide(person, day)
   proof hidden_is_unwilling(@board, old @board, person, day, state)
   while held != 0 {
-    invariant held < 16 and is_newer(@pages, old @pages, old @board)
+    invariant held < 1 << max_duties and is_newer(@pages, old @pages, old @board)
     invariant every to in 0..max_duties {
       (held >> to) & 1 == 1
         or price_at(@pages, day, from, to) == forbidden
@@ -191,7 +194,7 @@ inline fn LaneMarket.bid<n>(
   person: Staffer,
   price: Price,
 ) {
-  proved require price == forbidden or @board.is_free(person, day, from, to)
+  proved require price == forbidden or @board.is_open(person, day, from, to)
   claim is_newer(@pages, old @pages, @board)
 
   edit page = @pages[day / lanes]
@@ -225,7 +228,7 @@ inline fn LaneMarket.review_change<n>(edit self, person: Staffer, day: Day, to: 
     holder_at(@pages, day, from, to) != person or is_current(@pages, @board, day, from, to)
   }
 
-  proof willing_is_free(@board)
+  proof willing_is_open(@board)
   from = @board.duty(person, day)
   price = @board.price(person, day, from, to)
   prove every other in 0..max_duties {
@@ -253,7 +256,7 @@ inline fn LaneMarket.review_tally<n>(edit self, person: Staffer, duty: LaneDuty)
   for number, edit page in @pages {
     invariant is_newer(@pages, old @pages, @board)
 
-    proof strip_shows_free(@board, person, number)
+    proof strip_shows_open(@board, person, number)
     spec before = page
     strip = strips[number]
     var by_duty = [u32(0); max_duties], days: u32 = 0, into_duty: u32 = 0
@@ -286,7 +289,7 @@ inline fn LaneMarket.review_tally<n>(edit self, person: Staffer, duty: LaneDuty)
     }
   }
 
-  proof willing_is_free(@board)
+  proof willing_is_open(@board)
   for at in 0..count {
     offer = Int(@withdrawn[at])
     @find_offer(offer / max_duties, @board.duty(person, offer / max_duties), offer % max_duties)
@@ -396,9 +399,9 @@ inline fn LaneMarket.day_at_price<n>(edit self, price: i16) -> Day {
 inline fn Page.days_at(self, price: i16) -> u32 { masks.bitmask_x32(k => @day_prices[k] == price) }
 
 inline fn with_bit_if(is_wanted: Bool, bits: u64, at: Int) -> u64 {
-  proved require bits < 1 << 16 and 0 <= at < 16
-  claim result < 1 << 16
-  claim every bit in 0..16 {
+  proved require bits < 1 << duty_pairs and 0 <= at < duty_pairs
+  claim result < 1 << duty_pairs
+  claim every bit in 0..duty_pairs {
     ((result >> bit) & 1 == 1) == ((bits >> bit) & 1 == 1 or (is_wanted and bit == at))
   }
 
@@ -440,7 +443,7 @@ inline fn LaneMarket.move_at_price<n>(edit self, day: Day, price: i16) -> Move {
     invariant if ties == 0 {
       tied != 0
     } else {
-      0 <= chosen < 16
+      0 <= chosen < duty_pairs
         and price_at(@pages, day, chosen / max_duties, chosen % max_duties) != forbidden
     }
 
@@ -455,8 +458,8 @@ inline fn LaneMarket.move_at_price<n>(edit self, day: Day, price: i16) -> Move {
   prove is_current(@pages, @board, day, from, to) and is_current(@pages, @board, day, to, from)
 
   // Both offers are current, so the person and any partner may make their changes.
-  proof free_is_allowed(@board, page.holders[from][to][lane], day, from, to)
-  proof free_is_allowed(@board, page.holders[to][from][lane], day, to, from)
+  proof open_is_allowed(@board, page.holders[from][to][lane], day, from, to)
+  proof open_is_allowed(@board, page.holders[to][from][lane], day, to, from)
   Move {
     price,
     day: u32(day),

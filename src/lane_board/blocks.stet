@@ -122,7 +122,7 @@ inline fn LaneBoard.block<n>(edit self, person: Staffer, day: Day, duty: LaneDut
 }
 
 inline fn flip_if(is_wanted: Bool, state: u8, duty: LaneDuty) -> u8 {
-  claim result / 16 == state / 16
+  claim duty_in(result) == duty_in(state)
   claim every taken in 0..max_duties {
     is_blocked(result, taken) == (is_blocked(state, taken) != (is_wanted and taken == duty))
   }

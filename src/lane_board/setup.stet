@@ -161,7 +161,7 @@ fn LaneBoard.add_rules<n>(edit self, ward: Ward, at: Staffer, person: Person) {
     invariant @has_changed(
       old self,
       at,
-      (other, taken) => -Int(other < day and is_offered(ward, person, other, taken)),
+      (other, taken) => -Int(other < day and is_allowed_by_leave(ward, person, other, taken)),
     )
 
     @repriced.make_room(max_duties)
@@ -172,11 +172,11 @@ fn LaneBoard.add_rules<n>(edit self, ward: Ward, at: Staffer, person: Person) {
         at,
         duty,
         (other, taken) => -Int(
-          other == day and taken < duty and is_offered(ward, person, other, taken)
+          other == day and taken < duty and is_allowed_by_leave(ward, person, other, taken)
         ),
       )
 
-      if is_free_for(ward, person, day, duty) { @block(at, day, duty, -1) }
+      if leave_allows(ward, person, day, duty) { @block(at, day, duty, -1) }
     }
   }
 
@@ -185,7 +185,7 @@ fn LaneBoard.add_rules<n>(edit self, ward: Ward, at: Staffer, person: Person) {
     old self,
     at,
     (other, taken) => shifts_against(ward, person, @rows[at], other, taken)
-      - Int(is_offered(ward, person, other, taken)),
+      - Int(is_allowed_by_leave(ward, person, other, taken)),
   )
   @add_worked(at, person)
 }
@@ -243,8 +243,10 @@ fn LaneBoard.add_previous<n>(edit self, at: Staffer, person: Person) {
   @block_shifts_if(is_run_full, at, 0, 1)
 }
 
-fn is_free_for(ward: Ward, person: Person, day: Day, duty: LaneDuty) -> Bool {
-  claim result == is_offered(ward, person, day, duty)
+// It's false for a duty that the ward doesn't have, too. This is kept apart from
+// `safety.falls_in_leave`, which checks the search.
+fn leave_allows(ward: Ward, person: Person, day: Day, duty: LaneDuty) -> Bool {
+  claim result == is_allowed_by_leave(ward, person, day, duty)
 
   shift = ward.shift(u32(duty)) else return duty == off
   past_midnight = shift.start + shift.minutes - minutes_per_day

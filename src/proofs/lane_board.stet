@@ -37,7 +37,8 @@ pub spec fn LaneBoard.has_shape<n>(self) -> Bool {
 
 spec fn holds_duties<n>(columns: [Column<n>], rows: Roster) -> Bool {
   rows.size <= n and every person, row in rows {
-    row.size == columns.size and every day, duty in row { columns[day].states[person] / 16 == duty }
+    row.size == columns.size
+      and every day, duty in row { duty_in(columns[day].states[person]) == duty }
   }
 }
 
@@ -172,7 +173,7 @@ spec fn LaneBoard.has_prices_of<n>(self, was: LaneBoard<n>) -> Bool {
     })
     and every day, column in @columns {
       column.wish_costs == was.columns[day].wish_costs and every person in 0..n {
-        column.states[person] / 16 == was.columns[day].states[person] / 16
+        duty_in(column.states[person]) == duty_in(was.columns[day].states[person])
       }
     }
 }
@@ -216,6 +217,9 @@ pub spec fn LaneBoard.blocks<n>(self, person: Int, day: Int, duty: Int) -> Int {
   if day >= 0 and 0 <= duty < max_duties { strip.blocks[duty][day % lanes] } else { 1 }
 }
 
+// These read the two halves of a state.
+spec fn duty_in(state: u8) -> Int { state / (1 << max_duties) }
+
 spec fn is_blocked(state: u8, duty: Int) -> Bool {
   0 <= duty < max_duties and (state >> duty) & 1 == 1
 }
@@ -234,7 +238,7 @@ spec fn LaneBoard.has_states<n>(self) -> Bool {
 }
 
 // The ward has this duty, and it doesn't fall in the person's leave.
-spec fn is_offered(ward: Ward, person: Person, day: Int, duty: Int) -> Bool {
+spec fn is_allowed_by_leave(ward: Ward, person: Person, day: Int, duty: Int) -> Bool {
   duty <= ward.shifts.size and leaves_over(ward, person, day, duty) == 0
 }
 
@@ -251,7 +255,7 @@ spec fn LaneBoard.has_blocks_for<n>(self, rows: Roster, people: Int) -> Bool {
         } else {
           Int(excess > 0) <= counted <= max_blocks_for_ban
             and @blocks(at, day, duty)
-              == Int(not is_offered(@ward, person, day, duty))
+              == Int(not is_allowed_by_leave(@ward, person, day, duty))
                 + shifts_against(@ward, person, rows[at], day, duty)
                 + counted
         }
@@ -399,7 +403,7 @@ pub spec fn LaneBoard.is_open_or_listed<n>(self, person: Int, day: Int, duty: In
 }
 
 // The person has the first duty, and nothing blocks the second.
-pub spec fn LaneBoard.is_free<n>(self, person: Int, day: Int, from: Int, to: Int) -> Bool {
+pub spec fn LaneBoard.is_open<n>(self, person: Int, day: Int, from: Int, to: Int) -> Bool {
   has_duty(@rows, person, day, from) and @blocks(person, day, to) == 0
 }
 
@@ -446,13 +450,13 @@ spec fn is_turn_of(prices: [[Price; lanes]], enough: Int, turn: u16) -> Bool {
   prices.get(turn % 256 / lanes) is some(row) and row[turn % 256 % lanes] <= enough
 }
 
-pub proof fn willing_is_free<n>(board: LaneBoard<n>) {
+pub proof fn willing_is_open<n>(board: LaneBoard<n>) {
   require board.is_sound()
   claim every person: Int {
     every day: Int {
       every from in 0..max_duties {
         every to in 0..max_duties {
-          board.is_willing(person, day, from, to) == board.is_free(person, day, from, to)
+          board.is_willing(person, day, from, to) == board.is_open(person, day, from, to)
         }
       }
     }
@@ -478,13 +482,13 @@ pub proof fn hidden_is_unwilling<n>(
   }
 }
 
-pub proof fn strip_shows_free<n>(board: LaneBoard<n>, person: Int, page: Int) {
+pub proof fn strip_shows_open<n>(board: LaneBoard<n>, person: Int, page: Int) {
   require board.is_sound(), 0 <= person < board.people, 0 <= page < board.pages
   claim board.strips.get(person * board.pages + page) is some(strip)
     and every day in page * lanes..(page + 1) * lanes {
       every to in 0..max_duties {
         if strip.blocks[to][day % lanes] == 0 {
-          board.is_free(person, day, strip.duty[day % lanes], to)
+          board.is_open(person, day, strip.duty[day % lanes], to)
         }
       }
     }
@@ -496,10 +500,10 @@ pub proof fn strip_shows_free<n>(board: LaneBoard<n>, person: Int, page: Int) {
   }
 }
 
-pub proof fn free_is_allowed<n>(board: LaneBoard<n>, person: Int, day: Int, from: Int, to: Int) {
+pub proof fn open_is_allowed<n>(board: LaneBoard<n>, person: Int, day: Int, from: Int, to: Int) {
   require board.is_sound(), 0 <= to < max_duties, from != to
   claim if has_duty(board.rows, person, day, from) {
-    board.is_free(person, day, from, to)
+    board.is_open(person, day, from, to)
       == may_change(board.ward, board.rows, board.bans, person, day, from, to)
   }
 }
@@ -559,8 +563,8 @@ proof fn price_is_right<n>(
       and to < board.duties
       and to != from {
     allowed_is_safe(board.ward, board.ward.staff[person], board.rows[person], day, u32(to))
-    willing_is_free(board)
-    free_is_allowed(board, person, day, from, to)
+    willing_is_open(board)
+    open_is_allowed(board, person, day, from, to)
     prove board.is_willing(person, day, from, to) == not board.is_shut(person, day, to)
   }
 }

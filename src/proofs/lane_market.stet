@@ -38,7 +38,7 @@ spec fn has_offers<n>(pages: [Page], board: LaneBoard<n>) -> Bool {
 
 spec fn is_current<n>(pages: [Page], board: LaneBoard<n>, day: Int, from: Int, to: Int) -> Bool {
   price_at(pages, day, from, to) == forbidden
-    or board.is_free(holder_at(pages, day, from, to), day, from, to)
+    or board.is_open(holder_at(pages, day, from, to), day, from, to)
 }
 
 spec fn is_all_current<n>(pages: [Page], board: LaneBoard<n>) -> Bool {
@@ -93,7 +93,7 @@ spec fn has_same_offers(pages: [Page], was: [Page]) -> Bool {
 
 // Each bit stands for a duty left and a duty taken, for which somebody has an offer.
 spec fn has_real_offers(pages: [Page], day: Int, bits: u64) -> Bool {
-  bits < 1 << 16 and every at in 0..16 {
+  bits < 1 << duty_pairs and every at in 0..duty_pairs {
     if (bits >> at) & 1 == 1 {
       price_at(pages, day, at / max_duties, at % max_duties) != forbidden
     }
