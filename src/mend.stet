@@ -40,7 +40,7 @@ pub fn Mend.start(self, ward: Ward) -> Roster {
   claim is_safe(ward, result) and @keeps_past(result)
   claim every at, row in result {
     every day in @first_day..row.size {
-      is_kept_if_safe(ward, ward.staff[at], row, day, @published[at][day])
+      has_duty_if_safe(ward, ward.staff[at], row, day, @published[at][day])
     }
   }
 
@@ -61,14 +61,14 @@ pub fn Mend.start(self, ward: Ward) -> Roster {
 fn fill_safely(edit row: [Duty], ward: Ward, person: Person, planned: [Duty], first: Day) {
   proved require is_safe_row(ward, person, row) and first <= row.size and row.size == planned.size
   claim is_safe_row(ward, person, row) and every day in 0..first { row[day] == (old row)[day] }
-  claim every day in first..row.size { is_kept_if_safe(ward, person, row, day, planned[day]) }
+  claim every day in first..row.size { has_duty_if_safe(ward, person, row, day, planned[day]) }
   claim if is_safe_row(ward, person, planned) and (old row)[..first] == planned[..first] {
     row == planned
   }
 
   for day in first..row.size {
     invariant every done in 0..day { is_safe_day(ward, person, row, done) }
-    invariant every done in first..day { is_kept_if_safe(ward, person, row, done, planned[done]) }
+    invariant every done in first..day { has_duty_if_safe(ward, person, row, done, planned[done]) }
     invariant if is_safe_row(ward, person, planned) and (old row)[..first] == planned[..first] {
       every done in 0..day { row[done] == planned[done] }
     }
@@ -79,7 +79,7 @@ fn fill_safely(edit row: [Duty], ward: Ward, person: Person, planned: [Duty], fi
 }
 
 // The day has this duty if that's safe after the days before it, and otherwise is a day off.
-spec fn is_kept_if_safe(ward: Ward, person: Person, row: [Duty], day: Int, duty: Duty) -> Bool {
+spec fn has_duty_if_safe(ward: Ward, person: Person, row: [Duty], day: Int, duty: Duty) -> Bool {
   0 <= day < row.size
     and row[day] == if is_safe_day(ward, person, row[..day] + [duty], day) { duty } else { off }
 }

@@ -15,24 +15,24 @@ test "a dropped shift is one change and a swap is two, and each adds its cost" {
   expect mend.points(ward, mend.published) == 3000
 }
 
-fn kept(letters: Str, person: Person = ann, rest: RestRules = eleven_hours) -> List<Duty> {
+fn start_from(letters: Str, person: Person = ann, rest: RestRules = eleven_hours) -> List<Duty> {
   mend = Mend { published: [row(letters)], first_day: 0, change_cost: 50 }
   mend.start(ward_of(letters.size, [person], rest: rest))[0]
 }
 
 test "a shift is dropped if it falls in leave, or runs into it" {
-  expect kept("ENNN", Person { ..ann, leave: [Leave { first: 2, last: 2 }] }) == row("E..N")
+  expect start_from("ENNN", Person { ..ann, leave: [Leave { first: 2, last: 2 }] }) == row("E..N")
 }
 
 test "of two shifts that clash, the later is dropped, and then counts against no other" {
-  expect kept("LEE") == row("L.E")
-  expect kept("NLE") == row("N.E")
-  expect kept("NE", Person { ..ann, leave: [Leave { first: 0, last: 0 }] }) == row(".E")
+  expect start_from("LEE") == row("L.E")
+  expect start_from("NLE") == row("N.E")
+  expect start_from("NE", Person { ..ann, leave: [Leave { first: 0, last: 0 }] }) == row(".E")
 }
 
 test "a run is counted from the previous days, and begins again after a dropped shift" {
   two = RestRules { ..eleven_hours, max_run: 2 }
-  expect kept("EEEEEEE", Person { ..ann, previous: row("E") }, two) == row("E.EE.EE")
+  expect start_from("EEEEEEE", Person { ..ann, previous: row("E") }, two) == row("E.EE.EE")
 }
 
 test "the past is left as it is, and counts against the days after it" {

@@ -1,5 +1,8 @@
 // Tabu search. It always makes the cheapest move that's allowed, even a bad one, and then bans the
 // people who moved from going back to those duties for a while.
+//
+// It goes in rounds: the first is from the roster that it's given, and each later one from a fresh
+// start. A round's best roster may be worse than an earlier round's.
 part proofs/search
 
 import random
@@ -18,8 +21,8 @@ import ./ward { Day, DayCount, Duty, Roster, Ward, off }
 
 // In a ward of any size, so many moves cost nothing that the search can wander among equal rosters
 // without ever coming back to one, and no ban would get it out. So after this many moves without
-// progress, it clears a patch of the best roster and fills it again. These sizes did best in trials
-// on wards of 8 to 60 people.
+// progress, it clears a patch of the round's best roster and fills it again. These sizes did best
+// in trials on wards of 8 to 60 people.
 const patience = 10
 const max_patch_people = 4
 const max_patch_days = 7
@@ -46,8 +49,7 @@ spec fn is_good(proposal: Proposal, ward: Ward, start: Roster) -> Bool {
 // What would undo a change, and the move that it was made in.
 type Reversal { placement: Placement, move_number: Size }
 
-// A roster and its score.
-type Record { roster: Roster, score: Int }
+type ScoredRoster { roster: Roster, score: Int }
 
 type Search<M> {
   market: M,
@@ -57,30 +59,31 @@ type Search<M> {
   fingerprint: u64,
   memory: Memory,
   moves: Size = 0,
-  best_score: Int,
-  best_fingerprint: u64,
+  round_best_score: Int,
+  round_best_fingerprint: u64,
   rng: random.Rng,
 
   // This is the lowest score since the last patch was cleared, and the move that reached it.
   recent_low: Int,
   recent_low_move: Size = 0,
 
-  // "The best roster" is the best since the last fresh start. This is the best from before that.
-  record: Record,
+  // This is the best roster from before this round.
+  earlier_best: ScoredRoster,
 
-  // These are the counts of moves and returns when the best roster last got better.
+  // These are the counts of moves and returns when the round's best last got better.
   gain_move: Size = 0,
   gain_returns: Int = 0,
 
-  // The latest changes, oldest first. The reversals from `first_ban` on are banned. The best roster
-  // isn't copied: it's the current one with the changes from `first_since_best` on undone.
+  // The latest changes, oldest first. The reversals from `first_ban` on are banned. The round's
+  // best isn't copied: it's the current roster with the changes from `first_since_round_best` on
+  // undone.
   history: List<Reversal> = [],
   first_ban: Size = 0,
-  first_since_best: Size = 0,
+  first_since_round_best: Size = 0,
   restored: List<u64>,  // While they're being undone, this has a bit for each spot that has been.
 
   ward: ProofOnly<Ward>,
-  best: ProofOnly<Roster>,
+  round_best: ProofOnly<Roster>,
 }
 
 // Returns the best roster that it finds in this many moves, or the start if none is better. The
@@ -116,6 +119,8 @@ fn propose(ward: Ward, start: Roster, max_moves: Int, seed: u64, goal: Int) -> P
   proved require is_safe(ward, start)
   claim is_good(result, ward, start)
 
+  // Each size is another copy of the code, to build and to prove, so they mostly double. 224 spares
+  // the 200 people of bench/load.py's largest usual ward an empty row, which is worth about 4%.
   fast = match ward.staff.size {
     0..=32 => propose_with_lanes<32>(ward, start, max_moves, seed, goal)
     33..=64 => propose_with_lanes<64>(ward, start, max_moves, seed, goal)
@@ -153,8 +158,8 @@ fn Search.new<M: MoveFinder>(ward: Ward, start: Roster, take market: M, seed: u6
   proved require is_safe(ward, start) and market.is_sound() and market.bans().is_empty()
   proved require identical(market.ward(), ward) and identical(market.rows(), start)
   claim result.is_between_moves() and identical(result.ward, ward)
-  claim result.best_score == points_of(ward, start) and result.moves == 0
-  claim result.has_true_record()
+  claim result.round_best_score == points_of(ward, start) and result.moves == 0
+  claim result.has_true_earlier_best()
 
   spots = ward.staff.size * ward.days
   keys = Keys.new(ward)
@@ -162,31 +167,33 @@ fn Search.new<M: MoveFinder>(ward: Ward, start: Roster, take market: M, seed: u6
   Search {
     people: u32(ward.staff.size),
     days: ward.days,
-    best_score: market.score(),
+    round_best_score: market.score(),
     recent_low: market.score(),
-    record: Record { roster: start, score: market.score() },
+    earlier_best: ScoredRoster { roster: start, score: market.score() },
     market,
     keys,
     fingerprint,
-    best_fingerprint: fingerprint,
+    round_best_fingerprint: fingerprint,
     rng: random.stream(seed, 1),
     // A much longer ban would leave hardly any moves to choose from.
     memory: Memory.new(ban_limit: shortest_ban + spots / 2),
     restored: List.filled(spots.ceil_div(64), u64(0)),
     ward: proof_only(ward),
-    best: proof_only(start),
+    round_best: proof_only(start),
   }
 }
 
 fn Search.run<M: MoveFinder>(take self, ward: Ward, max_moves: Int, goal: Int) -> Proposal {
-  proved require @is_between_moves() and @has_true_record() and identical(ward, @ward)
+  proved require @is_between_moves() and @has_true_earlier_best() and identical(ward, @ward)
   proved require @moves == 0
-  claim is_good(result, old @ward, old @best)
+  claim is_good(result, old @ward, old @round_best)
 
   @memory.visit(@fingerprint)
-  while @moves < max_moves and @best_score > goal {
+  while @moves < max_moves and @round_best_score > goal {
     // The roster is safe after every move, and what it would return only gets better.
-    invariant @is_between_moves() and @has_true_record() and @kept_score() <= old @best_score
+    invariant @is_between_moves()
+      and @has_true_earlier_best()
+      and @best_score() <= old @round_best_score
     invariant @moves - @recent_low_move <= patience
 
     // Each time around, it makes a move or else lifts a ban.
@@ -199,15 +206,15 @@ fn Search.run<M: MoveFinder>(take self, ward: Ward, max_moves: Int, goal: Int) -
     }
   }
 
-  @update_record()
+  @update_earlier_best()
   outcome = Outcome {
-    roster: @record.roster,
+    roster: @earlier_best.roster,
     moves: @moves,
     returns: @memory.returns,
     longest_ban: @memory.longest_ban,
   }
 
-  Proposal { outcome, score: @record.score }
+  Proposal { outcome, score: @earlier_best.score }
 }
 
 fn Search.roster<M: MoveFinder>(self) -> Roster {
@@ -223,7 +230,7 @@ fn Search.roster<M: MoveFinder>(self) -> Roster {
 // Returns false if leave and rest allow no move at all.
 fn Search.make_move<M: MoveFinder>(edit self) -> Bool {
   proved require @is_between_moves()
-  claim @is_between_moves() and @best_score <= old @best_score
+  claim @is_between_moves() and @round_best_score <= old @round_best_score
 
   // It moves, lifts a ban or gives up.
   claim @moves == old @moves + 1
@@ -247,7 +254,7 @@ fn Search.make_move<M: MoveFinder>(edit self) -> Bool {
   }
 
   @memory.visit(@fingerprint)
-  if @market.score() <= @best_score { @keep_as_best() }
+  if @market.score() <= @round_best_score { @note_round_best() }
   @trim_history()
   true
 }
@@ -256,11 +263,11 @@ fn Search.trim_history<M: MoveFinder>(edit self) {
   proved require @is_in_order()
   claim @is_in_order()
 
-  spent = min(@first_ban, @first_since_best)
+  spent = min(@first_ban, @first_since_round_best)
   if spent < max(spent_history, @history.size / 2) { return }
   @history.remove_range(0, spent)
   @first_ban -= spent
-  @first_since_best -= spent
+  @first_since_round_best -= spent
 }
 
 // Returns false if there's none.
@@ -282,13 +289,13 @@ fn Search.note_low<M: MoveFinder>(edit self) {
   (@recent_low, @recent_low_move) = (@market.score(), @moves)
 }
 
-// Clears a patch of the best roster. The bans stop the next moves from simply putting it back.
+// Clears a patch of the round's best. The bans stop the next moves from simply putting it back.
 fn Search.escape<M: MoveFinder>(edit self) {
   proved require @is_between_moves()
-  claim @is_between_moves() and @best_score <= old @best_score
+  claim @is_between_moves() and @round_best_score <= old @round_best_score
   claim @recent_low_move == @moves
 
-  @return_to_best()
+  @return_to_round_best()
   days = 1 + @rng.below(min(max_patch_days, @days))
   first_day = @rng.below(@days - days + 1)
   for _ in 0..1 + @rng.below(max_patch_people) {
@@ -296,7 +303,7 @@ fn Search.escape<M: MoveFinder>(edit self) {
     @clear(person, first_day, first_day + days)
   }
 
-  if @market.score() < @best_score { @keep_as_best() }
+  if @market.score() < @round_best_score { @note_round_best() }
   @note_low()
 }
 
@@ -311,19 +318,21 @@ fn Search.is_stuck<M: MoveFinder>(self) -> Bool {
   is_circling or moves / spots > 4 * spots
 }
 
-// Puts the best roster aside, and goes on from a random one, however bad.
+// Puts the round's best aside, and begins a new round from a random roster, however bad.
 fn Search.start_afresh<M: MoveFinder>(edit self, ward: Ward) {
-  proved require @is_between_moves() and @has_true_record() and identical(ward, @ward)
-  claim @is_between_moves() and @has_true_record() and @kept_score() <= (old self).kept_score()
+  proved require @is_between_moves() and @has_true_earlier_best() and identical(ward, @ward)
+  claim @is_between_moves()
+    and @has_true_earlier_best()
+    and @best_score() <= (old self).best_score()
   claim @recent_low_move == @moves
 
-  @update_record()
+  @update_earlier_best()
   for person in 0..@people { @clear(u32(person), 0, @days) }
 
   while @lift_oldest_ban() { decreases @history.size - @first_ban }
 
   @fill_at_random(ward)
-  @keep_as_best()
+  @note_round_best()
   @note_gain()
   @note_low()
 }
@@ -396,50 +405,57 @@ inline fn Search.place<M: MoveFinder>(edit self, placement: Placement) {
   @market.ban(reversal)
   @history.push(Reversal { placement: reversal, move_number: @moves })
   prove identical(
-    @history[@first_since_best..][..@history.size - 1 - @first_since_best],
-    (old @history)[@first_since_best..],
+    @history[@first_since_round_best..][..@history.size - 1 - @first_since_round_best],
+    (old @history)[@first_since_round_best..],
   )
   @fingerprint ^= @keys.change(placement, reversal.duty)
 }
 
-inline fn Search.keep_as_best<M: MoveFinder>(edit self) {
+inline fn Search.note_round_best<M: MoveFinder>(edit self) {
   proved require @is_on(@ward)
-  claim identical(@best, @market.rows()) and @best_score == points_of(@ward, @best)
-  claim leads_back(@history, @first_since_best, @market.rows(), @best)
+  claim identical(@round_best, @market.rows())
+    and @round_best_score == points_of(@ward, @round_best)
+  claim leads_back(@history, @first_since_round_best, @market.rows(), @round_best)
 
-  if @market.score() < @best_score { @note_gain() }
-  (@best_score, @best_fingerprint) = (@market.score(), @fingerprint)
-  @first_since_best = @history.size
-  @best = proof_only(@market.rows())
+  if @market.score() < @round_best_score { @note_gain() }
+  (@round_best_score, @round_best_fingerprint) = (@market.score(), @fingerprint)
+  @first_since_round_best = @history.size
+  @round_best = proof_only(@market.rows())
 }
 
 fn Search.note_gain<M: MoveFinder>(edit self) {
   (@gain_move, @gain_returns) = (@moves, @memory.returns)
 }
 
-// Goes back to the best roster, which becomes the record unless that's better.
-fn Search.update_record<M: MoveFinder>(edit self) {
-  proved require @is_in_order() and @has_true_record()
-  claim @is_between_moves() and @has_true_record() and @record.score == (old self).kept_score()
+// Goes back to the round's best, which replaces the earlier best unless that's better.
+fn Search.update_earlier_best<M: MoveFinder>(edit self) {
+  proved require @is_in_order() and @has_true_earlier_best()
+  claim @is_between_moves()
+    and @has_true_earlier_best()
+    and @earlier_best.score == (old self).best_score()
 
-  @return_to_best()
-  if @best_score <= @record.score { @record = Record { roster: @roster(), score: @best_score } }
+  @return_to_round_best()
+  if @round_best_score <= @earlier_best.score {
+    @earlier_best = ScoredRoster { roster: @roster(), score: @round_best_score }
+  }
 }
 
 // Where a spot has changed several times, its first reversal has the duty to go back to.
-fn Search.return_to_best<M: MoveFinder>(edit self) {
+fn Search.return_to_round_best<M: MoveFinder>(edit self) {
   proved require @is_in_order()
-  claim @is_between_moves() and @best_score == old @best_score and identical(@market.rows(), @best)
+  claim @is_between_moves()
+    and @round_best_score == old @round_best_score
+    and identical(@market.rows(), @round_best)
 
-  spec changes = @history[@first_since_best..]
-  for at in @first_since_best..@history.size {
+  spec changes = @history[@first_since_round_best..]
+  for at in @first_since_round_best..@history.size {
     invariant @is_on(@ward)
       and identical(@market.bans(), (old @market).bans())
       and @restored.size == (old @restored).size
 
     invariant every person in 0..@people {
       every day in 0..@days {
-        undone = first_duty(changes[..at - @first_since_best], person, day)
+        undone = first_duty(changes[..at - @first_since_round_best], person, day)
         has_bit(@restored, person * @days + day) == (undone is not none)
           and @market.rows()[person][day] == (undone else (old @market).rows()[person][day])
       }
@@ -447,14 +463,14 @@ fn Search.return_to_best<M: MoveFinder>(edit self) {
 
     placement = @history[at].placement
     prove identical(
-      changes[..at + 1 - @first_since_best][..at - @first_since_best],
-      changes[..at - @first_since_best],
+      changes[..at + 1 - @first_since_round_best][..at - @first_since_round_best],
+      changes[..at - @first_since_round_best],
     )
     if not set_bit(edit @restored, @spot(placement)) { @market.assign(placement) }
   }
 
-  prove @market.rows() == @best
-  for at in @first_since_best..@history.size {
+  prove @market.rows() == @round_best
+  for at in @first_since_round_best..@history.size {
     invariant every spot in 0..64 * @restored.size {
       if has_bit(@restored, spot) { @has_spot(at, spot) }
     }
@@ -462,8 +478,8 @@ fn Search.return_to_best<M: MoveFinder>(edit self) {
     @restored[@spot(@history[at].placement) / 64] = 0
   }
 
-  @fingerprint = @best_fingerprint
-  @keep_as_best()
+  @fingerprint = @round_best_fingerprint
+  @note_round_best()
 }
 
 // Returns true if it was already set.

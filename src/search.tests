@@ -182,8 +182,8 @@ test "a fresh start is safe and has its own fingerprint, and the best roster out
     lowest = min(lowest, points(ward, roster))
   }
 
-  search.update_record()
-  expect search.record.score == lowest and points(ward, search.record.roster) == lowest
+  search.update_earlier_best()
+  expect search.earlier_best.score == lowest and points(ward, search.earlier_best.roster) == lowest
 }
 
 test "a roster that can't be improved comes back unchanged" {

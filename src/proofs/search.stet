@@ -4,9 +4,9 @@ part of search
 spec fn Search.is_in_order<M: MoveFinder>(self) -> Bool {
   @is_on(@ward)
     and has_bans(@market.bans(), @history, @first_ban)
-    and is_safe(@ward, @best)
-    and @best_score == points_of(@ward, @best)
-    and leads_back(@history, @first_since_best, @market.rows(), @best)
+    and is_safe(@ward, @round_best)
+    and @round_best_score == points_of(@ward, @round_best)
+    and leads_back(@history, @first_since_round_best, @market.rows(), @round_best)
     and every spot in 0..64 * @restored.size { not has_bit(@restored, spot) }
 }
 
@@ -19,26 +19,29 @@ spec fn Search.is_on<M: MoveFinder>(self, ward: Ward) -> Bool {
     and every change in @history { is_within(change.placement, ward) }
 }
 
-// The roster that the search is at is safe too, and is no better than the one that it's keeping.
+// The roster that the search is at is safe too, and is no better than the round's best.
 spec fn Search.is_between_moves<M: MoveFinder>(self) -> Bool {
   @is_in_order()
     and is_safe(@ward, @market.rows())
-    and @best_score <= points_of(@ward, @market.rows())
+    and @round_best_score <= points_of(@ward, @market.rows())
 }
 
-spec fn Search.has_true_record<M: MoveFinder>(self) -> Bool {
-  is_safe(@ward, @record.roster) and @record.score == points_of(@ward, @record.roster)
+spec fn Search.has_true_earlier_best<M: MoveFinder>(self) -> Bool {
+  is_safe(@ward, @earlier_best.roster)
+    and @earlier_best.score == points_of(@ward, @earlier_best.roster)
 }
 
 // The score of the roster that the search would return if it ended now.
-spec fn Search.kept_score<M: MoveFinder>(self) -> Int { min(@best_score, @record.score) }
+spec fn Search.best_score<M: MoveFinder>(self) -> Int {
+  min(@round_best_score, @earlier_best.score)
+}
 
 spec fn has_bans(bans: [Placement], history: [Reversal], first: Size) -> Bool {
   first + bans.size == history.size
     and every at, ban in bans { ban == history[first + at].placement }
 }
 
-// Each spot of the best roster has the duty of its first reversal since, or else the current one.
+// Each spot of the round's best has the duty of its first reversal since, or else the current one.
 spec fn leads_back(history: [Reversal], first: Size, rows: Roster, best: Roster) -> Bool {
   first <= history.size and every person, row in rows {
     every day, duty in row {
