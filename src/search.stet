@@ -92,7 +92,6 @@ pub fn improve(ward: Ward, start: Roster, max_moves: Int, seed: u64, goal: Int =
   require ward.fits(start), safety.breaches(ward, start).is_empty()
   claim terminates
   claim is_safe(ward, result.roster)
-  claim points_of(ward, result.roster) <= points_of(ward, start)
   claim result.roster == start or points_of(ward, result.roster) < points_of(ward, start)
 
   proposal = propose(ward, start, max_moves, seed, goal)
