@@ -27,7 +27,9 @@ pub type Source { text: Text }
 
 pub fn Source.new(text: Str) -> Source {
   var plain: Text = text.trim_prefix("\u{feff}")
-  for line_end in other_line_ends { plain = plain.replace(line_end, "\n") }
+  for line_end in other_line_ends {
+    if plain.contains(line_end) { plain = plain.replace(line_end, "\n") }
+  }
 
   Source { text: plain }
 }
@@ -36,24 +38,22 @@ pub fn Source.new(text: Str) -> Source {
 pub fn Source.statements(self) -> List<Statement> {
   var statements = List<Statement>()
   for index, line in @text.lines() {
-    statement = Statement { line_number: index + 1, line }
+    (text, comment) = line.cut('#')
+    statement = Statement { line_number: index + 1, text, has_comment: comment is not none }
     if statement.first_word() is not none { statements.push(statement) }
   }
 
   statements
 }
 
-pub type Statement { line_number: Int, line: Str }
+pub type Statement { line_number: Int, text: Str, has_comment: Bool }
 
-pub fn Statement.words(self) -> List<Str> { @line.cut('#').0.words().list() }
+pub fn Statement.words(self) -> List<Str> { @text.words().list() }
 
-pub fn Statement.first_word(self) -> Str? { @line.cut('#').0.words().first() }
+pub fn Statement.first_word(self) -> Str? { @text.words().first() }
 
 // Says whether a comment follows the last word with no space between them.
-pub fn Statement.touches_comment(self) -> Bool {
-  (text, comment) = @line.cut('#')
-  comment is not none and text.trim_end() == text
-}
+pub fn Statement.touches_comment(self) -> Bool { @has_comment and @text.trim_end() == @text }
 
 // Stops at the first statement that's refused, and says which line that's on.
 pub fn read_each(statements: [Statement], read_statement: fn(Statement) fails BadLine) {
