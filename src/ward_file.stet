@@ -258,16 +258,22 @@ inline fn Draft.each_range(
 ) {
   for item in items {
     match item {
-      :weekday(weekday) => {
-        first = (Int(weekday) - Int(@first_weekday)).floor_mod(7)
-        for day in first..count by 7 { add_range(day, day) }
-      }
+      :weekday(weekday) => for day in @days_on(weekday, count) { add_range(day, day) }
       :numbers(word) => {
         (first, last) = range(word, 1, max_number, "a day")
         add_range(first - 1, last - 1)
       }
     }
   }
+}
+
+// Finds a weekday among the first `count` days.
+fn Draft.days_on(self, weekday: Weekday, count: Int) -> List<Int> {
+  claim every day in result { 0 <= day < count }
+
+  var days = List<Int>()
+  for day in (Int(weekday) - Int(@first_weekday)).floor_mod(7)..count by 7 { days.push(day) }
+  days
 }
 
 fn Draft.shifts_in(self, list: Str) -> List<Duty> {
