@@ -23,7 +23,7 @@
 - Every day has 24 hours, whatever the clocks do.
 - Shifts can't overlap, even with `rest 0h`. Where several rests apply, the longest is owed, and one
   from one kind of shift to another is owed even if other shifts come between them.
-- The days before those in a `previous` line are days off. Its own add nothing to cover or totals.
+- Previous days add nothing to cover or totals, and any day before those that are given is a day off.
 - Leave ends at midnight, even if it starts `from` a time. It may run past the last day, or start on
   the day after it, which rules out the last night. Leave that starts any later is refused as a likely
   slip.
